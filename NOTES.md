@@ -1,0 +1,28 @@
+# Notes
+
+## Open questions about the spec
+- **What does a buyer commit?** "Only a department's buyer can commit it" could mean the department or a contract. A department may have several contracts for one thing, of which only some fit, so a buyer commits one contract at a time.
+- **What about a contract that ends in the middle of a month?** A joint contract starts on the 1st, and "just before" is taken to mean the day before. Extensions are whole months, so such a contract never fits. It can be entered, and the app shows by how much it misses.
+- **May departments see each other's contracts?** The app is meant to show who could join, so they may, values included. Only a department's own note on a contract is private.
+- **Which currency and time zone?** Values are whole dollars, and a day ends at midnight UTC.
+
+## Rules that must always hold
+Who may see and do what:
+- A visitor sees nothing, and nor does a buyer who has no department. Everyone else sees every contract and plan.
+- A department's note on a contract is seen only by its own buyers, and not by planners or admins.
+- Only an admin invites people, gives roles, keeps the list of departments, and says who buys for each.
+- Only a planner or an admin keeps the list of categories, and makes, moves, finalizes or deletes a plan.
+- Only a department's buyer enters, changes or removes its contracts.
+- Only a department's buyer commits its contracts. A planner or an admin never does.
+
+Contracts and plans:
+- Extensions are taken whole and in order.
+- A contract fits only if it ends on the day before the joint one starts, with no gap and no overlap.
+- A committed contract fits its plan, and is in its plan's category.
+- No contract is committed to two plans.
+- Moving the joint start clears every commitment to that plan.
+- A commitment goes only when its department's buyer withdraws it, or its plan is moved or deleted.
+- A start is never set to a month that has begun, and nobody commits to one.
+- While a plan is final, its start and its commitments don't change.
+- No month brings together more yearly spending than the one that's shown as best.
+- A plan's history is never rewritten.
