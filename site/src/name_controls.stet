@@ -1,0 +1,59 @@
+// The controls for renaming and removing something that's known by its name.
+import calls { Edit, Seen }
+import editing { Draft }
+import icons { Icon }
+import widgets/dialog
+import ../../src/account { Name }
+import ../../src/departments { Named }
+import ./layout { Field }
+
+pub view NameButtons(named: Named, on.rename: Edit<Name>, on.remove: Seen<Named>) {
+  live decision = calls.deciding_on(named)
+  var is_renaming = false
+
+  <button
+    class="ghost icon"
+    aria-label="Rename {named.name}"
+    data-tip="Rename"
+    on.click={@is_renaming = true}
+  >
+    <Icon name={icons.pencil}/>
+  </button>
+  <button
+    class="ghost icon"
+    aria-label="Remove {named.name}"
+    data-tip="Remove"
+    on.click={
+      if await dialog.confirm("Remove {named.name}?", accept: "Remove", is_destructive: true) {
+        await on.remove(@decision.seen)
+      }
+    }
+  >
+    <Icon name={icons.trash_2}/>
+  </button>
+  if @is_renaming {
+    <RenameDialog named={named} on.rename={await on.rename(value)} on.close={@is_renaming = false}/>
+  }
+}
+
+pub view RenameDialog(named: Named, on.rename: Edit<Name>, on.close) {
+  var draft = Draft.of(named.name)
+
+  <dialog.Dialog aria-label="Rename" on.close={on.close()}>
+    <form
+      edits={edit @draft}
+      key={named.id}
+      on.submit={
+        await on.rename(form)
+        await on.close()
+      }
+    >
+      <h2>"Rename {named.name}"</h2>
+      <Field label="Name" value={edit @draft} required autofocus/>
+      <footer>
+        <button type="button" on.click={on.close()}>"Cancel"</button>
+        <button class="primary">"Save"</button>
+      </footer>
+    </form>
+  </dialog.Dialog>
+}
