@@ -2,8 +2,9 @@ import server/access_test { Customer }
 import server/scenarios { anonymous }
 import server/two_worlds
 import ./account { joined, signed_in }
+import ./departments
 import ./main { play }
-import ./people { invited }
+import ./people { Invitation, invited }
 
 // This fails if a user can see or change what's another's, or use what's only for the agency. It
 // finds each export by itself. What the app is meant to share is listed here.
@@ -25,8 +26,14 @@ test "only an admin can tell what a member's email address is" with scenarios {
     _ = worlds.secretly_either(
       owner: admin,
       outsiders: [bo, anonymous()],
-      () => admin.post_call(Server.people.invite("Ann", "ann@example.com", :buyer)),
-      () => admin.post_call(Server.people.invite("Ann", "amy@example.com", :buyer)),
+      () => admin.post_call(Server.people.invite(Invitation {
+        name: "Ann",
+        email: "ann@example.com",
+      })),
+      () => admin.post_call(Server.people.invite(Invitation {
+        name: "Ann",
+        email: "amy@example.com",
+      })),
     )
   })
 }
@@ -36,12 +43,14 @@ const only_for_admins = "/_calls/people/* /_calls/departments/* except /_calls/d
 // This is called for each of two users, on one server. If the test can't make an export work, it
 // prints a line to add here, and a release waits for that.
 fn set_up_users(name: Str) -> Customer {
-  (user, signed_out, admin) = (joined(name), joined("old-{name}"), signed_in("admin"))
+  (signed_out, admin) = (joined("old-{name}"), signed_in("admin"))
+  department_id = admin.send(Server.departments.add("Department of {name}"))
+  (buyer, _) = invited(name, department_id: department_id)
   expect signed_out.post("/_calls/sign_out", "").status() == 204
   ((planner, _), (leaver, leaver_id)) =
-    (invited("planner-{name}", :planner), invited("left-{name}", :planner))
+    (invited("planner-{name}", :planner), invited("left-{name}", department_id: department_id))
   Customer {
-    people: [user],
+    people: [buyer],
     staff: [copy admin, copy planner],
     staff_only: [only_for_admins],
     refused: [(signed_out, "/_calls/account/me"), (planner, only_for_admins)],

@@ -3,6 +3,7 @@ import calls
 import server/backend { Password, Session, User }
 import ../share/joining { anyone_may_join }
 import ./account_mail
+import ./naming { Named }
 import ./roles { Role }
 import ./state { database, State }
 
@@ -11,11 +12,21 @@ pub type Name = state.Name
 pub fn name_of(db: State, user_id: Str) -> Text { db.names.get(user_id) else "" }
 
 // Who is signed in, and what the page should offer them.
-pub data Me { name: Text, role: Role, is_admin: Bool }
+pub data Me { name: Text, role: Role, department: Named?, is_admin: Bool }
 
 export query me(user: User, db: State) -> Me {
   role = roles.with_rank(user.role)
-  Me { name: name_of(db, user.id), role, is_admin: role is :admin }
+  Me {
+    name: name_of(db, user.id),
+    role,
+    department: own_department(db, user),
+    is_admin: role is :admin,
+  }
+}
+
+fn own_department(db: State, user: User) -> Named? {
+  id = try db.department_of(user.id, user.role)
+  Named { id, name: try db.departments.get(id) }
 }
 
 // The page calls this twice: the first call mails a code, and the second brings it. Without that, a

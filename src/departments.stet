@@ -26,6 +26,10 @@ export mutation rename(_: Staff, edit db: State, id: Text, name: Edit<Name>) -> 
 export mutation remove(_: Staff, edit db: State, seen: Seen<Named>) {
   id = seen.value.id
   seen.check_unchanged(Named { id, name: saved_name(db, id) })
+  if db.buyers.all().values().has(id) {
+    fail calls.invalid("That department still has buyers. Move them to another first.")
+  }
+
   db.departments.remove(id)
 }
 

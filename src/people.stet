@@ -3,6 +3,8 @@
 //
 // Nothing here sets a password or an address, since whoever can do that can sign in as anyone, and
 // read what's private to them. People choose their own passwords, by a link that's mailed to them.
+import calls { Edit }
+import fields
 import server/backend { After, Staff, Tx }
 import server/members
 import server/password_reset
@@ -23,22 +25,27 @@ pub fn add_first_admin() {
   )
 }
 
+// Only a buyer has a department.
+pub data Position { role: Role = :buyer, department_id: Text? = none }
+
 pub data Person {
   key id: Text,
   name: Text,
   email: Text,
-  role: Role,
+  position: Position,
   is_invited: Bool,
   is_disabled: Bool,
   may_change: Bool,
 }
+
+pub Person is fields.Fields
 
 export query list(staff: Staff) -> List<Person> {
   database.members().list().items.map(member => Person {
     id: member.id,
     name: account.name_of(database.state(), member.id),
     email: member.name,
-    role: roles.with_rank(member.role),
+    position: position_of(database.state(), member.id, member.role),
     is_invited: member.invited,
     is_disabled: member.disabled,
     may_change: member.id != staff.id,
@@ -48,17 +55,17 @@ export query list(staff: Staff) -> List<Person> {
 // Adds a member, and mails them a link. Until they've used it, inviting them again sends a new one.
 // Checking the mail settings needs a port, which a transaction can't use. So this returns `After`,
 // and Invitation's `save` is the transaction.
-export mutation invite(_: Staff, name: Name, email: Text, role: Role) -> After<Invitation, ()> {
+export mutation invite(_: Staff, invitation: Invitation) -> After<Invitation, ()> {
   account_mail.check_can_send()
-  After(Invitation { name, email, role })
+  After(invitation)
 }
 
-data Invitation { name: Name, email: Text, role: Role }
+pub data Invitation { name: Name, email: Text, position: Position = Position {} }
 
-Invitation is backend.Change {
+pub Invitation is backend.Change {
   fn save(self, staff: Staff, edit db: State, edit tx: Tx) {
     member = password_reset.invite(edit tx, @email, members.as_staff(staff), database)
-    members.set_role(edit tx, member.id, @role.rank(), members.as_staff(staff), database)
+    appoint(staff, edit db, edit tx, member.id, @position)
     db.names.put(member.id, @name)
   }
 }
@@ -67,10 +74,37 @@ Invitation is backend.Change {
 export mutation withdraw(staff: Staff, edit db: State, edit tx: Tx, id: Text) {
   members.withdraw_invitation(edit tx, id, members.as_staff(staff), database)
   db.names.remove(id)
+  db.buyers.remove(id)
 }
 
-export mutation set_role(staff: Staff, edit _db: State, edit tx: Tx, id: Text, role: Role) {
-  members.set_role(edit tx, id, role.rank(), members.as_staff(staff), database)
+export mutation set_position(
+  staff: Staff,
+  edit db: State,
+  edit tx: Tx,
+  id: Text,
+  change: Edit<Position>,
+) -> Position {
+  member = tx.members.get(id) else fail calls.not_found("That account has been removed.")
+  position = change.over(position_of(db, id, member.role))
+  appoint(staff, edit db, edit tx, id, position)
+  position_of(db, id, position.role.rank())
+}
+
+fn position_of(db: State, id: Str, rank: Int) -> Position {
+  Position { role: roles.with_rank(rank), department_id: db.department_of(id, rank) }
+}
+
+fn appoint(staff: Staff, edit db: State, edit tx: Tx, id: Str, position: Position) {
+  members.set_role(edit tx, id, position.role.rank(), members.as_staff(staff), database)
+  if position.role is :buyer and position.department_id is some(department_id) {
+    if not db.departments.has(department_id) {
+      fail calls.invalid("That department has been removed.")
+    }
+
+    db.buyers.put(id, department_id)
+  } else {
+    db.buyers.remove(id)
+  }
 }
 
 // For someone who has left. They're signed out and can't sign in, and their rows stay.

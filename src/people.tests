@@ -1,15 +1,19 @@
-import test_tabs { open_tab }
+import calls { Seen }
+import test_tabs { css }
 import server/scenarios { TestClient, anonymous, checkpoint }
 import ./account { mailed_code, signed_in }
+import ./agency { open_agency }
+import ./departments { Named }
 import ./main { play }
 import ./people
 import ./reset
 import ./roles { Role }
 
 // Returns someone whom the admin has invited, and their account's id.
-pub fn invited(name: Str, role: Role = :buyer) -> (TestClient, Text) {
+pub fn invited(name: Str, role: Role = :buyer, department_id: Text? = none) -> (TestClient, Text) {
   (admin, since) = (signed_in("admin"), checkpoint())
-  admin.send(Server.people.invite(name, "{name}@example.com", role))
+  position = Position { role, department_id }
+  admin.send(Server.people.invite(Invitation { name, email: "{name}@example.com", position }))
   anonymous().send(Server.reset.set_password(mailed_code(name, since), "a-password"))
   (signed_in(name), id_of(admin, name))
 }
@@ -23,6 +27,7 @@ test "an admin invites another, demotes them, and disables them" with scenarios,
   play(() => {
     (office, since) = (signed_in("admin").open_tab("/account"), checkpoint())
     office.click("People")
+    office.click("Invite someone")
     office.type("Their name", "ann")
     office.type("Their email", "ann@example.com")
     office.type("Their role", "admin")
@@ -31,9 +36,13 @@ test "an admin invites another, demotes them, and disables them" with scenarios,
 
     ann = signed_in("ann")
     expect ann.send(Server.people.list()).size == 2
-    office.click("Make ann@example.com buyer")
+    office.click("Manage ann@example.com")
+    office.click("Change role or department")
+    office.type("Their role", "buyer")
+    office.click("Save")
     expect ann.send(Server.people.list()) fails e and e.kind is :forbidden
-    office.click("Disable ann@example.com")
+    office.click("Manage ann@example.com")
+    office.click("Disable")
     expect ann.send(Server.people.list()) fails e and e.kind is :signed_out
   })
 }
@@ -41,9 +50,10 @@ test "an admin invites another, demotes them, and disables them" with scenarios,
 test "a planner can't invite anyone, or change an account" with scenarios {
   play(() => {
     ((pat, _), (_, bo_id)) = (invited("pat", :planner), invited("bo"))
-    inviting = Server.people.invite("cy", "cy@example.com", :buyer)
+    inviting = Server.people.invite(Invitation { name: "cy", email: "cy@example.com" })
+    promotion = Edit.of(Position {}, Position { role: :planner })
     expect pat.send(inviting) fails e and e.kind is :forbidden
-    expect pat.send(Server.people.set_role(bo_id, :planner)) fails e and e.kind is :forbidden
+    expect pat.send(Server.people.set_position(bo_id, promotion)) fails e and e.kind is :forbidden
     expect pat.send(Server.people.set_disabled(bo_id, true)) fails e and e.kind is :forbidden
   })
 }
@@ -54,5 +64,35 @@ test "an admin can disable another, even the first, but not themselves" with sce
     ann.send(Server.people.set_disabled(id_of(ann, "admin"), true))
     expect first.send(Server.people.list()) fails e and e.kind is :signed_out
     expect ann.send(Server.people.set_disabled(ann_id, true)) fails e and e.kind is :forbidden
+  })
+}
+
+test "a buyer sees nothing until an admin gives them a department" with scenarios, test_tabs {
+  play(() => {
+    office = open_agency().admin.open_tab("/people")
+    (cy, _) = invited("cy")
+    expect cy.send(Server.departments.list()) fails e and e.message.contains("Ask an admin")
+
+    office.reload()
+    office.click("Manage cy@example.com")
+    office.click("Change role or department")
+    office.type("Their department", "Justice")
+    office.click("Save")
+    expect office.texts(css("tbody td:nth-child(4)")) == ["", "Health", "Justice", "Justice", ""]
+    expect cy.open_tab("/").is_visible("Buyer for Justice")
+  })
+}
+
+test "a department stays until its last buyer has left it" with scenarios {
+  play(() => {
+    us = open_agency()
+    removal = Server.departments.remove(Seen.of(Named { id: us.health, name: "Health" }))
+    expect us.admin.send(removal) fails e and e.message.contains("still has buyers")
+
+    as_buyer = Position { department_id: us.health }
+    promotion = Edit.of(as_buyer, Position { ..as_buyer, role: :planner })
+    saved = us.admin.send(Server.people.set_position(id_of(us.admin, "ann"), promotion))
+    expect saved == Position { role: :planner }
+    us.admin.send(removal)
   })
 }

@@ -9,7 +9,7 @@ pub State is saved_state.Stored {
 
   fn rules(before: State, after: State, edit tx: saved_state.Tx) {
     // A new table won't compile until it's listed here.
-    State { names: _, departments: _ } = after
+    State { names: _, departments: _, buyers: _ } = after
 
     directory_rules(before, after, edit tx)
   }
@@ -22,7 +22,10 @@ fn directory_rules(before: State, after: State, edit tx: saved_state.Tx) {
   tx.guard_rule("only an admin sets someone else's name", is_admin or only_own_name)
 
   same_departments = after.departments.all_changes(before.departments, (_, _, _) => false)
-  kept_departments =
-    tx.keeps_rule("only an admin keeps the departments", is_admin or same_departments)
+    and after.buyers.all_changes(before.buyers, (_, _, _) => false)
+  kept_departments = tx.keeps_rule(
+    "only an admin keeps the departments and their buyers",
+    is_admin or same_departments,
+  )
   proved require kept_departments
 }

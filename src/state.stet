@@ -25,9 +25,18 @@ pub type State {
   // By user id. Show these to others, and not email addresses.
   pub names: store.Table<Text, Name> = store.Table(),
   pub departments: NameTable = store.Table(),
+  pub buyers: store.Table<Text, Text> = store.Table(),  // each buyer's department, by user id
 }
 
 pub State is store.Tables
+
+// Returns the department that someone may act for. Only a buyer has one.
+pub fn State.department_of(self, user_id: Str, rank: Int) -> Text? {
+  // The rules and the mutations both call this, so only this claim would notice a mistake in it.
+  claim if result is some(id) { rank == Role.buyer.rank() and @buyers.row(user_id) == id }
+
+  if rank == Role.buyer.rank() { @buyers.get(user_id) } else { none }
+}
 
 pub const database = saved_state.Database<State>.new()
 

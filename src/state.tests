@@ -5,6 +5,8 @@ fn sample() -> State {
   var db = State {}
   db.departments.put("health", "Health")
   db.departments.put("justice", "Justice")
+  db.buyers.put("ann", "health")
+  db.buyers.put("bo", "justice")
   db
 }
 
@@ -29,8 +31,12 @@ test "only an admin sets someone else's name" {
     == "only an admin sets someone else's name"
 }
 
-test "only an admin keeps the departments" {
+test "only an admin keeps the departments and their buyers" {
+  rule = "only an admin keeps the departments and their buyers"
   expect broken_by("admin", db => db.departments.put("parks", "Parks")) is none
-  expect broken_by(each("ann", "pat"), db => db.departments.put("parks", "Parks"))
-    == "only an admin keeps the departments"
+  expect broken_by("admin", db => db.buyers.put("ann", "justice")) is none
+
+  user_id = each("ann", "pat")
+  expect broken_by(user_id, db => db.departments.put("parks", "Parks")) == rule
+  expect broken_by(user_id, db => db.buyers.put(user_id, "justice")) == rule
 }

@@ -60,7 +60,16 @@ view AccountMenu(me: Me) {
     <menus.Menu class="ghost account-menu" aria-label="Your account">
       view label() {
         <Avatar name={me.name}/>
-        <span class="who">{me.name}<small>{me.role.label}</small></span>
+        <span class="who">
+          {me.name}
+          <small>
+            if me.department is some(department) {
+              "Buyer for {department.name}"
+            } else {
+              {me.role.label}
+            }
+          </small>
+        </span>
       }
       <menus.MenuLink href="/account">"Change password"</menus.MenuLink>
       <menus.MenuItem on.click={Server.sign_out("/")}>"Sign out"</menus.MenuItem>
@@ -78,3 +87,10 @@ pub view VisitorLayout(children: view()) in Layout { <Doorway>children()</Doorwa
 // An input and its label. If what's typed is refused, Stet puts the reason after the label, inside
 // the div.
 pub view Field(label: Str, ...input) {<div><label>{label} <input .../></label></div>}
+
+pub view FormButtons(accept: Str, on.cancel) {
+  <footer>
+    <button type="button" on.click={on.cancel()}>"Cancel"</button>
+    <button class="primary">{accept}</button>
+  </footer>
+}

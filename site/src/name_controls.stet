@@ -5,7 +5,7 @@ import icons { Icon }
 import widgets/dialog
 import ../../src/account { Name }
 import ../../src/departments { Named }
-import ./layout { Field }
+import ./layout { Field, FormButtons }
 
 pub view NameButtons(named: Named, on.rename: Edit<Name>, on.remove: Seen<Named>) {
   live decision = calls.deciding_on(named)
@@ -50,10 +50,7 @@ pub view RenameDialog(named: Named, on.rename: Edit<Name>, on.close) {
     >
       <h2>"Rename {named.name}"</h2>
       <Field label="Name" value={edit @draft} required autofocus/>
-      <footer>
-        <button type="button" on.click={on.close()}>"Cancel"</button>
-        <button class="primary">"Save"</button>
-      </footer>
+      <FormButtons accept="Save" on.cancel={on.close()}/>
     </form>
   </dialog.Dialog>
 }
