@@ -2,7 +2,7 @@
 
 ## Open questions about the spec
 - **What does a buyer commit?** "Only a department's buyer can commit it" could mean the department or a contract. A department may have several contracts for one thing, of which only some fit, so a buyer commits one contract at a time.
-- **What about a contract that ends in the middle of a month?** A joint contract starts on the 1st, and "just before" is taken to mean the day before. Extensions are whole months, so such a contract never fits. It can be entered, and the app shows by how much it misses.
+- **What about a contract that ends in the middle of a month?** A joint contract starts on the 1st, and "just before" is taken to mean the day before. Extensions are whole months, so such a contract keeps its day and doesn't fit, unless an extension takes it to the end of a shorter month. The app shows by how much it misses.
 - **May departments see each other's contracts?** The app is meant to show who could join, so they may, values included. Only a department's own note on a contract is private.
 - **Which currency and time zone?** Values are whole dollars, and a day ends at midnight UTC.
 

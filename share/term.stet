@@ -1,0 +1,65 @@
+// When a contract can end, and so which joint starts it fits.
+import time { Date }
+import ./calendar { Month, is_eve_of, month_of }
+
+pub type EndDate = Date where 2000 <= it.year <= 2099, "Choose a date from 2000 to 2099."
+pub type ExtensionMonths = Int where 1 <= it <= 120, "An extension is 1 to 120 whole months."
+pub type Extensions = List<ExtensionMonths> where it.size <= 10, "Enter up to 10 extensions."
+
+// `ends_on` is the last day that's covered so far, and `extensions` are those still to be had.
+pub data Term { ends_on: EndDate, extensions: Extensions = [] }
+
+// Returns the last day that's covered once the first `count` extensions are taken. A count is the
+// only way to choose extensions, so none can be skipped or taken in part.
+pub fn Term.end_after(self, count: Size) -> Date {
+  require count <= @extensions.size
+  claim month_of(result) == month_of(@ends_on) + @extensions[..count].sum(it => Int(it))
+
+  if count == 0 { return @ends_on }
+  calendar.months_after(@end_after(count - 1), @extensions[count - 1])
+}
+
+// Returns how many extensions make the contract end just before `start`, or none if no number does.
+pub fn Term.extensions_needed(self, start: Month) -> Size? {
+  claim if result is some(count) {
+    count <= @extensions.size and is_eve_of(@end_after(count), start)
+  }
+
+  claim if result is none {
+    every count in 0..=@extensions.size { not is_eve_of(@end_after(count), start) }
+  }
+
+  // No department is told to join while it's still bound by the old contract.
+  claim if result is not none { @ends_on < calendar.first_day(start) }
+
+  for count in 0..=@extensions.size {
+    if is_eve_of(@end_after(count), start) { return count }
+  }
+
+  none
+}
+
+pub fn Term.fits(self, start: Month) -> Bool { @extensions_needed(start) is not none }
+
+// Returns the term once its next extension has been taken, or none if there's none to take.
+pub fn Term.extended(self) -> Term? {
+  if @extensions.is_empty() { return none }
+  Term { ends_on: try EndDate.of(@end_after(1)), extensions: @extensions[1..] }
+}
+
+// The closest that a contract can end on each side of a start that it doesn't fit.
+pub data Miss { too_early: Date?, too_late: Date? }
+
+pub fn Term.miss(self, start: Month) -> Miss {
+  ends = @possible_ends()
+  Miss {
+    too_early: ends.last_where(end => month_of(end) < start),
+    too_late: ends.first_where(end => month_of(end) >= start),
+  }
+}
+
+pub fn Term.possible_ends(self) -> List<Date> {
+  List.filled_by(@extensions.size + 1, count => @end_after(count))
+}
+
+pub fn Term.latest_end(self) -> Date { @end_after(@extensions.size) }

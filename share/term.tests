@@ -1,0 +1,46 @@
+import ./calendar { date, month }
+
+fn year_then_half() -> Term { Term { ends_on: date("2027-06-30"), extensions: [12, 6] } }
+
+test "a contract fits the month after each of its possible ends" {
+  expect year_then_half().extensions_needed(month("2027-07")) == 0
+  expect year_then_half().extensions_needed(month("2028-07")) == 1
+  expect year_then_half().extensions_needed(month("2029-01")) == 2
+}
+
+test "an extension can't be skipped or taken in part" {
+  expect not year_then_half().fits(month(each("2028-01", "2028-10")))
+}
+
+test "a gap or an overlap doesn't fit, however small" {
+  expect not year_then_half().fits(month(each("2027-06", "2027-08", "2029-02")))
+  expect not Term { ends_on: date(each("2027-06-29", "2027-07-01")) }.fits(month("2027-07"))
+}
+
+test "a miss has the nearest end on each side" {
+  expect year_then_half().miss(month("2028-10"))
+    == Miss { too_early: date("2028-06-30"), too_late: date("2028-12-31") }
+  expect year_then_half().miss(month("2027-06"))
+    == Miss { too_early: none, too_late: date("2027-06-30") }
+  expect year_then_half().miss(month("2029-03"))
+    == Miss { too_early: date("2028-12-31"), too_late: none }
+}
+
+test "taking an extension uses up the first" {
+  expect year_then_half().extended() == Term { ends_on: date("2028-06-30"), extensions: [6] }
+  expect Term { ends_on: date("2027-06-30") }.extended() is none
+}
+
+test "fits agree with stepping through the calendar" (months_on: u8, extensions: Extensions) {
+  var handover = date("2027-01-01").plus_months(months_on) else panic("that's in range")
+  term = Term { ends_on: handover.plus_days(-1) else panic("that's in range"), extensions }
+  var handovers: List<Date> = [handover]
+  for months in extensions {
+    handover = handover.plus_months(months) else panic("that's in range")
+    handovers.push(handover)
+  }
+
+  for start in month("2026-12")..=month_of(handover) + 1 {
+    expect term.extensions_needed(start) == handovers.find(calendar.first_day(start))
+  }
+}
