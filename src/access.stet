@@ -1,6 +1,6 @@
 // Who may see and do what. Queries and mutations ask here, and don't test the caller themselves.
 import calls
-import server/backend { User }
+import server/backend { Tx, User }
 import ./roles { Role }
 import ./state { Name, State }
 
@@ -20,4 +20,16 @@ pub fn viewer_for(db: State, user: User) -> Viewer {
 
 pub fn departments(db: State, _viewer: Viewer) -> List<(Text, Name)> {
   db.departments.all().to_list()
+}
+
+pub fn categories(db: State, _viewer: Viewer) -> List<(Text, Name)> {
+  db.categories.all().to_list()
+}
+
+// ## Changing things
+
+pub fn check_may_plan(tx: Tx) {
+  if not roles.may_plan(tx.role) {
+    fail calls.forbidden("Only the agency's planners can do that.")
+  }
 }

@@ -14,6 +14,7 @@ test "each route keeps users apart" with scenarios {
     :shared("/_calls/account/join"),
     :shared("/_calls/reset/*"),
     :shared("/_calls/departments/list"),
+    :shared("/_calls/categories/list"),
   ])
 }
 
@@ -40,6 +41,8 @@ test "only an admin can tell what a member's email address is" with scenarios {
 
 const only_for_admins = "/_calls/people/* /_calls/departments/* except /_calls/departments/list"
 
+const only_for_planners = "/_calls/categories/* except /_calls/categories/list"
+
 // This is called for each of two users, on one server. If the test can't make an export work, it
 // prints a line to add here, and a release waits for that.
 fn set_up_users(name: Str) -> Customer {
@@ -52,7 +55,7 @@ fn set_up_users(name: Str) -> Customer {
   Customer {
     people: [buyer],
     staff: [copy admin, copy planner],
-    staff_only: [only_for_admins],
+    staff_only: [only_for_admins, only_for_planners],
     refused: [(signed_out, "/_calls/account/me"), (planner, only_for_admins)],
     leavers: [(leaver, admin.new_call(Server.people.set_disabled(leaver_id, true)))],
   }

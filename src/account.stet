@@ -12,7 +12,7 @@ pub type Name = state.Name
 pub fn name_of(db: State, user_id: Str) -> Text { db.names.get(user_id) else "" }
 
 // Who is signed in, and what the page should offer them.
-pub data Me { name: Text, role: Role, department: Named?, is_admin: Bool }
+pub data Me { name: Text, role: Role, department: Named?, may_plan: Bool, is_admin: Bool }
 
 export query me(user: User, db: State) -> Me {
   role = roles.with_rank(user.role)
@@ -20,6 +20,7 @@ export query me(user: User, db: State) -> Me {
     name: name_of(db, user.id),
     role,
     department: own_department(db, user),
+    may_plan: roles.may_plan(user.role),
     is_admin: role is :admin,
   }
 }

@@ -1,6 +1,7 @@
 // The people whom most scenes need.
 import server/scenarios { TestClient }
 import ./account { signed_in }
+import ./categories
 import ./departments
 import ./people { invited }
 
@@ -12,6 +13,7 @@ pub data Agency {
   bo: TestClient,
   health: Text,
   justice: Text,
+  paper: Text,
 }
 
 pub fn open_agency() -> Agency {
@@ -21,5 +23,6 @@ pub fn open_agency() -> Agency {
   (pat, _) = invited("pat", :planner)
   (ann, _) = invited("ann", department_id: health)
   (bo, _) = invited("bo", department_id: justice)
-  Agency { admin, pat, ann, bo, health, justice }
+  paper = pat.send(Server.categories.add("Paper"))
+  Agency { admin, pat, ann, bo, health, justice, paper }
 }

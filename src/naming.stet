@@ -1,9 +1,12 @@
-// What the lists of names, such as the departments, have in common.
+// What the lists of departments and categories have in common.
 import calls
+import fields
 import unicode
 import ./state { Name, NameTable }
 
 pub data Named { key id: Text, name: Name }
+
+pub Named is fields.Fields
 
 pub fn in_order(rows: [(Text, Name)]) -> List<Named> {
   rows.map(((id, name)) => Named { id, name }).sorted_by(it => unicode.name_key(it.name))

@@ -14,6 +14,8 @@ pub table Role.rank(self) -> Int {
   :admin   => 5
 }
 
+pub fn may_plan(rank: Int) -> Bool { rank >= Role.planner.rank() }
+
 pub fn with_rank(rank: Int) -> Role {
   claim every role: Role {
     if role.rank() == rank { result == role }

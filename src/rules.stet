@@ -10,7 +10,7 @@ pub State is saved_state.Stored {
 
   fn rules(before: State, after: State, edit tx: saved_state.Tx) {
     // A new table won't compile until it's listed here.
-    State { names, departments, buyers } = after
+    State { names, departments, buyers, categories } = after
 
     // ## Who may change what
 
@@ -25,5 +25,11 @@ pub State is saved_state.Stored {
       is_admin or same_directory,
     )
     proved require kept_directory
+
+    is_planner = tx.role >= Role.planner.rank()
+    same_plans = categories.all_changes(before.categories, (_, _, _) => false)
+    kept_planning =
+      tx.keeps_rule("only a planner keeps the categories and plans", is_planner or same_plans)
+    proved require kept_planning
   }
 }

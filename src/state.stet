@@ -26,6 +26,7 @@ pub type State {
   pub names: store.Table<Text, Name> = store.Table(),
   pub departments: NameTable = store.Table(),
   pub buyers: store.Table<Text, Text> = store.Table(),  // each buyer's department, by user id
+  pub categories: NameTable = store.Table(),
 }
 
 pub State is store.Tables

@@ -7,6 +7,7 @@ fn sample() -> State {
   db.departments.put("justice", "Justice")
   db.buyers.put("ann", "health")
   db.buyers.put("bo", "justice")
+  db.categories.put("paper", "Paper")
   db
 }
 
@@ -39,4 +40,10 @@ test "only an admin keeps the departments and their buyers" {
   user_id = each("ann", "pat")
   expect broken_by(user_id, db => db.departments.put("parks", "Parks")) == rule
   expect broken_by(user_id, db => db.buyers.put(user_id, "justice")) == rule
+}
+
+test "only a planner keeps the categories and plans" {
+  rule = "only a planner keeps the categories and plans"
+  expect broken_by(each("pat", "admin"), db => db.categories.put("fuel", "Fuel")) is none
+  expect broken_by("ann", db => db.categories.put("fuel", "Fuel")) == rule
 }

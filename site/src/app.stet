@@ -2,6 +2,7 @@
 import calls { CallError }
 import site
 import ./account_screen
+import ./categories_screen
 import ./departments_screen
 import ./home_screen
 import ./layout { Doorway, Layout }

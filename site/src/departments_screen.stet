@@ -2,7 +2,7 @@
 import ../../src/account
 import ../../src/departments
 import ./layout { Shell }
-import ./name_controls { NameButtons }
+import ./name_controls { NameButtons, NewNameForm }
 
 view DepartmentsScreen() at "/departments" in Shell {
   live me = await Server.account.me()
@@ -13,8 +13,14 @@ view DepartmentsScreen() at "/departments" in Shell {
     <hgroup>
       <h1>"Departments"</h1><p>"Each has its own contracts, and its own buyers to commit them."</p>
     </hgroup>
+    if @me.is_admin {
+      <NewNameForm
+        noun="department"
+        example="Health"
+        on.add={_ = await Server.departments.add(value)}
+      />
+    }
   </header>
-  if @me.is_admin { <NewDepartmentForm/> }
   if @listed.is_empty() {
     <p class="empty">
       "Add the departments that the agency buys for, and then invite their buyers."
@@ -34,19 +40,4 @@ view DepartmentsScreen() at "/departments" in Shell {
       </li>
     }
   </ul>
-}
-
-view NewDepartmentForm() {
-  <form
-    class="row"
-    on.submit={
-      _ = await Server.departments.add(form)
-      form.reset()
-    }
-  >
-    <div>
-      <input name="name" aria-label="New department" placeholder="Such as Health" required/>
-    </div>
-    <button class="primary">"Add department"</button>
-  </form>
 }

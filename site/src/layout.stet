@@ -31,13 +31,12 @@ pub view Shell(children: view()) in Layout {
     <header>
       <Brand/>
       <nav>
+        if @me.may_plan {
+          <NavLink section="categories"><Icon name={icons.tags}/>"Categories"</NavLink>
+        }
         if @me.is_admin {
-          <a href="/departments" aria-current={if is_at("departments") { "page" }}>
-            <Icon name={icons.landmark}/>"Departments"
-          </a>
-          <a href="/people" aria-current={if is_at("people") { "page" }}>
-            <Icon name={icons.users}/>"People"
-          </a>
+          <NavLink section="departments"><Icon name={icons.landmark}/>"Departments"</NavLink>
+          <NavLink section="people"><Icon name={icons.users}/>"People"</NavLink>
         }
       </nav>
       <AccountMenu me={@me}/>
@@ -49,7 +48,11 @@ pub view Shell(children: view()) in Layout {
   <tooltips.Tooltips/>
 }
 
-fn is_at(section: Str) -> Bool { router.segments().first() == section }
+view NavLink(section: Str, children: view()) {
+  <a href="/{section}" aria-current={if router.segments().first() == section { "page" }}>
+    children()
+  </a>
+}
 
 view Brand() {
   <a class="brand" href="/"><Icon name={icons.align_end_vertical}/>"Coterm"</a>

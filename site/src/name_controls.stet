@@ -1,4 +1,4 @@
-// The controls for renaming and removing something that's known by its name.
+// The controls for adding, renaming and removing something that's known by its name.
 import calls { Edit, Seen }
 import editing { Draft }
 import icons { Icon }
@@ -6,6 +6,21 @@ import widgets/dialog
 import ../../src/account { Name }
 import ../../src/departments { Named }
 import ./layout { Field, FormButtons }
+
+pub view NewNameForm(noun: Str, example: Str, on.add: Name) {
+  fn add(name: Name) { await on.add(name) }
+
+  <form
+    class="row"
+    on.submit={
+      await add(form)
+      form.reset()
+    }
+  >
+    <div><input name="name" aria-label="New {noun}" placeholder="Such as {example}" required/></div>
+    <button class="primary">"Add {noun}"</button>
+  </form>
+}
 
 pub view NameButtons(named: Named, on.rename: Edit<Name>, on.remove: Seen<Named>) {
   live decision = calls.deciding_on(named)
