@@ -1,12 +1,13 @@
 // Who may see and do what. Queries and mutations ask here, and don't test the caller themselves.
 import calls
 import server/backend { Tx, User }
-import ./roles { Role }
-import ./state { Name, State }
+import server/private_rows
+import ./roles
+import ./state { Contract, Name, Note, State }
 
 // Someone who may see the contracts and plans. Only this module can make one, so a query can't skip
 // the check.
-pub check Viewer { role: Role, pub readonly department_id: Text? }
+pub check Viewer { department_id: Text? }
 
 pub fn viewer_for(db: State, user: User) -> Viewer {
   role = roles.with_rank(user.role)
@@ -15,8 +16,12 @@ pub fn viewer_for(db: State, user: User) -> Viewer {
     fail calls.forbidden("Ask an admin to say which department you buy for.")
   }
 
-  Viewer { role, department_id }
+  Viewer { department_id }
 }
+
+pub fn Viewer.buys_for(self, department_id: Str) -> Bool { @department_id == department_id }
+
+// ## Seeing things
 
 pub fn departments(db: State, _viewer: Viewer) -> List<(Text, Name)> {
   db.departments.all().to_list()
@@ -26,10 +31,45 @@ pub fn categories(db: State, _viewer: Viewer) -> List<(Text, Name)> {
   db.categories.all().to_list()
 }
 
+pub fn contracts(db: State, _viewer: Viewer) -> List<(Text, Contract)> {
+  db.contracts.all().to_list()
+}
+
+pub fn contract(db: State, _viewer: Viewer, id: Str) -> Contract { saved_contract(db, id) }
+
+fn saved_contract(db: State, id: Str) -> Contract {
+  db.contracts.get(id) else fail calls.not_found("That contract has been removed.")
+}
+
+// Returns none if the note is another department's.
+pub fn note(db: State, viewer: Viewer, contract_id: Str) -> Note? {
+  claim if result is not none {
+    db.notes.row(contract_id) is some(row) and row.owner == viewer.department_id
+  }
+
+  stored = try db.notes.get(contract_id)
+  stored.read(private_rows.read_as(try viewer.department_id))
+}
+
 // ## Changing things
 
 pub fn check_may_plan(tx: Tx) {
   if not roles.may_plan(tx.role) {
     fail calls.forbidden("Only the agency's planners can do that.")
   }
+}
+
+pub fn own_department(db: State, tx: Tx) -> Text {
+  db.department_of(tx.user_id, tx.role)
+    else fail calls.forbidden("Only a department's own buyer can do that.")
+}
+
+pub fn own_contract(db: State, tx: Tx, id: Str) -> Contract {
+  department_id = own_department(db, tx)
+  saved = saved_contract(db, id)
+  if saved.department_id != department_id {
+    fail calls.forbidden("That's another department's contract.")
+  }
+
+  saved
 }

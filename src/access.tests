@@ -1,7 +1,12 @@
 import server/access_test { Customer }
 import server/scenarios { anonymous }
 import server/two_worlds
+import ../share/calendar { date }
+import ../share/term { Term }
 import ./account { joined, signed_in }
+import ./agency { open_agency }
+import ./categories
+import ./contracts { Details }
 import ./departments
 import ./main { play }
 import ./people { Invitation, invited }
@@ -15,6 +20,8 @@ test "each route keeps users apart" with scenarios {
     :shared("/_calls/reset/*"),
     :shared("/_calls/departments/list"),
     :shared("/_calls/categories/list"),
+    :shared("/_calls/contracts/list /_calls/contracts/one"),
+    :shared_input("/_calls/contracts/*", "category_id"),
   ])
 }
 
@@ -39,6 +46,20 @@ test "only an admin can tell what a member's email address is" with scenarios {
   })
 }
 
+test "nobody outside a department can tell what its note says" with scenarios {
+  set_time_limit(5m)
+  two_worlds.run(play, worlds => {
+    us = open_agency()
+    details = us.paper_contract("Copier paper", 400_000, "2027-06-30", [12])
+    _ = worlds.secretly_either(
+      owner: us.ann,
+      outsiders: [us.bo, us.pat, us.admin, anonymous()],
+      () => us.ann.post_call(Server.contracts.add(Details { ..details, note: "Often late" })),
+      () => us.ann.post_call(Server.contracts.add(Details { ..details, note: "" })),
+    )
+  })
+}
+
 const only_for_admins = "/_calls/people/* /_calls/departments/* except /_calls/departments/list"
 
 const only_for_planners = "/_calls/categories/* except /_calls/categories/list"
@@ -52,6 +73,15 @@ fn set_up_users(name: Str) -> Customer {
   expect signed_out.post("/_calls/sign_out", "").status() == 204
   ((planner, _), (leaver, leaver_id)) =
     (invited("planner-{name}", :planner), invited("left-{name}", department_id: department_id))
+  category_id = planner.send(Server.categories.add("Feed for {name}"))
+  _ = buyer.send(Server.contracts.add(Details {
+    title: "Seed for {name}",
+    supplier: "Supplier to {name}",
+    category_id,
+    yearly_value: 5_000,
+    term: Term { ends_on: date("2027-06-30"), extensions: [12, 6] },
+  }))
+
   Customer {
     people: [buyer],
     staff: [copy admin, copy planner],

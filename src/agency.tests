@@ -1,7 +1,11 @@
 // The people whom most scenes need.
+import calls { Seen }
 import server/scenarios { TestClient }
+import ../share/calendar { date }
+import ../share/term { Extensions, Term }
 import ./account { signed_in }
 import ./categories
+import ./contracts { Details, Terms }
 import ./departments
 import ./people { invited }
 
@@ -25,4 +29,24 @@ pub fn open_agency() -> Agency {
   (bo, _) = invited("bo", department_id: justice)
   paper = pat.send(Server.categories.add("Paper"))
   Agency { admin, pat, ann, bo, health, justice, paper }
+}
+
+pub fn Agency.paper_contract(
+  self,
+  title: Str,
+  yearly_value: Int,
+  ends_on: Str,
+  extensions: Extensions,
+) -> Details {
+  Details {
+    title,
+    supplier: "Northmill",
+    category_id: @paper,
+    yearly_value,
+    term: Term { ends_on: date(ends_on), extensions },
+  }
+}
+
+pub fn terms_seen(person: TestClient, contract_id: Str) -> Seen<Terms> {
+  Seen.of(person.send(Server.contracts.one(contract_id)).terms)
 }

@@ -28,9 +28,19 @@ export mutation remove(edit db: State, edit tx: Tx, seen: Seen<Named>) {
   access.check_may_plan(tx)
   id = seen.value.id
   seen.check_unchanged(Named { id, name: saved_name(db, id) })
+  if db.contracts.count_by(it => it.category, id) > 0 {
+    fail calls.invalid("That category still has contracts.")
+  }
+
   db.categories.remove(id)
 }
 
-pub fn saved_name(db: State, id: Str) -> Name {
+pub fn check_exists(db: State, id: Str) {
+  if not db.categories.has(id) {
+    fail calls.invalid("Choose a category from the list.", field: "category_id")
+  }
+}
+
+fn saved_name(db: State, id: Str) -> Name {
   db.categories.get(id) else fail calls.not_found("That category has been removed.")
 }

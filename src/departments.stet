@@ -30,6 +30,10 @@ export mutation remove(_: Staff, edit db: State, seen: Seen<Named>) {
     fail calls.invalid("That department still has buyers. Move them to another first.")
   }
 
+  if db.contracts.count_by(it => it.department, id) > 0 {
+    fail calls.invalid("That department still has contracts.")
+  }
+
   db.departments.remove(id)
 }
 

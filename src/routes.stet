@@ -4,6 +4,7 @@ import server/http
 import ./account
 import ./account_mail
 import ./categories
+import ./contracts
 import ./departments
 import ./people
 import ./reset
@@ -20,6 +21,7 @@ pub fn config() -> http.Config {
 pub fn add(edit router: backend.Router) {
   account.add_routes(edit router)
   categories.add_routes(edit router)
+  contracts.add_routes(edit router)
   departments.add_routes(edit router)
   people.add_routes(edit router)
   reset.add_routes(edit router)

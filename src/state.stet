@@ -4,13 +4,21 @@ part rules
 
 import unicode
 import server/members
+import server/private_rows { Private }
 import server/saved_state
 import server/store
+import ../share/term { Term }
 import ./roles { Role }
 
 // A form shows the message that follows each `where`.
 pub type Name = Text
   where not it.is_blank() and it.char_count() <= 100, "Enter a name of up to 100 characters."
+
+pub type Note = Text where it.char_count() <= 2_000, "Keep the note to 2,000 characters."
+
+// In whole dollars.
+pub type YearlyValue = Int
+  where 1 <= it <= 100_000_000_000, "Enter a whole amount from 1 to 100 billion."
 
 // Two names that differ only in case or spacing count as the same.
 pub data UniqueNames { name: store.Index<Text> }
@@ -21,12 +29,34 @@ pub UniqueNames is store.Indexes<Text, Name> {
 
 pub type NameTable = store.Table<Text, Name, store.InMemory, UniqueNames>
 
+pub data Contract {
+  department_id: Text,
+  category_id: Text,
+  title: Name,
+  supplier: Name,
+  yearly_value: YearlyValue,
+  term: Term,
+}
+
+pub data ContractIndexes { department: store.Index<Text>, category: store.Index<Text> }
+
+pub ContractIndexes is store.Indexes<Text, Contract> {
+  fn add_keys(edit self, _id: Text, contract: Contract) {
+    @department.add(contract.department_id)
+    @category.add(contract.category_id)
+  }
+}
+
 pub type State {
   // By user id. Show these to others, and not email addresses.
   pub names: store.Table<Text, Name> = store.Table(),
   pub departments: NameTable = store.Table(),
   pub buyers: store.Table<Text, Text> = store.Table(),  // each buyer's department, by user id
   pub categories: NameTable = store.Table(),
+  pub contracts: store.Table<Text, Contract, store.InMemory, ContractIndexes> = store.Table(),
+
+  // By contract id. Each note's owner is the contract's department.
+  pub notes: store.Table<Text, Private<Note>> = store.Table(),
 }
 
 pub State is store.Tables

@@ -1,6 +1,20 @@
 // These tests break each rule in rules.stet on purpose. The mutations never do, so nothing else
 // would notice if a rule were weakened or removed.
 
+import ../share/calendar { date }
+
+// This fits a start in July 2027, or with its extension, July 2028.
+fn paper_for(department_id: Str) -> Contract {
+  Contract {
+    department_id,
+    category_id: "paper",
+    title: "Copier paper",
+    supplier: "Northmill",
+    yearly_value: 1_000,
+    term: Term { ends_on: date("2027-06-30"), extensions: [12] },
+  }
+}
+
 fn sample() -> State {
   var db = State {}
   db.departments.put("health", "Health")
@@ -8,6 +22,8 @@ fn sample() -> State {
   db.buyers.put("ann", "health")
   db.buyers.put("bo", "justice")
   db.categories.put("paper", "Paper")
+  db.contracts.put("anns", paper_for("health"))
+  db.contracts.put("bos", paper_for("justice"))
   db
 }
 
@@ -46,4 +62,23 @@ test "only a planner keeps the categories and plans" {
   rule = "only a planner keeps the categories and plans"
   expect broken_by(each("pat", "admin"), db => db.categories.put("fuel", "Fuel")) is none
   expect broken_by("ann", db => db.categories.put("fuel", "Fuel")) == rule
+}
+
+test "only a department's buyer changes its contracts" {
+  rule = "only a department's buyer changes its contracts"
+  expect broken_by("bo", db => db.contracts.put("new", paper_for("justice"))) is none
+  expect broken_by("bo", db => db.contracts.put("bos", paper_for("health"))) == rule
+
+  other = each("ann", "pat", "admin")
+  expect broken_by(other, db => db.contracts.put("new", paper_for("justice"))) == rule
+  expect broken_by(other, db => db.contracts.remove("bos")) == rule
+  expect broken_by(other, db => db.notes.put("bos", Private("justice", "Cheap"))) == rule
+}
+
+test "a contract's department and category exist" {
+  rule = "a contract's department and category exist"
+  misfiled = Contract { ..paper_for("health"), category_id: "gone" }
+  expect broken_by("ann", db => db.contracts.put("new", misfiled)) == rule
+  expect broken_by("admin", db => db.departments.remove("health")) == rule
+  expect broken_by("pat", db => db.categories.remove("paper")) == rule
 }

@@ -1,0 +1,110 @@
+// The departments' current contracts. Everyone sees them, and each department's buyers keep its
+// own.
+import calls { Edit, Seen }
+import server/backend { Tx, User }
+import server/private_rows { Private }
+import ../share/term { Term }
+import ./access { Viewer }
+import ./categories
+import ./state { Contract, Name, Note, State, YearlyValue }
+
+// What a buyer enters. Only the department's own buyers are sent its `note`.
+pub data Details {
+  title: Name,
+  supplier: Name,
+  category_id: Text,
+  yearly_value: YearlyValue,
+  term: Term,
+  note: Note = "",
+}
+
+// What a decision about a contract rests on, as the buyer saw it.
+pub data Terms { key id: Text, yearly_value: YearlyValue, term: Term }
+
+pub data Listed { terms: Terms, details: Details, department: Text, category: Text, is_own: Bool }
+
+pub fn terms_of(id: Str, contract: Contract) -> Terms {
+  Terms { id, yearly_value: contract.yearly_value, term: contract.term }
+}
+
+fn details_of(contract: Contract, note: Note) -> Details {
+  Contract { title, supplier, category_id, yearly_value, .. } = contract
+  Details { title, supplier, category_id, yearly_value, term: contract.term, note }
+}
+
+fn listed(db: State, viewer: Viewer, id: Str, contract: Contract) -> Listed {
+  Listed {
+    terms: terms_of(id, contract),
+    details: details_of(contract, access.note(db, viewer, id) else ""),
+    department: db.departments.get(contract.department_id) else "",
+    category: db.categories.get(contract.category_id) else "",
+    is_own: viewer.buys_for(contract.department_id),
+  }
+}
+
+export query list(user: User, db: State) -> List<Listed> {
+  viewer = access.viewer_for(db, user)
+  access.contracts(db, viewer).map(((id, contract)) => listed(db, viewer, id, contract))
+}
+
+export query one(user: User, db: State, id: Text) -> Listed {
+  viewer = access.viewer_for(db, user)
+  listed(db, viewer, id, access.contract(db, viewer, id))
+}
+
+export mutation add(edit db: State, edit tx: Tx, details: Details) -> Text {
+  department_id = access.own_department(db, tx)
+  id = tx.new_id()
+  save(edit db, id, department_id, details)
+  id
+}
+
+export mutation update(
+  user: User,
+  edit db: State,
+  edit tx: Tx,
+  id: Text,
+  change: Edit<Details>,
+) -> Details {
+  saved = access.own_contract(db, tx, id)
+  note = access.note(db, access.viewer_for(db, user), id) else ""
+  details = change.over(details_of(saved, note))
+  save(edit db, id, saved.department_id, details)
+  details
+}
+
+// Records that the department has taken the contract's next extension.
+export mutation extend(edit db: State, edit tx: Tx, seen: Seen<Terms>) {
+  id = seen.value.id
+  var contract = access.own_contract(db, tx, id)
+  seen.check_unchanged(terms_of(id, contract))
+  if contract.term.extensions.is_empty() {
+    fail calls.invalid("That contract has no extensions left.")
+  }
+
+  contract.term =
+    contract.term.extended() else fail calls.invalid("A contract can't run past 2099.")
+  db.contracts.put(id, contract)
+}
+
+export mutation remove(edit db: State, edit tx: Tx, seen: Seen<Terms>) {
+  id = seen.value.id
+  seen.check_unchanged(terms_of(id, access.own_contract(db, tx, id)))
+  db.contracts.remove(id)
+  db.notes.remove(id)
+}
+
+fn save(edit db: State, id: Str, department_id: Str, details: Details) {
+  Details { title, supplier, category_id, yearly_value, note, .. } = details
+  categories.check_exists(db, category_id)
+  db.contracts.put(id, Contract {
+    department_id,
+    category_id,
+    title,
+    supplier,
+    yearly_value,
+    term: details.term,
+  })
+
+  db.notes.put(id, Private(department_id, note))
+}

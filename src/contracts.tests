@@ -1,0 +1,82 @@
+import server/scenarios { anonymous, kill, start }
+import ../share/calendar { date }
+import ./account { joined }
+import ./agency { open_agency, terms_seen }
+import ./main { play }
+import ./naming { Named }
+import ./people { invited }
+
+with scenarios
+
+test "a contract is added once, even if it's sent again after a crash" {
+  play(() => {
+    us = open_agency()
+    same_call = us.ann.with_header("idempotency-key", "k1")
+    details = us.paper_contract("Copier paper", 400_000, "2027-06-30", [12, 6])
+    _ = same_call.send(Server.contracts.add(details))
+    kill()
+    start([])
+    _ = same_call.send(Server.contracts.add(details))
+    expect us.ann.send(Server.contracts.list()).map(it => it.details) == [details]
+  })
+}
+
+test "only a department's own buyers change its contracts" {
+  play(() => {
+    us = open_agency()
+    details = us.paper_contract("Copier paper", 400_000, "2027-06-30", [12])
+    id = us.ann.send(Server.contracts.add(details))
+    (seen, change) =
+      (terms_seen(us.ann, id), Edit.of(details, Details { ..details, yearly_value: 1 }))
+    for other in [us.bo, us.pat, us.admin] {
+      expect other.send(Server.contracts.update(id, change)) fails e and e.kind is :forbidden
+      expect other.send(Server.contracts.extend(seen)) fails e and e.kind is :forbidden
+      expect other.send(Server.contracts.remove(seen)) fails e and e.kind is :forbidden
+    }
+
+    expect us.pat.send(Server.contracts.add(details)) fails e and e.kind is :forbidden
+    (colleague, _) = invited("cy", department_id: us.health)
+    colleague.send(Server.contracts.remove(seen))
+  })
+}
+
+test "a stranger sees no contracts" {
+  play(() => {
+    us = open_agency()
+    id = us.ann.send(Server.contracts.add(us.paper_contract("Copier paper", 1, "2027-06-30", [])))
+    newcomer = joined("cy")
+    expect anonymous().send(Server.contracts.list()) fails e and e.kind is :signed_out
+    expect newcomer.send(Server.contracts.list()) fails e and e.kind is :forbidden
+    expect newcomer.send(Server.contracts.one(id)) fails e and e.kind is :forbidden
+  })
+}
+
+test "extensions are recorded in order, and a screen that's behind can't take a second" {
+  play(() => {
+    us = open_agency()
+    id = us.ann.send(Server.contracts.add(us.paper_contract("Copier paper", 1, "2027-06-30", [
+      12, 6,
+    ])))
+    seen = terms_seen(us.ann, id)
+    us.ann.send(Server.contracts.extend(seen))
+    expect us.ann.send(Server.contracts.extend(seen)) fails e and e.code == "changed_elsewhere"
+    expect terms_seen(us.ann, id).value.term
+      == Term { ends_on: date("2028-06-30"), extensions: [6] }
+
+    us.ann.send(Server.contracts.extend(terms_seen(us.ann, id)))
+    expect us.ann.send(Server.contracts.extend(terms_seen(us.ann, id))) fails e
+      and e.message == "That contract has no extensions left."
+  })
+}
+
+test "a contract needs a category, which then can't be removed" {
+  play(() => {
+    us = open_agency()
+    details = us.paper_contract("Copier paper", 1, "2027-06-30", [])
+    expect us.ann.send(Server.contracts.add(Details { ..details, category_id: "gone" })) fails e
+      and e.message == "Choose a category from the list."
+    _ = us.ann.send(Server.contracts.add(details))
+    removal = Server.categories.remove(Seen.of(Named { id: us.paper, name: "Paper" }))
+    expect us.pat.send(removal) fails e and e.message.contains("still has contracts")
+  })
+}
