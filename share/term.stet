@@ -2,9 +2,13 @@
 import time { Date }
 import ./calendar { Month, is_eve_of, month_of }
 
+pub const max_extensions = 10
+
 pub type EndDate = Date where 2000 <= it.year <= 2099, "Choose a date from 2000 to 2099."
 pub type ExtensionMonths = Int where 1 <= it <= 120, "An extension is 1 to 120 whole months."
-pub type Extensions = List<ExtensionMonths> where it.size <= 10, "Enter up to 10 extensions."
+
+pub type Extensions = List<ExtensionMonths>
+  where it.size <= max_extensions, "Enter up to 10 extensions."
 
 // `ends_on` is the last day that's covered so far, and `extensions` are those still to be had.
 pub data Term { ends_on: EndDate, extensions: Extensions = [] }

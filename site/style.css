@@ -8,6 +8,9 @@
 .account-menu { height: auto; padding-block: 0.25rem }
 .who { display: grid; text-align: start; line-height: 1.2 }
 .who small { color: var(--muted-foreground); font-weight: 400 }
+.two-lines { display: grid; line-height: 1.3; overflow-wrap: anywhere }
+.two-lines small { color: var(--muted-foreground); font-weight: 400 }
+.note { white-space: pre-wrap; overflow-wrap: anywhere }
 .short-form { max-width: 28rem }
 
 .doorway { max-width: 28rem; padding-top: 10vh }

@@ -1,6 +1,7 @@
 // Joining, signing in, and a user's own account.
 import calls
-import server/backend { Password, Session, User }
+import time
+import server/backend { Now, Password, Session, User }
 import ../share/joining { anyone_may_join }
 import ./account_mail
 import ./naming { Named }
@@ -11,10 +12,18 @@ pub type Name = state.Name
 
 pub fn name_of(db: State, user_id: Str) -> Text { db.names.get(user_id) else "" }
 
-// Who is signed in, and what the page should offer them.
-pub data Me { name: Text, role: Role, department: Named?, may_plan: Bool, is_admin: Bool }
+// Who is signed in, and what the page should offer them. The page goes by the server's date, so
+// that the two agree on what has ended.
+pub data Me {
+  name: Text,
+  role: Role,
+  department: Named?,
+  may_plan: Bool,
+  is_admin: Bool,
+  today: time.Date,
+}
 
-export query me(user: User, db: State) -> Me {
+export query me(user: User, now: Now, db: State) -> Me {
   role = roles.with_rank(user.role)
   Me {
     name: name_of(db, user.id),
@@ -22,6 +31,7 @@ export query me(user: User, db: State) -> Me {
     department: own_department(db, user),
     may_plan: roles.may_plan(user.role),
     is_admin: role is :admin,
+    today: time.date(now),
   }
 }
 

@@ -3,6 +3,9 @@ import calls { CallError }
 import site
 import ./account_screen
 import ./categories_screen
+import ./contract_forms
+import ./contract_screen
+import ./contracts_screen
 import ./departments_screen
 import ./home_screen
 import ./layout { Doorway, Layout }

@@ -31,6 +31,7 @@ pub view Shell(children: view()) in Layout {
     <header>
       <Brand/>
       <nav>
+        <NavLink section="contracts"><Icon name={icons.file_text}/>"Contracts"</NavLink>
         if @me.may_plan {
           <NavLink section="categories"><Icon name={icons.tags}/>"Categories"</NavLink>
         }

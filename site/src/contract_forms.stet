@@ -1,0 +1,125 @@
+// The screens on which a buyer enters or edits a contract.
+import editing { Draft }
+import icons { Icon }
+import locale
+import router
+import ../../share/term { Term }
+import ../../src/categories
+import ../../src/contracts { Details }
+import ../../src/departments { Named }
+import ./layout { Field, FormButtons, Shell }
+
+view NewContractScreen() at "/contracts/new" in Shell {
+  live choices = await Server.categories.list()
+  var draft = Draft<Details>.blank()
+
+  <title>"Add a contract"</title>
+  <form
+    class="card contract-form"
+    edits={edit @draft}
+    key={1}
+    on.submit={
+      id = await Server.contracts.add(form)
+      router.push("/contracts/{id}")
+    }
+  >
+    <h1>"Add a contract"</h1>
+    if @choices.is_empty() {
+      <p class="alert warning">"There are no categories yet. Ask a planner to add one."</p>
+    }
+    <ContractFields draft={edit @draft} choices={@choices}/>
+    <FormButtons accept="Add contract" on.cancel={router.push("/contracts")}/>
+  </form>
+}
+
+view EditContractScreen(id: Text) at "/contracts/{id}/edit" in Shell {
+  live choices = await Server.categories.list()
+  live contract = await Server.contracts.one(id)
+  var draft = Draft.of(@contract.details)
+
+  <title>"Edit {@contract.details.title}"</title>
+  <form
+    class="card contract-form"
+    edits={edit @draft}
+    key={id}
+    on.submit={
+      await Server.contracts.update(id, form)
+      router.push("/contracts/{id}")
+    }
+  >
+    <h1>"Edit contract"</h1>
+    <ContractFields draft={edit @draft} choices={@choices}/>
+    <FormButtons accept="Save" on.cancel={router.push("/contracts/{id}")}/>
+  </form>
+}
+
+view ContractFields(edit draft: Draft<Details>, choices: List<Named>) {
+  <Field label="Name" value={edit @draft.title} required/>
+  <div class="field-pairs">
+    <Field label="Supplier" value={edit @draft.supplier} required/>
+    <div>
+      <label>
+        "Category"
+        <select value={edit @draft.category_id} required>
+          <option value="">"Choose one"</option>
+          for category in choices { <option value={category.id}>{category.name}</option> }
+        </select>
+      </label>
+    </div>
+    <Field
+      label="Yearly value, in dollars"
+      value={edit @draft.yearly_value}
+      inputmode="numeric"
+      required
+    />
+    <Field label="Last day, as it stands" type="date" value={edit @draft.term.ends_on} required/>
+  </div>
+  <ExtensionFields draft={edit @draft.term}/>
+  <div>
+    <label>
+      "Private note"
+      <textarea
+        value={edit @draft.note}
+        placeholder="Only your department's buyers can read this."
+      ></textarea>
+    </label>
+  </div>
+}
+
+view ExtensionFields(edit draft: Draft<Term>) {
+  live ends = @draft.value()?.possible_ends() else []
+
+  <fieldset>
+    <legend>"Optional extensions still to come, in order"</legend>
+    for i, _ in @draft.extensions key i {
+      <div class="row extension">
+        <span class="badge">"{i + 1}"</span>
+        <div class="input">
+          <input
+            aria-label="Extension {i + 1}, in months"
+            inputmode="numeric"
+            value={edit @draft.extensions[i]}
+            required
+          />
+          "months"
+        </div>
+        if @ends.get(i + 1) is some(end) { <output class="muted">"to {locale.date(end)}"</output> }
+      </div>
+    }
+    <div class="row">
+      <button
+        type="button"
+        class="small"
+        disabled={@draft.extensions.size >= term.max_extensions}
+        on.click={@draft.extensions.add().set(12)}
+      >
+        <Icon name={icons.plus}/>"Add an extension"
+      </button>
+      if not @draft.extensions.is_empty() {
+        <button type="button" class="ghost small" on.click={_ = @draft.extensions.pop()}>
+          "Remove the last"
+        </button>
+      }
+    </div>
+  </fieldset>
+}

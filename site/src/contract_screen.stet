@@ -1,0 +1,113 @@
+// One contract, with each date on which it could end.
+import calls
+import icons { Icon }
+import locale
+import router
+import widgets/dialog
+import ../../share/calendar
+import ../../src/account
+import ../../src/contracts { Listed, Terms }
+import ./layout { Shell }
+import ./words
+
+view ContractScreen(id: Text) at "/contracts/{id}" in Shell {
+  live me = await Server.account.me()
+  live contract = await Server.contracts.one(id)
+  live details = @contract.details
+
+  <title>{@details.title}</title>
+  <header>
+    <hgroup>
+      <h1>{@details.title}</h1>
+      <p>"{@contract.department} · {@contract.category} · {@details.supplier}"</p>
+    </hgroup>
+    if @contract.is_own {
+      <RemoveButton contract={@contract}/>
+      <a class="button" href="/contracts/{id}/edit"><Icon name={icons.pencil}/>"Edit"</a>
+    }
+  </header>
+  if @details.term.ends_on < @me.today and not @details.term.extensions.is_empty() {
+    <p class="alert warning">
+      "This contract has ended, so no plan counts it. If it was extended in time, its buyer can mark that below."
+    </p>
+  }
+  <dl class="stats">
+    <div><dt>"Yearly value"</dt><dd>{words.money(@details.yearly_value)}</dd></div>
+    <div><dt>"Ends"</dt><dd>{locale.date(@details.term.ends_on)}</dd></div>
+    <div><dt>"With every extension"</dt><dd>{locale.date(@details.term.latest_end())}</dd></div>
+  </dl>
+  <div class="columns">
+    <section class="wide"><h2>"When it could end"</h2><PossibleEnds contract={@contract}/></section>
+    if @contract.is_own {
+      <section>
+        <h2>"Private note"</h2>
+        if not @details.note.is_blank() { <p class="note">{@details.note}</p> }
+        <p class="muted">"Only the buyers for {@contract.department} can read a note here."</p>
+      </section>
+    }
+  </div>
+}
+
+view PossibleEnds(contract: Listed) {
+  live term = contract.terms.term
+
+  <ol class="list">
+    for count, end in @term.possible_ends() key count {
+      <li>
+        <div>
+          <strong>{locale.date(end)}</strong>
+          <small>
+            if count == 0 {
+              "With no extension"
+            } else {
+              "Extended by {words.extensions(@term.extensions[..count])}"
+            }
+          </small>
+        </div>
+        if count == 1 and contract.is_own {
+          <ExtendButton terms={contract.terms} title={contract.details.title}/>
+        }
+        if calendar.is_month_end(end) {
+          <span class="badge primary">
+            "Fits a start in {words.month(calendar.month_of(end) + 1)}"
+          </span>
+        } else {
+          <span class="badge">"Mid-month, so it fits no start"</span>
+        }
+      </li>
+    }
+  </ol>
+}
+
+pub view ExtendButton(terms: Terms, title: Text) {
+  live decision = calls.deciding_on(terms)
+
+  fn extend() {
+    question = "Has {title} been extended to {locale.date(terms.term.end_after(1))}?"
+    detail = "Mark this once it's agreed with the supplier."
+    if await dialog.confirm(question, detail: detail, accept: "Yes, it's extended") {
+      await Server.contracts.extend(@decision.seen)
+    }
+  }
+
+  <button class="small" aria-label="Mark as extended: {title}" on.click={await extend()}>
+    "Mark as extended"
+  </button>
+}
+
+view RemoveButton(contract: Listed) {
+  live decision = calls.deciding_on(contract.terms)
+
+  fn remove() {
+    if await dialog.confirm(
+      "Remove {contract.details.title}?",
+      accept: "Remove it",
+      is_destructive: true,
+    ) {
+      await Server.contracts.remove(@decision.seen)
+      router.replace("/contracts")
+    }
+  }
+
+  <button class="ghost" on.click={await remove()}><Icon name={icons.trash_2}/>"Remove"</button>
+}

@@ -1,0 +1,19 @@
+// How the page writes amounts, months and extensions.
+import locale
+import ../../share/calendar { Month }
+import ../../share/term { ExtensionMonths }
+
+const currency = "USD"
+
+pub fn money(amount: Int) -> Text { locale.money(amount, currency, decimals: 0) }
+
+pub fn month(number: Month) -> Text { locale.date(calendar.first_day(number), :month_and_year) }
+
+// As in "12 + 6 months".
+pub fn extensions(lengths: [ExtensionMonths]) -> Text {
+  match lengths {
+    [] => "None"
+    [1] => "1 month"
+    else => "{lengths.map(it => "{it}").join(" + ")} months"
+  }
+}

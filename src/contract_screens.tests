@@ -1,0 +1,71 @@
+import test_tabs { css }
+import server/scenarios
+import ./agency { open_agency }
+import ./contracts
+import ./main { play }
+
+with scenarios, test_tabs
+
+test "a buyer enters a contract, and is told of each mistake" {
+  play(() => {
+    tab = open_agency().ann.open_tab("/contracts/new")
+    tab.type("Name", "Copier paper")
+    tab.type("Supplier", "Northmill")
+    tab.type("Category", "Paper")
+    tab.type("Yearly value, in dollars", "0")
+    tab.type("Last day, as it stands", "2027-06-30")
+    for _ in 0..3 { tab.click("Add an extension") }
+    tab.click("Remove the last")
+    tab.type("Extension 2, in months", "0")
+    tab.type("Private note", "Often late")
+    tab.click("Add contract")
+    expect tab.is_visible("Enter a whole amount from 1 to 100 billion.")
+    expect tab.is_visible("An extension is 1 to 120 whole months.")
+
+    tab.type("Yearly value, in dollars", "400000")
+    tab.type("Extension 2, in months", "6")
+    expect tab.texts(css("output")) == ["to Jun 30, 2028", "to Dec 31, 2028"]
+    tab.click("Add contract")
+    expect tab.texts(css(".stats dd")) == ["$400,000", "Jun 30, 2027", "Dec 31, 2028"]
+    expect tab.texts(css("li .badge"))
+      == ["Fits a start in July 2027", "Fits a start in July 2028", "Fits a start in January 2029"]
+    expect tab.is_visible("Often late")
+  })
+}
+
+test "a buyer extends, edits and removes a contract, which others can only read" {
+  play(() => {
+    us = open_agency()
+    id = us.ann.send(Server.contracts.add(us.paper_contract("Copier paper", 400_000, "2027-06-30", [
+      12, 6,
+    ])))
+    expect us.bo.open_tab("/contracts/{id}").count(css("main button, main .button")) == 0
+
+    tab = us.ann.open_tab("/contracts/{id}")
+    tab.click("Mark as extended: Copier paper")
+    tab.click("Yes, it's extended")
+    tab.click("Edit")
+    tab.type("Yearly value, in dollars", "450000")
+    tab.click("Save")
+    expect tab.texts(css(".stats dd")) == ["$450,000", "Jun 30, 2028", "Dec 31, 2028"]
+    tab.click("Remove")
+    tab.click("Remove it")
+    expect tab.is_visible("No contracts have been entered yet.")
+  })
+}
+
+test "a buyer's table has their own contracts, until they ask for everyone's" {
+  play(() => {
+    us = open_agency()
+    _ = us.ann.send(Server.contracts.add(us.paper_contract("Copier paper", 400_000, "2027-06-30", [
+      12, 6,
+    ])))
+    _ = us.bo.send(Server.contracts.add(us.paper_contract("Court forms", 90_000, "2027-02-28", [])))
+    tab = us.ann.open_tab("/contracts")
+    expect tab.texts(css("tbody td"))[1..]
+      == ["Health", "Paper", "$400,000", "Jun 30, 2027", "12 + 6 months", "Dec 31, 2028"]
+    tab.click("All departments")
+    expect tab.texts(css("tbody a")) == ["Court forms", "Copier paper"]
+    expect tab.is_visible("Ended Feb 28, 2027")
+  })
+}
