@@ -17,6 +17,7 @@ pub data Term { ends_on: EndDate, extensions: Extensions = [] }
 // only way to choose extensions, so none can be skipped or taken in part.
 pub fn Term.end_after(self, count: Size) -> Date {
   require count <= @extensions.size
+  claim terminates
   claim month_of(result) == month_of(@ends_on) + @extensions[..count].sum(it => Int(it))
 
   if count == 0 { return @ends_on }
@@ -44,6 +45,27 @@ pub fn Term.extensions_needed(self, start: Month) -> Size? {
 }
 
 pub fn Term.fits(self, start: Month) -> Bool { @extensions_needed(start) is not none }
+
+// Returns the months that the contract fits, in order.
+pub fn Term.starts(self) -> List<Month> {
+  claim every start: Month {
+    if @fits(start) { result.has(start) }
+  }
+
+  var found = List<Month>()
+  for count in 0..=@extensions.size {
+    invariant every fewer in 0..count {
+      every start: Month {
+        if is_eve_of(@end_after(fewer), start) { found.has(start) }
+      }
+    }
+
+    end = @end_after(count)
+    if calendar.is_month_end(end) { found.push(month_of(end) + 1) }
+  }
+
+  found
+}
 
 // Returns the term once its next extension has been taken, or none if there's none to take.
 pub fn Term.extended(self) -> Term? {

@@ -2,10 +2,11 @@
 import calls { Seen }
 import server/scenarios { TestClient }
 import ../share/calendar { date }
+import ../share/spending { Terms }
 import ../share/term { Extensions, Term }
 import ./account { signed_in }
 import ./categories
-import ./contracts { Details, Terms }
+import ./contracts { Details }
 import ./departments
 import ./people { invited }
 

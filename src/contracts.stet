@@ -3,10 +3,11 @@
 import calls { Edit, Seen }
 import server/backend { Tx, User }
 import server/private_rows { Private }
+import ../share/spending { Terms, YearlyValue }
 import ../share/term { Term }
 import ./access { Viewer }
 import ./categories
-import ./state { Contract, Name, Note, State, YearlyValue }
+import ./state { Contract, Name, Note, State }
 
 // What a buyer enters. Only the department's own buyers are sent its `note`.
 pub data Details {
@@ -17,9 +18,6 @@ pub data Details {
   term: Term,
   note: Note = "",
 }
-
-// What a decision about a contract rests on, as the buyer saw it.
-pub data Terms { key id: Text, yearly_value: YearlyValue, term: Term }
 
 pub data Listed { terms: Terms, details: Details, department: Text, category: Text, is_own: Bool }
 
@@ -55,7 +53,8 @@ export query one(user: User, db: State, id: Text) -> Listed {
 export mutation add(edit db: State, edit tx: Tx, details: Details) -> Text {
   department_id = access.own_department(db, tx)
   id = tx.new_id()
-  save(edit db, id, department_id, details)
+  db.contracts.insert(id, contract_from(db, department_id, details))
+  db.notes.insert(id, Private(department_id, details.note))
   id
 }
 
@@ -69,7 +68,9 @@ export mutation update(
   saved = access.own_contract(db, tx, id)
   note = access.note(db, access.viewer_for(db, user), id) else ""
   details = change.over(details_of(saved, note))
-  save(edit db, id, saved.department_id, details)
+  edited = contract_from(db, saved.department_id, details)
+  db.contracts.put(id, edited)
+  db.notes.put(id, Private(saved.department_id, details.note))
   details
 }
 
@@ -94,17 +95,8 @@ export mutation remove(edit db: State, edit tx: Tx, seen: Seen<Terms>) {
   db.notes.remove(id)
 }
 
-fn save(edit db: State, id: Str, department_id: Str, details: Details) {
-  Details { title, supplier, category_id, yearly_value, note, .. } = details
+fn contract_from(db: State, department_id: Str, details: Details) -> Contract {
+  Details { title, supplier, category_id, yearly_value, .. } = details
   categories.check_exists(db, category_id)
-  db.contracts.put(id, Contract {
-    department_id,
-    category_id,
-    title,
-    supplier,
-    yearly_value,
-    term: details.term,
-  })
-
-  db.notes.put(id, Private(department_id, note))
+  Contract { department_id, category_id, title, supplier, yearly_value, term: details.term }
 }

@@ -7,6 +7,7 @@ import server/members
 import server/private_rows { Private }
 import server/saved_state
 import server/store
+import ../share/spending { YearlyValue }
 import ../share/term { Term }
 import ./roles { Role }
 
@@ -15,10 +16,6 @@ pub type Name = Text
   where not it.is_blank() and it.char_count() <= 100, "Enter a name of up to 100 characters."
 
 pub type Note = Text where it.char_count() <= 2_000, "Keep the note to 2,000 characters."
-
-// In whole dollars.
-pub type YearlyValue = Int
-  where 1 <= it <= 100_000_000_000, "Enter a whole amount from 1 to 100 billion."
 
 // Two names that differ only in case or spacing count as the same.
 pub data UniqueNames { name: store.Index<Text> }

@@ -5,8 +5,9 @@ import locale
 import router
 import widgets/dialog
 import ../../share/calendar
+import ../../share/spending { Terms }
 import ../../src/account
-import ../../src/contracts { Listed, Terms }
+import ../../src/contracts { Listed }
 import ./layout { Shell }
 import ./words
 

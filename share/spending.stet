@@ -1,0 +1,88 @@
+// How much yearly spending a joint contract would bring together, and the month that brings the
+// most.
+import time { Date }
+import ./calendar { Month, month_of }
+import ./term { Term }
+
+// In whole dollars.
+pub type YearlyValue = Int
+  where 1 <= it <= 100_000_000_000, "Enter a whole amount from 1 to 100 billion."
+
+// All that planning needs to know of a contract, and all that a decision about one rests on.
+pub data Terms { key id: Text, yearly_value: YearlyValue, term: Term }
+
+// A contract that has ended can't be extended any more, so it can't join.
+pub fn Terms.can_join(self, start: Month, today: Date) -> Bool {
+  claim if result { month_of(today) < start }
+
+  today <= @term.ends_on and @term.fits(start)
+}
+
+pub fn joined_at(contracts: [Terms], start: Month, today: Date) -> Int {
+  claim result
+    == contracts.sum(it => if it.can_join(start, today) { Int(it.yearly_value) } else { 0 })
+  claim result >= 0
+  claim (result > 0) == any contract in contracts { contract.can_join(start, today) }
+
+  var total = 0
+  for contract in contracts {
+    if contract.can_join(start, today) { total += contract.yearly_value }
+  }
+
+  total
+}
+
+pub data Best { start: Month, total: Int }
+
+// Returns the month that brings together the most, or none if nothing can join in any month. A tie
+// goes to the earlier month.
+pub fn best(contracts: [Terms], today: Date) -> Best? {
+  claim every start: Month { joined_at(contracts, start, today) <= (result?.total else 0) }
+  claim if result is some(found) {
+    found.total == joined_at(contracts, found.start, today)
+      and found.total > 0
+      and found.start > month_of(today)
+  }
+
+  claim if result is some(found) {
+    every earlier: Month {
+      if earlier < found.start { joined_at(contracts, earlier, today) < found.total }
+    }
+  }
+
+  var leader: Best? = none
+  for start in possible_starts(contracts) {
+    total = joined_at(contracts, start, today)
+    is_better = if leader is some(so_far) {
+      total > so_far.total or (total == so_far.total and start < so_far.start)
+    } else {
+      total > 0
+    }
+
+    if is_better { leader = Best { start, total } }
+  }
+
+  leader
+}
+
+// Returns each month that one of the contracts fits, once.
+fn possible_starts(contracts: [Terms]) -> List<Month> {
+  claim every contract in contracts {
+    every start: Month {
+      if contract.term.fits(start) { result.has(start) }
+    }
+  }
+
+  var starts = List<Month>()
+  for done, contract in contracts {
+    invariant every i in 0..done {
+      every start: Month {
+        if contracts[i].term.fits(start) { starts.has(start) }
+      }
+    }
+
+    starts.append(contract.term.starts().filter(start => not starts.has(start)))
+  }
+
+  starts
+}
