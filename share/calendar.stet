@@ -4,9 +4,14 @@ import time { Date }
 // January of the year 0 is month 0.
 pub type Month = Int where 0 <= it < 10_000 * 12
 
+// This covers every month that a contract could fit.
+pub type StartMonth = Month where 2000 * 12 <= it <= 2200 * 12, "Choose a month from 2000 to 2200."
+
 pub fn month_of(day: Date) -> Month { day.year * 12 + day.month - 1 }
 
 pub fn first_day(month: Month) -> Date { Date { year: month / 12, month: month % 12 + 1, day: 1 } }
+
+pub fn has_begun(month: Month, today: Date) -> Bool { month <= month_of(today) }
 
 pub fn is_month_end(day: Date) -> Bool { day.day == time.days_in_month(day.year, day.month) }
 

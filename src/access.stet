@@ -3,7 +3,7 @@ import calls
 import server/backend { Tx, User }
 import server/private_rows
 import ./roles
-import ./state { Contract, Name, Note, State }
+import ./state { Contract, Name, Note, Plan, State }
 
 // Someone who may see the contracts and plans. Only this module can make one, so a query can't skip
 // the check.
@@ -35,6 +35,10 @@ pub fn contracts(db: State, _viewer: Viewer) -> List<(Text, Contract)> {
   db.contracts.all().to_list()
 }
 
+pub fn contracts_in(db: State, _viewer: Viewer, category_id: Str) -> List<(Text, Contract)> {
+  db.contracts.all_with_key(it => it.category, category_id).to_list()
+}
+
 pub fn contract(db: State, _viewer: Viewer, id: Str) -> Contract { saved_contract(db, id) }
 
 fn saved_contract(db: State, id: Str) -> Contract {
@@ -49,6 +53,14 @@ pub fn note(db: State, viewer: Viewer, contract_id: Str) -> Note? {
 
   stored = try db.notes.get(contract_id)
   stored.read(private_rows.read_as(try viewer.department_id))
+}
+
+pub fn plans(db: State, _viewer: Viewer) -> List<(Text, Plan)> { db.plans.all().to_list() }
+
+pub fn plan(db: State, _viewer: Viewer, id: Str) -> Plan { saved_plan(db, id) }
+
+fn saved_plan(db: State, id: Str) -> Plan {
+  db.plans.get(id) else fail calls.not_found("That plan has been deleted.")
 }
 
 // ## Changing things
@@ -72,4 +84,14 @@ pub fn own_contract(db: State, tx: Tx, id: Str) -> Contract {
   }
 
   saved
+}
+
+pub fn plan_to_change(db: State, tx: Tx, id: Str) -> Plan {
+  check_may_plan(tx)
+  saved_plan(db, id)
+}
+
+pub fn plan_to_join(db: State, tx: Tx, id: Str) -> Plan {
+  _ = own_department(db, tx)
+  saved_plan(db, id)
 }

@@ -1,15 +1,17 @@
 import server/access_test { Customer }
-import server/scenarios { anonymous }
+import server/scenarios { TestClient, anonymous }
 import server/two_worlds
-import ../share/calendar { date }
+import ../share/calendar { date, month }
 import ../share/term { Term }
 import ./account { joined, signed_in }
-import ./agency { open_agency }
+import ./agency { offer_seen, open_agency, terms_seen }
 import ./categories
+import ./commitments
 import ./contracts { Details }
 import ./departments
 import ./main { play }
 import ./people { Invitation, invited }
+import ./plans
 
 // This fails if a user can see or change what's another's, or use what's only for the agency. It
 // finds each export by itself. What the app is meant to share is listed here.
@@ -21,7 +23,9 @@ test "each route keeps users apart" with scenarios {
     :shared("/_calls/departments/list"),
     :shared("/_calls/categories/list"),
     :shared("/_calls/contracts/list /_calls/contracts/one"),
+    :shared("/_calls/plans/list /_calls/plans/one"),
     :shared_input("/_calls/contracts/*", "category_id"),
+    :shared_input("/_calls/commitments/*", "plan_id"),
   ])
 }
 
@@ -62,7 +66,10 @@ test "nobody outside a department can tell what its note says" with scenarios {
 
 const only_for_admins = "/_calls/people/* /_calls/departments/* except /_calls/departments/list"
 
-const only_for_planners = "/_calls/categories/* except /_calls/categories/list"
+const only_for_planners = """
+  /_calls/categories/* /_calls/plans/*
+  except /_calls/categories/list /_calls/plans/list /_calls/plans/one
+  """
 
 // This is called for each of two users, on one server. If the test can't make an export work, it
 // prints a line to add here, and a release waits for that.
@@ -73,15 +80,7 @@ fn set_up_users(name: Str) -> Customer {
   expect signed_out.post("/_calls/sign_out", "").status() == 204
   ((planner, _), (leaver, leaver_id)) =
     (invited("planner-{name}", :planner), invited("left-{name}", department_id: department_id))
-  category_id = planner.send(Server.categories.add("Feed for {name}"))
-  _ = buyer.send(Server.contracts.add(Details {
-    title: "Seed for {name}",
-    supplier: "Supplier to {name}",
-    category_id,
-    yearly_value: 5_000,
-    term: Term { ends_on: date("2027-06-30"), extensions: [12, 6] },
-  }))
-
+  add_records(name, planner, buyer)
   Customer {
     people: [buyer],
     staff: [copy admin, copy planner],
@@ -89,4 +88,21 @@ fn set_up_users(name: Str) -> Customer {
     refused: [(signed_out, "/_calls/account/me"), (planner, only_for_admins)],
     leavers: [(leaver, admin.new_call(Server.people.set_disabled(leaver_id, true)))],
   }
+}
+
+fn add_records(name: Str, planner: TestClient, buyer: TestClient) {
+  category_id = planner.send(Server.categories.add("Feed for {name}"))
+  plan_id = planner.send(Server.plans.add("Plan for {name}", category_id, month("2028-07")))
+  details = Details {
+    title: "Seed for {name}",
+    supplier: "Supplier to {name}",
+    category_id,
+    yearly_value: 5_000,
+    term: Term { ends_on: date("2027-06-30"), extensions: [12, 6] },
+  }
+
+  ids = List.filled_by(3, _ => buyer.send(Server.contracts.add(details)))
+  buyer.send(Server.contracts.remove(terms_seen(buyer, ids[0])))
+  buyer.send(Server.commitments.withdraw(offer_seen(buyer, plan_id, ids[1])))
+  buyer.send(Server.commitments.commit(offer_seen(buyer, plan_id, ids[1])))
 }

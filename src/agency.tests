@@ -1,14 +1,16 @@
-// The people whom most scenes need.
+// The people, contracts and plan that most scenes need.
 import calls { Seen }
 import server/scenarios { TestClient }
-import ../share/calendar { date }
+import ../share/calendar { date, month }
 import ../share/spending { Terms }
 import ../share/term { Extensions, Term }
 import ./account { signed_in }
 import ./categories
+import ./commitments { Offer }
 import ./contracts { Details }
 import ./departments
 import ./people { invited }
+import ./plans { Status }
 
 // Pat is the planner. Ann buys for Health, and Bo for Justice.
 pub data Agency {
@@ -50,4 +52,38 @@ pub fn Agency.paper_contract(
 
 pub fn terms_seen(person: TestClient, contract_id: Str) -> Seen<Terms> {
   Seen.of(person.send(Server.contracts.one(contract_id)).terms)
+}
+
+pub fn status_seen(person: TestClient, plan_id: Str) -> Seen<Status> {
+  Seen.of(person.send(Server.plans.one(plan_id)).status)
+}
+
+pub fn offer_seen(person: TestClient, plan_id: Str, contract_id: Str) -> Seen<Offer> {
+  start = status_seen(person, plan_id).value.start
+  Seen.of(Offer { plan_id, start, terms: terms_seen(person, contract_id).value })
+}
+
+pub data PaperIds { plan: Text, anns: Text, bos: Text }
+
+// The plan starts in July 2028. Ann's contract also fits July 2027 and January 2029, and Bo's also
+// fits January 2028.
+pub fn paper_plan() -> (Agency, PaperIds) {
+  us = open_agency()
+  copier_paper = us.paper_contract("Copier paper", 400_000, "2027-06-30", [12, 6])
+  court_forms = us.paper_contract("Court forms", 90_000, "2027-12-31", [6])
+  ids = PaperIds {
+    plan: us.pat.send(Server.plans.add("Joint paper", us.paper, month("2028-07"))),
+    anns: us.ann.send(Server.contracts.add(copier_paper)),
+    bos: us.bo.send(Server.contracts.add(court_forms)),
+  }
+
+  (us, ids)
+}
+
+pub fn Agency.move(self, plan_id: Str, start: Str) {
+  @pat.send(Server.plans.move_start(status_seen(@pat, plan_id), month(start)))
+}
+
+pub fn Agency.committed_to(self, plan_id: Str) -> List<Text> {
+  status_seen(@pat, plan_id).value.committed
 }

@@ -32,6 +32,10 @@ export mutation remove(edit db: State, edit tx: Tx, seen: Seen<Named>) {
     fail calls.invalid("That category still has contracts.")
   }
 
+  if db.plans.all().values().any(plan => plan.category_id == id) {
+    fail calls.invalid("That category still has a plan.")
+  }
+
   db.categories.remove(id)
 }
 

@@ -7,6 +7,7 @@ import ../share/spending { Terms, YearlyValue }
 import ../share/term { Term }
 import ./access { Viewer }
 import ./categories
+import ./naming { Named }
 import ./state { Contract, Name, Note, State }
 
 // What a buyer enters. Only the department's own buyers are sent its `note`.
@@ -19,10 +20,22 @@ pub data Details {
   note: Note = "",
 }
 
-pub data Listed { terms: Terms, details: Details, department: Text, category: Text, is_own: Bool }
+pub data Listed {
+  terms: Terms,
+  details: Details,
+  department: Text,
+  category: Text,
+  is_own: Bool,
+  committed_to: Named?,
+}
 
 pub fn terms_of(id: Str, contract: Contract) -> Terms {
   Terms { id, yearly_value: contract.yearly_value, term: contract.term }
+}
+
+pub fn committed_to(db: State, contract_id: Str) -> Named? {
+  id = try db.plan_id_of(contract_id)
+  Named { id, name: (try db.plans.get(id)).title }
 }
 
 fn details_of(contract: Contract, note: Note) -> Details {
@@ -37,6 +50,7 @@ fn listed(db: State, viewer: Viewer, id: Str, contract: Contract) -> Listed {
     department: db.departments.get(contract.department_id) else "",
     category: db.categories.get(contract.category_id) else "",
     is_own: viewer.buys_for(contract.department_id),
+    committed_to: committed_to(db, id),
   }
 }
 
@@ -69,6 +83,10 @@ export mutation update(
   note = access.note(db, access.viewer_for(db, user), id) else ""
   details = change.over(details_of(saved, note))
   edited = contract_from(db, saved.department_id, details)
+  if terms_of(id, edited) != terms_of(id, saved) or edited.category_id != saved.category_id {
+    check_is_free(db, id)
+  }
+
   db.contracts.put(id, edited)
   db.notes.put(id, Private(saved.department_id, details.note))
   details
@@ -85,14 +103,27 @@ export mutation extend(edit db: State, edit tx: Tx, seen: Seen<Terms>) {
 
   contract.term =
     contract.term.extended() else fail calls.invalid("A contract can't run past 2099.")
+  if db.plan_id_of(id) is some(plan_id)
+      and db.plans.get(plan_id) is some(plan)
+      and not contract.term.fits(plan.start) {
+    fail calls.invalid("That extension would overlap “{plan.title}”. Withdraw the contract first.")
+  }
+
   db.contracts.put(id, contract)
 }
 
 export mutation remove(edit db: State, edit tx: Tx, seen: Seen<Terms>) {
   id = seen.value.id
   seen.check_unchanged(terms_of(id, access.own_contract(db, tx, id)))
+  check_is_free(db, id)
   db.contracts.remove(id)
   db.notes.remove(id)
+}
+
+fn check_is_free(db: State, id: Str) {
+  if committed_to(db, id) is some(plan) {
+    fail calls.invalid("This contract is committed to “{plan.name}”. Withdraw it first.")
+  }
 }
 
 fn contract_from(db: State, department_id: Str, details: Details) -> Contract {

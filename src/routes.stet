@@ -4,9 +4,11 @@ import server/http
 import ./account
 import ./account_mail
 import ./categories
+import ./commitments
 import ./contracts
 import ./departments
 import ./people
+import ./plans
 import ./reset
 import ./state { database }
 
@@ -21,9 +23,11 @@ pub fn config() -> http.Config {
 pub fn add(edit router: backend.Router) {
   account.add_routes(edit router)
   categories.add_routes(edit router)
+  commitments.add_routes(edit router)
   contracts.add_routes(edit router)
   departments.add_routes(edit router)
   people.add_routes(edit router)
+  plans.add_routes(edit router)
   reset.add_routes(edit router)
   backend.add_sign_out(edit router, database)
   router.background(() => account_mail.send_codes(database))

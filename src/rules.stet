@@ -10,7 +10,7 @@ pub State is saved_state.Stored {
 
   fn rules(before: State, after: State, edit tx: saved_state.Tx) {
     // A new table won't compile until it's listed here.
-    State { names, departments, buyers, categories, contracts, notes } = after
+    State { names, departments, buyers, categories, contracts, notes, plans, commitments } = after
 
     // ## Who may change what
 
@@ -28,6 +28,7 @@ pub State is saved_state.Stored {
 
     is_planner = tx.role >= Role.planner.rank()
     same_plans = categories.all_changes(before.categories, (_, _, _) => false)
+      and plans.all_changes(before.plans, (_, _, _) => false)
     kept_planning =
       tx.keeps_rule("only a planner keeps the categories and plans", is_planner or same_plans)
     proved require kept_planning
@@ -49,11 +50,43 @@ pub State is saved_state.Stored {
     kept_own_contracts =
       tx.keeps_rule("only a department's buyer changes its contracts", only_own_contracts)
     proved require kept_own_contracts
+
+    only_own_commitments = commitments.all_changes(before.commitments, (key, _, commitment) => {
+      (plan_id, contract_id) = key
+      if commitment is some(made) {
+        return made.buyer_id == tx.user_id and before.is_buyers(contract_id, tx)
+      }
+
+      before.is_buyers(contract_id, tx)
+        or plans.get(plan_id)?.start != before.plans.get(plan_id)?.start
+    })
+
+    kept_own_commitments =
+      tx.keeps_rule("only a department's buyer commits or withdraws it", only_own_commitments)
+    proved require kept_own_commitments
+
+    // ## How a plan may change
+
+    moves_clear = plans.all_changes(before.plans, (id, old_plan, new_plan) => {
+      old_plan is none or old_plan?.start == new_plan?.start or commitments.count_under(id) == 0
+    })
+
+    kept_moves_clear = tx.keeps_rule("moving the start clears every commitment", moves_clear)
+    proved require kept_moves_clear
+
+    this_month = calendar.month_of(time.date(tx.now))
+    are_ahead = plans.all_new_values(before.plans, plan => plan.start, start => start > this_month)
+      and commitments.all_changes(before.commitments, (key, _, commitment) => {
+        commitment is none or (plans.get(key.0) is some(plan) and plan.start > this_month)
+      })
+
+    kept_ahead = tx.keeps_rule("nobody chooses or commits to a month that has begun", are_ahead)
+    proved require kept_ahead
   }
 
   // A new release also tests these on all the rows that it starts with.
   fn invariants(before: State, after: State, edit checks: saved_state.Checks) {
-    State { departments, categories, contracts, .. } = after
+    State { departments, categories, contracts, plans, commitments, .. } = after
 
     are_filed = contracts.all_new_values(
       before.contracts,
@@ -70,6 +103,24 @@ pub State is saved_state.Stored {
         (id, _, name) => name is not none or contracts.count_by(it => it.category, id) == 0,
       )
     checks.guard_rule("a contract's department and category exist", are_filed)
+
+    // A change to any of the three tables could break this.
+    all_fit = commitments.all_changes(
+      before.commitments,
+      (key, _, commitment) => commitment is none or after.fits(key.0, key.1),
+    )
+      and contracts.all_changes(before.contracts, (id, _, _) => {
+        plan_id = after.plan_id_of(id) else return true
+        after.fits(plan_id, id) or not before.fits(plan_id, id)
+      })
+      and plans.all_changes(before.plans, (id, old_plan, new_plan) => {
+        is_same =
+          old_plan?.start == new_plan?.start and old_plan?.category_id == new_plan?.category_id
+        old_plan is none or is_same or commitments.count_under(id) == 0
+      })
+
+    kept_all_fit = checks.keeps_rule("a committed contract fits its plan", all_fit)
+    proved require kept_all_fit
   }
 }
 
@@ -77,4 +128,11 @@ pub State is saved_state.Stored {
 fn State.is_buyers(self, contract_id: Str, tx: saved_state.Tx) -> Bool {
   @contracts.get(contract_id) is some(contract)
     and contract.department_id == @department_of(tx.user_id, tx.role)
+}
+
+fn State.fits(self, plan_id: Str, contract_id: Str) -> Bool {
+  @plans.get(plan_id) is some(plan)
+    and @contracts.get(contract_id) is some(contract)
+    and contract.category_id == plan.category_id
+    and contract.term.fits(plan.start)
 }

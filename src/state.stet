@@ -2,11 +2,13 @@
 // the reply is sent. rules.stet says how they may change.
 part rules
 
+import time
 import unicode
 import server/members
 import server/private_rows { Private }
 import server/saved_state
 import server/store
+import ../share/calendar { StartMonth }
 import ../share/spending { YearlyValue }
 import ../share/term { Term }
 import ./roles { Role }
@@ -44,6 +46,18 @@ pub ContractIndexes is store.Indexes<Text, Contract> {
   }
 }
 
+// A joint contract that would start on the first day of `start`.
+pub data Plan { title: Name, category_id: Text, start: StartMonth }
+
+pub data Commitment { buyer_id: Text, at: Moment }
+
+// The index is unique, so no contract is committed to two plans.
+pub data CommitmentIndexes { contract: store.Index<Text> }
+
+pub CommitmentIndexes is store.Indexes<(Text, Text), Commitment> {
+  fn add_keys(edit self, key: (Text, Text), _commitment: Commitment) { @contract.add_unique(key.1) }
+}
+
 pub type State {
   // By user id. Show these to others, and not email addresses.
   pub names: store.Table<Text, Name> = store.Table(),
@@ -54,6 +68,11 @@ pub type State {
 
   // By contract id. Each note's owner is the contract's department.
   pub notes: store.Table<Text, Private<Note>> = store.Table(),
+  pub plans: store.Table<Text, Plan> = store.Table(),
+
+  // By plan id and contract id.
+  pub commitments: store.Table<(Text, Text), Commitment, store.InMemory, CommitmentIndexes> =
+    store.Table(),
 }
 
 pub State is store.Tables
@@ -64,6 +83,12 @@ pub fn State.department_of(self, user_id: Str, rank: Int) -> Text? {
   claim if result is some(id) { rank == Role.buyer.rank() and @buyers.row(user_id) == id }
 
   if rank == Role.buyer.rank() { @buyers.get(user_id) } else { none }
+}
+
+// Returns the id of the plan that a contract is committed to.
+pub fn State.plan_id_of(self, contract_id: Str) -> Text? {
+  ((plan_id, _), _) = try @commitments.find(it => it.contract, contract_id)
+  plan_id
 }
 
 pub const database = saved_state.Database<State>.new()

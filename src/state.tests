@@ -1,7 +1,9 @@
 // These tests break each rule in rules.stet on purpose. The mutations never do, so nothing else
 // would notice if a rule were weakened or removed.
 
-import ../share/calendar { date }
+import ../share/calendar { date, month }
+
+const now = time.Date { year: 2027, month: 3, day: 1 }.start_of_day()
 
 // This fits a start in July 2027, or with its extension, July 2028.
 fn paper_for(department_id: Str) -> Contract {
@@ -15,6 +17,15 @@ fn paper_for(department_id: Str) -> Contract {
   }
 }
 
+fn plan_from(start: Str) -> Plan {
+  Plan { title: "Joint paper", category_id: "paper", start: month(start) }
+}
+
+fn commit(edit db: State, buyer_id: Str, contract_id: Str) {
+  db.commitments.put(("joint", contract_id), Commitment { buyer_id, at: now })
+}
+
+// Ann has committed her contract to the plan, and Bo hasn't committed his.
 fn sample() -> State {
   var db = State {}
   db.departments.put("health", "Health")
@@ -24,6 +35,8 @@ fn sample() -> State {
   db.categories.put("paper", "Paper")
   db.contracts.put("anns", paper_for("health"))
   db.contracts.put("bos", paper_for("justice"))
+  db.plans.put("joint", plan_from("2028-07"))
+  commit(edit db, "ann", "anns")
   db
 }
 
@@ -36,7 +49,7 @@ table role_of(user_id: Str) -> Role {
 // Returns the name of the rule that stops `user_id` from making this edit, if any does.
 fn broken_by(user_id: Str, before: State = sample(), make_edit: fn(edit State)) -> Text? {
   var after = copy before
-  var tx = saved_state.fake_tx(user_id, Moment.epoch(), role_of(user_id).rank())
+  var tx = saved_state.fake_tx(user_id, now, role_of(user_id).rank())
   make_edit(edit after)
   saved_state.run_rules(before, after, edit tx)
   tx.broken_rule.map(rule => "{rule.text()}")
@@ -62,6 +75,7 @@ test "only a planner keeps the categories and plans" {
   rule = "only a planner keeps the categories and plans"
   expect broken_by(each("pat", "admin"), db => db.categories.put("fuel", "Fuel")) is none
   expect broken_by("ann", db => db.categories.put("fuel", "Fuel")) == rule
+  expect broken_by("ann", db => db.plans.put("new", plan_from("2028-07"))) == rule
 }
 
 test "only a department's buyer changes its contracts" {
@@ -81,4 +95,43 @@ test "a contract's department and category exist" {
   expect broken_by("ann", db => db.contracts.put("new", misfiled)) == rule
   expect broken_by("admin", db => db.departments.remove("health")) == rule
   expect broken_by("pat", db => db.categories.remove("paper")) == rule
+}
+
+test "only a department's buyer commits or withdraws it" {
+  rule = "only a department's buyer commits or withdraws it"
+  expect broken_by("bo", db => commit(edit db, "bo", "bos")) is none
+  expect broken_by("bo", db => commit(edit db, "ann", "bos")) == rule
+  for other in ["ann", "pat", "admin"] {
+    expect broken_by(other, db => commit(edit db, other, "bos")) == rule
+  }
+
+  expect broken_by(each("bo", "pat"), db => db.commitments.remove(("joint", "anns"))) == rule
+}
+
+test "moving the start clears every commitment" {
+  expect broken_by("pat", db => db.plans.put("joint", plan_from("2027-07")))
+    == "moving the start clears every commitment"
+}
+
+test "nobody chooses or commits to a month that has begun" {
+  rule = "nobody chooses or commits to a month that has begun"
+  expect broken_by("pat", db => db.plans.put("new", plan_from("2027-03"))) == rule
+
+  var begun = sample()
+  begun.plans.put("joint", plan_from("2027-03"))
+  expect broken_by("bo", before: begun, db => commit(edit db, "bo", "bos")) == rule
+}
+
+test "a committed contract fits its plan" {
+  rule = "a committed contract fits its plan"
+  shortened = Contract { ..paper_for("health"), term: Term { ends_on: date("2027-06-30") } }
+  expect broken_by("ann", db => db.contracts.put("anns", shortened)) == rule
+  expect broken_by("ann", db => db.contracts.remove("anns")) == rule
+
+  for_fuel = Plan { ..plan_from("2028-07"), category_id: "fuel" }
+  expect broken_by("pat", db => db.plans.put("joint", for_fuel)) == rule
+
+  var with_short = sample()
+  with_short.contracts.put("short", shortened)
+  expect broken_by("ann", before: with_short, db => commit(edit db, "ann", "short")) == rule
 }

@@ -1,0 +1,66 @@
+// A buyer's promise that one of their contracts will end just before a joint one starts.
+import calls { Seen }
+import time
+import server/backend { Tx }
+import ../share/calendar { Month }
+import ../share/spending { Terms }
+import ./access
+import ./contracts
+import ./state { Commitment, Contract, Plan, State }
+
+// What the buyer was looking at. It's only compared with what's saved.
+pub data Offer { plan_id: Text, start: Month, terms: Terms }
+
+export mutation commit(edit db: State, edit tx: Tx, seen: Seen<Offer>) {
+  (plan_id, id) = (seen.value.plan_id, seen.value.terms.id)
+  (plan, contract) = offer_as_seen(db, tx, seen)
+  if contracts.committed_to(db, id) is some(current) {
+    if current.id == plan_id { return }
+    fail calls.invalid("That contract is already committed to “{current.name}”.")
+  }
+
+  check_can_commit(plan, contract, time.date(tx.now))
+  db.commitments.insert((plan_id, id), Commitment { buyer_id: tx.user_id, at: tx.now })
+}
+
+export mutation withdraw(edit db: State, edit tx: Tx, seen: Seen<Offer>) {
+  _ = offer_as_seen(db, tx, seen)
+  db.commitments.remove((seen.value.plan_id, seen.value.terms.id))
+}
+
+fn offer_as_seen(db: State, tx: Tx, seen: Seen<Offer>) -> (Plan, Contract) {
+  (plan_id, id) = (seen.value.plan_id, seen.value.terms.id)
+  contract = access.own_contract(db, tx, id)
+  plan = access.plan_to_join(db, tx, plan_id)
+  seen.check_unchanged(
+    Offer { plan_id, start: plan.start, terms: contracts.terms_of(id, contract) },
+    message: "The joint start or the contract has changed since you saw it. Take another look.",
+  )
+
+  (plan, contract)
+}
+
+// The rules would all hold if every commitment were refused, so this claims exactly when one
+// passes.
+fn check_can_commit(plan: Plan, contract: Contract, today: time.Date) {
+  claim succeeds
+    == (contract.category_id == plan.category_id
+      and today <= contract.term.ends_on
+      and contract.term.fits(plan.start))
+
+  if calendar.has_begun(plan.start, today) {
+    fail calls.invalid("That plan's start has already passed.")
+  }
+
+  if contract.category_id != plan.category_id {
+    fail calls.invalid("That contract is in a different category from the plan.")
+  }
+
+  if contract.term.ends_on < today {
+    fail calls.invalid("That contract has ended. If it was extended, mark that first.")
+  }
+
+  if not contract.term.fits(plan.start) {
+    fail calls.invalid("That contract can't end on the day before the joint one starts.")
+  }
+}

@@ -1,0 +1,120 @@
+import calls { Edit }
+import tasks
+import server/scenarios { kill, start, wait }
+import ../share/calendar { month }
+import ./account { signed_in }
+import ./agency { offer_seen, paper_plan, status_seen, terms_seen }
+import ./categories
+import ./contracts { Details }
+import ./main { play }
+import ./plans
+
+with scenarios
+
+test "only a department's own buyer commits its contract, or withdraws it" {
+  play(() => {
+    (us, ids) = paper_plan()
+    offer = offer_seen(us.ann, ids.plan, ids.anns)
+    for other in [us.bo, us.pat, us.admin] {
+      expect other.send(Server.commitments.commit(offer)) fails e and e.kind is :forbidden
+    }
+
+    us.ann.send(Server.commitments.commit(offer))
+    for other in [us.bo, us.pat, us.admin] {
+      expect other.send(Server.commitments.withdraw(offer)) fails e and e.kind is :forbidden
+    }
+
+    expect us.committed_to(ids.plan) == [ids.anns]
+    us.ann.send(Server.commitments.withdraw(offer))
+    expect us.committed_to(ids.plan).is_empty()
+  })
+}
+
+test "moving the start clears that plan's commitments for good, even those that still fit" {
+  play(() => {
+    (us, ids) = paper_plan()
+    other_plan = us.pat.send(Server.plans.add("Second lot", us.paper, month("2028-07")))
+    us.ann.send(Server.commitments.commit(offer_seen(us.ann, ids.plan, ids.anns)))
+    us.bo.send(Server.commitments.commit(offer_seen(us.bo, other_plan, ids.bos)))
+
+    us.move(ids.plan, "2028-07")
+    expect us.committed_to(ids.plan) == [ids.anns]
+    us.move(ids.plan, "2029-01")
+    expect us.committed_to(ids.plan).is_empty()
+    us.move(ids.plan, "2028-07")
+    kill()
+    start([])
+    expect us.committed_to(ids.plan).is_empty() and us.committed_to(other_plan) == [ids.bos]
+  })
+}
+
+test "a contract is refused if it doesn't fit, is for something else, or is in another plan" {
+  play(() => {
+    (us, ids) = paper_plan()
+    fuel = us.pat.send(Server.categories.add("Fuel"))
+    fuel_plan = us.pat.send(Server.plans.add("Joint fuel", fuel, month("2028-07")))
+    early_plan = us.pat.send(Server.plans.add("Early paper", us.paper, month("2028-01")))
+    expect us.ann.send(Server.commitments.commit(offer_seen(us.ann, early_plan, ids.anns))) fails e
+      and e.message.contains("can't end on the day before")
+    expect us.ann.send(Server.commitments.commit(offer_seen(us.ann, fuel_plan, ids.anns))) fails e
+      and e.message.contains("different category")
+
+    us.bo.send(Server.commitments.commit(offer_seen(us.bo, early_plan, ids.bos)))
+    expect us.bo.send(Server.commitments.commit(offer_seen(us.bo, ids.plan, ids.bos))) fails e
+      and e.message == "That contract is already committed to “Early paper”."
+  })
+}
+
+test "when a buyer commits just as the planner moves the start, exactly one of them succeeds" {
+  play(() => {
+    (us, ids) = paper_plan()
+    committing = Server.commitments.commit(offer_seen(us.ann, ids.plan, ids.anns))
+    moving = Server.plans.move_start(status_seen(us.pat, ids.plan), month("2029-01"))
+    replies = simulate(only: [], () => tasks.map_index(2, i => {
+      if i == 0 { us.ann.post_call(committing) } else { us.pat.post_call(moving) }
+    }))
+
+    status = status_seen(us.pat, ids.plan).value
+    expect replies.count(reply => reply.status() == 200) == 1
+    expect (status.start, status.committed.size)
+      == if replies[0].status() == 200 { (month("2028-07"), 1) } else { (month("2029-01"), 0) }
+  })
+}
+
+test "a committed contract can be renamed and extended as planned, and nothing else" {
+  play(() => {
+    (us, ids) = paper_plan()
+    us.ann.send(Server.commitments.commit(offer_seen(us.ann, ids.plan, ids.anns)))
+    details = us.ann.send(Server.contracts.one(ids.anns)).details
+    cheaper = Edit.of(details, Details { ..details, yearly_value: 1 })
+    expect us.ann.send(Server.contracts.update(ids.anns, cheaper)) fails e
+      and e.message.contains("is committed to “Joint paper”")
+    expect us.ann.send(Server.contracts.remove(terms_seen(us.ann, ids.anns))) fails e
+      and e.message.contains("is committed to “Joint paper”")
+
+    renamed = Edit.of(details, Details { ..details, title: "A4" })
+    _ = us.ann.send(Server.contracts.update(ids.anns, renamed))
+    us.ann.send(Server.contracts.extend(terms_seen(us.ann, ids.anns)))
+    expect us.ann.send(Server.contracts.extend(terms_seen(us.ann, ids.anns))) fails e
+      and e.message.contains("would overlap")
+    expect us.committed_to(ids.plan) == [ids.anns]
+  })
+}
+
+test "nobody commits to a start that has passed, or commits a contract that has ended" {
+  play(() => {
+    (us, ids) = paper_plan()
+    ended = us.ann.send(Server.contracts.add(us.paper_contract("Pads", 1, "2027-02-28", [16])))
+    expect us.ann.send(Server.commitments.commit(offer_seen(us.ann, ids.plan, ended))) fails e
+      and e.message.contains("has ended")
+
+    ending = us.ann.send(Server.contracts.add(us.paper_contract("Card", 1, "2027-03-31", [])))
+    us.move(ids.plan, "2027-04")
+    offer = offer_seen(us.ann, ids.plan, ending)
+    kill()
+    wait(24h * 31)
+    start([])
+    expect signed_in("ann").send(Server.commitments.commit(offer)) fails e
+      and e.message == "That plan's start has already passed."
+  })
+}

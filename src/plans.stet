@@ -1,0 +1,135 @@
+// Plans for joint contracts. Everyone sees them, and planners make and move them.
+import calls { Edit, Seen }
+import time
+import server/backend { Now, Tx, User }
+import ../share/calendar { Month, StartMonth }
+import ../share/spending { Terms }
+import ./access { Viewer }
+import ./account
+import ./categories
+import ./contracts
+import ./naming { Named }
+import ./state { Contract, Name, State }
+
+// What a planner's decision rests on. `committed` has the ids of the contracts that are committed,
+// so that nobody clears a commitment which they haven't seen.
+pub data Status { key id: Text, start: Month, committed: List<Text> }
+
+pub type Standing = free | committed(Signature) | elsewhere(plan: Named)
+pub data Signature { buyer: Text, at: Moment }
+
+// A contract in a plan's category.
+pub data Candidate { terms: Terms, title: Text, department: Text, is_own: Bool, standing: Standing }
+
+// This has all that the page needs to try any month by itself.
+pub data Plan {
+  status: Status,
+  title: Name,
+  category: Text,
+  candidates: List<Candidate>,
+  today: time.Date,
+}
+
+export query list(user: User, now: Now, db: State) -> List<Plan> {
+  viewer = access.viewer_for(db, user)
+  all = access.plans(db, viewer).map(((id, saved)) => shown(db, viewer, now, id, saved))
+  all.sorted_by(plan => plan.status.start)
+}
+
+export query one(user: User, now: Now, db: State, id: Text) -> Plan {
+  viewer = access.viewer_for(db, user)
+  shown(db, viewer, now, id, access.plan(db, viewer, id))
+}
+
+export mutation add(
+  edit db: State,
+  edit tx: Tx,
+  title: Name,
+  category_id: Text,
+  start: StartMonth,
+) -> Text {
+  access.check_may_plan(tx)
+  categories.check_exists(db, category_id)
+  check_is_ahead(start, tx.now)
+  id = tx.new_id()
+  db.plans.insert(id, state.Plan { title, category_id, start })
+  id
+}
+
+export mutation rename(edit db: State, edit tx: Tx, id: Text, title: Edit<Name>) -> Name {
+  var plan = access.plan_to_change(db, tx, id)
+  plan.title = title.over(plan.title)
+  db.plans.put(id, plan)
+  plan.title
+}
+
+export mutation move_start(edit db: State, edit tx: Tx, seen: Seen<Status>, start: StartMonth) {
+  id = seen.value.id
+  plan = plan_as_seen(db, tx, seen)
+  if start == plan.start { return }
+  check_is_ahead(start, tx.now)
+  clear_commitments(edit db, id)
+  db.plans.put(id, state.Plan { ..plan, start })
+}
+
+export mutation remove(edit db: State, edit tx: Tx, seen: Seen<Status>) {
+  id = seen.value.id
+  _ = plan_as_seen(db, tx, seen)
+  clear_commitments(edit db, id)
+  db.plans.remove(id)
+}
+
+fn plan_as_seen(db: State, tx: Tx, seen: Seen<Status>) -> state.Plan {
+  plan = access.plan_to_change(db, tx, seen.value.id)
+  seen.check_unchanged(status_of(db, seen.value.id, plan))
+  plan
+}
+
+fn check_is_ahead(start: Month, now: Moment) {
+  if calendar.has_begun(start, time.date(now)) {
+    fail calls.invalid("Choose a month that hasn't begun yet.")
+  }
+}
+
+fn clear_commitments(edit db: State, plan_id: Str) {
+  _ = db.commitments.remove_range(:under(plan_id))
+}
+
+fn status_of(db: State, id: Str, plan: state.Plan) -> Status {
+  committed = db.commitments.all().under(id).keys().map(((_, contract_id)) => contract_id)
+  Status { id, start: plan.start, committed }
+}
+
+fn shown(db: State, viewer: Viewer, now: Moment, id: Str, plan: state.Plan) -> Plan {
+  in_category = access.contracts_in(db, viewer, plan.category_id)
+  candidates =
+    in_category.map(((contract_id, contract)) => candidate(db, viewer, id, contract_id, contract))
+  Plan {
+    status: status_of(db, id, plan),
+    title: plan.title,
+    category: db.categories.get(plan.category_id) else "",
+    candidates: candidates.sorted_by(it => -it.terms.yearly_value),
+    today: time.date(now),
+  }
+}
+
+fn candidate(db: State, viewer: Viewer, plan_id: Str, id: Str, contract: Contract) -> Candidate {
+  Candidate {
+    terms: contracts.terms_of(id, contract),
+    title: contract.title,
+    department: db.departments.get(contract.department_id) else "",
+    is_own: viewer.buys_for(contract.department_id),
+    standing: standing(db, plan_id, id),
+  }
+}
+
+fn standing(db: State, plan_id: Str, contract_id: Str) -> Standing {
+  if db.commitments.get((plan_id, contract_id)) is some(commitment) {
+    return :committed(Signature {
+      buyer: account.name_of(db, commitment.buyer_id),
+      at: commitment.at,
+    })
+  }
+
+  if contracts.committed_to(db, contract_id) is some(other) { :elsewhere(other) } else { :free }
+}
