@@ -15,6 +15,7 @@ pub data Term { ends_on: EndDate, extensions: Extensions = [] }
 
 // Returns the last day that's covered once the first `count` extensions are taken. A count is the
 // only way to choose extensions, so none can be skipped or taken in part.
+// allow(deep-input): A contract has at most 10 extensions.
 pub fn Term.end_after(self, count: Size) -> Date {
   require count <= @extensions.size
   claim terminates

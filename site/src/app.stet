@@ -10,6 +10,7 @@ import ./departments_screen
 import ./home_screen
 import ./layout { Doorway, Layout }
 import ./people_screen
+import ./plan_screen
 import ./reset_screens
 import ./sign_in { SignInForm }
 

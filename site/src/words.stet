@@ -1,5 +1,6 @@
 // How the page writes amounts, months and extensions.
 import locale
+import time
 import ../../share/calendar { Month }
 import ../../share/term { ExtensionMonths }
 
@@ -15,5 +16,18 @@ pub fn extensions(lengths: [ExtensionMonths]) -> Text {
     [] => "None"
     [1] => "1 month"
     else => "{lengths.map(it => "{it}").join(" + ")} months"
+  }
+}
+
+pub fn contracts(count: Int) -> Text { count.with_noun("contract", "contracts") }
+
+pub fn time_until(start: Month, today: time.Date) -> Text {
+  months = start - calendar.month_of(today)
+  if months <= 0 {
+    "already passed"
+  } else if months == 1 {
+    "next month"
+  } else {
+    "in {months} months"
   }
 }

@@ -1,0 +1,75 @@
+// What a plan comes to if it starts in a given month. The page works this out itself, so that
+// trying a month is instant and changes nothing.
+import time { Date }
+import ../../share/calendar { Month }
+import ../../share/spending { Best, Terms }
+import ../../share/term { Miss }
+import ../../src/plans { Candidate, Plan }
+
+pub type Verdict =
+  | committed(extensions: Size)
+  | can_join(extensions: Size)
+  | overdue  // It's committed, but it has run out without an extension that it needs.
+  | misses(Miss)
+  | elsewhere(plan_title: Text)
+  | ended
+
+pub fn verdict(plan: Plan, candidate: Candidate, start: Month) -> Verdict {
+  if candidate.standing is :elsewhere(other) { return :elsewhere(other.name) }
+
+  needed = candidate.terms.term.extensions_needed(start)
+  has_ended = candidate.terms.term.ends_on < plan.today
+
+  // A commitment is to the plan's own start, and says nothing about another month.
+  if candidate.standing is :committed(_) and start == plan.status.start and needed is some(count) {
+    return if has_ended and count > 0 { :overdue } else { :committed(count) }
+  }
+
+  if has_ended { return :ended }
+  if needed is some(count) { :can_join(count) } else { :misses(candidate.terms.term.miss(start)) }
+}
+
+// Returns how many extensions the contract would take, or none if it can't join.
+pub fn Verdict.extensions(self) -> Size? {
+  match self {
+    :committed(count) | :can_join(count) => count
+    else => none
+  }
+}
+
+// The contracts that no other plan has.
+pub fn available(plan: Plan) -> List<Terms> {
+  plan.candidates.filter(it => it.standing is not :elsewhere(_)).map(it => it.terms)
+}
+
+pub fn could_join(plan: Plan, start: Month) -> Int {
+  spending.joined_at(available(plan), start, plan.today)
+}
+
+pub fn best(plan: Plan) -> Best? { spending.best(available(plan), plan.today) }
+
+pub fn joiners(plan: Plan, start: Month) -> List<Candidate> {
+  plan.candidates.filter(it => verdict(plan, it, start).extensions() is not none)
+}
+
+pub fn committed(plan: Plan) -> List<Candidate> {
+  plan.candidates.filter(it => verdict(plan, it, plan.status.start) is :committed(_))
+}
+
+pub fn total(candidates: [Candidate]) -> Int { candidates.sum(it => Int(it.terms.yearly_value)) }
+
+// The months to offer as a start: the next five years, any later one that a contract fits, and
+// `chosen`.
+pub fn start_choices(contracts: [Terms], today: Date, chosen: Month) -> List<Month> {
+  next = calendar.month_of(today) + 1
+  var months = Set<Month>()
+  for month in next..next + 60 { months.add(month) }
+  for contract in contracts {
+    for month in contract.term.starts() {
+      if month >= next { months.add(month) }
+    }
+  }
+
+  months.add(chosen)
+  months.into_list().sorted()
+}

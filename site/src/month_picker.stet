@@ -1,0 +1,77 @@
+// The controls for trying other starting months, and for moving the plan to one.
+import calls
+import icons { Icon }
+import widgets/dialog
+import ../../share/calendar { Month }
+import ../../src/plans { Plan, Status }
+import ./figures
+import ./words
+
+pub view MonthPicker(plan: Plan, tried: Month, may_move: Bool, on.pick: Month) {
+  live choices = figures.start_choices(figures.available(plan), plan.today, tried)
+  live earlier = @choices.last_where(month => month < tried)
+  live later = @choices.first_where(month => month > tried)
+  live best = figures.best(plan)
+
+  <div class="row">
+    <div class="row stepper">
+      <button
+        class="icon"
+        aria-label="Earlier month"
+        disabled={@earlier is none}
+        on.click={on.pick(@earlier else tried)}
+      >
+        <Icon name={icons.chevron_left}/>
+      </button>
+      <select aria-label="Month to try" value={tried} on.change={on.pick(value)}>
+        for month in @choices { <option value={month}>{words.month(month)}</option> }
+      </select>
+      <button
+        class="icon"
+        aria-label="Later month"
+        disabled={@later is none}
+        on.click={on.pick(@later else tried)}
+      >
+        <Icon name={icons.chevron_right}/>
+      </button>
+    </div>
+    if @best is some(best) and best.start != tried {
+      <button class="ghost" on.click={on.pick(best.start)}>
+        <Icon name={icons.star}/>"Try the best month"
+      </button>
+    }
+    if tried != plan.status.start {
+      <button class="ghost" on.click={on.pick(plan.status.start)}>
+        <Icon name={icons.undo_2}/>"Back to the planned start"
+      </button>
+      if may_move { <MoveButton status={plan.status} start={tried}/> }
+    }
+  </div>
+}
+
+view MoveButton(status: Status, start: Month) {
+  live decision = calls.deciding_on(status)
+
+  fn move_start() {
+    count = status.committed.size
+    detail = if count == 0 {
+      "Nobody has committed yet."
+    } else {
+      "This clears {count.with_noun("commitment", "commitments")}. Buyers will have to commit again."
+    }
+
+    question = "Move the start to {words.month(start)}?"
+    if await dialog.confirm(
+      question,
+      detail: detail,
+      accept: "Move it",
+      is_destructive: count > 0,
+    ) {
+      await Server.plans.move_start(@decision.seen, start)
+    }
+  }
+
+  <button class="primary end" on.click={await move_start()}>
+    "Move the start to {words.month(start)}"
+  </button>
+}

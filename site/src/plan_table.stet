@@ -1,0 +1,59 @@
+// A table of who could join a plan if it started in a given month.
+import fields
+import locale
+import time { Date }
+import extra/data_table { DataTable }
+import ../../share/calendar { Month }
+import ../../src/plans { Candidate, Plan }
+import ./figures
+import ./verdicts
+import ./words
+
+data FitRow {
+  id: Text,
+  department: Text,
+  title: Text,
+  yearly_value: Int,
+  ends_on: Date,
+  status: Text,
+  reason: Text,
+}
+
+FitRow is fields.Fields
+
+fn row_for(plan: Plan, candidate: Candidate, start: Month) -> FitRow {
+  verdict = figures.verdict(plan, candidate, start)
+  FitRow {
+    id: candidate.terms.id,
+    department: candidate.department,
+    title: candidate.title,
+    yearly_value: candidate.terms.yearly_value,
+    ends_on: candidate.terms.term.ends_on,
+    status: verdicts.label(verdict),
+    reason: verdicts.reason(verdict, candidate.terms.term, start),
+  }
+}
+
+pub view PlanTable(plan: Plan, start: Month) {
+  live columns = [
+    data_table.column("department", "Department", filter: true),
+    data_table.column("title", "Contract"),
+    data_table.column("yearly_value", "Yearly value"),
+    data_table.column("ends_on", "Ends"),
+    data_table.column("status", "Status", filter: true),
+    data_table.column("reason", "Details", sortable: false),
+  ]
+  live rows = plan.candidates.map(it => row_for(plan, it, start))
+  live table = data_table.table(@rows, row => row.id, @columns, default_sort: "-yearly_value")
+
+  <DataTable table={@table} label="Who could join">
+    view cell(row, field) {
+      match field {
+        "title" => <a href="/contracts/{row.id}">{row.title}</a>
+        "yearly_value" => "{words.money(row.yearly_value)}"
+        "ends_on" => "{locale.date(row.ends_on)}"
+        else => "{@table.cell_text(row, field)}"
+      }
+    }
+  </DataTable>
+}

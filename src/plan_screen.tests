@@ -1,0 +1,76 @@
+import test_tabs { BrowserTab, css }
+import server/scenarios
+import ../share/calendar { month }
+import ./agency { offer_seen, paper_plan }
+import ./categories
+import ./commitments
+import ./contracts { Details }
+import ./main { play }
+import ./plans
+
+with scenarios, test_tabs
+
+fn stats(tab: BrowserTab) -> List<Text> { tab.texts(css(".stats dt + dd")) }
+
+fn column(tab: BrowserTab, label: Str) -> List<Text> {
+  labels = tab.texts(css("thead th"))
+  at = labels.find(Text(label)) else panic("there's no such column")
+  tab.texts(css("tbody td")).chunks(labels.size).map(row => copy row[at])
+}
+
+test "trying months shows who could join and how, and changes nothing" {
+  play(() => {
+    (us, ids) = paper_plan()
+    us.ann.send(Server.commitments.commit(offer_seen(us.ann, ids.plan, ids.anns)))
+    tab = us.pat.open_tab("/plans/{ids.plan}")
+    expect stats(tab) == ["July 2028", "$490,000", "$400,000", "July 2028"]
+    expect column(tab, "Status") == ["Committed", "Can join"]
+    expect column(tab, "Details") == ["Extend by 12 months", "Extend by 6 months"]
+
+    tab.click("Earlier month")
+    expect column(tab, "Details")
+      == ["11-month gap or 1-month overlap", "5-month gap or 1-month overlap"]
+    tab.type("Month to try", "January 2029")
+    expect column(tab, "Status") == ["Can join", "Doesn't fit"]
+    expect column(tab, "Details") == ["Extend by 12 + 6 months", "6-month gap"]
+    expect tab.texts(css(".outcome")) == [
+      "A start in January 2029 brings together $400,000 a year from 1 of 2 contracts. That's $90,000 less than planned.",
+    ]
+
+    tab.click("Try the best month")
+    expect column(tab, "Status") == ["Committed", "Can join"]
+  })
+}
+
+test "the figures leave out contracts that are ended, mid-month, taken or for something else" {
+  play(() => {
+    (us, ids) = paper_plan()
+    other_plan = us.pat.send(Server.plans.add("Second lot", us.paper, month("2029-01")))
+    us.ann.send(Server.commitments.commit(offer_seen(us.ann, other_plan, ids.anns)))
+    _ = us.bo.send(Server.contracts.add(us.paper_contract("Pads", 3_000, "2027-02-28", [16])))
+    _ = us.bo.send(Server.contracts.add(us.paper_contract("Card", 2_000, "2028-06-14", [1])))
+    category_id = us.pat.send(Server.categories.add("Fuel"))
+    diesel = Details { ..us.paper_contract("Diesel", 1_000, "2028-06-30", []), category_id }
+    _ = us.bo.send(Server.contracts.add(diesel))
+
+    tab = us.pat.open_tab("/plans/{ids.plan}")
+    expect stats(tab) == ["July 2028", "$90,000", "$0", "January 2028"]
+    expect column(tab, "Status") == ["In another plan", "Can join", "Ended", "Doesn't fit"]
+    expect column(tab, "Details")[3] == "16-day gap or 14-day overlap"
+  })
+}
+
+test "the planner is told what a move will clear, and a buyer isn't offered one" {
+  play(() => {
+    (us, ids) = paper_plan()
+    us.ann.send(Server.commitments.commit(offer_seen(us.ann, ids.plan, ids.anns)))
+    expect not us.ann.open_tab("/plans/{ids.plan}?month=2028-01")
+      .is_visible("Move the start to January 2028")
+
+    tab = us.pat.open_tab("/plans/{ids.plan}?month=2028-01")
+    tab.click("Move the start to January 2028")
+    expect tab.is_visible("This clears 1 commitment. Buyers will have to commit again.")
+    tab.click("Move it")
+    expect stats(tab) == ["January 2028", "$90,000", "$0", "July 2028"]
+  })
+}
