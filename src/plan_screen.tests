@@ -1,5 +1,5 @@
 import test_tabs { BrowserTab, css }
-import server/scenarios
+import server/scenarios { becomes_true, wait }
 import ../share/calendar { month }
 import ./agency { offer_seen, paper_plan }
 import ./categories
@@ -72,5 +72,33 @@ test "the planner is told what a move will clear, and a buyer isn't offered one"
     expect tab.is_visible("This clears 1 commitment. Buyers will have to commit again.")
     tab.click("Move it")
     expect stats(tab) == ["January 2028", "$90,000", "$0", "July 2028"]
+  })
+}
+
+test "a buyer commits once, whatever the network does, and the planner's screen follows" {
+  play(() => {
+    (us, ids) = paper_plan()
+    (ann, pat) = (us.ann.open_tab("/plans/{ids.plan}"), us.pat.open_tab("/plans/{ids.plan}"))
+    expect not ann.is_visible("Commit Court forms") and not pat.is_visible("Commit Copier paper")
+    ann.set_network(each(:ok, :lost_reply(1), :repeat(5s)))
+    ann.click("Commit Copier paper")
+    wait(45s)
+    expect stats(pat)[2] == "$400,000"
+    expect ann.is_visible("$400,000 a year · Extend by 12 months · Committed by ann")
+
+    ann.click("Withdraw Copier paper")
+    expect becomes_true(15s, () => stats(pat)[2] == "$0")
+  })
+}
+
+test "a commitment that arrives after a move is refused, though the contract fits both months" {
+  play(() => {
+    (us, ids) = paper_plan()
+    tab = us.ann.open_tab("/plans/{ids.plan}")
+    tab.set_network(:late_request(2s))
+    tab.click("Commit Copier paper")
+    us.move(ids.plan, "2029-01")
+    expect becomes_true(15s, () => tab.has_text(css("body"), "has changed since you saw it"))
+    expect us.committed_to(ids.plan).is_empty()
   })
 }

@@ -6,7 +6,6 @@ view AccountScreen() at "/account" in Shell {
   var is_changed = false
 
   <title>"Your account"</title>
-  <h1>"Your account"</h1>
   <form
     class="card short-form"
     on.submit={
@@ -16,6 +15,7 @@ view AccountScreen() at "/account" in Shell {
       @is_changed = true
     }
   >
+    <h1>"Your account"</h1>
     <Field
       label="Current password"
       name="old_password"

@@ -9,6 +9,7 @@ import ./contracts_screen
 import ./departments_screen
 import ./home_screen
 import ./layout { Doorway, Layout }
+import ./new_plan_screen
 import ./people_screen
 import ./plan_screen
 import ./reset_screens

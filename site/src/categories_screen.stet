@@ -1,44 +1,98 @@
-// The planner's list of what the departments buy.
+// What the departments buy, and what a new plan for each thing could bring together.
+import fields
+import time { Date }
 import extra/data_table
+import ../../share/calendar { Month }
+import ../../share/spending
 import ../../src/account
 import ../../src/categories
+import ../../src/contracts { Listed }
+import ../../src/departments { Named }
+import ./figures
 import ./layout { Shell }
 import ./name_controls { NameButtons, NewNameForm }
+import ./words
+
+data CategoryRow { category: Named, count: Int, spent: Int, best_start: Month?, best_total: Int }
+
+CategoryRow is fields.Fields
+
+fn row_for(category: Named, listed: [Listed], today: Date) -> CategoryRow {
+  filed = listed.filter(it => it.details.category_id == category.id)
+  best = spending.best(figures.free_in(listed, category.id), today)
+  spent = filed.sum(it => Int(it.terms.yearly_value))
+  CategoryRow {
+    category,
+    count: filed.size,
+    spent,
+    best_start: best?.start,
+    best_total: best?.total else 0,
+  }
+}
 
 view CategoriesScreen() at "/categories" in Shell {
   live me = await Server.account.me()
-  live listed = await Server.categories.list()
-  live columns = [
-    data_table.column("name", "Category"),
-    data_table.actions_column("Actions", width: 104),
-  ]
-  live table = data_table.table(@listed, category => category.id, @columns, is_paged: false)
+  live all_categories = await Server.categories.list()
+  live listed = await Server.contracts.list()
 
   <title>"Categories"</title>
   <header>
     <hgroup>
-      <h1>"Categories"</h1><p>"What the departments buy, and what could be bought together."</p>
+      <h1>"Categories"</h1>
+      <p>"What the departments buy, and what a new plan could bring together."</p>
     </hgroup>
     if @me.may_plan {
       <NewNameForm noun="category" example="Paper" on.add={_ = await Server.categories.add(value)}/>
     }
   </header>
+  <CategoryTable
+    rows={@all_categories.map(it => row_for(it, @listed, @me.today))}
+    may_plan={@me.may_plan}
+  />
+}
+
+view CategoryTable(rows: List<CategoryRow>, may_plan: Bool) {
+  live columns = [
+    data_table.column("category.name", "Category"),
+    data_table.column("count", "Contracts"),
+    data_table.column("spent", "Spent a year"),
+    data_table.column("best_start", "Best month for a new plan"),
+    data_table.column("best_total", "Free to join then"),
+    data_table.actions_column("Actions", width: 170),
+  ]
+  live table = data_table.table(rows, row => row.category.id, @columns, is_paged: false)
+
   <data_table.Table
     table={@table}
     label="Categories"
     empty="Add a category, so that buyers can enter their contracts."
   >
-    view cell(category, field) {
+    view cell(row, field) {
       match field {
-        "name" => <strong>{category.name}</strong>
-        else => if @me.may_plan {
-          <NameButtons
-            named={category}
-            on.rename={_ = await Server.categories.rename(category.id, value)}
-            on.remove={await Server.categories.remove(value)}
-          />
-        }
+        "category.name" => <strong>{row.category.name}</strong>
+        "count" => "{row.count}"
+        "spent" => "{words.money(row.spent)}"
+        "best_start" => if row.best_start is some(start) { {words.month(start)} } else { "None" }
+        "best_total" => "{words.money(row.best_total)}"
+        else => if may_plan { <CategoryButtons category={row.category}/> }
       }
     }
   </data_table.Table>
+}
+
+view CategoryButtons(category: Named) {
+  <div class="row row-buttons">
+    <a
+      class="button small"
+      href="/plans/new?category={category.id}"
+      aria-label="Plan {category.name}"
+    >
+      "Plan"
+    </a>
+    <NameButtons
+      named={category}
+      on.rename={_ = await Server.categories.rename(category.id, value)}
+      on.remove={await Server.categories.remove(value)}
+    />
+  </div>
 }

@@ -4,6 +4,7 @@ import time { Date }
 import ../../share/calendar { Month }
 import ../../share/spending { Best, Terms }
 import ../../share/term { Miss }
+import ../../src/contracts { Listed }
 import ../../src/plans { Candidate, Plan }
 
 pub type Verdict =
@@ -40,6 +41,12 @@ pub fn Verdict.extensions(self) -> Size? {
 // The contracts that no other plan has.
 pub fn available(plan: Plan) -> List<Terms> {
   plan.candidates.filter(it => it.standing is not :elsewhere(_)).map(it => it.terms)
+}
+
+// The contracts that a new plan in this category could have.
+pub fn free_in(listed: [Listed], category_id: Str) -> List<Terms> {
+  free = listed.filter(it => it.details.category_id == category_id and it.committed_to is none)
+  free.map(it => it.terms)
 }
 
 pub fn could_join(plan: Plan, start: Month) -> Int {

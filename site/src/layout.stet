@@ -31,6 +31,9 @@ pub view Shell(children: view()) in Layout {
     <header>
       <Brand/>
       <nav>
+        <a href="/" aria-current={if current_section() == "plans" { "page" }}>
+          <Icon name={icons.calendar_range}/>"Plans"
+        </a>
         <NavLink section="contracts"><Icon name={icons.file_text}/>"Contracts"</NavLink>
         if @me.may_plan {
           <NavLink section="categories"><Icon name={icons.tags}/>"Categories"</NavLink>
@@ -49,8 +52,10 @@ pub view Shell(children: view()) in Layout {
   <tooltips.Tooltips/>
 }
 
+fn current_section() -> Text { router.segments().first() else "plans" }
+
 view NavLink(section: Str, children: view()) {
-  <a href="/{section}" aria-current={if router.segments().first() == section { "page" }}>
+  <a href="/{section}" aria-current={if current_section() == section { "page" }}>
     children()
   </a>
 }

@@ -6,6 +6,8 @@ import ../../src/plans { Plan }
 import ./figures
 import ./layout { Shell }
 import ./month_picker { MonthPicker }
+import ./own_contracts { OwnContracts }
+import ./plan_actions { PlanActions }
 import ./plan_table { PlanTable }
 import ./words
 
@@ -27,8 +29,10 @@ view PlanScreen(id: Text, edit month: YearMonth? = none) at "/plans/{id}" in She
         "{@plan.category} · {words.contracts(@plan.candidates.size)} worth {words.money(figures.total(@plan.candidates))} a year"
       </p>
     </hgroup>
+    if @me.may_plan { <PlanActions plan={@plan}/> }
   </header>
   <PlanStats plan={@plan}/>
+  if @me.department is not none { <OwnContracts plan={@plan}/> }
   <section class="card stack">
     <h2>"Try a starting month"</h2>
     <MonthPicker plan={@plan} tried={@tried} may_move={@me.may_plan} on.pick={try_month(value)}/>

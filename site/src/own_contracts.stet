@@ -1,0 +1,63 @@
+// A buyer's own contracts on a plan's screen. These always go by the planned start, whichever month
+// is being tried below them.
+import calls
+import icons { Icon }
+import ../../src/commitments { Offer }
+import ../../src/plans { Candidate, Plan }
+import ./figures
+import ./verdicts { VerdictBadge }
+import ./words
+
+pub view OwnContracts(plan: Plan) {
+  live own = plan.candidates.filter(it => it.is_own)
+
+  <section class="card stack own-contracts">
+    <h2>"Your contracts, for a start in {words.month(plan.status.start)}"</h2>
+    if @own.is_empty() {
+      <p class="muted">
+        "Your department has no contract for {plan.category}. "
+        <a href="/contracts/new">"Add one"</a>
+      </p>
+    } else {
+      <ul class="list">
+        for candidate in @own key candidate.terms.id {
+          <OwnContract plan={plan} candidate={candidate}/>
+        }
+      </ul>
+    }
+  </section>
+}
+
+view OwnContract(plan: Plan, candidate: Candidate) {
+  live start = plan.status.start
+  live verdict = figures.verdict(plan, candidate, @start)
+  live decision =
+    calls.deciding_on(Offer { plan_id: plan.status.id, start: @start, terms: candidate.terms })
+
+  <li>
+    <div>
+      <a href="/contracts/{candidate.terms.id}">{candidate.title}</a>
+      <small>
+        "{words.money(candidate.terms.yearly_value)} a year · {verdicts.reason(@verdict, candidate.terms.term, @start)}"
+        if candidate.standing is :committed(signature) { " · Committed by {signature.buyer}" }
+      </small>
+    </div>
+    <VerdictBadge verdict={@verdict}/>
+    if candidate.standing is :committed(_) {
+      <button
+        aria-label="Withdraw {candidate.title}"
+        on.click={await Server.commitments.withdraw(@decision.seen)}
+      >
+        "Withdraw"
+      </button>
+    } else if @verdict is :can_join(_) {
+      <button
+        class="primary"
+        aria-label="Commit {candidate.title}"
+        on.click={await Server.commitments.commit(@decision.seen)}
+      >
+        <Icon name={icons.check}/>"Commit"
+      </button>
+    }
+  </li>
+}
