@@ -11,7 +11,7 @@ Who may see and do what:
 - A visitor sees nothing, and nor does a buyer who has no department. Everyone else sees every contract and plan.
 - A department's note on a contract is seen only by its own buyers, and not by planners or admins.
 - Only an admin invites people, gives roles, keeps the list of departments, and says who buys for each.
-- Only a planner or an admin keeps the list of categories, and makes, moves, finalizes or deletes a plan.
+- Only a planner or an admin keeps the list of categories, and makes, moves or deletes a plan.
 - Only a department's buyer enters, changes or removes its contracts.
 - Only a department's buyer commits its contracts. A planner or an admin never does.
 
@@ -23,6 +23,12 @@ Contracts and plans:
 - Moving the joint start clears every commitment to that plan.
 - A commitment goes only when its department's buyer withdraws it, or its plan is moved or deleted.
 - A start is never set to a month that has begun, and nobody commits to one.
-- While a plan is final, its start and its commitments don't change.
 - No month brings together more yearly spending than the one that's shown as best.
-- A plan's history is never rewritten.
+
+## Other rules
+- A tie for the best month goes to the earlier one.
+- A contract that has ended counts toward no month until its buyer marks it as extended. Nor does one that's committed to another plan.
+- A committed contract that runs out without an extension that it needs is shown as overdue, and isn't counted.
+- A committed contract can't be removed, and its category, value and dates can't be edited. The extensions that it needs can be marked as taken.
+- A department that has buyers or contracts can't be removed, and nor can a category that has contracts or a plan.
+- A contract has up to 10 extensions, of 1 to 120 months each.
