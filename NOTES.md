@@ -1,14 +1,11 @@
 # Notes
 
 ## Open questions about the spec
-- **What does a buyer commit?** "Only a department's buyer can commit it" could mean the department or a contract. A department may have several contracts for one thing, of which only some fit, so a buyer commits one contract at a time.
-- **What about a contract that ends in the middle of a month?** A joint contract starts on the 1st, and "just before" is taken to mean the day before. Extensions are whole months, so such a contract keeps its day and doesn't fit, unless an extension takes it to the end of a shorter month. The app shows by how much it misses.
-- **May departments see each other's contracts?** The app is meant to show who could join, so they may, values included. Only a department's own note on a contract is private.
-- **Which currency and time zone?** Values are whole dollars, and a day ends at midnight UTC.
+There are none.
 
 ## Rules that must always hold
 Who may see and do what:
-- A visitor sees nothing, and nor does a buyer who has no department. Everyone else sees every contract and plan.
+- A visitor sees nothing, and nor does a buyer who has no department. Everyone else sees every contract and plan, values included, whichever department they're in.
 - A department's note on a contract is seen only by its own buyers, and not by planners or admins.
 - Only an admin invites people, gives roles, keeps the list of departments, and says who buys for each.
 - Only a planner or an admin keeps the list of categories, and makes, moves or deletes a plan.
@@ -26,6 +23,9 @@ Contracts and plans:
 - No month brings together more yearly spending than the one that's shown as best.
 
 ## Other rules
+- A buyer commits one contract at a time, and not their whole department.
+- A joint contract starts on the 1st. A contract that ends in the middle of a month keeps its day when it's extended, so it doesn't fit unless an extension takes it to the end of a shorter month. The app shows by how much it misses.
+- Values are whole dollars, and a day ends at midnight UTC.
 - A tie for the best month goes to the earlier one.
 - A contract that has ended counts toward no month until its buyer marks it as extended. Nor does one that's committed to another plan.
 - A committed contract that runs out without an extension that it needs is shown as overdue, and isn't counted.
