@@ -1,5 +1,6 @@
 // The people, contracts and plan that most scenes need.
 import calls { Seen }
+import time
 import server/scenarios { TestClient }
 import ../share/calendar { date, month }
 import ../share/spending { Terms }
@@ -78,6 +79,34 @@ pub fn paper_plan() -> (Agency, PaperIds) {
   }
 
   (us, ids)
+}
+
+// The plan starts in April 2027. Ann's contract ends on March 31, and Bo's on December 31.
+pub fn april_plan(bos_value: Int = 90_000, anns_extensions: Extensions = []) -> (Agency, PaperIds) {
+  us = open_agency()
+  copier_paper = us.paper_contract("Copier paper", 400_000, "2027-03-31", anns_extensions)
+  court_forms = us.paper_contract("Court forms", bos_value, "2027-12-31", [])
+  ids = PaperIds {
+    plan: us.pat.send(Server.plans.add("Joint paper", us.paper, month("2027-04"))),
+    anns: us.ann.send(Server.contracts.add(copier_paper)),
+    bos: us.bo.send(Server.contracts.add(court_forms)),
+  }
+
+  (us, ids)
+}
+
+// Skips to a later day. Sessions don't last that long, so everyone signs in again.
+pub fn Agency.on_day(self, day: Str) -> Agency {
+  scenarios.kill()
+  scenarios.wait(24h * time.days_between(time.date(Clock.now()), date(day)))
+  scenarios.start([])
+  Agency {
+    ..self,
+    admin: signed_in("admin"),
+    pat: signed_in("pat"),
+    ann: signed_in("ann"),
+    bo: signed_in("bo"),
+  }
 }
 
 pub fn Agency.move(self, plan_id: Str, start: Str) {

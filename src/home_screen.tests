@@ -1,6 +1,6 @@
 import test_tabs { css }
 import server/scenarios
-import ./agency { offer_seen, open_agency, paper_plan }
+import ./agency { april_plan, offer_seen, open_agency, paper_plan }
 import ./commitments
 import ./contracts
 import ./main { play }
@@ -32,6 +32,15 @@ test "a new plan is offered the best month for the contracts that are still free
     tab.click("Create plan")
     expect tab.texts(css("h1")) == ["Paper joint contract"]
     expect tab.texts(css(".stats dd"))[0] == "January 2028"
+  })
+}
+
+test "a new plan isn't offered the month in which another plan has started" {
+  play(() => {
+    (us, ids) = april_plan()
+    us.ann.send(Server.commitments.commit(offer_seen(us.ann, ids.plan, ids.anns)))
+    tab = us.on_day("2027-04-01").pat.open_tab("/plans/new?category={us.paper}")
+    expect tab.is_visible("January 2028 brings together the most: $90,000 a year.")
   })
 }
 

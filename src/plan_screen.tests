@@ -1,7 +1,7 @@
 import test_tabs { BrowserTab, css }
 import server/scenarios { becomes_true, wait }
 import ../share/calendar { month }
-import ./agency { offer_seen, paper_plan }
+import ./agency { april_plan, offer_seen, paper_plan }
 import ./categories
 import ./commitments
 import ./contracts { Details }
@@ -57,6 +57,43 @@ test "the figures leave out contracts that are ended, mid-month, taken or for so
     expect stats(tab) == ["July 2028", "$90,000", "$0", "January 2028"]
     expect column(tab, "Status") == ["In another plan", "Can join", "Ended", "Doesn't fit"]
     expect column(tab, "Details")[3] == "16-day gap or 14-day overlap"
+  })
+}
+
+fn best_month(tab: BrowserTab) -> List<Text> { tab.texts(css(".stats > :nth-child(4) dd")) }
+
+test "the planned month is still the best once it has begun" {
+  play(() => {
+    (us, ids) = april_plan()
+    us.ann.send(Server.commitments.commit(offer_seen(us.ann, ids.plan, ids.anns)))
+    tab = us.on_day(each("2027-03-31", "2027-04-01")).pat.open_tab("/plans/{ids.plan}")
+    expect best_month(tab) == ["April 2027", "$400,000 a year"]
+
+    tab.type("Month to try", "January 2028")
+    expect tab.texts(css(".outcome strong")) == ["$90,000 a year"]
+    tab.click("Try the best month")
+    expect tab.value("Month to try") == "{month("2027-04")}"
+    expect tab.texts(css(".outcome"))
+      == ["A start in April 2027 brings together $400,000 a year from 1 of 2 contracts."]
+  })
+}
+
+test "a planned month that has begun wins a tie, and loses to a month that brings more" {
+  (bos_value, start, total) =
+    each((400_000, "April 2027", "$400,000 a year"), (500_000, "January 2028", "$500,000 a year"))
+  play(() => {
+    (us, ids) = april_plan(bos_value: bos_value)
+    us.ann.send(Server.commitments.commit(offer_seen(us.ann, ids.plan, ids.anns)))
+    expect best_month(us.on_day("2027-04-01").pat.open_tab("/plans/{ids.plan}")) == [start, total]
+  })
+}
+
+test "a planned month that has begun brings nothing that wasn't committed" {
+  play(() => {
+    (us, ids) = april_plan()
+    tab = us.on_day("2027-04-01").pat.open_tab("/plans/{ids.plan}")
+    expect tab.texts(css(".outcome strong")) == ["$0 a year"]
+    expect best_month(tab) == ["January 2028", "$90,000 a year"]
   })
 }
 
