@@ -16,6 +16,14 @@ pub type Verdict =
   | ended
 
 pub fn verdict(plan: Plan, candidate: Candidate, start: Month) -> Verdict {
+  // A contract that has ended counts only toward the start that it was committed to and ran up to.
+  spec has_handed_over = candidate.standing is :committed(_)
+    and start == plan.status.start
+    and calendar.is_eve_of(candidate.terms.term.ends_on, start)
+  claim (result.extensions() is not none)
+    == (candidate.standing is not :elsewhere(_)
+      and (candidate.terms.can_join(start, plan.today) or has_handed_over))
+
   if candidate.standing is :elsewhere(other) { return :elsewhere(other.name) }
 
   needed = candidate.terms.term.extensions_needed(start)
@@ -53,7 +61,26 @@ pub fn could_join(plan: Plan, start: Month) -> Int {
   spending.joined_at(available(plan), start, plan.today)
 }
 
-pub fn best(plan: Plan) -> Best? { spending.best(available(plan), plan.today) }
+pub fn best(plan: Plan) -> Best? {
+  // `total(joiners(…))` is the amount that the screen shows for a month.
+  claim every start: Month { total(joiners(plan, start)) <= (result?.total else 0) }
+  claim if result is some(found) {
+    found.total == total(joiners(plan, found.start)) and found.total > 0
+  }
+
+  claim if result is some(found) {
+    every earlier: Month {
+      if earlier < found.start { total(joiners(plan, earlier)) < found.total }
+    }
+  }
+
+  // A planner is never pointed to another month that it's too late to move to.
+  claim if result is some(found) {
+    found.start == plan.status.start or found.start > calendar.month_of(plan.today)
+  }
+
+  spending.best(available(plan), plan.today)
+}
 
 pub fn joiners(plan: Plan, start: Month) -> List<Candidate> {
   plan.candidates.filter(it => verdict(plan, it, start).extensions() is not none)
