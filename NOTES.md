@@ -20,14 +20,15 @@ Contracts and plans:
 - Moving the joint start clears every commitment to that plan.
 - A commitment goes only when its department's buyer withdraws it, or its plan is moved or deleted.
 - A start is never set to a month that has begun, and nobody commits to one.
-- No month brings together more yearly spending than the one that's shown as best.
+- On any day, no month that a plan's screen lets you try brings together more yearly spending than the one that it shows as best.
 
 ## Other rules
 - A buyer commits one contract at a time, and not their whole department.
 - A joint contract starts on the 1st. A contract that ends in the middle of a month keeps its day when it's extended, so it doesn't fit unless an extension takes it to the end of a shorter month. The app shows by how much it misses.
 - Values are whole dollars, and a day ends at midnight UTC.
-- A tie for the best month goes to the earlier one.
-- A contract that has ended counts toward no month until its buyer marks it as extended. Nor does one that's committed to another plan.
+- The planned month competes for best with the amount that the screen shows for it, even after it has begun. A tie goes to the earlier month, and $0 is never best.
+- A committed contract that ended just before its plan's start still counts toward that start, and toward no other month.
+- Any other contract that has ended counts toward no month until its buyer marks it as extended. One that's committed to another plan never counts.
 - A committed contract that runs out without an extension that it needs is shown as overdue, and isn't counted.
 - A committed contract can't be removed, and its category, value and dates can't be edited. The extensions that it needs can be marked as taken.
 - A department that has buyers or contracts can't be removed, and nor can a category that has contracts or a plan.

@@ -18,9 +18,13 @@ pub fn Terms.can_join(self, start: Month, today: Date) -> Bool {
   today <= @term.ends_on and @term.fits(start)
 }
 
+// Claims use this sum, which can't overflow, so that they hold for months that nobody adds up.
+pub spec fn joinable(contracts: [Terms], start: Month, today: Date) -> Int {
+  contracts.sum(it => if it.can_join(start, today) { Int(it.yearly_value) } else { 0 })
+}
+
 pub fn joined_at(contracts: [Terms], start: Month, today: Date) -> Int {
-  claim result
-    == contracts.sum(it => if it.can_join(start, today) { Int(it.yearly_value) } else { 0 })
+  claim result == joinable(contracts, start, today)
   claim result >= 0
   claim (result > 0) == any contract in contracts { contract.can_join(start, today) }
 
@@ -34,34 +38,52 @@ pub fn joined_at(contracts: [Terms], start: Month, today: Date) -> Int {
 
 pub data Best { start: Month, total: Int }
 
+// A tie goes to the earlier month, and one that brings nothing never leads.
+pub fn Best.beats(self, leader: Best?) -> Bool {
+  so_far = leader else return @total > 0
+  @total > so_far.total or (@total == so_far.total and @start < so_far.start)
+}
+
 // Returns the month that brings together the most, or none if nothing can join in any month. A tie
 // goes to the earlier month.
 pub fn best(contracts: [Terms], today: Date) -> Best? {
-  claim every start: Month { joined_at(contracts, start, today) <= (result?.total else 0) }
+  claim every start: Month { joinable(contracts, start, today) <= (result?.total else 0) }
   claim if result is some(found) {
-    found.total == joined_at(contracts, found.start, today)
+    found.total == joinable(contracts, found.start, today)
       and found.total > 0
       and found.start > month_of(today)
   }
 
   claim if result is some(found) {
     every earlier: Month {
-      if earlier < found.start { joined_at(contracts, earlier, today) < found.total }
+      if earlier < found.start { joinable(contracts, earlier, today) < found.total }
     }
   }
 
   var leader: Best? = none
-  for start in possible_starts(contracts) {
-    total = joined_at(contracts, start, today)
-    is_better = if leader is some(so_far) {
-      total > so_far.total or (total == so_far.total and start < so_far.start)
-    } else {
-      total > 0
+  starts = possible_starts(contracts)
+  for done, start in starts {
+    invariant if leader is some(found) {
+      found.total == joinable(contracts, found.start, today)
+        and found.total > 0
+        and found.start > month_of(today)
     }
 
-    if is_better { leader = Best { start, total } }
+    invariant every seen in starts[..done] {
+      joinable(contracts, seen, today) <= (leader?.total else 0)
+    }
+
+    invariant if leader is some(found) {
+      every seen in starts[..done] {
+        if seen < found.start { joinable(contracts, seen, today) < found.total }
+      }
+    }
+
+    rival = Best { start, total: joined_at(contracts, start, today) }
+    if rival.beats(leader) { leader = rival }
   }
 
+  prove every start: Month { starts.has(start) or joinable(contracts, start, today) == 0 }
   leader
 }
 

@@ -57,20 +57,21 @@ pub fn free_in(listed: [Listed], category_id: Str) -> List<Terms> {
   free.map(it => it.terms)
 }
 
-pub fn could_join(plan: Plan, start: Month) -> Int {
-  spending.joined_at(available(plan), start, plan.today)
+// The amount that the screen shows for a month.
+spec fn shown_total(plan: Plan, start: Month) -> Int {
+  joiners(plan, start).sum(it => Int(it.terms.yearly_value))
 }
 
+// The search only finds months that are still ahead, so the planned month competes separately.
 pub fn best(plan: Plan) -> Best? {
-  // `total(joiners(…))` is the amount that the screen shows for a month.
-  claim every start: Month { total(joiners(plan, start)) <= (result?.total else 0) }
+  claim every start: Month { shown_total(plan, start) <= (result?.total else 0) }
   claim if result is some(found) {
-    found.total == total(joiners(plan, found.start)) and found.total > 0
+    found.total == shown_total(plan, found.start) and found.total > 0
   }
 
   claim if result is some(found) {
     every earlier: Month {
-      if earlier < found.start { total(joiners(plan, earlier)) < found.total }
+      if earlier < found.start { shown_total(plan, earlier) < found.total }
     }
   }
 
@@ -79,7 +80,17 @@ pub fn best(plan: Plan) -> Best? {
     found.start == plan.status.start or found.start > calendar.month_of(plan.today)
   }
 
-  spending.best(available(plan), plan.today)
+  prove every start: Month { agrees_with_search(plan, start) }
+  ahead = spending.best(available(plan), plan.today)
+  planned = Best { start: plan.status.start, total: total(joiners(plan, plan.status.start)) }
+  if planned.beats(ahead) { planned } else { ahead }
+}
+
+// The screen shows what the search counts, and for the planned start perhaps more.
+spec fn agrees_with_search(plan: Plan, start: Month) -> Bool {
+  shown = shown_total(plan, start)
+  searched = spending.joinable(available(plan), start, plan.today)
+  shown >= searched and (shown == searched or start == plan.status.start)
 }
 
 pub fn joiners(plan: Plan, start: Month) -> List<Candidate> {
