@@ -139,3 +139,17 @@ test "a commitment that arrives after a move is refused, though the contract fit
     expect us.committed_to(ids.plan).is_empty()
   })
 }
+
+test "an old link to a month that has begun says so, and offers no move" {
+  play(() => {
+    (us, ids) = paper_plan()
+    us.ann.send(Server.commitments.commit(offer_seen(us.ann, ids.plan, ids.anns)))
+    tab = us.on_day("2027-04-01").pat.open_tab("/plans/{ids.plan}?month=2027-04")
+    expect not tab.is_visible("Move the start to April 2027")
+    expect tab.is_visible("April 2027 has begun, so the start can't be moved there.")
+
+    tab.visit("/plans/{ids.plan}?month=2027-05")
+    expect tab.is_visible("Move the start to May 2027")
+      and not tab.has_text(css("main"), "has begun")
+  })
+}
