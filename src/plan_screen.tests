@@ -1,7 +1,7 @@
 import test_tabs { BrowserTab, css }
 import server/scenarios { becomes_true, wait }
-import ../share/calendar { month }
-import ./agency { april_plan, offer_seen, paper_plan }
+import ../share/calendar { first_day, month }
+import ./agency { april_plan, offer_seen, paper_plan, status_seen }
 import ./categories
 import ./commitments
 import ./contracts { Details }
@@ -151,5 +151,35 @@ test "an old link to a month that has begun says so, and offers no move" {
     tab.visit("/plans/{ids.plan}?month=2027-05")
     expect tab.is_visible("Move the start to May 2027")
       and not tab.has_text(css("main"), "has begun")
+  })
+}
+
+// These run from April 2027 until after the plan's start and both contracts' last ends.
+type MonthsOn = Int where 0 <= it <= 24
+
+test "a move or a commitment is offered exactly when the server would accept it" (
+  months_on: MonthsOn,
+  is_last_day: Bool,
+) {
+  set_time_limit(120s)
+  this_month = month("2027-04") + months_on
+  last_day = first_day(this_month + 1).plus_days(-1) else panic("that's in range")
+  play(() => {
+    (agency, ids) = paper_plan()
+    us = agency.on_day("{if is_last_day { last_day } else { first_day(this_month) }}")
+    may_commit = us.bo.open_tab("/plans/{ids.plan}").is_visible("Commit Court forms")
+    committing = Server.commitments.commit(offer_seen(us.bo, ids.plan, ids.bos))
+    expect may_commit == (us.bo.post_call(committing).status() == 200)
+
+    tab = us.pat.open_tab("/")
+    for start in [this_month - 12, this_month - 1, this_month, this_month + 1, this_month + 12] {
+      tab.visit("/plans/{ids.plan}?month={first_day(start).year_month()}")
+      may_move = tab.has_text(css("main"), "Move the start to")
+      says_begun = tab.has_text(css("main"), "has begun")
+      seen = status_seen(us.pat, ids.plan)
+      is_accepted = us.pat.post_call(Server.plans.move_start(seen, start)).status() == 200
+      expect may_move == (is_accepted and start != seen.value.start)
+      expect says_begun != is_accepted
+    }
   })
 }
