@@ -27,6 +27,7 @@ Contracts and plans:
 - A joint contract starts on the 1st. A contract that ends in the middle of a month keeps its day when it's extended, so it doesn't fit unless an extension takes it to the end of a shorter month. The app shows by how much it misses.
 - Values are whole dollars, and a day ends at midnight UTC.
 - The planned month competes for best with the amount that the screen shows for it, even after it has begun. A tie goes to the earlier month, and $0 is never best.
+- If a link tries a month that has begun, other than the planned one, the screen says that it has, and offers no move.
 - A committed contract that ended just before its plan's start still counts toward that start, and toward no other month.
 - Any other contract that has ended counts toward no month until its buyer marks it as extended. One that's committed to another plan never counts.
 - A committed contract that runs out without an extension that it needs is shown as overdue, and isn't counted.

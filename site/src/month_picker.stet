@@ -12,6 +12,7 @@ pub view MonthPicker(plan: Plan, tried: Month, may_move: Bool, on.pick: Month) {
   live earlier = @choices.last_where(month => month < tried)
   live later = @choices.first_where(month => month > tried)
   live best = figures.best(plan)
+  live has_begun = calendar.has_begun(tried, plan.today)
 
   <div class="row">
     <div class="row stepper">
@@ -44,9 +45,12 @@ pub view MonthPicker(plan: Plan, tried: Month, may_move: Bool, on.pick: Month) {
       <button class="ghost" on.click={on.pick(plan.status.start)}>
         <Icon name={icons.undo_2}/>"Back to the planned start"
       </button>
-      if may_move { <MoveButton status={plan.status} start={tried}/> }
+      if may_move and not @has_begun { <MoveButton status={plan.status} start={tried}/> }
     }
   </div>
+  if tried != plan.status.start and @has_begun {
+    <p class="alert warning">"{words.month(tried)} has begun, so the start can't be moved there."</p>
+  }
 }
 
 view MoveButton(status: Status, start: Month) {
