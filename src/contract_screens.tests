@@ -1,6 +1,7 @@
 import test_tabs { css }
 import server/scenarios
-import ./agency { open_agency }
+import ./agency { april_plan, offer_seen, open_agency, paper_plan }
+import ./commitments
 import ./contracts
 import ./main { play }
 
@@ -67,5 +68,37 @@ test "a buyer's table has their own contracts, until they ask for everyone's" {
     tab.click("All departments")
     expect tab.texts(css("tbody a")) == ["Court forms", "Copier paper"]
     expect tab.is_visible("Ended Feb 28, 2027")
+  })
+}
+
+test "a committed contract names its plan and links to it, until it's withdrawn or the start moves" {
+  play(() => {
+    (us, ids) = paper_plan()
+    offer = offer_seen(us.ann, ids.plan, ids.anns)
+    us.ann.send(Server.commitments.commit(offer))
+    tab = [us.ann, us.pat][each(0, 1)].open_tab("/contracts/{ids.anns}")
+    expect tab.is_visible("Committed to Joint paper")
+    tab.click("Joint paper")
+    expect tab.address() == "/plans/{ids.plan}"
+
+    if each(true, false) {
+      us.ann.send(Server.commitments.withdraw(offer))
+    } else {
+      us.move(ids.plan, "2029-01")
+    }
+
+    tab.visit("/contracts/{ids.anns}")
+    expect tab.texts(css("h1")) == ["Copier paper"]
+      and not tab.has_text(css("main"), "Committed to")
+  })
+}
+
+test "a contract that ended just before its plan's start isn't said to be left out" {
+  play(() => {
+    (us, ids) = april_plan(anns_extensions: [12])
+    us.ann.send(Server.commitments.commit(offer_seen(us.ann, ids.plan, ids.anns)))
+    tab = us.on_day("2027-04-01").ann.open_tab("/contracts/{ids.anns}")
+    expect tab.texts(css("h1")) == ["Copier paper"]
+      and not tab.has_text(css("main"), "no plan counts it")
   })
 }
