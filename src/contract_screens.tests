@@ -1,9 +1,12 @@
+import calls { Edit }
 import test_tabs { css }
 import server/scenarios
-import ./agency { april_plan, offer_seen, open_agency, paper_plan }
+import ../share/calendar { first_day, month }
+import ./agency { april_plan, offer_seen, open_agency, paper_plan, status_seen, terms_seen }
 import ./commitments
 import ./contracts
 import ./main { play }
+import ./plans
 
 with scenarios, test_tabs
 
@@ -100,5 +103,46 @@ test "a contract that ended just before its plan's start isn't said to be left o
     tab = us.on_day("2027-04-01").ann.open_tab("/contracts/{ids.anns}")
     expect tab.texts(css("h1")) == ["Copier paper"]
       and not tab.has_text(css("main"), "no plan counts it")
+  })
+}
+
+type Step = commit | withdraw | extend | move | rename | next_month
+type Steps = List<Step> where it.size <= 5
+
+// The contract ends on March 31, and each extension is a month. A step that's refused does nothing.
+test "a contract's screen agrees with its plan's" (needs_extension: Bool, steps: Steps) {
+  set_time_limit(120s)
+  play(() => {
+    (agency, ids) = april_plan(anns_extensions: [1, 1, 1])
+    var us = agency, this_month = month("2027-03")
+    if needs_extension { us.move(ids.plan, "2027-05") }
+    us.ann.send(Server.commitments.commit(offer_seen(us.ann, ids.plan, ids.anns)))
+    for step in steps {
+      offer = offer_seen(us.ann, ids.plan, ids.anns)
+      match step {
+        :commit => _ = us.ann.post_call(Server.commitments.commit(offer))
+        :withdraw => us.ann.send(Server.commitments.withdraw(offer))
+        :extend => _ = us.ann.post_call(Server.contracts.extend(terms_seen(us.ann, ids.anns)))
+        :move => us.pat.send(Server.plans.move_start(status_seen(us.pat, ids.plan), this_month + 1))
+        :rename => {
+          title = us.pat.send(Server.plans.one(ids.plan)).title
+          _ = us.pat.send(Server.plans.rename(ids.plan, Edit.of(title, "{title} II")))
+        }
+        :next_month => {
+          this_month += 1
+          us = us.on_day("{first_day(this_month)}")
+        }
+      }
+    }
+
+    tab = us.ann.open_tab("/plans/{ids.plan}")
+    title = tab.texts(css("h1"))[0]
+    is_committed = tab.is_visible("Withdraw Copier paper")
+    has_run_out = tab.has_text(css(".own-contracts"), "Ran out on")
+    tab.visit("/contracts/{ids.anns}")
+    expect tab.has_text(css("main"), "Committed to") == is_committed
+    expect tab.is_visible("Committed to {title}") == is_committed
+    expect tab.has_text(css("main"), "no plan counts it")
+      == (has_run_out and tab.is_visible("Mark as extended: Copier paper"))
   })
 }
