@@ -31,6 +31,7 @@ Contracts and plans:
 - A committed contract that ended just before its plan's start still counts toward that start, and toward no other month.
 - Any other contract that has ended counts toward no month until its buyer marks it as extended. One that's committed to another plan never counts.
 - A committed contract that runs out without an extension that it needs is shown as overdue, and isn't counted.
+- A committed contract's screen names its plan, and links to it.
 - A committed contract can't be removed, and its category, value and dates can't be edited. The extensions that it needs can be marked as taken.
 - A department that has buyers or contracts can't be removed, and nor can a category that has contracts or a plan.
 - A contract has up to 10 extensions, of 1 to 120 months each.

@@ -3,6 +3,7 @@
 import calls { Edit, Seen }
 import server/backend { Tx, User }
 import server/private_rows { Private }
+import ../share/calendar { Month }
 import ../share/spending { Terms, YearlyValue }
 import ../share/term { Term }
 import ./access { Viewer }
@@ -27,6 +28,7 @@ pub data Listed {
   category: Text,
   is_own: Bool,
   committed_to: Named?,
+  joint_start: Month?,  // of the plan that it's committed to
 }
 
 pub fn terms_of(id: Str, contract: Contract) -> Terms {
@@ -36,6 +38,10 @@ pub fn terms_of(id: Str, contract: Contract) -> Terms {
 pub fn committed_to(db: State, contract_id: Str) -> Named? {
   id = try db.plan_id_of(contract_id)
   Named { id, name: (try db.plans.get(id)).title }
+}
+
+fn joint_start(db: State, contract_id: Str) -> Month? {
+  (try db.plans.get(try db.plan_id_of(contract_id))).start
 }
 
 fn details_of(contract: Contract, note: Note) -> Details {
@@ -51,6 +57,7 @@ fn listed(db: State, viewer: Viewer, id: Str, contract: Contract) -> Listed {
     category: db.categories.get(contract.category_id) else "",
     is_own: viewer.buys_for(contract.department_id),
     committed_to: committed_to(db, id),
+    joint_start: joint_start(db, id),
   }
 }
 
