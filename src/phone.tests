@@ -1,8 +1,14 @@
 // What the screens show when they're narrow.
 import test_tabs { css }
 import server/scenarios
-import ./agency { paper_plan }
+import ../share/calendar { month_of }
+import ../share/term
+import ./agency { offer_seen, open_agency, paper_plan }
+import ./commitments
+import ./contracts
+import ./departments
 import ./main { play }
+import ./plans
 
 with scenarios, test_tabs
 
@@ -18,5 +24,36 @@ test "on a phone, a buyer can read all that they're promising, and who committed
     tab.click("Commit Copier paper")
     expect tab.texts(line) == ["$400,000 a year · Extend by 12 months · Committed by ann"]
     expect not tab.overflows_horizontally(line)
+  })
+}
+
+test "no list or notice is cut off, however narrow the window and however long its text" {
+  set_time_limit(120s)
+  name = "W".repeat(each(1, 100))
+  (yearly_value, count) = each((1, 1), (100_000_000_000, term.max_extensions))
+  play(() => {
+    us = open_agency()
+    _ = us.admin.send(Server.departments.add(name))
+    details = us.paper_contract(name, yearly_value, "2027-06-30", List.filled(count, 120))
+    start = month_of(details.term.latest_end()) + 1
+    plan = us.pat.send(Server.plans.add(name, us.paper, start))
+    other_plan = us.pat.send(Server.plans.add("Second lot", us.paper, start))
+    committed = us.ann.send(Server.contracts.add(details))
+    _ = us.ann.send(Server.contracts.add(details))
+    us.ann.send(Server.commitments.commit(offer_seen(us.ann, plan, committed)))
+
+    tab = us.ann.open_tab("/")
+    for address in [
+      "/plans/{plan}",
+      "/plans/{other_plan}",
+      "/contracts/{committed}",
+      "/departments",
+    ] {
+      tab.visit(address)
+      for width in [320, 390, 600, 800, 1280] {
+        tab.resize(width, 800)
+        expect not tab.overflows_horizontally(css(".list, .list *, .alert"))
+      }
+    }
   })
 }
