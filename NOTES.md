@@ -33,5 +33,6 @@ Contracts and plans:
 - A committed contract that runs out without an extension that it needs is shown as overdue, and isn't counted.
 - A committed contract's screen names its plan, and links to it.
 - A committed contract can't be removed, and its category, value and dates can't be edited. The extensions that it needs can be marked as taken.
+- The line beside Commit or Withdraw is shown whole, however narrow the screen.
 - A department that has buyers or contracts can't be removed, and nor can a category that has contracts or a plan.
 - A contract has up to 10 extensions, of 1 to 120 months each.

@@ -15,6 +15,13 @@
 .swatch { display: inline-block; width: 0.625rem; height: 0.625rem; margin-inline-end: 0.375rem; border-radius: 2px; background: var(--ink, var(--border)) }
 .row-buttons { --gap: 0.125rem; flex-wrap: nowrap; justify-content: end }
 
+/* The look cuts a row's second line short. Ours say what a buyer agrees to, so they wrap, and the
+   row's badges and buttons move below when there's too little room beside them. */
+.list > li { flex-wrap: wrap }
+.list > li > div:has(small) { flex-basis: 18rem }
+.list small { white-space: normal }
+.alert { overflow-wrap: anywhere }
+
 .account-menu { height: auto; padding-block: 0.25rem }
 .who { display: grid; text-align: start; line-height: 1.2 }
 .who small { color: var(--muted-foreground); font-weight: 400 }
