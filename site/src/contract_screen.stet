@@ -15,7 +15,8 @@ view ContractScreen(id: Text) at "/contracts/{id}" in Shell {
   live me = await Server.account.me()
   live contract = await Server.contracts.one(id)
   live details = @contract.details
-  live runs_up_to_plan = @contract.joint_start is some(start) and calendar.is_eve_of(@details.term.ends_on, start)
+  live runs_up_to_plan =
+    @contract.joint_start is some(start) and calendar.is_eve_of(@details.term.ends_on, start)
 
   <title>{@details.title}</title>
   <header>
@@ -29,9 +30,13 @@ view ContractScreen(id: Text) at "/contracts/{id}" in Shell {
     }
   </header>
   if @contract.committed_to is some(plan) {
-    <p class="alert success"><span>"Committed to " <a href="/plans/{plan.id}">{plan.name}</a></span></p>
+    <p class="alert success">
+      <span>"Committed to " <a href="/plans/{plan.id}">{plan.name}</a></span>
+    </p>
   }
-  if @details.term.ends_on < @me.today and not @details.term.extensions.is_empty() and not @runs_up_to_plan {
+  if @details.term.ends_on < @me.today
+      and not @details.term.extensions.is_empty()
+      and not @runs_up_to_plan {
     <p class="alert warning">
       "This contract has ended, so no plan counts it. If it was extended in time, its buyer can mark that below."
     </p>

@@ -49,7 +49,9 @@ pub view MonthPicker(plan: Plan, tried: Month, may_move: Bool, on.pick: Month) {
     }
   </div>
   if tried != plan.status.start and @has_begun {
-    <p class="alert warning">"{words.month(tried)} has begun, so the start can't be moved there."</p>
+    <p class="alert warning">
+      "{words.month(tried)} has begun, so the start can't be moved there."
+    </p>
   }
 }
 
