@@ -29,7 +29,7 @@ Contracts and plans:
 - The planned month competes for best with the amount that the screen shows for it, even after it has begun. A tie goes to the earlier month, and $0 is never best.
 - If a link tries a month that has begun, other than the planned one, the screen says that it has, and offers no move.
 - A committed contract that ended just before its plan's start still counts toward that start, and toward no other month.
-- Any other contract that has ended counts toward no month until its buyer marks it as extended. One that's committed to another plan never counts.
+- Any other contract that has ended counts toward no month until its buyer marks it as extended. A plan never counts one that's committed to another plan.
 - A committed contract that runs out without an extension that it needs is shown as overdue, and isn't counted.
 - A committed contract's screen names its plan, and links to it.
 - A committed contract can't be removed, and its category, value and dates can't be edited. The extensions that it needs can be marked as taken.

@@ -59,7 +59,8 @@ pub fn free_in(listed: [Listed], category_id: Str) -> List<Terms> {
 
 // The amount that the screen shows for a month.
 spec fn shown_total(plan: Plan, start: Month) -> Int {
-  joiners(plan, start).sum(it => Int(it.terms.yearly_value))
+  counted = plan.candidates.filter(it => verdict(plan, it, start).extensions() is not none)
+  counted.sum(it => Int(it.terms.yearly_value))
 }
 
 // The search only finds months that are still ahead, so the planned month competes separately.
@@ -94,6 +95,8 @@ spec fn agrees_with_search(plan: Plan, start: Month) -> Bool {
 }
 
 pub fn joiners(plan: Plan, start: Month) -> List<Candidate> {
+  claim result.sum(it => Int(it.terms.yearly_value)) == shown_total(plan, start)
+
   plan.candidates.filter(it => verdict(plan, it, start).extensions() is not none)
 }
 
