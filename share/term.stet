@@ -68,8 +68,29 @@ pub fn Term.starts(self) -> List<Month> {
   found
 }
 
-// Returns the term once its next extension has been taken, or none if there's none to take.
+// Returns the term once its next extension has been taken, or none if there's none to take, or it
+// would run past 2099.
 pub fn Term.extended(self) -> Term? {
+  claim (result is none) == (@extensions.is_empty() or @end_after(1).year > 2099)
+
+  // It takes the first extension, whole, and no other.
+  claim if result is some(next) {
+    month_of(next.ends_on) == month_of(@ends_on) + @extensions[0]
+      and next.extensions == @extensions[1..]
+  }
+
+  // Every later end stays as it was, to the day.
+  claim if result is some(next) {
+    every count in 0..@extensions.size { next.end_after(count) == @end_after(count + 1) }
+  }
+
+  // So the department loses no start but the one that it has just run past, and gains none.
+  claim if result is some(next) {
+    every start: Month {
+      next.fits(start) == (@fits(start) and not is_eve_of(@ends_on, start))
+    }
+  }
+
   if @extensions.is_empty() { return none }
   Term { ends_on: try EndDate.of(@end_after(1)), extensions: @extensions[1..] }
 }

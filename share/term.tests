@@ -31,6 +31,18 @@ test "taking an extension uses up the first" {
   expect Term { ends_on: date("2027-06-30") }.extended() is none
 }
 
+test "an extension that reaches a short month's end moves the later ends to month ends too" {
+  january = Term { ends_on: date("2027-01-30"), extensions: [1, 1] }
+  expect january.possible_ends() == ["2027-01-30", "2027-02-28", "2027-03-31"].map(it => date(it))
+  expect january.extended()?.possible_ends() == january.possible_ends()[1..]
+}
+
+test "an extension can run to the end of 2099, and no further" {
+  expect Term { ends_on: date("2098-12-31"), extensions: [12] }.extended()
+    == Term { ends_on: date("2099-12-31") }
+  expect Term { ends_on: date("2098-12-31"), extensions: [13] }.extended() is none
+}
+
 test "fits agree with stepping through the calendar" (months_on: u8, extensions: Extensions) {
   var handover = date("2027-01-01").plus_months(months_on) else panic("that's in range")
   term = Term { ends_on: handover.plus_days(-1) else panic("that's in range"), extensions }
