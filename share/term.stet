@@ -21,6 +21,11 @@ pub fn Term.end_after(self, count: Size) -> Date {
   claim terminates
   claim month_of(result) == month_of(@ends_on) + @extensions[..count].sum(it => Int(it))
 
+  // The end of a month stays one. Any other end keeps its day, unless a short month changes it.
+  claim if calendar.is_month_end(@ends_on) { calendar.is_month_end(result) }
+  claim if @ends_on.day < 28 { result.day == @ends_on.day }
+  claim result.day >= min(@ends_on.day, 28)
+
   if count == 0 { return @ends_on }
   calendar.months_after(@end_after(count - 1), @extensions[count - 1])
 }
@@ -49,9 +54,7 @@ pub fn Term.fits(self, start: Month) -> Bool { @extensions_needed(start) is not 
 
 // Returns the months that the contract fits, in order.
 pub fn Term.starts(self) -> List<Month> {
-  claim every start: Month {
-    if @fits(start) { result.has(start) }
-  }
+  claim every start: Month { result.has(start) == @fits(start) }
 
   var found = List<Month>()
   for count in 0..=@extensions.size {
@@ -99,11 +102,31 @@ pub fn Term.extended(self) -> Term? {
 pub data Miss { too_early: Date?, too_late: Date? }
 
 pub fn Term.miss(self, start: Month) -> Miss {
+  // Each side is one of the contract's possible ends, and no other is closer to the start.
+  claim if result.too_early is some(end) { @can_end_on(end) and end < calendar.first_day(start) }
+  claim if result.too_late is some(end) { @can_end_on(end) and end >= calendar.first_day(start) }
+  claim every count in 0..=@extensions.size {
+    end = @end_after(count)
+    if end < calendar.first_day(start) {
+      result.too_early is some(closest) and end <= closest
+    } else {
+      result.too_late is some(closest) and closest <= end
+    }
+  }
+
   ends = @possible_ends()
+  prove every later in 0..=@extensions.size {
+    every earlier in 0..later { month_of(@end_after(earlier)) < month_of(@end_after(later)) }
+  }
+
   Miss {
     too_early: ends.last_where(end => month_of(end) < start),
     too_late: ends.first_where(end => month_of(end) >= start),
   }
+}
+
+spec fn Term.can_end_on(self, day: Date) -> Bool {
+  any count in 0..=@extensions.size { @end_after(count) == day }
 }
 
 pub fn Term.possible_ends(self) -> List<Date> {
