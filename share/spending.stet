@@ -1,7 +1,7 @@
 // How much yearly spending a joint contract would bring together, and the month that brings the
 // most.
 import time { Date }
-import ./calendar { Month, month_of }
+import ./calendar { Month, is_eve_of, month_of }
 import ./term { Term }
 
 // In whole dollars.
@@ -13,6 +13,10 @@ pub data Terms { key id: Text, yearly_value: YearlyValue, term: Term }
 
 // A contract that has ended can't be extended any more, so it can't join.
 pub fn Terms.can_join(self, start: Month, today: Date) -> Bool {
+  // The claims about totals all call this, so only these would notice a mistake in it.
+  claim result
+    == (today <= @term.ends_on
+      and any count in 0..=@term.extensions.size { is_eve_of(@term.end_after(count), start) })
   claim if result { month_of(today) < start }
 
   today <= @term.ends_on and @term.fits(start)

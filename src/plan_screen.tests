@@ -1,7 +1,7 @@
 import test_tabs { BrowserTab, css }
 import server/scenarios { becomes_true, wait }
 import ../share/calendar { first_day, month }
-import ./agency { april_plan, offer_seen, paper_plan, status_seen }
+import ./agency { april_plan, offer_seen, paper_plan, status_seen, terms_seen }
 import ./categories
 import ./commitments
 import ./contracts { Details }
@@ -94,6 +94,28 @@ test "a planned month that has begun brings nothing that wasn't committed" {
     tab = us.on_day("2027-04-01").pat.open_tab("/plans/{ids.plan}")
     expect tab.texts(css(".outcome strong")) == ["$0 a year"]
     expect best_month(tab) == ["January 2028", "$90,000 a year"]
+  })
+}
+
+test "a committed contract that runs out unextended is overdue, and isn't counted until it's marked" {
+  play(() => {
+    (agency, ids) = paper_plan()
+    agency.ann.send(Server.commitments.commit(offer_seen(agency.ann, ids.plan, ids.anns)))
+    agency.bo.send(Server.commitments.commit(offer_seen(agency.bo, ids.plan, ids.bos)))
+    on_last_day = agency.on_day("2027-06-30").pat.open_tab("/plans/{ids.plan}")
+    expect stats(on_last_day)[1..3] == ["$490,000", "$490,000"]
+    on_last_day.close()
+
+    us = agency.on_day("2027-07-01")
+    tab = us.pat.open_tab("/plans/{ids.plan}")
+    expect stats(tab)[1..3] == ["$90,000", "$90,000"]
+    expect column(tab, "Status") == ["Extension overdue", "Committed"]
+    expect column(tab, "Details") == ["Ran out on Jun 30, 2027", "Extend by 6 months"]
+
+    us.ann.send(Server.contracts.extend(terms_seen(us.ann, ids.anns)))
+    tab.reload()
+    expect stats(tab)[1..3] == ["$490,000", "$490,000"]
+    expect column(tab, "Details") == ["No extension needed", "Extend by 6 months"]
   })
 }
 

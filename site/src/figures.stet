@@ -24,6 +24,33 @@ pub fn verdict(plan: Plan, candidate: Candidate, start: Month) -> Verdict {
     == (candidate.standing is not :elsewhere(_)
       and (candidate.terms.can_join(start, plan.today) or has_handed_over))
 
+  // The extensions that are shown end it just before the start, and no other number of them does.
+  spec current = candidate.terms.term
+  claim if result.extensions() is some(count) {
+    count <= current.extensions.size
+      and every taken in 0..=current.extensions.size {
+        calendar.is_eve_of(current.end_after(taken), start) == (taken == count)
+      }
+  }
+
+  // Only a commitment to this start is called committed, and each one that counts is.
+  claim (result is :committed(_)) == is_promised(plan, candidate, start)
+  claim (result is :overdue)
+    == (is_committed_to(plan, candidate, start)
+      and current.fits(start)
+      and not is_promised(plan, candidate, start))
+
+  // Nobody is told to take an extension of a contract that has already run out.
+  claim if result.extensions() is some(count) { count == 0 or plan.today <= current.ends_on }
+
+  // The reason that's given for leaving a contract out is true.
+  claim match result {
+    :elsewhere(title) => candidate.standing is :elsewhere(other) and other.name == title
+    :ended | :overdue => current.ends_on < plan.today
+    :misses(miss) => not current.fits(start) and miss == current.miss(start)
+    :committed(_) | :can_join(_) => true
+  }
+
   if candidate.standing is :elsewhere(other) { return :elsewhere(other.name) }
 
   needed = candidate.terms.term.extensions_needed(start)
@@ -38,8 +65,24 @@ pub fn verdict(plan: Plan, candidate: Candidate, start: Month) -> Verdict {
   if needed is some(count) { :can_join(count) } else { :misses(candidate.terms.term.miss(start)) }
 }
 
+spec fn is_committed_to(plan: Plan, candidate: Candidate, start: Month) -> Bool {
+  candidate.standing is :committed(_) and start == plan.status.start
+}
+
+// It's committed to this start, and has run up to it or still can.
+spec fn is_promised(plan: Plan, candidate: Candidate, start: Month) -> Bool {
+  is_committed_to(plan, candidate, start)
+    and (candidate.terms.can_join(start, plan.today)
+      or calendar.is_eve_of(candidate.terms.term.ends_on, start))
+}
+
 // Returns how many extensions the contract would take, or none if it can't join.
 pub fn Verdict.extensions(self) -> Size? {
+  // The verdict's claims call this, and the screen reads the cases themselves.
+  claim every count: Size {
+    (result == count) == (self == :committed(count) or self == :can_join(count))
+  }
+
   match self {
     :committed(count) | :can_join(count) => count
     else => none
@@ -101,6 +144,11 @@ pub fn joiners(plan: Plan, start: Month) -> List<Candidate> {
 }
 
 pub fn committed(plan: Plan) -> List<Candidate> {
+  claim result == plan.candidates.filter(it => is_promised(plan, it, plan.status.start))
+
+  // The Committed total is never more than the total that could join.
+  claim result.sum(it => Int(it.terms.yearly_value)) <= shown_total(plan, plan.status.start)
+
   plan.candidates.filter(it => verdict(plan, it, plan.status.start) is :committed(_))
 }
 
