@@ -1,7 +1,9 @@
 import test_tabs { css }
 import server/scenarios
-import ./agency { open_agency }
+import ../share/calendar { month }
+import ./agency { open_agency, status_seen }
 import ./main { play }
+import ./plans
 
 with scenarios
 
@@ -20,6 +22,20 @@ test "a planner adds, renames and removes categories" with test_tabs {
     tab.click("Remove Fuel")
     tab.click("Remove")
     expect tab.texts(css("tbody strong")) == ["Cleaning", "Paper"]
+  })
+}
+
+test "a category stays until its last plan is deleted" {
+  play(() => {
+    us = open_agency()
+    plan_id = us.pat.send(Server.plans.add("Joint paper", us.paper, month("2028-07")))
+    removal = Server.categories.remove(Seen.of(Named { id: us.paper, name: "Paper" }))
+    expect us.pat.send(removal) fails e and e.message == "That category still has a plan."
+
+    us.pat.send(Server.plans.remove(status_seen(us.pat, plan_id)))
+    us.pat.send(removal)
+    expect us.pat.send(Server.plans.add("Joint paper", us.paper, month("2028-07"))) fails e
+      and e.message == "Choose a category from the list."
   })
 }
 

@@ -3,6 +3,7 @@ import test_tabs { css }
 import server/scenarios { TestClient, anonymous, checkpoint }
 import ./account { mailed_code, signed_in }
 import ./agency { open_agency }
+import ./contracts
 import ./departments { Named }
 import ./main { play }
 import ./people
@@ -80,6 +81,31 @@ test "a buyer sees nothing until an admin gives them a department" with scenario
     office.click("Save")
     expect office.texts(css("tbody td:nth-child(4)")) == ["", "Health", "Justice", "Justice", ""]
     expect cy.open_tab("/").is_visible("Buyer for Justice")
+  })
+}
+
+test "nobody is made a buyer for a department that has been removed" with scenarios {
+  play(() => {
+    us = open_agency()
+    position = Position { department_id: "gone" }
+    inviting = Server.people.invite(Invitation { name: "cy", email: "cy@example.com", position })
+    transfer = Edit.of(Position { department_id: us.health }, position)
+    refusal = "That department has been removed."
+    expect us.admin.send(inviting) fails e and e.message == refusal
+    expect us.admin.send(Server.people.set_position(id_of(us.admin, "ann"), transfer)) fails e
+      and e.message == refusal
+  })
+}
+
+test "a department that has contracts stays, even with no buyer" with scenarios {
+  play(() => {
+    us = open_agency()
+    _ = us.ann.send(Server.contracts.add(us.paper_contract("Copier paper", 1, "2027-06-30", [])))
+    transfer =
+      Edit.of(Position { department_id: us.health }, Position { department_id: us.justice })
+    _ = us.admin.send(Server.people.set_position(id_of(us.admin, "ann"), transfer))
+    removal = Server.departments.remove(Seen.of(Named { id: us.health, name: "Health" }))
+    expect us.admin.send(removal) fails e and e.message == "That department still has contracts."
   })
 }
 

@@ -82,11 +82,16 @@ pub State is saved_state.Stored {
 
     kept_ahead = tx.keeps_rule("nobody chooses or commits to a month that has begun", are_ahead)
     proved require kept_ahead
+
+    // No mutation gets as far as breaking an invariant, even one that's only guarded below.
+    if not tx.skips_proof {
+      proved require if before.is_valid() { after.is_valid() }
+    }
   }
 
   // A new release also tests these on all the rows that it starts with.
   fn invariants(before: State, after: State, edit checks: saved_state.Checks) {
-    State { departments, categories, contracts, plans, commitments, .. } = after
+    State { departments, buyers, categories, contracts, notes, plans, commitments, .. } = after
 
     are_filed = contracts.all_new_values(
       before.contracts,
@@ -103,6 +108,37 @@ pub State is saved_state.Stored {
         (id, _, name) => name is not none or contracts.count_by(it => it.category, id) == 0,
       )
     checks.guard_rule("a contract's department and category exist", are_filed)
+
+    // These two walk a short table, and only when a category or a department is removed.
+    plans_are_filed = plans.all_new_values(
+      before.plans,
+      it => it.category_id,
+      id => categories.has(id),
+    )
+      and categories.all_changes(
+        before.categories,
+        (id, _, name) => name is not none or plans.all().values().all(it => it.category_id != id),
+      )
+    kept_plans_are_filed = checks.keeps_rule("a plan's category exists", plans_are_filed)
+    proved require kept_plans_are_filed
+
+    buyers_are_placed = buyers.all_new_values(before.buyers, id => id, id => departments.has(id))
+      and departments.all_changes(
+        before.departments,
+        (id, _, name) => name is not none or not buyers.all().values().has(id),
+      )
+    kept_buyers_are_placed = checks.keeps_rule("a buyer's department exists", buyers_are_placed)
+    proved require kept_buyers_are_placed
+
+    // A note's owner decides who reads it.
+    notes_are_owned = notes.all_changes(before.notes, (id, _, _) => after.is_note_owned(id))
+      and contracts.all_changes(
+        before.contracts,
+        (id, _, _) => after.is_note_owned(id) or not before.is_note_owned(id),
+      )
+    kept_notes_are_owned =
+      checks.keeps_rule("a note belongs to its contract's department", notes_are_owned)
+    proved require kept_notes_are_owned
 
     // A change to any of the three tables could break this.
     all_fit = commitments.all_changes(
@@ -121,7 +157,19 @@ pub State is saved_state.Stored {
 
     kept_all_fit = checks.keeps_rule("a committed contract fits its plan", all_fit)
     proved require kept_all_fit
+
+    // A start tests the saved rows against an empty `before`. The proof can follow this plain walk,
+    // but not the closures above.
+    saved_fit = before.plans.size() > 0 or after.all_commitments_fit()
+    checks.guard_rule("each saved commitment fits", saved_fit)
+
+    proved require if before.is_valid() and checks.have_passed() { after.is_valid() }
   }
+}
+
+fn State.is_note_owned(self, id: Str) -> Bool {
+  note = @notes.get(id) else return true
+  @contracts.get(id)?.department_id == note.owner
 }
 
 // Whether this contract belongs to the department that the caller buys for.

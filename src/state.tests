@@ -97,6 +97,40 @@ test "a contract's department and category exist" {
   expect broken_by("pat", db => db.categories.remove("paper")) == rule
 }
 
+test "a plan's category exists" {
+  rule = "a plan's category exists"
+  for_fuel = Plan { ..plan_from("2028-07"), category_id: "fuel" }
+  expect broken_by("pat", db => db.plans.put("new", for_fuel)) == rule
+
+  var with_fuel = sample()
+  with_fuel.categories.put("fuel", "Fuel")
+  expect broken_by("pat", before: with_fuel, db => db.categories.remove("fuel")) is none
+  expect broken_by("pat", before: with_fuel, db => db.plans.put("new", for_fuel)) is none
+  with_fuel.plans.put("new", for_fuel)
+  expect broken_by("pat", before: with_fuel, db => db.categories.remove("fuel")) == rule
+}
+
+test "a buyer's department exists" {
+  rule = "a buyer's department exists"
+  expect broken_by("admin", db => db.buyers.put(each("ann", "cy"), "parks")) == rule
+
+  var with_parks = sample()
+  with_parks.departments.put("parks", "Parks")
+  expect broken_by("admin", before: with_parks, db => db.departments.remove("parks")) is none
+  with_parks.buyers.put("cy", "parks")
+  expect broken_by("admin", before: with_parks, db => db.departments.remove("parks")) == rule
+}
+
+test "a note belongs to its contract's department" {
+  rule = "a note belongs to its contract's department"
+  expect broken_by("bo", db => db.notes.put("bos", Private("justice", "Cheap"))) is none
+  expect broken_by("bo", db => db.notes.put("bos", Private("health", "Cheap"))) == rule
+
+  var with_note = sample()
+  with_note.notes.put("bos", Private("justice", "Cheap"))
+  expect broken_by("bo", before: with_note, db => db.contracts.remove("bos")) == rule
+}
+
 test "only a department's buyer commits or withdraws it" {
   rule = "only a department's buyer commits or withdraws it"
   expect broken_by("bo", db => commit(edit db, "bo", "bos")) is none
@@ -128,8 +162,10 @@ test "a committed contract fits its plan" {
   expect broken_by("ann", db => db.contracts.put("anns", shortened)) == rule
   expect broken_by("ann", db => db.contracts.remove("anns")) == rule
 
+  var with_fuel = sample()
+  with_fuel.categories.put("fuel", "Fuel")
   for_fuel = Plan { ..plan_from("2028-07"), category_id: "fuel" }
-  expect broken_by("pat", db => db.plans.put("joint", for_fuel)) == rule
+  expect broken_by("pat", before: with_fuel, db => db.plans.put("joint", for_fuel)) == rule
 
   var with_short = sample()
   with_short.contracts.put("short", shortened)

@@ -27,10 +27,9 @@ pub fn verdict(plan: Plan, candidate: Candidate, start: Month) -> Verdict {
   // The extensions that are shown end it just before the start, and no other number of them does.
   spec current = candidate.terms.term
   claim if result.extensions() is some(count) {
-    count <= current.extensions.size
-      and every taken in 0..=current.extensions.size {
-        calendar.is_eve_of(current.end_after(taken), start) == (taken == count)
-      }
+    count <= current.extensions.size and every taken in 0..=current.extensions.size {
+      calendar.is_eve_of(current.end_after(taken), start) == (taken == count)
+    }
   }
 
   // Only a commitment to this start is called committed, and each one that counts is.
