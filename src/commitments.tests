@@ -1,7 +1,8 @@
 import calls { Edit }
 import tasks
 import server/scenarios { kill, start, wait }
-import ../share/calendar { month }
+import ../share/calendar { date, month }
+import ../share/term { Term }
 import ./account { signed_in }
 import ./agency { offer_seen, paper_plan, status_seen, terms_seen }
 import ./categories
@@ -86,9 +87,20 @@ test "a committed contract can be renamed and extended as planned, and nothing e
     (us, ids) = paper_plan()
     us.ann.send(Server.commitments.commit(offer_seen(us.ann, ids.plan, ids.anns)))
     details = us.ann.send(Server.contracts.one(ids.anns)).details
-    cheaper = Edit.of(details, Details { ..details, yearly_value: 1 })
-    expect us.ann.send(Server.contracts.update(ids.anns, cheaper)) fails e
-      and e.message.contains("is committed to “Joint paper”")
+
+    // Each of the new terms would still fit the plan's start.
+    edits = [
+      Details { ..details, yearly_value: 1 },
+      Details { ..details, category_id: us.pat.send(Server.categories.add("Fuel")) },
+      Details { ..details, term: Term { ..details.term, ends_on: date("2028-06-30") } },
+      Details { ..details, term: Term { ..details.term, extensions: [6, 6, 6] } },
+      Details { ..details, term: Term { ..details.term, extensions: [12] } },
+    ]
+    for edited in edits {
+      expect us.ann.send(Server.contracts.update(ids.anns, Edit.of(details, edited))) fails e
+        and e.message.contains("is committed to “Joint paper”")
+    }
+
     expect us.ann.send(Server.contracts.remove(terms_seen(us.ann, ids.anns))) fails e
       and e.message.contains("is committed to “Joint paper”")
 

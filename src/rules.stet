@@ -65,6 +65,16 @@ pub State is saved_state.Stored {
       tx.keeps_rule("only a department's buyer commits or withdraws it", only_own_commitments)
     proved require kept_own_commitments
 
+    // ## How a committed contract may change
+
+    terms_stand = contracts.all_changes(before.contracts, (id, old_contract, new_contract) => {
+      is_committed = before.plan_id_of(id) is not none and after.plan_id_of(id) is not none
+      (some(was), some(now)) = (old_contract, new_contract) else return true
+      not is_committed or keeps_terms(was, now)
+    })
+
+    tx.guard_rule("a committed contract's terms aren't edited", terms_stand)
+
     // ## How a plan may change
 
     moves_clear = plans.all_changes(before.plans, (id, old_plan, new_plan) => {
@@ -83,8 +93,10 @@ pub State is saved_state.Stored {
     kept_ahead = tx.keeps_rule("nobody chooses or commits to a month that has begun", are_ahead)
     proved require kept_ahead
 
-    // No mutation gets as far as breaking an invariant, even one that's only guarded below.
+    // These proofs rest on the rows being valid, so they can't be written with `keeps_rule`. The
+    // second says that no mutation gets as far as breaking an invariant.
     if not tx.skips_proof {
+      proved require if before.is_valid() { terms_stand }
       proved require if before.is_valid() { after.is_valid() }
     }
   }
@@ -176,6 +188,13 @@ fn State.is_note_owned(self, id: Str) -> Bool {
 fn State.is_buyers(self, contract_id: Str, tx: saved_state.Tx) -> Bool {
   @contracts.get(contract_id) is some(contract)
     and contract.department_id == @department_of(tx.user_id, tx.role)
+}
+
+// Its title and supplier may change, and it may take its next extension.
+fn keeps_terms(was: Contract, now: Contract) -> Bool {
+  now.category_id == was.category_id
+    and now.yearly_value == was.yearly_value
+    and (now.term == was.term or now.term == was.term.extended())
 }
 
 fn State.fits(self, plan_id: Str, contract_id: Str) -> Bool {

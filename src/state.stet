@@ -88,6 +88,12 @@ pub fn State.department_of(self, user_id: Str, rank: Int) -> Text? {
 
 // Returns the id of the plan that a contract is committed to.
 pub fn State.plan_id_of(self, contract_id: Str) -> Text? {
+  // The rules and the mutations both call this too. There's only one answer, so this also says that
+  // no contract is committed to two plans.
+  claim every plan_id: Text {
+    (result == plan_id) == (@commitments.row((plan_id, contract_id)) is not none)
+  }
+
   ((plan_id, _), _) = try @commitments.find(it => it.contract, contract_id)
   plan_id
 }

@@ -142,6 +142,35 @@ test "only a department's buyer commits or withdraws it" {
   expect broken_by(each("bo", "pat"), db => db.commitments.remove(("joint", "anns"))) == rule
 }
 
+test "a committed contract's terms aren't edited, whether or not it would still fit" {
+  saved = paper_for("health")
+  edited = each(
+    Contract { ..saved, yearly_value: 999 },
+    Contract { ..saved, category_id: "fuel" },
+    Contract { ..saved, term: Term { ends_on: date("2027-06-30") } },
+    Contract { ..saved, term: Term { ends_on: date("2027-12-31"), extensions: [6] } },
+    Contract { ..saved, term: Term { ends_on: date("2027-06-30"), extensions: [6, 6] } },
+    Contract { ..saved, term: Term { ends_on: date("2027-06-30"), extensions: [12, 1] } },
+    Contract { ..saved, term: Term { ends_on: date("2028-06-30"), extensions: [12] } },
+  )
+
+  var with_fuel = sample()
+  with_fuel.categories.put("fuel", "Fuel")
+  expect broken_by("ann", before: with_fuel, db => db.contracts.put("anns", edited))
+    == "a committed contract's terms aren't edited"
+
+  with_fuel.commitments.remove(("joint", "anns"))
+  expect broken_by("ann", before: with_fuel, db => db.contracts.put("anns", edited)) is none
+}
+
+test "a committed contract may be renamed, or take its next extension" {
+  edited = each(
+    Contract { ..paper_for("health"), title: "A4", supplier: "Southmill" },
+    Contract { ..paper_for("health"), term: Term { ends_on: date("2028-06-30") } },
+  )
+  expect broken_by("ann", db => db.contracts.put("anns", edited)) is none
+}
+
 test "moving the start clears every commitment" {
   expect broken_by("pat", db => db.plans.put("joint", plan_from("2027-07")))
     == "moving the start clears every commitment"
@@ -159,7 +188,10 @@ test "nobody chooses or commits to a month that has begun" {
 test "a committed contract fits its plan" {
   rule = "a committed contract fits its plan"
   shortened = Contract { ..paper_for("health"), term: Term { ends_on: date("2027-06-30") } }
-  expect broken_by("ann", db => db.contracts.put("anns", shortened)) == rule
+  var on_last_lap = sample()
+  on_last_lap.plans.put("joint", plan_from("2027-07"))
+  overlapping = Contract { ..paper_for("health"), term: Term { ends_on: date("2028-06-30") } }
+  expect broken_by("ann", before: on_last_lap, db => db.contracts.put("anns", overlapping)) == rule
   expect broken_by("ann", db => db.contracts.remove("anns")) == rule
 
   var with_fuel = sample()
