@@ -130,3 +130,17 @@ test "nobody commits to a start that has passed, or commits a contract that has 
       and e.message == "That plan's start has already passed."
   })
 }
+
+test "nobody commits a contract whose extensions couldn't then be marked as taken" {
+  play(() => {
+    (us, ids) = paper_plan()
+    id = us.ann.send(Server.contracts.add(us.paper_contract("Pads", 1, "2098-12-31", [12, 1])))
+    us.move(ids.plan, "2100-02")
+    expect us.ann.send(Server.commitments.commit(offer_seen(us.ann, ids.plan, id))) fails e
+      and e.message == "A contract can't run past 2099."
+
+    us.move(ids.plan, "2100-01")
+    us.ann.send(Server.commitments.commit(offer_seen(us.ann, ids.plan, id)))
+    us.ann.send(Server.contracts.extend(terms_seen(us.ann, id)))
+  })
+}
