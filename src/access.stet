@@ -2,7 +2,7 @@
 import calls
 import server/backend { Tx, User }
 import server/private_rows
-import ./roles
+import ./roles { Role }
 import ./state { Contract, Name, Note, Plan, State }
 
 // Someone who may see the contracts and plans. Only this module can make one, so a query can't skip
@@ -10,6 +10,14 @@ import ./state { Contract, Name, Note, Plan, State }
 pub check Viewer { department_id: Text? }
 
 pub fn viewer_for(db: State, user: User) -> Viewer {
+  // Only a buyer who has no department is refused, and nobody but its own buyers acts for one.
+  spec is_buyer = user.role == Role.buyer.rank()
+  claim if is_buyer { succeeds == (db.buyers.row(user.id) is not none) }
+  claim if user.role > Role.buyer.rank() { succeeds }
+  claim if succeeds {
+    result.department_id == if is_buyer { db.buyers.row(user.id) } else { none }
+  }
+
   role = roles.with_rank(user.role)
   department_id = db.department_of(user.id, user.role)
   if role is :buyer and department_id is none {
