@@ -1,17 +1,18 @@
+import calls { Edit, Seen }
 import server/access_test { Customer }
 import server/scenarios { TestClient, anonymous }
 import server/two_worlds
 import ../share/calendar { date, month }
 import ../share/term { Term }
 import ./account { joined, signed_in }
-import ./agency { offer_seen, open_agency, terms_seen }
+import ./agency { Agency, offer_seen, open_agency, paper_plan, status_seen, terms_seen }
 import ./categories
 import ./commitments
 import ./contracts { Details }
 import ./departments
 import ./main { play }
-import ./people { Invitation, invited }
-import ./plans
+import ./people { Invitation, Position, invited }
+import ./plans { Status }
 
 // This fails if a user can see or change what's another's, or use what's only for the agency. It
 // finds each export by itself. What the app is meant to share is listed here.
@@ -34,34 +35,85 @@ test "each route keeps users apart" with scenarios {
 test "only an admin can tell what a member's email address is" with scenarios {
   set_time_limit(5m)
   two_worlds.run(play, worlds => {
-    (admin, (bo, _)) = (signed_in("admin"), invited("bo"))
+    ((us, ids), (newcomer, _)) = (paper_plan(), invited("dee"))
+    outsiders = [us.ann, us.pat, newcomer, anonymous()]
+    invitation = Invitation { name: "Cy", email: "cy@example.com" }
     _ = worlds.secretly_either(
-      owner: admin,
-      outsiders: [bo, anonymous()],
-      () => admin.post_call(Server.people.invite(Invitation {
-        name: "Ann",
-        email: "ann@example.com",
-      })),
-      () => admin.post_call(Server.people.invite(Invitation {
-        name: "Ann",
-        email: "amy@example.com",
+      owner: us.admin,
+      outsiders: outsiders,
+      () => us.admin.post_call(Server.people.invite(invitation)),
+      () => us.admin.post_call(Server.people.invite(Invitation {
+        ..invitation,
+        email: "sy@example.com",
       })),
     )
+    try_planning(us, ids.plan, outsiders, guess: "cy@example.com")
   })
 }
 
 test "nobody outside a department can tell what its note says" with scenarios {
   set_time_limit(5m)
   two_worlds.run(play, worlds => {
-    us = open_agency()
+    (us, ids) = paper_plan()
+    outsiders = [us.bo, us.pat, us.admin, anonymous()]
     details = us.paper_contract("Copier paper", 400_000, "2027-06-30", [12])
-    _ = worlds.secretly_either(
+    added = worlds.secretly_either(
       owner: us.ann,
-      outsiders: [us.bo, us.pat, us.admin, anonymous()],
+      outsiders: outsiders,
       () => us.ann.post_call(Server.contracts.add(Details { ..details, note: "Often late" })),
       () => us.ann.post_call(Server.contracts.add(Details { ..details, note: "" })),
     )
+
+    // A planner's move then has to deal with the contract that has the note.
+    us.ann.send(Server.commitments.commit(offer_seen(us.ann, ids.plan, added.text_at(""))))
+    try_planning(us, ids.plan, outsiders, guess: "Often late")
   })
+}
+
+test "a note stays with its department when a buyer joins it or leaves it" with scenarios {
+  play(() => {
+    us = open_agency()
+    details = Details {
+      ..us.paper_contract("Copier paper", 1, "2027-06-30", []),
+      note: "Often late",
+    }
+
+    id = us.ann.send(Server.contracts.add(details))
+    (cy, cy_id) = invited("cy", department_id: us.health)
+    expect cy.send(Server.contracts.one(id)).details == details
+
+    elsewhere = each(
+      Position { department_id: us.justice },
+      Position { role: :planner, department_id: us.health },
+      Position { role: :admin, department_id: us.health },
+    )
+    _ = us.admin.send(
+      Server.people.set_position(cy_id, Edit.of(Position { department_id: us.health }, elsewhere))
+    )
+    expect cy.send(Server.contracts.one(id)).details == Details { ..details, note: "" }
+    expect us.ann.send(Server.contracts.one(id)).details == details
+  })
+}
+
+// two_worlds can't make up a StartMonth, so this makes the two calls that take one. A planner has
+// each of them refused for every reason that there is, and then accepted.
+fn try_planning(us: Agency, plan_id: Str, outsiders: [TestClient], guess: Str) {
+  (begun, ahead) = (month("2027-03"), month("2029-01"))
+  seen = status_seen(us.pat, plan_id)
+  behind = Seen.of(Status { ..seen.value, start: ahead })
+  gone = Seen.of(Status { ..seen.value, id: guess })
+  for outsider in outsiders {
+    for (category_id, start) in [(guess, ahead), (us.paper[..], begun), (us.paper[..], ahead)] {
+      _ = outsider.post_call(Server.plans.add(guess, category_id, start))
+    }
+
+    for (status, start) in [(gone, ahead), (behind, ahead), (seen, begun), (seen, ahead)] {
+      _ = outsider.post_call(Server.plans.move_start(status, start))
+    }
+  }
+
+  expect status_seen(us.pat, plan_id).value.start == ahead
+  expect us.pat.send(Server.plans.list()).any(plan => plan.title == guess)
 }
 
 const only_for_admins = "/_calls/people/* /_calls/departments/* except /_calls/departments/list"
