@@ -1,9 +1,11 @@
 import test_tabs { css }
-import server/scenarios
+import server/scenarios { becomes_true }
 import ./agency { april_plan, offer_seen, open_agency, paper_plan }
+import ./categories
 import ./commitments
-import ./contracts
+import ./contracts { Details }
 import ./main { play }
+import ./plans
 
 with scenarios, test_tabs
 
@@ -32,6 +34,53 @@ test "a new plan is offered the best month for the contracts that are still free
     tab.click("Create plan")
     expect tab.texts(css("h1")) == ["Paper joint contract"]
     expect tab.texts(css(".stats dd"))[0] == "January 2028"
+  })
+}
+
+test "a new plan's suggestions follow its category, and it replaces no other plan" {
+  play(() => {
+    (us, ids) = paper_plan()
+    category_id = us.pat.send(Server.categories.add("Fuel"))
+    diesel = Details { ..us.paper_contract("Diesel", 1_000, "2029-06-30", []), category_id }
+    _ = us.bo.send(Server.contracts.add(diesel))
+    first = us.pat.send(Server.plans.one(ids.plan))
+
+    tab = us.pat.open_tab("/plans/new?category={us.paper}")
+    expect tab.is_visible("July 2028 brings together the most: $490,000 a year.")
+    tab.type("Category", "Fuel")
+    expect tab.is_visible("July 2029 brings together the most: $1,000 a year.")
+    tab.click("Create plan")
+    expect tab.texts(css("h1, hgroup p, .stats dd"))[..3]
+      == ["Fuel joint contract", "Fuel · 1 contract worth $1,000 a year", "July 2029"]
+    expect us.pat.send(Server.plans.one(ids.plan)) == first
+  })
+}
+
+test "a new plan keeps the name and month that were chosen, though the best month then changes" {
+  play(() => {
+    (us, _) = paper_plan()
+    tab = us.pat.open_tab("/plans/new?category={us.paper}")
+    tab.type("Name", "Paper for all")
+    tab.type("Starting month", "January 2029")
+    _ = us.bo.send(Server.contracts.add(us.paper_contract("Card", 900_000, "2035-06-30", [])))
+    expect becomes_true(15s, () => tab.has_text(css("form"), "July 2035 brings together the most"))
+    tab.click("Create plan")
+    expect tab.texts(css("h1")) == ["Paper for all"]
+    expect tab.texts(css(".stats dd"))[0] == "January 2029"
+  })
+}
+
+test "a chosen month that the next category doesn't offer is asked for again" {
+  play(() => {
+    (us, _) = paper_plan()
+    _ = us.pat.send(Server.categories.add("Fuel"))
+    _ = us.bo.send(Server.contracts.add(us.paper_contract("Card", 9, "2035-06-30", [])))
+    tab = us.pat.open_tab("/plans/new?category={us.paper}")
+    tab.type("Starting month", "July 2035")
+    tab.type("Category", "Fuel")
+    tab.click("Create plan")
+    expect tab.is_visible("Choose one of the options.")
+    expect us.pat.send(Server.plans.list()).size == 1
   })
 }
 

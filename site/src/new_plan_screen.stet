@@ -18,6 +18,8 @@ view NewPlanScreen(edit category: Text = "") at "/plans/new" in Shell {
   live chosen = @choices.first_where(it => it.id == @category)
 
   <title>"New plan"</title>
+
+  // allow(unchecked-edit): This only adds a plan, and its name and start are just suggestions.
   <form
     class="card short-form"
     on.submit={
