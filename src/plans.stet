@@ -96,11 +96,28 @@ fn clear_commitments(edit db: State, plan_id: Str) {
 }
 
 fn status_of(db: State, id: Str, plan: state.Plan) -> Status {
+  claim every contract_id: Text {
+    result.committed.has(contract_id) == (db.commitments.row((id, contract_id)) is not none)
+  }
+
   committed = db.commitments.all().under(id).keys().map(((_, contract_id)) => contract_id)
   Status { id, start: plan.start, committed }
 }
 
 fn shown(db: State, viewer: Viewer, now: Moment, id: Str, plan: state.Plan) -> Plan {
+  // The page's figures are proved for whatever it's sent, so these say that it's sent what's saved.
+  claim result.status.start == plan.start and result.today == time.date(now)
+  claim every found in result.candidates { is_as_saved(db, id, plan, found) }
+
+  // No contract in the category is left out, and none is counted twice.
+  claim every contract_id: Text {
+    if db.contracts.row(contract_id)?.category_id == plan.category_id {
+      any found in result.candidates { found.terms.id == contract_id }
+    }
+  }
+
+  claim result.candidates.size == db.contracts.rows_with(it => it.category, plan.category_id).size()
+
   in_category = access.contracts_in(db, viewer, plan.category_id)
   candidates =
     in_category.map(((contract_id, contract)) => candidate(db, viewer, id, contract_id, contract))
@@ -111,6 +128,21 @@ fn shown(db: State, viewer: Viewer, now: Moment, id: Str, plan: state.Plan) -> P
     candidates: candidates.sorted_by(it => -it.terms.yearly_value),
     today: time.date(now),
   }
+}
+
+spec fn is_as_saved(db: State, plan_id: Str, plan: state.Plan, found: Candidate) -> Bool {
+  id = found.terms.id
+  db.contracts.row(id) is some(saved)
+    and saved.category_id == plan.category_id
+    and saved.yearly_value == found.terms.yearly_value
+    and saved.term == found.terms.term
+    and match found.standing {
+      :committed(_) => db.commitments.row((plan_id, id)) is not none
+      :elsewhere(other) => other.id != plan_id and db.commitments.row((other.id, id)) is not none
+      :free => db.commitments.row((plan_id, id)) is none and every other_id: Text {
+        db.plans.row(other_id) is none or db.commitments.row((other_id, id)) is none
+      }
+    }
 }
 
 fn candidate(db: State, viewer: Viewer, plan_id: Str, id: Str, contract: Contract) -> Candidate {
