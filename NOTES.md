@@ -1,7 +1,7 @@
 # Notes
 
 ## Open questions about the spec
-- Does a start after January 2100 matter? A contract can't be extended past 2099, so the server refuses a commitment to one, and says why. A plan's screen still counts the contracts that would fit it, and offers Commit.
+There are none.
 
 ## Rules that must always hold
 Who may see and do what:
@@ -35,5 +35,5 @@ Contracts and plans:
 - A committed contract can't be removed, and its category, value and dates can't be edited. The extensions that it needs can be marked as taken.
 - The line beside Commit or Withdraw is shown whole, however narrow the screen.
 - A department that has buyers or contracts can't be removed, and nor can a category that has contracts or a plan.
-- A contract ends from 2000 to 2099, and can't be marked as extended beyond that. So nobody commits to a start after January 2100.
+- A contract is entered with a last day from 2000 to 2099. Its extensions can take it later than that.
 - A contract has up to 10 extensions, of 1 to 120 months each.

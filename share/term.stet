@@ -4,7 +4,10 @@ import ./calendar { Month, is_eve_of, month_of }
 
 pub const max_extensions = 10
 
-pub type EndDate = Date where 2000 <= it.year <= 2099, "Choose a date from 2000 to 2099."
+// A buyer enters a date up to 2099, and its extensions can then take it a century further.
+pub const last_year_entered = 2099
+
+pub type EndDate = Date where 2000 <= it.year <= 2199, "Choose a date from 2000 to 2099."
 pub type ExtensionMonths = Int where 1 <= it <= 120, "An extension is 1 to 120 whole months."
 
 pub type Extensions = List<ExtensionMonths>
@@ -72,9 +75,9 @@ pub fn Term.starts(self) -> List<Month> {
 }
 
 // Returns the term once its next extension has been taken, or none if there's none to take, or it
-// would run past 2099.
+// would run past 2199.
 pub fn Term.extended(self) -> Term? {
-  claim (result is none) == (@extensions.is_empty() or @end_after(1).year > 2099)
+  claim (result is none) == (@extensions.is_empty() or @end_after(1).year > 2199)
 
   // It takes the first extension, whole, and no other.
   claim if result is some(next) {

@@ -37,10 +37,10 @@ test "an extension that reaches a short month's end moves the later ends to mont
   expect january.extended()?.possible_ends() == january.possible_ends()[1..]
 }
 
-test "an extension can run to the end of 2099, and no further" {
-  expect Term { ends_on: date("2098-12-31"), extensions: [12] }.extended()
-    == Term { ends_on: date("2099-12-31") }
-  expect Term { ends_on: date("2098-12-31"), extensions: [13] }.extended() is none
+test "an extension can run to the end of 2199, and no further" {
+  expect Term { ends_on: date("2198-12-31"), extensions: [12] }.extended()
+    == Term { ends_on: date("2199-12-31") }
+  expect Term { ends_on: date("2198-12-31"), extensions: [13] }.extended() is none
 }
 
 test "fits agree with stepping through the calendar" (months_on: u8, extensions: Extensions) {

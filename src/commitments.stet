@@ -9,9 +9,6 @@ import ./access
 import ./contracts
 import ./state { Commitment, Contract, Plan, State }
 
-// January 2100, since no contract can be extended past 2099.
-const last_reachable_start: Month = 2100 * 12
-
 // What the buyer was looking at. It's only compared with what's saved.
 pub data Offer { plan_id: Text, start: Month, terms: Terms }
 
@@ -50,8 +47,7 @@ fn check_can_commit(plan: Plan, contract: Contract, today: time.Date) {
   claim succeeds
     == (contract.category_id == plan.category_id
       and today <= contract.term.ends_on
-      and contract.term.fits(plan.start)
-      and plan.start <= last_reachable_start)
+      and contract.term.fits(plan.start))
 
   // No buyer is left with a promise whose extensions can't be marked as taken.
   claim if succeeds and contract.term.extensions_needed(plan.start) is some(count) {
@@ -73,6 +69,4 @@ fn check_can_commit(plan: Plan, contract: Contract, today: time.Date) {
   if not contract.term.fits(plan.start) {
     fail calls.invalid("That contract can't end on the day before the joint one starts.")
   }
-
-  if plan.start > last_reachable_start { fail calls.invalid("A contract can't run past 2099.") }
 }

@@ -131,16 +131,20 @@ test "nobody commits to a start that has passed, or commits a contract that has 
   })
 }
 
-test "nobody commits a contract whose extensions couldn't then be marked as taken" {
+test "the latest contract that can be entered can take every extension that it needs" {
   play(() => {
     (us, ids) = paper_plan()
-    id = us.ann.send(Server.contracts.add(us.paper_contract("Pads", 1, "2098-12-31", [12, 1])))
-    us.move(ids.plan, "2100-02")
-    expect us.ann.send(Server.commitments.commit(offer_seen(us.ann, ids.plan, id))) fails e
-      and e.message == "A contract can't run past 2099."
-
-    us.move(ids.plan, "2100-01")
+    longest = us.paper_contract("Pads", 1, "2099-12-31", List.filled(10, 120))
+    id = us.ann.send(Server.contracts.add(longest))
+    us.move(ids.plan, "2200-01")
     us.ann.send(Server.commitments.commit(offer_seen(us.ann, ids.plan, id)))
-    us.ann.send(Server.contracts.extend(terms_seen(us.ann, id)))
+    for _ in 0..10 { us.ann.send(Server.contracts.extend(terms_seen(us.ann, id))) }
+
+    extended = us.ann.send(Server.contracts.one(id)).details
+    expect extended.term == Term { ends_on: date("2199-12-31") }
+    _ = us.ann.send(Server.contracts.update(id, Edit.of(extended, Details {
+      ..extended,
+      title: "A4",
+    })))
   })
 }

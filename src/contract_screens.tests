@@ -37,6 +37,21 @@ test "a buyer enters a contract, and is told of each mistake" {
   })
 }
 
+test "a last day after 2099 is refused at its field, in a new contract or an edit" {
+  play(() => {
+    (us, ids) = paper_plan()
+    too_late = us.paper_contract("Pads", 1, "2100-01-01", [])
+    refusal = "Choose a date from 2000 to 2099."
+    expect us.ann.send(Server.contracts.add(too_late)) fails e and e.message == refusal
+
+    tab = us.ann.open_tab("/contracts/{ids.anns}/edit")
+    tab.type("Last day, as it stands", each("2100-01-01", "2200-01-01"))
+    tab.click("Save")
+    expect tab.is_visible(refusal)
+    expect tab.attribute("Last day, as it stands", "aria-invalid") == "true"
+  })
+}
+
 test "a buyer extends, edits and removes a contract, which others can only read" {
   play(() => {
     us = open_agency()

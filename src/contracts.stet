@@ -73,6 +73,7 @@ export query one(user: User, db: State, id: Text) -> Listed {
 
 export mutation add(edit db: State, edit tx: Tx, details: Details) -> Text {
   department_id = access.own_department(db, tx)
+  check_entered(details.term)
   id = tx.new_id()
   db.contracts.insert(id, contract_from(db, department_id, details))
   db.notes.insert(id, Private(department_id, details.note))
@@ -89,6 +90,7 @@ export mutation update(
   saved = access.own_contract(db, tx, id)
   note = access.note(db, access.viewer_for(db, user), id) else ""
   details = change.over(details_of(saved, note))
+  if details.term != saved.term { check_entered(details.term) }
   edited = contract_from(db, saved.department_id, details)
   if terms_of(id, edited) != terms_of(id, saved) or edited.category_id != saved.category_id {
     check_is_free(db, id)
@@ -109,7 +111,7 @@ export mutation extend(edit db: State, edit tx: Tx, seen: Seen<Terms>) {
   }
 
   contract.term =
-    contract.term.extended() else fail calls.invalid("A contract can't run past 2099.")
+    contract.term.extended() else fail calls.invalid("A contract can't run past 2199.")
   if db.plan_id_of(id) is some(plan_id)
       and db.plans.get(plan_id) is some(plan)
       and not contract.term.fits(plan.start) {
@@ -125,6 +127,16 @@ export mutation remove(edit db: State, edit tx: Tx, seen: Seen<Terms>) {
   check_is_free(db, id)
   db.contracts.remove(id)
   db.notes.remove(id)
+}
+
+fn check_entered(entered: Term) {
+  // So each of its extensions can be marked as taken, and a plan can start in any month that it
+  // fits.
+  claim if succeeds { entered.latest_end().year <= 2199 }
+
+  if entered.ends_on.year > term.last_year_entered {
+    fail calls.invalid("Choose a date from 2000 to 2099.", field: "term.ends_on")
+  }
 }
 
 fn check_is_free(db: State, id: Str) {

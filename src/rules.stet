@@ -65,7 +65,16 @@ pub State is saved_state.Stored {
       tx.keeps_rule("only a department's buyer commits or withdraws it", only_own_commitments)
     proved require kept_own_commitments
 
-    // ## How a committed contract may change
+    // ## How a contract may change
+
+    end_in_range = contracts.all_changes(before.contracts, (_, old_contract, new_contract) => {
+      now = new_contract else return true
+      now.term.ends_on.year <= term.last_year_entered
+        or (old_contract is some(was) and follows(was.term, now.term))
+    })
+
+    kept_in_range = tx.keeps_rule("only an extension takes a contract past 2099", end_in_range)
+    proved require kept_in_range
 
     terms_stand = contracts.all_changes(before.contracts, (id, old_contract, new_contract) => {
       is_committed = before.plan_id_of(id) is not none and after.plan_id_of(id) is not none
@@ -194,8 +203,10 @@ fn State.is_buyers(self, contract_id: Str, tx: saved_state.Tx) -> Bool {
 fn keeps_terms(was: Contract, now: Contract) -> Bool {
   now.category_id == was.category_id
     and now.yearly_value == was.yearly_value
-    and (now.term == was.term or now.term == was.term.extended())
+    and follows(was.term, now.term)
 }
+
+fn follows(was: Term, now: Term) -> Bool { now == was or now == was.extended() }
 
 fn State.fits(self, plan_id: Str, contract_id: Str) -> Bool {
   @plans.get(plan_id) is some(plan)

@@ -142,6 +142,22 @@ test "only a department's buyer commits or withdraws it" {
   expect broken_by(each("bo", "pat"), db => db.commitments.remove(("joint", "anns"))) == rule
 }
 
+test "only an extension takes a contract past 2099" {
+  rule = "only an extension takes a contract past 2099"
+  last = Contract {
+    ..paper_for("justice"),
+    term: Term { ends_on: date("2099-12-31"), extensions: [1] },
+  }
+
+  later = Contract { ..last, term: Term { ends_on: date("2100-01-31") } }
+  expect broken_by("bo", db => db.contracts.put("new", last)) is none
+  expect broken_by("bo", db => db.contracts.put(each("new", "bos"), later)) == rule
+
+  var with_last = sample()
+  with_last.contracts.put("bos", last)
+  expect broken_by("bo", before: with_last, db => db.contracts.put("bos", later)) is none
+}
+
 test "a committed contract's terms aren't edited, whether or not it would still fit" {
   saved = paper_for("health")
   edited = each(
