@@ -1,0 +1,214 @@
+// Compares the server with a plain model of NOTES.md. The store's rules would all hold if every
+// call were refused, so this also says which calls have to be accepted, and what each then saves.
+// The model counts months by itself.
+import calls { Edit }
+import server/scenarios { TestClient }
+import ../share/calendar { first_day, month }
+import ./agency { Agency, offer_seen, open_agency, status_seen, terms_seen }
+import ./commitments
+import ./contracts { Details }
+import ./main { play }
+import ./plans
+
+with scenarios
+
+type Buyer = ann | bo      // Each has one contract.
+type Lot = first | second  // Each has one plan.
+type MonthsOn = Int where 0 <= it <= 4
+
+type Step =
+  | commit(Buyer, Lot)
+  | withdraw(Buyer, Lot)
+  | extend(Buyer)
+  | raise_value(Buyer)
+  | replace_contract(Buyer)
+  | move(Lot, MonthsOn)
+  | replace_plan(Lot)
+  | next_month
+
+// `handovers` has the month that follows each end that the contract could still have.
+data ModelContract { id: Text, value: Int, handovers: List<Int>, lot: Lot? = none }
+data ModelPlan { id: Text, start: Int }
+
+// It's always the 1st of `this_month`.
+data World {
+  us: Agency,
+  this_month: Int,
+  contracts: List<ModelContract> = [],
+  plans: List<ModelPlan> = [],
+}
+
+fn World.client(self, buyer: Buyer) -> TestClient {
+  if buyer is :ann { @us.ann } else { @us.bo }
+}
+
+// Ann's contract ends this month, and Bo's next.
+fn World.new_contract(self, buyer: Buyer) -> ModelContract {
+  handover = @this_month + if buyer is :ann { 1 } else { 2 }
+  last_day = first_day(handover).plus_days(-1) else panic("that's in range")
+  details = @us.paper_contract(buyer.name, 100, "{last_day}", [1, 2])
+  ModelContract {
+    id: @client(buyer).send(Server.contracts.add(details)),
+    value: 100,
+    handovers: [handover, handover + 1, handover + 3],
+  }
+}
+
+// Both new contracts fit the first plan. Only Ann's fits the second, with all of its extensions.
+fn World.new_plan(self, lot: Lot) -> ModelPlan {
+  start = @this_month + if lot is :first { 2 } else { 4 }
+  ModelPlan { id: @us.pat.send(Server.plans.add(lot.name, @us.paper, start)), start }
+}
+
+// Everyone who may not make the call tries it first. A refusal has to be explained, so a 500 from
+// one of the store's rules doesn't count as one.
+fn expect_reply(
+  caller: TestClient,
+  others: [TestClient],
+  is_allowed: Bool,
+  call: fn(TestClient) -> scenarios.Reply,
+) {
+  for other in others { expect call(other).status() == 403 }
+  expect call(caller).status() == if is_allowed { 200 } else { 400 }
+}
+
+fn World.as_buyer(self, buyer: Buyer, is_allowed: Bool, call: fn(TestClient) -> scenarios.Reply) {
+  other_buyer = @client(if buyer is :ann { :bo } else { :ann })
+  expect_reply(@client(buyer), [other_buyer, @us.pat, @us.admin], is_allowed, call)
+}
+
+fn World.as_planner(self, is_allowed: Bool, call: fn(TestClient) -> scenarios.Reply) {
+  expect_reply(@us.pat, [@us.ann, @us.bo], is_allowed, call)
+}
+
+fn World.commit(edit self, buyer: Buyer, lot: Lot) {
+  (contract, plan) = (@contracts[Int(buyer)], @plans[Int(lot)])
+  is_running = contract.handovers[0] > @this_month
+  is_allowed = contract.lot == lot
+    or (contract.lot is none and is_running and contract.handovers.has(plan.start))
+  offer = offer_seen(@us.pat, plan.id, contract.id)
+  @as_buyer(buyer, is_allowed, it => it.post_call(Server.commitments.commit(offer)))
+  if is_allowed { @contracts[Int(buyer)].lot = lot }
+}
+
+fn World.withdraw(edit self, buyer: Buyer, lot: Lot) {
+  offer = offer_seen(@us.pat, @plans[Int(lot)].id, @contracts[Int(buyer)].id)
+  @as_buyer(buyer, true, it => it.post_call(Server.commitments.withdraw(offer)))
+  if @contracts[Int(buyer)].lot == lot { @contracts[Int(buyer)].lot = none }
+}
+
+fn World.extend(edit self, buyer: Buyer) {
+  contract = @contracts[Int(buyer)]
+  would_overlap = contract.lot is some(lot) and contract.handovers[0] == @plans[Int(lot)].start
+  is_allowed = contract.handovers.size > 1 and not would_overlap
+  seen = terms_seen(@us.pat, contract.id)
+  @as_buyer(buyer, is_allowed, it => it.post_call(Server.contracts.extend(seen)))
+  if is_allowed { _ = @contracts[Int(buyer)].handovers.remove(0) }
+}
+
+fn World.raise_value(edit self, buyer: Buyer) {
+  ModelContract { id, value, lot, .. } = @contracts[Int(buyer)]
+  details = @client(buyer).send(Server.contracts.one(id)).details
+  change = Edit.of(details, Details { ..details, yearly_value: value + 1 })
+  @as_buyer(buyer, lot is none, it => it.post_call(Server.contracts.update(id, change)))
+  if lot is none { @contracts[Int(buyer)].value += 1 }
+}
+
+fn World.replace_contract(edit self, buyer: Buyer) {
+  is_allowed = @contracts[Int(buyer)].lot is none
+  seen = terms_seen(@us.pat, @contracts[Int(buyer)].id)
+  @as_buyer(buyer, is_allowed, it => it.post_call(Server.contracts.remove(seen)))
+  if is_allowed { @contracts[Int(buyer)] = @new_contract(buyer) }
+}
+
+fn World.move(edit self, lot: Lot, start: Int) {
+  is_same = start == @plans[Int(lot)].start
+  is_allowed = is_same or start > @this_month
+  seen = status_seen(@us.pat, @plans[Int(lot)].id)
+  @as_planner(is_allowed, it => it.post_call(Server.plans.move_start(seen, start)))
+  if is_allowed and not is_same {
+    @plans[Int(lot)].start = start
+    @release(lot)
+  }
+}
+
+fn World.replace_plan(edit self, lot: Lot) {
+  seen = status_seen(@us.pat, @plans[Int(lot)].id)
+  @as_planner(true, it => it.post_call(Server.plans.remove(seen)))
+  @release(lot)
+  @plans[Int(lot)] = @new_plan(lot)
+}
+
+fn World.release(edit self, lot: Lot) {
+  for edit contract in @contracts {
+    if contract.lot == lot { contract.lot = none }
+  }
+}
+
+fn World.expect_agreement(self) {
+  listed = @us.pat.send(Server.contracts.list())
+  expect listed.size == 2
+  for contract in @contracts {
+    saved = listed.first_where(it => it.terms.id == contract.id) else panic("a contract is missing")
+    expect saved.terms.yearly_value == contract.value
+    expect saved.terms.term.starts() == contract.handovers
+    expect saved.committed_to?.id == contract.lot.map(lot => @plans[Int(lot)].id)
+  }
+
+  shown = @us.ann.send(Server.plans.list())
+  expect shown.size == 2
+  for lot in Lot.all {
+    plan =
+      shown.first_where(it => it.status.id == @plans[Int(lot)].id) else panic("a plan is missing")
+    expect plan.status.start == @plans[Int(lot)].start
+    expect plan.status.committed.sorted()
+      == @contracts.filter(it => it.lot == lot).map(it => it.id).sorted()
+  }
+}
+
+fn compare(steps: [Step]) {
+  var world = World { us: open_agency(), this_month: month("2027-03") }
+  world.contracts = Buyer.all.map(buyer => world.new_contract(buyer))
+  world.plans = Lot.all.map(lot => world.new_plan(lot))
+  for step in steps {
+    match step {
+      :commit(buyer, lot) => world.commit(buyer, lot)
+      :withdraw(buyer, lot) => world.withdraw(buyer, lot)
+      :extend(buyer) => world.extend(buyer)
+      :raise_value(buyer) => world.raise_value(buyer)
+      :replace_contract(buyer) => world.replace_contract(buyer)
+      :move(lot, months_on) => world.move(lot, world.this_month + months_on)
+      :replace_plan(lot) => world.replace_plan(lot)
+      :next_month => {
+        world.this_month += 1
+
+        // This restarts the server too.
+        world.us = world.us.on_day("{first_day(world.this_month)}")
+      }
+    }
+
+    world.expect_agreement()
+  }
+}
+
+// A drawn list is usually short, and an array is always long enough for its steps to meet.
+test "the server accepts and saves just what a plain model does" (steps: [Step; 24]) {
+  set_time_limit(120s)
+  play(() => compare(steps))
+}
+
+test "a committed contract takes the extensions that it needs, even late, and no more" {
+  lot = each(Lot.first, Lot.second)
+  play(() => compare([
+    :commit(:ann, lot),
+    :commit(:bo, lot),
+    :withdraw(:ann, if lot is :first { :second } else { :first }),
+    :next_month,
+    :extend(:ann),
+    :extend(:ann),
+    :extend(:ann),
+    :extend(:bo),
+    :withdraw(:ann, lot),
+    :commit(:ann, lot),
+  ]))
+}
