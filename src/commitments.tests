@@ -82,6 +82,29 @@ test "when a buyer commits just as the planner moves the start, exactly one of t
   })
 }
 
+test "when a contract is committed to two plans and edited, all at once, just one of those succeeds" {
+  play(() => {
+    (us, ids) = paper_plan()
+    plan_ids = [ids.plan, us.pat.send(Server.plans.add("Second lot", us.paper, month("2029-01")))]
+    offers = plan_ids.map(plan_id => offer_seen(us.ann, plan_id, ids.anns))
+    details = us.ann.send(Server.contracts.one(ids.anns)).details
+    cheaper = Edit.of(details, Details { ..details, yearly_value: 1 })
+    replies = simulate(only: [], () => tasks.map_index(3, i => {
+      if i == 2 {
+        return us.ann.post_call(Server.contracts.update(ids.anns, cheaper))
+      }
+
+      us.ann.post_call(Server.commitments.commit(offers[i]))
+    }))
+
+    saved = us.ann.send(Server.contracts.one(ids.anns))
+    won = replies.map(reply => reply.status() == 200)
+    expect won.count(it => it) == 1 and replies.all(reply => reply.status() < 500)
+    expect plan_ids.map(plan_id => us.committed_to(plan_id) == [ids.anns]) == won[..2]
+    expect saved.terms.yearly_value == if won[2] { 1 } else { 400_000 }
+  })
+}
+
 test "a committed contract can be renamed and extended as planned, and nothing else" {
   play(() => {
     (us, ids) = paper_plan()
