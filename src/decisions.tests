@@ -1,10 +1,14 @@
 // What happens to a press that arrives after someone else has changed what it was about.
-import test_tabs { css }
+import calls { Edit }
+import test_tabs { BrowserTab, css }
 import server/scenarios { wait }
-import ./agency { offer_seen, paper_plan }
+import ./agency { Agency, PaperIds, offer_seen, paper_plan }
+import ./categories
 import ./commitments
+import ./contracts { Details }
 import ./main { play }
 import ./people { invited }
+import ./plans { Standing }
 
 with scenarios, test_tabs
 
@@ -22,4 +26,87 @@ test "a withdrawal that arrives late doesn't undo a colleague's newer commitment
     expect us.committed_to(ids.plan) == [ids.anns]
     expect tab.has_text(css("body"), "has changed since you saw it")
   })
+}
+
+// Each of these destroys Ann's contract, or its commitment.
+type Decision = withdraw | move_start | delete_plan | remove_contract
+
+// Returns the tab in which it was pressed. The request is still on its way.
+fn press_late(us: Agency, ids: PaperIds, decision: Decision) -> BrowserTab {
+  (tab, buttons): (BrowserTab, List<Text>) = match decision {
+    :withdraw => (us.ann.open_tab("/plans/{ids.plan}"), ["Withdraw Copier paper"])
+    :move_start => (
+      us.pat.open_tab("/plans/{ids.plan}?month=2029-01"),
+      ["Move the start to January 2029", "Move it"],
+    )
+    :delete_plan => (us.pat.open_tab("/plans/{ids.plan}"), ["More actions", "Delete", "Delete it"])
+    :remove_contract => (us.ann.open_tab("/contracts/{ids.anns}"), ["Remove", "Remove it"])
+  }
+
+  tab.set_network(:late_request(5s))
+  for button in buttons { tab.click(button) }
+  tab
+}
+
+type Change = rename | write_note | raise_value | refile | commit | withdraw
+
+// A change that's refused does nothing.
+fn make_change(us: Agency, ids: PaperIds, change: Change) {
+  was = us.ann.send(Server.contracts.one(ids.anns)).details
+  offer = offer_seen(us.ann, ids.plan, ids.anns)
+  var now = copy was
+  match change {
+    :commit => _ = us.ann.post_call(Server.commitments.commit(offer))
+    :withdraw => us.ann.send(Server.commitments.withdraw(offer))
+    :rename => now.title = "{was.title} II"
+    :write_note => now.note = "{was.note} Often late."
+    :raise_value => now.yearly_value += 1
+    :refile => now.category_id = us.pat.send(Server.categories.add("Not {was.category_id}"))
+  }
+
+  if now != was {
+    _ = us.ann.post_call(Server.contracts.update(ids.anns, Edit.of(was, now)))
+  }
+}
+
+type Stake = contract(Details, is_committed: Bool) | commitment(Standing)
+
+// Returns all that can be seen of what the decision would destroy, or none if that's gone.
+fn at_stake(us: Agency, ids: PaperIds, decision: Decision) -> Stake? {
+  listed = try us.ann.send(Server.contracts.list()).first_where(it => it.terms.id == ids.anns)
+  if decision is :remove_contract {
+    return :contract(listed.details, listed.committed_to is not none)
+  }
+
+  plan = us.ann.send(Server.plans.one((try listed.committed_to).id))
+  :commitment((try plan.candidates.first_where(it => it.terms.id == ids.anns)).standing)
+}
+
+fn expect_only_what_was_shown_goes(decision: Decision, changes: [Change]) {
+  (us, ids) = paper_plan()
+  if decision is not :remove_contract { make_change(us, ids, :commit) }
+  shown = at_stake(us, ids, decision)
+  _ = press_late(us, ids, decision)
+  for change in changes { make_change(us, ids, change) }
+  found = at_stake(us, ids, decision)
+  wait(20s)
+  expect at_stake(us, ids, decision) == if found == shown { none } else { found }
+}
+
+test "a late press destroys just what its screen showed, whatever has happened since" (
+  decision: Decision,
+  changes: [Change; 3],
+) {
+  set_time_limit(120s)
+  play(() => expect_only_what_was_shown_goes(decision, changes))
+}
+
+test "a late press spares a commitment that was made again, or a contract that was rewritten" {
+  set_time_limit(120s)
+  play(
+    () => expect_only_what_was_shown_goes(
+      each(Decision.withdraw, Decision.move_start, Decision.delete_plan, Decision.remove_contract),
+      [:withdraw, :write_note, :commit],
+    )
+  )
 }
