@@ -32,6 +32,7 @@ Contracts and plans:
 - Any other contract that has ended counts toward no month until its buyer marks it as extended. A plan never counts one that's committed to another plan.
 - A committed contract that runs out without an extension that it needs is shown as overdue, and isn't counted.
 - A committed contract's screen names its plan, and links to it.
+- A press that would remove a contract, or withdraw or clear a commitment, is refused if that contract has been edited, or that commitment made again, since the screen showed it.
 - A committed contract can't be removed, and its category, value and dates can't be edited. The extensions that it needs can be marked as taken.
 - The line beside Commit or Withdraw is shown whole, however narrow the screen.
 - A department that has buyers or contracts can't be removed, and nor can a category that has contracts or a plan.

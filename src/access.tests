@@ -5,7 +5,7 @@ import server/two_worlds
 import ../share/calendar { date, month }
 import ../share/term { Term }
 import ./account { joined, signed_in }
-import ./agency { Agency, offer_seen, open_agency, paper_plan, status_seen, terms_seen }
+import ./agency { Agency, entry_seen, offer_seen, open_agency, paper_plan, status_seen, terms_seen }
 import ./categories
 import ./commitments
 import ./contracts { Details }
@@ -154,7 +154,7 @@ fn add_records(name: Str, planner: TestClient, buyer: TestClient) {
   }
 
   ids = List.filled_by(3, _ => buyer.send(Server.contracts.add(details)))
-  buyer.send(Server.contracts.remove(terms_seen(buyer, ids[0])))
+  buyer.send(Server.contracts.remove(entry_seen(buyer, ids[0])))
   buyer.send(Server.commitments.withdraw(offer_seen(buyer, plan_id, ids[1])))
   buyer.send(Server.commitments.commit(offer_seen(buyer, plan_id, ids[1])))
 }

@@ -8,7 +8,7 @@ import ../share/term { Extensions, Term }
 import ./account { signed_in }
 import ./categories
 import ./commitments { Offer }
-import ./contracts { Details }
+import ./contracts { Details, Entry }
 import ./departments
 import ./people { invited }
 import ./plans { Status }
@@ -55,13 +55,23 @@ pub fn terms_seen(person: TestClient, contract_id: Str) -> Seen<Terms> {
   Seen.of(person.send(Server.contracts.one(contract_id)).terms)
 }
 
+pub fn entry_seen(person: TestClient, id: Str) -> Seen<Entry> {
+  Seen.of(Entry { id, details: person.send(Server.contracts.one(id)).details })
+}
+
 pub fn status_seen(person: TestClient, plan_id: Str) -> Seen<Status> {
   Seen.of(person.send(Server.plans.one(plan_id)).status)
 }
 
 pub fn offer_seen(person: TestClient, plan_id: Str, contract_id: Str) -> Seen<Offer> {
-  start = status_seen(person, plan_id).value.start
-  Seen.of(Offer { plan_id, start, terms: terms_seen(person, contract_id).value })
+  plan = person.send(Server.plans.one(plan_id))
+  standing = plan.candidates.first_where(it => it.terms.id == contract_id)?.standing
+  Seen.of(Offer {
+    plan_id,
+    start: plan.status.start,
+    terms: terms_seen(person, contract_id).value,
+    committed_at: if standing is some(:committed(signature)) { signature.at } else { none },
+  })
 }
 
 pub data PaperIds { plan: Text, anns: Text, bos: Text }

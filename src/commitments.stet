@@ -9,8 +9,9 @@ import ./access
 import ./contracts
 import ./state { Commitment, Contract, Plan, State }
 
-// What the buyer was looking at. It's only compared with what's saved.
-pub data Offer { plan_id: Text, start: Month, terms: Terms }
+// What the buyer was looking at. It's only compared with what's saved. `committed_at` tells one
+// commitment to this plan from the next.
+pub data Offer { plan_id: Text, start: Month, terms: Terms, committed_at: Moment? }
 
 export mutation commit(edit db: State, edit tx: Tx, seen: Seen<Offer>) {
   (plan_id, id) = (seen.value.plan_id, seen.value.terms.id)
@@ -34,8 +35,13 @@ fn offer_as_seen(db: State, tx: Tx, seen: Seen<Offer>) -> (Plan, Contract) {
   contract = access.own_contract(db, tx, id)
   plan = access.plan_to_join(db, tx, plan_id)
   seen.check_unchanged(
-    Offer { plan_id, start: plan.start, terms: contracts.terms_of(id, contract) },
-    message: "The joint start or the contract has changed since you saw it. Take another look.",
+    Offer {
+      plan_id,
+      start: plan.start,
+      terms: contracts.terms_of(id, contract),
+      committed_at: db.commitments.get((plan_id, id))?.at,
+    },
+    message: "The start, the contract or its commitment has changed since you saw it. Take another look.",
   )
 
   (plan, contract)

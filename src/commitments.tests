@@ -4,7 +4,7 @@ import server/scenarios { kill, start, wait }
 import ../share/calendar { date, month }
 import ../share/term { Term }
 import ./account { signed_in }
-import ./agency { offer_seen, paper_plan, status_seen, terms_seen }
+import ./agency { entry_seen, offer_seen, paper_plan, status_seen, terms_seen }
 import ./categories
 import ./contracts { Details }
 import ./main { play }
@@ -21,12 +21,13 @@ test "only a department's own buyer commits its contract, or withdraws it" {
     }
 
     us.ann.send(Server.commitments.commit(offer))
+    promise = offer_seen(us.ann, ids.plan, ids.anns)
     for other in [us.bo, us.pat, us.admin] {
-      expect other.send(Server.commitments.withdraw(offer)) fails e and e.kind is :forbidden
+      expect other.send(Server.commitments.withdraw(promise)) fails e and e.kind is :forbidden
     }
 
     expect us.committed_to(ids.plan) == [ids.anns]
-    us.ann.send(Server.commitments.withdraw(offer))
+    us.ann.send(Server.commitments.withdraw(promise))
     expect us.committed_to(ids.plan).is_empty()
   })
 }
@@ -124,7 +125,7 @@ test "a committed contract can be renamed and extended as planned, and nothing e
         and e.message.contains("is committed to “Joint paper”")
     }
 
-    expect us.ann.send(Server.contracts.remove(terms_seen(us.ann, ids.anns))) fails e
+    expect us.ann.send(Server.contracts.remove(entry_seen(us.ann, ids.anns))) fails e
       and e.message.contains("is committed to “Joint paper”")
 
     renamed = Edit.of(details, Details { ..details, title: "A4" })

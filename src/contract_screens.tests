@@ -92,15 +92,14 @@ test "a buyer's table has their own contracts, until they ask for everyone's" {
 test "a committed contract names its plan and links to it, until it's withdrawn or the start moves" {
   play(() => {
     (us, ids) = paper_plan()
-    offer = offer_seen(us.ann, ids.plan, ids.anns)
-    us.ann.send(Server.commitments.commit(offer))
+    us.ann.send(Server.commitments.commit(offer_seen(us.ann, ids.plan, ids.anns)))
     tab = [us.ann, us.pat][each(0, 1)].open_tab("/contracts/{ids.anns}")
     expect tab.is_visible("Committed to Joint paper")
     tab.click("Joint paper")
     expect tab.address() == "/plans/{ids.plan}"
 
     if each(true, false) {
-      us.ann.send(Server.commitments.withdraw(offer))
+      us.ann.send(Server.commitments.withdraw(offer_seen(us.ann, ids.plan, ids.anns)))
     } else {
       us.move(ids.plan, "2029-01")
     }

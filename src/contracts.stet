@@ -21,6 +21,9 @@ pub data Details {
   note: Note = "",
 }
 
+// All that's lost when a contract is removed.
+pub data Entry { key id: Text, details: Details }
+
 pub data Listed {
   terms: Terms,
   details: Details,
@@ -121,9 +124,11 @@ export mutation extend(edit db: State, edit tx: Tx, seen: Seen<Terms>) {
   db.contracts.put(id, contract)
 }
 
-export mutation remove(edit db: State, edit tx: Tx, seen: Seen<Terms>) {
+export mutation remove(user: User, edit db: State, edit tx: Tx, seen: Seen<Entry>) {
   id = seen.value.id
-  seen.check_unchanged(terms_of(id, access.own_contract(db, tx, id)))
+  saved = access.own_contract(db, tx, id)
+  note = access.note(db, access.viewer_for(db, user), id) else ""
+  seen.check_unchanged(Entry { id, details: details_of(saved, note) })
   check_is_free(db, id)
   db.contracts.remove(id)
   db.notes.remove(id)

@@ -1,7 +1,7 @@
 import server/scenarios { anonymous, kill, start }
 import ../share/calendar { date }
 import ./account { joined }
-import ./agency { open_agency, terms_seen }
+import ./agency { entry_seen, open_agency, terms_seen }
 import ./main { play }
 import ./naming { Named }
 import ./people { invited }
@@ -28,15 +28,16 @@ test "only a department's own buyers change its contracts" {
     id = us.ann.send(Server.contracts.add(details))
     (seen, change) =
       (terms_seen(us.ann, id), Edit.of(details, Details { ..details, yearly_value: 1 }))
+    entry = entry_seen(us.ann, id)
     for other in [us.bo, us.pat, us.admin] {
       expect other.send(Server.contracts.update(id, change)) fails e and e.kind is :forbidden
       expect other.send(Server.contracts.extend(seen)) fails e and e.kind is :forbidden
-      expect other.send(Server.contracts.remove(seen)) fails e and e.kind is :forbidden
+      expect other.send(Server.contracts.remove(entry)) fails e and e.kind is :forbidden
     }
 
     expect us.pat.send(Server.contracts.add(details)) fails e and e.kind is :forbidden
     (colleague, _) = invited("cy", department_id: us.health)
-    colleague.send(Server.contracts.remove(seen))
+    colleague.send(Server.contracts.remove(entry))
   })
 }
 

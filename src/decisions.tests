@@ -61,7 +61,7 @@ fn make_change(us: Agency, ids: PaperIds, change: Change) {
     :rename => now.title = "{was.title} II"
     :write_note => now.note = "{was.note} Often late."
     :raise_value => now.yearly_value += 1
-    :refile => now.category_id = us.pat.send(Server.categories.add("Not {was.category_id}"))
+    :refile => now.category_id = us.pat.send(Server.categories.add("Made at {Clock.now()}"))
   }
 
   if now != was {

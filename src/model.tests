@@ -4,7 +4,7 @@
 import calls { Edit }
 import server/scenarios { TestClient }
 import ../share/calendar { first_day, month }
-import ./agency { Agency, offer_seen, open_agency, status_seen, terms_seen }
+import ./agency { Agency, entry_seen, offer_seen, open_agency, status_seen, terms_seen }
 import ./commitments
 import ./contracts { Details }
 import ./main { play }
@@ -116,7 +116,7 @@ fn World.raise_value(edit self, buyer: Buyer) {
 
 fn World.replace_contract(edit self, buyer: Buyer) {
   is_allowed = @contracts[Int(buyer)].lot is none
-  seen = terms_seen(@us.pat, @contracts[Int(buyer)].id)
+  seen = entry_seen(@client(buyer), @contracts[Int(buyer)].id)
   @as_buyer(buyer, is_allowed, it => it.post_call(Server.contracts.remove(seen)))
   if is_allowed { @contracts[Int(buyer)] = @new_contract(buyer) }
 }

@@ -12,8 +12,9 @@ import ./naming { Named }
 import ./state { Contract, Name, State }
 
 // What a planner's decision rests on. `committed` has the ids of the contracts that are committed,
-// so that nobody clears a commitment which they haven't seen.
-pub data Status { key id: Text, start: Month, committed: List<Text> }
+// and `last_committed_at` changes if one is committed afresh, so that nobody clears a commitment
+// which they haven't seen.
+pub data Status { key id: Text, start: Month, committed: List<Text>, last_committed_at: Moment? }
 
 pub type Standing = free | committed(Signature) | elsewhere(plan: Named)
 pub data Signature { buyer: Text, at: Moment }
@@ -101,7 +102,8 @@ fn status_of(db: State, id: Str, plan: state.Plan) -> Status {
   }
 
   committed = db.commitments.all().under(id).keys().map(((_, contract_id)) => contract_id)
-  Status { id, start: plan.start, committed }
+  last_committed_at = db.commitments.all().under(id).values().map(it => it.at).max()
+  Status { id, start: plan.start, committed, last_committed_at }
 }
 
 fn shown(db: State, viewer: Viewer, now: Moment, id: Str, plan: state.Plan) -> Plan {

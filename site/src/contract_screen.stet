@@ -7,7 +7,7 @@ import widgets/dialog
 import ../../share/calendar
 import ../../share/spending { Terms }
 import ../../src/account
-import ../../src/contracts { Listed }
+import ../../src/contracts { Entry, Listed }
 import ./layout { Shell }
 import ./words
 
@@ -106,7 +106,7 @@ pub view ExtendButton(terms: Terms, title: Text) {
 }
 
 view RemoveButton(contract: Listed) {
-  live decision = calls.deciding_on(contract.terms)
+  live decision = calls.deciding_on(Entry { id: contract.terms.id, details: contract.details })
 
   fn remove() {
     if await dialog.confirm(

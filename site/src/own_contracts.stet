@@ -31,8 +31,18 @@ pub view OwnContracts(plan: Plan) {
 view OwnContract(plan: Plan, candidate: Candidate) {
   live start = plan.status.start
   live verdict = figures.verdict(plan, candidate, @start)
-  live decision =
-    calls.deciding_on(Offer { plan_id: plan.status.id, start: @start, terms: candidate.terms })
+  live committed_at: Moment? = if candidate.standing is :committed(signature) {
+    signature.at
+  } else {
+    none
+  }
+
+  live decision = calls.deciding_on(Offer {
+    plan_id: plan.status.id,
+    start: @start,
+    terms: candidate.terms,
+    committed_at: @committed_at,
+  })
 
   <li>
     <div>
