@@ -1,0 +1,66 @@
+// What the edit form saves when two buyers change one contract at once.
+import calls { Edit }
+import test_tabs { BrowserTab, css }
+import server/scenarios { wait }
+import ../share/calendar { date }
+import ../share/term { Term }
+import ./agency { paper_plan, terms_seen }
+import ./contracts { Details }
+import ./main { play }
+
+with scenarios, test_tabs
+
+type Change =
+  | move_last_day
+  | lengthen_extension
+  | add_extension
+  | drop_extension
+  | take_extension
+  | nothing
+
+// Returns what the change makes of Ann's contract, which ends on 2027-06-30 with 12 + 6 months.
+fn term_after(change: Change) -> Term {
+  match change {
+    :move_last_day => Term { ends_on: date("2027-07-31"), extensions: [12, 6] }
+    :lengthen_extension => Term { ends_on: date("2027-06-30"), extensions: [12, 9] }
+    :add_extension => Term { ends_on: date("2027-06-30"), extensions: [12, 6, 12] }
+    :drop_extension => Term { ends_on: date("2027-06-30"), extensions: [12] }
+    :take_extension => Term { ends_on: date("2028-06-30"), extensions: [6] }
+    :nothing => Term { ends_on: date("2027-06-30"), extensions: [12, 6] }
+  }
+}
+
+fn enter(tab: BrowserTab, entered: Term) {
+  tab.type("Last day, as it stands", "{entered.ends_on}")
+  while tab.count(css(".extension")) > entered.extensions.size { tab.click("Remove the last") }
+  while tab.count(css(".extension")) < entered.extensions.size { tab.click("Add an extension") }
+  for i, months in entered.extensions { tab.type("Extension {i + 1}, in months", "{months}") }
+}
+
+// An extension is counted from the last day, so one person's list means nothing with another's day.
+test "the dates that are saved are all one person's, and the rest of both edits is kept" {
+  set_time_limit(120s)
+  (mine, theirs) = (Change.all[each(0..Change.all.size)], Change.all[each(0..Change.all.size)])
+  has_page_heard = each(true, false)
+  play(() => {
+    (us, ids) = paper_plan()
+    tab = us.ann.open_tab("/contracts/{ids.anns}/edit")
+    tab.type("Private note", "Often late")
+    enter(tab, term_after(mine))
+
+    was = us.ann.send(Server.contracts.one(ids.anns)).details
+    their_edit = Details { ..was, supplier: "Southmill", term: term_after(theirs) }
+    _ = us.ann.send(Server.contracts.update(ids.anns, Edit.of(was, their_edit)))
+    if has_page_heard { wait(20s) }
+
+    tab.click("Save")
+    expect tab.has_text(css("form"), "while you were editing.")
+    while tab.is_visible("Keep mine") { tab.click("Keep mine") }
+    tab.click("Save")
+    expect us.ann.send(Server.contracts.one(ids.anns)).details == Details {
+      ..their_edit,
+      note: "Often late",
+      term: term_after(if theirs is :nothing { mine } else { theirs }),
+    }
+  })
+}
