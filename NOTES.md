@@ -33,6 +33,7 @@ Contracts and plans:
 - A committed contract that runs out without an extension that it needs is shown as overdue, and isn't counted.
 - A committed contract's screen names its plan, and links to it.
 - A press that would remove a contract, or withdraw or clear a commitment, is refused if that contract has been edited, or that commitment made again, since the screen showed it.
+- If a colleague changes a contract's last day or extensions while its edit form is open, the form takes both from them, and stops the next Save once.
 - A committed contract can't be removed, and its category, value and dates can't be edited. The extensions that it needs can be marked as taken.
 - The line beside Commit or Withdraw is shown whole, however narrow the screen.
 - A department that has buyers or contracts can't be removed, and nor can a category that has contracts or a plan.

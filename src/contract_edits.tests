@@ -10,6 +10,22 @@ import ./main { play }
 
 with scenarios, test_tabs
 
+test "an edit of the extensions doesn't bring back one that a colleague has just taken" {
+  play(() => {
+    (us, ids) = paper_plan()
+    tab = us.ann.open_tab("/contracts/{ids.anns}/edit")
+    tab.type("Extension 2, in months", "9")
+    us.ann.send(Server.contracts.extend(terms_seen(us.ann, ids.anns)))
+    wait(20s)
+    tab.click("Save")
+    expect tab.has_text(css("form"), "This changed while you were editing.")
+    if tab.is_visible("Keep mine") { tab.click("Keep mine") }
+    tab.click("Save")
+    expect terms_seen(us.ann, ids.anns).value.term
+      == Term { ends_on: date("2028-06-30"), extensions: [6] }
+  })
+}
+
 type Change =
   | move_last_day
   | lengthen_extension

@@ -1,8 +1,7 @@
 import calls { Edit }
 import test_tabs { css }
-import server/scenarios { wait }
-import ../share/calendar { date, first_day, month }
-import ../share/term { Term }
+import server/scenarios
+import ../share/calendar { first_day, month }
 import ./agency { april_plan, offer_seen, open_agency, paper_plan, status_seen, terms_seen }
 import ./commitments
 import ./contracts
@@ -159,21 +158,5 @@ test "a contract's screen agrees with its plan's" (needs_extension: Bool, steps:
     expect tab.is_visible("Committed to {title}") == is_committed
     expect tab.has_text(css("main"), "no plan counts it")
       == (has_run_out and tab.is_visible("Mark as extended: Copier paper"))
-  })
-}
-
-test "an edit of the extensions doesn't bring back one that a colleague has just taken" {
-  play(() => {
-    (us, ids) = paper_plan()
-    tab = us.ann.open_tab("/contracts/{ids.anns}/edit")
-    tab.type("Extension 2, in months", "9")
-    us.ann.send(Server.contracts.extend(terms_seen(us.ann, ids.anns)))
-    wait(20s)
-    tab.click("Save")
-    expect tab.has_text(css("form"), "This changed while you were editing.")
-    if tab.is_visible("Keep mine") { tab.click("Keep mine") }
-    tab.click("Save")
-    expect terms_seen(us.ann, ids.anns).value.term
-      == Term { ends_on: date("2028-06-30"), extensions: [6] }
   })
 }

@@ -35,7 +35,16 @@ view NewContractScreen() at "/contracts/new" in Shell {
 view EditContractScreen(id: Text) at "/contracts/{id}/edit" in Shell {
   live choices = await Server.categories.list()
   live contract = await Server.contracts.one(id)
+  live saved_term = @contract.details.term
   var draft = Draft.of(@contract.details)
+
+  // The form would merge someone else's last day with these extensions, or the reverse. But the
+  // extensions are counted from that day, so their change replaces both.
+  task follow_saved_term {
+    restart on @saved_term
+
+    @draft.term.set(@saved_term)
+  }
 
   <title>"Edit {@contract.details.title}"</title>
   <form
