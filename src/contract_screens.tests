@@ -160,3 +160,15 @@ test "a contract's screen agrees with its plan's" (needs_extension: Bool, steps:
       == (has_run_out and tab.is_visible("Mark as extended: Copier paper"))
   })
 }
+
+test "a committed contract offers no Remove, nor an extension that would overlap its plan" {
+  play(() => {
+    (us, ids) = april_plan(anns_extensions: [12])
+    us.ann.send(Server.commitments.commit(offer_seen(us.ann, ids.plan, ids.anns)))
+    tab = us.ann.open_tab("/contracts/{ids.anns}")
+    expect tab.is_visible("Edit")
+    expect not tab.is_visible("Remove")
+    expect not tab.is_visible("Mark as extended: Copier paper")
+    expect tab.has_text(css("main"), "withdraw it from that plan first")
+  })
+}
