@@ -2,7 +2,9 @@ import calls { Edit }
 import test_tabs { css }
 import server/scenarios
 import ../share/calendar { first_day, month }
-import ./agency { april_plan, offer_seen, open_agency, paper_plan, status_seen, terms_seen }
+import ./agency {
+  april_plan, entry_seen, offer_seen, open_agency, paper_plan, status_seen, terms_seen,
+}
 import ./commitments
 import ./contracts
 import ./main { play }
@@ -170,5 +172,35 @@ test "a committed contract offers no Remove, nor an extension that would overlap
     expect not tab.is_visible("Remove")
     expect not tab.is_visible("Mark as extended: Copier paper")
     expect tab.has_text(css("main"), "withdraw it from that plan first")
+  })
+}
+
+// The contract ends on March 31 and has two extensions of a month, so each of these starts fits it.
+test "a contract offers Remove or an extension exactly when the server would accept it" {
+  set_time_limit(120s)
+  start = each("2027-04", "2027-05", "2027-06")
+  is_committed = each(true, false)
+  has_ended = each(true, false)
+  play(() => {
+    (agency, ids) = april_plan(anns_extensions: [1, 1])
+    agency.move(ids.plan, start)
+    if is_committed {
+      agency.ann.send(Server.commitments.commit(offer_seen(agency.ann, ids.plan, ids.anns)))
+    }
+
+    us = if has_ended { agency.on_day("2027-07-01") } else { agency }
+    for person in [us.bo, us.pat, us.ann] {
+      tab = person.open_tab("/contracts/{ids.anns}")
+      for _ in 0..3 {
+        tab.reload()
+        may_extend = tab.is_visible("Mark as extended: Copier paper")
+        extending = Server.contracts.extend(terms_seen(person, ids.anns))
+        expect may_extend == (person.post_call(extending).status() == 200)
+      }
+
+      may_remove = tab.is_visible("Remove")
+      removing = Server.contracts.remove(entry_seen(person, ids.anns))
+      expect may_remove == (person.post_call(removing).status() == 200)
+    }
   })
 }
