@@ -34,7 +34,7 @@ Contracts and plans:
 - A committed contract's screen names its plan, and links to it.
 - A press that would remove a contract, or withdraw or clear a commitment, is refused if that contract has been edited, or that commitment made again, since the screen showed it.
 - If a colleague changes a contract's last day or extensions while its edit form is open, the form takes both from them, and stops the next Save once.
-- A committed contract can't be removed, and its category, value and dates can't be edited. The extensions that it needs can be marked as taken.
+- A committed contract can't be removed, and its category, value and dates can't be edited. The extensions that it needs can be marked as taken. Its screen offers neither Remove nor any other extension, and tells its buyers to withdraw it first.
 - The line beside Commit or Withdraw is shown whole, however narrow the screen.
 - A department that has buyers or contracts can't be removed, and nor can a category that has contracts or a plan.
 - A contract is entered with a last day from 2000 to 2099. Its extensions can take it later than that.

@@ -25,7 +25,7 @@ view ContractScreen(id: Text) at "/contracts/{id}" in Shell {
       <p>"{@contract.department} · {@contract.category} · {@details.supplier}"</p>
     </hgroup>
     if @contract.is_own {
-      <RemoveButton contract={@contract}/>
+      if @contract.committed_to is none { <RemoveButton contract={@contract}/> }
       <a class="button" href="/contracts/{id}/edit"><Icon name={icons.pencil}/>"Edit"</a>
     }
   </header>
@@ -33,6 +33,11 @@ view ContractScreen(id: Text) at "/contracts/{id}" in Shell {
     <p class="alert success">
       <span>"Committed to " <a href="/plans/{plan.id}">{plan.name}</a></span>
     </p>
+    if @contract.is_own {
+      <p class="muted">
+        "To remove it, change its terms or extend it past the joint start, withdraw it from that plan first."
+      </p>
+    }
   }
   if @details.term.ends_on < @me.today
       and not @details.term.extensions.is_empty()
@@ -47,7 +52,7 @@ view ContractScreen(id: Text) at "/contracts/{id}" in Shell {
     <div><dt>"With every extension"</dt><dd>{locale.date(@details.term.latest_end())}</dd></div>
   </dl>
   <div class="columns">
-    <section class="wide"><h2>"When it could end"</h2><PossibleEnds contract={@contract}/></section>
+    <section class="wide"><h2>"When it could end"</h2><PossibleEnds contract={@contract} may_extend={@contract.is_own and not @runs_up_to_plan}/></section>
     if @contract.is_own {
       <section>
         <h2>"Private note"</h2>
@@ -58,7 +63,7 @@ view ContractScreen(id: Text) at "/contracts/{id}" in Shell {
   </div>
 }
 
-view PossibleEnds(contract: Listed) {
+view PossibleEnds(contract: Listed, may_extend: Bool) {
   live term = contract.terms.term
 
   <ol class="list">
@@ -74,7 +79,7 @@ view PossibleEnds(contract: Listed) {
             }
           </small>
         </div>
-        if count == 1 and contract.is_own {
+        if count == 1 and may_extend {
           <ExtendButton terms={contract.terms} title={contract.details.title}/>
         }
         if calendar.is_month_end(end) {
