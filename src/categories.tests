@@ -49,3 +49,12 @@ test "a buyer can't change the categories" {
       and e.kind is :forbidden
   })
 }
+
+test "a stray space doesn't make a second category" {
+  play(() => {
+    us = open_agency()
+    _ = us.pat.send(Server.categories.add("Office cleaning"))
+    expect us.pat.send(Server.categories.add("Office  cleaning")) fails e
+      and e.message == "“Office cleaning” is already on the list."
+  })
+}
