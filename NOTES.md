@@ -36,6 +36,7 @@ Contracts and plans:
 - If a colleague changes a contract's last day or extensions while its edit form is open, the form takes both from them, and stops the next Save once.
 - A committed contract can't be removed, and its category, value and dates can't be edited. The extensions that it needs can be marked as taken. Its screen offers neither Remove nor any other extension, and tells its buyers to withdraw it first.
 - The line beside Commit or Withdraw is shown whole, however narrow the screen.
+- A department or a category can't be given a name that differs from another's only in case, spacing or invisible characters.
 - A department that has buyers or contracts can't be removed, and nor can a category that has contracts or a plan.
 - A contract is entered with a last day from 2000 to 2099. Its extensions can take it later than that.
 - A contract has up to 10 extensions, of 1 to 120 months each.

@@ -20,7 +20,8 @@ pub type Name = Text
 
 pub type Note = Text where it.char_count() <= 2_000, "Keep the note to 2,000 characters."
 
-// Two names that differ only in case or spacing count as the same.
+// Two names that differ only in case, or in the spaces round them, count as the same. naming.save
+// is stricter, but this index can't be, since names that are already saved have to pass it.
 pub data UniqueNames { name: store.Index<Text> }
 
 pub UniqueNames is store.Indexes<Text, Name> {
