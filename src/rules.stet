@@ -76,10 +76,13 @@ pub State is saved_state.Stored {
     kept_in_range = tx.keeps_rule("only an extension takes a contract past 2099", end_in_range)
     proved require kept_in_range
 
+    // A change can't get round this by dropping the commitment too. Removing a contract that stays
+    // committed breaks an invariant below.
     terms_stand = contracts.all_changes(before.contracts, (id, old_contract, new_contract) => {
-      is_committed = before.plan_id_of(id) is not none and after.plan_id_of(id) is not none
+      plan_id = before.plan_id_of(id) else return true
+      if after.plan_id_of(id) != plan_id { return false }
       (some(was), some(now)) = (old_contract, new_contract) else return true
-      not is_committed or keeps_terms(was, now)
+      keeps_terms(was, now)
     })
 
     tx.guard_rule("a committed contract's terms aren't edited", terms_stand)

@@ -179,6 +179,24 @@ test "a committed contract's terms aren't edited, whether or not it would still 
   expect broken_by("ann", before: with_fuel, db => db.contracts.put("anns", edited)) is none
 }
 
+test "a change to a committed contract can't drop its commitment on the way" {
+  edited: Contract? = each(
+    none,
+    some(Contract { ..paper_for("health"), yearly_value: 999 }),
+    some(Contract { ..paper_for("health"), title: "A4" }),
+  )
+  broken = broken_by("ann", db => {
+    db.commitments.remove(("joint", "anns"))
+    if edited is some(contract) {
+      db.contracts.put("anns", contract)
+    } else {
+      db.contracts.remove("anns")
+    }
+  })
+
+  expect broken == "a committed contract's terms aren't edited"
+}
+
 test "a committed contract may be renamed, or take its next extension" {
   edited = each(
     Contract { ..paper_for("health"), title: "A4", supplier: "Southmill" },
