@@ -52,7 +52,10 @@ view ContractScreen(id: Text) at "/contracts/{id}" in Shell {
     <div><dt>"With every extension"</dt><dd>{locale.date(@details.term.latest_end())}</dd></div>
   </dl>
   <div class="columns">
-    <section class="wide"><h2>"When it could end"</h2><PossibleEnds contract={@contract} may_extend={@contract.is_own and not @runs_up_to_plan}/></section>
+    <section class="wide">
+      <h2>"When it could end"</h2>
+      <PossibleEnds contract={@contract} may_extend={@contract.is_own and not @runs_up_to_plan}/>
+    </section>
     if @contract.is_own {
       <section>
         <h2>"Private note"</h2>
