@@ -29,8 +29,23 @@ pub fn Term.end_after(self, count: Size) -> Date {
   claim if @ends_on.day < 28 { result.day == @ends_on.day }
   claim result.day >= min(@ends_on.day, 28)
 
+  // So no contract that falls a day or two short is said to fit.
+  claim if @meets_month_end(count) {
+    calendar.is_month_end(result)
+  } else {
+    result.day == @ends_on.day and not calendar.is_month_end(result)
+  }
+
   if count == 0 { return @ends_on }
   calendar.months_after(@end_after(count - 1), @extensions[count - 1])
+}
+
+// Whether one of the ends up to this one is in a month that has no day after `ends_on`'s.
+spec fn Term.meets_month_end(self, count: Size) -> Bool {
+  any taken in 0..=count {
+    month = month_of(@ends_on) + @extensions[..taken].sum(it => Int(it))
+    time.days_in_month(month / 12, month % 12 + 1) <= @ends_on.day
+  }
 }
 
 // Returns how many extensions make the contract end just before `start`, or none if no number does.
