@@ -5,8 +5,8 @@ import server/private_rows
 import ./roles { Role }
 import ./state { Contract, Name, Note, Plan, State }
 
-// Someone who may see the contracts and plans. Only this module can make one, so a query can't skip
-// the check.
+// Someone who may see the contracts and plans. Only this module can make one, so a query that gets
+// its rows here can't skip the check. access.tests catches one that reads the tables without it.
 pub check Viewer { department_id: Text? }
 
 pub fn viewer_for(db: State, user: User) -> Viewer {

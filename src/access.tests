@@ -123,6 +123,12 @@ const only_for_planners = """
   except /_calls/categories/list /_calls/plans/list /_calls/plans/one
   """
 
+// A buyer who has no department has only their own account, whatever exports are added later.
+const not_for_newcomers = """
+  /_calls/*
+  except /_calls/account/* /_calls/reset/* /_calls/session /_calls/sign_out /_calls/live
+  """
+
 // This is called for each of two users, on one server. If the test can't make an export work, it
 // prints a line to add here, and a release waits for that.
 fn set_up_users(name: Str) -> Customer {
@@ -137,7 +143,11 @@ fn set_up_users(name: Str) -> Customer {
     people: [buyer],
     staff: [copy admin, copy planner],
     staff_only: [only_for_admins, only_for_planners],
-    refused: [(signed_out, "/_calls/account/me"), (planner, only_for_admins)],
+    refused: [
+      (signed_out, "/_calls/account/me"),
+      (planner, only_for_admins),
+      (joined("new-{name}"), not_for_newcomers),
+    ],
     leavers: [(leaver, admin.new_call(Server.people.set_disabled(leaver_id, true)))],
   }
 }
