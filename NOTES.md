@@ -1,7 +1,9 @@
 # Notes
 
 ## Open questions about the spec
-There are none.
+- **Should a plan that has begun keep its commitments?** Today a buyer can still withdraw from it, in one press with no question, and a planner can still move or delete it, as the owner last ruled. None of those can be undone, since nobody commits to a month that has begun. A contract that has already handed over then shows as ended, and can be marked as extended over the joint one. The plan's card even says when a later month would bring more. The alternatives are to refuse all three once a plan with commitments has begun, or to warn first.
+- **Should “Spent a year” count contracts that have ended?** Today it adds up every contract in the category, and so does the line under a plan's name. So a contract that ran out and the one that replaced it both count, until the old one is removed. The alternative is to count only those that are still running or that handed over to the plan. No month's total would change.
+- **Are admins trusted with the departments' notes and commitments?** An admin's own account can't read a note or commit a contract. But an admin can invite a second address of their own as any department's buyer, and its buyers aren't told. The alternative is to show each department who buys for it, or to have one of them approve a newcomer.
 
 ## Rules that must always hold
 Who may see and do what:
@@ -27,7 +29,7 @@ Contracts and plans:
 - A joint contract starts on the 1st. A contract that ends in the middle of a month keeps its day when it's extended, so it doesn't fit unless an extension takes it to the end of a shorter month. The app shows by how much it misses.
 - Values are whole dollars, and a day ends at midnight UTC.
 - The planned month competes for best with the amount that the screen shows for it, even after it has begun. A tie goes to the earlier month, and $0 is never best.
-- If a link tries a month that has begun, other than the planned one, the screen says that it has, and offers no move.
+- If a link tries a month that has begun, other than the planned one, the screen says that it has, and offers no move. A link to a month before 2000 or after January 2200 shows the planned one.
 - A committed contract that ended just before its plan's start still counts toward that start, and toward no other month.
 - Any other contract that has ended counts toward no month until its buyer marks it as extended. A plan never counts one that's committed to another plan.
 - A committed contract that runs out without an extension that it needs is shown as overdue, and isn't counted.
