@@ -1,9 +1,7 @@
 # Notes
 
 ## Open questions about the spec
-- **Should a plan that has begun keep its commitments?** Today a buyer can still withdraw from it, in one press with no question, and a planner can still move or delete it, as the owner last ruled. None of those can be undone, since nobody commits to a month that has begun. A contract that has already handed over then shows as ended, and can be marked as extended over the joint one. The plan's card even says when a later month would bring more. The alternatives are to refuse all three once a plan with commitments has begun, or to warn first.
-- **Should “Spent a year” count contracts that have ended?** Today it adds up every contract in the category, and so does the line under a plan's name. So a contract that ran out and the one that replaced it both count, until the old one is removed. The alternative is to count only those that are still running or that handed over to the plan. No month's total would change.
-- **Are admins trusted with the departments' notes and commitments?** An admin's own account can't read a note or commit a contract. But an admin can invite a second address of their own as any department's buyer, and its buyers aren't told. The alternative is to show each department who buys for it, or to have one of them approve a newcomer.
+There are none.
 
 ## Rules that must always hold
 Who may see and do what:
@@ -21,8 +19,11 @@ Contracts and plans:
 - No contract is committed to two plans.
 - Moving the joint start clears every commitment to that plan.
 - A commitment goes only when its department's buyer withdraws it, or its plan is moved or deleted.
+- Editing a contract never drops its commitment.
+- A contract has *handed over* when it's committed, its plan has begun, and its saved last day is the day before the start. It then stays committed, to the same start, until its plan is deleted.
 - A start is never set to a month that has begun, and nobody commits to one.
 - On any day, no month that a plan's screen lets you try brings together more yearly spending than the one that it shows as best.
+- No month ever brings a plan more than its “Spent a year”, which counts no ended contract except those that handed over to it.
 
 ## Other rules
 - A buyer commits one contract at a time, and not their whole department.
@@ -30,13 +31,17 @@ Contracts and plans:
 - Values are whole dollars, and a day ends at midnight UTC.
 - The planned month competes for best with the amount that the screen shows for it, even after it has begun. A tie goes to the earlier month, and $0 is never best.
 - If a link tries a month that has begun, other than the planned one, the screen says that it has, and offers no move. A link to a month before 2000 or after January 2200 shows the planned one.
-- A committed contract that ended just before its plan's start still counts toward that start, and toward no other month.
+- A contract that has handed over is labeled “Handed over” in place of “Committed”, and has no Withdraw. It still counts toward its plan's start and the Committed total, and toward no other month.
+- A plan to which any contract has handed over says why it can't be moved, and offers no move. Its card suggests no other month, though months can still be tried.
+- The server gives the handover as its reason for refusing a withdrawal or a move, however old the screen is.
+- Before a plan that has begun is deleted, the question says that it has begun, how many contracts have handed over and their yearly value, and that this can't be undone. The deletion is refused if another has handed over since the screen showed it.
+- “Spent a year” counts a contract only if its last day is today or later. A plan's card, and the line under its name, also count those that handed over to that plan, and the line adds how many others have ended. Lists, and the Categories table's number of contracts, include those that have ended.
 - Any other contract that has ended counts toward no month until its buyer marks it as extended. A plan never counts one that's committed to another plan.
-- A committed contract that runs out without an extension that it needs is shown as overdue, and isn't counted.
-- A committed contract's screen names its plan, and links to it.
+- A committed contract that runs out without an extension that it needs is shown as overdue, and isn't counted. It hasn't handed over, so it can be withdrawn or marked as extended, and its plan can be moved.
+- A committed contract's screen names its plan, links to it, and says if it has handed over.
 - A press that would remove a contract, or withdraw or clear a commitment, is refused if that contract has been edited, or that commitment made again, since the screen showed it.
 - If a colleague changes a contract's last day or extensions while its edit form is open, the form takes both from them, and stops the next Save once.
-- A committed contract can't be removed, and its category, value and dates can't be edited. The extensions that it needs can be marked as taken. Its screen offers neither Remove nor any other extension, and tells its buyers to withdraw it first.
+- A committed contract can't be removed, and its category, value and dates can't be edited. The extensions that it needs can be marked as taken. Its screen offers neither Remove nor any other extension, and tells its buyers to withdraw it first. Once it has handed over, no screen or refusal advises that.
 - The line beside Commit or Withdraw is shown whole, however narrow the screen.
 - A department or a category can't be given a name that differs from another's only in case, spacing or invisible characters.
 - A department that has buyers or contracts can't be removed, and nor can a category that has contracts or a plan.
