@@ -70,6 +70,17 @@ pub fn Term.extensions_needed(self, start: Month) -> Size? {
 
 pub fn Term.fits(self, start: Month) -> Bool { @extensions_needed(start) is not none }
 
+// Whether a contract that's committed to `start` has handed over to the joint one.
+pub fn Term.has_handed_over(self, start: Month, today: Date) -> Bool {
+  // Every rule about handovers calls this, so only this claim would notice a mistake in it.
+  claim result == (calendar.first_day(start) <= today and is_eve_of(@ends_on, start))
+
+  // No buyer loses the right to withdraw while the contract is still running.
+  claim if result { @ends_on < today }
+
+  calendar.has_begun(start, today) and is_eve_of(@ends_on, start)
+}
+
 // Returns the months that the contract fits, in order.
 pub fn Term.starts(self) -> List<Month> {
   claim every start: Month { result.has(start) == @fits(start) }

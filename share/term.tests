@@ -17,6 +17,12 @@ test "a gap or an overlap doesn't fit, however small" {
   expect not Term { ends_on: date(each("2027-06-29", "2027-07-01")) }.fits(month("2027-07"))
 }
 
+test "a contract hands over on the start's first day, and only from its saved last day" {
+  expect not year_then_half().has_handed_over(month("2027-07"), date("2027-06-30"))
+  expect year_then_half().has_handed_over(month("2027-07"), date(each("2027-07-01", "2199-12-31")))
+  expect not year_then_half().has_handed_over(month("2028-07"), date("2028-07-01"))
+}
+
 test "a miss has the nearest end on each side" {
   expect year_then_half().miss(month("2028-10"))
     == Miss { too_early: date("2028-06-30"), too_late: date("2028-12-31") }

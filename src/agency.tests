@@ -105,6 +105,23 @@ pub fn april_plan(bos_value: Int = 90_000, anns_extensions: Extensions = []) -> 
   (us, ids)
 }
 
+// Ann has committed her contract, which hands over on April 1 and has an extension of a year. Bo's
+// would bring $100,000 more in January 2028.
+pub fn handover_plan() -> (Agency, PaperIds) {
+  (us, ids) = april_plan(bos_value: 500_000, anns_extensions: [12])
+  us.ann.send(Server.commitments.commit(offer_seen(us.ann, ids.plan, ids.anns)))
+  (us, ids)
+}
+
+// The plan starts in May instead, and it's May 1. Ann's contract is committed, but the extension
+// that takes it to April 30 hasn't been marked.
+pub fn overdue_plan() -> (Agency, PaperIds) {
+  (us, ids) = april_plan(bos_value: 500_000, anns_extensions: [1])
+  us.move(ids.plan, "2027-05")
+  us.ann.send(Server.commitments.commit(offer_seen(us.ann, ids.plan, ids.anns)))
+  (us.on_day("2027-05-01"), ids)
+}
+
 // Skips to a later day. Sessions don't last that long, so everyone signs in again.
 pub fn Agency.on_day(self, day: Str) -> Agency {
   scenarios.kill()

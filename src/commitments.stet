@@ -15,7 +15,9 @@ pub data Offer { plan_id: Text, start: Month, terms: Terms, committed_at: Moment
 
 export mutation commit(edit db: State, edit tx: Tx, seen: Seen<Offer>) {
   (plan_id, id) = (seen.value.plan_id, seen.value.terms.id)
-  (plan, contract) = offer_as_seen(db, tx, seen)
+  contract = access.own_contract(db, tx, id)
+  plan = access.plan_to_join(db, tx, plan_id)
+  check_as_seen(db, seen, plan, contract)
   if contracts.committed_to(db, id) is some(current) {
     if current.id == plan_id { return }
     fail calls.invalid("That contract is already committed to “{current.name}”.")
@@ -26,14 +28,21 @@ export mutation commit(edit db: State, edit tx: Tx, seen: Seen<Offer>) {
 }
 
 export mutation withdraw(edit db: State, edit tx: Tx, seen: Seen<Offer>) {
-  _ = offer_as_seen(db, tx, seen)
-  db.commitments.remove((seen.value.plan_id, seen.value.terms.id))
-}
-
-fn offer_as_seen(db: State, tx: Tx, seen: Seen<Offer>) -> (Plan, Contract) {
   (plan_id, id) = (seen.value.plan_id, seen.value.terms.id)
   contract = access.own_contract(db, tx, id)
   plan = access.plan_to_join(db, tx, plan_id)
+
+  // This comes first, since taking another look wouldn't help.
+  if db.has_handed_over(plan_id, id, time.date(tx.now)) {
+    fail calls.invalid("That contract has handed over to “{plan.title}”, so it can't be withdrawn.")
+  }
+
+  check_as_seen(db, seen, plan, contract)
+  db.commitments.remove((plan_id, id))
+}
+
+fn check_as_seen(db: State, seen: Seen<Offer>, plan: Plan, contract: Contract) {
+  (plan_id, id) = (seen.value.plan_id, seen.value.terms.id)
   seen.check_unchanged(
     Offer {
       plan_id,
@@ -43,8 +52,6 @@ fn offer_as_seen(db: State, tx: Tx, seen: Seen<Offer>) -> (Plan, Contract) {
     },
     message: "The start, the contract or its commitment has changed since you saw it. Take another look.",
   )
-
-  (plan, contract)
 }
 
 // The rules would all hold if every commitment were refused, so this claims exactly when one

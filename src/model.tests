@@ -60,6 +60,11 @@ fn World.new_plan(self, lot: Lot) -> ModelPlan {
   ModelPlan { id: @us.pat.send(Server.plans.add(lot.name, @us.paper, start)), start }
 }
 
+fn World.has_handed_over(self, contract: ModelContract, lot: Lot) -> Bool {
+  start = @plans[Int(lot)].start
+  contract.lot == lot and start <= @this_month and contract.handovers[0] == start
+}
+
 // Everyone who may not make the call tries it first. A refusal has to be explained, so a 500 from
 // one of the store's rules doesn't count as one.
 fn expect_reply(
@@ -93,8 +98,9 @@ fn World.commit(edit self, buyer: Buyer, lot: Lot) {
 
 fn World.withdraw(edit self, buyer: Buyer, lot: Lot) {
   offer = offer_seen(@us.pat, @plans[Int(lot)].id, @contracts[Int(buyer)].id)
-  @as_buyer(buyer, true, it => it.post_call(Server.commitments.withdraw(offer)))
-  if @contracts[Int(buyer)].lot == lot { @contracts[Int(buyer)].lot = none }
+  is_allowed = not @has_handed_over(@contracts[Int(buyer)], lot)
+  @as_buyer(buyer, is_allowed, it => it.post_call(Server.commitments.withdraw(offer)))
+  if is_allowed and @contracts[Int(buyer)].lot == lot { @contracts[Int(buyer)].lot = none }
 }
 
 fn World.extend(edit self, buyer: Buyer) {
@@ -123,7 +129,8 @@ fn World.replace_contract(edit self, buyer: Buyer) {
 
 fn World.move(edit self, lot: Lot, start: Int) {
   is_same = start == @plans[Int(lot)].start
-  is_allowed = is_same or start > @this_month
+  is_fixed = @contracts.any(it => @has_handed_over(it, lot))
+  is_allowed = is_same or (start > @this_month and not is_fixed)
   seen = status_seen(@us.pat, @plans[Int(lot)].id)
   @as_planner(is_allowed, it => it.post_call(Server.plans.move_start(seen, start)))
   if is_allowed and not is_same {
@@ -163,6 +170,8 @@ fn World.expect_agreement(self) {
     expect plan.status.start == @plans[Int(lot)].start
     expect plan.status.committed.sorted()
       == @contracts.filter(it => it.lot == lot).map(it => it.id).sorted()
+    expect plan.status.handed_over.sorted()
+      == @contracts.filter(it => @has_handed_over(it, lot)).map(it => it.id).sorted()
   }
 }
 
@@ -210,5 +219,24 @@ test "a committed contract takes the extensions that it needs, even late, and no
     :extend(:bo),
     :withdraw(:ann, lot),
     :commit(:ann, lot),
+  ]))
+}
+
+test "one handover fixes its plan until that's deleted, and an overdue contract beside it can go" {
+  anns_step = each(Step.withdraw(:ann, :first), Step.extend(:ann))
+  play(() => compare([
+    :commit(:ann, :first),
+    :commit(:bo, :first),
+    :next_month,
+    :next_month,
+    anns_step,
+    :withdraw(:ann, :first),
+    :withdraw(:bo, :first),
+    :withdraw(:bo, :second),
+    :move(:first, 0),
+    :move(:first, 1),
+    :move(:second, 1),
+    :replace_plan(:first),
+    :extend(:bo),
   ]))
 }

@@ -11,10 +11,15 @@ import ./contracts
 import ./naming { Named }
 import ./state { Contract, Name, State }
 
-// What a planner's decision rests on. `committed` has the ids of the contracts that are committed,
-// and `last_committed_at` changes if one is committed afresh, so that nobody clears a commitment
-// which they haven't seen.
-pub data Status { key id: Text, start: Month, committed: List<Text>, last_committed_at: Moment? }
+// What a planner's decision rests on, so that nobody clears a commitment or undoes a handover which
+// they haven't seen. Both lists have contracts' ids.
+pub data Status {
+  key id: Text,
+  start: Month,
+  committed: List<Text>,
+  handed_over: List<Text>,
+  last_committed_at: Moment?,  // This changes if a contract is committed afresh.
+}
 
 pub type Standing = free | committed(Signature) | elsewhere(plan: Named)
 pub data Signature { buyer: Text, at: Moment }
@@ -66,7 +71,15 @@ export mutation rename(edit db: State, edit tx: Tx, id: Text, title: Edit<Name>)
 
 export mutation move_start(edit db: State, edit tx: Tx, seen: Seen<Status>, start: StartMonth) {
   id = seen.value.id
-  plan = plan_as_seen(db, tx, seen)
+  plan = access.plan_to_change(db, tx, id)
+  status = status_of(db, id, plan, time.date(tx.now))
+
+  // This comes first, since taking another look wouldn't help.
+  if start != plan.start and not status.handed_over.is_empty() {
+    fail calls.invalid("A contract has handed over to this plan, so its start can't be moved.")
+  }
+
+  seen.check_unchanged(status)
   if start == plan.start { return }
   check_is_ahead(start, tx.now)
   clear_commitments(edit db, id)
@@ -75,15 +88,10 @@ export mutation move_start(edit db: State, edit tx: Tx, seen: Seen<Status>, star
 
 export mutation remove(edit db: State, edit tx: Tx, seen: Seen<Status>) {
   id = seen.value.id
-  _ = plan_as_seen(db, tx, seen)
+  plan = access.plan_to_change(db, tx, id)
+  seen.check_unchanged(status_of(db, id, plan, time.date(tx.now)))
   clear_commitments(edit db, id)
   db.plans.remove(id)
-}
-
-fn plan_as_seen(db: State, tx: Tx, seen: Seen<Status>) -> state.Plan {
-  plan = access.plan_to_change(db, tx, seen.value.id)
-  seen.check_unchanged(status_of(db, seen.value.id, plan))
-  plan
 }
 
 fn check_is_ahead(start: Month, now: Moment) {
@@ -96,14 +104,19 @@ fn clear_commitments(edit db: State, plan_id: Str) {
   _ = db.commitments.remove_range(:under(plan_id))
 }
 
-fn status_of(db: State, id: Str, plan: state.Plan) -> Status {
+fn status_of(db: State, id: Str, plan: state.Plan, today: time.Date) -> Status {
   claim every contract_id: Text {
     result.committed.has(contract_id) == (db.commitments.row((id, contract_id)) is not none)
   }
 
+  claim every contract_id: Text {
+    result.handed_over.has(contract_id) == db.has_handed_over(id, contract_id, today)
+  }
+
   committed = db.commitments.all().under(id).keys().map(((_, contract_id)) => contract_id)
+  handed_over = committed.filter(contract_id => db.has_handed_over(id, contract_id, today))
   last_committed_at = db.commitments.all().under(id).values().map(it => it.at).max()
-  Status { id, start: plan.start, committed, last_committed_at }
+  Status { id, start: plan.start, committed, handed_over, last_committed_at }
 }
 
 fn shown(db: State, viewer: Viewer, now: Moment, id: Str, plan: state.Plan) -> Plan {
@@ -124,7 +137,7 @@ fn shown(db: State, viewer: Viewer, now: Moment, id: Str, plan: state.Plan) -> P
   candidates =
     in_category.map(((contract_id, contract)) => candidate(db, viewer, id, contract_id, contract))
   Plan {
-    status: status_of(db, id, plan),
+    status: status_of(db, id, plan, time.date(now)),
     title: plan.title,
     category: db.categories.get(plan.category_id) else "",
     candidates: candidates.sorted_by(it => -it.terms.yearly_value),

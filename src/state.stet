@@ -99,6 +99,19 @@ pub fn State.plan_id_of(self, contract_id: Str) -> Text? {
   plan_id
 }
 
+pub fn State.has_handed_over(self, plan_id: Str, contract_id: Str, today: time.Date) -> Bool {
+  // The rules and the mutations both call this as well.
+  claim result
+    == (@commitments.row((plan_id, contract_id)) is not none
+      and @plans.row(plan_id) is some(plan)
+      and @contracts.row(contract_id) is some(contract)
+      and contract.term.has_handed_over(plan.start, today))
+
+  (some(plan), some(contract)) =
+    (@plans.get(plan_id), @contracts.get(contract_id)) else return false
+  @commitments.has((plan_id, contract_id)) and contract.term.has_handed_over(plan.start, today)
+}
+
 pub const database = saved_state.Database<State>.new()
 
 // Users sign in with an email address that they've shown is theirs. Their session is in a cookie.

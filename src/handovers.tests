@@ -1,0 +1,83 @@
+// What the server accepts once a plan has begun.
+import tasks
+import server/scenarios
+import ../share/calendar { month }
+import ./agency { handover_plan, offer_seen, overdue_plan, status_seen, terms_seen }
+import ./commitments
+import ./contracts
+import ./main { play }
+import ./plans
+
+with scenarios
+
+const no_withdrawal = "That contract has handed over to “Joint paper”, so it can't be withdrawn."
+const no_move = "A contract has handed over to this plan, so its start can't be moved."
+
+test "a withdrawal and a move are refused with the reason, whether the screen is old or new" {
+  play(() => {
+    (agency, ids) = handover_plan()
+    eve = agency.on_day("2027-03-31")
+    (old_offer, old_status) =
+      (offer_seen(eve.ann, ids.plan, ids.anns), status_seen(eve.pat, ids.plan))
+
+    us = eve.on_day("2027-04-01")
+    for offer in [old_offer, offer_seen(us.ann, ids.plan, ids.anns)] {
+      expect us.ann.send(Server.commitments.withdraw(offer)) fails e and e.message == no_withdrawal
+    }
+
+    for status in [old_status, status_seen(us.pat, ids.plan)] {
+      expect us.pat.send(Server.plans.move_start(status, month("2028-01"))) fails e
+        and e.message == no_move
+    }
+
+    expect us.committed_to(ids.plan) == [ids.anns]
+  })
+}
+
+test "marking an overdue contract as extended hands it over, even for a screen that missed it" {
+  play(() => {
+    (us, ids) = overdue_plan()
+    (offer, status) = (offer_seen(us.ann, ids.plan, ids.anns), status_seen(us.pat, ids.plan))
+    us.ann.send(Server.contracts.extend(terms_seen(us.ann, ids.anns)))
+    expect us.ann.send(Server.commitments.withdraw(offer)) fails e and e.message == no_withdrawal
+    expect us.pat.send(Server.plans.move_start(status, month("2028-01"))) fails e
+      and e.message == no_move
+    expect us.pat.send(Server.plans.remove(status)) fails e and e.code == "changed_elsewhere"
+    expect us.committed_to(ids.plan) == [ids.anns]
+  })
+}
+
+test "a plan that has begun with no handover can be moved, even from a screen that's older" {
+  play(() => {
+    (agency, ids) = handover_plan()
+    agency.ann.send(Server.commitments.withdraw(offer_seen(agency.ann, ids.plan, ids.anns)))
+    status = status_seen(agency.pat, ids.plan)
+    us = agency.on_day("2027-04-01")
+    us.pat.send(Server.plans.move_start(status, month("2028-01")))
+    expect status_seen(us.pat, ids.plan).value.start == month("2028-01")
+  })
+}
+
+test "when a late extension, a withdrawal and a move arrive together, a handover is never lost" {
+  play(() => {
+    (us, ids) = overdue_plan()
+    extending = Server.contracts.extend(terms_seen(us.ann, ids.anns))
+    withdrawing = Server.commitments.withdraw(offer_seen(us.ann, ids.plan, ids.anns))
+    moving = Server.plans.move_start(status_seen(us.pat, ids.plan), month("2028-01"))
+    replies = simulate(only: [], () => tasks.map_index(3, i => match i {
+      0 => us.ann.post_call(extending)
+      1 => us.ann.post_call(withdrawing)
+      else => us.pat.post_call(moving)
+    }))
+
+    // Whichever comes first stops the other two, except that nothing stops the extension.
+    (has_withdrawn, has_moved) = (replies[1].status() == 200, replies[2].status() == 200)
+    expect replies[0].status() == 200 and replies.all(reply => reply.status() < 500)
+    expect not (has_withdrawn and has_moved)
+
+    status = status_seen(us.pat, ids.plan).value
+    expect status.start == month(if has_moved { "2028-01" } else { "2027-05" })
+    expect status.handed_over.has(ids.anns) == not (has_withdrawn or has_moved)
+    expect status.committed == status.handed_over
+  })
+}
