@@ -96,7 +96,8 @@ pub State is saved_state.Stored {
     kept_moves_clear = tx.keeps_rule("moving the start clears every commitment", moves_clear)
     proved require kept_moves_clear
 
-    this_month = calendar.month_of(time.date(tx.now))
+    today = time.date(tx.now)
+    this_month = calendar.month_of(today)
     are_ahead = plans.all_new_values(before.plans, plan => plan.start, start => start > this_month)
       and commitments.all_changes(before.commitments, (key, _, commitment) => {
         commitment is none or (plans.get(key.0) is some(plan) and plan.start > this_month)
@@ -105,10 +106,19 @@ pub State is saved_state.Stored {
     kept_ahead = tx.keeps_rule("nobody chooses or commits to a month that has begun", are_ahead)
     proved require kept_ahead
 
+    // A move has to clear the commitments, so this stops that too.
+    handovers_stand = commitments.all_changes(before.commitments, (key, _, _) => {
+      not before.has_handed_over(key.0, key.1, today) or not plans.has(key.0)
+    })
+
+    kept_handovers = tx.keeps_rule("a handover stands until its plan is deleted", handovers_stand)
+    proved require kept_handovers
+
     // These proofs rest on the rows being valid, so they can't be written with `keeps_rule`. The
-    // second says that no mutation gets as far as breaking an invariant.
+    // last says that no mutation gets as far as breaking an invariant.
     if not tx.skips_proof {
       proved require if before.is_valid() { terms_stand }
+      proved require if before.is_valid() { keeps_handovers(before, after, today) }
       proved require if before.is_valid() { after.is_valid() }
     }
   }
@@ -188,6 +198,16 @@ pub State is saved_state.Stored {
     checks.guard_rule("each saved commitment fits", saved_fit)
 
     proved require if before.is_valid() and checks.have_passed() { after.is_valid() }
+  }
+}
+
+// Nothing undoes a handover, or changes its start, while its plan exists. That takes several of the
+// rules above, since a change to any of three tables could.
+spec fn keeps_handovers(before: State, after: State, today: time.Date) -> Bool {
+  every key: (Text, Text) {
+    if before.has_handed_over(key.0, key.1, today) and after.plans.row(key.0) is some(plan) {
+      after.has_handed_over(key.0, key.1, today) and plan.start == before.plans.row(key.0)?.start
+    }
   }
 }
 

@@ -219,6 +219,37 @@ test "nobody chooses or commits to a month that has begun" {
   expect broken_by("bo", before: begun, db => commit(edit db, "bo", "bos")) == rule
 }
 
+// The plan began today, and Ann's contract has an extension of a month.
+fn begun_after(ends_on: Str) -> State {
+  var db = sample()
+  db.plans.put("joint", plan_from("2027-03"))
+  db.contracts.put("anns", Contract {
+    ..paper_for("health"),
+    term: Term { ends_on: date(ends_on), extensions: [1] },
+  })
+
+  db
+}
+
+test "a handover stands until its plan is deleted, and an overdue contract isn't one" {
+  (ends_on, rule): (Str, Text?) =
+    each(("2027-02-28", some("a handover stands until its plan is deleted")), ("2027-01-31", none))
+  begun = begun_after(ends_on)
+  expect broken_by("ann", before: begun, db => db.commitments.remove(("joint", "anns"))) == rule
+
+  moving = broken_by("pat", before: begun, db => {
+    db.commitments.remove(("joint", "anns"))
+    db.plans.put("joint", plan_from("2028-01"))
+  })
+
+  deleting = broken_by("pat", before: begun, db => {
+    db.commitments.remove(("joint", "anns"))
+    db.plans.remove("joint")
+  })
+
+  expect moving == rule and deleting is none
+}
+
 test "a committed contract fits its plan" {
   rule = "a committed contract fits its plan"
   shortened = Contract { ..paper_for("health"), term: Term { ends_on: date("2027-06-30") } }
