@@ -136,6 +136,13 @@ pub fn Agency.on_day(self, day: Str) -> Agency {
   }
 }
 
+// Skips to a minute before April 1, so that a screen can be open as the plan begins.
+pub fn Agency.on_last_night(self) -> Agency {
+  us = @on_day("2027-03-31")
+  scenarios.wait(date("2027-04-01").start_of_day() - Clock.now() - 1m)
+  us
+}
+
 pub fn Agency.move(self, plan_id: Str, start: Str) {
   @pat.send(Server.plans.move_start(status_seen(@pat, plan_id), month(start)))
 }

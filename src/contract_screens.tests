@@ -155,10 +155,13 @@ test "a contract's screen agrees with its plan's" (needs_extension: Bool, steps:
     tab = us.ann.open_tab("/plans/{ids.plan}")
     title = tab.texts(css("h1"))[0]
     is_committed = tab.is_visible("Withdraw Copier paper")
+    has_handed_over = tab.has_text(css(".own-contracts"), "Handed over")
     has_run_out = tab.has_text(css(".own-contracts"), "Ran out on")
     tab.visit("/contracts/{ids.anns}")
     expect tab.has_text(css("main"), "Committed to") == is_committed
     expect tab.is_visible("Committed to {title}") == is_committed
+    expect tab.has_text(css("main"), "withdraw it") == is_committed
+    expect tab.is_visible("Handed over to {title}") == has_handed_over
     expect tab.has_text(css("main"), "no plan counts it")
       == (has_run_out and tab.is_visible("Mark as extended: Copier paper"))
   })

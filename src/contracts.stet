@@ -1,6 +1,7 @@
 // The departments' current contracts. Everyone sees them, and each department's buyers keep its
 // own.
 import calls { Edit, Seen }
+import time
 import server/backend { Tx, User }
 import server/private_rows { Private }
 import ../share/calendar { Month }
@@ -96,7 +97,7 @@ export mutation update(
   if details.term != saved.term { check_entered(details.term) }
   edited = contract_from(db, saved.department_id, details)
   if terms_of(id, edited) != terms_of(id, saved) or edited.category_id != saved.category_id {
-    check_is_free(db, id)
+    check_is_free(db, id, tx.now)
   }
 
   db.contracts.put(id, edited)
@@ -113,6 +114,7 @@ export mutation extend(edit db: State, edit tx: Tx, seen: Seen<Terms>) {
     fail calls.invalid("That contract has no extensions left.")
   }
 
+  check_not_handed_over(db, id, tx.now)
   contract.term =
     contract.term.extended() else fail calls.invalid("A contract can't run past 2199.")
   if db.plan_id_of(id) is some(plan_id)
@@ -129,7 +131,7 @@ export mutation remove(user: User, edit db: State, edit tx: Tx, seen: Seen<Entry
   saved = access.own_contract(db, tx, id)
   note = access.note(db, access.viewer_for(db, user), id) else ""
   seen.check_unchanged(Entry { id, details: details_of(saved, note) })
-  check_is_free(db, id)
+  check_is_free(db, id, tx.now)
   db.contracts.remove(id)
   db.notes.remove(id)
 }
@@ -144,7 +146,17 @@ fn check_entered(entered: Term) {
   }
 }
 
-fn check_is_free(db: State, id: Str) {
+// The other refusals advise withdrawing, which can't be done after a handover.
+fn check_not_handed_over(db: State, id: Str, now: Moment) {
+  if committed_to(db, id) is some(plan) and db.has_handed_over(plan.id, id, time.date(now)) {
+    fail calls.invalid(
+      "This contract has handed over to “{plan.name}”, so it can't be removed, extended or given other terms."
+    )
+  }
+}
+
+fn check_is_free(db: State, id: Str, now: Moment) {
+  check_not_handed_over(db, id, now)
   if committed_to(db, id) is some(plan) {
     fail calls.invalid("This contract is committed to “{plan.name}”. Withdraw it first.")
   }

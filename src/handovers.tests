@@ -1,10 +1,11 @@
 // What the server accepts once a plan has begun.
+import calls { Edit }
 import tasks
 import server/scenarios
 import ../share/calendar { month }
-import ./agency { handover_plan, offer_seen, overdue_plan, status_seen, terms_seen }
+import ./agency { entry_seen, handover_plan, offer_seen, overdue_plan, status_seen, terms_seen }
 import ./commitments
-import ./contracts
+import ./contracts { Details }
 import ./main { play }
 import ./plans
 
@@ -44,6 +45,21 @@ test "marking an overdue contract as extended hands it over, even for a screen t
       and e.message == no_move
     expect us.pat.send(Server.plans.remove(status)) fails e and e.code == "changed_elsewhere"
     expect us.committed_to(ids.plan) == [ids.anns]
+  })
+}
+
+test "no refusal advises withdrawing a contract that has handed over" {
+  play(() => {
+    (agency, ids) = handover_plan()
+    us = agency.on_day("2027-04-01")
+    refusal = "This contract has handed over to “Joint paper”, so it can't be removed, extended or given other terms."
+    details = us.ann.send(Server.contracts.one(ids.anns)).details
+    cheaper = Edit.of(details, Details { ..details, yearly_value: 1 })
+    expect us.ann.send(Server.contracts.update(ids.anns, cheaper)) fails e and e.message == refusal
+    expect us.ann.send(Server.contracts.extend(terms_seen(us.ann, ids.anns))) fails e
+      and e.message == refusal
+    expect us.ann.send(Server.contracts.remove(entry_seen(us.ann, ids.anns))) fails e
+      and e.message == refusal
   })
 }
 

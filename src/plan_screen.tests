@@ -10,9 +10,9 @@ import ./plans
 
 with scenarios, test_tabs
 
-fn stats(tab: BrowserTab) -> List<Text> { tab.texts(css(".stats dt + dd")) }
+pub fn stats(tab: BrowserTab) -> List<Text> { tab.texts(css(".stats dt + dd")) }
 
-fn column(tab: BrowserTab, label: Str) -> List<Text> {
+pub fn column(tab: BrowserTab, label: Str) -> List<Text> {
   labels = tab.texts(css("thead th"))
   at = labels.find(Text(label)) else panic("there's no such column")
   tab.texts(css("tbody td")).chunks(labels.size).map(row => copy row[at])

@@ -17,6 +17,8 @@ view ContractScreen(id: Text) at "/contracts/{id}" in Shell {
   live details = @contract.details
   live runs_up_to_plan =
     @contract.joint_start is some(start) and calendar.is_eve_of(@details.term.ends_on, start)
+  live has_handed_over =
+    @contract.joint_start is some(start) and @details.term.has_handed_over(start, @me.today)
 
   <title>{@details.title}</title>
   <header>
@@ -31,9 +33,12 @@ view ContractScreen(id: Text) at "/contracts/{id}" in Shell {
   </header>
   if @contract.committed_to is some(plan) {
     <p class="alert success">
-      <span>"Committed to " <a href="/plans/{plan.id}">{plan.name}</a></span>
+      <span>
+        if @has_handed_over { "Handed over to " } else { "Committed to " }
+        <a href="/plans/{plan.id}">{plan.name}</a>
+      </span>
     </p>
-    if @contract.is_own {
+    if @contract.is_own and not @has_handed_over {
       <p class="muted">
         "To remove it, change its terms or extend it past the joint start, withdraw it from that plan first."
       </p>

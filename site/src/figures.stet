@@ -9,6 +9,7 @@ import ../../src/plans { Candidate, Plan }
 
 pub type Verdict =
   | committed(extensions: Size)
+  | handed_over
   | can_join(extensions: Size)
   | overdue  // It's committed, but it has run out without an extension that it needs.
   | misses(Miss)
@@ -17,12 +18,11 @@ pub type Verdict =
 
 pub fn verdict(plan: Plan, candidate: Candidate, start: Month) -> Verdict {
   // A contract that has ended counts only toward the start that it was committed to and ran up to.
-  spec has_handed_over = candidate.standing is :committed(_)
-    and start == plan.status.start
+  spec runs_up_to_start = is_committed_to(plan, candidate, start)
     and calendar.is_eve_of(candidate.terms.term.ends_on, start)
   claim (result.extensions() is not none)
     == (candidate.standing is not :elsewhere(_)
-      and (candidate.terms.can_join(start, plan.today) or has_handed_over))
+      and (candidate.terms.can_join(start, plan.today) or runs_up_to_start))
 
   // The extensions that are shown end it just before the start, and no other number of them does.
   spec current = candidate.terms.term
@@ -32,8 +32,10 @@ pub fn verdict(plan: Plan, candidate: Candidate, start: Month) -> Verdict {
     }
   }
 
-  // Only a commitment to this start is called committed, and each one that counts is.
-  claim (result is :committed(_)) == is_promised(plan, candidate, start)
+  // Only a commitment to this start is called committed or handed over, and each one that counts
+  // is.
+  claim (result is :committed(_) | :handed_over) == is_promised(plan, candidate, start)
+  claim (result is :handed_over) == (runs_up_to_start and calendar.first_day(start) <= plan.today)
   claim (result is :overdue)
     == (is_committed_to(plan, candidate, start)
       and current.fits(start)
@@ -47,7 +49,7 @@ pub fn verdict(plan: Plan, candidate: Candidate, start: Month) -> Verdict {
     :elsewhere(title) => candidate.standing is :elsewhere(other) and other.name == title
     :ended | :overdue => current.ends_on < plan.today
     :misses(miss) => not current.fits(start) and miss == current.miss(start)
-    :committed(_) | :can_join(_) => true
+    :committed(_) | :handed_over | :can_join(_) => true
   }
 
   if candidate.standing is :elsewhere(other) { return :elsewhere(other.name) }
@@ -57,11 +59,17 @@ pub fn verdict(plan: Plan, candidate: Candidate, start: Month) -> Verdict {
 
   // A commitment is to the plan's own start, and says nothing about another month.
   if candidate.standing is :committed(_) and start == plan.status.start and needed is some(count) {
-    return if has_ended and count > 0 { :overdue } else { :committed(count) }
+    if has_handed_over(plan, candidate) { return :handed_over }
+    return if has_ended { :overdue } else { :committed(count) }
   }
 
   if has_ended { return :ended }
   if needed is some(count) { :can_join(count) } else { :misses(candidate.terms.term.miss(start)) }
+}
+
+fn has_handed_over(plan: Plan, candidate: Candidate) -> Bool {
+  candidate.standing is :committed(_)
+    and candidate.terms.term.has_handed_over(plan.status.start, plan.today)
 }
 
 spec fn is_committed_to(plan: Plan, candidate: Candidate, start: Month) -> Bool {
@@ -79,11 +87,15 @@ spec fn is_promised(plan: Plan, candidate: Candidate, start: Month) -> Bool {
 pub fn Verdict.extensions(self) -> Size? {
   // The verdict's claims call this, and the screen reads the cases themselves.
   claim every count: Size {
-    (result == count) == (self == :committed(count) or self == :can_join(count))
+    (result == count)
+      == (self == :committed(count)
+        or self == :can_join(count)
+        or (self is :handed_over and count == 0))
   }
 
   match self {
     :committed(count) | :can_join(count) => count
+    :handed_over => 0
     else => none
   }
 }
@@ -148,7 +160,7 @@ pub fn committed(plan: Plan) -> List<Candidate> {
   // The Committed total is never more than the total that could join.
   claim result.sum(it => Int(it.terms.yearly_value)) <= shown_total(plan, plan.status.start)
 
-  plan.candidates.filter(it => verdict(plan, it, plan.status.start) is :committed(_))
+  plan.candidates.filter(it => verdict(plan, it, plan.status.start) is :committed(_) | :handed_over)
 }
 
 pub fn total(candidates: [Candidate]) -> Int { candidates.sum(it => Int(it.terms.yearly_value)) }

@@ -53,7 +53,7 @@ view OwnContract(plan: Plan, candidate: Candidate) {
       </small>
     </div>
     <VerdictBadge verdict={@verdict}/>
-    if candidate.standing is :committed(_) {
+    if candidate.standing is :committed(_) and @verdict is not :handed_over {
       <button
         aria-label="Withdraw {candidate.title}"
         on.click={await Server.commitments.withdraw(@decision.seen)}

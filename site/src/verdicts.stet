@@ -8,6 +8,7 @@ import ./words
 
 pub table label(verdict: Verdict) -> Str {
   :committed(_) => "Committed"
+  :handed_over  => "Handed over"
   :can_join(_)  => "Can join"
   :overdue      => "Extension overdue"
   :misses(_)    => "Doesn't fit"
@@ -16,10 +17,10 @@ pub table label(verdict: Verdict) -> Str {
 }
 
 pub table tone(verdict: Verdict) -> Literal {
-  :committed(_) => "success"
-  :can_join(_)  => "primary"
-  :overdue      => "danger"
-  else          => "out"
+  :committed(_) or :handed_over => "success"
+  :can_join(_)                  => "primary"
+  :overdue                      => "danger"
+  else                          => "out"
 }
 
 pub view VerdictBadge(verdict: Verdict) {
@@ -28,7 +29,7 @@ pub view VerdictBadge(verdict: Verdict) {
 
 pub fn reason(verdict: Verdict, current: Term, start: Month) -> Text {
   match verdict {
-    :committed(0) | :can_join(0) => "No extension needed"
+    :committed(0) | :handed_over | :can_join(0) => "No extension needed"
     :committed(count) | :can_join(count) =>
       "Extend by {words.extensions(current.extensions[..count])}"
     :overdue | :ended => "Ran out on {locale.date(current.ends_on)}"
