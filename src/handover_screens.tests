@@ -71,3 +71,49 @@ test "an overdue contract hands over when it's marked as extended" {
     expect not tab.is_visible("Withdraw Copier paper")
   })
 }
+
+const why_fixed = "A contract has handed over to this plan, so its start can't be moved."
+
+test "a plan's card suggests a move, and its screen makes one, as long as nothing has handed over" {
+  (is_overdue, hint) = each(
+    (false, "January 2028 would bring $100,000 more."),
+    (true, "January 2028 would bring $500,000 more."),
+  )
+  play(() => {
+    (us, ids) = if is_overdue { overdue_plan() } else { handover_plan() }
+    tab = (if is_overdue { us } else { us.on_last_night() }).pat.open_tab("/")
+    expect tab.texts(css(".hint")) == [hint]
+
+    tab.visit("/plans/{ids.plan}?month=2028-01")
+    expect not tab.is_visible(why_fixed)
+    tab.click("Move the start to January 2028")
+    tab.click("Move it")
+    expect stats(tab) == ["January 2028", "$500,000", "$0", "January 2028"]
+  })
+}
+
+test "after a handover, months can still be tried, but no move is offered or suggested" {
+  play(() => {
+    (us, ids) = handover_plan()
+    tab = us.on_day("2027-04-01").pat.open_tab("/")
+    expect tab.texts(css(".plan-card h2")) == ["Joint paper"] and tab.count(css(".hint")) == 0
+
+    tab.visit("/plans/{ids.plan}")
+    tab.type("Month to try", "January 2028")
+    expect tab.texts(css(".outcome strong")) == ["$500,000 a year"]
+    expect stats(tab) == ["April 2027", "$400,000", "$400,000", "January 2028"]
+    expect tab.is_visible(why_fixed) and not tab.has_text(css("main"), "Move the start")
+  })
+}
+
+test "a move that was offered before midnight is refused after it" {
+  play(() => {
+    (us, ids) = handover_plan()
+    tab = us.on_last_night().pat.open_tab("/plans/{ids.plan}?month=2028-01")
+    tab.click("Move the start to January 2028")
+    wait(1m)
+    tab.click("Move it")
+    expect stats(tab)[..3] == ["April 2027", "$400,000", "$400,000"]
+    expect tab.is_visible(why_fixed) and not tab.has_text(css("main"), "Move the start")
+  })
+}

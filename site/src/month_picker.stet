@@ -13,6 +13,7 @@ pub view MonthPicker(plan: Plan, tried: Month, may_move: Bool, on.pick: Month) {
   live later = @choices.first_where(month => month > tried)
   live best = figures.best(plan)
   live has_begun = calendar.has_begun(tried, plan.today)
+  live has_handover = not plan.status.handed_over.is_empty()
 
   <div class="row">
     <div class="row stepper">
@@ -45,9 +46,12 @@ pub view MonthPicker(plan: Plan, tried: Month, may_move: Bool, on.pick: Month) {
       <button class="ghost" on.click={on.pick(plan.status.start)}>
         <Icon name={icons.undo_2}/>"Back to the planned start"
       </button>
-      if may_move and not @has_begun { <MoveButton status={plan.status} start={tried}/> }
+      if may_move and not @has_begun and not @has_handover { <MoveButton status={plan.status} start={tried}/> }
     }
   </div>
+  if @has_handover {
+    <p class="alert">"A contract has handed over to this plan, so its start can't be moved."</p>
+  }
   if tried != plan.status.start and @has_begun {
     <p class="alert warning">
       "{words.month(tried)} has begun, so the start can't be moved there."
