@@ -1,7 +1,9 @@
 // What the screens say and offer as a plan begins.
 import test_tabs { BrowserTab, css }
 import server/scenarios { wait }
-import ./agency { handover_plan, overdue_plan }
+import ./agency { handover_plan, offer_seen, overdue_plan }
+import ./commitments
+import ./contracts
 import ./main { play }
 import ./plan_screen { column, stats }
 
@@ -115,5 +117,76 @@ test "a move that was offered before midnight is refused after it" {
     tab.click("Move it")
     expect stats(tab)[..3] == ["April 2027", "$400,000", "$400,000"]
     expect tab.is_visible(why_fixed) and not tab.has_text(css("main"), "Move the start")
+  })
+}
+
+// Returns what the question says below its title.
+fn press_delete(tab: BrowserTab) -> List<Text> {
+  tab.click("More actions")
+  tab.click("Delete")
+  tab.texts(css("dialog[open] p"))
+}
+
+const one_handover = "This plan has begun, and 1 contract worth $400,000 a year has handed over to it. Deleting it can't be undone. It has 1 commitment. The departments' contracts stay as they are."
+
+test "deleting a plan undoes a handover, once the planner has been told what that means" {
+  play(() => {
+    (agency, ids) = handover_plan()
+    us = agency.on_day("2027-04-01")
+    pat = us.pat.open_tab("/plans/{ids.plan}")
+    expect press_delete(pat) == [one_handover]
+    pat.click("Cancel")
+    pat.reload()
+    expect column(pat, "Status") == ["Doesn't fit", "Handed over"] and stats(pat)[2] == "$400,000"
+
+    _ = press_delete(pat)
+    pat.click("Delete it")
+    ann = us.ann.open_tab("/contracts/{ids.anns}")
+    expect ann.has_text(css("main"), "This contract has ended")
+    ann.click("Mark as extended: Copier paper")
+    ann.click("Yes, it's extended")
+    expect stats(ann)[1] == "Mar 31, 2028"
+  })
+}
+
+test "a question that was asked before midnight doesn't delete a handover after it" {
+  play(() => {
+    (agency, ids) = handover_plan()
+    us = agency.on_last_night()
+    tab = us.pat.open_tab("/plans/{ids.plan}")
+    expect press_delete(tab)
+      == ["It has 1 commitment. The departments' contracts stay as they are."]
+    wait(1m)
+    tab.click("Delete it")
+    expect us.committed_to(ids.plan) == [ids.anns]
+
+    expect press_delete(tab) == [one_handover]
+    tab.click("Delete it")
+    expect tab.is_visible("There are no plans yet")
+  })
+}
+
+test "the question counts each handover, and no contract that's overdue or wasn't committed" {
+  play(() => {
+    (us, ids) = handover_plan()
+    us.move(ids.plan, "2027-05")
+    _ = us.bo.send(Server.contracts.add(us.paper_contract("Labels", 100, "2027-04-30", [])))
+    for (value, ends_on) in [(7_000, "2027-04-30"), (50_000, "2027-04-30"), (900, "2027-03-31")] {
+      id = us.bo.send(Server.contracts.add(us.paper_contract("Pads", value, ends_on, [1])))
+      us.bo.send(Server.commitments.commit(offer_seen(us.bo, ids.plan, id)))
+    }
+
+    expect press_delete(us.on_day("2027-05-01").pat.open_tab("/plans/{ids.plan}")) == [
+      "This plan has begun, and 2 contracts worth $57,000 a year have handed over to it. Deleting it can't be undone. It has 3 commitments. The departments' contracts stay as they are.",
+    ]
+  })
+}
+
+test "the question says that a plan has begun, even if nothing has handed over" {
+  play(() => {
+    (us, ids) = overdue_plan()
+    expect press_delete(us.pat.open_tab("/plans/{ids.plan}")) == [
+      "This plan has begun, and no contract has handed over to it. Deleting it can't be undone. It has 1 commitment. The departments' contracts stay as they are.",
+    ]
   })
 }

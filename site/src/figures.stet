@@ -163,6 +163,10 @@ pub fn committed(plan: Plan) -> List<Candidate> {
   plan.candidates.filter(it => verdict(plan, it, plan.status.start) is :committed(_) | :handed_over)
 }
 
+pub fn handed_over(plan: Plan) -> List<Candidate> {
+  plan.candidates.filter(it => has_handed_over(plan, it))
+}
+
 pub fn total(candidates: [Candidate]) -> Int { candidates.sum(it => Int(it.terms.yearly_value)) }
 
 // The months to offer as a start: the next five years, any later one that a contract fits, and

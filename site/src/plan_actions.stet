@@ -4,23 +4,24 @@ import icons { Icon }
 import router
 import widgets/dialog
 import widgets/menus
+import ../../share/calendar
 import ../../src/departments { Named }
 import ../../src/plans { Plan }
+import ./figures
 import ./name_controls { RenameDialog }
+import ./words
 
 pub view PlanActions(plan: Plan) {
   live id = plan.status.id
   live decision = calls.deciding_on(plan.status)
-  live commitments = plan.status.committed.size.with_noun("commitment", "commitments")
   var is_renaming = false
 
   action delete() {
     skip if running
 
-    detail = "It has {@commitments}. The departments' contracts stay as they are."
     if await dialog.confirm(
       "Delete {plan.title}?",
-      detail: detail,
+      detail: deletion_warning(plan),
       accept: "Delete it",
       is_destructive: true,
     ) {
@@ -41,4 +42,20 @@ pub view PlanActions(plan: Plan) {
       on.close={@is_renaming = false}
     />
   }
+}
+
+fn deletion_warning(plan: Plan) -> Text {
+  commitments = plan.status.committed.size.with_noun("commitment", "commitments")
+  usual = "It has {commitments}. The departments' contracts stay as they are."
+  if not calendar.has_begun(plan.status.start, plan.today) { return usual }
+
+  handed_over = figures.handed_over(plan)
+  worth = "worth {words.money(figures.total(handed_over))} a year"
+  how_many = match handed_over.size {
+    0 => "no contract has"
+    1 => "1 contract {worth} has"
+    else => "{words.contracts(handed_over.size)} {worth} have"
+  }
+
+  "This plan has begun, and {how_many} handed over to it. Deleting it can't be undone. {usual}"
 }
