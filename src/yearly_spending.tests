@@ -1,0 +1,56 @@
+// Which contracts count as spending, on a plan's card, under its name and in the Categories table.
+import test_tabs { css }
+import server/scenarios { TestClient }
+import ../share/calendar { month }
+import ./agency { handover_plan, terms_seen }
+import ./contracts
+import ./main { play }
+import ./plans
+
+with scenarios, test_tabs
+
+// Returns each plan's "Spent a year", in the order of their starts.
+fn on_cards(person: TestClient) -> List<Text> {
+  person.open_tab("/").texts(css(".plan-card dl > :last-child dd"))
+}
+
+fn line_under(person: TestClient, plan_id: Str) -> Text {
+  copy person.open_tab("/plans/{plan_id}").texts(css("hgroup p"))[0]
+}
+
+// Returns the first category's number of contracts, and its "Spent a year".
+fn in_table(person: TestClient) -> List<Text> {
+  person.open_tab("/categories").texts(css("tbody td"))[1..3]
+}
+
+test "a contract that has ended isn't spending, except for the plan that it handed over to" {
+  (day, category_total, second_line) = each(
+    ("2027-03-31", "$900,000", "Paper · 2 contracts worth $900,000 a year · 1 ended"),
+    ("2027-04-01", "$500,000", "Paper · 1 contract worth $500,000 a year · 2 ended"),
+  )
+  play(() => {
+    (agency, ids) = handover_plan()
+    old_paper = agency.paper_contract("Old paper", 350_000, "2026-12-31", [12])
+    _ = agency.ann.send(Server.contracts.add(old_paper))
+    us = agency.on_day(day)
+    second = us.pat.send(Server.plans.add("Second lot", us.paper, month("2028-01")))
+    expect on_cards(us.pat) == ["$900,000", category_total]
+    expect line_under(us.pat, ids.plan) == "Paper · 2 contracts worth $900,000 a year · 1 ended"
+    expect line_under(us.pat, second) == second_line
+    expect in_table(us.pat) == ["3", category_total]
+    expect us.pat.open_tab("/plans/{ids.plan}").count(css("tbody tr")) == 3
+  })
+}
+
+test "a contract that has ended is spending again once it's marked as extended" {
+  play(() => {
+    (agency, ids) = handover_plan()
+    us = agency.on_day("2027-03-31")
+    id = us.ann.send(Server.contracts.add(us.paper_contract("Old paper", 350_000, "2026-12-31", [
+      12,
+    ])))
+    us.ann.send(Server.contracts.extend(terms_seen(us.ann, id)))
+    expect on_cards(us.pat) == ["$1,250,000"] and in_table(us.pat) == ["3", "$1,250,000"]
+    expect line_under(us.pat, ids.plan) == "Paper · 3 contracts worth $1,250,000 a year"
+  })
+}
