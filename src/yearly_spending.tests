@@ -1,8 +1,9 @@
 // Which contracts count as spending, on a plan's card, under its name and in the Categories table.
 import test_tabs { css }
 import server/scenarios { TestClient }
-import ../share/calendar { month }
-import ./agency { handover_plan, terms_seen }
+import ../share/calendar { date, month }
+import ./agency { handover_plan, offer_seen, open_agency, terms_seen }
+import ./commitments
 import ./contracts
 import ./main { play }
 import ./plans
@@ -52,5 +53,48 @@ test "a contract that has ended is spending again once it's marked as extended" 
     us.ann.send(Server.contracts.extend(terms_seen(us.ann, id)))
     expect on_cards(us.pat) == ["$1,250,000"] and in_table(us.pat) == ["3", "$1,250,000"]
     expect line_under(us.pat, ids.plan) == "Paper · 3 contracts worth $1,250,000 a year"
+  })
+}
+
+// The plan starts in May, and each contract has an extension of a month.
+table Day  | text: Str {
+  march_31 | "2027-03-31"
+  april_1  | "2027-04-01"
+  april_30 | "2027-04-30"
+  may_1    | "2027-05-01"
+}
+
+type Promise = nothing | this_plan | other_plan
+
+test "every screen counts just the contracts that are running, or that handed over to its plan" (
+  drawn: [(Day, Promise); 3],
+  today: Day,
+) {
+  set_time_limit(120s)
+  play(() => {
+    agency = open_agency()
+    this_plan = agency.pat.send(Server.plans.add("Joint paper", agency.paper, month("2027-05")))
+    other_plan = agency.pat.send(Server.plans.add("Second lot", agency.paper, month("2027-05")))
+    var running = 0, counted = List<Int>()
+    for i, (last_day, promise) in drawn {
+      value = [1, 20, 300][i]
+      id = agency.ann.send(
+        Server.contracts.add(agency.paper_contract("Pads", value, last_day.text, [1]))
+      )
+      if promise is not :nothing and last_day is :march_31 | :april_30 {
+        plan_id = if promise is :this_plan { this_plan } else { other_plan }
+        agency.ann.send(Server.commitments.commit(offer_seen(agency.ann, plan_id, id)))
+      }
+
+      is_running = date(last_day.text) >= date(today.text)
+      if is_running { running += value }
+      if is_running or (promise is :this_plan and last_day is :april_30) { counted.push(value) }
+    }
+
+    pat = agency.on_day(today.text).pat
+    ended = if counted.size < 3 { " · {3 - counted.size} ended" } else { "" }
+    expect on_cards(pat)[0] == "${counted.sum()}" and in_table(pat) == ["3", "${running}"]
+    expect line_under(pat, this_plan)
+      == "Paper · {counted.size.with_noun("contract", "contracts")} worth ${counted.sum()} a year{ended}"
   })
 }

@@ -18,13 +18,11 @@ data CategoryRow { category: Named, count: Int, spent: Int, best_start: Month?, 
 CategoryRow is fields.Fields
 
 fn row_for(category: Named, listed: [Listed], today: Date) -> CategoryRow {
-  filed = listed.filter(it => it.details.category_id == category.id)
   best = spending.best(figures.free_in(listed, category.id), today)
-  spent = filed.sum(it => Int(it.terms.yearly_value))
   CategoryRow {
     category,
-    count: filed.size,
-    spent,
+    count: listed.count(it => it.details.category_id == category.id),
+    spent: figures.spent_in(listed, category.id, today),
     best_start: best?.start,
     best_total: best?.total else 0,
   }

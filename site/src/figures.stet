@@ -167,6 +167,34 @@ pub fn handed_over(plan: Plan) -> List<Candidate> {
   plan.candidates.filter(it => has_handed_over(plan, it))
 }
 
+// The contracts that make up a plan's "Spent a year".
+pub fn spent_on(plan: Plan) -> List<Candidate> {
+  // Each one that's still running counts. One that has ended counts only if it ran up to this plan.
+  claim result == plan.candidates.filter(
+    it => plan.today <= it.terms.term.ends_on
+      or (it.standing is :committed(_)
+        and calendar.is_eve_of(it.terms.term.ends_on, plan.status.start))
+  )
+
+  // No month brings together more than is spent.
+  claim every start: Month {
+    shown_total(plan, start) <= result.sum(it => Int(it.terms.yearly_value))
+  }
+
+  plan.candidates
+}
+
+// A category's "Spent a year".
+pub fn spent_in(listed: [Listed], category_id: Str, today: Date) -> Int {
+  claim result == listed.sum(it => {
+    is_spending = it.details.category_id == category_id and today <= it.terms.term.ends_on
+    if is_spending { Int(it.terms.yearly_value) } else { 0 }
+  })
+
+  filed = listed.filter(it => it.details.category_id == category_id)
+  filed.sum(it => Int(it.terms.yearly_value))
+}
+
 pub fn total(candidates: [Candidate]) -> Int { candidates.sum(it => Int(it.terms.yearly_value)) }
 
 // The months to offer as a start: the next five years, any later one that a contract fits, and

@@ -42,7 +42,7 @@ view FirstSteps() {
 
 view PlanCard(plan: Plan) {
   live start = plan.status.start
-  live whole = figures.total(plan.candidates)
+  live whole = figures.total(figures.spent_on(plan))
   live joinable = figures.total(figures.joiners(plan, @start))
   live committed = figures.total(figures.committed(plan))
 
@@ -66,7 +66,9 @@ view PlanCard(plan: Plan) {
       </div>
       <div><dt><i class="swatch"></i>"Spent a year"</dt><dd>{words.money(@whole)}</dd></div>
     </dl>
-    if plan.status.handed_over.is_empty() and figures.best(plan) is some(best) and best.total > @joinable {
+    if plan.status.handed_over.is_empty()
+        and figures.best(plan) is some(best)
+        and best.total > @joinable {
       <p class="hint">
         <Icon name={icons.star}/>
         "{words.month(best.start)} would bring {words.money(best.total - @joinable)} more."

@@ -46,7 +46,9 @@ pub view MonthPicker(plan: Plan, tried: Month, may_move: Bool, on.pick: Month) {
       <button class="ghost" on.click={on.pick(plan.status.start)}>
         <Icon name={icons.undo_2}/>"Back to the planned start"
       </button>
-      if may_move and not @has_begun and not @has_handover { <MoveButton status={plan.status} start={tried}/> }
+      if may_move and not @has_begun and not @has_handover {
+        <MoveButton status={plan.status} start={tried}/>
+      }
     }
   </div>
   if @has_handover {

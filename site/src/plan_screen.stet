@@ -16,6 +16,7 @@ view PlanScreen(id: Text, edit month: YearMonth? = none) at "/plans/{id}" in She
   live me = await Server.account.me()
   live plan = await Server.plans.one(id)
   live tried: Month = as_start(@month) else @plan.status.start
+  live spent_on = figures.spent_on(@plan)
 
   fn try_month(start: Month) {
     @month = if start == @plan.status.start { none } else { calendar.first_day(start).year_month() }
@@ -26,7 +27,7 @@ view PlanScreen(id: Text, edit month: YearMonth? = none) at "/plans/{id}" in She
     <hgroup>
       <h1>{@plan.title}</h1>
       <p>
-        "{@plan.category} · {words.contracts(@plan.candidates.size)} worth {words.money(figures.total(@plan.candidates))} a year"
+        "{@plan.category} · {words.contracts(@spent_on.size)} worth {words.money(figures.total(@spent_on))} a year"
       </p>
     </hgroup>
     if @me.may_plan { <PlanActions plan={@plan}/> }
