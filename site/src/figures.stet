@@ -181,7 +181,7 @@ pub fn spent_on(plan: Plan) -> List<Candidate> {
     shown_total(plan, start) <= result.sum(it => Int(it.terms.yearly_value))
   }
 
-  plan.candidates
+  plan.candidates.filter(it => plan.today <= it.terms.term.ends_on or has_handed_over(plan, it))
 }
 
 // A category's "Spent a year".
@@ -192,7 +192,7 @@ pub fn spent_in(listed: [Listed], category_id: Str, today: Date) -> Int {
   })
 
   filed = listed.filter(it => it.details.category_id == category_id)
-  filed.sum(it => Int(it.terms.yearly_value))
+  filed.filter(it => today <= it.terms.term.ends_on).sum(it => Int(it.terms.yearly_value))
 }
 
 pub fn total(candidates: [Candidate]) -> Int { candidates.sum(it => Int(it.terms.yearly_value)) }

@@ -17,6 +17,7 @@ view PlanScreen(id: Text, edit month: YearMonth? = none) at "/plans/{id}" in She
   live plan = await Server.plans.one(id)
   live tried: Month = as_start(@month) else @plan.status.start
   live spent_on = figures.spent_on(@plan)
+  live ended = @plan.candidates.size - @spent_on.size
 
   fn try_month(start: Month) {
     @month = if start == @plan.status.start { none } else { calendar.first_day(start).year_month() }
@@ -28,6 +29,7 @@ view PlanScreen(id: Text, edit month: YearMonth? = none) at "/plans/{id}" in She
       <h1>{@plan.title}</h1>
       <p>
         "{@plan.category} · {words.contracts(@spent_on.size)} worth {words.money(figures.total(@spent_on))} a year"
+        if @ended > 0 { " · {@ended.with_commas()} ended" }
       </p>
     </hgroup>
     if @me.may_plan { <PlanActions plan={@plan}/> }
