@@ -1,12 +1,15 @@
-// What the edit form saves when two buyers change one contract at once.
+// What the edit form saves, above all when two buyers change one contract at once.
 import calls { Edit }
 import test_tabs { BrowserTab, css }
 import server/scenarios { wait }
 import ../share/calendar { date }
 import ../share/term { Term }
-import ./agency { paper_plan, terms_seen }
+import ./agency { handover_plan, offer_seen, paper_plan, terms_seen }
 import ./contracts { Details }
+import ./account { signed_in }
 import ./main { play }
+import ./people { invited }
+import ./plan_screen { stats }
 
 with scenarios, test_tabs
 
@@ -78,5 +81,29 @@ test "the dates that are saved are all one person's, and the rest of both edits 
       note: "Often late",
       term: term_after(if theirs is :nothing { mine } else { theirs }),
     }
+  })
+}
+
+// Cy saves the form, so a commitment that was dropped and made again would have the wrong name.
+test "saving only a note, or no change at all, leaves the commitment as it was" {
+  day = each("2027-03-01", "2027-04-01")
+  note = each("Often late", "")
+  play(() => {
+    (agency, ids) = handover_plan()
+    _ = invited("cy", department_id: agency.health)
+    promise = offer_seen(agency.ann, ids.plan, ids.anns).value
+    us = agency.on_day(day)
+    tab = signed_in("cy").open_tab("/contracts/{ids.anns}/edit")
+    tab.type("Private note", note)
+    tab.click("Save")
+    expect tab.address() == "/contracts/{ids.anns}"
+    details = us.ann.send(Server.contracts.one(ids.anns)).details
+    expect details.note == note
+
+    // The page needn't send a form that hasn't changed, but a caller can.
+    _ = us.ann.send(Server.contracts.update(ids.anns, Edit.of(details, details)))
+    tab.visit("/plans/{ids.plan}")
+    expect tab.is_visible("$400,000 a year · No extension needed · Committed by ann")
+    expect stats(tab)[2] == "$400,000" and offer_seen(us.ann, ids.plan, ids.anns).value == promise
   })
 }

@@ -15,12 +15,14 @@ with scenarios
 type Buyer = ann | bo      // Each has one contract.
 type Lot = first | second  // Each has one plan.
 type MonthsOn = Int where 0 <= it <= 4
+type Wording = nothing | note | title | supplier
 
 type Step =
   | commit(Buyer, Lot)
   | withdraw(Buyer, Lot)
   | extend(Buyer)
   | raise_value(Buyer)
+  | reword(Buyer, Wording)
   | replace_contract(Buyer)
   | move(Lot, MonthsOn)
   | replace_plan(Lot)
@@ -120,6 +122,21 @@ fn World.raise_value(edit self, buyer: Buyer) {
   if lot is none { @contracts[Int(buyer)].value += 1 }
 }
 
+// This is always allowed, and changes nothing that the model keeps.
+fn World.reword(self, buyer: Buyer, wording: Wording) {
+  id = @contracts[Int(buyer)].id
+  was = @client(buyer).send(Server.contracts.one(id)).details
+  now = match wording {
+    :nothing => copy was
+    :note => Details { ..was, note: "{was.note}!" }
+    :title => Details { ..was, title: "{was.title}!" }
+    :supplier => Details { ..was, supplier: "{was.supplier}!" }
+  }
+
+  @as_buyer(buyer, true, it => it.post_call(Server.contracts.update(id, Edit.of(was, now))))
+  expect @client(buyer).send(Server.contracts.one(id)).details == now
+}
+
 fn World.replace_contract(edit self, buyer: Buyer) {
   is_allowed = @contracts[Int(buyer)].lot is none
   seen = entry_seen(@client(buyer), @contracts[Int(buyer)].id)
@@ -185,6 +202,7 @@ fn compare(steps: [Step]) {
       :withdraw(buyer, lot) => world.withdraw(buyer, lot)
       :extend(buyer) => world.extend(buyer)
       :raise_value(buyer) => world.raise_value(buyer)
+      :reword(buyer, wording) => world.reword(buyer, wording)
       :replace_contract(buyer) => world.replace_contract(buyer)
       :move(lot, months_on) => world.move(lot, world.this_month + months_on)
       :replace_plan(lot) => world.replace_plan(lot)
@@ -239,4 +257,9 @@ test "one handover fixes its plan until that's deleted, and an overdue contract 
     :replace_plan(:first),
     :extend(:bo),
   ]))
+}
+
+test "no rewording drops a commitment, before its handover or after" {
+  reword = Step.reword(:bo, Wording.all[each(0..Wording.all.size)])
+  play(() => compare([:commit(:bo, :first), reword, :next_month, :next_month, reword]))
 }
