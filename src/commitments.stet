@@ -14,6 +14,8 @@ import ./state { Commitment, Contract, Plan, State }
 pub data Offer { plan_id: Text, start: Month, terms: Terms, committed_at: Moment? }
 
 export mutation commit(edit db: State, edit tx: Tx, seen: Seen<Offer>) {
+  claim never uses withdraw
+
   (plan_id, id) = (seen.value.plan_id, seen.value.terms.id)
   contract = access.own_contract(db, tx, id)
   plan = access.plan_to_join(db, tx, plan_id)
@@ -24,10 +26,16 @@ export mutation commit(edit db: State, edit tx: Tx, seen: Seen<Offer>) {
   }
 
   check_can_commit(plan, contract, time.date(tx.now))
-  db.commitments.insert((plan_id, id), Commitment { buyer_id: tx.user_id, at: tx.now })
+  db.add_commitment(plan_id, id, Commitment { buyer_id: tx.user_id, at: tx.now })
 }
 
 export mutation withdraw(edit db: State, edit tx: Tx, seen: Seen<Offer>) {
+  // Only the commitment that was asked for goes.
+  claim db.commitments.differs_only_at(
+    old db.commitments,
+    (seen.value.plan_id, seen.value.terms.id),
+  )
+
   (plan_id, id) = (seen.value.plan_id, seen.value.terms.id)
   contract = access.own_contract(db, tx, id)
   plan = access.plan_to_join(db, tx, plan_id)
@@ -38,7 +46,7 @@ export mutation withdraw(edit db: State, edit tx: Tx, seen: Seen<Offer>) {
   }
 
   check_as_seen(db, seen, plan, contract)
-  db.commitments.remove((plan_id, id))
+  db.drop_commitment(plan_id, id)
 }
 
 fn check_as_seen(db: State, seen: Seen<Offer>, plan: Plan, contract: Contract) {

@@ -91,6 +91,9 @@ export mutation update(
   id: Text,
   change: Edit<Details>,
 ) -> Details {
+  // Editing a contract never drops its commitment, or touches any other.
+  claim identical(db.commitments, old db.commitments)
+
   saved = access.own_contract(db, tx, id)
   note = access.note(db, access.viewer_for(db, user), id) else ""
   details = change.over(details_of(saved, note))

@@ -13,13 +13,23 @@ import server/http
 import server/private_rows
 import server/saved_state
 import ./access
+import ./commitments
 import ./people
+import ./plans
 import ./privacy  // so that its claims are proved
 import ./routes
 import ./state { database }
 
 // Only access.note can look inside a department's saved note.
 claim never uses private_rows.read_as except [access.note]
+
+// A commitment goes only by Withdraw, or when its plan is moved or deleted.
+claim never uses state.State.drop_commitment except [commitments.withdraw]
+claim never uses state.State.clear_commitments except [plans.move_start, plans.remove]
+
+// Nor does another mutation call Withdraw. This lets off the exports beside it, so each of those
+// has the same claim.
+claim never uses commitments.withdraw except [commitments.add_routes]
 
 fn main() {
   system.private_file_modes()  // so that this machine's other users can't read what it saves

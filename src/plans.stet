@@ -9,6 +9,7 @@ import ./account
 import ./categories
 import ./contracts
 import ./naming { Named }
+import ./roles { Role }
 import ./state { Contract, Name, State }
 
 // What a planner's decision rests on, so that nobody clears a commitment or undoes a handover which
@@ -70,6 +71,9 @@ export mutation rename(edit db: State, edit tx: Tx, id: Text, title: Edit<Name>)
 }
 
 export mutation move_start(edit db: State, edit tx: Tx, seen: Seen<Status>, start: StartMonth) {
+  // This and `remove` may clear commitments, and the rules would let a buyer clear their own.
+  claim if succeeds { old tx.role >= Role.planner.rank() }
+
   id = seen.value.id
   plan = access.plan_to_change(db, tx, id)
   status = status_of(db, id, plan, time.date(tx.now))
@@ -82,15 +86,17 @@ export mutation move_start(edit db: State, edit tx: Tx, seen: Seen<Status>, star
   seen.check_unchanged(status)
   if start == plan.start { return }
   check_is_ahead(start, tx.now)
-  clear_commitments(edit db, id)
+  db.clear_commitments(id)
   db.plans.put(id, state.Plan { ..plan, start })
 }
 
 export mutation remove(edit db: State, edit tx: Tx, seen: Seen<Status>) {
+  claim if succeeds { old tx.role >= Role.planner.rank() }
+
   id = seen.value.id
   plan = access.plan_to_change(db, tx, id)
   seen.check_unchanged(status_of(db, id, plan, time.date(tx.now)))
-  clear_commitments(edit db, id)
+  db.clear_commitments(id)
   db.plans.remove(id)
 }
 
@@ -98,10 +104,6 @@ fn check_is_ahead(start: Month, now: Moment) {
   if calendar.has_begun(start, time.date(now)) {
     fail calls.invalid("Choose a month that hasn't begun yet.")
   }
-}
-
-fn clear_commitments(edit db: State, plan_id: Str) {
-  _ = db.commitments.remove_range(:under(plan_id))
 }
 
 fn status_of(db: State, id: Str, plan: state.Plan, today: time.Date) -> Status {

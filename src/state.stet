@@ -60,6 +60,8 @@ pub CommitmentIndexes is store.Indexes<(Text, Text), Commitment> {
   fn add_keys(edit self, key: (Text, Text), _commitment: Commitment) { @contract.add_unique(key.1) }
 }
 
+pub type CommitmentTable = store.Table<(Text, Text), Commitment, store.InMemory, CommitmentIndexes>
+
 pub type State {
   // By user id. Show these to others, and not email addresses.
   pub names: store.Table<Text, Name> = store.Table(),
@@ -72,9 +74,9 @@ pub type State {
   pub notes: store.Table<Text, Private<Note>> = store.Table(),
   pub plans: store.Table<Text, Plan> = store.Table(),
 
-  // By plan id and contract id.
-  pub commitments: store.Table<(Text, Text), Commitment, store.InMemory, CommitmentIndexes> =
-    store.Table(),
+  // By plan id and contract id. The rules can't tell one mutation from another, so other modules
+  // have to change this through State's methods, and main.stet says which mutations may call them.
+  pub readonly commitments: CommitmentTable = store.Table(),
 }
 
 pub State is store.Tables
@@ -97,6 +99,21 @@ pub fn State.plan_id_of(self, contract_id: Str) -> Text? {
 
   ((plan_id, _), _) = try @commitments.find(it => it.contract, contract_id)
   plan_id
+}
+
+pub fn State.add_commitment(edit self, plan_id: Str, contract_id: Str, commitment: Commitment) {
+  // It never replaces one, which would lose who made it.
+  claim (old @commitments).row((plan_id, contract_id)) is none
+
+  @commitments.insert((plan_id, contract_id), commitment)
+}
+
+pub fn State.drop_commitment(edit self, plan_id: Str, contract_id: Str) {
+  @commitments.remove((plan_id, contract_id))
+}
+
+pub fn State.clear_commitments(edit self, plan_id: Str) {
+  _ = @commitments.remove_range(:under(plan_id))
 }
 
 pub fn State.has_handed_over(self, plan_id: Str, contract_id: Str, today: time.Date) -> Bool {
