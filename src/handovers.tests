@@ -3,7 +3,9 @@ import calls { Edit }
 import tasks
 import server/scenarios
 import ../share/calendar { month }
-import ./agency { entry_seen, handover_plan, offer_seen, overdue_plan, status_seen, terms_seen }
+import ./agency {
+  april_plan, entry_seen, handover_plan, offer_seen, overdue_plan, status_seen, terms_seen,
+}
 import ./commitments
 import ./contracts { Details }
 import ./main { play }
@@ -63,6 +65,23 @@ test "no refusal advises withdrawing a contract that has handed over" {
   })
 }
 
+test "a deletion is refused if a second contract has handed over since its screen was drawn" {
+  play(() => {
+    (agency, ids) = april_plan(anns_extensions: [1])
+    agency.move(ids.plan, "2027-05")
+    pads = agency.ann.send(Server.contracts.add(agency.paper_contract("Pads", 1, "2027-04-30", [])))
+    for id in [ids.anns, pads] {
+      agency.ann.send(Server.commitments.commit(offer_seen(agency.ann, ids.plan, id)))
+    }
+
+    us = agency.on_day("2027-05-01")
+    status = status_seen(us.pat, ids.plan)
+    us.ann.send(Server.contracts.extend(terms_seen(us.ann, ids.anns)))
+    expect us.pat.send(Server.plans.remove(status)) fails e and e.code == "changed_elsewhere"
+    us.pat.send(Server.plans.remove(status_seen(us.pat, ids.plan)))
+  })
+}
+
 test "a plan that has begun with no handover can be moved, even from a screen that's older" {
   play(() => {
     (agency, ids) = handover_plan()
@@ -93,7 +112,7 @@ test "when a late extension, a withdrawal and a move arrive together, a handover
 
     status = status_seen(us.pat, ids.plan).value
     expect status.start == month(if has_moved { "2028-01" } else { "2027-05" })
-    expect status.handed_over.has(ids.anns) == not (has_withdrawn or has_moved)
-    expect status.committed == status.handed_over
+    expect status.handovers == if has_withdrawn or has_moved { 0 } else { 1 }
+    expect status.committed.size == status.handovers
   })
 }

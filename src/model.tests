@@ -187,8 +187,7 @@ fn World.expect_agreement(self) {
     expect plan.status.start == @plans[Int(lot)].start
     expect plan.status.committed.sorted()
       == @contracts.filter(it => it.lot == lot).map(it => it.id).sorted()
-    expect plan.status.handed_over.sorted()
-      == @contracts.filter(it => @has_handed_over(it, lot)).map(it => it.id).sorted()
+    expect plan.status.handovers == @contracts.count(it => @has_handed_over(it, lot))
   }
 }
 

@@ -13,12 +13,12 @@ import ./roles { Role }
 import ./state { Contract, Name, State }
 
 // What a planner's decision rests on, so that nobody clears a commitment or undoes a handover which
-// they haven't seen. Both lists have contracts' ids.
+// they haven't seen.
 pub data Status {
   key id: Text,
   start: Month,
-  committed: List<Text>,
-  handed_over: List<Text>,
+  committed: List<Text>,       // the contracts' ids
+  handovers: Int,              // how many of those have handed over
   last_committed_at: Moment?,  // This changes if a contract is committed afresh.
 }
 
@@ -79,7 +79,7 @@ export mutation move_start(edit db: State, edit tx: Tx, seen: Seen<Status>, star
   status = status_of(db, id, plan, time.date(tx.now))
 
   // This comes first, since taking another look wouldn't help.
-  if start != plan.start and not status.handed_over.is_empty() {
+  if start != plan.start and status.handovers > 0 {
     fail calls.invalid("A contract has handed over to this plan, so its start can't be moved.")
   }
 
@@ -111,14 +111,13 @@ fn status_of(db: State, id: Str, plan: state.Plan, today: time.Date) -> Status {
     result.committed.has(contract_id) == (db.commitments.row((id, contract_id)) is not none)
   }
 
-  claim every contract_id: Text {
-    result.handed_over.has(contract_id) == db.has_handed_over(id, contract_id, today)
-  }
+  claim (result.handovers > 0)
+    == any contract_id: Text { db.has_handed_over(id, contract_id, today) }
 
   committed = db.commitments.all().under(id).keys().map(((_, contract_id)) => contract_id)
-  handed_over = committed.filter(contract_id => db.has_handed_over(id, contract_id, today))
+  handovers = committed.count(contract_id => db.has_handed_over(id, contract_id, today))
   last_committed_at = db.commitments.all().under(id).values().map(it => it.at).max()
-  Status { id, start: plan.start, committed, handed_over, last_committed_at }
+  Status { id, start: plan.start, committed, handovers, last_committed_at }
 }
 
 fn shown(db: State, viewer: Viewer, now: Moment, id: Str, plan: state.Plan) -> Plan {

@@ -66,9 +66,7 @@ view PlanCard(plan: Plan) {
       </div>
       <div><dt><i class="swatch"></i>"Spent a year"</dt><dd>{words.money(@whole)}</dd></div>
     </dl>
-    if plan.status.handed_over.is_empty()
-        and figures.best(plan) is some(best)
-        and best.total > @joinable {
+    if plan.status.handovers == 0 and figures.best(plan) is some(best) and best.total > @joinable {
       <p class="hint">
         <Icon name={icons.star}/>
         "{words.month(best.start)} would bring {words.money(best.total - @joinable)} more."

@@ -13,7 +13,7 @@ pub view MonthPicker(plan: Plan, tried: Month, may_move: Bool, on.pick: Month) {
   live later = @choices.first_where(month => month > tried)
   live best = figures.best(plan)
   live has_begun = calendar.has_begun(tried, plan.today)
-  live has_handover = not plan.status.handed_over.is_empty()
+  live has_handover = plan.status.handovers > 0
 
   <div class="row">
     <div class="row stepper">
