@@ -34,7 +34,7 @@ Contracts and plans:
 - A contract that has handed over is labeled “Handed over” in place of “Committed”, and has no Withdraw. It still counts toward its plan's start and the Committed total, and toward no other month.
 - A plan to which any contract has handed over says why it can't be moved, and offers no move. Its card suggests no other month, though months can still be tried.
 - The server gives the handover as its reason for refusing a withdrawal or a move, however old the screen is.
-- Before a plan that has begun is deleted, the question says that it has begun, how many contracts have handed over and their yearly value, and that this can't be undone. The deletion is refused if another has handed over since the screen showed it.
+- Before a plan that has begun is deleted, the question says that it has begun, how many contracts have handed over and their yearly value, and that this can't be undone. The deletion is refused if a contract has handed over since the screen was drawn.
 - “Spent a year” counts a contract only if its last day is today or later. A plan's card, and the line under its name, also count those that handed over to that plan, and the line adds how many others have ended. Lists, and the Categories table's number of contracts, include those that have ended.
 - Any other contract that has ended counts toward no month until its buyer marks it as extended. A plan never counts one that's committed to another plan.
 - A committed contract that runs out without an extension that it needs is shown as overdue, and isn't counted. It hasn't handed over, so it can be withdrawn or marked as extended, and its plan can be moved.
