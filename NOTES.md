@@ -7,6 +7,7 @@ There are none.
 Who may see and do what:
 - A visitor sees nothing, and nor does a buyer who has no department. Everyone else sees every contract and plan, values included, whichever department they're in.
 - A department's note on a contract is seen only by its own buyers, and not by planners or admins.
+- On the Due screen, and in its count, a buyer gets only their own department's rows.
 - Only an admin invites people, gives roles, keeps the list of departments, and says who buys for each.
 - Only a planner or an admin keeps the list of categories, and makes, moves or deletes a plan.
 - Only a department's buyer enters, changes or removes its contracts.
@@ -25,6 +26,12 @@ Contracts and plans:
 - On any day, no month that a plan's screen lets you try brings together more yearly spending than the one that it shows as best.
 - No month ever brings a plan more than its “Spent a year”, which counts no ended contract except those that handed over to it.
 
+Notice:
+- An extension's *deadline* is the last day that it would extend from, less the contract's notice, and is itself in time. Once the next one's has passed unmarked, it and all later ones have *lapsed*.
+- No total, best month or new commitment ever relies on a lapsed extension.
+- Every committed contract that still needs an extension is on its buyers' Due screen, with its next deadline.
+- Left alone, a month that hasn't begun loses no spending until the first deadline that it shows has passed.
+
 ## Other rules
 - A buyer commits one contract at a time, and not their whole department.
 - A joint contract starts on the 1st. A contract that ends in the middle of a month keeps its day when it's extended, so it doesn't fit unless an extension takes it to the end of a shorter month. The app shows by how much it misses.
@@ -37,10 +44,17 @@ Contracts and plans:
 - Before a plan that has begun is deleted, the question says that it has begun, how many contracts have handed over and their yearly value, and that this can't be undone. The deletion is refused if a contract has handed over since the screen was drawn.
 - “Spent a year” counts a contract only if its last day is today or later. A plan's card, and the line under its name, also count those that handed over to that plan, and the line adds how many others have ended. Lists, and the Categories table's number of contracts, include those that have ended.
 - Any other contract that has ended counts toward no month until its buyer marks it as extended. A plan never counts one that's committed to another plan.
-- A committed contract that runs out without an extension that it needs is shown as overdue, and isn't counted. It hasn't handed over, so it can be withdrawn or marked as extended, and its plan can be moved.
+- A contract's notice is 0 to 365 whole days, for all its extensions, and blank means 0. Its buyers can correct it while it's committed, but not after a handover. A Commit, Withdraw or “Mark as extended” is refused if the notice has changed since the screen showed it.
+- A contract whose extensions have lapsed counts only toward the start that follows its saved last day, and is still in “Spent a year”. For a month that needs one, it's “Notice missed”, unless it has ended or is in another plan. A gap or an overlap is still measured from all of its ends.
+- A lapsed extension can be marked as taken, after a question that says when notice was due. The following extension's deadline then applies.
+- A contract's screen gives its notice and each extension's deadline, says which have lapsed, and marks the end that its plan needs.
+- A plan's screen gives the next deadline of each contract that counts but still needs extending. The month being tried gives the earliest of those, with the value of the contracts that share it.
+- The Due screen lists, once each, the committed contracts that still need an extension, and the uncommitted ones that can join some plan's planned start by extending. The earliest deadline comes first, then the larger value, then the name, whatever its case. Planners and admins get every department's rows, and can mark none.
+- The menu counts a person's Due rows that are late or have at most 30 days left, and hides a zero. No mail is sent about them.
+- A committed contract that needs a lapsed extension stays committed, but is shown as overdue, and isn't counted. It shows when notice was due or, once it has ended, when it ran out. It hasn't handed over, so it can be withdrawn or marked as extended, and its plan can be moved.
 - A committed contract's screen names its plan, links to it, and says if it has handed over.
 - A press that would remove a contract, or withdraw or clear a commitment, is refused if that contract has been edited, or that commitment made again, since the screen showed it.
-- If a colleague changes a contract's last day or extensions while its edit form is open, the form takes both from them, and stops the next Save once.
+- If a colleague changes a contract's last day or extensions while its edit form is open, the form takes both from them, and stops the next Save once. The notice is merged by itself, like any other field.
 - A committed contract can't be removed, and its category, value and dates can't be edited. The extensions that it needs can be marked as taken. Its screen offers neither Remove nor any other extension, and tells its buyers to withdraw it first. Once it has handed over, no screen or refusal advises that.
 - The line beside Commit or Withdraw is shown whole, however narrow the screen.
 - A department or a category can't be given a name that differs from another's only in case, spacing or invisible characters.
