@@ -13,8 +13,16 @@ pub type ExtensionMonths = Int where 1 <= it <= 120, "An extension is 1 to 120 w
 pub type Extensions = List<ExtensionMonths>
   where it.size <= max_extensions, "Enter up to 10 extensions."
 
-// `ends_on` is the last day that's covered so far, and `extensions` are those still to be had.
-pub data Term { ends_on: EndDate, extensions: Extensions = [] }
+pub type NoticeDays = Int where 0 <= it <= 365, "Notice is 0 to 365 whole days."
+
+// `ends_on` is the last day that's covered so far, and `extensions` are those still to be had. The
+// supplier needs the same notice of each.
+pub data Term { ends_on: EndDate, extensions: Extensions = [], notice_days: NoticeDays = 0 }
+
+// Whether the two differ in nothing but their notice.
+pub fn Term.has_dates_of(self, other: Term) -> Bool {
+  @ends_on == other.ends_on and @extensions == other.extensions
+}
 
 // Returns the last day that's covered once the first `count` extensions are taken. A count is the
 // only way to choose extensions, so none can be skipped or taken in part.
@@ -109,6 +117,7 @@ pub fn Term.extended(self) -> Term? {
   claim if result is some(next) {
     month_of(next.ends_on) == month_of(@ends_on) + @extensions[0]
       and next.extensions == @extensions[1..]
+      and next.notice_days == @notice_days
   }
 
   // Every later end stays as it was, to the day.
@@ -124,7 +133,7 @@ pub fn Term.extended(self) -> Term? {
   }
 
   if @extensions.is_empty() { return none }
-  Term { ends_on: try EndDate.of(@end_after(1)), extensions: @extensions[1..] }
+  Term { ..self, ends_on: try EndDate.of(@end_after(1)), extensions: @extensions[1..] }
 }
 
 // The closest that a contract can end on each side of a start that it doesn't fit.

@@ -1,10 +1,10 @@
 // The people, contracts and plan that most scenes need.
-import calls { Seen }
+import calls { Edit, Seen }
 import time
 import server/scenarios { TestClient }
 import ../share/calendar { date, month }
 import ../share/spending { Terms }
-import ../share/term { Extensions, Term }
+import ../share/term { Extensions, NoticeDays, Term }
 import ./account { signed_in }
 import ./categories
 import ./commitments { Offer }
@@ -41,13 +41,14 @@ pub fn Agency.paper_contract(
   yearly_value: Int,
   ends_on: Str,
   extensions: Extensions,
+  notice_days: NoticeDays = 0,
 ) -> Details {
   Details {
     title,
     supplier: "Northmill",
     category_id: @paper,
     yearly_value,
-    term: Term { ends_on: date(ends_on), extensions },
+    term: Term { ends_on: date(ends_on), extensions, notice_days },
   }
 }
 
@@ -89,6 +90,32 @@ pub fn paper_plan() -> (Agency, PaperIds) {
   }
 
   (us, ids)
+}
+
+// The plan starts in July 2028. Ann's contract needs notice by April 1, 2027, and Bo's by December
+// 31. Eve buys for Education, whose contract has no extensions and fits January 2029.
+pub fn notice_plan(
+  anns_extensions: Extensions = [12, 6],
+  bos_notice: NoticeDays = 0,
+) -> (Agency, PaperIds) {
+  us = open_agency()
+  (eve, _) = invited("eve", department_id: us.admin.send(Server.departments.add("Education")))
+  _ = eve.send(Server.contracts.add(us.paper_contract("School paper", 200_000, "2028-12-31", [])))
+  copier_paper =
+    us.paper_contract("Copier paper", 400_000, "2027-06-30", anns_extensions, notice_days: 90)
+  court_forms = us.paper_contract("Court forms", 90_000, "2027-12-31", [6], notice_days: bos_notice)
+  ids = PaperIds {
+    plan: us.pat.send(Server.plans.add("Joint paper", us.paper, month("2028-07"))),
+    anns: us.ann.send(Server.contracts.add(copier_paper)),
+    bos: us.bo.send(Server.contracts.add(court_forms)),
+  }
+
+  (us, ids)
+}
+
+pub fn notice_change(person: TestClient, id: Str, notice_days: NoticeDays) -> Edit<Details> {
+  was = person.send(Server.contracts.one(id)).details
+  Edit.of(was, Details { ..was, term: Term { ..was.term, notice_days } })
 }
 
 // The plan starts in April 2027. Ann's contract ends on March 31, and Bo's on December 31.

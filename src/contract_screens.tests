@@ -32,7 +32,7 @@ test "a buyer enters a contract, and is told of each mistake" {
     tab.type("Extension 2, in months", "6")
     expect tab.texts(css("output")) == ["to Jun 30, 2028", "to Dec 31, 2028"]
     tab.click("Add contract")
-    expect tab.texts(css(".stats dd")) == ["$400,000", "Jun 30, 2027", "Dec 31, 2028"]
+    expect tab.texts(css(".stats dd")) == ["$400,000", "Jun 30, 2027", "Dec 31, 2028", "0 days"]
     expect tab.texts(css("li .badge"))
       == ["Fits a start in July 2027", "Fits a start in July 2028", "Fits a start in January 2029"]
     expect tab.is_visible("Often late")
@@ -68,7 +68,7 @@ test "a buyer extends, edits and removes a contract, which others can only read"
     tab.click("Edit")
     tab.type("Yearly value, in dollars", "450000")
     tab.click("Save")
-    expect tab.texts(css(".stats dd")) == ["$450,000", "Jun 30, 2028", "Dec 31, 2028"]
+    expect tab.texts(css(".stats dd")) == ["$450,000", "Jun 30, 2028", "Dec 31, 2028", "0 days"]
     tab.click("Remove")
     tab.click("Remove it")
     expect tab.is_visible("No contracts have been entered yet.")

@@ -97,11 +97,16 @@ export mutation update(
   saved = access.own_contract(db, tx, id)
   note = access.note(db, access.viewer_for(db, user), id) else ""
   details = change.over(details_of(saved, note))
-  if details.term != saved.term { check_entered(details.term) }
+  has_new_dates = not details.term.has_dates_of(saved.term)
+  if has_new_dates { check_entered(details.term) }
   edited = contract_from(db, saved.department_id, details)
-  if terms_of(id, edited) != terms_of(id, saved) or edited.category_id != saved.category_id {
+  if has_new_dates
+      or edited.yearly_value != saved.yearly_value
+      or edited.category_id != saved.category_id {
     check_is_free(db, id, tx.now)
   }
+
+  if edited.term.notice_days != saved.term.notice_days { check_not_handed_over(db, id, tx.now) }
 
   db.contracts.put(id, edited)
   db.notes.put(id, Private(saved.department_id, details.note))

@@ -87,6 +87,16 @@ pub State is saved_state.Stored {
 
     tx.guard_rule("a committed contract's terms aren't edited", terms_stand)
 
+    today = time.date(tx.now)
+    notices_stand = contracts.all_changes(before.contracts, (id, old_contract, new_contract) => {
+      plan_id = before.plan_id_of(id) else return true
+      old_contract?.term.notice_days == new_contract?.term.notice_days
+        or not before.has_handed_over(plan_id, id, today)
+    })
+
+    kept_notices = tx.keeps_rule("a notice isn't changed after a handover", notices_stand)
+    proved require kept_notices
+
     // ## How a plan may change
 
     moves_clear = plans.all_changes(before.plans, (id, old_plan, new_plan) => {
@@ -96,7 +106,6 @@ pub State is saved_state.Stored {
     kept_moves_clear = tx.keeps_rule("moving the start clears every commitment", moves_clear)
     proved require kept_moves_clear
 
-    today = time.date(tx.now)
     this_month = calendar.month_of(today)
     are_ahead = plans.all_new_values(before.plans, plan => plan.start, start => start > this_month)
       and commitments.all_changes(before.commitments, (key, _, commitment) => {
@@ -222,14 +231,14 @@ fn State.is_buyers(self, contract_id: Str, tx: saved_state.Tx) -> Bool {
     and contract.department_id == @department_of(tx.user_id, tx.role)
 }
 
-// Its title and supplier may change, and it may take its next extension.
+// Its title, supplier and notice may change, and it may take its next extension.
 fn keeps_terms(was: Contract, now: Contract) -> Bool {
   now.category_id == was.category_id
     and now.yearly_value == was.yearly_value
     and follows(was.term, now.term)
 }
 
-fn follows(was: Term, now: Term) -> Bool { now == was or now == was.extended() }
+fn follows(was: Term, now: Term) -> Bool { now.has_dates_of(was) or now == was.extended() }
 
 fn State.fits(self, plan_id: Str, contract_id: Str) -> Bool {
   @plans.get(plan_id) is some(plan)

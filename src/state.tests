@@ -17,6 +17,10 @@ fn paper_for(department_id: Str) -> Contract {
   }
 }
 
+fn with_notice(contract: Contract, notice_days: Int) -> Contract {
+  Contract { ..contract, term: Term { ..contract.term, notice_days } }
+}
+
 fn plan_from(start: Str) -> Plan {
   Plan { title: "Joint paper", category_id: "paper", start: month(start) }
 }
@@ -197,9 +201,10 @@ test "a change to a committed contract can't drop its commitment on the way" {
   expect broken == "a committed contract's terms aren't edited"
 }
 
-test "a committed contract may be renamed, or take its next extension" {
+test "a committed contract may be renamed, have its notice corrected, or take its next extension" {
   edited = each(
     Contract { ..paper_for("health"), title: "A4", supplier: "Southmill" },
+    with_notice(paper_for("health"), 365),
     Contract { ..paper_for("health"), term: Term { ends_on: date("2028-06-30") } },
   )
   expect broken_by("ann", db => db.contracts.put("anns", edited)) is none
@@ -248,6 +253,15 @@ test "a handover stands until its plan is deleted, and an overdue contract isn't
   })
 
   expect moving == rule and deleting is none
+}
+
+test "a notice isn't changed after a handover, though an overdue contract's may be" {
+  (ends_on, rule): (Str, Text?) =
+    each(("2027-02-28", some("a notice isn't changed after a handover")), ("2027-01-31", none))
+  begun = begun_after(ends_on)
+  saved = begun.contracts.get("anns") else panic("it's in the sample")
+  expect broken_by("ann", before: begun, db => db.contracts.put("anns", with_notice(saved, 1)))
+    == rule
 }
 
 test "a committed contract fits its plan" {

@@ -19,6 +19,7 @@ view NewContractScreen() at "/contracts/new" in Shell {
     edits={edit @draft}
     key={1}
     on.submit={
+      fill_blank_notice(edit @draft)
       id = await Server.contracts.add(form)
       router.push("/contracts/{id}")
     }
@@ -35,15 +36,17 @@ view NewContractScreen() at "/contracts/new" in Shell {
 view EditContractScreen(id: Text) at "/contracts/{id}/edit" in Shell {
   live choices = await Server.categories.list()
   live contract = await Server.contracts.one(id)
-  live saved_term = @contract.details.term
+  live saved_dates = (@contract.details.term.ends_on, @contract.details.term.extensions)
   var draft = Draft.of(@contract.details)
 
   // The form would merge someone else's last day with these extensions, or the reverse. But the
   // extensions are counted from that day, so their change replaces both.
-  task follow_saved_term {
-    restart on @saved_term
+  task follow_saved_dates {
+    restart on @saved_dates
 
-    @draft.term.set(@saved_term)
+    (ends_on, extensions) = @saved_dates
+    @draft.term.ends_on.set(ends_on)
+    @draft.term.extensions.set(extensions)
   }
 
   <title>"Edit {@contract.details.title}"</title>
@@ -52,6 +55,7 @@ view EditContractScreen(id: Text) at "/contracts/{id}/edit" in Shell {
     edits={edit @draft}
     key={id}
     on.submit={
+      fill_blank_notice(edit @draft)
       await Server.contracts.update(id, form)
       router.push("/contracts/{id}")
     }
@@ -60,6 +64,11 @@ view EditContractScreen(id: Text) at "/contracts/{id}/edit" in Shell {
     <ContractFields draft={edit @draft} choices={@choices}/>
     <FormButtons accept="Save" on.cancel={router.push("/contracts/{id}")}/>
   </form>
+}
+
+// Blank means 0, though a form would refuse a number that's left blank.
+fn fill_blank_notice(edit draft: Draft<Details>) {
+  if draft.term.notice_days.text().is_blank() { draft.term.notice_days.set(0) }
 }
 
 view ContractFields(edit draft: Draft<Details>, choices: List<Named>) {
@@ -84,6 +93,14 @@ view ContractFields(edit draft: Draft<Details>, choices: List<Named>) {
     <Field label="Last day, as it stands" type="date" value={edit @draft.term.ends_on} required/>
   </div>
   <ExtensionFields draft={edit @draft.term}/>
+  <div class="field-pairs">
+    <Field
+      label="Notice of each extension, in days"
+      value={edit @draft.term.notice_days}
+      inputmode="numeric"
+      placeholder="0"
+    />
+  </div>
   <div>
     <label>
       "Private note"
@@ -95,8 +112,13 @@ view ContractFields(edit draft: Draft<Details>, choices: List<Named>) {
   </div>
 }
 
+// This leaves out the notice, which may be blank.
+fn typed_dates(draft: Draft<Term>) -> Term? {
+  Term { ends_on: try draft.ends_on.value(), extensions: try draft.extensions.value() }
+}
+
 view ExtensionFields(edit draft: Draft<Term>) {
-  live ends = @draft.value()?.possible_ends() else []
+  live ends = typed_dates(@draft)?.possible_ends() else []
 
   <fieldset>
     <legend>"Optional extensions still to come, in order"</legend>

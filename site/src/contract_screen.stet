@@ -40,7 +40,7 @@ view ContractScreen(id: Text) at "/contracts/{id}" in Shell {
     </p>
     if @contract.is_own and not @has_handed_over {
       <p class="muted">
-        "To remove it, change its terms or extend it past the joint start, withdraw it from that plan first."
+        "To remove it, change its terms or extend it past the joint start, withdraw it from that plan first. Its notice can still be corrected."
       </p>
     }
   }
@@ -55,6 +55,7 @@ view ContractScreen(id: Text) at "/contracts/{id}" in Shell {
     <div><dt>"Yearly value"</dt><dd>{words.money(@details.yearly_value)}</dd></div>
     <div><dt>"Ends"</dt><dd>{locale.date(@details.term.ends_on)}</dd></div>
     <div><dt>"With every extension"</dt><dd>{locale.date(@details.term.latest_end())}</dd></div>
+    <div><dt>"Notice"</dt><dd>{words.days(@details.term.notice_days)}</dd></div>
   </dl>
   <div class="columns">
     <section class="wide">

@@ -21,6 +21,8 @@ pub fn extensions(lengths: [ExtensionMonths]) -> Text {
 
 pub fn contracts(count: Int) -> Text { count.with_noun("contract", "contracts") }
 
+pub fn days(count: Int) -> Text { count.with_noun("day", "days") }
+
 pub fn time_until(start: Month, today: time.Date) -> Text {
   months = start - calendar.month_of(today)
   if months <= 0 {

@@ -1,0 +1,136 @@
+// Entering a contract's notice, and correcting it.
+import calls { Edit }
+import test_tabs { css }
+import server/scenarios { wait }
+import ../share/calendar { date }
+import ../share/term { Term }
+import ./agency { handover_plan, notice_change, notice_plan, offer_seen, open_agency, terms_seen }
+import ./commitments
+import ./contracts { Details }
+import ./main { play }
+import ./plan_screen { stats }
+
+with scenarios, test_tabs
+
+pub const notice_field = "Notice of each extension, in days"
+
+test "a new contract has the notice that was typed, and blank means 0" {
+  (typed, shown) = each(("", "0 days"), ("1", "1 day"), ("365", "365 days"))
+  play(() => {
+    tab = open_agency().ann.open_tab("/contracts/new")
+    tab.type("Name", "Copier paper")
+    tab.type("Supplier", "Northmill")
+    tab.type("Category", "Paper")
+    tab.type("Yearly value, in dollars", "400000")
+    tab.type("Last day, as it stands", "2027-06-30")
+    tab.type(notice_field, typed)
+    tab.click("Add an extension")
+    expect tab.texts(css("output")) == ["to Jun 30, 2028"]
+    tab.click("Add contract")
+    expect stats(tab)[3] == shown
+  })
+}
+
+test "a notice that isn't 0 to 365 whole days is refused at its field" {
+  play(() => {
+    (us, ids) = notice_plan()
+    tab = us.ann.open_tab("/contracts/{ids.anns}/edit")
+    tab.type(notice_field, each("-1", "366", "1.5", "soon"))
+    tab.click("Save")
+    expect tab.attribute(notice_field, "aria-invalid") == "true"
+    expect terms_seen(us.ann, ids.anns).value.term.notice_days == 90
+  })
+}
+
+test "the server refuses such a notice too" {
+  (notice, status) = each(("-1", 400), ("366", 400), ("1.5", 400), ("365", 200))
+  play(() => {
+    us = open_agency()
+    template = `{"details":{"title":"Pads","supplier":"Northmill","category_id":"ID","yearly_value":1,"term":{"ends_on":"2027-06-30","notice_days":DAYS}}}`
+    body = template.replace("ID", us.paper).replace("DAYS", notice)
+    expect us.ann.post("/_calls/contracts/add", body).status() == status
+  })
+}
+
+test "only its own buyers correct a committed contract's notice, and the commitment stays" {
+  (typed, saved) = each(("121", 121), ("", 0))
+  play(() => {
+    (us, ids) = notice_plan()
+    us.ann.send(Server.commitments.commit(offer_seen(us.ann, ids.plan, ids.anns)))
+    committed_at = offer_seen(us.ann, ids.plan, ids.anns).value.committed_at
+    change = notice_change(us.ann, ids.anns, 30)
+    for other in [us.bo, us.pat, us.admin] {
+      expect other.send(Server.contracts.update(ids.anns, change)) fails e and e.kind is :forbidden
+    }
+
+    tab = us.ann.open_tab("/contracts/{ids.anns}/edit")
+    tab.type(notice_field, typed)
+    tab.click("Save")
+    offer = offer_seen(us.ann, ids.plan, ids.anns).value
+    expect offer.terms.term.notice_days == saved and offer.committed_at == committed_at
+  })
+}
+
+test "a notice can be corrected up to a handover, and not after" {
+  play(() => {
+    (agency, ids) = handover_plan()
+    eve = agency.on_day("2027-03-31")
+    _ = eve.ann.send(Server.contracts.update(ids.anns, notice_change(eve.ann, ids.anns, 30)))
+    us = eve.on_day("2027-04-01")
+    expect us.ann.send(
+      Server.contracts.update(ids.anns, notice_change(us.ann, ids.anns, 0))
+    ) fails e and e.message.contains("has handed over to “Joint paper”")
+  })
+}
+
+test "a Commit is refused if a colleague has changed the notice since its screen was drawn" {
+  play(() => {
+    (us, ids) = notice_plan()
+    tab = us.ann.open_tab("/plans/{ids.plan}")
+    tab.set_network(:late_request(5s))
+    tab.click("Commit Copier paper")
+    _ = us.ann.send(Server.contracts.update(ids.anns, notice_change(us.ann, ids.anns, 60)))
+    wait(20s)
+    expect tab.has_text(css("body"), "has changed since you saw it")
+    expect us.committed_to(ids.plan).is_empty()
+  })
+}
+
+test "one buyer's notice and another's dates are both kept" {
+  is_notice_mine = each(true, false)
+  has_page_heard = each(true, false)
+  play(() => {
+    (us, ids) = notice_plan()
+    tab = us.ann.open_tab("/contracts/{ids.anns}/edit")
+    if is_notice_mine {
+      tab.type(notice_field, "60")
+      was = us.ann.send(Server.contracts.one(ids.anns)).details
+      longer = Details { ..was, term: Term { ..was.term, extensions: [12, 9] } }
+      _ = us.ann.send(Server.contracts.update(ids.anns, Edit.of(was, longer)))
+    } else {
+      tab.type("Extension 2, in months", "9")
+      _ = us.ann.send(Server.contracts.update(ids.anns, notice_change(us.ann, ids.anns, 60)))
+    }
+
+    if has_page_heard { wait(20s) }
+    tab.click("Save")
+    expect tab.address() == "/contracts/{ids.anns}/edit" and tab.count(css(".form-error")) == 1
+    tab.click("Save")
+    expect terms_seen(us.ann, ids.anns).value.term
+      == Term { ends_on: date("2027-06-30"), extensions: [12, 9], notice_days: 60 }
+  })
+}
+
+test "an extension keeps the notice, which can be corrected even past 2099" {
+  play(() => {
+    us = open_agency()
+    id = us.ann.send(
+      Server.contracts.add(us.paper_contract("Pads", 1, "2099-12-31", [12, 6], notice_days: 90))
+    )
+    us.ann.send(Server.contracts.extend(terms_seen(us.ann, id)))
+    expect terms_seen(us.ann, id).value.term.notice_days == 90
+    _ = us.ann.send(Server.contracts.update(id, notice_change(us.ann, id, 30)))
+    expect terms_seen(us.ann, id).value.term
+      == Term { ends_on: date("2100-12-31"), extensions: [6], notice_days: 30 }
+  })
+}
