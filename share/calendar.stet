@@ -39,6 +39,13 @@ pub fn months_after(end: Date, months: Size) -> Date {
   Date { year, month, day: if is_month_end(end) { last } else { min(end.day, last) } }
 }
 
+pub fn days_before(day: Date, days: Size) -> Date {
+  claim time.days_between(result, day) == days
+  claim result <= day
+
+  day.plus_days(-days) else panic("that's before the year 0")
+}
+
 // Whether `end` is the day before `start` begins.
 pub fn is_eve_of(end: Date, start: Month) -> Bool {
   // Every claim about fitting calls this, so only this one would notice a mistake in it. It says

@@ -11,15 +11,19 @@ pub type YearlyValue = Int
 // All that planning needs to know of a contract, and all that a decision about one rests on.
 pub data Terms { key id: Text, yearly_value: YearlyValue, term: Term }
 
-// A contract that has ended can't be extended any more, so it can't join.
+// A contract can't join once it has ended, or by an extension that has lapsed.
 pub fn Terms.can_join(self, start: Month, today: Date) -> Bool {
   // The claims about totals all call this, so only these would notice a mistake in it.
   claim result
-    == (today <= @term.ends_on
-      and any count in 0..=@term.extensions.size { is_eve_of(@term.end_after(count), start) })
+    == (today <= @term.ends_on and any count in 0..=@term.extensions.size {
+      is_eve_of(@term.end_after(count), start)
+        and (count == 0 or time.days_between(today, @term.ends_on) >= @term.notice_days)
+    })
+
   claim if result { month_of(today) < start }
 
-  today <= @term.ends_on and @term.fits(start)
+  count = @term.extensions_needed(start) else return false
+  today <= @term.ends_on and (count == 0 or not @term.has_lapsed(today))
 }
 
 // Claims use this sum, which can't overflow, so that they hold for months that nobody adds up.

@@ -78,6 +78,37 @@ pub fn Term.extensions_needed(self, start: Month) -> Size? {
 
 pub fn Term.fits(self, start: Month) -> Bool { @extensions_needed(start) is not none }
 
+// Whether the contract fits `start`, but only by taking an extension.
+pub fn Term.needs_extending(self, start: Month) -> Bool {
+  claim result == any count in 1..=@extensions.size { is_eve_of(@end_after(count), start) }
+
+  @extensions_needed(start) is some(count) and count > 0
+}
+
+// Returns the last day on which notice can be given of `extensions[index]`.
+pub fn Term.deadline(self, index: Size) -> Date {
+  require index < @extensions.size
+  claim time.days_between(result, @end_after(index)) == @notice_days
+
+  calendar.days_before(@end_after(index), @notice_days)
+}
+
+// Whether the next extension's deadline has passed. The later ones can't be had without it, so they
+// lapse with it.
+pub fn Term.has_lapsed(self, today: Date) -> Bool {
+  // Every rule about lapsing calls this, so only these claims would notice a mistake in it.
+  claim result == (not @extensions.is_empty() and time.days_between(today, @ends_on) < @notice_days)
+
+  // With no notice, nothing lapses while the contract is running.
+  claim if result and @notice_days == 0 { @ends_on < today }
+
+  not @extensions.is_empty() and @deadline(0) < today
+}
+
+pub fn Term.needs_lapsed_extension(self, start: Month, today: Date) -> Bool {
+  @needs_extending(start) and @has_lapsed(today)
+}
+
 // Whether a contract that's committed to `start` has handed over to the joint one.
 pub fn Term.has_handed_over(self, start: Month, today: Date) -> Bool {
   // Every rule about handovers calls this, so only this claim would notice a mistake in it.

@@ -32,6 +32,22 @@ test "a miss has the nearest end on each side" {
     == Miss { too_early: date("2028-12-31"), too_late: none }
 }
 
+test "a deadline is the day that an extension runs from, less the notice" {
+  quarter = Term { ..year_then_half(), notice_days: 90 }
+  expect quarter.deadline(0) == date("2027-04-01") and quarter.deadline(1) == date("2028-04-01")
+  expect year_then_half().deadline(0) == date("2027-06-30")
+  expect Term { ends_on: date("2028-03-31"), extensions: [1], notice_days: 31 }.deadline(0)
+    == date("2028-02-29")
+  expect Term { ends_on: date("2000-01-01"), extensions: [1], notice_days: 365 }.deadline(0)
+    == date("1999-01-01")
+}
+
+test "the deadline itself is in time, and nothing lapses if there's no extension" {
+  quarter = Term { ..year_then_half(), notice_days: 90 }
+  expect not quarter.has_lapsed(date("2027-04-01")) and quarter.has_lapsed(date("2027-04-02"))
+  expect not Term { ..quarter, extensions: [] }.has_lapsed(date(each("2027-04-02", "2199-12-31")))
+}
+
 test "taking an extension uses up the first" {
   expect year_then_half().extended() == Term { ends_on: date("2028-06-30"), extensions: [6] }
   expect Term { ends_on: date("2027-06-30") }.extended() is none

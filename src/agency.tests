@@ -163,11 +163,15 @@ pub fn Agency.on_day(self, day: Str) -> Agency {
   }
 }
 
-// Skips to a minute before April 1, so that a screen can be open as the plan begins.
-pub fn Agency.on_last_night(self) -> Agency {
-  us = @on_day("2027-03-31")
-  scenarios.wait(date("2027-04-01").start_of_day() - Clock.now() - 1m)
+// Skips to the last minute of a day, so that a screen can be open as the next one begins.
+pub fn Agency.on_last_night(self, day: Str = "2027-03-31") -> Agency {
+  us = @on_day(day)
+  scenarios.wait(date(day).start_of_day() + 24h - Clock.now() - 1m)
   us
+}
+
+pub fn Agency.commit_anns(self, ids: PaperIds) {
+  @ann.send(Server.commitments.commit(offer_seen(@ann, ids.plan, ids.anns)))
 }
 
 pub fn Agency.move(self, plan_id: Str, start: Str) {

@@ -68,7 +68,8 @@ fn check_can_commit(plan: Plan, contract: Contract, today: time.Date) {
   claim succeeds
     == (contract.category_id == plan.category_id
       and today <= contract.term.ends_on
-      and contract.term.fits(plan.start))
+      and contract.term.fits(plan.start)
+      and not contract.term.needs_lapsed_extension(plan.start, today))
 
   // No buyer is left with a promise whose extensions can't be marked as taken.
   claim if succeeds and contract.term.extensions_needed(plan.start) is some(count) {
@@ -89,5 +90,11 @@ fn check_can_commit(plan: Plan, contract: Contract, today: time.Date) {
 
   if not contract.term.fits(plan.start) {
     fail calls.invalid("That contract can't end on the day before the joint one starts.")
+  }
+
+  if contract.term.needs_lapsed_extension(plan.start, today) {
+    fail calls.invalid(
+      "That contract needs an extension whose notice was missed. If the supplier still agrees, mark it as extended first."
+    )
   }
 }

@@ -4,7 +4,9 @@
 import calls { Edit }
 import server/scenarios { TestClient }
 import ../share/calendar { first_day, month }
-import ./agency { Agency, entry_seen, offer_seen, open_agency, status_seen, terms_seen }
+import ./agency {
+  Agency, entry_seen, notice_change, offer_seen, open_agency, status_seen, terms_seen,
+}
 import ./commitments
 import ./contracts { Details }
 import ./main { play }
@@ -15,6 +17,15 @@ with scenarios
 type Buyer = ann | bo      // Each has one contract.
 type Lot = first | second  // Each has one plan.
 type MonthsOn = Int where 0 <= it <= 4
+
+// It's always a 1st, so one notice ends on a deadline in a month of 31 days, and one a day past it.
+table Notice | days: Int {
+  no_days    | 0
+  thirty     | 30
+  thirty_one | 31
+  long       | 90
+}
+
 type Wording = nothing | note | title | supplier
 
 type Step =
@@ -22,6 +33,7 @@ type Step =
   | withdraw(Buyer, Lot)
   | extend(Buyer)
   | raise_value(Buyer)
+  | set_notice(Buyer, Notice)
   | reword(Buyer, Wording)
   | replace_contract(Buyer)
   | move(Lot, MonthsOn)
@@ -29,7 +41,7 @@ type Step =
   | next_month
 
 // `handovers` has the month that follows each end that the contract could still have.
-data ModelContract { id: Text, value: Int, handovers: List<Int>, lot: Lot? = none }
+data ModelContract { id: Text, value: Int, handovers: List<Int>, notice: Int = 0, lot: Lot? = none }
 data ModelPlan { id: Text, start: Int }
 
 // It's always the 1st of `this_month`.
@@ -67,6 +79,19 @@ fn World.has_handed_over(self, contract: ModelContract, lot: Lot) -> Bool {
   contract.lot == lot and start <= @this_month and contract.handovers[0] == start
 }
 
+// Returns the days from today to the next extension's deadline, which are negative if it's late.
+fn World.days_left(self, contract: ModelContract) -> Int {
+  first_day(contract.handovers[0]).day_number()
+    - 1
+    - contract.notice
+    - first_day(@this_month).day_number()
+}
+
+fn World.can_join(self, contract: ModelContract, start: Int) -> Bool {
+  if contract.handovers[0] == start { return start > @this_month }
+  contract.handovers.has(start) and @days_left(contract) >= 0
+}
+
 // Everyone who may not make the call tries it first. A refusal has to be explained, so a 500 from
 // one of the store's rules doesn't count as one.
 fn expect_reply(
@@ -90,9 +115,7 @@ fn World.as_planner(self, is_allowed: Bool, call: fn(TestClient) -> scenarios.Re
 
 fn World.commit(edit self, buyer: Buyer, lot: Lot) {
   (contract, plan) = (@contracts[Int(buyer)], @plans[Int(lot)])
-  is_running = contract.handovers[0] > @this_month
-  is_allowed = contract.lot == lot
-    or (contract.lot is none and is_running and contract.handovers.has(plan.start))
+  is_allowed = contract.lot == lot or (contract.lot is none and @can_join(contract, plan.start))
   offer = offer_seen(@us.pat, plan.id, contract.id)
   @as_buyer(buyer, is_allowed, it => it.post_call(Server.commitments.commit(offer)))
   if is_allowed { @contracts[Int(buyer)].lot = lot }
@@ -120,6 +143,14 @@ fn World.raise_value(edit self, buyer: Buyer) {
   change = Edit.of(details, Details { ..details, yearly_value: value + 1 })
   @as_buyer(buyer, lot is none, it => it.post_call(Server.contracts.update(id, change)))
   if lot is none { @contracts[Int(buyer)].value += 1 }
+}
+
+fn World.set_notice(edit self, buyer: Buyer, days: Int) {
+  contract = @contracts[Int(buyer)]
+  is_allowed = days == contract.notice or not Lot.all.any(lot => @has_handed_over(contract, lot))
+  change = notice_change(@client(buyer), contract.id, days)
+  @as_buyer(buyer, is_allowed, it => it.post_call(Server.contracts.update(contract.id, change)))
+  if is_allowed { @contracts[Int(buyer)].notice = days }
 }
 
 // This is always allowed, and changes nothing that the model keeps.
@@ -176,6 +207,7 @@ fn World.expect_agreement(self) {
     saved = listed.first_where(it => it.terms.id == contract.id) else panic("a contract is missing")
     expect saved.terms.yearly_value == contract.value
     expect saved.terms.term.starts() == contract.handovers
+    expect saved.terms.term.notice_days == contract.notice
     expect saved.committed_to?.id == contract.lot.map(lot => @plans[Int(lot)].id)
   }
 
@@ -201,6 +233,7 @@ fn compare(steps: [Step]) {
       :withdraw(buyer, lot) => world.withdraw(buyer, lot)
       :extend(buyer) => world.extend(buyer)
       :raise_value(buyer) => world.raise_value(buyer)
+      :set_notice(buyer, notice) => world.set_notice(buyer, notice.days)
       :reword(buyer, wording) => world.reword(buyer, wording)
       :replace_contract(buyer) => world.replace_contract(buyer)
       :move(lot, months_on) => world.move(lot, world.this_month + months_on)
@@ -261,4 +294,20 @@ test "one handover fixes its plan until that's deleted, and an overdue contract 
 test "no rewording drops a commitment, before its handover or after" {
   reword = Step.reword(:bo, Wording.all[each(0..Wording.all.size)])
   play(() => compare([:commit(:bo, :first), reword, :next_month, :next_month, reword]))
+}
+
+test "a notice stops a commitment only once its deadline has passed, and is fixed by a handover" {
+  notice = Notice.all[each(0..Notice.all.size)]
+  play(() => compare([
+    :set_notice(:ann, notice),
+    :set_notice(:bo, notice),
+    :commit(:ann, :second),
+    :commit(:bo, :first),
+    :extend(:ann),
+    :commit(:ann, :second),
+    :next_month,
+    :next_month,
+    :set_notice(:ann, :long),
+    :set_notice(:bo, :long),
+  ]))
 }

@@ -60,7 +60,7 @@ test "the figures leave out contracts that are ended, mid-month, taken or for so
   })
 }
 
-fn best_month(tab: BrowserTab) -> List<Text> { tab.texts(css(".stats > :nth-child(4) dd")) }
+pub fn best_month(tab: BrowserTab) -> List<Text> { tab.texts(css(".stats > :nth-child(4) dd")) }
 
 test "the planned month is still the best once it has begun" {
   play(() => {

@@ -115,6 +115,13 @@ pub State is saved_state.Stored {
     kept_ahead = tx.keeps_rule("nobody chooses or commits to a month that has begun", are_ahead)
     proved require kept_ahead
 
+    are_in_time = commitments.all_changes(before.commitments, (key, _, commitment) => {
+      commitment is none or not after.needs_lapsed_extension(key.0, key.1, today)
+    })
+
+    kept_in_time = tx.keeps_rule("no new commitment relies on a lapsed extension", are_in_time)
+    proved require kept_in_time
+
     // A move has to clear the commitments, so this stops that too.
     handovers_stand = commitments.all_changes(before.commitments, (key, _, _) => {
       not before.has_handed_over(key.0, key.1, today) or not plans.has(key.0)
@@ -245,4 +252,10 @@ fn State.fits(self, plan_id: Str, contract_id: Str) -> Bool {
     and @contracts.get(contract_id) is some(contract)
     and contract.category_id == plan.category_id
     and contract.term.fits(plan.start)
+}
+
+fn State.needs_lapsed_extension(self, plan_id: Str, contract_id: Str, today: time.Date) -> Bool {
+  @plans.get(plan_id) is some(plan)
+    and @contracts.get(contract_id) is some(contract)
+    and contract.term.needs_lapsed_extension(plan.start, today)
 }

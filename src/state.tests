@@ -224,6 +224,19 @@ test "nobody chooses or commits to a month that has begun" {
   expect broken_by("bo", before: begun, db => commit(edit db, "bo", "bos")) == rule
 }
 
+// Bo's contract ends in 121 days.
+test "no new commitment relies on a lapsed extension" {
+  (notice_days, start, rule): (Int, Str, Text?) = each(
+    (121, "2028-07", none),
+    (122, "2027-07", none),
+    (122, "2028-07", some("no new commitment relies on a lapsed extension")),
+  )
+  var db = sample()
+  db.plans.put("joint", plan_from(start))
+  db.contracts.put("bos", with_notice(paper_for("justice"), notice_days))
+  expect broken_by("bo", before: db, it => commit(edit it, "bo", "bos")) == rule
+}
+
 // The plan began today, and Ann's contract has an extension of a month.
 fn begun_after(ends_on: Str) -> State {
   var db = sample()

@@ -11,7 +11,8 @@ pub type Verdict =
   | committed(extensions: Size)
   | handed_over
   | can_join(extensions: Size)
-  | overdue  // It's committed, but it has run out without an extension that it needs.
+  | overdue        // It's committed, but an extension that it needs has lapsed.
+  | notice_missed  // It would fit, but by an extension that has lapsed.
   | misses(Miss)
   | elsewhere(plan_title: Text)
   | ended
@@ -41,13 +42,20 @@ pub fn verdict(plan: Plan, candidate: Candidate, start: Month) -> Verdict {
       and current.fits(start)
       and not is_promised(plan, candidate, start))
 
-  // Nobody is told to take an extension of a contract that has already run out.
+  // Nobody is told to take an extension of a contract that has already run out, or to give less
+  // notice than the supplier needs.
   claim if result.extensions() is some(count) { count == 0 or plan.today <= current.ends_on }
+  claim if result.extensions() is some(count) {
+    count == 0 or time.days_between(plan.today, current.ends_on) >= current.notice_days
+  }
 
   // The reason that's given for leaving a contract out is true.
   claim match result {
     :elsewhere(title) => candidate.standing is :elsewhere(other) and other.name == title
-    :ended | :overdue => current.ends_on < plan.today
+    :ended => current.ends_on < plan.today
+    :overdue => current.needs_lapsed_extension(start, plan.today)
+    :notice_missed =>
+      current.needs_lapsed_extension(start, plan.today) and plan.today <= current.ends_on
     :misses(miss) => not current.fits(start) and miss == current.miss(start)
     :committed(_) | :handed_over | :can_join(_) => true
   }
@@ -56,14 +64,16 @@ pub fn verdict(plan: Plan, candidate: Candidate, start: Month) -> Verdict {
 
   needed = candidate.terms.term.extensions_needed(start)
   has_ended = candidate.terms.term.ends_on < plan.today
+  needs_lapsed = candidate.terms.term.needs_lapsed_extension(start, plan.today)
 
   // A commitment is to the plan's own start, and says nothing about another month.
   if candidate.standing is :committed(_) and start == plan.status.start and needed is some(count) {
     if has_handed_over(plan, candidate) { return :handed_over }
-    return if has_ended { :overdue } else { :committed(count) }
+    return if needs_lapsed { :overdue } else { :committed(count) }
   }
 
   if has_ended { return :ended }
+  if needs_lapsed { return :notice_missed }
   if needed is some(count) { :can_join(count) } else { :misses(candidate.terms.term.miss(start)) }
 }
 

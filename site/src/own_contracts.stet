@@ -48,7 +48,7 @@ view OwnContract(plan: Plan, candidate: Candidate) {
     <div>
       <a href="/contracts/{candidate.terms.id}">{candidate.title}</a>
       <small>
-        "{words.money(candidate.terms.yearly_value)} a year · {verdicts.reason(@verdict, candidate.terms.term, @start)}"
+        "{words.money(candidate.terms.yearly_value)} a year · {verdicts.reason(@verdict, candidate.terms.term, @start, plan.today)}"
         if candidate.standing is :committed(signature) { " · Committed by {signature.buyer}" }
       </small>
     </div>

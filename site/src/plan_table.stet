@@ -30,7 +30,7 @@ fn row_for(plan: Plan, candidate: Candidate, start: Month) -> FitRow {
     yearly_value: candidate.terms.yearly_value,
     ends_on: candidate.terms.term.ends_on,
     status: verdicts.label(verdict),
-    reason: verdicts.reason(verdict, candidate.terms.term, start),
+    reason: verdicts.reason(verdict, candidate.terms.term, start, plan.today),
   }
 }
 

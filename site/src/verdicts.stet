@@ -7,19 +7,21 @@ import ./figures { Verdict }
 import ./words
 
 pub table label(verdict: Verdict) -> Str {
-  :committed(_) => "Committed"
-  :handed_over  => "Handed over"
-  :can_join(_)  => "Can join"
-  :overdue      => "Extension overdue"
-  :misses(_)    => "Doesn't fit"
-  :elsewhere(_) => "In another plan"
-  :ended        => "Ended"
+  :committed(_)  => "Committed"
+  :handed_over   => "Handed over"
+  :can_join(_)   => "Can join"
+  :overdue       => "Extension overdue"
+  :notice_missed => "Notice missed"
+  :misses(_)     => "Doesn't fit"
+  :elsewhere(_)  => "In another plan"
+  :ended         => "Ended"
 }
 
 pub table tone(verdict: Verdict) -> Literal {
   :committed(_) or :handed_over => "success"
   :can_join(_)                  => "primary"
   :overdue                      => "danger"
+  :notice_missed                => "warning"
   else                          => "out"
 }
 
@@ -27,12 +29,14 @@ pub view VerdictBadge(verdict: Verdict) {
   <span class="badge {tone(verdict)}">{label(verdict)}</span>
 }
 
-pub fn reason(verdict: Verdict, current: Term, start: Month) -> Text {
+pub fn reason(verdict: Verdict, current: Term, start: Month, today: Date) -> Text {
   match verdict {
     :committed(0) | :handed_over | :can_join(0) => "No extension needed"
     :committed(count) | :can_join(count) =>
       "Extend by {words.extensions(current.extensions[..count])}"
-    :overdue | :ended => "Ran out on {locale.date(current.ends_on)}"
+    :overdue | :notice_missed if today <= current.ends_on =>
+      words.notice_was_due(current.deadline(0))
+    :overdue | :notice_missed | :ended => "Ran out on {locale.date(current.ends_on)}"
     :misses(miss) => shortfall(miss, start)
     :elsewhere(plan_title) => plan_title
   }

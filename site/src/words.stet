@@ -23,6 +23,8 @@ pub fn contracts(count: Int) -> Text { count.with_noun("contract", "contracts") 
 
 pub fn days(count: Int) -> Text { count.with_noun("day", "days") }
 
+pub fn notice_was_due(deadline: time.Date) -> Text { "Notice was due {locale.date(deadline)}" }
+
 pub fn time_until(start: Month, today: time.Date) -> Text {
   months = start - calendar.month_of(today)
   if months <= 0 {
