@@ -3,6 +3,7 @@ import calls
 import icons { Icon }
 import locale
 import router
+import time { Date }
 import widgets/dialog
 import ../../share/calendar
 import ../../share/spending { Terms }
@@ -44,11 +45,13 @@ view ContractScreen(id: Text) at "/contracts/{id}" in Shell {
       </p>
     }
   }
-  if @details.term.ends_on < @me.today
-      and not @details.term.extensions.is_empty()
-      and not @runs_up_to_plan {
+  if @details.term.has_lapsed(@me.today) and not @runs_up_to_plan {
     <p class="alert warning">
-      "This contract has ended, so no plan counts it. If it was extended in time, its buyer can mark that below."
+      if @details.term.ends_on < @me.today {
+        "This contract has ended, so no plan counts it. If it was extended in time, its buyer can mark that below."
+      } else {
+        "{words.notice_was_due(@details.term.deadline(0))}, so no plan counts on its extensions. If the supplier still agrees, its buyer can mark that below."
+      }
     </p>
   }
   <dl class="stats">
@@ -60,7 +63,11 @@ view ContractScreen(id: Text) at "/contracts/{id}" in Shell {
   <div class="columns">
     <section class="wide">
       <h2>"When it could end"</h2>
-      <PossibleEnds contract={@contract} may_extend={@contract.is_own and not @runs_up_to_plan}/>
+      <PossibleEnds
+        contract={@contract}
+        today={@me.today}
+        may_extend={@contract.is_own and not @runs_up_to_plan}
+      />
     </section>
     if @contract.is_own {
       <section>
@@ -72,11 +79,12 @@ view ContractScreen(id: Text) at "/contracts/{id}" in Shell {
   </div>
 }
 
-view PossibleEnds(contract: Listed, may_extend: Bool) {
+view PossibleEnds(contract: Listed, today: Date, may_extend: Bool) {
   live term = contract.terms.term
 
   <ol class="list">
     for count, end in @term.possible_ends() key count {
+      has_lapsed = count > 0 and @term.has_lapsed(today)
       <li>
         <div>
           <strong>{locale.date(end)}</strong>
@@ -84,15 +92,21 @@ view PossibleEnds(contract: Listed, may_extend: Bool) {
             if count == 0 {
               "With no extension"
             } else {
-              "Extended by {words.extensions(@term.extensions[..count])}"
+              "Extended by {words.extensions(@term.extensions[..count])} · {words.deadline(@term.deadline(count - 1))}"
             }
           </small>
+          if contract.committed_to is some(plan)
+              and contract.joint_start is some(start)
+              and calendar.is_eve_of(end, start) {
+            <small class="needed">"{plan.name} needs this end"</small>
+          }
         </div>
         if count == 1 and may_extend {
-          <ExtendButton terms={contract.terms} title={contract.details.title}/>
+          <ExtendButton terms={contract.terms} title={contract.details.title} today={today}/>
         }
+        if has_lapsed { <span class="badge warning">"Lapsed"</span> }
         if calendar.is_month_end(end) {
-          <span class="badge primary">
+          <span class="badge" class.primary={not has_lapsed}>
             "Fits a start in {words.month(calendar.month_of(end) + 1)}"
           </span>
         } else {
@@ -103,12 +117,17 @@ view PossibleEnds(contract: Listed, may_extend: Bool) {
   </ol>
 }
 
-pub view ExtendButton(terms: Terms, title: Text) {
+pub view ExtendButton(terms: Terms, title: Text, today: Date) {
   live decision = calls.deciding_on(terms)
 
   fn extend() {
     question = "Has {title} been extended to {locale.date(terms.term.end_after(1))}?"
-    detail = "Mark this once it's agreed with the supplier."
+    detail: Text = if terms.term.has_lapsed(today) {
+      "{words.notice_was_due(terms.term.deadline(0))}. Mark this only if the supplier has agreed to it."
+    } else {
+      "Mark this once it's agreed with the supplier."
+    }
+
     if await dialog.confirm(question, detail: detail, accept: "Yes, it's extended") {
       await Server.contracts.extend(@decision.seen)
     }

@@ -23,7 +23,9 @@ pub fn contracts(count: Int) -> Text { count.with_noun("contract", "contracts") 
 
 pub fn days(count: Int) -> Text { count.with_noun("day", "days") }
 
-pub fn notice_was_due(deadline: time.Date) -> Text { "Notice was due {locale.date(deadline)}" }
+pub fn deadline(day: time.Date) -> Text { "Deadline: {locale.date(day)}" }
+
+pub fn notice_was_due(day: time.Date) -> Text { "Notice was due {locale.date(day)}" }
 
 pub fn time_until(start: Month, today: time.Date) -> Text {
   months = start - calendar.month_of(today)

@@ -1,0 +1,1 @@
+.list .needed { color: var(--foreground); font-weight: 600; overflow-wrap: anywhere }
