@@ -4,6 +4,7 @@ import server/scenarios
 import ./agency { notice_plan, open_agency }
 import ./contracts
 import ./main { play }
+import ./plan_screen { column }
 
 with scenarios, test_tabs
 
@@ -67,5 +68,51 @@ test "a lapsed extension is marked after a question that says so, and the next d
     expect tab.is_visible("Extended by 6 months · Deadline: Apr 1, 2028")
       and not tab.is_visible("Lapsed")
     expect ends_with(tab, ".needed") == ["Jun 30, 2028"]
+  })
+}
+
+fn first_deadline(tab: BrowserTab) -> List<Text> { tab.texts(css(".first-deadline")) }
+
+// A plan's table has Copier paper, School paper and Court forms, in that order.
+test "a month gives the deadline of each contract that it needs extended, and the first of those" {
+  play(() => {
+    (us, ids) = notice_plan()
+    tab = us.on_day(each("2027-03-01", "2027-04-01")).ann.open_tab("/plans/{ids.plan}")
+    expect column(tab, "Deadline") == ["Apr 1, 2027", "", "Dec 31, 2027"]
+    expect first_deadline(tab) == ["First deadline: Apr 1, 2027, for $400,000 a year."]
+
+    tab.type("Month to try", "January 2029")
+    expect column(tab, "Deadline") == ["Apr 1, 2027", "", ""]
+    expect first_deadline(tab) == ["First deadline: Apr 1, 2027, for $400,000 a year."]
+
+    tab.type("Month to try", "July 2027")
+    expect tab.texts(css(".outcome strong")) == ["$400,000 a year"]
+    expect column(tab, "Deadline") == ["", "", ""] and first_deadline(tab).is_empty()
+
+    // A buyer's own list goes by the planned start.
+    expect tab.texts(css(".own-contracts .deadline")) == ["Deadline: Apr 1, 2027"]
+  })
+}
+
+test "a contract that has stopped counting gives no deadline, whether or not it's committed" {
+  play(() => {
+    (us, ids) = notice_plan()
+    if each(true, false) { us.commit_anns(ids) }
+    tab = us.on_day("2027-04-02").ann.open_tab("/plans/{ids.plan}")
+    expect column(tab, "Deadline") == ["", "", "Dec 31, 2027"] and tab.count(css(".deadline")) == 0
+    expect first_deadline(tab) == ["First deadline: Dec 31, 2027, for $90,000 a year."]
+  })
+}
+
+test "the first deadline has the value of just the contracts that share it" {
+  (bos_notice, line) = each(
+    (273, "First deadline: Apr 1, 2027, for $400,000 a year."),
+    (274, "First deadline: Apr 1, 2027, for $490,000 a year."),
+    (275, "First deadline: Mar 31, 2027, for $90,000 a year."),
+  )
+  play(() => {
+    (us, ids) = notice_plan(bos_notice: bos_notice)
+    us.commit_anns(ids)
+    expect first_deadline(us.pat.open_tab("/plans/{ids.plan}")) == [line]
   })
 }

@@ -18,11 +18,12 @@ test "on a phone, a buyer can read all that they're promising, and who committed
     tab = us.ann.open_tab("/plans/{ids.plan}")
     tab.resize(390, 800)
     line = css(".own-contracts small")
-    expect tab.texts(line) == ["$400,000 a year · Extend by 12 months"]
+    expect tab.texts(line) == ["$400,000 a year · Extend by 12 months", "Deadline: Jun 30, 2027"]
     expect not tab.overflows_horizontally(line)
 
     tab.click("Commit Copier paper")
-    expect tab.texts(line) == ["$400,000 a year · Extend by 12 months · Committed by ann"]
+    expect tab.texts(line)
+      == ["$400,000 a year · Extend by 12 months · Committed by ann", "Deadline: Jun 30, 2027"]
     expect not tab.overflows_horizontally(line)
   })
 }

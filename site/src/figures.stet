@@ -173,6 +173,46 @@ pub fn committed(plan: Plan) -> List<Candidate> {
   plan.candidates.filter(it => verdict(plan, it, plan.status.start) is :committed(_) | :handed_over)
 }
 
+// Returns the contract's next deadline, if it counts toward `start` but still needs extending.
+pub fn deadline(plan: Plan, candidate: Candidate, start: Month) -> Date? {
+  spec current = candidate.terms.term
+  claim (result is not none)
+    == (verdict(plan, candidate, start).extensions() is not none and current.needs_extending(start))
+  claim if result is some(day) {
+    time.days_between(day, current.ends_on) == current.notice_days and plan.today <= day
+  }
+
+  count = try verdict(plan, candidate, start).extensions()
+  if count == 0 { none } else { candidate.terms.term.deadline(0) }
+}
+
+// `total` is the yearly value of the contracts whose deadline is `day`.
+pub data FirstDeadline { day: Date, total: Int }
+
+pub fn first_deadline(plan: Plan, start: Month) -> FirstDeadline? {
+  claim every candidate in plan.candidates {
+    if deadline(plan, candidate, start) is some(day) { result is some(first) and first.day <= day }
+  }
+
+  claim if result is some(first) {
+    spec sharing = plan.candidates.filter(it => deadline(plan, it, start) == first.day)
+    not sharing.is_empty() and first.total == sharing.sum(it => Int(it.terms.yearly_value))
+  }
+
+  day = try plan.candidates.filter_map(it => deadline(plan, it, start)).min()
+  FirstDeadline {
+    day,
+    total: total(plan.candidates.filter(it => deadline(plan, it, start) == day)),
+  }
+}
+
+// Left alone, a month that hasn't begun loses no spending until its first deadline has passed.
+pub proof fn nothing_is_lost_early(plan: Plan, start: Month, later: Date) {
+  require plan.today <= later < calendar.first_day(start)
+  require if first_deadline(plan, start) is some(first) { later <= first.day }
+  claim shown_total(Plan { ..plan, today: later }, start) == shown_total(plan, start)
+}
+
 pub fn handed_over(plan: Plan) -> List<Candidate> {
   plan.candidates.filter(it => has_handed_over(plan, it))
 }

@@ -51,6 +51,9 @@ view OwnContract(plan: Plan, candidate: Candidate) {
         "{words.money(candidate.terms.yearly_value)} a year · {verdicts.reason(@verdict, candidate.terms.term, @start, plan.today)}"
         if candidate.standing is :committed(signature) { " · Committed by {signature.buyer}" }
       </small>
+      if figures.deadline(plan, candidate, @start) is some(day) {
+        <small class="deadline">{words.deadline(day)}</small>
+      }
     </div>
     <VerdictBadge verdict={@verdict}/>
     if candidate.standing is :committed(_) and @verdict is not :handed_over {

@@ -1,4 +1,5 @@
 // One plan: where it stands, and what other starting months would bring.
+import locale
 import time { YearMonth }
 import ../../share/calendar { Month, StartMonth }
 import ../../src/account
@@ -98,4 +99,9 @@ view Outcome(plan: Plan, tried: Month) {
       <span class="warning">"That's {words.money(-@gain)} less than planned."</span>
     }
   </p>
+  if figures.first_deadline(plan, tried) is some(first) {
+    <p class="first-deadline">
+      "First deadline: {locale.date(first.day)}, for {words.money(first.total)} a year."
+    </p>
+  }
 }

@@ -17,6 +17,7 @@ data FitRow {
   ends_on: Date,
   status: Text,
   reason: Text,
+  deadline: Date?,
 }
 
 FitRow is fields.Fields
@@ -31,6 +32,7 @@ fn row_for(plan: Plan, candidate: Candidate, start: Month) -> FitRow {
     ends_on: candidate.terms.term.ends_on,
     status: verdicts.label(verdict),
     reason: verdicts.reason(verdict, candidate.terms.term, start, plan.today),
+    deadline: figures.deadline(plan, candidate, start),
   }
 }
 
@@ -42,6 +44,7 @@ pub view PlanTable(plan: Plan, start: Month) {
     data_table.column("ends_on", "Ends"),
     data_table.column("status", "Status", filter: true),
     data_table.column("reason", "Details", sortable: false),
+    data_table.column("deadline", "Deadline"),
   ]
   live rows = plan.candidates.map(it => row_for(plan, it, start))
   live table = data_table.table(@rows, row => row.id, @columns, default_sort: "-yearly_value")
@@ -52,6 +55,7 @@ pub view PlanTable(plan: Plan, start: Month) {
         "title" => <a href="/contracts/{row.id}">{row.title}</a>
         "yearly_value" => "{words.money(row.yearly_value)}"
         "ends_on" => "{locale.date(row.ends_on)}"
+        "deadline" => if row.deadline is some(day) { "{locale.date(day)}" }
         else => "{@table.cell_text(row, field)}"
       }
     }
