@@ -47,6 +47,13 @@ pub fn contracts_in(db: State, _viewer: Viewer, category_id: Str) -> List<(Text,
   db.contracts.all_with_key(it => it.category, category_id).to_list()
 }
 
+// The contracts that may be on this person's Due screen. Only planners and admins have no
+// department.
+pub fn contracts_to_watch(db: State, viewer: Viewer) -> List<(Text, Contract)> {
+  department_id = viewer.department_id else return contracts(db, viewer)
+  db.contracts.all_with_key(it => it.department, department_id).to_list()
+}
+
 pub fn contract(db: State, _viewer: Viewer, id: Str) -> Contract { saved_contract(db, id) }
 
 fn saved_contract(db: State, id: Str) -> Contract {

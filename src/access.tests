@@ -160,7 +160,9 @@ fn add_records(name: Str, planner: TestClient, buyer: TestClient) {
     supplier: "Supplier to {name}",
     category_id,
     yearly_value: 5_000,
-    term: Term { ends_on: date("2027-06-30"), extensions: [12, 6] },
+
+    // The deadline is close enough to be in the menu's count.
+    term: Term { ends_on: date("2027-06-30"), extensions: [12, 6], notice_days: 100 },
   }
 
   ids = List.filled_by(3, _ => buyer.send(Server.contracts.add(details)))

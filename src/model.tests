@@ -9,6 +9,7 @@ import ./agency {
 }
 import ./commitments
 import ./contracts { Details }
+import ./due
 import ./main { play }
 import ./plans
 
@@ -221,6 +222,34 @@ fn World.expect_agreement(self) {
       == @contracts.filter(it => it.lot == lot).map(it => it.id).sorted()
     expect plan.status.handovers == @contracts.count(it => @has_handed_over(it, lot))
   }
+
+  @expect_due(@us.pat, @contracts)
+  for buyer in Buyer.all { @expect_due(@client(buyer), [@contracts[Int(buyer)]]) }
+}
+
+// Returns the ids of the plans that are waiting for the contract to be extended.
+fn World.waiting_for(self, contract: ModelContract) -> List<Text> {
+  lots = Lot.all.filter(lot => {
+    start = @plans[Int(lot)].start
+    start != contract.handovers[0]
+      and (contract.lot == lot or (contract.lot is none and @can_join(contract, start)))
+  })
+
+  lots.map(lot => copy @plans[Int(lot)].id).sorted()
+}
+
+fn World.expect_due(self, person: TestClient, watched: [ModelContract]) {
+  wanted = watched.filter(it => not @waiting_for(it).is_empty())
+  rows = person.send(Server.due.list()).rows
+  expect rows.size == wanted.size
+  for contract in wanted {
+    row = rows.first_where(it => it.terms.id == contract.id) else panic("a row is missing")
+    expect row.deadline == first_day(@this_month).plus_days(@days_left(contract))
+    expect row.plans.map(it => copy it.id).sorted() == @waiting_for(contract)
+    expect row.is_committed == (contract.lot is not none)
+  }
+
+  expect person.send(Server.due.count_pressing()) == wanted.count(it => @days_left(it) <= 30)
 }
 
 fn compare(steps: [Step]) {

@@ -8,6 +8,7 @@ import ./account { Me }
 import ./categories
 import ./contracts { Listed }
 import ./departments
+import ./due { Due }
 import ./naming { Named }
 import ./plans { Plan }
 import ./roles { Role }
@@ -21,6 +22,8 @@ pub type Query =
   | contract(id: Text)
   | all_plans
   | plan(id: Text)
+  | due
+  | due_count
 
 type Reply =
   | me(Me)
@@ -29,6 +32,8 @@ type Reply =
   | contract(Listed)
   | plans(List<Plan>)
   | plan(Plan)
+  | due(Due)
+  | count(Int)
   | refused(CallError)
   | failed(error.Error)
 
@@ -41,6 +46,8 @@ fn reply_to(user: User, now: Now, db: State, query: Query) -> Reply {
     :contract(id) => :contract(contracts.one(user, db, id))
     :all_plans => :plans(plans.list(user, now, db))
     :plan(id) => :plan(plans.one(user, now, db, id))
+    :due => :due(due.list(user, now, db))
+    :due_count => :count(due.count_pressing(user, now, db))
   } catch failure {
     match failure {
       CallError(refusal) => :refused(refusal)

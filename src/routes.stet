@@ -7,6 +7,7 @@ import ./categories
 import ./commitments
 import ./contracts
 import ./departments
+import ./due
 import ./people
 import ./plans
 import ./reset
@@ -26,6 +27,7 @@ pub fn add(edit router: backend.Router) {
   commitments.add_routes(edit router)
   contracts.add_routes(edit router)
   departments.add_routes(edit router)
+  due.add_routes(edit router)
   people.add_routes(edit router)
   plans.add_routes(edit router)
   reset.add_routes(edit router)
