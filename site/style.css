@@ -22,6 +22,11 @@
 .list small { white-space: normal }
 .alert { overflow-wrap: anywhere }
 
+.due-count { background: var(--destructive); color: var(--background) }
+
+/* On a tablet, the bar has no room for an admin's six links and their icons too. */
+@media (48rem < width < 60rem) { .shell nav:has(> :nth-child(6)) svg { display: none } }
+
 .account-menu { height: auto; padding-block: 0.25rem }
 .who { display: grid; text-align: start; line-height: 1.2 }
 .who small { color: var(--muted-foreground); font-weight: 400 }

@@ -1,5 +1,6 @@
 // The extensions that plans are waiting for. Buyers get their own department's, and planners and
 // admins get everyone's.
+import fields
 import time { Date }
 import unicode
 import server/backend { Now, User }
@@ -18,10 +19,11 @@ pub data Row {
   title: Text,
   department: Text,
   deadline: Date,
-  is_own: Bool,
   is_committed: Bool,
   plans: List<Named>,  // its own plan, or each one that it can join by extending
 }
+
+pub Row is fields.Fields
 
 pub data Due { rows: List<Row>, today: Date }
 
@@ -43,17 +45,10 @@ export query count_pressing(user: User, now: Now, db: State) -> Int {
 fn rows(db: State, viewer: Viewer, today: Date) -> List<Row> {
   plans = access.plans(db, viewer).sorted_by(((_, plan)) => plan.start)
   access.contracts_to_watch(db, viewer)
-    .filter_map(((id, contract)) => row_for(db, viewer, plans, id, contract, today))
+    .filter_map(((id, contract)) => row_for(db, plans, id, contract, today))
 }
 
-fn row_for(
-  db: State,
-  viewer: Viewer,
-  plans: [(Text, Plan)],
-  id: Str,
-  contract: Contract,
-  today: Date,
-) -> Row? {
+fn row_for(db: State, plans: [(Text, Plan)], id: Str, contract: Contract, today: Date) -> Row? {
   (terms, own_plan) = (contracts.terms_of(id, contract), db.plan_id_of(id))
   waiting = plans.filter(((plan_id, plan)) => {
     plan.category_id == contract.category_id
@@ -67,7 +62,6 @@ fn row_for(
     title: contract.title,
     department: db.departments.get(contract.department_id) else "",
     deadline: contract.term.deadline(0),
-    is_own: viewer.buys_for(contract.department_id),
     is_committed: own_plan is not none,
     plans: waiting.map(((plan_id, plan)) => Named { id: plan_id, name: plan.title }),
   }

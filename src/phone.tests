@@ -1,9 +1,9 @@
 // What the screens show when they're narrow.
 import test_tabs { css }
 import server/scenarios
-import ../share/calendar { month_of }
+import ../share/calendar { month, month_of }
 import ../share/term
-import ./agency { offer_seen, open_agency, paper_plan }
+import ./agency { notice_plan, offer_seen, open_agency, paper_plan }
 import ./commitments
 import ./contracts
 import ./departments
@@ -55,6 +55,38 @@ test "no list or notice is cut off, however narrow the window and however long i
         tab.resize(width, 800)
         expect not tab.overflows_horizontally(css(".list, .list *, .alert"))
       }
+    }
+  })
+}
+
+test "no deadline or button on Due is cut off, however long the names" {
+  set_time_limit(120s)
+  name = "W".repeat(each(1, 100))
+  play(() => {
+    us = open_agency()
+    _ = us.pat.send(Server.plans.add(name, us.paper, month("2037-07")))
+    _ = us.ann.send(Server.contracts.add(us.paper_contract(name, 100_000_000_000, "2027-06-30", [
+      120,
+    ])))
+    tab = us.ann.open_tab("/due")
+    for width in [320, 390, 600, 800, 1280] {
+      tab.resize(width, 800)
+      parts = css("tbody :is(.two-lines, button)")
+      expect tab.count(parts) == 4 and not tab.overflows_horizontally(parts)
+      expect tab.bounding_boxes(parts).all(it => 0.0 <= it.x and it.x + it.width <= F64(width))
+    }
+  })
+}
+
+test "an admin's menu, which is the longest, stays in the window" {
+  set_time_limit(120s)
+  play(() => {
+    (us, _) = notice_plan(bos_notice: 280)
+    tab = us.admin.open_tab("/due")
+    for width in [320, 390, 768, 769, 800, 959, 960, 1280] {
+      tab.resize(width, 800)
+      expect tab.bounding_boxes(css("nav a, .account-menu"))
+        .all(it => it.x + it.width <= F64(width))
     }
   })
 }

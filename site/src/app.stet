@@ -7,6 +7,7 @@ import ./contract_forms
 import ./contract_screen
 import ./contracts_screen
 import ./departments_screen
+import ./due_screen
 import ./home_screen
 import ./layout { Doorway, Layout }
 import ./new_plan_screen

@@ -7,6 +7,7 @@ import widgets/menus
 import widgets/toasts
 import widgets/tooltips
 import ../../src/account { Me }
+import ../../src/due
 import ./sign_in { SignInAgain }
 
 // Goes around every screen, including the sign-in form.
@@ -35,6 +36,10 @@ pub view Shell(children: view()) in Layout {
           <Icon name={icons.calendar_range}/>"Plans"
         </a>
         <NavLink section="contracts"><Icon name={icons.file_text}/>"Contracts"</NavLink>
+        <NavLink section="due">
+          <Icon name={icons.calendar_clock}/>"Due"
+          if @me.may_plan or @me.department is not none { <DueCount/> }
+        </NavLink>
         if @me.may_plan {
           <NavLink section="categories"><Icon name={icons.tags}/>"Categories"</NavLink>
         }
@@ -58,6 +63,14 @@ view NavLink(section: Str, children: view()) {
   <a href="/{section}" aria-current={if current_section() == section { "page" }}>
     children()
   </a>
+}
+
+view DueCount() {
+  live count = Server.due.count_pressing()
+
+  if @count is some(count) and count > 0 {
+    <span class="badge due-count">{count.with_commas()}</span>
+  }
 }
 
 view Brand() {

@@ -23,6 +23,16 @@ pub fn contracts(count: Int) -> Text { count.with_noun("contract", "contracts") 
 
 pub fn days(count: Int) -> Text { count.with_noun("day", "days") }
 
+pub fn days_left(count: Int) -> Text {
+  if count == 0 {
+    "Due today"
+  } else if count > 0 {
+    "{days(count)} left"
+  } else {
+    "{days(-count)} late"
+  }
+}
+
 pub fn deadline(day: time.Date) -> Text { "Deadline: {locale.date(day)}" }
 
 pub fn notice_was_due(day: time.Date) -> Text { "Notice was due {locale.date(day)}" }
