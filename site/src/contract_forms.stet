@@ -93,14 +93,12 @@ view ContractFields(edit draft: Draft<Details>, choices: List<Named>) {
     <Field label="Last day, as it stands" type="date" value={edit @draft.term.ends_on} required/>
   </div>
   <ExtensionFields draft={edit @draft.term}/>
-  <div class="field-pairs">
-    <Field
-      label="Notice of each extension, in days"
-      value={edit @draft.term.notice_days}
-      inputmode="numeric"
-      placeholder="0"
-    />
-  </div>
+  <Field
+    label="Notice of each extension, in days"
+    value={edit @draft.term.notice_days}
+    inputmode="numeric"
+    placeholder="0"
+  />
   <div>
     <label>
       "Private note"
@@ -132,7 +130,7 @@ view ExtensionFields(edit draft: Draft<Term>) {
             value={edit @draft.extensions[i]}
             required
           />
-          "months"
+          <span>"months"</span>
         </div>
         if @ends.get(i + 1) is some(end) { <output class="muted">"to {locale.date(end)}"</output> }
       </div>

@@ -82,7 +82,7 @@ view ContractScreen(id: Text) at "/contracts/{id}" in Shell {
 view PossibleEnds(contract: Listed, today: Date, may_extend: Bool) {
   live term = contract.terms.term
 
-  <ol class="list">
+  <ol class="list possible-ends">
     for count, end in @term.possible_ends() key count {
       has_lapsed = count > 0 and @term.has_lapsed(today)
       <li>
@@ -101,17 +101,19 @@ view PossibleEnds(contract: Listed, today: Date, may_extend: Bool) {
             <small class="needed">"{plan.name} needs this end"</small>
           }
         </div>
-        if count == 1 and may_extend {
-          <ExtendButton terms={contract.terms} title={contract.details.title} today={today}/>
-        }
-        if has_lapsed { <span class="badge warning">"Lapsed"</span> }
-        if calendar.is_month_end(end) {
-          <span class="badge" class.primary={not has_lapsed}>
-            "Fits a start in {words.month(calendar.month_of(end) + 1)}"
-          </span>
-        } else {
-          <span class="badge">"Mid-month, so it fits no start"</span>
-        }
+        <div class="row">
+          if count == 1 and may_extend {
+            <ExtendButton terms={contract.terms} title={contract.details.title} today={today}/>
+          }
+          if has_lapsed { <span class="badge warning">"Lapsed"</span> }
+          if calendar.is_month_end(end) {
+            <span class="badge" class.primary={not has_lapsed}>
+              "Fits a start in {words.month(calendar.month_of(end) + 1)}"
+            </span>
+          } else {
+            <span class="badge">"Mid-month, so it fits no start"</span>
+          }
+        </div>
       </li>
     }
   </ol>
