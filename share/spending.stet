@@ -22,8 +22,9 @@ pub fn Terms.can_join(self, start: Month, today: Date) -> Bool {
 
   claim if result { month_of(today) < start }
 
-  count = @term.extensions_needed(start) else return false
-  today <= @term.ends_on and (count == 0 or not @term.has_lapsed(today))
+  today <= @term.ends_on
+    and @term.extensions_needed(start) is some(count)
+    and (count == 0 or not @term.has_lapsed(today))
 }
 
 // Claims use this sum, which can't overflow, so that they hold for months that nobody adds up.

@@ -106,7 +106,7 @@ pub fn Term.has_lapsed(self, today: Date) -> Bool {
 }
 
 pub fn Term.needs_lapsed_extension(self, start: Month, today: Date) -> Bool {
-  @needs_extending(start) and @has_lapsed(today)
+  @has_lapsed(today) and @needs_extending(start)
 }
 
 // Whether a contract that's committed to `start` has handed over to the joint one.

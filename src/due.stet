@@ -28,32 +28,42 @@ pub Row is fields.Fields
 pub data Due { rows: List<Row>, today: Date }
 
 export query list(user: User, now: Now, db: State) -> Due {
-  today = time.date(now)
-  found = rows(db, access.viewer_for(db, user), today)
+  (viewer, today) = (access.viewer_for(db, user), time.date(now))
+  plans = plans_by_start(db, viewer)
+  rows = access.contracts_to_watch(db, viewer)
+    .filter_map(((id, contract)) => row_for(db, plans, id, contract, today))
   Due {
-    rows: found.sorted_by(it => (it.deadline, -it.terms.yearly_value, unicode.name_key(it.title))),
+    rows: rows.sorted_by(it => (it.deadline, -it.terms.yearly_value, unicode.name_key(it.title))),
     today,
   }
 }
 
+// Every screen asks for this, so it looks for plans only if a contract's deadline is near.
 export query count_pressing(user: User, now: Now, db: State) -> Int {
-  today = time.date(now)
-  found = rows(db, access.viewer_for(db, user), today)
-  found.count(it => time.days_between(today, it.deadline) <= warning_days)
+  (viewer, today) = (access.viewer_for(db, user), time.date(now))
+  plans = plans_by_start(db, viewer)
+  access.contracts_to_watch(db, viewer).count(((id, contract)) => {
+    not contract.term.extensions.is_empty()
+      and time.days_between(today, contract.term.deadline(0)) <= warning_days
+      and row_for(db, plans, id, contract, today) is not none
+  })
 }
 
-fn rows(db: State, viewer: Viewer, today: Date) -> List<Row> {
-  plans = access.plans(db, viewer).sorted_by(((_, plan)) => plan.start)
-  access.contracts_to_watch(db, viewer)
-    .filter_map(((id, contract)) => row_for(db, plans, id, contract, today))
+fn plans_by_start(db: State, viewer: Viewer) -> List<(Text, Plan)> {
+  access.plans(db, viewer).sorted_by(((_, plan)) => plan.start)
 }
 
+// Returns none if no plan is waiting for the contract to be extended.
 fn row_for(db: State, plans: [(Text, Plan)], id: Str, contract: Contract, today: Date) -> Row? {
   (terms, own_plan) = (contracts.terms_of(id, contract), db.plan_id_of(id))
   waiting = plans.filter(((plan_id, plan)) => {
-    plan.category_id == contract.category_id
-      and terms.term.needs_extending(plan.start)
-      and if own_plan is none { terms.can_join(plan.start, today) } else { own_plan == plan_id }
+    is_joining = if own_plan is none {
+      plan.category_id == contract.category_id and terms.can_join(plan.start, today)
+    } else {
+      own_plan == plan_id
+    }
+
+    is_joining and terms.term.needs_extending(plan.start)
   })
 
   if waiting.is_empty() { return none }
