@@ -14,6 +14,7 @@ pub fn viewer_for(db: State, user: User) -> Viewer {
   spec is_buyer = user.role == Role.buyer.rank()
   claim if is_buyer { succeeds == (db.buyers.row(user.id) is not none) }
   claim if user.role > Role.buyer.rank() { succeeds }
+  claim if user.role < Role.buyer.rank() { fails }
   claim if succeeds {
     result.department_id == if is_buyer { db.buyers.row(user.id) } else { none }
   }
@@ -47,9 +48,23 @@ pub fn contracts_in(db: State, _viewer: Viewer, category_id: Str) -> List<(Text,
   db.contracts.all_with_key(it => it.category, category_id).to_list()
 }
 
-// The contracts that may be on this person's Due screen. Only planners and admins have no
-// department.
+// Whether a department's contracts may be on this person's Due screen. Only planners and admins
+// have no department of their own.
+pub spec fn Viewer.watches(self, department_id: Str) -> Bool {
+  @department_id is none or @department_id == department_id
+}
+
 pub fn contracts_to_watch(db: State, viewer: Viewer) -> List<(Text, Contract)> {
+  claim every found in result {
+    db.contracts.row(found.0) == found.1 and viewer.watches(found.1.department_id)
+  }
+
+  claim every id: Text {
+    if db.contracts.row(id) is some(saved) and viewer.watches(saved.department_id) {
+      any found in result { found.0 == id }
+    }
+  }
+
   department_id = viewer.department_id else return contracts(db, viewer)
   db.contracts.all_with_key(it => it.department, department_id).to_list()
 }

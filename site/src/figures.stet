@@ -211,6 +211,11 @@ pub proof fn nothing_is_lost_early(plan: Plan, start: Month, later: Date) {
   require plan.today <= later < calendar.first_day(start)
   require if first_deadline(plan, start) is some(first) { later <= first.day }
   claim shown_total(Plan { ..plan, today: later }, start) == shown_total(plan, start)
+
+  spec then = Plan { ..plan, today: later }
+  prove every candidate in plan.candidates {
+    verdict(then, candidate, start).extensions() == verdict(plan, candidate, start).extensions()
+  }
 }
 
 pub fn handed_over(plan: Plan) -> List<Candidate> {
