@@ -1,9 +1,9 @@
 // The Due screen, and its count in the menu.
 import test_tabs { BrowserTab, css }
 import server/scenarios { anonymous, wait }
-import ../share/calendar { month }
+import ../share/calendar { date, month }
 import ./account { joined, signed_in }
-import ./agency { notice_change, notice_plan, offer_seen, status_seen }
+import ./agency { notice_change, notice_plan, offer_seen, status_seen, terms_seen }
 import ./commitments
 import ./contracts
 import ./lapsing { copier_row }
@@ -152,5 +152,24 @@ test "a visitor and a buyer who has no department get no list, but the buyer sti
     expect tab.texts(css("h1")) == ["Ask an admin to say which department you buy for."]
     tab.visit("/account")
     expect tab.is_visible("Due") and not tab.has_text(css("body"), "Ask an admin")
+  })
+}
+
+test "a question marks its own contract, once, whatever a colleague does while it's open" {
+  has_colleague_marked = each(true, false)
+  play(() => {
+    (us, ids) = notice_plan()
+    us.move(ids.plan, "2029-01")
+    tab = us.ann.open_tab("/due")
+    tab.click(mark)
+    pads = us.ann.send(Server.contracts.add(us.paper_contract("Pads", 1, "2027-03-31", [21])))
+    if has_colleague_marked {
+      us.ann.send(Server.contracts.extend(terms_seen(us.ann, ids.anns)))
+    }
+
+    wait(20s)
+    tab.click("Yes, it's extended")
+    expect [ids.anns, pads].map(id => terms_seen(us.ann, id).value.term.ends_on)
+      == [date("2028-06-30"), date("2027-03-31")]
   })
 }

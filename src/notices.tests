@@ -1,5 +1,6 @@
 // Entering a contract's notice, and correcting it.
 import calls { Edit }
+import tasks
 import test_tabs { css }
 import server/scenarios { wait }
 import ../share/calendar { date }
@@ -132,5 +133,20 @@ test "an extension keeps the notice, which can be corrected even past 2099" {
     _ = us.ann.send(Server.contracts.update(id, notice_change(us.ann, id, 30)))
     expect terms_seen(us.ann, id).value.term
       == Term { ends_on: date("2100-12-31"), extensions: [6], notice_days: 30 }
+  })
+}
+
+test "when a contract is committed just as its notice is lengthened, neither undoes the other" {
+  play(() => {
+    (us, ids) = notice_plan()
+    committing = Server.commitments.commit(offer_seen(us.ann, ids.plan, ids.anns))
+    lengthening = Server.contracts.update(ids.anns, notice_change(us.ann, ids.anns, 122))
+    replies = simulate(only: [], () => tasks.map_index(2, i => {
+      if i == 0 { us.ann.post_call(committing) } else { us.ann.post_call(lengthening) }
+    }))
+
+    expect replies[1].status() == 200 and replies[0].status() < 500
+    expect terms_seen(us.ann, ids.anns).value.term.notice_days == 122
+    expect us.committed_to(ids.plan).size == if replies[0].status() == 200 { 1 } else { 0 }
   })
 }

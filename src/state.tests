@@ -1,6 +1,7 @@
 // These tests break each rule in rules.stet on purpose. The mutations never do, so nothing else
 // would notice if a rule were weakened or removed.
 
+import bytes
 import ../share/calendar { date, month }
 
 const now = time.Date { year: 2027, month: 3, day: 1 }.start_of_day()
@@ -294,4 +295,32 @@ test "a committed contract fits its plan" {
   var with_short = sample()
   with_short.contracts.put("short", shortened)
   expect broken_by("ann", before: with_short, db => commit(edit db, "ann", "short")) == rule
+}
+
+// A contract as the releases before notice periods saved it.
+data EarlierTerm { ends_on: time.Date, extensions: List<Int> }
+
+data EarlierContract {
+  department_id: Text,
+  category_id: Text,
+  title: Text,
+  supplier: Text,
+  yearly_value: Int,
+  term: EarlierTerm,
+}
+
+test "a contract that was saved before there were notices has a notice of 0" {
+  Contract { department_id, category_id, title, supplier, yearly_value, .. } = paper_for("health")
+  earlier = EarlierContract {
+    department_id,
+    category_id,
+    title,
+    supplier,
+    yearly_value,
+    term: EarlierTerm { ends_on: date("2027-06-30"), extensions: [12] },
+  }
+
+  var cell = List<u8>()
+  bytes.write_row(earlier, edit cell)
+  expect bytes.read_row<Contract>(cell) == with_notice(paper_for("health"), 0)
 }
