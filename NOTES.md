@@ -36,6 +36,7 @@ Notice:
 - A buyer commits one contract at a time, and not their whole department.
 - A joint contract starts on the 1st. A contract that ends in the middle of a month keeps its day when it's extended, so it doesn't fit unless an extension takes it to the end of a shorter month. The app shows by how much it misses.
 - Values are whole dollars, and a day ends at midnight UTC.
+- A screen that's left open past midnight keeps the day before's figures and deadlines until it's next loaded, or anyone saves a change. The server goes by its own date.
 - The planned month competes for best with the amount that the screen shows for it, even after it has begun. A tie goes to the earlier month, and $0 is never best.
 - If a link tries a month that has begun, other than the planned one, the screen says that it has, and offers no move. A link to a month before 2000 or after January 2200 shows the planned one.
 - A contract that has handed over is labeled “Handed over” in place of “Committed”, and has no Withdraw. It still counts toward its plan's start and the Committed total, and toward no other month.
