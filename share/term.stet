@@ -21,6 +21,9 @@ pub data Term { ends_on: EndDate, extensions: Extensions = [], notice_days: Noti
 
 // Whether the two differ in nothing but their notice.
 pub fn Term.has_dates_of(self, other: Term) -> Bool {
+  // The rules and the mutations both call this, so only this claim would notice a mistake in it.
+  claim result == (Term { ..self, notice_days: other.notice_days } == other)
+
   @ends_on == other.ends_on and @extensions == other.extensions
 }
 
@@ -106,6 +109,12 @@ pub fn Term.has_lapsed(self, today: Date) -> Bool {
 }
 
 pub fn Term.needs_lapsed_extension(self, start: Month, today: Date) -> Bool {
+  // The rules and the mutations both call this too.
+  claim result
+    == (@fits(start)
+      and not is_eve_of(@ends_on, start)
+      and time.days_between(today, @ends_on) < @notice_days)
+
   @has_lapsed(today) and @needs_extending(start)
 }
 
