@@ -1,7 +1,7 @@
 # Notes
 
 ## Open questions about the spec
-There are none.
+- Should a mark be undone after its contract has handed over? The ticket for Undo makes no exception, but an undo would end the handover, and let the contract be withdrawn and its plan moved. So it's refused until the plan is deleted. That includes a late mark that itself hands the contract over, because its plan has already begun.
 
 ## Rules that must always hold
 Who may see and do what:
@@ -11,6 +11,7 @@ Who may see and do what:
 - Only an admin invites people, gives roles, keeps the list of departments, and says who buys for each.
 - Only a planner or an admin keeps the list of categories, and makes, moves or deletes a plan.
 - Only a department's buyer enters, changes or removes its contracts.
+- Only a department's buyers see its marks, and undo them.
 - Only a department's buyer commits its contracts. A planner or an admin never does.
 
 Contracts and plans:
@@ -20,7 +21,8 @@ Contracts and plans:
 - No contract is committed to two plans.
 - Moving the joint start clears every commitment to that plan.
 - A commitment goes only when its department's buyer withdraws it, or its plan is moved or deleted.
-- Editing a contract never drops its commitment.
+- Editing a contract never drops its commitment, and nor does undoing a mark.
+- Undoing a “Mark as extended” gives back exactly the last day and the extensions that the contract had before that mark, and changes nothing else about it.
 - A contract has *handed over* when it's committed, its plan has begun, and its saved last day is the day before the start. It then stays committed, to the same start, until its plan is deleted.
 - A start is never set to a month that has begun, and nobody commits to one.
 - On any day, no month that a plan's screen lets you try brings together more yearly spending than the one that it shows as best.
@@ -41,13 +43,18 @@ Notice:
 - If a link tries a month that has begun, other than the planned one, the screen says that it has, and offers no move. A link to a month before 2000 or after January 2200 shows the planned one.
 - A contract that has handed over is labeled “Handed over” in place of “Committed”, and has no Withdraw. It still counts toward its plan's start and the Committed total, and toward no other month.
 - A plan to which any contract has handed over says why it can't be moved, and offers no move. Its card suggests no other month, though months can still be tried.
-- The server gives the handover as its reason for refusing a withdrawal or a move, however old the screen is.
+- The server gives the handover as its reason for refusing a withdrawal, an undo or a move, however old the screen is.
 - Before a plan that has begun is deleted, the question says that it has begun, how many contracts have handed over and their yearly value, and that this can't be undone. The deletion is refused if a contract has handed over since the screen was drawn.
 - “Spent a year” counts a contract only if its last day is today or later. A plan's card, and the line under its name, also count those that handed over to that plan, and the line adds how many others have ended. Lists, and the Categories table's number of contracts, include those that have ended.
 - Any other contract that has ended counts toward no month until its buyer marks it as extended. A plan never counts one that's committed to another plan.
 - A contract's notice is 0 to 365 whole days, for all its extensions, and blank means 0. Its buyers can correct it while it's committed, but not after a handover. A Commit, Withdraw or “Mark as extended” is refused if the notice has changed since the screen showed it.
 - A contract whose extensions have lapsed counts only toward the start that follows its saved last day, and is still in “Spent a year”. For a month that needs one, it's “Notice missed”, unless it has ended or is in another plan. A gap or an overlap is still measured from all of its ends.
 - A lapsed extension can be marked as taken, after a question that says when notice was due. The following extension's deadline then applies.
+- Once a contract has been marked, its screen tells its buyers which last day it was extended from, and offers Undo, which asks first. The offer has no time limit, and any of the department's buyers can take it.
+- Only the latest mark can be undone, and only once. Editing the last day or the extensions ends the offer, even if they're then edited back. A mark that was made before there was an Undo can't be undone.
+- An Undo is refused if the contract's dates have changed since the screen showed them, even if it has since been marked back to the same ones. A change to anything else, such as the notice, doesn't stop it.
+- A mark can be undone after the extension's deadline, or after the old last day. The contract has then lapsed or ended, and is overdue if it's committed.
+- Once a contract has handed over, its screen still says that it was marked, and says why there's no Undo. Deleting the plan brings the offer back.
 - A contract's screen gives its notice and each extension's deadline, says which have lapsed, and marks the end that its plan needs.
 - A plan's screen gives the next deadline of each contract that counts but still needs extending. The month being tried gives the earliest of those, with the value of the contracts that share it.
 - The Due screen lists, once each, the committed contracts that still need an extension, and the uncommitted ones that can join some plan's planned start by extending. The earliest deadline comes first, then the larger value, then the name, whatever its case. Planners and admins get every department's rows, and can mark none.
@@ -56,7 +63,7 @@ Notice:
 - A committed contract's screen names its plan, links to it, and says if it has handed over.
 - A press that would remove a contract, or withdraw or clear a commitment, is refused if that contract has been edited, or that commitment made again, since the screen showed it.
 - If a colleague changes a contract's last day or extensions while its edit form is open, the form takes both from them, and stops the next Save once. The notice is merged by itself, like any other field.
-- A committed contract can't be removed, and its category, value and dates can't be edited. The extensions that it needs can be marked as taken. Its screen offers neither Remove nor any other extension, and tells its buyers to withdraw it first. Once it has handed over, no screen or refusal advises that.
+- A committed contract can't be removed, and its category, value and dates can't be edited. The extensions that it needs can be marked as taken, and its latest mark can be undone, even if that came before the commitment. Its screen offers neither Remove nor any other extension, and tells its buyers to withdraw it first. Once it has handed over, no screen or refusal advises that.
 - The line beside Commit or Withdraw is shown whole, however narrow the screen.
 - A department or a category can't be given a name that differs from another's only in case, spacing or invisible characters.
 - A department that has buyers or contracts can't be removed, and nor can a category that has contracts or a plan.
