@@ -22,6 +22,9 @@
 .list small { white-space: normal }
 .alert { overflow-wrap: anywhere }
 
+/* The look centers only a row that has a button, which left the badges at uneven heights. */
+.possible-ends > li, .own-contracts .list > li { align-items: center }
+
 .due-count { background: var(--destructive); color: var(--background) }
 
 /* On a tablet, the bar has no room for an admin's six links and their icons too. */

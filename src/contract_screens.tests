@@ -232,3 +232,16 @@ test "each end's badge is level with the middle of its words, with or without a 
     }
   })
 }
+
+test "Mark as extended is the one primary button on a contract's screen, unlike a gray badge" {
+  play(() => {
+    (us, ids) = paper_plan()
+    tab = us.ann.open_tab("/contracts/{ids.anns}")
+    expect tab.texts(css("main button.primary")) == ["Mark as extended"]
+
+    // Due has one on every row, and no badge beside it.
+    tab.visit("/due")
+    expect tab.is_visible("Mark as extended: Copier paper")
+    expect tab.count(css("main button.primary")) == 0
+  })
+}

@@ -103,7 +103,7 @@ view PossibleEnds(contract: Listed, today: Date, may_extend: Bool) {
         </div>
         <div class="row">
           if count == 1 and may_extend {
-            <ExtendButton terms={contract.terms} title={contract.details.title} today={today}/>
+            <ExtendButton terms={contract.terms} title={contract.details.title} today={today} is_primary={true}/>
           }
           if has_lapsed { <span class="badge warning">"Lapsed"</span> }
           if calendar.is_month_end(end) {
@@ -119,7 +119,7 @@ view PossibleEnds(contract: Listed, today: Date, may_extend: Bool) {
   </ol>
 }
 
-pub view ExtendButton(terms: Terms, title: Text, today: Date) {
+pub view ExtendButton(terms: Terms, title: Text, today: Date, is_primary: Bool = false) {
   live decision = calls.deciding_on(terms)
 
   fn extend() {
@@ -135,7 +135,7 @@ pub view ExtendButton(terms: Terms, title: Text, today: Date) {
     }
   }
 
-  <button class="small" aria-label="Mark as extended: {title}" on.click={await extend()}>
+  <button class="small" class.primary={is_primary} aria-label="Mark as extended: {title}" on.click={await extend()}>
     "Mark as extended"
   </button>
 }
