@@ -3,7 +3,7 @@ import calls
 import server/backend { Tx, User }
 import server/private_rows
 import ./roles { Role }
-import ./state { Contract, Name, Note, Plan, State }
+import ./state { Contract, Mark, Name, Note, Plan, State }
 
 // Someone who may see the contracts and plans. Only this module can make one, so a query that gets
 // its rows here can't skip the check. access.tests catches one that reads the tables without it.
@@ -83,6 +83,11 @@ pub fn note(db: State, viewer: Viewer, contract_id: Str) -> Note? {
 
   stored = try db.notes.get(contract_id)
   stored.read(private_rows.read_as(try viewer.department_id))
+}
+
+// Returns none if the contract is another department's.
+pub fn mark(db: State, viewer: Viewer, id: Str, contract: Contract) -> Mark? {
+  if viewer.buys_for(contract.department_id) { db.marks.get(id) } else { none }
 }
 
 pub fn plans(db: State, _viewer: Viewer) -> List<(Text, Plan)> { db.plans.all().to_list() }

@@ -174,6 +174,10 @@ pub fn Agency.commit_anns(self, ids: PaperIds) {
   @ann.send(Server.commitments.commit(offer_seen(@ann, ids.plan, ids.anns)))
 }
 
+pub fn Agency.mark(self, contract_id: Str) {
+  @ann.send(Server.contracts.extend(terms_seen(@ann, contract_id)))
+}
+
 pub fn Agency.move(self, plan_id: Str, start: Str) {
   @pat.send(Server.plans.move_start(status_seen(@pat, plan_id), month(start)))
 }

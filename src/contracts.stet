@@ -10,7 +10,7 @@ import ../share/term { Term }
 import ./access { Viewer }
 import ./categories
 import ./naming { Named }
-import ./state { Contract, Name, Note, State }
+import ./state { Contract, Mark, Name, Note, State }
 
 // What a buyer enters. Only the department's own buyers are sent its `note`.
 pub data Details {
@@ -25,6 +25,9 @@ pub data Details {
 // All that's lost when a contract is removed.
 pub data Entry { key id: Text, details: Details }
 
+// A contract's latest mark, which took it on from the last day `ended_on`.
+pub data Marked { key contract_id: Text, mark_id: Text, ended_on: time.Date }
+
 pub data Listed {
   terms: Terms,
   details: Details,
@@ -33,6 +36,7 @@ pub data Listed {
   is_own: Bool,
   committed_to: Named?,
   joint_start: Month?,  // of the plan that it's committed to
+  marked: Marked?,      // Only the department's own buyers are sent this.
 }
 
 pub fn terms_of(id: Str, contract: Contract) -> Terms {
@@ -53,6 +57,10 @@ fn details_of(contract: Contract, note: Note) -> Details {
   Details { title, supplier, category_id, yearly_value, term: contract.term, note }
 }
 
+fn marked_of(contract_id: Str, mark: Mark) -> Marked {
+  Marked { contract_id, mark_id: mark.id, ended_on: mark.ends_on }
+}
+
 fn listed(db: State, viewer: Viewer, id: Str, contract: Contract) -> Listed {
   Listed {
     terms: terms_of(id, contract),
@@ -62,6 +70,7 @@ fn listed(db: State, viewer: Viewer, id: Str, contract: Contract) -> Listed {
     is_own: viewer.buys_for(contract.department_id),
     committed_to: committed_to(db, id),
     joint_start: joint_start(db, id),
+    marked: access.mark(db, viewer, id, contract).map(mark => marked_of(id, mark)),
   }
 }
 
@@ -108,6 +117,7 @@ export mutation update(
 
   if edited.term.notice_days != saved.term.notice_days { check_not_handed_over(db, id, tx.now) }
 
+  if has_new_dates { db.marks.remove(id) }
   db.contracts.put(id, edited)
   db.notes.put(id, Private(saved.department_id, details.note))
   details
@@ -123,6 +133,8 @@ export mutation extend(edit db: State, edit tx: Tx, seen: Seen<Terms>) {
   }
 
   check_not_handed_over(db, id, tx.now)
+  Term { ends_on, extensions, .. } = contract.term
+  db.marks.put(id, Mark { id: tx.new_id(), ends_on, extensions })
   contract.term =
     contract.term.extended() else fail calls.invalid("A contract can't run past 2199.")
   if db.plan_id_of(id) is some(plan_id)
@@ -142,6 +154,7 @@ export mutation remove(user: User, edit db: State, edit tx: Tx, seen: Seen<Entry
   check_is_free(db, id, tx.now)
   db.contracts.remove(id)
   db.notes.remove(id)
+  db.marks.remove(id)
 }
 
 fn check_entered(entered: Term) {

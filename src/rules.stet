@@ -10,7 +10,8 @@ pub State is saved_state.Stored {
 
   fn rules(before: State, after: State, edit tx: saved_state.Tx) {
     // A new table won't compile until it's listed here.
-    State { names, departments, buyers, categories, contracts, notes, plans, commitments } = after
+    State { names, departments, buyers, categories, contracts, notes, marks, plans, commitments } =
+      after
 
     // ## Who may change what
 
@@ -50,6 +51,11 @@ pub State is saved_state.Stored {
     kept_own_contracts =
       tx.keeps_rule("only a department's buyer changes its contracts", only_own_contracts)
     proved require kept_own_contracts
+
+    only_own_marks = marks.all_changes(before.marks, (id, _, _) => before.is_buyers(id, tx))
+    kept_own_marks =
+      tx.keeps_rule("only a department's buyer makes or undoes its marks", only_own_marks)
+    proved require kept_own_marks
 
     only_own_commitments = commitments.all_changes(before.commitments, (key, _, commitment) => {
       (plan_id, contract_id) = key
@@ -97,6 +103,18 @@ pub State is saved_state.Stored {
     kept_notices = tx.keeps_rule("a notice isn't changed after a handover", notices_stand)
     proved require kept_notices
 
+    marks_are_true = marks.all_changes(before.marks, (id, _, new_mark) => {
+      mark = new_mark else return true
+      before.contracts.get(id) is some(was)
+        and mark.ends_on == was.term.ends_on
+        and mark.extensions == was.term.extensions
+        and contracts.get(id)?.term == was.term.extended()
+    })
+
+    kept_marks_true =
+      tx.keeps_rule("a mark has the dates from just before its extension", marks_are_true)
+    proved require kept_marks_true
+
     // ## How a plan may change
 
     moves_clear = plans.all_changes(before.plans, (id, old_plan, new_plan) => {
@@ -141,7 +159,8 @@ pub State is saved_state.Stored {
 
   // A new release also tests these on all the rows that it starts with.
   fn invariants(before: State, after: State, edit checks: saved_state.Checks) {
-    State { departments, buyers, categories, contracts, notes, plans, commitments, .. } = after
+    State { departments, buyers, categories, contracts, notes, marks, plans, commitments, .. } =
+      after
 
     are_filed = contracts.all_new_values(
       before.contracts,
@@ -190,6 +209,16 @@ pub State is saved_state.Stored {
       checks.keeps_rule("a note belongs to its contract's department", notes_are_owned)
     proved require kept_notes_are_owned
 
+    // So no mark outlasts its undo, an edit of the dates, a later mark or its contract.
+    marks_are_latest = marks.all_changes(before.marks, (id, _, _) => after.is_mark_latest(id))
+      and contracts.all_changes(
+        before.contracts,
+        (id, _, _) => after.is_mark_latest(id) or not before.is_mark_latest(id),
+      )
+    kept_marks_are_latest =
+      checks.keeps_rule("a mark is one extension behind its contract", marks_are_latest)
+    proved require kept_marks_are_latest
+
     // A change to any of the three tables could break this.
     all_fit = commitments.all_changes(
       before.commitments,
@@ -230,6 +259,11 @@ spec fn keeps_handovers(before: State, after: State, today: time.Date) -> Bool {
 fn State.is_note_owned(self, id: Str) -> Bool {
   note = @notes.get(id) else return true
   @contracts.get(id)?.department_id == note.owner
+}
+
+fn State.is_mark_latest(self, id: Str) -> Bool {
+  mark = @marks.get(id) else return true
+  @contracts.get(id) is some(contract) and mark.undone(contract).term.extended() == contract.term
 }
 
 // Whether this contract belongs to the department that the caller buys for.

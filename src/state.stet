@@ -11,7 +11,7 @@ import server/saved_state
 import server/store
 import ../share/calendar { StartMonth }
 import ../share/spending { YearlyValue }
-import ../share/term { Term }
+import ../share/term { EndDate, Extensions, Term }
 import ./roles { Role }
 
 // A form shows the message that follows each `where`.
@@ -48,6 +48,18 @@ pub ContractIndexes is store.Indexes<Text, Contract> {
   }
 }
 
+// The dates that a contract had before it was marked as extended. They can't be worked out from its
+// new ones, since a short month moves the day. `id` tells this mark from one that's made again.
+pub data Mark { id: Text, ends_on: EndDate, extensions: Extensions }
+
+// Returns the contract with the dates that it had before this mark.
+pub fn Mark.undone(self, contract: Contract) -> Contract {
+  Contract {
+    ..contract,
+    term: Term { ..contract.term, ends_on: @ends_on, extensions: @extensions },
+  }
+}
+
 // A joint contract that would start on the first day of `start`.
 pub data Plan { title: Name, category_id: Text, start: StartMonth }
 
@@ -72,6 +84,9 @@ pub type State {
 
   // By contract id. Each note's owner is the contract's department.
   pub notes: store.Table<Text, Private<Note>> = store.Table(),
+
+  // By contract id. This is its latest mark, until that's undone or its dates are edited.
+  pub marks: store.Table<Text, Mark> = store.Table(),
   pub plans: store.Table<Text, Plan> = store.Table(),
 
   // By plan id and contract id. The rules can't tell one mutation from another, so other modules

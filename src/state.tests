@@ -211,6 +211,61 @@ test "a committed contract may be renamed, have its notice corrected, or take it
   expect broken_by("ann", db => db.contracts.put("anns", edited)) is none
 }
 
+fn mark_of(ends_on: Str, extensions: Extensions) -> Mark {
+  Mark { id: "first", ends_on: date(ends_on), extensions }
+}
+
+fn mark_anns(edit db: State, mark: Mark = mark_of("2027-06-30", [12])) {
+  db.contracts.put("anns", Contract {
+    ..paper_for("health"),
+    term: Term { ends_on: date("2028-06-30") },
+  })
+
+  db.marks.put("anns", mark)
+}
+
+fn marked_sample() -> State {
+  var db = sample()
+  mark_anns(edit db)
+  db
+}
+
+test "only a department's buyer makes or undoes its marks" {
+  expect broken_by("ann", before: marked_sample(), db => db.marks.remove("anns")) is none
+  expect broken_by(
+    each("bo", "pat", "admin"),
+    before: marked_sample(),
+    db => db.marks.remove("anns"),
+  ) == "only a department's buyer makes or undoes its marks"
+}
+
+test "a mark has the dates from just before its extension" {
+  rule = "a mark has the dates from just before its extension"
+  expect broken_by("ann", db => mark_anns(edit db)) is none
+  expect broken_by("ann", db => db.marks.put("anns", mark_of("2027-06-30", [12]))) == rule
+
+  // Its extension leads to the same day, but the contract never had these dates.
+  made_up = mark_of("2027-12-31", [6])
+  expect broken_by("ann", db => mark_anns(edit db, made_up)) == rule
+  expect broken_by("ann", before: marked_sample(), db => db.marks.put("anns", made_up)) == rule
+}
+
+test "a mark is one extension behind its contract" {
+  rule = "a mark is one extension behind its contract"
+  var free = marked_sample()
+  free.commitments.remove(("joint", "anns"))
+  saved = free.contracts.get("anns") else panic("it's in the sample")
+  edited = Contract { ..saved, term: Term { ..saved.term, extensions: [3] } }
+  expect broken_by("ann", before: free, db => db.contracts.put("anns", with_notice(saved, 9)))
+    is none
+  expect broken_by(
+    "ann",
+    before: free,
+    db => db.contracts.put("anns", each(edited, paper_for("health"))),
+  ) == rule
+  expect broken_by("ann", before: free, db => db.contracts.remove("anns")) == rule
+}
+
 test "moving the start clears every commitment" {
   expect broken_by("pat", db => db.plans.put("joint", plan_from("2027-07")))
     == "moving the start clears every commitment"

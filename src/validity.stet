@@ -7,6 +7,7 @@ spec fn State.is_valid(self) -> Bool {
     and @plans_are_filed()
     and @buyers_are_placed()
     and @notes_are_owned()
+    and @marks_are_latest()
     and @commitments_fit()
 }
 
@@ -36,6 +37,15 @@ spec fn State.buyers_are_placed(self) -> Bool {
 spec fn State.notes_are_owned(self) -> Bool {
   every id: Text {
     if @notes.row(id) is some(note) { @contracts.row(id)?.department_id == note.owner }
+  }
+}
+
+spec fn State.marks_are_latest(self) -> Bool {
+  every id: Text {
+    if @marks.row(id) is some(mark) {
+      @contracts.row(id) is some(contract)
+        and mark.undone(contract).term.extended() == contract.term
+    }
   }
 }
 
