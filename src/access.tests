@@ -5,7 +5,9 @@ import server/two_worlds
 import ../share/calendar { date, month }
 import ../share/term { Term }
 import ./account { joined, signed_in }
-import ./agency { Agency, entry_seen, offer_seen, open_agency, paper_plan, status_seen, terms_seen }
+import ./agency {
+  Agency, entry_seen, mark_seen, offer_seen, open_agency, paper_plan, status_seen, terms_seen,
+}
 import ./categories
 import ./commitments
 import ./contracts { Details }
@@ -138,6 +140,7 @@ fn set_up_users(name: Str) -> Customer {
   expect signed_out.post("/_calls/sign_out", "").status() == 204
   ((planner, _), (leaver, leaver_id)) =
     (invited("planner-{name}", :planner), invited("left-{name}", department_id: department_id))
+  newcomer = joined("new-{name}")
   add_records(name, planner, buyer)
   Customer {
     people: [buyer],
@@ -146,7 +149,7 @@ fn set_up_users(name: Str) -> Customer {
     refused: [
       (signed_out, "/_calls/account/me"),
       (planner, only_for_admins),
-      (joined("new-{name}"), not_for_newcomers),
+      (newcomer, not_for_newcomers),
     ],
     leavers: [(leaver, admin.new_call(Server.people.set_disabled(leaver_id, true)))],
   }
@@ -165,8 +168,11 @@ fn add_records(name: Str, planner: TestClient, buyer: TestClient) {
     term: Term { ends_on: date("2027-06-30"), extensions: [12, 6], notice_days: 100 },
   }
 
-  ids = List.filled_by(3, _ => buyer.send(Server.contracts.add(details)))
+  ids = List.filled_by(4, _ => buyer.send(Server.contracts.add(details)))
   buyer.send(Server.contracts.remove(entry_seen(buyer, ids[0])))
   buyer.send(Server.commitments.withdraw(offer_seen(buyer, plan_id, ids[1])))
   buyer.send(Server.commitments.commit(offer_seen(buyer, plan_id, ids[1])))
+  buyer.send(Server.contracts.extend(terms_seen(buyer, ids[3])))
+  buyer.send(Server.contracts.undo_mark(mark_seen(buyer, ids[3])))
+  buyer.send(Server.contracts.extend(terms_seen(buyer, ids[3])))
 }

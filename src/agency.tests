@@ -8,7 +8,7 @@ import ../share/term { Extensions, NoticeDays, Term }
 import ./account { signed_in }
 import ./categories
 import ./commitments { Offer }
-import ./contracts { Details, Entry }
+import ./contracts { Details, Entry, Marked }
 import ./departments
 import ./people { invited }
 import ./plans { Status }
@@ -58,6 +58,10 @@ pub fn terms_seen(person: TestClient, contract_id: Str) -> Seen<Terms> {
 
 pub fn entry_seen(person: TestClient, id: Str) -> Seen<Entry> {
   Seen.of(Entry { id, details: person.send(Server.contracts.one(id)).details })
+}
+
+pub fn mark_seen(buyer: TestClient, id: Str) -> Seen<Marked> {
+  Seen.of(buyer.send(Server.contracts.one(id)).marked else panic("it has no mark"))
 }
 
 pub fn status_seen(person: TestClient, plan_id: Str) -> Seen<Status> {

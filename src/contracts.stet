@@ -146,6 +146,20 @@ export mutation extend(edit db: State, edit tx: Tx, seen: Seen<Terms>) {
   db.contracts.put(id, contract)
 }
 
+// Any change to the dates ends a mark or replaces it, so it's enough to have seen the same mark.
+export mutation undo_mark(edit db: State, edit tx: Tx, seen: Seen<Marked>) {
+  id = seen.value.contract_id
+  contract = access.own_contract(db, tx, id)
+
+  // This comes first, since taking another look wouldn't help.
+  check_not_handed_over(db, id, tx.now)
+  changed = "The contract's dates have changed since you saw them. Take another look."
+  mark = db.marks.get(id) else fail calls.invalid(changed)
+  seen.check_unchanged(marked_of(id, mark), message: changed)
+  db.contracts.put(id, mark.undone(contract))
+  db.marks.remove(id)
+}
+
 export mutation remove(user: User, edit db: State, edit tx: Tx, seen: Seen<Entry>) {
   id = seen.value.id
   saved = access.own_contract(db, tx, id)

@@ -1,13 +1,18 @@
-// What the server keeps of a "Mark as extended".
-import calls { Edit }
+// What the server keeps of a "Mark as extended", and when it undoes one.
+import calls { Edit, Seen }
+import tasks
 import server/scenarios { TestClient }
 import ../share/calendar { date }
-import ../share/term { Term }
+import ../share/term { Extensions, Term }
 import ./account { signed_in }
-import ./agency { entry_seen, notice_plan }
+import ./agency {
+  entry_seen, mark_seen, notice_change, notice_plan, offer_seen, open_agency, overdue_plan,
+  status_seen, terms_seen,
+}
 import ./contracts { Details, Marked }
 import ./main { play }
 import ./people { invited }
+import ./plans
 
 with scenarios
 
@@ -41,11 +46,116 @@ test "editing the last day or the extensions ends a mark, even if they're edited
   play(() => {
     (us, ids) = notice_plan()
     us.mark(ids.anns)
+    undoing = Server.contracts.undo_mark(mark_seen(us.ann, ids.anns))
     was = us.ann.send(Server.contracts.one(ids.anns)).details
     now = Details { ..was, term: edited }
     for change in [Edit.of(was, now), Edit.of(now, was)] {
       _ = us.ann.send(Server.contracts.update(ids.anns, change))
-      expect marked(us.ann, ids.anns) is none
+      expect marked(us.ann, ids.anns) is none and us.ann.post_call(undoing).status() == 400
     }
+  })
+}
+
+fn term_of(person: TestClient, id: Str) -> Term { terms_seen(person, id).value.term }
+
+// A short month moves the day, and two marks can take a contract past the years that can be typed.
+test "an undo gives back exactly the dates from before the latest mark, once" {
+  (ends_on, extensions, marks, marked_end): (Str, Extensions, Int, Str) = each(
+    ("2028-01-30", [1, 1], 1, "2028-02-29"),
+    ("2027-06-30", [12, 6], 2, "2028-12-31"),
+    ("2099-12-31", [12, 6], 2, "2101-06-30"),
+    ("2000-01-01", [120], 1, "2010-01-01"),
+  )
+  play(() => {
+    us = open_agency()
+    id = us.ann.send(Server.contracts.add(us.paper_contract("Pads", 1, ends_on, extensions)))
+    for _ in 1..marks { us.mark(id) }
+    before = term_of(us.ann, id)
+    us.mark(id)
+    expect term_of(us.ann, id).ends_on == date(marked_end)
+
+    seen = mark_seen(us.ann, id)
+    us.ann.send(Server.contracts.undo_mark(seen))
+    expect us.ann.post_call(Server.contracts.undo_mark(seen)).status() == 400
+    expect term_of(us.ann, id) == before and marked(us.ann, id) is none
+  })
+}
+
+test "nobody else undoes a mark, and a contract that has none can't be given one to undo" {
+  play(() => {
+    (us, ids) = notice_plan()
+    us.mark(ids.anns)
+    seen = mark_seen(us.ann, ids.anns)
+    for other in [us.bo, us.pat, us.admin] {
+      expect other.send(Server.contracts.undo_mark(seen)) fails e and e.kind is :forbidden
+    }
+
+    borrowed = Seen.of(Marked { ..seen.value, contract_id: ids.bos })
+    expect us.bo.post_call(Server.contracts.undo_mark(borrowed)).status() == 400
+    expect [ids.anns, ids.bos].map(id => term_of(us.pat, id).ends_on)
+      == [date("2028-06-30"), date("2027-12-31")]
+  })
+}
+
+test "an Undo for one mark is refused for a later one, even if that has the same dates" {
+  was_undone = each(true, false)
+  play(() => {
+    (us, ids) = notice_plan()
+    us.mark(ids.anns)
+    seen = mark_seen(us.ann, ids.anns)
+    if was_undone { us.ann.send(Server.contracts.undo_mark(seen)) }
+    us.mark(ids.anns)
+    expect us.ann.send(Server.contracts.undo_mark(seen)) fails e
+      and e.message.contains("dates have changed")
+    expect term_of(us.ann, ids.anns).ends_on
+      == date(if was_undone { "2028-06-30" } else { "2028-12-31" })
+  })
+}
+
+test "a notice and a commitment that came since an Undo was shown don't stop it, and are kept" {
+  play(() => {
+    (us, ids) = notice_plan()
+    us.mark(ids.anns)
+    seen = mark_seen(us.ann, ids.anns)
+    _ = us.ann.send(Server.contracts.update(ids.anns, notice_change(us.ann, ids.anns, 365)))
+    us.commit_anns(ids)
+    status = status_seen(us.pat, ids.plan).value
+    us.ann.send(Server.contracts.undo_mark(seen))
+    expect term_of(us.ann, ids.anns)
+      == Term { ends_on: date("2027-06-30"), extensions: [12, 6], notice_days: 365 }
+    expect status_seen(us.pat, ids.plan).value == status and status.committed == [ids.anns]
+  })
+}
+
+test "a mark that hands a contract over isn't undone until its plan is deleted" {
+  play(() => {
+    (us, ids) = overdue_plan()
+    us.mark(ids.anns)
+    seen = mark_seen(us.ann, ids.anns)
+    expect us.ann.send(Server.contracts.undo_mark(seen)) fails e
+      and e.message.contains("has handed over to “Joint paper”")
+    expect status_seen(us.pat, ids.plan).value.handovers == 1
+
+    us.pat.send(Server.plans.remove(status_seen(us.pat, ids.plan)))
+    us.ann.send(Server.contracts.undo_mark(seen))
+    expect term_of(us.ann, ids.anns).ends_on == date("2027-03-31")
+  })
+}
+
+test "of two undos and a second mark at once, just one is saved" {
+  play(() => {
+    (us, ids) = notice_plan()
+    (cy, _) = invited("cy", department_id: us.health)
+    us.mark(ids.anns)
+    (mark, terms) = (mark_seen(us.ann, ids.anns), terms_seen(us.ann, ids.anns))
+    statuses = simulate(only: [], () => tasks.map_index(3, i => match i {
+      0 => us.ann.post_call(Server.contracts.extend(terms)).status()
+      1 => us.ann.post_call(Server.contracts.undo_mark(mark)).status()
+      else => cy.post_call(Server.contracts.undo_mark(mark)).status()
+    }))
+
+    expect statuses.count(it => it == 200) == 1 and statuses.all(it => it < 500)
+    expect term_of(us.ann, ids.anns).ends_on
+      == date(if statuses[0] == 200 { "2028-12-31" } else { "2027-06-30" })
   })
 }

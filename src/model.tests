@@ -1,14 +1,15 @@
 // Compares the server with a plain model of NOTES.md. The store's rules would all hold if every
 // call were refused, so this also says which calls have to be accepted, and what each then saves.
 // The model counts months by itself.
-import calls { Edit }
+import calls { Edit, Seen }
 import server/scenarios { TestClient }
 import ../share/calendar { first_day, month }
+import ../share/term { Term }
 import ./agency {
   Agency, entry_seen, notice_change, offer_seen, open_agency, status_seen, terms_seen,
 }
 import ./commitments
-import ./contracts { Details }
+import ./contracts { Details, Marked }
 import ./due
 import ./main { play }
 import ./plans
@@ -33,6 +34,8 @@ type Step =
   | commit(Buyer, Lot)
   | withdraw(Buyer, Lot)
   | extend(Buyer)
+  | undo(Buyer)
+  | drop_extension(Buyer)
   | raise_value(Buyer)
   | set_notice(Buyer, Notice)
   | reword(Buyer, Wording)
@@ -41,8 +44,17 @@ type Step =
   | replace_plan(Lot)
   | next_month
 
-// `handovers` has the month that follows each end that the contract could still have.
-data ModelContract { id: Text, value: Int, handovers: List<Int>, notice: Int = 0, lot: Lot? = none }
+// `handovers` has the month that follows each end that the contract could still have, and
+// `before_mark` has what those were before the mark that can be undone.
+data ModelContract {
+  id: Text,
+  value: Int,
+  handovers: List<Int>,
+  before_mark: List<Int>? = none,
+  notice: Int = 0,
+  lot: Lot? = none,
+}
+
 data ModelPlan { id: Text, start: Int }
 
 // It's always the 1st of `this_month`.
@@ -135,7 +147,40 @@ fn World.extend(edit self, buyer: Buyer) {
   is_allowed = contract.handovers.size > 1 and not would_overlap
   seen = terms_seen(@us.pat, contract.id)
   @as_buyer(buyer, is_allowed, it => it.post_call(Server.contracts.extend(seen)))
-  if is_allowed { _ = @contracts[Int(buyer)].handovers.remove(0) }
+  if is_allowed {
+    @contracts[Int(buyer)].before_mark = contract.handovers
+    _ = @contracts[Int(buyer)].handovers.remove(0)
+  }
+}
+
+fn World.undo(edit self, buyer: Buyer) {
+  contract = @contracts[Int(buyer)]
+  restored = if Lot.all.any(lot => @has_handed_over(contract, lot)) {
+    none
+  } else {
+    contract.before_mark
+  }
+
+  made_up = Marked { contract_id: contract.id, mark_id: "", ended_on: first_day(@this_month) }
+  seen = Seen.of(@client(buyer).send(Server.contracts.one(contract.id)).marked else made_up)
+  @as_buyer(buyer, restored is not none, it => it.post_call(Server.contracts.undo_mark(seen)))
+  if restored is some(handovers) {
+    @contracts[Int(buyer)] = ModelContract { ..contract, handovers, before_mark: none }
+  }
+}
+
+// Edits away the last extension, if there's one left.
+fn World.drop_extension(edit self, buyer: Buyer) {
+  ModelContract { id, handovers, lot, .. } = @contracts[Int(buyer)]
+  if handovers.size == 1 { return }
+  was = @client(buyer).send(Server.contracts.one(id)).details
+  shorter = Term { ..was.term, extensions: was.term.extensions[..handovers.size - 2] }
+  change = Edit.of(was, Details { ..was, term: shorter })
+  @as_buyer(buyer, lot is none, it => it.post_call(Server.contracts.update(id, change)))
+  if lot is none {
+    _ = @contracts[Int(buyer)].handovers.pop()
+    @contracts[Int(buyer)].before_mark = none
+  }
 }
 
 fn World.raise_value(edit self, buyer: Buyer) {
@@ -212,6 +257,12 @@ fn World.expect_agreement(self) {
     expect saved.committed_to?.id == contract.lot.map(lot => @plans[Int(lot)].id)
   }
 
+  for buyer in Buyer.all {
+    contract = @contracts[Int(buyer)]
+    marked = @client(buyer).send(Server.contracts.one(contract.id)).marked
+    expect marked?.ended_on.plus_days(1) == contract.before_mark.map(it => first_day(it[0]))
+  }
+
   shown = @us.ann.send(Server.plans.list())
   expect shown.size == 2
   for lot in Lot.all {
@@ -261,6 +312,8 @@ fn compare(steps: [Step]) {
       :commit(buyer, lot) => world.commit(buyer, lot)
       :withdraw(buyer, lot) => world.withdraw(buyer, lot)
       :extend(buyer) => world.extend(buyer)
+      :undo(buyer) => world.undo(buyer)
+      :drop_extension(buyer) => world.drop_extension(buyer)
       :raise_value(buyer) => world.raise_value(buyer)
       :set_notice(buyer, notice) => world.set_notice(buyer, notice.days)
       :reword(buyer, wording) => world.reword(buyer, wording)
@@ -339,4 +392,20 @@ test "a notice stops a commitment only once its deadline has passed, and is fixe
     :set_notice(:ann, :long),
     :set_notice(:bo, :long),
   ]))
+}
+
+test "a mark can be undone after any step but an edit of the dates, an undo or a handover" {
+  between = each(
+    Step.commit(:ann, :first),
+    Step.commit(:ann, :second),
+    Step.extend(:ann),
+    Step.undo(:ann),
+    Step.drop_extension(:ann),
+    Step.raise_value(:ann),
+    Step.set_notice(:ann, :long),
+    Step.reword(:ann, :title),
+    Step.replace_contract(:ann),
+  )
+  months: List<Step> = List.filled(each(0, 2), Step.next_month)
+  play(() => compare([Step.extend(:ann), between] + months + [Step.undo(:ann), Step.undo(:ann)]))
 }

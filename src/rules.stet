@@ -73,10 +73,10 @@ pub State is saved_state.Stored {
 
     // ## How a contract may change
 
-    end_in_range = contracts.all_changes(before.contracts, (_, old_contract, new_contract) => {
+    end_in_range = contracts.all_changes(before.contracts, (id, old_contract, new_contract) => {
       now = new_contract else return true
       now.term.ends_on.year <= term.last_year_entered
-        or (old_contract is some(was) and follows(was.term, now.term))
+        or (old_contract is some(was) and before.may_follow(id, was, now))
     })
 
     kept_in_range = tx.keeps_rule("only an extension takes a contract past 2099", end_in_range)
@@ -88,20 +88,19 @@ pub State is saved_state.Stored {
       plan_id = before.plan_id_of(id) else return true
       if after.plan_id_of(id) != plan_id { return false }
       (some(was), some(now)) = (old_contract, new_contract) else return true
-      keeps_terms(was, now)
+      before.keeps_terms(id, was, now)
     })
 
     tx.guard_rule("a committed contract's terms aren't edited", terms_stand)
 
     today = time.date(tx.now)
-    notices_stand = contracts.all_changes(before.contracts, (id, old_contract, new_contract) => {
+    ends_stand = contracts.all_changes(before.contracts, (id, old_contract, new_contract) => {
       plan_id = before.plan_id_of(id) else return true
-      old_contract?.term.notice_days == new_contract?.term.notice_days
-        or not before.has_handed_over(plan_id, id, today)
+      old_contract?.term == new_contract?.term or not before.has_handed_over(plan_id, id, today)
     })
 
-    kept_notices = tx.keeps_rule("a notice isn't changed after a handover", notices_stand)
-    proved require kept_notices
+    kept_ends = tx.keeps_rule("dates and notice aren't changed after a handover", ends_stand)
+    proved require kept_ends
 
     marks_are_true = marks.all_changes(before.marks, (id, _, new_mark) => {
       mark = new_mark else return true
@@ -272,14 +271,18 @@ fn State.is_buyers(self, contract_id: Str, tx: saved_state.Tx) -> Bool {
     and contract.department_id == @department_of(tx.user_id, tx.role)
 }
 
-// Its title, supplier and notice may change, and it may take its next extension.
-fn keeps_terms(was: Contract, now: Contract) -> Bool {
+// Its title, supplier and notice may change, and it may take its next extension or undo its mark.
+fn State.keeps_terms(self, id: Str, was: Contract, now: Contract) -> Bool {
   now.category_id == was.category_id
     and now.yearly_value == was.yearly_value
-    and follows(was.term, now.term)
+    and @may_follow(id, was, now)
 }
 
-fn follows(was: Term, now: Term) -> Bool { now.has_dates_of(was) or now == was.extended() }
+fn State.may_follow(self, id: Str, was: Contract, now: Contract) -> Bool {
+  now.term.has_dates_of(was.term)
+    or now.term == was.term.extended()
+    or (@marks.get(id) is some(mark) and now == mark.undone(was))
+}
 
 fn State.fits(self, plan_id: Str, contract_id: Str) -> Bool {
   @plans.get(plan_id) is some(plan)

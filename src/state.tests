@@ -266,6 +266,36 @@ test "a mark is one extension behind its contract" {
   expect broken_by("ann", before: free, db => db.contracts.remove("anns")) == rule
 }
 
+fn undo_anns(edit db: State, restored: Contract) {
+  db.contracts.put("anns", restored)
+  db.marks.remove("anns")
+}
+
+test "a committed contract may go back to its mark's dates, and to no others" {
+  rule = "a committed contract's terms aren't edited"
+  saved = paper_for("health")
+  expect broken_by("ann", before: marked_sample(), db => undo_anns(edit db, saved)) is none
+
+  other = each(
+    Contract { ..saved, yearly_value: 999 },
+    Contract { ..saved, term: Term { ends_on: date("2027-12-31"), extensions: [6] } },
+  )
+  expect broken_by("ann", before: marked_sample(), db => undo_anns(edit db, other)) == rule
+
+  var without_mark = marked_sample()
+  without_mark.marks.remove("anns")
+  expect broken_by("ann", before: without_mark, db => undo_anns(edit db, saved)) == rule
+}
+
+test "a mark isn't undone after a handover" {
+  var begun = begun_after("2027-02-28")
+  mark = mark_of("2027-01-31", [1, 1])
+  begun.marks.put("anns", mark)
+  restored = mark.undone(paper_for("health"))
+  expect broken_by("ann", before: begun, db => undo_anns(edit db, restored))
+    == "dates and notice aren't changed after a handover"
+}
+
 test "moving the start clears every commitment" {
   expect broken_by("pat", db => db.plans.put("joint", plan_from("2027-07")))
     == "moving the start clears every commitment"
@@ -325,8 +355,10 @@ test "a handover stands until its plan is deleted, and an overdue contract isn't
 }
 
 test "a notice isn't changed after a handover, though an overdue contract's may be" {
-  (ends_on, rule): (Str, Text?) =
-    each(("2027-02-28", some("a notice isn't changed after a handover")), ("2027-01-31", none))
+  (ends_on, rule): (Str, Text?) = each(
+    ("2027-02-28", some("dates and notice aren't changed after a handover")),
+    ("2027-01-31", none),
+  )
   begun = begun_after(ends_on)
   saved = begun.contracts.get("anns") else panic("it's in the sample")
   expect broken_by("ann", before: begun, db => db.contracts.put("anns", with_notice(saved, 1)))
