@@ -20,7 +20,7 @@
 .list > li { flex-wrap: wrap }
 .list > li > div:has(small) { flex-basis: 18rem }
 .list small { white-space: normal }
-.alert { overflow-wrap: anywhere }
+.alert, dialog h2 { overflow-wrap: anywhere }
 
 /* The look centers only a row that has a button, which left the badges at uneven heights. */
 .possible-ends > li, .own-contracts .list > li { align-items: center }

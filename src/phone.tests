@@ -78,6 +78,25 @@ test "no deadline or button on Due is cut off, however long the names" {
   })
 }
 
+test "neither a mark's line, its Undo nor the question is cut off, however long the name" {
+  set_time_limit(120s)
+  play(() => {
+    us = open_agency()
+    id = us.ann.send(Server.contracts.add(us.paper_contract("W".repeat(100), 1, "2027-06-30", [
+      12,
+    ])))
+    us.mark(id)
+    tab = us.ann.open_tab("/contracts/{id}")
+    tab.click("Undo")
+    for width in [320, 390, 1280] {
+      tab.resize(width, 800)
+      parts = css(".marked > *, dialog[open] h2")
+      expect tab.count(parts) == 3 and not tab.overflows_horizontally(parts)
+      expect tab.bounding_boxes(parts).all(it => 0.0 <= it.x and it.x + it.width <= F64(width))
+    }
+  })
+}
+
 test "an admin's menu, which is the longest, stays in the window" {
   set_time_limit(120s)
   play(() => {

@@ -8,7 +8,7 @@ import widgets/dialog
 import ../../share/calendar
 import ../../share/spending { Terms }
 import ../../src/account
-import ../../src/contracts { Entry, Listed }
+import ../../src/contracts { Entry, Listed, Marked }
 import ./layout { Shell }
 import ./words
 
@@ -53,6 +53,16 @@ view ContractScreen(id: Text) at "/contracts/{id}" in Shell {
         "{words.notice_was_due(@details.term.deadline(0))}, so no plan counts on its extensions. If the supplier still agrees, its buyer can mark that below."
       }
     </p>
+  }
+  if @contract.marked is some(marked) {
+    <div class="row marked">
+      <span>"Marked as extended from {locale.date(marked.ended_on)}"</span>
+      if @has_handed_over {
+        <span class="muted">"That can't be undone after a handover."</span>
+      } else {
+        <UndoButton marked={marked} title={@details.title}/>
+      }
+    </div>
   }
   <dl class="stats">
     <div><dt>"Yearly value"</dt><dd>{words.money(@details.yearly_value)}</dd></div>
@@ -138,6 +148,19 @@ pub view ExtendButton(terms: Terms, title: Text, today: Date, is_primary: Bool =
   <button class="small" class.primary={is_primary} aria-label="Mark as extended: {title}" on.click={await extend()}>
     "Mark as extended"
   </button>
+}
+
+view UndoButton(marked: Marked, title: Text) {
+  live decision = calls.deciding_on(marked)
+
+  fn undo() {
+    question = "Put {title}'s last day back to {locale.date(marked.ended_on)}?"
+    if await dialog.confirm(question, accept: "Put it back") {
+      await Server.contracts.undo_mark(@decision.seen)
+    }
+  }
+
+  <button on.click={await undo()}><Icon name={icons.undo_2}/>"Undo"</button>
 }
 
 view RemoveButton(contract: Listed) {
