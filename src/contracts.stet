@@ -103,6 +103,12 @@ export mutation update(
   // Editing a contract never drops its commitment, or touches any other.
   claim identical(db.commitments, old db.commitments)
 
+  // It ends the contract's mark just when it changes the dates.
+  claim if succeeds and (old db.contracts).row(id) is some(was) {
+    db.marks.row(id)
+      == if result.term.has_dates_of(was.term) { (old db.marks).row(id) } else { none }
+  }
+
   saved = access.own_contract(db, tx, id)
   note = access.note(db, access.viewer_for(db, user), id) else ""
   details = change.over(details_of(saved, note))
@@ -125,6 +131,12 @@ export mutation update(
 
 // Records that the department has taken the contract's next extension.
 export mutation extend(edit db: State, edit tx: Tx, seen: Seen<Terms>) {
+  claim if succeeds {
+    db.marks.row(seen.value.id) is some(mark)
+      and db.contracts.row(seen.value.id) is some(now)
+      and mark.undone(now) == (old db.contracts).row(seen.value.id)
+  }
+
   id = seen.value.id
   var contract = access.own_contract(db, tx, id)
   seen.check_unchanged(terms_of(id, contract))
@@ -148,6 +160,22 @@ export mutation extend(edit db: State, edit tx: Tx, seen: Seen<Terms>) {
 
 // Any change to the dates ends a mark or replaces it, so it's enough to have seen the same mark.
 export mutation undo_mark(edit db: State, edit tx: Tx, seen: Seen<Marked>) {
+  // It undoes the mark that was seen, which is then used up.
+  spec asked = seen.value.contract_id
+  claim if succeeds {
+    (old db.marks).row(asked) is some(latest)
+      and latest.id == seen.value.mark_id
+      and (old db.contracts).row(asked) is some(was)
+      and db.contracts.row(asked) == latest.undone(was)
+      and db.contracts.row(asked)?.term.ends_on == seen.value.ended_on
+      and db.marks.row(asked) is none
+  }
+
+  // Nobody loses a commitment, a note, or anything of another contract's.
+  claim identical(db.commitments, old db.commitments) and identical(db.notes, old db.notes)
+  claim db.contracts.differs_only_at(old db.contracts, asked)
+  claim db.marks.differs_only_at(old db.marks, asked)
+
   id = seen.value.contract_id
   contract = access.own_contract(db, tx, id)
 

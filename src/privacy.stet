@@ -12,7 +12,7 @@ import ./due { Due }
 import ./naming { Named }
 import ./plans { Plan }
 import ./roles { Role }
-import ./state { Note, State }
+import ./state { Mark, Note, State }
 
 pub type Query =
   | me
@@ -75,6 +75,26 @@ pub fn note_changes_no_reply(
 
   before = reply_to(user, now, db, query)
   db.notes.put(contract_id, Private(owner, other_note))
+  after = reply_to(user, now, db, query)
+  proof_only(identical(before, after))
+}
+
+// Nor does giving a contract a mark, or another one. Its dates are for everyone to see.
+pub fn mark_changes_no_reply(
+  user: User,
+  now: Now,
+  edit db: State,
+  query: Query,
+  contract_id: Text,
+  other_mark: Mark,
+) -> ProofOnly<Bool> fails nothing {
+  claim result
+
+  owner = db.contracts.get(contract_id)?.department_id else return proof_only(true)
+  if user.role == Role.buyer.rank() and db.buyers.get(user.id) == owner { return proof_only(true) }
+
+  before = reply_to(user, now, db, query)
+  db.marks.put(contract_id, other_mark)
   after = reply_to(user, now, db, query)
   proof_only(identical(before, after))
 }

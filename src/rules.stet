@@ -233,13 +233,15 @@ pub State is saved_state.Stored {
         old_plan is none or is_same or commitments.count_under(id) == 0
       })
 
-    kept_all_fit = checks.keeps_rule("a committed contract fits its plan", all_fit)
-    proved require kept_all_fit
+    // An undo keeps this only because its mark is valid, so it's proved as part of `is_valid`.
+    checks.guard_rule("a committed contract fits its plan", all_fit)
 
-    // A start tests the saved rows against an empty `before`. The proof can follow this plain walk,
-    // but not the closures above.
+    // A start tests the saved rows against an empty `before`. The proof can follow these plain
+    // walks, but not the closures above.
     saved_fit = before.plans.size() > 0 or after.all_commitments_fit()
     checks.guard_rule("each saved commitment fits", saved_fit)
+    saved_are_latest = before.contracts.size() > 0 or after.all_marks_are_latest()
+    checks.guard_rule("each saved mark is its contract's latest", saved_are_latest)
 
     proved require if before.is_valid() and checks.have_passed() { after.is_valid() }
   }

@@ -54,6 +54,11 @@ pub data Mark { id: Text, ends_on: EndDate, extensions: Extensions }
 
 // Returns the contract with the dates that it had before this mark.
 pub fn Mark.undone(self, contract: Contract) -> Contract {
+  // The rules and the mutation both call this, so only these claims would notice a mistake in it.
+  claim result.term.ends_on == @ends_on and result.term.extensions == @extensions
+  claim result.term.notice_days == contract.term.notice_days
+  claim Contract { ..result, term: contract.term } == contract
+
   Contract {
     ..contract,
     term: Term { ..contract.term, ends_on: @ends_on, extensions: @extensions },

@@ -72,3 +72,16 @@ fn State.all_commitments_fit(self) -> Bool {
 
   true
 }
+
+fn State.all_marks_are_latest(self) -> Bool {
+  claim result == @marks_are_latest()
+
+  ids = @marks.all().keys()
+  for done, id in ids {
+    invariant every i in 0..done { @is_mark_latest(ids[i]) }
+
+    if not @is_mark_latest(id) { return false }
+  }
+
+  true
+}

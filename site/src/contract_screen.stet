@@ -113,7 +113,12 @@ view PossibleEnds(contract: Listed, today: Date, may_extend: Bool) {
         </div>
         <div class="row">
           if count == 1 and may_extend {
-            <ExtendButton terms={contract.terms} title={contract.details.title} today={today} is_primary={true}/>
+            <ExtendButton
+              terms={contract.terms}
+              title={contract.details.title}
+              today={today}
+              is_primary={true}
+            />
           }
           if has_lapsed { <span class="badge warning">"Lapsed"</span> }
           if calendar.is_month_end(end) {
@@ -145,7 +150,12 @@ pub view ExtendButton(terms: Terms, title: Text, today: Date, is_primary: Bool =
     }
   }
 
-  <button class="small" class.primary={is_primary} aria-label="Mark as extended: {title}" on.click={await extend()}>
+  <button
+    class="small"
+    class.primary={is_primary}
+    aria-label="Mark as extended: {title}"
+    on.click={await extend()}
+  >
     "Mark as extended"
   </button>
 }
