@@ -80,7 +80,7 @@ test "a note stays with its department when a buyer joins it or leaves it" with 
       note: "Often late",
     }
 
-    id = us.ann.send(Server.contracts.add(details))
+    id = us.add_anns(details)
     (cy, cy_id) = invited("cy", department_id: us.health)
     expect cy.send(Server.contracts.one(id)).details == details
 

@@ -89,8 +89,8 @@ pub fn paper_plan() -> (Agency, PaperIds) {
   court_forms = us.paper_contract("Court forms", 90_000, "2027-12-31", [6])
   ids = PaperIds {
     plan: us.pat.send(Server.plans.add("Joint paper", us.paper, month("2028-07"))),
-    anns: us.ann.send(Server.contracts.add(copier_paper)),
-    bos: us.bo.send(Server.contracts.add(court_forms)),
+    anns: us.add_anns(copier_paper),
+    bos: us.add_bos(court_forms),
   }
 
   (us, ids)
@@ -110,8 +110,8 @@ pub fn notice_plan(
   court_forms = us.paper_contract("Court forms", 90_000, "2027-12-31", [6], notice_days: bos_notice)
   ids = PaperIds {
     plan: us.pat.send(Server.plans.add("Joint paper", us.paper, month("2028-07"))),
-    anns: us.ann.send(Server.contracts.add(copier_paper)),
-    bos: us.bo.send(Server.contracts.add(court_forms)),
+    anns: us.add_anns(copier_paper),
+    bos: us.add_bos(court_forms),
   }
 
   (us, ids)
@@ -129,8 +129,8 @@ pub fn april_plan(bos_value: Int = 90_000, anns_extensions: Extensions = []) -> 
   court_forms = us.paper_contract("Court forms", bos_value, "2027-12-31", [])
   ids = PaperIds {
     plan: us.pat.send(Server.plans.add("Joint paper", us.paper, month("2027-04"))),
-    anns: us.ann.send(Server.contracts.add(copier_paper)),
-    bos: us.bo.send(Server.contracts.add(court_forms)),
+    anns: us.add_anns(copier_paper),
+    bos: us.add_bos(court_forms),
   }
 
   (us, ids)
@@ -173,6 +173,10 @@ pub fn Agency.on_last_night(self, day: Str = "2027-03-31") -> Agency {
   scenarios.wait(date(day).start_of_day() + 24h - Clock.now() - 1m)
   us
 }
+
+pub fn Agency.add_anns(self, details: Details) -> Text { @ann.send(Server.contracts.add(details)) }
+
+pub fn Agency.add_bos(self, details: Details) -> Text { @bo.send(Server.contracts.add(details)) }
 
 pub fn Agency.commit_anns(self, ids: PaperIds) {
   @ann.send(Server.commitments.commit(offer_seen(@ann, ids.plan, ids.anns)))

@@ -140,11 +140,11 @@ test "a committed contract can be renamed and extended as planned, and nothing e
 test "nobody commits to a start that has passed, or commits a contract that has ended" {
   play(() => {
     (us, ids) = paper_plan()
-    ended = us.ann.send(Server.contracts.add(us.paper_contract("Pads", 1, "2027-02-28", [16])))
+    ended = us.add_anns(us.paper_contract("Pads", 1, "2027-02-28", [16]))
     expect us.ann.send(Server.commitments.commit(offer_seen(us.ann, ids.plan, ended))) fails e
       and e.message.contains("has ended")
 
-    ending = us.ann.send(Server.contracts.add(us.paper_contract("Card", 1, "2027-03-31", [])))
+    ending = us.add_anns(us.paper_contract("Card", 1, "2027-03-31", []))
     us.move(ids.plan, "2027-04")
     offer = offer_seen(us.ann, ids.plan, ending)
     kill()
@@ -159,7 +159,7 @@ test "the latest contract that can be entered can take every extension that it n
   play(() => {
     (us, ids) = paper_plan()
     longest = us.paper_contract("Pads", 1, "2099-12-31", List.filled(10, 120))
-    id = us.ann.send(Server.contracts.add(longest))
+    id = us.add_anns(longest)
     us.move(ids.plan, "2200-01")
     us.ann.send(Server.commitments.commit(offer_seen(us.ann, ids.plan, id)))
     for _ in 0..10 { us.ann.send(Server.contracts.extend(terms_seen(us.ann, id))) }

@@ -44,7 +44,7 @@ test "a last day after 2099 is refused at its field, in a new contract or an edi
     (us, ids) = paper_plan()
     too_late = us.paper_contract("Pads", 1, "2100-01-01", [])
     refusal = "Choose a date from 2000 to 2099."
-    expect us.ann.send(Server.contracts.add(too_late)) fails e and e.message == refusal
+    expect us.add_anns(too_late) fails e and e.message == refusal
 
     tab = us.ann.open_tab("/contracts/{ids.anns}/edit")
     tab.type("Last day, as it stands", each("2100-01-01", "2200-01-01"))
@@ -57,9 +57,7 @@ test "a last day after 2099 is refused at its field, in a new contract or an edi
 test "a buyer extends, edits and removes a contract, which others can only read" {
   play(() => {
     us = open_agency()
-    id = us.ann.send(Server.contracts.add(us.paper_contract("Copier paper", 400_000, "2027-06-30", [
-      12, 6,
-    ])))
+    id = us.add_anns(us.paper_contract("Copier paper", 400_000, "2027-06-30", [12, 6]))
     expect us.bo.open_tab("/contracts/{id}").count(css("main button, main .button")) == 0
 
     tab = us.ann.open_tab("/contracts/{id}")
@@ -78,10 +76,8 @@ test "a buyer extends, edits and removes a contract, which others can only read"
 test "a buyer's table has their own contracts, until they ask for everyone's" {
   play(() => {
     us = open_agency()
-    _ = us.ann.send(Server.contracts.add(us.paper_contract("Copier paper", 400_000, "2027-06-30", [
-      12, 6,
-    ])))
-    _ = us.bo.send(Server.contracts.add(us.paper_contract("Court forms", 90_000, "2027-02-28", [])))
+    _ = us.add_anns(us.paper_contract("Copier paper", 400_000, "2027-06-30", [12, 6]))
+    _ = us.add_bos(us.paper_contract("Court forms", 90_000, "2027-02-28", []))
     tab = us.ann.open_tab("/contracts")
     expect tab.texts(css("tbody td"))[1..]
       == ["Health", "Paper", "$400,000", "Jun 30, 2027", "12 + 6 months", "Dec 31, 2028"]

@@ -25,7 +25,7 @@ test "only a department's own buyers change its contracts" {
   play(() => {
     us = open_agency()
     details = us.paper_contract("Copier paper", 400_000, "2027-06-30", [12])
-    id = us.ann.send(Server.contracts.add(details))
+    id = us.add_anns(details)
     (seen, change) =
       (terms_seen(us.ann, id), Edit.of(details, Details { ..details, yearly_value: 1 }))
     entry = entry_seen(us.ann, id)
@@ -44,7 +44,7 @@ test "only a department's own buyers change its contracts" {
 test "a stranger sees no contracts" {
   play(() => {
     us = open_agency()
-    id = us.ann.send(Server.contracts.add(us.paper_contract("Copier paper", 1, "2027-06-30", [])))
+    id = us.add_anns(us.paper_contract("Copier paper", 1, "2027-06-30", []))
     newcomer = joined("cy")
     expect anonymous().send(Server.contracts.list()) fails e and e.kind is :signed_out
     expect newcomer.send(Server.contracts.list()) fails e and e.kind is :forbidden
@@ -55,9 +55,7 @@ test "a stranger sees no contracts" {
 test "extensions are recorded in order, and a screen that's behind can't take a second" {
   play(() => {
     us = open_agency()
-    id = us.ann.send(Server.contracts.add(us.paper_contract("Copier paper", 1, "2027-06-30", [
-      12, 6,
-    ])))
+    id = us.add_anns(us.paper_contract("Copier paper", 1, "2027-06-30", [12, 6]))
     seen = terms_seen(us.ann, id)
     us.ann.send(Server.contracts.extend(seen))
     expect us.ann.send(Server.contracts.extend(seen)) fails e and e.code == "changed_elsewhere"
@@ -74,9 +72,9 @@ test "a contract needs a category, which then can't be removed" {
   play(() => {
     us = open_agency()
     details = us.paper_contract("Copier paper", 1, "2027-06-30", [])
-    expect us.ann.send(Server.contracts.add(Details { ..details, category_id: "gone" })) fails e
+    expect us.add_anns(Details { ..details, category_id: "gone" }) fails e
       and e.message == "Choose a category from the list."
-    _ = us.ann.send(Server.contracts.add(details))
+    _ = us.add_anns(details)
     removal = Server.categories.remove(Seen.of(Named { id: us.paper, name: "Paper" }))
     expect us.pat.send(removal) fails e and e.message.contains("still has contracts")
   })

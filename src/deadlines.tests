@@ -2,7 +2,6 @@
 import test_tabs { BrowserTab, css }
 import server/scenarios
 import ./agency { notice_plan, open_agency }
-import ./contracts
 import ./main { play }
 import ./plan_screen { column }
 
@@ -33,9 +32,7 @@ test "a contract's screen gives each extension's deadline, and says when they've
 test "a deadline can be a leap day" {
   play(() => {
     us = open_agency()
-    id = us.ann.send(
-      Server.contracts.add(us.paper_contract("Pads", 1, "2028-03-31", [1], notice_days: 31))
-    )
+    id = us.add_anns(us.paper_contract("Pads", 1, "2028-03-31", [1], notice_days: 31))
     expect us.ann.open_tab("/contracts/{id}")
       .is_visible("Extended by 1 month · Deadline: Feb 29, 2028")
   })

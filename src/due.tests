@@ -58,11 +58,7 @@ test "the earliest deadline comes first, then the larger value, then the name" {
     for (title, value, notice_days) in [
       ("Pads", 9, 0), ("Card", 5, 1), ("boxes", 5, 1), ("Toner", 6, 1), ("Wipes", 1, 2),
     ] {
-      _ = us.ann.send(
-        Server.contracts.add(
-          us.paper_contract(title, value, "2027-06-30", [12], notice_days: notice_days)
-        )
-      )
+      _ = us.add_anns(us.paper_contract(title, value, "2027-06-30", [12], notice_days: notice_days))
     }
 
     expect us.ann.send(Server.due.list()).rows.map(it => copy it.title)

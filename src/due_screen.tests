@@ -162,7 +162,7 @@ test "a question marks its own contract, once, whatever a colleague does while i
     us.move(ids.plan, "2029-01")
     tab = us.ann.open_tab("/due")
     tab.click(mark)
-    pads = us.ann.send(Server.contracts.add(us.paper_contract("Pads", 1, "2027-03-31", [21])))
+    pads = us.add_anns(us.paper_contract("Pads", 1, "2027-03-31", [21]))
     if has_colleague_marked {
       us.ann.send(Server.contracts.extend(terms_seen(us.ann, ids.anns)))
     }

@@ -3,7 +3,6 @@ import test_tabs { BrowserTab, css }
 import server/scenarios { wait }
 import ./agency { handover_plan, offer_seen, overdue_plan }
 import ./commitments
-import ./contracts
 import ./main { play }
 import ./plan_screen { column, stats }
 
@@ -170,9 +169,9 @@ test "the question counts each handover, and no contract that's overdue or wasn'
   play(() => {
     (us, ids) = handover_plan()
     us.move(ids.plan, "2027-05")
-    _ = us.bo.send(Server.contracts.add(us.paper_contract("Labels", 100, "2027-04-30", [])))
+    _ = us.add_bos(us.paper_contract("Labels", 100, "2027-04-30", []))
     for (value, ends_on) in [(7_000, "2027-04-30"), (50_000, "2027-04-30"), (900, "2027-03-31")] {
-      id = us.bo.send(Server.contracts.add(us.paper_contract("Pads", value, ends_on, [1])))
+      id = us.add_bos(us.paper_contract("Pads", value, ends_on, [1]))
       us.bo.send(Server.commitments.commit(offer_seen(us.bo, ids.plan, id)))
     }
 

@@ -69,7 +69,7 @@ test "a deletion is refused if a second contract has handed over since its scree
   play(() => {
     (agency, ids) = april_plan(anns_extensions: [1])
     agency.move(ids.plan, "2027-05")
-    pads = agency.ann.send(Server.contracts.add(agency.paper_contract("Pads", 1, "2027-04-30", [])))
+    pads = agency.add_anns(agency.paper_contract("Pads", 1, "2027-04-30", []))
     for id in [ids.anns, pads] {
       agency.ann.send(Server.commitments.commit(offer_seen(agency.ann, ids.plan, id)))
     }

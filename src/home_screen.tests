@@ -12,7 +12,7 @@ with scenarios, test_tabs
 test "a plan's card has its totals, and says if another month is better" {
   play(() => {
     (us, ids) = paper_plan()
-    _ = us.ann.send(Server.contracts.add(us.paper_contract("Pads", 10_000, "2027-12-31", [])))
+    _ = us.add_anns(us.paper_contract("Pads", 10_000, "2027-12-31", []))
     us.move(ids.plan, "2028-01")
     us.bo.send(Server.commitments.commit(offer_seen(us.bo, ids.plan, ids.bos)))
     tab = us.pat.open_tab("/")
@@ -42,7 +42,7 @@ test "a new plan's suggestions follow its category, and it replaces no other pla
     (us, ids) = paper_plan()
     category_id = us.pat.send(Server.categories.add("Fuel"))
     diesel = Details { ..us.paper_contract("Diesel", 1_000, "2029-06-30", []), category_id }
-    _ = us.bo.send(Server.contracts.add(diesel))
+    _ = us.add_bos(diesel)
     first = us.pat.send(Server.plans.one(ids.plan))
 
     tab = us.pat.open_tab("/plans/new?category={us.paper}")
@@ -62,7 +62,7 @@ test "a new plan keeps the name and month that were chosen, though the best mont
     tab = us.pat.open_tab("/plans/new?category={us.paper}")
     tab.type("Name", "Paper for all")
     tab.type("Starting month", "January 2029")
-    _ = us.bo.send(Server.contracts.add(us.paper_contract("Card", 900_000, "2035-06-30", [])))
+    _ = us.add_bos(us.paper_contract("Card", 900_000, "2035-06-30", []))
     expect becomes_true(15s, () => tab.has_text(css("form"), "July 2035 brings together the most"))
     tab.click("Create plan")
     expect tab.texts(css("h1")) == ["Paper for all"]
@@ -74,7 +74,7 @@ test "a chosen month that the next category doesn't offer is asked for again" {
   play(() => {
     (us, _) = paper_plan()
     _ = us.pat.send(Server.categories.add("Fuel"))
-    _ = us.bo.send(Server.contracts.add(us.paper_contract("Card", 9, "2035-06-30", [])))
+    _ = us.add_bos(us.paper_contract("Card", 9, "2035-06-30", []))
     tab = us.pat.open_tab("/plans/new?category={us.paper}")
     tab.type("Starting month", "July 2035")
     tab.type("Category", "Fuel")

@@ -68,7 +68,7 @@ test "an undo gives back exactly the dates from before the latest mark, once" {
   )
   play(() => {
     us = open_agency()
-    id = us.ann.send(Server.contracts.add(us.paper_contract("Pads", 1, ends_on, extensions)))
+    id = us.add_anns(us.paper_contract("Pads", 1, ends_on, extensions))
     for _ in 1..marks { us.mark(id) }
     before = term_of(us.ann, id)
     us.mark(id)

@@ -125,9 +125,7 @@ test "one buyer's notice and another's dates are both kept" {
 test "an extension keeps the notice, which can be corrected even past 2099" {
   play(() => {
     us = open_agency()
-    id = us.ann.send(
-      Server.contracts.add(us.paper_contract("Pads", 1, "2099-12-31", [12, 6], notice_days: 90))
-    )
+    id = us.add_anns(us.paper_contract("Pads", 1, "2099-12-31", [12, 6], notice_days: 90))
     us.ann.send(Server.contracts.extend(terms_seen(us.ann, id)))
     expect terms_seen(us.ann, id).value.term.notice_days == 90
     _ = us.ann.send(Server.contracts.update(id, notice_change(us.ann, id, 30)))

@@ -3,7 +3,6 @@ import test_tabs { css }
 import server/scenarios { TestClient, anonymous, checkpoint }
 import ./account { mailed_code, signed_in }
 import ./agency { open_agency }
-import ./contracts
 import ./departments { Named }
 import ./main { play }
 import ./people
@@ -100,7 +99,7 @@ test "nobody is made a buyer for a department that has been removed" with scenar
 test "a department that has contracts stays, even with no buyer" with scenarios {
   play(() => {
     us = open_agency()
-    _ = us.ann.send(Server.contracts.add(us.paper_contract("Copier paper", 1, "2027-06-30", [])))
+    _ = us.add_anns(us.paper_contract("Copier paper", 1, "2027-06-30", []))
     transfer =
       Edit.of(Position { department_id: us.health }, Position { department_id: us.justice })
     _ = us.admin.send(Server.people.set_position(id_of(us.admin, "ann"), transfer))

@@ -5,7 +5,6 @@ import ../share/calendar { month, month_of }
 import ../share/term
 import ./agency { notice_plan, offer_seen, open_agency, paper_plan }
 import ./commitments
-import ./contracts
 import ./departments
 import ./main { play }
 import ./plans
@@ -39,8 +38,8 @@ test "no list or notice is cut off, however narrow the window and however long i
     start = month_of(details.term.latest_end()) + 1
     plan = us.pat.send(Server.plans.add(name, us.paper, start))
     other_plan = us.pat.send(Server.plans.add("Second lot", us.paper, start))
-    committed = us.ann.send(Server.contracts.add(details))
-    _ = us.ann.send(Server.contracts.add(details))
+    committed = us.add_anns(details)
+    _ = us.add_anns(details)
     us.ann.send(Server.commitments.commit(offer_seen(us.ann, plan, committed)))
 
     tab = us.ann.open_tab("/")
@@ -65,9 +64,7 @@ test "no deadline or button on Due is cut off, however long the names" {
   play(() => {
     us = open_agency()
     _ = us.pat.send(Server.plans.add(name, us.paper, month("2037-07")))
-    _ = us.ann.send(Server.contracts.add(us.paper_contract(name, 100_000_000_000, "2027-06-30", [
-      120,
-    ])))
+    _ = us.add_anns(us.paper_contract(name, 100_000_000_000, "2027-06-30", [120]))
     tab = us.ann.open_tab("/due")
     for width in [320, 390, 600, 800, 1280] {
       tab.resize(width, 800)
@@ -82,9 +79,7 @@ test "neither a mark's line, its Undo nor the question is cut off, however long 
   set_time_limit(120s)
   play(() => {
     us = open_agency()
-    id = us.ann.send(Server.contracts.add(us.paper_contract("W".repeat(100), 1, "2027-06-30", [
-      12,
-    ])))
+    id = us.add_anns(us.paper_contract("W".repeat(100), 1, "2027-06-30", [12]))
     us.mark(id)
     tab = us.ann.open_tab("/contracts/{id}")
     tab.click("Undo")

@@ -47,11 +47,11 @@ test "the figures leave out contracts that are ended, mid-month, taken or for so
     (us, ids) = paper_plan()
     other_plan = us.pat.send(Server.plans.add("Second lot", us.paper, month("2029-01")))
     us.ann.send(Server.commitments.commit(offer_seen(us.ann, other_plan, ids.anns)))
-    _ = us.bo.send(Server.contracts.add(us.paper_contract("Pads", 3_000, "2027-02-28", [16])))
-    _ = us.bo.send(Server.contracts.add(us.paper_contract("Card", 2_000, "2028-06-14", [1])))
+    _ = us.add_bos(us.paper_contract("Pads", 3_000, "2027-02-28", [16]))
+    _ = us.add_bos(us.paper_contract("Card", 2_000, "2028-06-14", [1]))
     category_id = us.pat.send(Server.categories.add("Fuel"))
     diesel = Details { ..us.paper_contract("Diesel", 1_000, "2028-06-30", []), category_id }
-    _ = us.bo.send(Server.contracts.add(diesel))
+    _ = us.add_bos(diesel)
 
     tab = us.pat.open_tab("/plans/{ids.plan}")
     expect stats(tab) == ["July 2028", "$90,000", "$0", "January 2028"]
@@ -209,7 +209,7 @@ test "a move or a commitment is offered exactly when the server would accept it"
 test "each of a buyer's own badges is in the middle of its row, with or without a button" {
   play(() => {
     (us, ids) = paper_plan()
-    _ = us.ann.send(Server.contracts.add(us.paper_contract("Pads", 1, "2027-06-15", [])))
+    _ = us.add_anns(us.paper_contract("Pads", 1, "2027-06-15", []))
     tab = us.ann.open_tab("/plans/{ids.plan}")
     lines = tab.bounding_boxes(css(".own-contracts li > :first-child"))
     badges = tab.bounding_boxes(css(".own-contracts .badge"))

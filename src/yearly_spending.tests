@@ -32,7 +32,7 @@ test "a contract that has ended isn't spending, except for the plan that it hand
   play(() => {
     (agency, ids) = handover_plan()
     old_paper = agency.paper_contract("Old paper", 350_000, "2026-12-31", [12])
-    _ = agency.ann.send(Server.contracts.add(old_paper))
+    _ = agency.add_anns(old_paper)
     us = agency.on_day(day)
     second = us.pat.send(Server.plans.add("Second lot", us.paper, month("2028-01")))
     expect on_cards(us.pat) == ["$900,000", category_total]
@@ -47,9 +47,7 @@ test "a contract that has ended is spending again once it's marked as extended" 
   play(() => {
     (agency, ids) = handover_plan()
     us = agency.on_day("2027-03-31")
-    id = us.ann.send(Server.contracts.add(us.paper_contract("Old paper", 350_000, "2026-12-31", [
-      12,
-    ])))
+    id = us.add_anns(us.paper_contract("Old paper", 350_000, "2026-12-31", [12]))
     us.ann.send(Server.contracts.extend(terms_seen(us.ann, id)))
     expect on_cards(us.pat) == ["$1,250,000"] and in_table(us.pat) == ["3", "$1,250,000"]
     expect line_under(us.pat, ids.plan) == "Paper · 3 contracts worth $1,250,000 a year"
@@ -78,9 +76,7 @@ test "every screen counts just the contracts that are running, or that handed ov
     var running = 0, counted = List<Int>()
     for i, (last_day, promise) in drawn {
       value = [1, 20, 300][i]
-      id = agency.ann.send(
-        Server.contracts.add(agency.paper_contract("Pads", value, last_day.text, [1]))
-      )
+      id = agency.add_anns(agency.paper_contract("Pads", value, last_day.text, [1]))
       if promise is not :nothing and last_day is :march_31 | :april_30 {
         plan_id = if promise is :this_plan { this_plan } else { other_plan }
         agency.ann.send(Server.commitments.commit(offer_seen(agency.ann, plan_id, id)))
