@@ -18,6 +18,13 @@ pub fn invited(name: Str, role: Role = :buyer, department_id: Text? = none) -> (
   (signed_in(name), id_of(admin, name))
 }
 
+// Has the admin change someone's role or department.
+pub fn reassign(admin: TestClient, name: Str, position: Position) {
+  id = id_of(admin, name)
+  person = admin.send(Server.people.list()).first_where(it => it.id == id) else panic("not listed")
+  _ = admin.send(Server.people.set_position(id, Edit.of(person.position, position)))
+}
+
 fn id_of(staff: TestClient, name: Str) -> Text {
   everyone = staff.send(Server.people.list())
   copy (everyone.first_where(it => it.email == "{name}@example.com") else panic("not listed")).id
