@@ -2,7 +2,7 @@
 import calls { Edit }
 import test_tabs { BrowserTab, css }
 import server/scenarios { wait }
-import ./agency { notice_plan }
+import ./agency { Agency, notice_plan, open_agency }
 import ./contracts
 import ./departments
 import ./main { play }
@@ -63,4 +63,84 @@ test "a contract is still added if its department has only been renamed" {
     tab.click("Add contract")
     expect tab.is_visible("Public Health · Paper · Northmill") and tab.is_visible(note)
   })
+}
+
+type Post = health | justice | no_department | planner
+
+fn position_for(us: Agency, post: Post) -> Position {
+  match post {
+    :health => Position { department_id: us.health }
+    :justice => Position { department_id: us.justice }
+    :no_department => Position {}
+    :planner => Position { role: :planner }
+  }
+}
+
+type Step =
+  | reassign(Post, has_page_heard: Bool)
+  | type_more
+  | add_extension
+  | reload
+  | leave_and_go_back
+  | leave_and_open_again
+  | close_and_open_again
+
+fn expect_only_health_gets_it(steps: [Step]) {
+  us = open_agency()
+  var tab = us.ann.open_tab("/contracts/new"), post = Post.health, extensions = 0
+  enter_toner(tab, note)
+  for step in steps {
+    match step {
+      :reassign(next, has_page_heard) => {
+        reassign(us.admin, "ann", position_for(us, next))
+        post = next
+        if has_page_heard { wait(20s) }
+      }
+      :type_more => tab.type("Supplier", "Southmill")
+      :add_extension => {
+        tab.click("Add an extension")
+        extensions += 1
+      }
+      :reload => tab.reload()
+      :leave_and_go_back => {
+        tab.click("Contracts")
+        tab.back()
+      }
+      :leave_and_open_again => {
+        tab.click("Contracts")
+        tab.visit("/contracts/new")
+      }
+      :close_and_open_again => {
+        tab.close()
+        tab = us.ann.open_tab("/contracts/new")
+      }
+    }
+  }
+
+  tab.click("Add contract")
+  saved = us.pat.send(Server.contracts.list())
+  expect saved.map(it => copy it.department) == if post is :health { ["Health"] } else { [] }
+  if post is :health {
+    expect tab.is_visible(note) and saved[0].terms.term.extensions.size == extensions
+  } else {
+    expect tab.has_text(css(".form-error"), "You no longer buy for")
+    expect tab.value("Private note") == note and tab.count(css(".extension")) == extensions
+  }
+}
+
+test "whatever happens before the press, a contract goes to the department that it was written for, or stays in its form" (
+  steps: [Step; 5],
+) {
+  set_time_limit(120s)
+  play(() => expect_only_health_gets_it(steps))
+}
+
+test "a form that has an extension is kept whole through a reload, wherever its buyer has gone" {
+  post = Post.all[each(0..Post.all.size)]
+  play(() => expect_only_health_gets_it([
+    :add_extension,
+    :reassign(post, true),
+    :reload,
+    :type_more,
+  ]))
 }
