@@ -7,6 +7,7 @@
 Who may see and do what:
 - A visitor sees nothing, and nor does a buyer who has no department. Everyone else sees every contract and plan, values included, whichever department they're in.
 - A department's note on a contract is seen only by its own buyers, and not by planners or admins.
+- A contract and its note are saved only for the department that they were written for.
 - On the Due screen, and in its count, a buyer gets only their own department's rows.
 - Only an admin invites people, gives roles, keeps the list of departments, and says who buys for each.
 - Only a planner or an admin keeps the list of categories, and makes, moves or deletes a plan.
@@ -61,6 +62,8 @@ Notice:
 - The menu counts a person's Due rows that are late or have at most 30 days left, and hides a zero. No mail is sent about them.
 - A committed contract that needs a lapsed extension stays committed, but is shown as overdue, and isn't counted. It shows when notice was due or, once it has ended, when it ran out. It hasn't handed over, so it can be withdrawn or marked as extended, and its plan can be moved.
 - A committed contract's screen names its plan, links to it, and says if it has handed over.
+- “Add a contract” names the department that it was begun for, even if that's then renamed. If its buyer no longer buys for that one, it says so and is refused, and she keeps her typing.
+- What's typed in “Add a contract” stays on the device, with its department, until it's added, canceled or discarded, or its buyer signs out. Opening the form again brings it back.
 - A press that would remove a contract, or withdraw or clear a commitment, is refused if that contract has been edited, or that commitment made again, since the screen showed it.
 - If a colleague changes a contract's last day or extensions while its edit form is open, the form takes both from them, and stops the next Save once. The notice is merged by itself, like any other field.
 - A committed contract can't be removed, and its category, value and dates can't be edited. The extensions that it needs can be marked as taken, and its latest mark can be undone, even if that came before the commitment. Its screen offers neither Remove nor any other extension, and tells its buyers to withdraw it first. Once it has handed over, no screen or refusal advises that.

@@ -106,9 +106,17 @@ pub fn check_may_plan(tx: Tx) {
   }
 }
 
-pub fn own_department(db: State, tx: Tx) -> Text {
+fn own_department(db: State, tx: Tx) -> Text {
   db.department_of(tx.user_id, tx.role)
     else fail calls.forbidden("Only a department's own buyer can do that.")
+}
+
+pub fn check_still_buys_for(db: State, tx: Tx, department_id: Str) {
+  if db.department_of(tx.user_id, tx.role) != department_id {
+    fail calls.forbidden(
+      "You no longer buy for the department that this contract was begun for, so it wasn't added."
+    )
+  }
 }
 
 pub fn own_contract(db: State, tx: Tx, id: Str) -> Contract {

@@ -6,7 +6,8 @@ import ../share/calendar { date, month }
 import ../share/term { Term }
 import ./account { joined, signed_in }
 import ./agency {
-  Agency, entry_seen, mark_seen, offer_seen, open_agency, paper_plan, status_seen, terms_seen,
+  Agency, adding, entry_seen, mark_seen, offer_seen, open_agency, paper_plan, status_seen,
+  terms_seen,
 }
 import ./categories
 import ./commitments
@@ -62,8 +63,8 @@ test "nobody outside a department can tell what its note says" with scenarios {
     added = worlds.secretly_either(
       owner: us.ann,
       outsiders: outsiders,
-      () => us.ann.post_call(Server.contracts.add(Details { ..details, note: "Often late" })),
-      () => us.ann.post_call(Server.contracts.add(Details { ..details, note: "" })),
+      () => us.ann.post_call(adding(us.health, Details { ..details, note: "Often late" })),
+      () => us.ann.post_call(adding(us.health, Details { ..details, note: "" })),
     )
 
     // A planner's move then has to deal with the contract that has the note.
@@ -141,7 +142,7 @@ fn set_up_users(name: Str) -> Customer {
   ((planner, _), (leaver, leaver_id)) =
     (invited("planner-{name}", :planner), invited("left-{name}", department_id: department_id))
   newcomer = joined("new-{name}")
-  add_records(name, planner, buyer)
+  add_records(name, department_id, planner, buyer)
   Customer {
     people: [buyer],
     staff: [copy admin, copy planner],
@@ -155,7 +156,7 @@ fn set_up_users(name: Str) -> Customer {
   }
 }
 
-fn add_records(name: Str, planner: TestClient, buyer: TestClient) {
+fn add_records(name: Str, department_id: Str, planner: TestClient, buyer: TestClient) {
   category_id = planner.send(Server.categories.add("Feed for {name}"))
   plan_id = planner.send(Server.plans.add("Plan for {name}", category_id, month("2028-07")))
   details = Details {
@@ -168,7 +169,7 @@ fn add_records(name: Str, planner: TestClient, buyer: TestClient) {
     term: Term { ends_on: date("2027-06-30"), extensions: [12, 6], notice_days: 100 },
   }
 
-  ids = List.filled_by(4, _ => buyer.send(Server.contracts.add(details)))
+  ids = List.filled_by(4, _ => buyer.send(adding(department_id, details)))
   buyer.send(Server.contracts.remove(entry_seen(buyer, ids[0])))
   buyer.send(Server.commitments.withdraw(offer_seen(buyer, plan_id, ids[1])))
   buyer.send(Server.commitments.commit(offer_seen(buyer, plan_id, ids[1])))

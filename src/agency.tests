@@ -1,5 +1,5 @@
 // The people, contracts and plan that most scenes need.
-import calls { Edit, Seen }
+import calls { Edit, ExportCall, Seen }
 import time
 import server/scenarios { TestClient }
 import ../share/calendar { date, month }
@@ -8,7 +8,7 @@ import ../share/term { Extensions, NoticeDays, Term }
 import ./account { signed_in }
 import ./categories
 import ./commitments { Offer }
-import ./contracts { Details, Entry, Marked }
+import ./contracts { Details, Entry, Marked, NewContract }
 import ./departments
 import ./people { invited }
 import ./plans { Status }
@@ -103,8 +103,9 @@ pub fn notice_plan(
   bos_notice: NoticeDays = 0,
 ) -> (Agency, PaperIds) {
   us = open_agency()
-  (eve, _) = invited("eve", department_id: us.admin.send(Server.departments.add("Education")))
-  _ = eve.send(Server.contracts.add(us.paper_contract("School paper", 200_000, "2028-12-31", [])))
+  education = us.admin.send(Server.departments.add("Education"))
+  (eve, _) = invited("eve", department_id: education)
+  _ = eve.send(adding(education, us.paper_contract("School paper", 200_000, "2028-12-31", [])))
   copier_paper =
     us.paper_contract("Copier paper", 400_000, "2027-06-30", anns_extensions, notice_days: 90)
   court_forms = us.paper_contract("Court forms", 90_000, "2027-12-31", [6], notice_days: bos_notice)
@@ -174,9 +175,13 @@ pub fn Agency.on_last_night(self, day: Str = "2027-03-31") -> Agency {
   us
 }
 
-pub fn Agency.add_anns(self, details: Details) -> Text { @ann.send(Server.contracts.add(details)) }
+pub fn adding(department_id: Str, details: Details) -> ExportCall<Text> {
+  Server.contracts.add(NewContract { department_id, details })
+}
 
-pub fn Agency.add_bos(self, details: Details) -> Text { @bo.send(Server.contracts.add(details)) }
+pub fn Agency.add_anns(self, details: Details) -> Text { @ann.send(adding(@health, details)) }
+
+pub fn Agency.add_bos(self, details: Details) -> Text { @bo.send(adding(@justice, details)) }
 
 pub fn Agency.commit_anns(self, ids: PaperIds) {
   @ann.send(Server.commitments.commit(offer_seen(@ann, ids.plan, ids.anns)))

@@ -22,6 +22,9 @@ pub data Details {
   note: Note = "",
 }
 
+// `department_id` is the one that the form was begun for, which its buyer may since have left.
+pub data NewContract { department_id: Text, details: Details }
+
 // All that's lost when a contract is removed.
 pub data Entry { key id: Text, details: Details }
 
@@ -84,8 +87,17 @@ export query one(user: User, db: State, id: Text) -> Listed {
   listed(db, viewer, id, access.contract(db, viewer, id))
 }
 
-export mutation add(edit db: State, edit tx: Tx, details: Details) -> Text {
-  department_id = access.own_department(db, tx)
+export mutation add(edit db: State, edit tx: Tx, entered: NewContract) -> Text {
+  // A contract and its note are saved only for the department that they were written for.
+  claim if succeeds {
+    db.contracts.row(result)?.department_id == entered.department_id
+      and db.notes.row(result)?.owner == entered.department_id
+      and db.contracts.differs_only_at(old db.contracts, result)
+      and db.notes.differs_only_at(old db.notes, result)
+  }
+
+  NewContract { department_id, details } = entered
+  access.check_still_buys_for(db, tx, department_id)
   check_entered(details.term)
   id = tx.new_id()
   db.contracts.insert(id, contract_from(db, department_id, details))
@@ -102,6 +114,12 @@ export mutation update(
 ) -> Details {
   // Editing a contract never drops its commitment, or touches any other.
   claim identical(db.commitments, old db.commitments)
+
+  // Nor does it give the contract, or its note, to another department.
+  claim if succeeds and (old db.contracts).row(id) is some(was) {
+    db.contracts.row(id)?.department_id == was.department_id
+      and db.notes.row(id)?.owner == was.department_id
+  }
 
   // It ends the contract's mark just when it changes the dates.
   claim if succeeds and (old db.contracts).row(id) is some(was) {

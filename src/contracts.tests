@@ -1,7 +1,7 @@
 import server/scenarios { anonymous, kill, start }
 import ../share/calendar { date }
 import ./account { joined }
-import ./agency { entry_seen, open_agency, terms_seen }
+import ./agency { adding, entry_seen, open_agency, terms_seen }
 import ./main { play }
 import ./naming { Named }
 import ./people { invited }
@@ -13,10 +13,10 @@ test "a contract is added once, even if it's sent again after a crash" {
     us = open_agency()
     same_call = us.ann.with_header("idempotency-key", "k1")
     details = us.paper_contract("Copier paper", 400_000, "2027-06-30", [12, 6])
-    _ = same_call.send(Server.contracts.add(details))
+    _ = same_call.send(adding(us.health, details))
     kill()
     start([])
-    _ = same_call.send(Server.contracts.add(details))
+    _ = same_call.send(adding(us.health, details))
     expect us.ann.send(Server.contracts.list()).map(it => it.details) == [details]
   })
 }
@@ -30,12 +30,12 @@ test "only a department's own buyers change its contracts" {
       (terms_seen(us.ann, id), Edit.of(details, Details { ..details, yearly_value: 1 }))
     entry = entry_seen(us.ann, id)
     for other in [us.bo, us.pat, us.admin] {
+      expect other.send(adding(us.health, details)) fails e and e.kind is :forbidden
       expect other.send(Server.contracts.update(id, change)) fails e and e.kind is :forbidden
       expect other.send(Server.contracts.extend(seen)) fails e and e.kind is :forbidden
       expect other.send(Server.contracts.remove(entry)) fails e and e.kind is :forbidden
     }
 
-    expect us.pat.send(Server.contracts.add(details)) fails e and e.kind is :forbidden
     (colleague, _) = invited("cy", department_id: us.health)
     colleague.send(Server.contracts.remove(entry))
   })

@@ -75,7 +75,7 @@ fn World.new_contract(self, buyer: Buyer) -> ModelContract {
   last_day = first_day(handover).plus_days(-1) else panic("that's in range")
   details = @us.paper_contract(buyer.name, 100, "{last_day}", [1, 2])
   ModelContract {
-    id: @client(buyer).send(Server.contracts.add(details)),
+    id: if buyer is :ann { @us.add_anns(details) } else { @us.add_bos(details) },
     value: 100,
     handovers: [handover, handover + 1, handover + 3],
   }

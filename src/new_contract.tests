@@ -1,6 +1,6 @@
 // Whose a new contract is, when something changes while its form is being filled in.
 import calls { Edit }
-import test_tabs { BrowserTab, css }
+import test_tabs { BrowserTab, TabStorageArea, css }
 import server/scenarios { wait }
 import ./agency { Agency, notice_plan, open_agency }
 import ./contracts
@@ -143,4 +143,49 @@ test "a form that has an extension is kept whole through a reload, wherever its 
     :reload,
     :type_more,
   ]))
+}
+
+test "a form that's still blank when its buyer is moved doesn't change department under her" {
+  play(() => {
+    us = open_agency()
+    tab = us.ann.open_tab("/contracts/new")
+    reassign(us.admin, "ann", Position { department_id: us.justice })
+    wait(20s)
+    enter_toner(tab, note)
+    expect tab.texts(css("form hgroup p")) == ["For Health"]
+    expect tab.has_text(css(".alert"), "You no longer buy for Health")
+    tab.click("Add contract")
+    expect us.pat.send(Server.contracts.list()).is_empty()
+  })
+}
+
+test "a form's draft is gone once its contract is added, even if the reply is lost" {
+  play(() => {
+    us = open_agency()
+    tab = us.ann.open_tab("/contracts/new")
+    enter_toner(tab, note)
+    tab.set_network(each(:ok, :lost_reply(1)))
+    tab.click("Add contract")
+    tab.visit("/contracts/new")
+    wait(20s)
+    expect us.pat.send(Server.contracts.list()).size == 1 and tab.value("Private note") == ""
+  })
+}
+
+fn is_stored(tab: BrowserTab, text: Str) -> Bool {
+  TabStorageArea.all.any(area => {
+    tab.stored_keys(area).any(key => tab.stored(area, key)?.contains(text) == true)
+  })
+}
+
+test "a note that was never saved doesn't stay on the device after a sign-out" {
+  play(() => {
+    tab = open_agency().ann.open_tab("/contracts/new")
+    enter_toner(tab, note)
+    wait(5s)
+    expect is_stored(tab, note)
+    tab.click("Your account")
+    tab.click("Sign out")
+    expect not is_stored(tab, note)
+  })
 }

@@ -47,8 +47,8 @@ test "the server refuses such a notice too" {
   (notice, status) = each(("-1", 400), ("366", 400), ("1.5", 400), ("365", 200))
   play(() => {
     us = open_agency()
-    template = `{"details":{"title":"Pads","supplier":"Northmill","category_id":"ID","yearly_value":1,"term":{"ends_on":"2027-06-30","notice_days":DAYS}}}`
-    body = template.replace("ID", us.paper).replace("DAYS", notice)
+    template = `{"entered":{"department_id":"OWNER","details":{"title":"Pads","supplier":"Northmill","category_id":"ID","yearly_value":1,"term":{"ends_on":"2027-06-30","notice_days":DAYS}}}}`
+    body = template.replace("OWNER", us.health).replace("ID", us.paper).replace("DAYS", notice)
     expect us.ann.post("/_calls/contracts/add", body).status() == status
   })
 }

@@ -16,7 +16,8 @@ import ./plan_screen
 import ./reset_screens
 import ./sign_in { SignInForm }
 
-const config = site.Config {}
+// A new contract's draft has its private note, which mustn't stay on a shared computer.
+const config = site.Config { erase_unsent_at_sign_out: true }
 
 // This takes a screen's place if there's no such address, or if a query that the screen awaits is
 // refused.

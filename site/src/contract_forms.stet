@@ -1,35 +1,79 @@
 // The screens on which a buyer enters or edits a contract.
+import drafts
 import editing { Draft }
 import icons { Icon }
 import locale
 import router
 import ../../share/term { Term }
+import ../../src/account
 import ../../src/categories
-import ../../src/contracts { Details }
+import ../../src/contracts { Details, NewContract }
 import ../../src/departments { Named }
 import ./layout { Field, FormButtons, Shell }
 
 view NewContractScreen() at "/contracts/new" in Shell {
-  live choices = await Server.categories.list()
-  var draft = Draft<Details>.blank()
+  live me = await Server.account.me()
+
+  // These aren't awaited, or the form would go if its buyer were left with no department.
+  live choices = Server.categories.list()
+  live all_departments = Server.departments.list()
+
+  // The first entry puts the department in the draft, so it comes back wherever the typing does.
+  var draft = Draft<NewContract>.blank()
+  var opened_for: Text = @me.department?.id else ""
+  live begun_for: Text = if @draft.department_id.text().is_empty() {
+    @opened_for
+  } else {
+    @draft.department_id.text()
+  }
+
+  live is_own = @me.department?.id == @begun_for
+  live department: Named? = if @is_own {
+    @me.department
+  } else {
+    @all_departments?.first_where(it => it.id == @begun_for)
+  }
 
   <title>"Add a contract"</title>
   <form
     class="card contract-form"
     edits={edit @draft}
     key={1}
+    on.input={@draft.department_id.set(@begun_for)}
     on.submit={
-      fill_blank_notice(edit @draft)
+      fill_blank_notice(edit @draft.details)
       id = await Server.contracts.add(form)
       router.push("/contracts/{id}")
     }
   >
-    <h1>"Add a contract"</h1>
-    if @choices.is_empty() {
+    <hgroup>
+      <h1>"Add a contract"</h1>
+      if @department is some(department) { <p>"For {department.name}"</p> }
+    </hgroup>
+    if @begun_for.is_empty() {
+      <p class="alert warning">"Only a department's buyer can add a contract."</p>
+    } else if not @is_own {
+      <p class="alert warning">
+        "You no longer buy for {@department?.name else "this contract's department"}, so this can't be added. Cancel it to start afresh."
+      </p>
+    }
+    <drafts.Autosave name="new contract"/>
+    if @choices?.is_empty() == true {
       <p class="alert warning">"There are no categories yet. Ask a planner to add one."</p>
     }
-    <ContractFields draft={edit @draft} choices={@choices}/>
-    <FormButtons accept="Add contract" on.cancel={router.push("/contracts")}/>
+    <ContractFields draft={edit @draft.details} choices={@choices}/>
+    <footer>
+      <button
+        type="button"
+        on.click={
+          form.reset()
+          router.push("/contracts")
+        }
+      >
+        "Cancel"
+      </button>
+      <button class="primary">"Add contract"</button>
+    </footer>
   </form>
 }
 
@@ -71,7 +115,7 @@ fn fill_blank_notice(edit draft: Draft<Details>) {
   if draft.term.notice_days.text().is_blank() { draft.term.notice_days.set(0) }
 }
 
-view ContractFields(edit draft: Draft<Details>, choices: List<Named>) {
+view ContractFields(edit draft: Draft<Details>, choices: List<Named>?) {
   <Field label="Name" value={edit @draft.title} required/>
   <div class="field-pairs">
     <Field label="Supplier" value={edit @draft.supplier} required/>
@@ -80,7 +124,11 @@ view ContractFields(edit draft: Draft<Details>, choices: List<Named>) {
         "Category"
         <select value={edit @draft.category_id} required>
           <option value="">"Choose one"</option>
-          for category in choices { <option value={category.id}>{category.name}</option> }
+          if choices is some(listed) {
+            for category in listed { <option value={category.id}>{category.name}</option> }
+          } else if not @draft.category_id.text().is_empty() {
+            <option value={@draft.category_id.text()}>"As chosen earlier"</option>
+          }
         </select>
       </label>
     </div>
