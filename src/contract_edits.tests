@@ -4,12 +4,12 @@ import test_tabs { BrowserTab, css }
 import server/scenarios { wait }
 import ../share/calendar { date }
 import ../share/term { Term }
-import ./agency { handover_plan, offer_seen, paper_plan, terms_seen }
+import ./agency { handover_plan, mark_seen, notice_plan, offer_seen, paper_plan, terms_seen }
 import ./contracts { Details }
 import ./account { signed_in }
 import ./main { play }
 import ./people { invited }
-import ./plan_screen { stats }
+import ./plan_screen { column, stats }
 
 with scenarios, test_tabs
 
@@ -26,6 +26,37 @@ test "an edit of the extensions doesn't bring back one that a colleague has just
     tab.click("Save")
     expect terms_seen(us.ann, ids.anns).value.term
       == Term { ends_on: date("2028-06-30"), extensions: [6] }
+  })
+}
+
+const last_day = "Last day, as it stands"
+
+test "dates that were typed before a colleague's mark and undo aren't dropped without a word" {
+  (field, typed, wanted) = each(
+    (last_day, "2027-07-31", Term { ends_on: date("2027-07-31"), extensions: [12, 6] }),
+    ("Extension 2, in months", "9", Term { ends_on: date("2027-06-30"), extensions: [12, 9] }),
+  )
+  play(() => {
+    (us, ids) = notice_plan()
+    (cy, _) = invited("cy", department_id: us.health)
+    tab = us.ann.open_tab("/contracts/{ids.anns}/edit")
+    tab.type(field, typed)
+    cy.send(Server.contracts.extend(terms_seen(cy, ids.anns)))
+    wait(20s)
+    cy.send(Server.contracts.undo_mark(mark_seen(cy, ids.anns)))
+    wait(20s)
+
+    tab.click("Save")
+    expect tab.address() == "/contracts/{ids.anns}/edit"
+    expect tab.has_text(css("form"), "The dates changed while you were editing")
+    tab.type(field, typed)
+    tab.click("Save")
+    expect terms_seen(us.ann, ids.anns).value.term == Term { ..wanted, notice_days: 90 }
+    if field == last_day {
+      tab.visit("/plans/{ids.plan}")
+      expect column(tab, "Details")[0] == "11-month gap or 1-month overlap"
+      expect stats(tab)[1] == "$90,000"
+    }
   })
 }
 
@@ -50,7 +81,7 @@ fn term_after(change: Change) -> Term {
 }
 
 fn enter(tab: BrowserTab, entered: Term) {
-  tab.type("Last day, as it stands", "{entered.ends_on}")
+  tab.type(last_day, "{entered.ends_on}")
   while tab.count(css(".extension")) > entered.extensions.size { tab.click("Remove the last") }
   while tab.count(css(".extension")) < entered.extensions.size { tab.click("Add an extension") }
   for i, months in entered.extensions { tab.type("Extension {i + 1}, in months", "{months}") }
