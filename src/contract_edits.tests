@@ -1,5 +1,5 @@
 // What the edit form saves, above all when two buyers change one contract at once.
-import calls { Edit }
+import calls { Edit, Seen }
 import test_tabs { BrowserTab, css }
 import server/scenarios { wait }
 import ../share/calendar { date }
@@ -112,6 +112,102 @@ test "the dates that are saved are all one person's, and the rest of both edits 
       note: "Often late",
       term: term_after(if theirs is :nothing { mine } else { theirs }),
     }
+  })
+}
+
+type Step = type_dates(Change) | save_theirs(Change) | mark | undo | hear
+
+// Returns the dates that the form's fields show.
+fn shown_term(tab: BrowserTab) -> Term {
+  Term {
+    ends_on: date(tab.value(last_day)),
+    extensions: List.filled_by(
+      tab.count(css(".extension")),
+      i => tab.value("Extension {i + 1}, in months").to_int() else panic("that's a number"),
+    ),
+  }
+}
+
+// A colleague's step that's refused does nothing.
+fn expect_no_dates_are_dropped_unsaid(steps: [Step]) {
+  (us, ids) = paper_plan()
+  address = "/contracts/{ids.anns}/edit"
+  tab = us.ann.open_tab(address)
+  var typed: Term? = none, untouched = shown_term(tab)
+  for step in steps {
+    was = us.ann.send(Server.contracts.one(ids.anns))
+    match step {
+      :type_dates(change) => {
+        if typed is none { untouched = shown_term(tab) }
+        enter(tab, term_after(change))
+        tab.type(last_day, "{term_after(change).ends_on}")  // The cursor is left there.
+        typed = if term_after(change) == untouched { none } else { term_after(change) }
+      }
+      :save_theirs(change) => {
+        theirs = Edit.of(was.details, Details { ..was.details, term: term_after(change) })
+        _ = us.ann.send(Server.contracts.update(ids.anns, theirs))
+      }
+      :mark => _ = us.ann.post_call(Server.contracts.extend(Seen.of(was.terms)))
+      :undo => if was.marked is some(marked) {
+        us.ann.send(Server.contracts.undo_mark(Seen.of(marked)))
+      }
+      :hear => wait(20s)
+    }
+  }
+
+  wait(20s)
+  tab.press_in("Supplier", "enter")
+  if tab.address() != address {
+    expect typed is none or typed == terms_seen(us.ann, ids.anns).value.term
+    return
+  }
+
+  // It's stopped only once, and then saves what it shows.
+  expect tab.has_text(css("form"), "while you were editing")
+  while tab.is_visible("Keep mine") { tab.click("Keep mine") }
+  shown = shown_term(tab)
+  tab.click("Save")
+  expect tab.address() != address and terms_seen(us.ann, ids.anns).value.term == shown
+}
+
+test "whatever a colleague does, Save saves the dates that were typed, or stops once and says why" (
+  steps: [Step; 8],
+) {
+  set_time_limit(120s)
+  play(() => expect_no_dates_are_dropped_unsaid(steps))
+}
+
+test "no dates are dropped unsaid when the saved ones change and change back" {
+  set_time_limit(120s)
+  mine = Step.type_dates(Change.all[each(0..Change.all.size)])
+  (away, back) =
+    each((Step.mark, Step.undo), (Step.save_theirs(:move_last_day), Step.save_theirs(:nothing)))
+  steps: List<Step> = each([mine, away, :hear, back], [away, :hear, mine, back])
+  play(() => expect_no_dates_are_dropped_unsaid(steps))
+}
+
+test "a last day that has been replaced doesn't stay on show under the cursor" {
+  play(() => {
+    (us, ids) = paper_plan()
+    tab = us.ann.open_tab("/contracts/{ids.anns}/edit")
+    tab.type(last_day, "2027-07-31")
+    us.mark(ids.anns)
+    wait(20s)
+    expect shown_term(tab) == Term { ends_on: date("2028-06-30"), extensions: [6] }
+  })
+}
+
+test "a mark and its undo don't stop a Save that leaves the dates alone" {
+  play(() => {
+    (us, ids) = paper_plan()
+    tab = us.ann.open_tab("/contracts/{ids.anns}/edit")
+    tab.type("Private note", "Often late")
+    us.mark(ids.anns)
+    wait(20s)
+    us.ann.send(Server.contracts.undo_mark(mark_seen(us.ann, ids.anns)))
+    wait(20s)
+    tab.click("Save")
+    expect tab.address() == "/contracts/{ids.anns}" and tab.is_visible("Often late")
   })
 }
 
