@@ -22,6 +22,7 @@ Contracts and plans:
 - No contract is committed to two plans.
 - Moving the joint start clears every commitment to that plan.
 - A commitment goes only when its department's buyer withdraws it, or its plan is moved or deleted.
+- Save never drops dates that a buyer typed without telling them.
 - Editing a contract never drops its commitment, and nor does undoing a mark.
 - Undoing a “Mark as extended” gives back exactly the last day and the extensions that the contract had before that mark, and changes nothing else about it.
 - A contract has *handed over* when it's committed, its plan has begun, and its saved last day is the day before the start. It then stays committed, to the same start, until its plan is deleted.
@@ -65,7 +66,7 @@ Notice:
 - “Add a contract” names the department that it was begun for, even if that's then renamed. If its buyer no longer buys for that one, it says so and is refused, and she keeps her typing.
 - What's typed in “Add a contract” stays on the device, with its department, until it's added, canceled or discarded, or its buyer signs out. Opening the form again brings it back.
 - A press that would remove a contract, or withdraw or clear a commitment, is refused if that contract has been edited, or that commitment made again, since the screen showed it.
-- If a colleague changes a contract's last day or extensions while its edit form is open, the form takes both from them, and stops the next Save once. The notice is merged by itself, like any other field.
+- If a colleague changes a contract's last day or extensions while its edit form is open, the form takes both from them, and stops the next Save once. If that replaces dates that were typed, it says so at once, and stops that Save even if the change has since been undone. The notice is merged by itself, like any other field.
 - A committed contract can't be removed, and its category, value and dates can't be edited. The extensions that it needs can be marked as taken, and its latest mark can be undone, even if that came before the commitment. Its screen offers neither Remove nor any other extension, and tells its buyers to withdraw it first. Once it has handed over, no screen or refusal advises that.
 - The line beside Commit or Withdraw is shown whole, however narrow the screen.
 - A department or a category can't be given a name that differs from another's only in case, spacing or invisible characters.

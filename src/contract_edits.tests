@@ -163,9 +163,11 @@ fn expect_no_dates_are_dropped_unsaid(steps: [Step]) {
   }
 
   // It's stopped only once, and then saves what it shows.
-  expect tab.has_text(css("form"), "while you were editing")
-  while tab.is_visible("Keep mine") { tab.click("Keep mine") }
+  expect tab.has_text(css("body"), "That wasn't saved")
+  if tab.count("Keep mine") > 1 { tab.click(css(".field-pairs button", text: "Keep mine")) }
+  if tab.is_visible("Keep mine") { tab.click("Keep mine") }
   shown = shown_term(tab)
+  expect typed is none or typed == shown or tab.has_text(css("form"), "The dates changed")
   tab.click("Save")
   expect tab.address() != address and terms_seen(us.ann, ids.anns).value.term == shown
 }

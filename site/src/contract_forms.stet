@@ -1,4 +1,5 @@
 // The screens on which a buyer enters or edits a contract.
+import calls { Edit }
 import drafts
 import editing { Draft }
 import icons { Icon }
@@ -80,17 +81,40 @@ view NewContractScreen() at "/contracts/new" in Shell {
 view EditContractScreen(id: Text) at "/contracts/{id}/edit" in Shell {
   live choices = await Server.categories.list()
   live contract = await Server.contracts.one(id)
-  live saved_dates = (@contract.details.term.ends_on, @contract.details.term.extensions)
+  live saved_dates = Term { ..@contract.details.term, notice_days: 0 }
   var draft = Draft.of(@contract.details)
+  var untouched_dates = @saved_dates  // what the draft has, unless others have been typed
+  var replacements = 0
+  var must_stop = false
 
   // The form would merge someone else's last day with these extensions, or the reverse. But the
   // extensions are counted from that day, so their change replaces both.
   task follow_saved_dates {
     restart on @saved_dates
 
-    (ends_on, extensions) = @saved_dates
-    @draft.term.ends_on.set(ends_on)
-    @draft.term.extensions.set(extensions)
+    typed = typed_dates(@draft.term)
+    if typed == @saved_dates { return }
+    if typed != @untouched_dates {
+      @replacements += 1
+      @must_stop = true
+    }
+
+    @draft.term.ends_on.set(@saved_dates.ends_on)
+    @draft.term.extensions.set(@saved_dates.extensions)
+    @untouched_dates = @saved_dates
+  }
+
+  // The form stops a Save by itself after a colleague's change, but not if that has been undone.
+  fn save(is_stopped: Bool, change: Edit<Details>) {
+    if is_stopped { fail calls.invalid("That wasn't saved. Check the dates, and save again.") }
+    await Server.contracts.update(id, change) catch refusal {
+      // If their change came with this refusal, then this is the one stop that it needs.
+      await next_draw()
+      @must_stop = false
+      fail refusal
+    }
+
+    router.push("/contracts/{id}")
   }
 
   <title>"Edit {@contract.details.title}"</title>
@@ -100,12 +124,13 @@ view EditContractScreen(id: Text) at "/contracts/{id}/edit" in Shell {
     key={id}
     on.submit={
       fill_blank_notice(edit @draft)
-      await Server.contracts.update(id, form)
-      router.push("/contracts/{id}")
+      is_stopped = @must_stop
+      @must_stop = false
+      await save(is_stopped, form)
     }
   >
     <h1>"Edit contract"</h1>
-    <ContractFields draft={edit @draft} choices={@choices}/>
+    <ContractFields draft={edit @draft} choices={@choices} replacements={@replacements}/>
     <FormButtons accept="Save" on.cancel={router.push("/contracts/{id}")}/>
   </form>
 }
@@ -115,7 +140,9 @@ fn fill_blank_notice(edit draft: Draft<Details>) {
   if draft.term.notice_days.text().is_blank() { draft.term.notice_days.set(0) }
 }
 
-view ContractFields(edit draft: Draft<Details>, choices: List<Named>?) {
+// `replacements` counts the times that typed dates have given way to saved ones. Their fields are
+// then drawn afresh, since one that has the cursor would go on showing what was typed.
+view ContractFields(edit draft: Draft<Details>, choices: List<Named>?, replacements: Int = 0) {
   <Field label="Name" value={edit @draft.title} required/>
   <div class="field-pairs">
     <Field label="Supplier" value={edit @draft.supplier} required/>
@@ -138,9 +165,14 @@ view ContractFields(edit draft: Draft<Details>, choices: List<Named>?) {
       inputmode="numeric"
       required
     />
-    <Field label="Last day, as it stands" type="date" value={edit @draft.term.ends_on} required/>
+    <Field key={replacements} label="Last day, as it stands" type="date" value={edit @draft.term.ends_on} required/>
   </div>
-  <ExtensionFields draft={edit @draft.term}/>
+  if replacements > 0 {
+    <p class="alert warning" role="alert">
+      "The dates changed while you were editing, so the saved ones have replaced those that you typed."
+    </p>
+  }
+  <ExtensionFields key={replacements} draft={edit @draft.term}/>
   <Field
     label="Notice of each extension, in days"
     value={edit @draft.term.notice_days}
