@@ -1,8 +1,14 @@
 // Whether long names and large figures stay in view.
 import calls { Edit }
 import test_tabs { BrowserTab, css }
-import server/scenarios
-import ./agency { Agency, PaperIds, notice_plan, offer_seen }
+import server/scenarios { TestClient, wait }
+import ../share/calendar { month_of }
+import ../share/term
+import ./agency { Agency, PaperIds, adding, notice_plan, offer_seen, open_agency, terms_seen }
+import ./categories
+import ./contracts { Details }
+import ./people { invited, reassign, Position }
+import ./plans
 import ./commitments
 import ./departments
 import ./main { play }
@@ -88,5 +94,144 @@ test "on a wide screen, a plan's deadlines are in view beside long names" {
       expect column(tab, "Deadline").has("Apr 1, 2027")
       expect not tab.overflows_horizontally(css("html, :has(> table)"))
     }
+  })
+}
+
+// Everything in this agency has one name, and each contract is as large as one can be.
+data Extremes {
+  us: Agency,
+  buyer: TestClient,
+  admin: TestClient,
+  plan: Text,
+  other_plan: Text,
+  committed: Text,
+  free: Text,
+}
+
+fn open_extremes(name: Str) -> Extremes {
+  us = open_agency()
+  _ = us.admin.send(Server.departments.rename(us.health, Edit.of("Health", name)))
+  _ = us.pat.send(Server.categories.rename(us.paper, Edit.of("Paper", name)))
+  (buyer, _) = invited("cy", department_id: us.health, shown_as: name)
+  (admin, _) = invited("w".repeat(60), :admin, shown_as: name)
+  longest: term.Extensions = List.filled(term.max_extensions, 120)
+  details = Details {
+    ..us.paper_contract(name, 100_000_000_000, "2027-06-30", longest, notice_days: 100),
+    supplier: name,
+    note: name.repeat(20),
+  }
+
+  start = month_of(details.term.latest_end()) + 1
+  plan = us.pat.send(Server.plans.add(name, us.paper, start))
+  other_plan = us.pat.send(Server.plans.add(name, us.paper, start))
+
+  // Together these come to over a trillion.
+  ids = List.filled_by(12, _ => us.add_anns(details))
+  buyer.send(Server.commitments.commit(offer_seen(buyer, plan, ids[0])))
+  us.mark(ids[1])
+  Extremes { us, buyer, admin, plan, other_plan, committed: ids[0], free: ids[1] }
+}
+
+// These may hold more than they show: the names in the top bar, fields, and words that are only for
+// screen readers. So may a table's frame, which scrolls.
+const may_be_cut = ".who *, input, select, .sr-only, .sr-only *, thead, :has(> table)"
+
+fn expect_nothing_cut_off(tab: BrowserTab) {
+  for width in [320, 390, 600, 769, 1000, 1280, 1920] {
+    tab.resize(width, 800)
+    expect not tab.overflows_horizontally(css("html"))
+    expect not tab.overflows_horizontally(css("body *:not({may_be_cut})"))
+    expect is_in_view(tab, css("nav a, .account-menu, dialog[open] :is(h2, button)"), width)
+
+    // A figure that's split over two lines could be read as two.
+    if tab.count(css(".stats")) > 0 { expect_whole_stats(tab) }
+    if width >= 1280 and tab.count(css("table")) > 0 {
+      expect not tab.overflows_horizontally(css(":has(> table)"))
+    }
+  }
+}
+
+fn longest_name() -> Text {
+  each("W".repeat(100), "Wide words ".repeat(9), "漢".repeat(100))
+}
+
+test "no name or value widens a buyer's screen, or is cut off on it" {
+  set_time_limit(120s)
+  name = longest_name()
+  play(() => {
+    world = open_extremes(name)
+    tab = world.buyer.open_tab("/")
+    for address in [
+      "/",
+      "/contracts",
+      "/due",
+      "/plans/{world.plan}",
+      "/plans/{world.other_plan}",
+      "/contracts/{world.committed}",
+      "/contracts/{world.committed}/edit",
+      "/contracts/{world.free}",
+      "/contracts/new",
+    ] {
+      tab.visit(address)
+      expect_nothing_cut_off(tab)
+    }
+
+    reassign(world.us.admin, "cy", Position { department_id: world.us.justice })
+    wait(20s)
+    expect tab.has_text(css(".alert"), "You no longer buy for")
+    expect_nothing_cut_off(tab)
+  })
+}
+
+test "no name or value widens a planner's or an admin's screen, or is cut off on it" {
+  set_time_limit(120s)
+  name = longest_name()
+  play(() => {
+    world = open_extremes(name)
+    tab = world.admin.open_tab("/")
+    for address in [
+      "/",
+      "/contracts",
+      "/due",
+      "/plans/{world.plan}?month=2027-09",
+      "/plans/new?category={world.us.paper}",
+      "/categories",
+      "/departments",
+      "/people",
+    ] {
+      tab.visit(address)
+      expect_nothing_cut_off(tab)
+    }
+  })
+}
+
+test "no name pushes a question, its buttons or a refusal out of view" {
+  set_time_limit(120s)
+  name = "W".repeat(100)
+  play(() => {
+    world = open_extremes(name)
+    (buyer, admin) = (world.buyer.open_tab("/"), world.admin.open_tab("/"))
+    (contract, plan) = ("/contracts/{world.free}", "/plans/{world.plan}?month=2027-09")
+    openings: List<(BrowserTab, Text, List<Text>)> = [
+      (buyer, contract, ["Mark as extended: {name}"]),
+      (buyer, contract, ["Remove"]),
+      (admin, plan, ["Move the start to September 2027"]),
+      (admin, plan, ["More actions", "Rename"]),
+      (admin, plan, ["More actions", "Delete"]),
+      (admin, "/departments", ["Remove {name}", "Remove"]),
+      (admin, "/people", ["Invite someone"]),
+      (admin, "/people", ["Manage cy@example.com", "Change role or department"]),
+    ]
+    for (tab, address, buttons) in openings {
+      tab.visit(address)
+      for button in buttons { tab.click(button) }
+      expect_nothing_cut_off(tab)
+    }
+
+    buyer.visit("/contracts/{world.committed}/edit")
+    buyer.type("Yearly value, in dollars", "1")
+    buyer.click("Save")
+    expect buyer.has_text(css(".form-error"), name)
+    expect_nothing_cut_off(buyer)
   })
 }
