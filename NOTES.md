@@ -68,7 +68,7 @@ Notice:
 - A press that would remove a contract, or withdraw or clear a commitment, is refused if that contract has been edited, or that commitment made again, since the screen showed it.
 - If a colleague changes a contract's last day or extensions while its edit form is open, the form takes both from them, and stops the next Save once. If that replaces dates that were typed, it says so at once, and stops that Save even if the change has since been undone. The notice is merged by itself, like any other field.
 - A committed contract can't be removed, and its category, value and dates can't be edited. The extensions that it needs can be marked as taken, and its latest mark can be undone, even if that came before the commitment. Its screen offers neither Remove nor any other extension, and tells its buyers to withdraw it first. Once it has handed over, no screen or refusal advises that.
-- The line beside Commit or Withdraw is shown whole, however narrow the screen.
+- From 320 pixels up, no name or value widens the page, and every figure is shown whole, as is the line beside Commit or Withdraw. Names wrap, and only the top bar or a field shortens one. From 1,280 pixels up, no table scrolls sideways.
 - A department or a category can't be given a name that differs from another's only in case, spacing or invisible characters.
 - A department that has buyers or contracts can't be removed, and nor can a category that has contracts or a plan.
 - A contract is entered with a last day from 2000 to 2099. Its extensions can take it later than that.

@@ -1,6 +1,6 @@
 // Whether long names and large figures stay in view.
 import calls { Edit }
-import test_tabs { BrowserTab, css }
+import test_tabs { BrowserTab, css, open_blank_tab }
 import server/scenarios { TestClient, wait }
 import ../share/calendar { month_of }
 import ../share/term
@@ -61,10 +61,11 @@ test "on a phone, a department's long name leaves the menu and Mark's question i
 fn expect_whole_stats(tab: BrowserTab) {
   expect not tab.overflows_horizontally(css("html, .stats, .stats *"))
 
-  // Each is on one line, and clear of the others.
-  boxes = tab.bounding_boxes(css(".stats dt + dd"))
+  // Each is clear of the others, and an amount is on one line.
+  (figures, boxes) = (stats(tab), tab.bounding_boxes(css(".stats dt + dd")))
   for i, box in boxes {
-    expect box.height == boxes[0].height and not boxes[..i].any(other => other.overlaps(box))
+    expect not boxes[..i].any(other => other.overlaps(box))
+    expect box.height < 48.0 or not figures[i].starts_with("$")
   }
 }
 
@@ -132,16 +133,20 @@ fn open_extremes(name: Str) -> Extremes {
   Extremes { us, buyer, admin, plan, other_plan, committed: ids[0], free: ids[1] }
 }
 
-// These may hold more than they show: the names in the top bar, fields, and words that are only for
-// screen readers. So may a table's frame, which scrolls.
-const may_be_cut = ".who *, input, select, .sr-only, .sr-only *, thead, :has(> table)"
+// Whatever holds text, apart from the top bar, which may shorten a name.
+const text_holders = """
+  :is(main, dialog, #notices) :is(h1, h2, p, a, button, small, strong, span, dt, dd, li, td, label)
+  """
+
+// None of these has a name or a figure. On a card, an icon's button is meant to overhang its cell.
+const exempt = ".sr-only, th *, td:has(> .icon)"
 
 fn expect_nothing_cut_off(tab: BrowserTab) {
   for width in [320, 390, 600, 769, 1000, 1280, 1920] {
     tab.resize(width, 800)
     expect not tab.overflows_horizontally(css("html"))
-    expect not tab.overflows_horizontally(css("body *:not({may_be_cut})"))
-    expect is_in_view(tab, css("nav a, .account-menu, dialog[open] :is(h2, button)"), width)
+    expect not tab.overflows_horizontally(css("{text_holders}:not({exempt})"))
+    expect is_in_view(tab, css(".brand, nav a, .account-menu, dialog[open] :is(h2, button)"), width)
 
     // A figure that's split over two lines could be read as two.
     if tab.count(css(".stats")) > 0 { expect_whole_stats(tab) }
@@ -151,16 +156,27 @@ fn expect_nothing_cut_off(tab: BrowserTab) {
   }
 }
 
-fn longest_name() -> Text {
-  each("W".repeat(100), "Wide words ".repeat(9), "漢".repeat(100))
+// Returns a name, and whether to use a touch screen, on which the controls are larger.
+fn hard_case() -> (Text, Bool) {
+  each(
+    ("W".repeat(100), true),
+    ("W".repeat(100), false),
+    ("Wide words ".repeat(9), true),
+    ("漢".repeat(100), false),
+  )
+}
+
+fn open_on_device(person: TestClient, has_touch: Bool) -> BrowserTab {
+  if has_touch { open_blank_tab(browser: "device").add_touch_screen() }
+  person.open_tab("/", browser: "device")
 }
 
 test "no name or value widens a buyer's screen, or is cut off on it" {
   set_time_limit(120s)
-  name = longest_name()
+  (name, has_touch) = hard_case()
   play(() => {
     world = open_extremes(name)
-    tab = world.buyer.open_tab("/")
+    tab = open_on_device(world.buyer, has_touch)
     for address in [
       "/",
       "/contracts",
@@ -185,10 +201,10 @@ test "no name or value widens a buyer's screen, or is cut off on it" {
 
 test "no name or value widens a planner's or an admin's screen, or is cut off on it" {
   set_time_limit(120s)
-  name = longest_name()
+  (name, has_touch) = hard_case()
   play(() => {
     world = open_extremes(name)
-    tab = world.admin.open_tab("/")
+    tab = open_on_device(world.admin, has_touch)
     for address in [
       "/",
       "/contracts",
@@ -212,6 +228,7 @@ test "no name pushes a question, its buttons or a refusal out of view" {
     world = open_extremes(name)
     (buyer, admin) = (world.buyer.open_tab("/"), world.admin.open_tab("/"))
     (contract, plan) = ("/contracts/{world.free}", "/plans/{world.plan}?month=2027-09")
+    filter = css("button:not(th *)", text: "Department")
     openings: List<(BrowserTab, Text, List<Text>)> = [
       (buyer, contract, ["Mark as extended: {name}"]),
       (buyer, contract, ["Remove"]),
@@ -219,6 +236,8 @@ test "no name pushes a question, its buttons or a refusal out of view" {
       (admin, plan, ["More actions", "Rename"]),
       (admin, plan, ["More actions", "Delete"]),
       (admin, "/departments", ["Remove {name}", "Remove"]),
+      (admin, "/contracts", [filter, css(":popover-open label", showing: name)]),
+      (admin, plan, [filter, css(":popover-open label", showing: name)]),
       (admin, "/people", ["Invite someone"]),
       (admin, "/people", ["Manage cy@example.com", "Change role or department"]),
     ]

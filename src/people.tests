@@ -10,10 +10,20 @@ import ./reset
 import ./roles { Role }
 
 // Returns someone whom the admin has invited, and their account's id.
-pub fn invited(name: Str, role: Role = :buyer, department_id: Text? = none, shown_as: Text? = none) -> (TestClient, Text) {
+pub fn invited(
+  name: Str,
+  role: Role = :buyer,
+  department_id: Text? = none,
+  shown_as: Text? = none,
+) -> (TestClient, Text) {
   (admin, since) = (signed_in("admin"), checkpoint())
   position = Position { role, department_id }
-  admin.send(Server.people.invite(Invitation { name: shown_as else name, email: "{name}@example.com", position }))
+  admin.send(Server.people.invite(Invitation {
+    name: shown_as else name,
+    email: "{name}@example.com",
+    position,
+  }))
+
   anonymous().send(Server.reset.set_password(mailed_code(name, since), "a-password"))
   (signed_in(name), id_of(admin, name))
 }

@@ -49,13 +49,16 @@ view CategoriesScreen() at "/categories" in Shell {
   />
 }
 
+// A table that isn't paged cuts a cell short to fit its column. This has room for a quadrillion.
+const amount_width = 190
+
 view CategoryTable(rows: List<CategoryRow>, may_plan: Bool) {
   live columns = [
-    data_table.column("category.name", "Category"),
+    data_table.column("category.name", "Category", cell_class: "wrap"),
     data_table.column("count", "Contracts"),
-    data_table.column("spent", "Spent a year"),
+    data_table.column("spent", "Spent a year", width: amount_width),
     data_table.column("best_start", "Best month for a new plan"),
-    data_table.column("best_total", "Free to join then"),
+    data_table.column("best_total", "Free to join then", width: amount_width),
     data_table.actions_column("Actions", width: 170),
   ]
   live table = data_table.table(rows, row => row.category.id, @columns, is_paged: false)

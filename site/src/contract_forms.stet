@@ -106,7 +106,10 @@ view EditContractScreen(id: Text) at "/contracts/{id}/edit" in Shell {
 
   // The form stops a Save by itself after a colleague's change, but not if that has been undone.
   fn save(is_stopped: Bool, change: Edit<Details>) {
-    if is_stopped { fail calls.invalid("That wasn't saved. Check the dates, and save again.") }
+    if is_stopped {
+      fail calls.invalid("That wasn't saved. Check the dates, and save again.")
+    }
+
     await Server.contracts.update(id, change) catch refusal {
       // If their change came with this refusal, then this is the one stop that it needs.
       await next_draw()
@@ -165,7 +168,13 @@ view ContractFields(edit draft: Draft<Details>, choices: List<Named>?, replaceme
       inputmode="numeric"
       required
     />
-    <Field key={replacements} label="Last day, as it stands" type="date" value={edit @draft.term.ends_on} required/>
+    <Field
+      key={replacements}
+      label="Last day, as it stands"
+      type="date"
+      value={edit @draft.term.ends_on}
+      required
+    />
   </div>
   if replacements > 0 {
     <p class="alert warning" role="alert">

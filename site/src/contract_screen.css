@@ -1,3 +1,3 @@
-.list .needed { color: var(--foreground); font-weight: 600; overflow-wrap: anywhere }
+.list .needed { color: var(--foreground); font-weight: 600 }
 
 .possible-ends > li > .row { flex: 0 1 auto }

@@ -62,11 +62,11 @@ view ContractsScreen(edit all: Bool = false) at "/contracts" in Shell {
 view ContractTable(rows: List<ContractRow>, today: Date) {
   live columns = [
     data_table.column("title", "Contract", cell_class: "wrap", also_shows: ["supplier"]),
-    data_table.column("department", "Department", filter: true),
-    data_table.column("category", "Category", filter: true),
+    data_table.column("department", "Department", filter: true, cell_class: "wrap"),
+    data_table.column("category", "Category", filter: true, cell_class: "wrap"),
     data_table.column("yearly_value", "Yearly value"),
     data_table.column("ends_on", "Ends"),
-    data_table.column("extensions", "Extensions", sortable: false),
+    data_table.column("extensions", "Extensions", sortable: false, cell_class: "wrap"),
     data_table.column("latest_end", "Latest end"),
   ]
   live table = data_table.table(rows, row => row.id, @columns, default_sort: "ends_on")

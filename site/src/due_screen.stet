@@ -46,7 +46,11 @@ view DueTable(found: Due, is_buyer: Bool) {
         "title" => {
           <div class="two-lines">
             <a href="/contracts/{row.terms.id}">{row.title}</a>
-            <small>"{row.department} · {words.money(row.terms.yearly_value)} a year"</small>
+            <small>
+              "{row.department} · "
+              <span class="amount">{words.money(row.terms.yearly_value)}</span>
+              " a year"
+            </small>
           </div>
         }
         "deadline" => <Deadline day={row.deadline} today={found.today}/>

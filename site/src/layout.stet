@@ -83,7 +83,7 @@ view AccountMenu(me: Me) {
       view label() {
         <Avatar name={me.name}/>
         <span class="who">
-          {me.name}
+          <span>{me.name}</span>
           <small>
             if me.department is some(department) {
               "Buyer for {department.name}"

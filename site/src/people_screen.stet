@@ -32,10 +32,10 @@ view PeopleScreen() at "/people" in Shell {
   live everyone = await Server.people.list()
   live choices = await Server.departments.list()
   live columns = [
-    data_table.column("person.name", "Name"),
-    data_table.column("person.email", "Email"),
+    data_table.column("person.name", "Name", cell_class: "wrap"),
+    data_table.column("person.email", "Email", cell_class: "wrap"),
     data_table.column("role", "Role", filter: true),
-    data_table.column("department", "Buys for"),
+    data_table.column("department", "Buys for", cell_class: "wrap"),
     data_table.column("status", "Status"),
     data_table.actions_column("Actions"),
   ]

@@ -38,12 +38,12 @@ fn row_for(plan: Plan, candidate: Candidate, start: Month) -> FitRow {
 
 pub view PlanTable(plan: Plan, start: Month) {
   live columns = [
-    data_table.column("department", "Department", filter: true),
-    data_table.column("title", "Contract"),
+    data_table.column("department", "Department", filter: true, cell_class: "wrap"),
+    data_table.column("title", "Contract", cell_class: "wrap"),
     data_table.column("yearly_value", "Yearly value"),
     data_table.column("ends_on", "Ends"),
     data_table.column("status", "Status", filter: true),
-    data_table.column("reason", "Details", sortable: false),
+    data_table.column("reason", "Details", sortable: false, cell_class: "wrap"),
     data_table.column("deadline", "Deadline"),
   ]
   live rows = plan.candidates.map(it => row_for(plan, it, start))
