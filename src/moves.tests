@@ -1,0 +1,101 @@
+// What happens to a move when its month's amount changes while the question is open.
+import calls { Edit }
+import test_tabs { BrowserTab, css }
+import server/scenarios { wait }
+import ../share/calendar { month }
+import ./account { signed_in }
+import ./agency { Agency, PaperIds, notice_plan, offer_seen, status_seen }
+import ./commitments
+import ./contracts { Details }
+import ./main { play }
+import ./plan_screen { stats }
+
+with scenarios, test_tabs
+
+fn amount(tab: BrowserTab) -> Text { copy tab.texts(css(".outcome strong"))[0] }
+
+fn was_told(tab: BrowserTab) -> Bool {
+  tab.has_text(css("body"), "no longer brings the amount that you saw")
+}
+
+test "a move is refused if a mark has emptied its month, and goes through when it's pressed afresh" {
+  has_page_heard = each(true, false)
+  play(() => {
+    (us, ids) = notice_plan()
+    us.commit_anns(ids)
+    tab = us.pat.open_tab("/plans/{ids.plan}?month=2027-07")
+    expect amount(tab) == "$400,000 a year"
+    tab.click("Move the start to July 2027")
+    us.mark(ids.anns)
+    if has_page_heard { wait(20s) }
+    tab.click("Move it")
+    expect stats(tab)[0] == "July 2028" and stats(tab)[2] == "$400,000"
+    expect was_told(tab) and amount(tab) == "$0 a year"
+
+    tab.click("Move the start to July 2027")
+    tab.click("Move it")
+    expect stats(tab)[0] == "July 2027" and us.committed_to(ids.plan).is_empty()
+  })
+}
+
+// Court forms is committed, and the planner has been asked whether to move to January 2029.
+fn ask_to_move(us: Agency, ids: PaperIds) -> BrowserTab {
+  us.bo.send(Server.commitments.commit(offer_seen(us.bo, ids.plan, ids.bos)))
+  tab = us.pat.open_tab("/plans/{ids.plan}?month=2029-01")
+  expect amount(tab) == "$600,000 a year"
+  tab.click("Move the start to January 2029")
+  tab
+}
+
+fn expect_answer(us: Agency, ids: PaperIds, tab: BrowserTab, is_accepted: Bool) {
+  tab.click("Move it")
+  status = status_seen(us.pat, ids.plan).value
+  expect status.start == month(if is_accepted { "2029-01" } else { "2028-07" })
+  expect status.committed.is_empty() == is_accepted and was_told(tab) != is_accepted
+}
+
+// Has someone edit the contract that their department's list begins with. It may be refused.
+fn edit_own(name: Str, change: fn(Details) -> Details) {
+  buyer = signed_in(name)
+  own = buyer.send(Server.contracts.list()).first_where(it => it.is_own) else return
+  _ = buyer.post_call(
+    Server.contracts.update(own.terms.id, Edit.of(own.details, change(own.details)))
+  )
+}
+
+test "a move is refused whether its month now brings less or more" {
+  yearly_value = each(150_000, 250_000)
+  play(() => {
+    (us, ids) = notice_plan()
+    tab = ask_to_move(us, ids)
+    edit_own("eve", was => Details { ..was, yearly_value })
+    expect_answer(us, ids, tab, false)
+  })
+}
+
+test "a move is refused if an extension lapses at midnight, while the question is open" {
+  play(() => {
+    (agency, ids) = notice_plan()
+    us = agency.on_last_night("2027-04-01")
+    tab = ask_to_move(us, ids)
+    wait(90s)
+    expect_answer(us, ids, tab, false)
+    expect amount(tab) == "$200,000 a year"
+  })
+}
+
+test "a mark or a rewording that leaves the amount alone doesn't stop a move" {
+  (change, has_page_heard) = (each("mark", "name", "note"), each(true, false))
+  play(() => {
+    (us, ids) = notice_plan()
+    tab = ask_to_move(us, ids)
+    match change {
+      "mark" => us.mark(ids.anns)
+      "name" => edit_own("bo", was => Details { ..was, title: "Forms" })
+      else => edit_own("bo", was => Details { ..was, note: "Often late" })
+    }
+
+    if has_page_heard { wait(20s) }
+    expect_answer(us, ids, tab, true)
+  })
+}
