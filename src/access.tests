@@ -111,7 +111,9 @@ fn try_planning(us: Agency, plan_id: Str, outsiders: [TestClient], guess: Str) {
     }
 
     for (status, start) in [(gone, ahead), (behind, ahead), (seen, begun), (seen, ahead)] {
-      _ = outsider.post_call(Server.plans.move_start(status, start))
+      for amount in [1, 400_000] {
+        _ = outsider.post_call(Server.plans.move_start(status, start, amount))
+      }
     }
   }
 

@@ -2,7 +2,7 @@
 import calls { Edit, ExportCall, Seen }
 import time
 import server/scenarios { TestClient }
-import ../share/calendar { date, month }
+import ../share/calendar { Month, date, month }
 import ../share/spending { Terms }
 import ../share/term { Extensions, NoticeDays, Term }
 import ./account { signed_in }
@@ -191,9 +191,18 @@ pub fn Agency.mark(self, contract_id: Str) {
   @ann.send(Server.contracts.extend(terms_seen(@ann, contract_id)))
 }
 
-pub fn Agency.move(self, plan_id: Str, start: Str) {
-  @pat.send(Server.plans.move_start(status_seen(@pat, plan_id), month(start)))
+// Returns the call that a planner's screen would make now.
+pub fn Agency.moving(self, plan_id: Str, start: Month) -> ExportCall<()> {
+  plan = @pat.send(Server.plans.one(plan_id))
+  available = plan.candidates.filter(it => it.standing is not :elsewhere(_)).map(it => it.terms)
+  Server.plans.move_start(
+    Seen.of(plan.status),
+    start,
+    spending.joined_at(available, start, plan.today),
+  )
 }
+
+pub fn Agency.move(self, plan_id: Str, start: Str) { @pat.send(@moving(plan_id, month(start))) }
 
 pub fn Agency.committed_to(self, plan_id: Str) -> List<Text> {
   status_seen(@pat, plan_id).value.committed

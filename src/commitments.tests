@@ -71,7 +71,7 @@ test "when a buyer commits just as the planner moves the start, exactly one of t
   play(() => {
     (us, ids) = paper_plan()
     committing = Server.commitments.commit(offer_seen(us.ann, ids.plan, ids.anns))
-    moving = Server.plans.move_start(status_seen(us.pat, ids.plan), month("2029-01"))
+    moving = us.moving(ids.plan, month("2029-01"))
     replies = simulate(only: [], () => tasks.map_index(2, i => {
       if i == 0 { us.ann.post_call(committing) } else { us.pat.post_call(moving) }
     }))

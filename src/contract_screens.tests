@@ -135,8 +135,7 @@ test "a contract's screen agrees with its plan's" (needs_extension: Bool, steps:
         :commit => _ = us.ann.post_call(Server.commitments.commit(offer))
         :withdraw => _ = us.ann.post_call(Server.commitments.withdraw(offer))
         :extend => _ = us.ann.post_call(Server.contracts.extend(terms_seen(us.ann, ids.anns)))
-        :move => _ =
-          us.pat.post_call(Server.plans.move_start(status_seen(us.pat, ids.plan), this_month + 1))
+        :move => _ = us.pat.post_call(us.moving(ids.plan, this_month + 1))
         :rename => {
           title = us.pat.send(Server.plans.one(ids.plan)).title
           _ = us.pat.send(Server.plans.rename(ids.plan, Edit.of(title, "{title} II")))

@@ -29,7 +29,7 @@ test "a withdrawal and a move are refused with the reason, whether the screen is
     }
 
     for status in [old_status, status_seen(us.pat, ids.plan)] {
-      expect us.pat.send(Server.plans.move_start(status, month("2028-01"))) fails e
+      expect us.pat.send(Server.plans.move_start(status, month("2028-01"), 0)) fails e
         and e.message == no_move
     }
 
@@ -43,7 +43,7 @@ test "marking an overdue contract as extended hands it over, even for a screen t
     (offer, status) = (offer_seen(us.ann, ids.plan, ids.anns), status_seen(us.pat, ids.plan))
     us.ann.send(Server.contracts.extend(terms_seen(us.ann, ids.anns)))
     expect us.ann.send(Server.commitments.withdraw(offer)) fails e and e.message == no_withdrawal
-    expect us.pat.send(Server.plans.move_start(status, month("2028-01"))) fails e
+    expect us.pat.send(Server.plans.move_start(status, month("2028-01"), 0)) fails e
       and e.message == no_move
     expect us.pat.send(Server.plans.remove(status)) fails e and e.code == "changed_elsewhere"
     expect us.committed_to(ids.plan) == [ids.anns]
@@ -88,7 +88,7 @@ test "a plan that has begun with no handover can be moved, even from a screen th
     agency.ann.send(Server.commitments.withdraw(offer_seen(agency.ann, ids.plan, ids.anns)))
     status = status_seen(agency.pat, ids.plan)
     us = agency.on_day("2027-04-01")
-    us.pat.send(Server.plans.move_start(status, month("2028-01")))
+    us.pat.send(Server.plans.move_start(status, month("2028-01"), 500_000))
     expect status_seen(us.pat, ids.plan).value.start == month("2028-01")
   })
 }
@@ -98,7 +98,7 @@ test "when a late extension, a withdrawal and a move arrive together, a handover
     (us, ids) = overdue_plan()
     extending = Server.contracts.extend(terms_seen(us.ann, ids.anns))
     withdrawing = Server.commitments.withdraw(offer_seen(us.ann, ids.plan, ids.anns))
-    moving = Server.plans.move_start(status_seen(us.pat, ids.plan), month("2028-01"))
+    moving = us.moving(ids.plan, month("2028-01"))
     replies = simulate(only: [], () => tasks.map_index(3, i => match i {
       0 => us.ann.post_call(extending)
       1 => us.ann.post_call(withdrawing)

@@ -226,7 +226,13 @@ fn World.move(edit self, lot: Lot, start: Int) {
   is_fixed = @contracts.any(it => @has_handed_over(it, lot))
   is_allowed = is_same or (start > @this_month and not is_fixed)
   seen = status_seen(@us.pat, @plans[Int(lot)].id)
-  @as_planner(is_allowed, it => it.post_call(Server.plans.move_start(seen, start)))
+  joiners = @contracts.filter(it => (it.lot else lot) == lot and @can_join(it, start))
+  amount = joiners.sum(it => it.value)
+  for wrong in [amount - 1, amount + 1] {
+    @as_planner(is_same, it => it.post_call(Server.plans.move_start(seen, start, wrong)))
+  }
+
+  @as_planner(is_allowed, it => it.post_call(Server.plans.move_start(seen, start, amount)))
   if is_allowed and not is_same {
     @plans[Int(lot)].start = start
     @release(lot)

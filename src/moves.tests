@@ -4,11 +4,16 @@ import test_tabs { BrowserTab, css }
 import server/scenarios { wait }
 import ../share/calendar { month }
 import ./account { signed_in }
-import ./agency { Agency, PaperIds, notice_plan, offer_seen, status_seen }
+import ./agency {
+  Agency, PaperIds, notice_plan, entry_seen, mark_seen, offer_seen, status_seen, terms_seen,
+}
+import ./categories
 import ./commitments
 import ./contracts { Details }
 import ./main { play }
 import ./plan_screen { stats }
+import ./plans
+import ../share/term { Term }
 
 with scenarios, test_tabs
 
@@ -97,5 +102,54 @@ test "a mark or a rewording that leaves the amount alone doesn't stop a move" {
 
     if has_page_heard { wait(20s) }
     expect_answer(us, ids, tab, true)
+  })
+}
+
+type Change =
+  | mark
+  | add_contract(fits: Bool)
+  | revalue(is_raised: Bool)
+  | miss_notice
+  | refile
+  | commit_elsewhere
+  | rename
+  | hear
+
+// Each of these is Ann's or Eve's, and does nothing if it's refused.
+fn make_change(us: Agency, ids: PaperIds, change: Change) {
+  match change {
+    :mark => _ = us.ann.post_call(Server.contracts.extend(terms_seen(us.ann, ids.anns)))
+    :add_contract(fits) => _ = us.add_anns(
+      us.paper_contract("Pads", 50_000, if fits { "2028-12-31" } else { "2028-11-30" }, [])
+    )
+    :revalue(is_raised) => edit_own("eve", was => Details {
+      ..was,
+      yearly_value: if is_raised { 250_000 } else { 150_000 },
+    })
+    :miss_notice =>
+      edit_own("ann", was => Details { ..was, term: Term { ..was.term, notice_days: 365 } })
+    :refile => {
+      category_id = us.pat.send(Server.categories.add("Made at {Clock.now()}"))
+      edit_own("eve", was => Details { ..was, category_id })
+    }
+    :commit_elsewhere => {
+      other = us.pat.send(Server.plans.add("Second lot", us.paper, month("2029-01")))
+      _ = us.ann.post_call(Server.commitments.commit(offer_seen(us.ann, other, ids.anns)))
+    }
+    :rename => edit_own("eve", was => Details { ..was, title: "{was.title} II" })
+    :hear => wait(20s)
+  }
+}
+
+test "a move goes through just when a fresh screen shows the amount that was seen" (
+  changes: [Change; 2],
+) {
+  set_time_limit(120s)
+  play(() => {
+    (us, ids) = notice_plan()
+    tab = ask_to_move(us, ids)
+    for change in changes { make_change(us, ids, change) }
+    fresh = amount(us.admin.open_tab("/plans/{ids.plan}?month=2029-01"))
+    expect_answer(us, ids, tab, fresh == "$600,000 a year")
   })
 }

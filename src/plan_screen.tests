@@ -199,7 +199,7 @@ test "a move or a commitment is offered exactly when the server would accept it"
       may_move = tab.has_text(css("main"), "Move the start to")
       says_begun = tab.has_text(css("main"), "has begun")
       seen = status_seen(us.pat, ids.plan)
-      is_accepted = us.pat.post_call(Server.plans.move_start(seen, start)).status() == 200
+      is_accepted = us.pat.post_call(us.moving(ids.plan, start)).status() == 200
       expect may_move == (is_accepted and start != seen.value.start)
       expect says_begun != is_accepted
     }

@@ -70,7 +70,24 @@ export mutation rename(edit db: State, edit tx: Tx, id: Text, title: Edit<Name>)
   plan.title
 }
 
-export mutation move_start(edit db: State, edit tx: Tx, seen: Seen<Status>, start: StartMonth) {
+// `amount` is the yearly spending that the planner was shown for `start`.
+export mutation move_start(
+  user: User,
+  edit db: State,
+  edit tx: Tx,
+  seen: Seen<Status>,
+  start: StartMonth,
+  amount: Int,
+) {
+  // A plan moves only to a month that brings the amount that the planner saw.
+  spec asked = seen.value.id
+  claim if succeeds and (old db.plans).row(asked) is some(was) and db.plans.row(asked) != was {
+    db.plans.row(asked)?.start == start
+      and amount == brings(one(user, old tx.now, old db, asked), start)
+  }
+
+  claim db.plans.differs_only_at(old db.plans, asked)
+
   // This and `remove` may clear commitments, and the rules would let a buyer clear their own.
   claim if succeeds { old tx.role >= Role.planner.rank() }
 
@@ -98,6 +115,14 @@ export mutation remove(edit db: State, edit tx: Tx, seen: Seen<Status>) {
   seen.check_unchanged(status_of(db, id, plan, time.date(tx.now)))
   db.clear_commitments(id)
   db.plans.remove(id)
+}
+
+// What a plan's screen shows for any month but the planned one, as figures.joiners proves.
+spec fn brings(plan: Plan, start: Month) -> Int {
+  plan.candidates.sum(it => {
+    counts = it.standing is not :elsewhere(_) and it.terms.can_join(start, plan.today)
+    if counts { Int(it.terms.yearly_value) } else { 0 }
+  })
 }
 
 fn check_is_ahead(start: Month, now: Moment) {

@@ -12,7 +12,8 @@ test "a buyer can't make or change a plan, and a stranger can't see one" {
     (us, ids) = paper_plan()
     (seen, start) = (status_seen(us.ann, ids.plan), month("2029-01"))
     expect us.ann.send(Server.plans.add("Mine", us.paper, start)) fails e and e.kind is :forbidden
-    expect us.ann.send(Server.plans.move_start(seen, start)) fails e and e.kind is :forbidden
+    expect us.ann.send(Server.plans.move_start(seen, start, 400_000)) fails e
+      and e.kind is :forbidden
     expect us.ann.send(Server.plans.remove(seen)) fails e and e.kind is :forbidden
     expect us.ann.send(Server.plans.rename(ids.plan, Edit.of("Joint paper", "Mine"))) fails e
       and e.kind is :forbidden

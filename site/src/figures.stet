@@ -161,6 +161,14 @@ spec fn agrees_with_search(plan: Plan, start: Month) -> Bool {
 pub fn joiners(plan: Plan, start: Month) -> List<Candidate> {
   claim result.sum(it => Int(it.terms.yearly_value)) == shown_total(plan, start)
 
+  // The server checks a move against this sum.
+  claim if start != plan.status.start {
+    shown_total(plan, start) == plan.candidates.sum(it => {
+      counts = it.standing is not :elsewhere(_) and it.terms.can_join(start, plan.today)
+      if counts { Int(it.terms.yearly_value) } else { 0 }
+    })
+  }
+
   plan.candidates.filter(it => verdict(plan, it, start).extensions() is not none)
 }
 

@@ -47,7 +47,11 @@ pub view MonthPicker(plan: Plan, tried: Month, may_move: Bool, on.pick: Month) {
         <Icon name={icons.undo_2}/>"Back to the planned start"
       </button>
       if may_move and not @has_begun and not @has_handover {
-        <MoveButton status={plan.status} start={tried}/>
+        <MoveButton
+          status={plan.status}
+          start={tried}
+          amount={figures.total(figures.joiners(plan, tried))}
+        />
       }
     }
   </div>
@@ -61,10 +65,12 @@ pub view MonthPicker(plan: Plan, tried: Month, may_move: Bool, on.pick: Month) {
   }
 }
 
-view MoveButton(status: Status, start: Month) {
+view MoveButton(status: Status, start: Month, amount: Int) {
   live decision = calls.deciding_on(status)
 
   fn move_start() {
+    // These are taken before the question, since the screen behind it goes on changing.
+    (tried, shown) = (copy start, copy amount)
     count = status.committed.size
     detail = if count == 0 {
       "Nobody has committed yet."
@@ -79,7 +85,7 @@ view MoveButton(status: Status, start: Month) {
       accept: "Move it",
       is_destructive: count > 0,
     ) {
-      await Server.plans.move_start(@decision.seen, start)
+      await Server.plans.move_start(@decision.seen, tried, shown)
     }
   }
 
