@@ -21,6 +21,7 @@ Contracts and plans:
 - A committed contract fits its plan, and is in its plan's category.
 - No contract is committed to two plans.
 - Moving the joint start clears every commitment to that plan.
+- A plan moves only to a month that brings the amount that the planner saw.
 - A commitment goes only when its department's buyer withdraws it, or its plan is moved or deleted.
 - Save never drops dates that a buyer typed without telling them.
 - Editing a contract never drops its commitment, and nor does undoing a mark.
@@ -63,6 +64,7 @@ Notice:
 - The menu counts a person's Due rows that are late or have at most 30 days left, and hides a zero. No mail is sent about them.
 - A committed contract that needs a lapsed extension stays committed, but is shown as overdue, and isn't counted. It shows when notice was due or, once it has ended, when it ran out. It hasn't handed over, so it can be withdrawn or marked as extended, and its plan can be moved.
 - A committed contract's screen names its plan, links to it, and says if it has handed over.
+- A move is refused if its month brings more or less than the screen showed when Move was pressed, whether through a change or a deadline that has passed. An edit that leaves the amount alone doesn't stop it, and any other reason to refuse it is given first.
 - “Add a contract” names the department that it was begun for, even if that's then renamed. If its buyer no longer buys for that one, it says so and is refused, and she keeps her typing.
 - What's typed in “Add a contract” stays on the device, with its department, until it's added, canceled or discarded, or its buyer signs out. Opening the form again brings it back.
 - A press that would remove a contract, or withdraw or clear a commitment, is refused if that contract has been edited, or that commitment made again, since the screen showed it.

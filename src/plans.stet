@@ -103,6 +103,7 @@ export mutation move_start(
   seen.check_unchanged(status)
   if start == plan.start { return }
   check_is_ahead(start, tx.now)
+  check_brings(one(user, tx.now, db, id), start, amount)
   db.clear_commitments(id)
   db.plans.put(id, state.Plan { ..plan, start })
 }
@@ -123,6 +124,18 @@ spec fn brings(plan: Plan, start: Month) -> Int {
     counts = it.standing is not :elsewhere(_) and it.terms.can_join(start, plan.today)
     if counts { Int(it.terms.yearly_value) } else { 0 }
   })
+}
+
+fn check_brings(plan: Plan, start: Month, amount: Int) {
+  // So a change that leaves the amount alone doesn't stop a move.
+  claim succeeds == (amount == brings(plan, start))
+
+  available = plan.candidates.filter(it => it.standing is not :elsewhere(_)).map(it => it.terms)
+  if amount != spending.joined_at(available, start, plan.today) {
+    fail calls.invalid(
+      "That month no longer brings the amount that you saw, so the start wasn't moved. Take another look."
+    )
+  }
 }
 
 fn check_is_ahead(start: Month, now: Moment) {
