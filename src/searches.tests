@@ -1,0 +1,51 @@
+// What the tables' searches find.
+import test_tabs { BrowserTab, css }
+import server/scenarios { wait }
+import ../share/calendar { month }
+import ./agency { notice_plan }
+import ./main { play }
+import ./plan_screen { column }
+import ./plans
+
+with scenarios, test_tabs
+
+// Returns the names of the contracts that are found.
+fn found(tab: BrowserTab, words: Str) -> List<Text> {
+  tab.type("Search", words)
+  wait(1s)
+  tab.texts(css(`tbody a[href^="/contracts/"]`))
+}
+
+test "Due finds a row by the name of any of its plans" {
+  play(() => {
+    (us, _) = notice_plan()
+    _ = us.pat.send(Server.plans.add("Second lot", us.paper, month("2029-01")))
+    tab = us.pat.open_tab("/due")
+    expect found(tab, "Joint paper") == ["Copier paper", "Court forms"]
+    expect found(tab, "Second lot") == ["Copier paper"]
+  })
+}
+
+test "each table finds a row by its value, with or without the dollar sign" {
+  play(() => {
+    (us, ids) = notice_plan()
+    tab = us.pat.open_tab("/")
+    for address in ["/contracts", "/plans/{ids.plan}", "/due"] {
+      tab.visit(address)
+      for words in ["$400,000", "400,000", "400000"] {
+        expect found(tab, words) == ["Copier paper"]
+      }
+    }
+  })
+}
+
+test "values sort as numbers" {
+  play(() => {
+    (us, ids) = notice_plan()
+    tab = us.pat.open_tab("/contracts")
+    tab.click("Yearly value")
+    expect column(tab, "Yearly value") == ["$90,000", "$200,000", "$400,000"]
+    tab.visit("/plans/{ids.plan}")
+    expect column(tab, "Yearly value") == ["$400,000", "$200,000", "$90,000"]
+  })
+}
