@@ -1,5 +1,5 @@
 // What the tables' searches find.
-import test_tabs { BrowserTab, css }
+import test_tabs { BrowserTab, css, open_blank_tab }
 import server/scenarios { wait }
 import ../share/calendar { month }
 import ./agency { notice_plan }
@@ -47,5 +47,28 @@ test "values sort as numbers" {
     expect column(tab, "Yearly value") == ["$90,000", "$200,000", "$400,000"]
     tab.visit("/plans/{ids.plan}")
     expect column(tab, "Yearly value") == ["$400,000", "$200,000", "$90,000"]
+  })
+}
+
+// This reads the rows from the screen, so it covers any column or wording that's added later.
+test "whatever a row shows, searching for it finds that row" {
+  set_time_limit(120s)
+  language = each("en-US", "de-DE")
+  play(() => {
+    (us, ids) = notice_plan()
+    us.commit_anns(ids)
+    _ = us.add_bos(us.paper_contract("Old forms", 1_250_000_000, "2027-02-28", []))
+    _ = us.pat.send(Server.plans.add("Second lot", us.paper, month("2029-01")))
+    open_blank_tab(browser: "abroad").set_language(language)
+    tab = us.admin.open_tab("/", browser: "abroad")
+    for address in ["/contracts", "/plans/{ids.plan}", "/due"] {
+      tab.visit(address)
+      for i, title in found(tab, "") {
+        _ = found(tab, "")
+        pieces = tab.texts(css("tbody tr:nth-child({i + 1}) :is(td:not(:has(a, small)), a, small)"))
+        expect pieces.size >= 5
+        for piece in pieces { expect found(tab, piece.replace(" · ", " ")).has(title) }
+      }
+    }
   })
 }
