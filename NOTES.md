@@ -61,6 +61,7 @@ Notice:
 - A contract's screen gives its notice and each extension's deadline, says which have lapsed, and marks the end that its plan needs.
 - A plan's screen gives the next deadline of each contract that counts but still needs extending. The month being tried gives the earliest of those, with the value of the contracts that share it.
 - The Due screen lists, once each, the committed contracts that still need an extension, and the uncommitted ones that can join some plan's planned start by extending. The earliest deadline comes first, then the larger value, then the name, whatever its case. Planners and admins get every department's rows, and can mark none.
+- Searching Contracts, Due or a plan's table finds a row by anything that it shows, such as its value with or without the dollar sign, or on Due any of its plans.
 - The menu counts a person's Due rows that are late or have at most 30 days left, and hides a zero. No mail is sent about them.
 - A committed contract that needs a lapsed extension stays committed, but is shown as overdue, and isn't counted. It shows when notice was due or, once it has ended, when it ran out. It hasn't handed over, so it can be withdrawn or marked as extended, and its plan can be moved.
 - A committed contract's screen names its plan, links to it, and says if it has handed over.

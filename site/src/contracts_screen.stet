@@ -9,6 +9,7 @@ import ../../src/contracts { Listed }
 import ./layout { Shell }
 import ./words
 
+// The search reads only these fields, so each `shown` one has what its cell draws.
 data ContractRow {
   id: Text,
   title: Text,
@@ -16,14 +17,16 @@ data ContractRow {
   department: Text,
   category: Text,
   yearly_value: Int,
+  shown_value: Text,
   ends_on: Date,
+  shown_as_ended: Text?,
   extensions: Text,
   latest_end: Date,
 }
 
 ContractRow is fields.Fields
 
-fn row_for(contract: Listed) -> ContractRow {
+fn row_for(contract: Listed, today: Date) -> ContractRow {
   details = contract.details
   ContractRow {
     id: contract.terms.id,
@@ -32,7 +35,13 @@ fn row_for(contract: Listed) -> ContractRow {
     department: contract.department,
     category: contract.category,
     yearly_value: details.yearly_value,
+    shown_value: words.money(details.yearly_value),
     ends_on: details.term.ends_on,
+    shown_as_ended: if details.term.ends_on < today {
+      "Ended {locale.date(details.term.ends_on)}"
+    } else {
+      none
+    },
     extensions: words.extensions(details.term.extensions),
     latest_end: details.term.latest_end(),
   }
@@ -56,16 +65,16 @@ view ContractsScreen(edit all: Bool = false) at "/contracts" in Shell {
       <a class="button primary" href="/contracts/new"><Icon name={icons.plus}/>"Add a contract"</a>
     }
   </header>
-  <ContractTable rows={@shown.map(row_for)} today={@me.today}/>
+  <ContractTable rows={@shown.map(it => row_for(it, @me.today))}/>
 }
 
-view ContractTable(rows: List<ContractRow>, today: Date) {
+view ContractTable(rows: List<ContractRow>) {
   live columns = [
     data_table.column("title", "Contract", cell_class: "wrap", also_shows: ["supplier"]),
     data_table.column("department", "Department", filter: true, cell_class: "wrap"),
     data_table.column("category", "Category", filter: true, cell_class: "wrap"),
-    data_table.column("yearly_value", "Yearly value"),
-    data_table.column("ends_on", "Ends"),
+    data_table.column("yearly_value", "Yearly value", also_shows: ["shown_value"]),
+    data_table.column("ends_on", "Ends", also_shows: ["shown_as_ended"]),
     data_table.column("extensions", "Extensions", sortable: false, cell_class: "wrap"),
     data_table.column("latest_end", "Latest end"),
   ]
@@ -80,10 +89,8 @@ view ContractTable(rows: List<ContractRow>, today: Date) {
             <small>{row.supplier}</small>
           </div>
         }
-        "yearly_value" => "{words.money(row.yearly_value)}"
-        "ends_on" if row.ends_on < today => <span class="badge warning">
-          "Ended {locale.date(row.ends_on)}"
-        </span>
+        "yearly_value" => "{row.shown_value}"
+        "ends_on" if row.shown_as_ended is some(ended) => <span class="badge warning">{ended}</span>
         "ends_on" => "{locale.date(row.ends_on)}"
         "latest_end" => "{locale.date(row.latest_end)}"
         else => "{@table.cell_text(row, field)}"

@@ -1,4 +1,5 @@
 // The extensions that plans are waiting for, with the earliest deadline first.
+import fields
 import locale
 import time { Date }
 import extra/data_table { DataTable }
@@ -7,6 +8,29 @@ import ../../src/due { Due, Row }
 import ./contract_screen { ExtendButton }
 import ./layout { Shell }
 import ./words
+
+// The search reads only a row's fields, so these have the words that its cells draw.
+data DueRow {
+  due: Row,
+  worth: Text,
+  days_left: Text,
+  extension: Text,
+  plans: Text,
+  commitment: Text,
+}
+
+DueRow is fields.Fields
+
+fn row_for(due: Row, today: Date) -> DueRow {
+  DueRow {
+    due,
+    worth: "{words.money(due.terms.yearly_value)} a year",
+    days_left: words.days_left(time.days_between(today, due.deadline)),
+    extension: words.extensions(due.terms.term.extensions[..1]),
+    plans: due.plans.map(it => copy it.name).join(" "),
+    commitment: if due.is_committed { "Committed" } else { "Not committed" },
+  }
+}
 
 view DueScreen() at "/due" in Shell {
   live me = await Server.account.me()
@@ -33,49 +57,44 @@ view DueTable(found: Due, is_buyer: Bool) {
   }
 
   live columns = [
-    data_table.column("title", "Contract", cell_class: "wrap", also_shows: ["department"]),
-    data_table.column("deadline", "Deadline"),
-    data_table.column("extension", "Extension", has_data: false),
-    data_table.column("plans", "Plans", cell_class: "wrap", has_data: false),
+    data_table.column("due.title", "Contract", cell_class: "wrap", also_shows: [
+      "due.department", "due.terms.yearly_value", "worth",
+    ]),
+    data_table.column("due.deadline", "Deadline", also_shows: ["days_left"]),
+    data_table.column("extension", "Extension", sortable: false),
+    data_table.column("plans", "Plans", sortable: false, cell_class: "wrap", also_shows: [
+      "commitment",
+    ]),
   ] + @buttons
-  live table = data_table.table(found.rows, row => row.terms.id, @columns)
+  live rows = found.rows.map(it => row_for(it, found.today))
+  live table = data_table.table(@rows, row => row.due.terms.id, @columns)
 
   <DataTable table={@table} label="Extensions that are due">
     view cell(row, field) {
       match field {
-        "title" => {
+        "due.title" => {
           <div class="two-lines">
-            <a href="/contracts/{row.terms.id}">{row.title}</a>
+            <a href="/contracts/{row.due.terms.id}">{row.due.title}</a>
+            <small>"{row.due.department} · " <span class="amount">{row.worth}</span></small>
+          </div>
+        }
+        "due.deadline" => {
+          <div class="two-lines">
+            <span class="day">{locale.date(row.due.deadline)}</span>
             <small>
-              "{row.department} · "
-              <span class="amount">{words.money(row.terms.yearly_value)}</span>
-              " a year"
+              <span class.danger={row.due.deadline < found.today}>{row.days_left}</span>
             </small>
           </div>
         }
-        "deadline" => <Deadline day={row.deadline} today={found.today}/>
-        "extension" => <span class="length">
-          {words.extensions(row.terms.term.extensions[..1])}
-        </span>
+        "extension" => <span class="length">{row.extension}</span>
         "plans" => {
           <div class="two-lines">
-            for plan in row.plans { <a href="/plans/{plan.id}">{plan.name}</a> }
-            <small>
-              if row.is_committed { "Committed" } else { "Not committed" }
-            </small>
+            for plan in row.due.plans { <a href="/plans/{plan.id}">{plan.name}</a> }
+            <small>{row.commitment}</small>
           </div>
         }
-        else => <ExtendButton terms={row.terms} title={row.title} today={found.today}/>
+        else => <ExtendButton terms={row.due.terms} title={row.due.title} today={found.today}/>
       }
     }
   </DataTable>
-}
-
-view Deadline(day: Date, today: Date) {
-  <div class="two-lines">
-    <span class="day">{locale.date(day)}</span>
-    <small>
-      <span class.danger={day < today}>{words.days_left(time.days_between(today, day))}</span>
-    </small>
-  </div>
 }

@@ -14,6 +14,7 @@ data FitRow {
   department: Text,
   title: Text,
   yearly_value: Int,
+  shown_value: Text,  // The search reads only a row's fields, and not what its cells draw.
   ends_on: Date,
   status: Text,
   reason: Text,
@@ -29,6 +30,7 @@ fn row_for(plan: Plan, candidate: Candidate, start: Month) -> FitRow {
     department: candidate.department,
     title: candidate.title,
     yearly_value: candidate.terms.yearly_value,
+    shown_value: words.money(candidate.terms.yearly_value),
     ends_on: candidate.terms.term.ends_on,
     status: verdicts.label(verdict),
     reason: verdicts.reason(verdict, candidate.terms.term, start, plan.today),
@@ -40,7 +42,7 @@ pub view PlanTable(plan: Plan, start: Month) {
   live columns = [
     data_table.column("department", "Department", filter: true, cell_class: "wrap"),
     data_table.column("title", "Contract", cell_class: "wrap"),
-    data_table.column("yearly_value", "Yearly value"),
+    data_table.column("yearly_value", "Yearly value", also_shows: ["shown_value"]),
     data_table.column("ends_on", "Ends"),
     data_table.column("status", "Status", filter: true),
     data_table.column("reason", "Details", sortable: false, cell_class: "wrap"),
@@ -53,7 +55,7 @@ pub view PlanTable(plan: Plan, start: Month) {
     view cell(row, field) {
       match field {
         "title" => <a href="/contracts/{row.id}">{row.title}</a>
-        "yearly_value" => "{words.money(row.yearly_value)}"
+        "yearly_value" => "{row.shown_value}"
         "ends_on" => "{locale.date(row.ends_on)}"
         "deadline" => if row.deadline is some(day) { "{locale.date(day)}" }
         else => "{@table.cell_text(row, field)}"
