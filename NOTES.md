@@ -1,7 +1,7 @@
 # Notes
 
 ## Open questions about the spec
-- Should a mark be undone after its contract has handed over? The ticket for Undo makes no exception, but an undo would end the handover, and let the contract be withdrawn and its plan moved. So it's refused until the plan is deleted. That includes a late mark that itself hands the contract over, because its plan has already begun.
+None.
 
 ## Rules that must always hold
 Who may see and do what:
@@ -57,7 +57,8 @@ Notice:
 - Only the latest mark can be undone, and only once. Editing the last day or the extensions ends the offer, even if they're then edited back. A mark that was made before there was an Undo can't be undone.
 - An Undo is refused if the contract's dates have changed since the screen showed them, even if it has since been marked back to the same ones. A change to anything else, such as the notice, doesn't stop it.
 - A mark can be undone after the extension's deadline, or after the old last day. The contract has then lapsed or ended, and is overdue if it's committed.
-- Once a contract has handed over, its screen still says that it was marked, and says why there's no Undo. Deleting the plan brings the offer back.
+- Once a contract has handed over, its screen still says that it was marked, and says why there's no Undo. That includes a late mark that itself hands the contract over. Deleting the plan brings the offer back.
+- A slow “Mark as extended” is accepted if the contract is again as its screen showed it, even if a colleague has marked it and undone that meanwhile.
 - A contract's screen gives its notice and each extension's deadline, says which have lapsed, and marks the end that its plan needs.
 - A plan's screen gives the next deadline of each contract that counts but still needs extending. The month being tried gives the earliest of those, with the value of the contracts that share it.
 - The Due screen lists, once each, the committed contracts that still need an extension, and the uncommitted ones that can join some plan's planned start by extending. The earliest deadline comes first, then the larger value, then the name, whatever its case. Planners and admins get every department's rows, and can mark none.
@@ -66,9 +67,9 @@ Notice:
 - A committed contract that needs a lapsed extension stays committed, but is shown as overdue, and isn't counted. It shows when notice was due or, once it has ended, when it ran out. It hasn't handed over, so it can be withdrawn or marked as extended, and its plan can be moved.
 - A committed contract's screen names its plan, links to it, and says if it has handed over.
 - A move is refused if its month brings more or less than the screen showed when Move was pressed, whether through a change or a deadline that has passed. An edit that leaves the amount alone doesn't stop it, and any other reason to refuse it is given first.
-- “Add a contract” names the department that it was begun for, even if that's then renamed. If its buyer no longer buys for that one, it says so and is refused, and she keeps her typing.
+- “Add a contract” names the department that it was begun for, even if that's then renamed. If its buyer no longer buys for that one, it says so and is refused, and they keep their typing.
 - What's typed in “Add a contract” stays on the device, with its department, until it's added, canceled or discarded, or its buyer signs out. Opening the form again brings it back.
-- A press that would remove a contract, or withdraw or clear a commitment, is refused if that contract has been edited, or that commitment made again, since the screen showed it.
+- Remove is refused if the contract has been edited since the screen showed it, and Withdraw if its value or dates have. A press that would withdraw or clear a commitment is refused if that commitment has since been made again.
 - If a colleague changes a contract's last day or extensions while its edit form is open, the form takes both from them, and stops the next Save once. If that replaces dates that were typed, it says so at once, and stops that Save even if the change has since been undone. The notice is merged by itself, like any other field.
 - A committed contract can't be removed, and its category, value and dates can't be edited. The extensions that it needs can be marked as taken, and its latest mark can be undone, even if that came before the commitment. Its screen offers neither Remove nor any other extension, and tells its buyers to withdraw it first. Once it has handed over, no screen or refusal advises that.
 - From 320 pixels up, no name or value widens the page, and every figure is shown whole, as is the line beside Commit or Withdraw. Names wrap, and only the top bar or a field shortens one. From 1,280 pixels up, no table scrolls sideways.
