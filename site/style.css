@@ -21,7 +21,7 @@ td.wrap { min-width: 6rem }
 /* A figure stays whole, and moves to a row of its own if it needs more than its share. */
 .stats { display: flex; flex-wrap: wrap }
 .stats > div { flex: 1 1 8rem; min-width: auto; max-width: 100%; overflow-wrap: break-word }
-.amount, [popover] label > :last-child { white-space: nowrap }
+.amount, [popover] label > :last-child { overflow-wrap: normal }
 @media (width < 25rem) { .stats dt + dd { font-size: 7.5vw } }
 
 /* Each drawing takes its color from --ink, so a color means the same on every screen. */
