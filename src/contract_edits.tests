@@ -1,7 +1,7 @@
 // What the edit form saves, above all when two buyers change one contract at once.
 import calls { Edit, Seen }
 import test_tabs { BrowserTab, css }
-import server/scenarios { wait }
+import server/scenarios { becomes_true, wait }
 import ../share/calendar { date }
 import ../share/term { Term }
 import ./agency { handover_plan, mark_seen, notice_plan, offer_seen, paper_plan, terms_seen }
@@ -128,12 +128,20 @@ fn shown_term(tab: BrowserTab) -> Term {
   }
 }
 
+fn hear(tab: BrowserTab) {
+  tab.set_network(:ok)
+  wait(20s)
+}
+
 // A colleague's step that's refused does nothing.
 fn expect_no_dates_are_dropped_unsaid(steps: [Step]) {
   (us, ids) = paper_plan()
   address = "/contracts/{ids.anns}/edit"
   tab = us.ann.open_tab(address)
   var typed: Term? = none, untouched = shown_term(tab)
+
+  // The page hears only when a step says so, since `type` can't go on in a field that's replaced.
+  tab.set_network(:offline)
   for step in steps {
     was = us.ann.send(Server.contracts.one(ids.anns))
     match step {
@@ -151,11 +159,14 @@ fn expect_no_dates_are_dropped_unsaid(steps: [Step]) {
       :undo => if was.marked is some(marked) {
         us.ann.send(Server.contracts.undo_mark(Seen.of(marked)))
       }
-      :hear => wait(20s)
+      :hear => {
+        hear(tab)
+        tab.set_network(:offline)
+      }
     }
   }
 
-  wait(20s)
+  hear(tab)
   tab.press_in("Supplier", "enter")
   if tab.address() != address {
     expect typed is none or typed == terms_seen(us.ann, ids.anns).value.term
@@ -193,9 +204,24 @@ test "a last day that has been replaced doesn't stay on show under the cursor" {
     (us, ids) = paper_plan()
     tab = us.ann.open_tab("/contracts/{ids.anns}/edit")
     tab.type(last_day, "2027-07-31")
+    if each(false, true) { tab.type(last_day, "2027-06-30") }
     us.mark(ids.anns)
     wait(20s)
     expect shown_term(tab) == Term { ends_on: date("2028-06-30"), extensions: [6] }
+  })
+}
+
+test "a buyer who types on as her dates are replaced is told, and her Save is stopped" {
+  play(() => {
+    (us, ids) = paper_plan()
+    tab = us.ann.open_tab("/contracts/{ids.anns}/edit")
+    tab.type("Extension 1, in months", "2")
+    us.mark(ids.anns)
+    expect becomes_true(20s, () => tab.has_text(css("form"), "The dates changed"))
+    tab.press("4")
+    tab.click("Save")
+    expect tab.has_text(css("body"), "That wasn't saved")
+    expect shown_term(tab) == terms_seen(us.ann, ids.anns).value.term
   })
 }
 

@@ -85,6 +85,7 @@ view EditContractScreen(id: Text) at "/contracts/{id}/edit" in Shell {
   var draft = Draft.of(@contract.details)
   var untouched_dates = @saved_dates  // what the draft has, unless others have been typed
   var replacements = 0
+  var has_lost_typing = false
   var must_stop = false
 
   // The form would merge someone else's last day with these extensions, or the reverse. But the
@@ -95,13 +96,14 @@ view EditContractScreen(id: Text) at "/contracts/{id}/edit" in Shell {
     typed = typed_dates(@draft.term)
     if typed == @saved_dates { return }
     if typed != @untouched_dates {
-      @replacements += 1
+      @has_lost_typing = true
       @must_stop = true
     }
 
     @draft.term.ends_on.set(@saved_dates.ends_on)
     @draft.term.extensions.set(@saved_dates.extensions)
     @untouched_dates = @saved_dates
+    @replacements += 1
   }
 
   // The form stops a Save by itself after a colleague's change, but not if that has been undone.
@@ -133,7 +135,7 @@ view EditContractScreen(id: Text) at "/contracts/{id}/edit" in Shell {
     }
   >
     <h1>"Edit contract"</h1>
-    <ContractFields draft={edit @draft} choices={@choices} replacements={@replacements}/>
+    <ContractFields draft={edit @draft} choices={@choices} replacements={@replacements} has_lost_typing={@has_lost_typing}/>
     <FormButtons accept="Save" on.cancel={router.push("/contracts/{id}")}/>
   </form>
 }
@@ -143,9 +145,9 @@ fn fill_blank_notice(edit draft: Draft<Details>) {
   if draft.term.notice_days.text().is_blank() { draft.term.notice_days.set(0) }
 }
 
-// `replacements` counts the times that typed dates have given way to saved ones. Their fields are
+// `replacements` counts the times that the dates have given way to a colleague's. Their fields are
 // then drawn afresh, since one that has the cursor would go on showing what was typed.
-view ContractFields(edit draft: Draft<Details>, choices: List<Named>?, replacements: Int = 0) {
+view ContractFields(edit draft: Draft<Details>, choices: List<Named>?, replacements: Int = 0, has_lost_typing: Bool = false) {
   <Field label="Name" value={edit @draft.title} required/>
   <div class="field-pairs">
     <Field label="Supplier" value={edit @draft.supplier} required/>
@@ -176,7 +178,7 @@ view ContractFields(edit draft: Draft<Details>, choices: List<Named>?, replaceme
       required
     />
   </div>
-  if replacements > 0 {
+  if has_lost_typing {
     <p class="alert warning" role="alert">
       "The dates changed while you were editing, so the saved ones have replaced those that you typed."
     </p>
