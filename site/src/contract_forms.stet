@@ -135,7 +135,12 @@ view EditContractScreen(id: Text) at "/contracts/{id}/edit" in Shell {
     }
   >
     <h1>"Edit contract"</h1>
-    <ContractFields draft={edit @draft} choices={@choices} replacements={@replacements} has_lost_typing={@has_lost_typing}/>
+    <ContractFields
+      draft={edit @draft}
+      choices={@choices}
+      replacements={@replacements}
+      has_lost_typing={@has_lost_typing}
+    />
     <FormButtons accept="Save" on.cancel={router.push("/contracts/{id}")}/>
   </form>
 }
@@ -147,7 +152,12 @@ fn fill_blank_notice(edit draft: Draft<Details>) {
 
 // `replacements` counts the times that the dates have given way to a colleague's. Their fields are
 // then drawn afresh, since one that has the cursor would go on showing what was typed.
-view ContractFields(edit draft: Draft<Details>, choices: List<Named>?, replacements: Int = 0, has_lost_typing: Bool = false) {
+view ContractFields(
+  edit draft: Draft<Details>,
+  choices: List<Named>?,
+  replacements: Int = 0,
+  has_lost_typing: Bool = false,
+) {
   <Field label="Name" value={edit @draft.title} required/>
   <div class="field-pairs">
     <Field label="Supplier" value={edit @draft.supplier} required/>
