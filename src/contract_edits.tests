@@ -4,12 +4,12 @@ import test_tabs { BrowserTab, css }
 import server/scenarios { becomes_true, wait }
 import ../share/calendar { date }
 import ../share/term { Term }
+import ./account { signed_in }
 import ./agency { handover_plan, mark_seen, notice_plan, offer_seen, paper_plan, terms_seen }
 import ./contracts { Details }
-import ./account { signed_in }
 import ./main { play }
 import ./people { invited }
-import ./plan_screen { column, stats }
+import ./screens { column, enter_dates, last_day_field, note_field, shown_dates, stats }
 
 with scenarios, test_tabs
 
@@ -29,11 +29,9 @@ test "an edit of the extensions doesn't bring back one that a colleague has just
   })
 }
 
-const last_day = "Last day, as it stands"
-
 test "dates that were typed before a colleague's mark and undo aren't dropped without a word" {
   (field, typed, wanted) = each(
-    (last_day, "2027-07-31", Term { ends_on: date("2027-07-31"), extensions: [12, 6] }),
+    (last_day_field, "2027-07-31", Term { ends_on: date("2027-07-31"), extensions: [12, 6] }),
     ("Extension 2, in months", "9", Term { ends_on: date("2027-06-30"), extensions: [12, 9] }),
   )
   play(() => {
@@ -52,7 +50,7 @@ test "dates that were typed before a colleague's mark and undo aren't dropped wi
     tab.type(field, typed)
     tab.click("Save")
     expect terms_seen(us.ann, ids.anns).value.term == Term { ..wanted, notice_days: 90 }
-    if field == last_day {
+    if field == last_day_field {
       tab.visit("/plans/{ids.plan}")
       expect column(tab, "Details")[0] == "11-month gap or 1-month overlap"
       expect stats(tab)[1] == "$90,000"
@@ -80,13 +78,6 @@ fn term_after(change: Change) -> Term {
   }
 }
 
-fn enter(tab: BrowserTab, entered: Term) {
-  tab.type(last_day, "{entered.ends_on}")
-  while tab.count(css(".extension")) > entered.extensions.size { tab.click("Remove the last") }
-  while tab.count(css(".extension")) < entered.extensions.size { tab.click("Add an extension") }
-  for i, months in entered.extensions { tab.type("Extension {i + 1}, in months", "{months}") }
-}
-
 // An extension is counted from the last day, so one person's list means nothing with another's day.
 test "the dates that are saved are all one person's, and the rest of both edits is kept" {
   set_time_limit(120s)
@@ -95,8 +86,8 @@ test "the dates that are saved are all one person's, and the rest of both edits 
   play(() => {
     (us, ids) = paper_plan()
     tab = us.ann.open_tab("/contracts/{ids.anns}/edit")
-    tab.type("Private note", "Often late")
-    enter(tab, term_after(mine))
+    tab.type(note_field, "Often late")
+    enter_dates(tab, term_after(mine))
 
     was = us.ann.send(Server.contracts.one(ids.anns)).details
     their_edit = Details { ..was, supplier: "Southmill", term: term_after(theirs) }
@@ -117,17 +108,6 @@ test "the dates that are saved are all one person's, and the rest of both edits 
 
 type Step = type_dates(Change) | save_theirs(Change) | mark | undo | hear
 
-// Returns the dates that the form's fields show.
-fn shown_term(tab: BrowserTab) -> Term {
-  Term {
-    ends_on: date(tab.value(last_day)),
-    extensions: List.filled_by(
-      tab.count(css(".extension")),
-      i => tab.value("Extension {i + 1}, in months").to_int() else panic("that's a number"),
-    ),
-  }
-}
-
 fn hear(tab: BrowserTab) {
   tab.set_network(:ok)
   wait(20s)
@@ -138,7 +118,7 @@ fn expect_no_dates_are_dropped_unsaid(steps: [Step]) {
   (us, ids) = paper_plan()
   address = "/contracts/{ids.anns}/edit"
   tab = us.ann.open_tab(address)
-  var typed: Term? = none, untouched = shown_term(tab)
+  var typed: Term? = none, untouched = shown_dates(tab)
 
   // The page hears only when a step says so, since `type` can't go on in a field that's replaced.
   tab.set_network(:offline)
@@ -146,9 +126,9 @@ fn expect_no_dates_are_dropped_unsaid(steps: [Step]) {
     was = us.ann.send(Server.contracts.one(ids.anns))
     match step {
       :type_dates(change) => {
-        if typed is none { untouched = shown_term(tab) }
-        enter(tab, term_after(change))
-        tab.type(last_day, "{term_after(change).ends_on}")  // The cursor is left there.
+        if typed is none { untouched = shown_dates(tab) }
+        enter_dates(tab, term_after(change))
+        tab.type(last_day_field, "{term_after(change).ends_on}")  // The cursor is left there.
         typed = if term_after(change) == untouched { none } else { term_after(change) }
       }
       :save_theirs(change) => {
@@ -177,7 +157,7 @@ fn expect_no_dates_are_dropped_unsaid(steps: [Step]) {
   expect tab.has_text(css("body"), "That wasn't saved")
   if tab.count("Keep mine") > 1 { tab.click(css(".field-pairs button", text: "Keep mine")) }
   if tab.is_visible("Keep mine") { tab.click("Keep mine") }
-  shown = shown_term(tab)
+  shown = shown_dates(tab)
   expect typed is none or typed == shown or tab.has_text(css("form"), "The dates changed")
   tab.click("Save")
   expect tab.address() != address and terms_seen(us.ann, ids.anns).value.term == shown
@@ -203,11 +183,11 @@ test "a last day that has been replaced doesn't stay on show under the cursor" {
   play(() => {
     (us, ids) = paper_plan()
     tab = us.ann.open_tab("/contracts/{ids.anns}/edit")
-    tab.type(last_day, "2027-07-31")
-    if each(false, true) { tab.type(last_day, "2027-06-30") }
+    tab.type(last_day_field, "2027-07-31")
+    if each(false, true) { tab.type(last_day_field, "2027-06-30") }
     us.mark(ids.anns)
     wait(20s)
-    expect shown_term(tab) == Term { ends_on: date("2028-06-30"), extensions: [6] }
+    expect shown_dates(tab) == Term { ends_on: date("2028-06-30"), extensions: [6] }
   })
 }
 
@@ -221,7 +201,7 @@ test "a buyer who types on as her dates are replaced is told, and her Save is st
     tab.press("4")
     tab.click("Save")
     expect tab.has_text(css("body"), "That wasn't saved")
-    expect shown_term(tab) == terms_seen(us.ann, ids.anns).value.term
+    expect shown_dates(tab) == terms_seen(us.ann, ids.anns).value.term
   })
 }
 
@@ -229,7 +209,7 @@ test "a mark and its undo don't stop a Save that leaves the dates alone" {
   play(() => {
     (us, ids) = paper_plan()
     tab = us.ann.open_tab("/contracts/{ids.anns}/edit")
-    tab.type("Private note", "Often late")
+    tab.type(note_field, "Often late")
     us.mark(ids.anns)
     wait(20s)
     us.ann.send(Server.contracts.undo_mark(mark_seen(us.ann, ids.anns)))
@@ -249,7 +229,7 @@ test "saving only a note, or no change at all, leaves the commitment as it was" 
     promise = offer_seen(agency.ann, ids.plan, ids.anns).value
     us = agency.on_day(day)
     tab = signed_in("cy").open_tab("/contracts/{ids.anns}/edit")
-    tab.type("Private note", note)
+    tab.type(note_field, note)
     tab.click("Save")
     expect tab.address() == "/contracts/{ids.anns}"
     details = us.ann.send(Server.contracts.one(ids.anns)).details

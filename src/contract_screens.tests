@@ -2,33 +2,30 @@ import calls { Edit }
 import test_tabs { css }
 import server/scenarios
 import ../share/calendar { first_day, month }
-import ./agency {
-  april_plan, entry_seen, offer_seen, open_agency, paper_plan, status_seen, terms_seen,
-}
+import ./agency { april_plan, entry_seen, offer_seen, open_agency, paper_plan, terms_seen }
 import ./commitments
 import ./contracts
 import ./main { play }
 import ./plans
+import ./screens {
+  enter_contract, last_day_field, mark_button, note_field, press_mark, value_field,
+}
 
 with scenarios, test_tabs
 
 test "a buyer enters a contract, and is told of each mistake" {
   play(() => {
     tab = open_agency().ann.open_tab("/contracts/new")
-    tab.type("Name", "Copier paper")
-    tab.type("Supplier", "Northmill")
-    tab.type("Category", "Paper")
-    tab.type("Yearly value, in dollars", "0")
-    tab.type("Last day, as it stands", "2027-06-30")
+    enter_contract(tab, yearly_value: "0")
     for _ in 0..3 { tab.click("Add an extension") }
     tab.click("Remove the last")
     tab.type("Extension 2, in months", "0")
-    tab.type("Private note", "Often late")
+    tab.type(note_field, "Often late")
     tab.click("Add contract")
     expect tab.is_visible("Enter a whole amount from 1 to 100 billion.")
     expect tab.is_visible("An extension is 1 to 120 whole months.")
 
-    tab.type("Yearly value, in dollars", "400000")
+    tab.type(value_field, "400000")
     tab.type("Extension 2, in months", "6")
     expect tab.texts(css("output")) == ["to Jun 30, 2028", "to Dec 31, 2028"]
     tab.click("Add contract")
@@ -47,10 +44,10 @@ test "a last day after 2099 is refused at its field, in a new contract or an edi
     expect us.add_anns(too_late) fails e and e.message == refusal
 
     tab = us.ann.open_tab("/contracts/{ids.anns}/edit")
-    tab.type("Last day, as it stands", each("2100-01-01", "2200-01-01"))
+    tab.type(last_day_field, each("2100-01-01", "2200-01-01"))
     tab.click("Save")
     expect tab.is_visible(refusal)
-    expect tab.attribute("Last day, as it stands", "aria-invalid") == "true"
+    expect tab.attribute(last_day_field, "aria-invalid") == "true"
   })
 }
 
@@ -61,10 +58,9 @@ test "a buyer extends, edits and removes a contract, which others can only read"
     expect us.bo.open_tab("/contracts/{id}").count(css("main button, main .button")) == 0
 
     tab = us.ann.open_tab("/contracts/{id}")
-    tab.click("Mark as extended: Copier paper")
-    tab.click("Yes, it's extended")
+    press_mark(tab)
     tab.click("Edit")
-    tab.type("Yearly value, in dollars", "450000")
+    tab.type(value_field, "450000")
     tab.click("Save")
     expect tab.texts(css(".stats dd")) == ["$450,000", "Jun 30, 2028", "Dec 31, 2028", "0 days"]
     tab.click("Remove")
@@ -158,7 +154,7 @@ test "a contract's screen agrees with its plan's" (needs_extension: Bool, steps:
     expect tab.has_text(css("main"), "withdraw it") == is_committed
     expect tab.is_visible("Handed over to {title}") == has_handed_over
     expect tab.has_text(css("main"), "no plan counts it")
-      == (has_run_out and tab.is_visible("Mark as extended: Copier paper"))
+      == (has_run_out and tab.is_visible(mark_button))
   })
 }
 
@@ -169,7 +165,7 @@ test "a committed contract offers no Remove, nor an extension that would overlap
     tab = us.ann.open_tab("/contracts/{ids.anns}")
     expect tab.is_visible("Edit")
     expect not tab.is_visible("Remove")
-    expect not tab.is_visible("Mark as extended: Copier paper")
+    expect not tab.is_visible(mark_button)
     expect tab.has_text(css("main"), "withdraw it from that plan first")
   })
 }
@@ -192,7 +188,7 @@ test "a contract offers Remove or an extension exactly when the server would acc
       tab = person.open_tab("/contracts/{ids.anns}")
       for _ in 0..3 {
         tab.reload()
-        may_extend = tab.is_visible("Mark as extended: Copier paper")
+        may_extend = tab.is_visible(mark_button)
         extending = Server.contracts.extend(terms_seen(person, ids.anns))
         expect may_extend == (person.post_call(extending).status() == 200)
       }
@@ -236,7 +232,7 @@ test "Mark as extended is the one primary button on a contract's screen, unlike 
 
     // Due has one on every row, and no badge beside it.
     tab.visit("/due")
-    expect tab.is_visible("Mark as extended: Copier paper")
+    expect tab.is_visible(mark_button)
     expect tab.count(css("main button.primary")) == 0
   })
 }

@@ -3,7 +3,7 @@ import test_tabs { BrowserTab, css }
 import server/scenarios
 import ./agency { notice_plan, open_agency }
 import ./main { play }
-import ./plan_screen { column }
+import ./screens { amount_tried, column, mark_button }
 
 with scenarios, test_tabs
 
@@ -59,7 +59,7 @@ test "a lapsed extension is marked after a question that says so, and the next d
     (us, ids) = notice_plan()
     us.commit_anns(ids)
     tab = us.on_day(day).ann.open_tab("/contracts/{ids.anns}")
-    tab.click("Mark as extended: Copier paper")
+    tab.click(mark_button)
     expect tab.texts(css("dialog[open] p")) == [detail]
     tab.click("Yes, it's extended")
     expect tab.is_visible("Extended by 6 months · Deadline: Apr 1, 2028")
@@ -83,7 +83,7 @@ test "a month gives the deadline of each contract that it needs extended, and th
     expect first_deadline(tab) == ["First deadline: Apr 1, 2027, for $400,000 a year."]
 
     tab.type("Month to try", "July 2027")
-    expect tab.texts(css(".outcome strong")) == ["$400,000 a year"]
+    expect amount_tried(tab) == "$400,000 a year"
     expect column(tab, "Deadline") == ["", "", ""] and first_deadline(tab).is_empty()
 
     // A buyer's own list goes by the planned start.

@@ -5,7 +5,7 @@ import ./account { joined, signed_in }
 import ./agency { notice_plan, offer_seen, open_agency, overdue_plan, status_seen, terms_seen }
 import ./categories
 import ./commitments
-import ./contracts { Details }
+import ./contracts
 import ./main { play }
 import ./plans
 

@@ -6,10 +6,9 @@ import ./account { joined, signed_in }
 import ./agency { notice_change, notice_plan, offer_seen, status_seen, terms_seen }
 import ./commitments
 import ./contracts
-import ./lapsing { copier_row }
 import ./main { play }
-import ./plan_screen { stats }
 import ./plans
+import ./screens { copier_row, due_count, mark_button, press_mark, stats }
 
 with scenarios, test_tabs
 
@@ -18,9 +17,6 @@ fn shown(tab: BrowserTab) -> Text {
   tab.texts(css("tbody :is(a, small, .day, .length)")).join(" | ")
 }
 
-fn count(tab: BrowserTab) -> List<Text> { tab.texts(css("nav .badge")) }
-
-const mark = "Mark as extended: Copier paper"
 const copier = "Copier paper | Health · $400,000 a year"
 
 test "a buyer has their own rows, and planners and admins have everyone's but can mark none" {
@@ -31,7 +27,7 @@ test "a buyer has their own rows, and planners and admins have everyone's but ca
     bos = "Court forms | Justice · $90,000 a year | Dec 31, 2027 | 305 days left | 6 months | Joint paper | Not committed"
     ann = us.ann.open_tab("/")
     ann.click("Due")
-    expect shown(ann) == anns and ann.is_visible(mark) and count(ann).is_empty()
+    expect shown(ann) == anns and ann.is_visible(mark_button) and due_count(ann).is_empty()
     for person in [us.pat, us.admin] {
       tab = person.open_tab("/due")
       expect shown(tab) == "{anns} | {bos}" and tab.count(css("tbody button")) == 0
@@ -51,8 +47,8 @@ test "the menu counts a row that's late, or has at most 30 days left" {
     agency.commit_anns(ids)
     us = agency.on_day(day)
     ann = us.ann.open_tab("/due")
-    expect ann.is_visible(left) and count(ann) == ["1"]
-    expect count(us.pat.open_tab("/")) == ["1"] and count(us.bo.open_tab("/")).is_empty()
+    expect ann.is_visible(left) and due_count(ann) == ["1"]
+    expect due_count(us.pat.open_tab("/")) == ["1"] and due_count(us.bo.open_tab("/")).is_empty()
   })
 }
 
@@ -60,10 +56,10 @@ test "in a tab that was open overnight, the count catches up with the next scree
   play(() => {
     (us, _) = notice_plan()
     tab = us.on_last_night("2027-03-01").ann.open_tab("/")
-    expect count(tab).is_empty()
+    expect due_count(tab).is_empty()
     wait(2m)
     tab.click(css("nav a[href='/due']"))
-    expect tab.is_visible("30 days left") and count(tab) == ["1"]
+    expect tab.is_visible("30 days left") and due_count(tab) == ["1"]
   })
 }
 
@@ -75,7 +71,7 @@ test "an overdue contract that's withdrawn leaves the list, and has to be marked
     tab = us.ann.open_tab("/due")
     tab.click("Joint paper")
     tab.click("Withdraw Copier paper")
-    expect count(tab).is_empty() and not tab.is_visible("Commit Copier paper")
+    expect due_count(tab).is_empty() and not tab.is_visible("Commit Copier paper")
     expect us.ann.post_call(Server.commitments.commit(offer_seen(us.ann, ids.plan, ids.anns)))
         .status()
       == 400
@@ -83,11 +79,10 @@ test "an overdue contract that's withdrawn leaves the list, and has to be marked
     expect tab.is_visible("Nothing is due.")
 
     tab.visit("/contracts/{ids.anns}")
-    tab.click(mark)
-    tab.click("Yes, it's extended")
+    press_mark(tab)
     tab.visit("/plans/{ids.plan}")
     tab.click("Commit Copier paper")
-    expect stats(tab)[2] == "$400,000" and count(tab).is_empty()
+    expect stats(tab)[2] == "$400,000" and due_count(tab).is_empty()
   })
 }
 
@@ -101,13 +96,13 @@ test "a contract that's late with two extensions is marked twice from the list" 
     for (deadline, late) in [("Apr 1, 2027", "32 days late"), ("May 2, 2027", "1 day late")] {
       expect shown(ann) == "{copier} | {deadline} | {late} | 1 month | Joint paper | Committed"
       expect copier_row(pat) == ["Extension overdue", "Notice was due {deadline}"]
-      ann.click(mark)
+      ann.click(mark_button)
       expect ann.has_text(css("dialog[open]"), "Notice was due {deadline}.")
       ann.click("Yes, it's extended")
       pat.reload()
     }
 
-    expect ann.is_visible("Nothing is due.") and count(ann).is_empty()
+    expect ann.is_visible("Nothing is due.") and due_count(ann).is_empty()
     expect copier_row(pat)[0] == "Committed" and stats(pat)[2] == "$400,000"
   })
 }
@@ -161,7 +156,7 @@ test "a question marks its own contract, once, whatever a colleague does while i
     (us, ids) = notice_plan()
     us.move(ids.plan, "2029-01")
     tab = us.ann.open_tab("/due")
-    tab.click(mark)
+    tab.click(mark_button)
     pads = us.add_anns(us.paper_contract("Pads", 1, "2027-03-31", [21]))
     if has_colleague_marked {
       us.ann.send(Server.contracts.extend(terms_seen(us.ann, ids.anns)))

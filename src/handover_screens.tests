@@ -4,11 +4,9 @@ import server/scenarios { wait }
 import ./agency { handover_plan, offer_seen, overdue_plan }
 import ./commitments
 import ./main { play }
-import ./plan_screen { column, stats }
+import ./screens { amount_tried, column, mark_button, own_badges, press_mark, stats }
 
 with scenarios, test_tabs
-
-fn own_badges(tab: BrowserTab) -> List<Text> { tab.texts(css(".own-contracts .badge")) }
 
 test "on the day before the start, a contract is still committed, and can be withdrawn" {
   play(() => {
@@ -32,7 +30,7 @@ test "a contract that has handed over still counts, and offers no way out" {
     tab.visit("/contracts/{ids.anns}")
     expect tab.is_visible("Handed over to Joint paper")
       and not tab.has_text(css("main"), "withdraw")
-    expect not tab.is_visible("Remove") and not tab.is_visible("Mark as extended: Copier paper")
+    expect not tab.is_visible("Remove") and not tab.is_visible(mark_button)
     tab.click("Joint paper")
     expect tab.address() == "/plans/{ids.plan}"
   })
@@ -64,8 +62,7 @@ test "an overdue contract hands over when it's marked as extended" {
     (us, ids) = overdue_plan()
     tab = us.ann.open_tab("/contracts/{ids.anns}")
     expect tab.is_visible("Committed to Joint paper")
-    tab.click("Mark as extended: Copier paper")
-    tab.click("Yes, it's extended")
+    press_mark(tab)
     expect tab.is_visible("Handed over to Joint paper")
     tab.click("Joint paper")
     expect own_badges(tab) == ["Handed over"] and stats(tab)[2] == "$400,000"
@@ -101,7 +98,7 @@ test "after a handover, months can still be tried, but no move is offered or sug
 
     tab.visit("/plans/{ids.plan}")
     tab.type("Month to try", "January 2028")
-    expect tab.texts(css(".outcome strong")) == ["$500,000 a year"]
+    expect amount_tried(tab) == "$500,000 a year"
     expect stats(tab) == ["April 2027", "$400,000", "$400,000", "January 2028"]
     expect tab.is_visible(why_fixed) and not tab.has_text(css("main"), "Move the start")
   })
@@ -142,8 +139,7 @@ test "deleting a plan undoes a handover, once the planner has been told what tha
     pat.click("Delete it")
     ann = us.ann.open_tab("/contracts/{ids.anns}")
     expect ann.has_text(css("main"), "This contract has ended")
-    ann.click("Mark as extended: Copier paper")
-    ann.click("Yes, it's extended")
+    press_mark(ann)
     expect stats(ann)[1] == "Mar 31, 2028"
   })
 }

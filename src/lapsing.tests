@@ -1,17 +1,13 @@
 // What counts, and what can be committed, once a deadline has passed. A plan's table has Copier
 // paper, School paper and Court forms, in that order.
-import test_tabs { BrowserTab, css }
+import test_tabs { css }
 import server/scenarios { wait }
 import ./agency { notice_change, notice_plan, offer_seen, terms_seen }
 import ./contracts
 import ./main { play }
-import ./plan_screen { best_month, column, stats }
+import ./screens { amount_tried, best_month, column, copier_row, own_badges, stats }
 
 with scenarios, test_tabs
-
-pub fn copier_row(tab: BrowserTab) -> List<Text> {
-  [copy column(tab, "Status")[0], copy column(tab, "Details")[0]]
-}
 
 test "on its deadline, a contract still counts and can be committed" {
   play(() => {
@@ -29,7 +25,7 @@ test "the next day, it counts only toward the start that follows its last day" {
     us = agency.on_day("2027-04-02")
     tab = us.ann.open_tab("/plans/{ids.plan}")
     expect stats(tab)[1] == "$90,000" and best_month(tab) == ["July 2027", "$400,000 a year"]
-    expect tab.texts(css(".own-contracts .badge")) == ["Notice missed"]
+    expect own_badges(tab) == ["Notice missed"]
     expect not tab.is_visible("Commit Copier paper")
     for (start, row, total) in [
       ("July 2028", ["Notice missed", "Notice was due Apr 1, 2027"], "$90,000 a year"),
@@ -38,8 +34,7 @@ test "the next day, it counts only toward the start that follows its last day" {
       ("July 2027", ["Can join", "No extension needed"], "$400,000 a year"),
     ] {
       tab.type("Month to try", start)
-      expect copier_row(tab) == row.map(it => Text(it))
-        and tab.texts(css(".outcome strong")) == [total]
+      expect copier_row(tab) == row.map(it => Text(it)) and amount_tried(tab) == total
     }
 
     tab.visit("/")

@@ -4,15 +4,15 @@ import test_tabs { BrowserTab, css, open_blank_tab }
 import server/scenarios { TestClient, wait }
 import ../share/calendar { month_of }
 import ../share/term
-import ./agency { Agency, PaperIds, adding, notice_plan, offer_seen, open_agency, terms_seen }
+import ./agency { Agency, PaperIds, notice_plan, offer_seen, open_agency }
 import ./categories
-import ./contracts { Details }
-import ./people { invited, reassign, Position }
-import ./plans
 import ./commitments
+import ./contracts { Details }
 import ./departments
 import ./main { play }
-import ./plan_screen { column, stats }
+import ./people { Position, invited, reassign }
+import ./plans
+import ./screens { column, mark_button, stats, value_field }
 
 with scenarios, test_tabs
 
@@ -51,7 +51,7 @@ test "on a phone, a department's long name leaves the menu and Mark's question i
         expect is_in_view(tab, css("nav a"), width) and tab.bounding_box("Plans").y > 700.0
       }
 
-      tab.click("Mark as extended: Copier paper")
+      tab.click(mark_button)
       expect is_in_view(tab, css("dialog[open] :is(h2, button)"), width)
       tab.press("escape")
     }
@@ -248,7 +248,7 @@ test "no name pushes a question, its buttons or a refusal out of view" {
     }
 
     buyer.visit("/contracts/{world.committed}/edit")
-    buyer.type("Yearly value, in dollars", "1")
+    buyer.type(value_field, "1")
     buyer.click("Save")
     expect buyer.has_text(css(".form-error"), name)
     expect_nothing_cut_off(buyer)

@@ -6,8 +6,8 @@ import ../share/calendar { date }
 import ../share/term { Extensions, Term }
 import ./account { signed_in }
 import ./agency {
-  entry_seen, mark_seen, notice_change, notice_plan, offer_seen, open_agency, overdue_plan,
-  status_seen, terms_seen,
+  entry_seen, mark_seen, notice_change, notice_plan, open_agency, overdue_plan, status_seen,
+  terms_seen,
 }
 import ./contracts { Details, Marked }
 import ./main { play }

@@ -3,21 +3,17 @@ import calls { Edit }
 import test_tabs { BrowserTab, css }
 import server/scenarios { wait }
 import ../share/calendar { month }
+import ../share/term { Term }
 import ./account { signed_in }
-import ./agency {
-  Agency, PaperIds, notice_plan, entry_seen, mark_seen, offer_seen, status_seen, terms_seen,
-}
+import ./agency { Agency, PaperIds, notice_plan, offer_seen, status_seen, terms_seen }
 import ./categories
 import ./commitments
 import ./contracts { Details }
 import ./main { play }
-import ./plan_screen { stats }
 import ./plans
-import ../share/term { Term }
+import ./screens { amount_tried, stats }
 
 with scenarios, test_tabs
-
-fn amount(tab: BrowserTab) -> Text { copy tab.texts(css(".outcome strong"))[0] }
 
 fn was_told(tab: BrowserTab) -> Bool {
   tab.has_text(css("body"), "no longer brings the amount that you saw")
@@ -29,13 +25,13 @@ test "a move is refused if a mark has emptied its month, and goes through when i
     (us, ids) = notice_plan()
     us.commit_anns(ids)
     tab = us.pat.open_tab("/plans/{ids.plan}?month=2027-07")
-    expect amount(tab) == "$400,000 a year"
+    expect amount_tried(tab) == "$400,000 a year"
     tab.click("Move the start to July 2027")
     us.mark(ids.anns)
     if has_page_heard { wait(20s) }
     tab.click("Move it")
     expect stats(tab)[0] == "July 2028" and stats(tab)[2] == "$400,000"
-    expect was_told(tab) and amount(tab) == "$0 a year"
+    expect was_told(tab) and amount_tried(tab) == "$0 a year"
 
     tab.click("Move the start to July 2027")
     tab.click("Move it")
@@ -47,7 +43,7 @@ test "a move is refused if a mark has emptied its month, and goes through when i
 fn ask_to_move(us: Agency, ids: PaperIds) -> BrowserTab {
   us.bo.send(Server.commitments.commit(offer_seen(us.bo, ids.plan, ids.bos)))
   tab = us.pat.open_tab("/plans/{ids.plan}?month=2029-01")
-  expect amount(tab) == "$600,000 a year"
+  expect amount_tried(tab) == "$600,000 a year"
   tab.click("Move the start to January 2029")
   tab
 }
@@ -85,7 +81,7 @@ test "a move is refused if an extension lapses at midnight, while the question i
     tab = ask_to_move(us, ids)
     wait(90s)
     expect_answer(us, ids, tab, false)
-    expect amount(tab) == "$200,000 a year"
+    expect amount_tried(tab) == "$200,000 a year"
   })
 }
 
@@ -149,7 +145,7 @@ test "a move goes through just when a fresh screen shows the amount that was see
     (us, ids) = notice_plan()
     tab = ask_to_move(us, ids)
     for change in changes { make_change(us, ids, change) }
-    fresh = amount(us.admin.open_tab("/plans/{ids.plan}?month=2029-01"))
+    fresh = amount_tried(us.admin.open_tab("/plans/{ids.plan}?month=2029-01"))
     expect_answer(us, ids, tab, fresh == "$600,000 a year")
   })
 }

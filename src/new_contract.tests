@@ -7,18 +7,15 @@ import ./contracts
 import ./departments
 import ./main { play }
 import ./people { Position, reassign }
+import ./screens { enter_contract, note_field }
 
 with scenarios, test_tabs
 
 const note = "Health will pay at most $6,000"
 
 fn enter_toner(tab: BrowserTab, private_note: Str) {
-  tab.type("Name", "Toner")
-  tab.type("Supplier", "Northmill")
-  tab.type("Category", "Paper")
-  tab.type("Yearly value, in dollars", "5000")
-  tab.type("Last day, as it stands", "2027-06-30")
-  tab.type("Private note", private_note)
+  enter_contract(tab, name: "Toner", yearly_value: "5000")
+  tab.type(note_field, private_note)
 }
 
 test "a contract that was begun for Health is refused once its buyer has moved to Justice" {
@@ -37,14 +34,14 @@ test "a contract that was begun for Health is refused once its buyer has moved t
       expect not bos_tab.received_text().contains(note)
       expect us.bo.send(Server.contracts.list()).size == 3
       expect tab.has_text(css(".form-error"), "You no longer buy for")
-      expect tab.value("Name") == "Toner" and tab.value("Private note") == note
+      expect tab.value("Name") == "Toner" and tab.value(note_field) == note
       expect named_first == ["For Health"] and tab.texts(css("form hgroup p")) == named_first
       tab.reload()
     }
 
     tab.click("Cancel")
     tab.click("Add a contract")
-    expect tab.value("Name") == "" and tab.value("Private note") == ""
+    expect tab.value("Name") == "" and tab.value(note_field) == ""
     expect tab.texts(css("form hgroup p")) == ["For Justice"]
     enter_toner(tab, "")
     tab.click("Add contract")
@@ -124,7 +121,7 @@ fn expect_only_health_gets_it(steps: [Step]) {
     expect tab.is_visible(note) and saved[0].terms.term.extensions.size == extensions
   } else {
     expect tab.has_text(css(".form-error"), "You no longer buy for")
-    expect tab.value("Private note") == note and tab.count(css(".extension")) == extensions
+    expect tab.value(note_field) == note and tab.count(css(".extension")) == extensions
   }
 }
 
@@ -168,7 +165,7 @@ test "a form's draft is gone once its contract is added, even if the reply is lo
     tab.click("Add contract")
     tab.visit("/contracts/new")
     wait(20s)
-    expect us.pat.send(Server.contracts.list()).size == 1 and tab.value("Private note") == ""
+    expect us.pat.send(Server.contracts.list()).size == 1 and tab.value(note_field) == ""
   })
 }
 

@@ -9,21 +9,15 @@ import ./agency { handover_plan, notice_change, notice_plan, offer_seen, open_ag
 import ./commitments
 import ./contracts { Details }
 import ./main { play }
-import ./plan_screen { stats }
+import ./screens { enter_contract, notice_field, stats }
 
 with scenarios, test_tabs
-
-pub const notice_field = "Notice of each extension, in days"
 
 test "a new contract has the notice that was typed, and blank means 0" {
   (typed, shown) = each(("", "0 days"), ("1", "1 day"), ("365", "365 days"))
   play(() => {
     tab = open_agency().ann.open_tab("/contracts/new")
-    tab.type("Name", "Copier paper")
-    tab.type("Supplier", "Northmill")
-    tab.type("Category", "Paper")
-    tab.type("Yearly value, in dollars", "400000")
-    tab.type("Last day, as it stands", "2027-06-30")
+    enter_contract(tab)
     tab.type(notice_field, typed)
     tab.click("Add an extension")
     expect tab.texts(css("output")) == ["to Jun 30, 2028"]

@@ -1,4 +1,4 @@
-import test_tabs { BrowserTab, css }
+import test_tabs { css }
 import server/scenarios { becomes_true, wait }
 import ../share/calendar { first_day, month }
 import ./agency { april_plan, offer_seen, paper_plan, status_seen, terms_seen }
@@ -7,16 +7,9 @@ import ./commitments
 import ./contracts { Details }
 import ./main { play }
 import ./plans
+import ./screens { amount_tried, best_month, column, stats }
 
 with scenarios, test_tabs
-
-pub fn stats(tab: BrowserTab) -> List<Text> { tab.texts(css(".stats dt + dd")) }
-
-pub fn column(tab: BrowserTab, label: Str) -> List<Text> {
-  labels = tab.texts(css("thead th"))
-  at = labels.find(Text(label)) else panic("there's no such column")
-  tab.texts(css("tbody td")).chunks(labels.size).map(row => copy row[at])
-}
 
 test "trying months shows who could join and how, and changes nothing" {
   play(() => {
@@ -60,8 +53,6 @@ test "the figures leave out contracts that are ended, mid-month, taken or for so
   })
 }
 
-pub fn best_month(tab: BrowserTab) -> List<Text> { tab.texts(css(".stats > :nth-child(4) dd")) }
-
 test "the planned month is still the best once it has begun" {
   play(() => {
     (us, ids) = april_plan()
@@ -70,7 +61,7 @@ test "the planned month is still the best once it has begun" {
     expect best_month(tab) == ["April 2027", "$400,000 a year"]
 
     tab.type("Month to try", "January 2028")
-    expect tab.texts(css(".outcome strong")) == ["$90,000 a year"]
+    expect amount_tried(tab) == "$90,000 a year"
     tab.click("Try the best month")
     expect tab.value("Month to try") == "{month("2027-04")}"
     expect tab.texts(css(".outcome"))
@@ -92,7 +83,7 @@ test "a planned month that has begun brings nothing that wasn't committed" {
   play(() => {
     (us, ids) = april_plan()
     tab = us.on_day("2027-04-01").pat.open_tab("/plans/{ids.plan}")
-    expect tab.texts(css(".outcome strong")) == ["$0 a year"]
+    expect amount_tried(tab) == "$0 a year"
     expect best_month(tab) == ["January 2028", "$90,000 a year"]
   })
 }

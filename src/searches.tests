@@ -4,8 +4,8 @@ import server/scenarios { wait }
 import ../share/calendar { month }
 import ./agency { notice_plan }
 import ./main { play }
-import ./plan_screen { column }
 import ./plans
+import ./screens { column }
 
 with scenarios, test_tabs
 

@@ -3,14 +3,15 @@ import test_tabs { BrowserTab, css }
 import server/scenarios { wait }
 import ./account { signed_in }
 import ./agency { Agency, mark_seen, notice_plan, overdue_plan, status_seen }
-import ./contracts
-import ./lapsing { copier_row }
-import ./main { play }
-import ./notices { notice_field }
-import ./people { invited }
-import ./plan_screen { stats }
-import ./plans
 import ./categories
+import ./contracts
+import ./main { play }
+import ./people { invited }
+import ./plans
+import ./screens {
+  amount_tried, copier_row, due_count, last_day_field, note_field, notice_field, press_mark, stats,
+  value_field,
+}
 
 with scenarios, test_tabs
 
@@ -19,11 +20,6 @@ const second_mark = "Marked as extended from Jun 30, 2028"
 
 fn offer(tab: BrowserTab) -> List<Text> { tab.texts(css(".marked > *")) }
 
-fn mark(tab: BrowserTab) {
-  tab.click("Mark as extended: Copier paper")
-  tab.click("Yes, it's extended")
-}
-
 fn undo(tab: BrowserTab) {
   tab.click("Undo")
   tab.click("Put it back")
@@ -31,18 +27,18 @@ fn undo(tab: BrowserTab) {
 
 fn ends(tab: BrowserTab) -> List<Text> { tab.texts(css(".possible-ends strong")) }
 
-fn july_2027(tab: BrowserTab, plan_id: Str) -> List<Text> {
+fn july_2027(tab: BrowserTab, plan_id: Str) -> Text {
   tab.visit("/plans/{plan_id}")
   tab.type("Month to try", "July 2027")
-  tab.texts(css(".outcome strong"))
+  amount_tried(tab)
 }
 
 test "a mark from the Due screen is undone after a question, and every figure follows" {
   play(() => {
     (us, ids) = notice_plan()
     tab = us.ann.open_tab("/due")
-    mark(tab)
-    expect tab.is_visible("Nothing is due.") and july_2027(tab, ids.plan) == ["$0 a year"]
+    press_mark(tab)
+    expect tab.is_visible("Nothing is due.") and july_2027(tab, ids.plan) == "$0 a year"
 
     tab.visit("/contracts/{ids.anns}")
     tab.click("Undo")
@@ -53,7 +49,7 @@ test "a mark from the Due screen is undone after a question, and every figure fo
 
     undo(tab)
     expect offer(tab).is_empty() and ends(tab) == ["Jun 30, 2027", "Jun 30, 2028", "Dec 31, 2028"]
-    expect july_2027(tab, ids.plan) == ["$400,000 a year"]
+    expect july_2027(tab, ids.plan) == "$400,000 a year"
     tab.visit("/due")
     expect tab.is_visible("Copier paper") and tab.is_visible("31 days left")
   })
@@ -72,7 +68,7 @@ test "a colleague undoes a mark after a restart, and the commitment stays as it 
     _ = agency.on_day("2027-03-15")
     tab = signed_in("cy").open_tab("/contracts/{ids.anns}")
     undo(tab)
-    expect tab.texts(css("nav .badge")) == ["1"]
+    expect due_count(tab) == ["1"]
     tab.click("Joint paper")
     expect copier_row(tab)[0] == "Committed" and stats(tab)[2] == "$400,000"
     expect tab.is_visible("$400,000 a year · Extend by 12 months · Committed by ann")
@@ -94,7 +90,7 @@ test "an undo after the deadline leaves a commitment overdue, until it's marked 
     tab.visit("/due")
     expect tab.is_visible("1 day late")
 
-    mark(tab)
+    press_mark(tab)
     tab.visit("/plans/{ids.plan}")
     expect copier_row(tab)[0] == "Committed" and stats(tab)[2] == "$400,000"
     tab.visit("/contracts/{ids.anns}")
@@ -152,14 +148,14 @@ test "an undo keeps all that has been edited since the mark, and the deadline fo
     (us, ids) = notice_plan()
     _ = us.pat.send(Server.categories.add("Office"))
     tab = us.ann.open_tab("/contracts/{ids.anns}")
-    mark(tab)
+    press_mark(tab)
     tab.click("Edit")
     tab.type("Name", "A4")
     tab.type("Supplier", "Southmill")
     tab.type("Category", "Office")
-    tab.type("Yearly value, in dollars", "450000")
+    tab.type(value_field, "450000")
     tab.type(notice_field, "60")
-    tab.type("Private note", "Ask about recycled")
+    tab.type(note_field, "Ask about recycled")
     tab.click("Save")
     undo(tab)
     expect tab.texts(css("hgroup > *")) == ["A4", "Health · Office · Southmill"]
@@ -170,7 +166,7 @@ test "an undo keeps all that has been edited since the mark, and the deadline fo
 }
 
 test "editing the last day or an extension ends the offer" {
-  (field, typed) = each(("Last day, as it stands", "2028-07-31"), ("Extension 1, in months", "9"))
+  (field, typed) = each((last_day_field, "2028-07-31"), ("Extension 1, in months", "9"))
   play(() => {
     (us, ids) = notice_plan()
     us.mark(ids.anns)
@@ -201,7 +197,7 @@ test "after a handover the screen says why there's no Undo, until the plan is de
   play(() => {
     (us, ids) = overdue_plan()
     tab = us.ann.open_tab("/contracts/{ids.anns}")
-    mark(tab)
+    press_mark(tab)
     line = "Marked as extended from Mar 31, 2027"
     expect offer(tab) == [line, "That can't be undone after a handover."]
     us.pat.send(Server.plans.remove(status_seen(us.pat, ids.plan)))
