@@ -1,10 +1,9 @@
-import calls { Edit, Seen }
+import calls { Seen }
 import server/access_test { Customer }
 import server/scenarios { TestClient, anonymous }
 import server/two_worlds
 import ../share/calendar { date, month }
 import ../share/term { Term }
-import ./account { joined, signed_in }
 import ./agency {
   Agency, adding, entry_seen, mark_seen, offer_seen, open_agency, paper_plan, status_seen,
   terms_seen,
@@ -14,8 +13,9 @@ import ./commitments
 import ./contracts { Details }
 import ./departments
 import ./main { play }
-import ./people { Invitation, Position, invited }
+import ./people { Invitation, Position }
 import ./plans { Status }
+import ./users { invited, person_named, reassign, signed_in }
 
 // This fails if a user can see or change what's another's, or use what's only for the agency. It
 // finds each export by itself. What the app is meant to share is listed here.
@@ -38,7 +38,7 @@ test "each route keeps users apart" with scenarios {
 test "only an admin can tell what a member's email address is" with scenarios {
   set_time_limit(5m)
   two_worlds.run(play, worlds => {
-    ((us, ids), (newcomer, _)) = (paper_plan(), invited("dee"))
+    ((us, ids), newcomer) = (paper_plan(), invited("dee"))
     outsiders = [us.ann, us.pat, newcomer, anonymous()]
     invitation = Invitation { name: "Cy", email: "cy@example.com" }
     _ = worlds.secretly_either(
@@ -82,7 +82,7 @@ test "a note stays with its department when a buyer joins it or leaves it" with 
     }
 
     id = us.add_anns(details)
-    (cy, cy_id) = invited("cy", department_id: us.health)
+    cy = invited("cy", department_id: us.health)
     expect cy.send(Server.contracts.one(id)).details == details
 
     elsewhere = each(
@@ -90,9 +90,7 @@ test "a note stays with its department when a buyer joins it or leaves it" with 
       Position { role: :planner, department_id: us.health },
       Position { role: :admin, department_id: us.health },
     )
-    _ = us.admin.send(
-      Server.people.set_position(cy_id, Edit.of(Position { department_id: us.health }, elsewhere))
-    )
+    reassign(us.admin, "cy", elsewhere)
     expect cy.send(Server.contracts.one(id)).details == Details { ..details, note: "" }
     expect us.ann.send(Server.contracts.one(id)).details == details
   })
@@ -137,13 +135,14 @@ const not_for_newcomers = """
 // This is called for each of two users, on one server. If the test can't make an export work, it
 // prints a line to add here, and a release waits for that.
 fn set_up_users(name: Str) -> Customer {
-  (signed_out, admin) = (joined("old-{name}"), signed_in("admin"))
+  (signed_out, admin) = (invited("old-{name}"), signed_in("admin"))
   department_id = admin.send(Server.departments.add("Department of {name}"))
-  (buyer, _) = invited(name, department_id: department_id)
+  buyer = invited(name, department_id: department_id)
   expect signed_out.post("/_calls/sign_out", "").status() == 204
-  ((planner, _), (leaver, leaver_id)) =
-    (invited("planner-{name}", :planner), invited("left-{name}", department_id: department_id))
-  newcomer = joined("new-{name}")
+  planner = invited("planner-{name}", :planner)
+  leaver = invited("left-{name}", department_id: department_id)
+  leaver_id = person_named(admin, "left-{name}").id
+  newcomer = invited("new-{name}")
   add_records(name, department_id, planner, buyer)
   Customer {
     people: [buyer],

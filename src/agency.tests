@@ -5,13 +5,12 @@ import server/scenarios { TestClient }
 import ../share/calendar { Month, date, month }
 import ../share/spending { Terms }
 import ../share/term { Extensions, NoticeDays, Term }
-import ./account { signed_in }
 import ./categories
 import ./commitments { Offer }
 import ./contracts { Details, Entry, Marked, NewContract }
 import ./departments
-import ./people { invited }
 import ./plans { Status }
+import ./users { invited, signed_in }
 
 // Pat is the planner. Ann buys for Health, and Bo for Justice.
 pub data Agency {
@@ -28,9 +27,9 @@ pub fn open_agency() -> Agency {
   admin = signed_in("admin")
   health = admin.send(Server.departments.add("Health"))
   justice = admin.send(Server.departments.add("Justice"))
-  (pat, _) = invited("pat", :planner)
-  (ann, _) = invited("ann", department_id: health)
-  (bo, _) = invited("bo", department_id: justice)
+  pat = invited("pat", :planner)
+  ann = invited("ann", department_id: health)
+  bo = invited("bo", department_id: justice)
   paper = pat.send(Server.categories.add("Paper"))
   Agency { admin, pat, ann, bo, health, justice, paper }
 }
@@ -104,7 +103,7 @@ pub fn notice_plan(
 ) -> (Agency, PaperIds) {
   us = open_agency()
   education = us.admin.send(Server.departments.add("Education"))
-  (eve, _) = invited("eve", department_id: education)
+  eve = invited("eve", department_id: education)
   _ = eve.send(adding(education, us.paper_contract("School paper", 200_000, "2028-12-31", [])))
   copier_paper =
     us.paper_contract("Copier paper", 400_000, "2027-06-30", anns_extensions, notice_days: 90)

@@ -3,12 +3,12 @@ import tasks
 import server/scenarios { kill, start, wait }
 import ../share/calendar { date, month }
 import ../share/term { Term }
-import ./account { signed_in }
 import ./agency { entry_seen, offer_seen, paper_plan, status_seen, terms_seen }
 import ./categories
 import ./contracts { Details }
 import ./main { play }
 import ./plans
+import ./users { signed_in }
 
 with scenarios
 

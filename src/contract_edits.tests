@@ -4,12 +4,11 @@ import test_tabs { BrowserTab, css }
 import server/scenarios { becomes_true, wait }
 import ../share/calendar { date }
 import ../share/term { Term }
-import ./account { signed_in }
 import ./agency { handover_plan, mark_seen, notice_plan, offer_seen, paper_plan, terms_seen }
 import ./contracts { Details }
 import ./main { play }
-import ./people { invited }
 import ./screens { column, enter_dates, last_day_field, note_field, shown_dates, stats }
+import ./users { invited, signed_in }
 
 with scenarios, test_tabs
 
@@ -36,7 +35,7 @@ test "dates that were typed before a colleague's mark and undo aren't dropped wi
   )
   play(() => {
     (us, ids) = notice_plan()
-    (cy, _) = invited("cy", department_id: us.health)
+    cy = invited("cy", department_id: us.health)
     tab = us.ann.open_tab("/contracts/{ids.anns}/edit")
     tab.type(field, typed)
     cy.send(Server.contracts.extend(terms_seen(cy, ids.anns)))

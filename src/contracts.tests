@@ -1,10 +1,9 @@
 import server/scenarios { anonymous, kill, start }
 import ../share/calendar { date }
-import ./account { joined }
 import ./agency { adding, entry_seen, open_agency, terms_seen }
 import ./main { play }
 import ./naming { Named }
-import ./people { invited }
+import ./users { invited }
 
 with scenarios
 
@@ -36,7 +35,7 @@ test "only a department's own buyers change its contracts" {
       expect other.send(Server.contracts.remove(entry)) fails e and e.kind is :forbidden
     }
 
-    (colleague, _) = invited("cy", department_id: us.health)
+    colleague = invited("cy", department_id: us.health)
     colleague.send(Server.contracts.remove(entry))
   })
 }
@@ -45,7 +44,7 @@ test "a stranger sees no contracts" {
   play(() => {
     us = open_agency()
     id = us.add_anns(us.paper_contract("Copier paper", 1, "2027-06-30", []))
-    newcomer = joined("cy")
+    newcomer = invited("cy")
     expect anonymous().send(Server.contracts.list()) fails e and e.kind is :signed_out
     expect newcomer.send(Server.contracts.list()) fails e and e.kind is :forbidden
     expect newcomer.send(Server.contracts.one(id)) fails e and e.kind is :forbidden

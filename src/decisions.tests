@@ -7,15 +7,15 @@ import ./categories
 import ./commitments
 import ./contracts { Details }
 import ./main { play }
-import ./people { invited }
 import ./plans { Standing }
+import ./users { invited }
 
 with scenarios, test_tabs
 
 test "a withdrawal that arrives late doesn't undo a colleague's newer commitment" {
   play(() => {
     (us, ids) = paper_plan()
-    (cy, _) = invited("cy", department_id: us.health)
+    cy = invited("cy", department_id: us.health)
     us.ann.send(Server.commitments.commit(offer_seen(us.ann, ids.plan, ids.anns)))
     tab = us.ann.open_tab("/plans/{ids.plan}")
     tab.set_network(:late_request(5s))

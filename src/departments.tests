@@ -1,8 +1,7 @@
 import test_tabs { css }
 import server/scenarios
-import ./account { signed_in }
 import ./main { play }
-import ./people { invited }
+import ./users { invited, signed_in }
 
 with scenarios
 
@@ -38,7 +37,7 @@ test "two departments can't share a name" {
 
 test "nobody but an admin adds a department" {
   play(() => {
-    (ann, _) = invited("ann", each(:buyer, :planner))
+    ann = invited("ann", each(:buyer, :planner))
     expect ann.send(Server.departments.add("Health")) fails e and e.kind is :forbidden
   })
 }

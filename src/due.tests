@@ -1,13 +1,13 @@
 // Which rows each person gets, and in what order.
 import server/scenarios { TestClient, anonymous }
 import ../share/calendar { month }
-import ./account { joined, signed_in }
 import ./agency { notice_plan, offer_seen, open_agency, overdue_plan, status_seen, terms_seen }
 import ./categories
 import ./commitments
 import ./contracts
 import ./main { play }
 import ./plans
+import ./users { invited, signed_in }
 
 with scenarios
 
@@ -25,7 +25,7 @@ test "a buyer gets their own department's rows, planners and admins get all, and
     expect [us.ann, us.bo, us.pat, us.admin].map(it => it.send(Server.due.count_pressing()))
       == [0, 1, 1, 1]
 
-    newcomer = joined("cy")
+    newcomer = invited("cy")
     expect anonymous().send(Server.due.list()) fails e and e.kind is :signed_out
     expect anonymous().send(Server.due.count_pressing()) fails e and e.kind is :signed_out
     expect newcomer.send(Server.due.list()) fails e and e.kind is :forbidden

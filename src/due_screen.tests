@@ -2,13 +2,13 @@
 import test_tabs { BrowserTab, css }
 import server/scenarios { anonymous, wait }
 import ../share/calendar { date, month }
-import ./account { joined, signed_in }
 import ./agency { notice_change, notice_plan, offer_seen, status_seen, terms_seen }
 import ./commitments
 import ./contracts
 import ./main { play }
 import ./plans
 import ./screens { copier_row, due_count, mark_button, press_mark, stats }
+import ./users { invited, signed_in }
 
 with scenarios, test_tabs
 
@@ -143,7 +143,7 @@ test "a visitor and a buyer who has no department get no list, but the buyer sti
   play(() => {
     _ = notice_plan(bos_notice: 280)
     expect anonymous().open_tab("/due").is_visible("Sign in")
-    tab = joined("cy").open_tab("/due")
+    tab = invited("cy").open_tab("/due")
     expect tab.texts(css("h1")) == ["Ask an admin to say which department you buy for."]
     tab.visit("/account")
     expect tab.is_visible("Due") and not tab.has_text(css("body"), "Ask an admin")

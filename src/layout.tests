@@ -10,9 +10,10 @@ import ./commitments
 import ./contracts { Details }
 import ./departments
 import ./main { play }
-import ./people { Position, invited, reassign }
+import ./people { Position }
 import ./plans
 import ./screens { column, mark_button, stats, value_field }
+import ./users { invited, reassign }
 
 with scenarios, test_tabs
 
@@ -113,8 +114,8 @@ fn open_extremes(name: Str) -> Extremes {
   us = open_agency()
   _ = us.admin.send(Server.departments.rename(us.health, Edit.of("Health", name)))
   _ = us.pat.send(Server.categories.rename(us.paper, Edit.of("Paper", name)))
-  (buyer, _) = invited("cy", department_id: us.health, shown_as: name)
-  (admin, _) = invited("w".repeat(60), :admin, shown_as: name)
+  buyer = invited("cy", department_id: us.health, shown_as: name)
+  admin = invited("w".repeat(60), :admin, shown_as: name)
   longest: term.Extensions = List.filled(term.max_extensions, 120)
   details = Details {
     ..us.paper_contract(name, 100_000_000_000, "2027-06-30", longest, notice_days: 100),

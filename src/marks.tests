@@ -4,15 +4,14 @@ import tasks
 import server/scenarios { TestClient }
 import ../share/calendar { date }
 import ../share/term { Extensions, Term }
-import ./account { signed_in }
 import ./agency {
   entry_seen, mark_seen, notice_change, notice_plan, open_agency, overdue_plan, status_seen,
   terms_seen,
 }
 import ./contracts { Details, Marked }
 import ./main { play }
-import ./people { invited }
 import ./plans
+import ./users { invited, signed_in }
 
 with scenarios
 
@@ -145,7 +144,7 @@ test "a mark that hands a contract over isn't undone until its plan is deleted" 
 test "of two undos and a second mark at once, just one is saved" {
   play(() => {
     (us, ids) = notice_plan()
-    (cy, _) = invited("cy", department_id: us.health)
+    cy = invited("cy", department_id: us.health)
     us.mark(ids.anns)
     (mark, terms) = (mark_seen(us.ann, ids.anns), terms_seen(us.ann, ids.anns))
     statuses = simulate(only: [], () => tasks.map_index(3, i => match i {

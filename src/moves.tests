@@ -4,7 +4,6 @@ import test_tabs { BrowserTab, css }
 import server/scenarios { wait }
 import ../share/calendar { month }
 import ../share/term { Term }
-import ./account { signed_in }
 import ./agency { Agency, PaperIds, notice_plan, offer_seen, status_seen, terms_seen }
 import ./categories
 import ./commitments
@@ -12,6 +11,7 @@ import ./contracts { Details }
 import ./main { play }
 import ./plans
 import ./screens { amount_tried, stats }
+import ./users { signed_in }
 
 with scenarios, test_tabs
 

@@ -6,8 +6,9 @@ import ./agency { Agency, notice_plan, open_agency }
 import ./contracts
 import ./departments
 import ./main { play }
-import ./people { Position, reassign }
+import ./people { Position }
 import ./screens { enter_contract, note_field }
+import ./users { reassign }
 
 with scenarios, test_tabs
 

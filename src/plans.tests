@@ -1,9 +1,9 @@
 import server/scenarios
 import ../share/calendar { month }
-import ./account { joined }
 import ./agency { offer_seen, paper_plan, status_seen }
 import ./commitments
 import ./main { play }
+import ./users { invited }
 
 with scenarios
 
@@ -18,7 +18,7 @@ test "a buyer can't make or change a plan, and a stranger can't see one" {
     expect us.ann.send(Server.plans.rename(ids.plan, Edit.of("Joint paper", "Mine"))) fails e
       and e.kind is :forbidden
 
-    stranger = joined("cy")
+    stranger = invited("cy")
     expect stranger.send(Server.plans.list()) fails e and e.kind is :forbidden
     expect stranger.send(Server.plans.one(ids.plan)) fails e and e.kind is :forbidden
   })

@@ -1,17 +1,16 @@
 // Undoing a mark from a contract's screen. A plan's table has Copier paper first.
 import test_tabs { BrowserTab, css }
 import server/scenarios { wait }
-import ./account { signed_in }
 import ./agency { Agency, mark_seen, notice_plan, overdue_plan, status_seen }
 import ./categories
 import ./contracts
 import ./main { play }
-import ./people { invited }
 import ./plans
 import ./screens {
   amount_tried, copier_row, due_count, last_day_field, note_field, notice_field, press_mark, stats,
   value_field,
 }
+import ./users { invited, signed_in }
 
 with scenarios, test_tabs
 
