@@ -2,10 +2,9 @@ import calls { Seen }
 import server/access_test { Customer }
 import server/scenarios { TestClient, anonymous }
 import server/two_worlds
-import ../share/calendar { date, month }
-import ../share/term { Term }
+import ../share/calendar { month }
 import ./agency {
-  Agency, adding, entry_seen, mark_seen, offer_seen, open_agency, paper_plan, status_seen,
+  Agency, adding, ending, entry_seen, mark_seen, offer_seen, open_agency, paper_plan, status_seen,
   terms_seen,
 }
 import ./categories
@@ -167,7 +166,7 @@ fn add_records(name: Str, department_id: Str, planner: TestClient, buyer: TestCl
     yearly_value: 5_000,
 
     // The deadline is close enough to be in the menu's count.
-    term: Term { ends_on: date("2027-06-30"), extensions: [12, 6], notice_days: 100 },
+    term: ending("2027-06-30", [12, 6], notice_days: 100),
   }
 
   ids = List.filled_by(4, _ => buyer.send(adding(department_id, details)))

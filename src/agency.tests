@@ -42,13 +42,15 @@ pub fn Agency.paper_contract(
   extensions: Extensions,
   notice_days: NoticeDays = 0,
 ) -> Details {
-  Details {
-    title,
-    supplier: "Northmill",
-    category_id: @paper,
-    yearly_value,
-    term: Term { ends_on: date(ends_on), extensions, notice_days },
-  }
+  @paper_details(title, yearly_value, ending(ends_on, extensions, notice_days: notice_days))
+}
+
+fn Agency.paper_details(self, title: Str, yearly_value: Int, dates: Term) -> Details {
+  Details { title, supplier: "Northmill", category_id: @paper, yearly_value, term: dates }
+}
+
+pub fn ending(last_day: Str, extensions: Extensions, notice_days: NoticeDays = 0) -> Term {
+  Term { ends_on: date(last_day), extensions, notice_days }
 }
 
 pub fn terms_seen(person: TestClient, contract_id: Str) -> Seen<Terms> {
@@ -80,40 +82,37 @@ pub fn offer_seen(person: TestClient, plan_id: Str, contract_id: Str) -> Seen<Of
 
 pub data PaperIds { plan: Text, anns: Text, bos: Text }
 
-// The plan starts in July 2028. Ann's contract also fits July 2027 and January 2029, and Bo's also
-// fits January 2028.
-pub fn paper_plan() -> (Agency, PaperIds) {
+// "Joint paper", with Ann's "Copier paper" and Bo's "Court forms". By default Ann's fits July 2028,
+// July 2027 and January 2029, and Bo's fits July 2028 and January 2028.
+pub fn paper_plan(
+  start: Str = "2028-07",
+  anns: Term = ending("2027-06-30", [12, 6]),
+  bos: Term = ending("2027-12-31", [6]),
+  bos_value: Int = 90_000,
+) -> (Agency, PaperIds) {
   us = open_agency()
-  copier_paper = us.paper_contract("Copier paper", 400_000, "2027-06-30", [12, 6])
-  court_forms = us.paper_contract("Court forms", 90_000, "2027-12-31", [6])
   ids = PaperIds {
-    plan: us.pat.send(Server.plans.add("Joint paper", us.paper, month("2028-07"))),
-    anns: us.add_anns(copier_paper),
-    bos: us.add_bos(court_forms),
+    plan: us.add_plan("Joint paper", start),
+    anns: us.add_anns(us.paper_details("Copier paper", 400_000, anns)),
+    bos: us.add_bos(us.paper_details("Court forms", bos_value, bos)),
   }
 
   (us, ids)
 }
 
-// The plan starts in July 2028. Ann's contract needs notice by April 1, 2027, and Bo's by December
-// 31. Eve buys for Education, whose contract has no extensions and fits January 2029.
+// Ann's contract needs notice by April 1, 2027, and Bo's by December 31. Eve buys for Education,
+// whose contract has no extensions and fits January 2029.
 pub fn notice_plan(
   anns_extensions: Extensions = [12, 6],
   bos_notice: NoticeDays = 0,
 ) -> (Agency, PaperIds) {
-  us = open_agency()
+  (us, ids) = paper_plan(
+    anns: ending("2027-06-30", anns_extensions, notice_days: 90),
+    bos: ending("2027-12-31", [6], notice_days: bos_notice),
+  )
   education = us.admin.send(Server.departments.add("Education"))
   eve = invited("eve", department_id: education)
   _ = eve.send(adding(education, us.paper_contract("School paper", 200_000, "2028-12-31", [])))
-  copier_paper =
-    us.paper_contract("Copier paper", 400_000, "2027-06-30", anns_extensions, notice_days: 90)
-  court_forms = us.paper_contract("Court forms", 90_000, "2027-12-31", [6], notice_days: bos_notice)
-  ids = PaperIds {
-    plan: us.pat.send(Server.plans.add("Joint paper", us.paper, month("2028-07"))),
-    anns: us.add_anns(copier_paper),
-    bos: us.add_bos(court_forms),
-  }
-
   (us, ids)
 }
 
@@ -122,18 +121,14 @@ pub fn notice_change(person: TestClient, id: Str, notice_days: NoticeDays) -> Ed
   Edit.of(was, Details { ..was, term: Term { ..was.term, notice_days } })
 }
 
-// The plan starts in April 2027. Ann's contract ends on March 31, and Bo's on December 31.
+// The plan starts in April 2027, as Ann's contract ends.
 pub fn april_plan(bos_value: Int = 90_000, anns_extensions: Extensions = []) -> (Agency, PaperIds) {
-  us = open_agency()
-  copier_paper = us.paper_contract("Copier paper", 400_000, "2027-03-31", anns_extensions)
-  court_forms = us.paper_contract("Court forms", bos_value, "2027-12-31", [])
-  ids = PaperIds {
-    plan: us.pat.send(Server.plans.add("Joint paper", us.paper, month("2027-04"))),
-    anns: us.add_anns(copier_paper),
-    bos: us.add_bos(court_forms),
-  }
-
-  (us, ids)
+  paper_plan(
+    start: "2027-04",
+    anns: ending("2027-03-31", anns_extensions),
+    bos: ending("2027-12-31", []),
+    bos_value: bos_value,
+  )
 }
 
 // Ann has committed her contract, which hands over on April 1 and has an extension of a year. Bo's
@@ -188,6 +183,10 @@ pub fn Agency.commit_anns(self, ids: PaperIds) {
 
 pub fn Agency.mark(self, contract_id: Str) {
   @ann.send(Server.contracts.extend(terms_seen(@ann, contract_id)))
+}
+
+pub fn Agency.add_plan(self, title: Str, start: Str) -> Text {
+  @pat.send(Server.plans.add(title, @paper, month(start)))
 }
 
 // Returns the call that a planner's screen would make now.

@@ -1,6 +1,5 @@
 import test_tabs { css }
 import server/scenarios
-import ../share/calendar { month }
 import ./agency { open_agency, status_seen }
 import ./main { play }
 import ./plans
@@ -28,13 +27,13 @@ test "a planner adds, renames and removes categories" with test_tabs {
 test "a category stays until its last plan is deleted" {
   play(() => {
     us = open_agency()
-    plan_id = us.pat.send(Server.plans.add("Joint paper", us.paper, month("2028-07")))
+    plan_id = us.add_plan("Joint paper", "2028-07")
     removal = Server.categories.remove(Seen.of(Named { id: us.paper, name: "Paper" }))
     expect us.pat.send(removal) fails e and e.message == "That category still has a plan."
 
     us.pat.send(Server.plans.remove(status_seen(us.pat, plan_id)))
     us.pat.send(removal)
-    expect us.pat.send(Server.plans.add("Joint paper", us.paper, month("2028-07"))) fails e
+    expect us.add_plan("Joint paper", "2028-07") fails e
       and e.message == "Choose a category from the list."
   })
 }

@@ -35,7 +35,7 @@ test "only a department's own buyer commits its contract, or withdraws it" {
 test "moving the start clears that plan's commitments for good, even those that still fit" {
   play(() => {
     (us, ids) = paper_plan()
-    other_plan = us.pat.send(Server.plans.add("Second lot", us.paper, month("2028-07")))
+    other_plan = us.add_plan("Second lot", "2028-07")
     us.ann.send(Server.commitments.commit(offer_seen(us.ann, ids.plan, ids.anns)))
     us.bo.send(Server.commitments.commit(offer_seen(us.bo, other_plan, ids.bos)))
 
@@ -55,7 +55,7 @@ test "a contract is refused if it doesn't fit, is for something else, or is in a
     (us, ids) = paper_plan()
     fuel = us.pat.send(Server.categories.add("Fuel"))
     fuel_plan = us.pat.send(Server.plans.add("Joint fuel", fuel, month("2028-07")))
-    early_plan = us.pat.send(Server.plans.add("Early paper", us.paper, month("2028-01")))
+    early_plan = us.add_plan("Early paper", "2028-01")
     expect us.ann.send(Server.commitments.commit(offer_seen(us.ann, early_plan, ids.anns))) fails e
       and e.message.contains("can't end on the day before")
     expect us.ann.send(Server.commitments.commit(offer_seen(us.ann, fuel_plan, ids.anns))) fails e
@@ -86,7 +86,7 @@ test "when a buyer commits just as the planner moves the start, exactly one of t
 test "when a contract is committed to two plans and edited, all at once, just one of those succeeds" {
   play(() => {
     (us, ids) = paper_plan()
-    plan_ids = [ids.plan, us.pat.send(Server.plans.add("Second lot", us.paper, month("2029-01")))]
+    plan_ids = [ids.plan, us.add_plan("Second lot", "2029-01")]
     offers = plan_ids.map(plan_id => offer_seen(us.ann, plan_id, ids.anns))
     details = us.ann.send(Server.contracts.one(ids.anns)).details
     cheaper = Edit.of(details, Details { ..details, yearly_value: 1 })

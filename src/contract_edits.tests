@@ -2,9 +2,10 @@
 import calls { Edit, Seen }
 import test_tabs { BrowserTab, css }
 import server/scenarios { becomes_true, wait }
-import ../share/calendar { date }
 import ../share/term { Term }
-import ./agency { handover_plan, mark_seen, notice_plan, offer_seen, paper_plan, terms_seen }
+import ./agency {
+  ending, handover_plan, mark_seen, notice_plan, offer_seen, paper_plan, terms_seen,
+}
 import ./contracts { Details }
 import ./main { play }
 import ./screens { column, enter_dates, last_day_field, note_field, shown_dates, stats }
@@ -23,15 +24,14 @@ test "an edit of the extensions doesn't bring back one that a colleague has just
     expect tab.has_text(css("form"), "This changed while you were editing.")
     if tab.is_visible("Keep mine") { tab.click("Keep mine") }
     tab.click("Save")
-    expect terms_seen(us.ann, ids.anns).value.term
-      == Term { ends_on: date("2028-06-30"), extensions: [6] }
+    expect terms_seen(us.ann, ids.anns).value.term == ending("2028-06-30", [6])
   })
 }
 
 test "dates that were typed before a colleague's mark and undo aren't dropped without a word" {
   (field, typed, wanted) = each(
-    (last_day_field, "2027-07-31", Term { ends_on: date("2027-07-31"), extensions: [12, 6] }),
-    ("Extension 2, in months", "9", Term { ends_on: date("2027-06-30"), extensions: [12, 9] }),
+    (last_day_field, "2027-07-31", ending("2027-07-31", [12, 6])),
+    ("Extension 2, in months", "9", ending("2027-06-30", [12, 9])),
   )
   play(() => {
     (us, ids) = notice_plan()
@@ -68,12 +68,12 @@ type Change =
 // Returns what the change makes of Ann's contract, which ends on 2027-06-30 with 12 + 6 months.
 fn term_after(change: Change) -> Term {
   match change {
-    :move_last_day => Term { ends_on: date("2027-07-31"), extensions: [12, 6] }
-    :lengthen_extension => Term { ends_on: date("2027-06-30"), extensions: [12, 9] }
-    :add_extension => Term { ends_on: date("2027-06-30"), extensions: [12, 6, 12] }
-    :drop_extension => Term { ends_on: date("2027-06-30"), extensions: [12] }
-    :take_extension => Term { ends_on: date("2028-06-30"), extensions: [6] }
-    :nothing => Term { ends_on: date("2027-06-30"), extensions: [12, 6] }
+    :move_last_day => ending("2027-07-31", [12, 6])
+    :lengthen_extension => ending("2027-06-30", [12, 9])
+    :add_extension => ending("2027-06-30", [12, 6, 12])
+    :drop_extension => ending("2027-06-30", [12])
+    :take_extension => ending("2028-06-30", [6])
+    :nothing => ending("2027-06-30", [12, 6])
   }
 }
 
@@ -186,7 +186,7 @@ test "a last day that has been replaced doesn't stay on show under the cursor" {
     if each(false, true) { tab.type(last_day_field, "2027-06-30") }
     us.mark(ids.anns)
     wait(20s)
-    expect shown_dates(tab) == Term { ends_on: date("2028-06-30"), extensions: [6] }
+    expect shown_dates(tab) == ending("2028-06-30", [6])
   })
 }
 

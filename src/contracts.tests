@@ -1,6 +1,5 @@
 import server/scenarios { anonymous, kill, start }
-import ../share/calendar { date }
-import ./agency { adding, entry_seen, open_agency, terms_seen }
+import ./agency { adding, ending, entry_seen, open_agency, terms_seen }
 import ./main { play }
 import ./naming { Named }
 import ./users { invited }
@@ -58,8 +57,7 @@ test "extensions are recorded in order, and a screen that's behind can't take a 
     seen = terms_seen(us.ann, id)
     us.ann.send(Server.contracts.extend(seen))
     expect us.ann.send(Server.contracts.extend(seen)) fails e and e.code == "changed_elsewhere"
-    expect terms_seen(us.ann, id).value.term
-      == Term { ends_on: date("2028-06-30"), extensions: [6] }
+    expect terms_seen(us.ann, id).value.term == ending("2028-06-30", [6])
 
     us.ann.send(Server.contracts.extend(terms_seen(us.ann, id)))
     expect us.ann.send(Server.contracts.extend(terms_seen(us.ann, id))) fails e

@@ -36,7 +36,7 @@ test "a buyer gets their own department's rows, planners and admins get all, and
 test "a contract is listed once, with each plan that it can join, or just the one that has it" {
   play(() => {
     (us, ids) = notice_plan(bos_notice: 274)
-    second = us.pat.send(Server.plans.add("Second lot", us.paper, month("2029-01")))
+    second = us.add_plan("Second lot", "2029-01")
     fuel = us.pat.send(Server.categories.add("Fuel"))
     _ = us.pat.send(Server.plans.add("Joint fuel", fuel, month("2028-07")))
     bos = "2027-04-01 Court forms: Joint paper"
@@ -54,7 +54,7 @@ test "a contract is listed once, with each plan that it can join, or just the on
 test "the earliest deadline comes first, then the larger value, then the name" {
   play(() => {
     us = open_agency()
-    _ = us.pat.send(Server.plans.add("Joint paper", us.paper, month("2028-07")))
+    _ = us.add_plan("Joint paper", "2028-07")
     for (title, value, notice_days) in [
       ("Pads", 9, 0), ("Card", 5, 1), ("boxes", 5, 1), ("Toner", 6, 1), ("Wipes", 1, 2),
     ] {

@@ -1,7 +1,7 @@
 // The Due screen, and its count in the menu.
 import test_tabs { BrowserTab, css }
 import server/scenarios { anonymous, wait }
-import ../share/calendar { date, month }
+import ../share/calendar { date }
 import ./agency { notice_change, notice_plan, offer_seen, status_seen, terms_seen }
 import ./commitments
 import ./contracts
@@ -125,7 +125,7 @@ test "a row follows a corrected notice" {
 test "an uncommitted contract links to each plan that it can join by extending" {
   play(() => {
     (us, ids) = notice_plan(bos_notice: 274)
-    second = us.pat.send(Server.plans.add("Second lot", us.paper, month("2029-01")))
+    second = us.add_plan("Second lot", "2029-01")
     tab = us.pat.open_tab("/due")
     expect tab.texts(css("tbody a"))
       == ["Copier paper", "Joint paper", "Second lot", "Court forms", "Joint paper"]

@@ -5,7 +5,7 @@ import server/scenarios { TestClient }
 import ../share/calendar { date }
 import ../share/term { Extensions, Term }
 import ./agency {
-  entry_seen, mark_seen, notice_change, notice_plan, open_agency, overdue_plan, status_seen,
+  ending, entry_seen, mark_seen, notice_change, notice_plan, open_agency, overdue_plan, status_seen,
   terms_seen,
 }
 import ./contracts { Details, Marked }
@@ -38,10 +38,8 @@ test "a contract's latest mark outlasts a restart, and is sent only to its depar
 }
 
 test "editing the last day or the extensions ends a mark, even if they're edited back" {
-  edited = each(
-    Term { ends_on: date("2028-07-31"), extensions: [6], notice_days: 90 },
-    Term { ends_on: date("2028-06-30"), extensions: [9], notice_days: 90 },
-  )
+  edited =
+    each(ending("2028-07-31", [6], notice_days: 90), ending("2028-06-30", [9], notice_days: 90))
   play(() => {
     (us, ids) = notice_plan()
     us.mark(ids.anns)
@@ -120,8 +118,7 @@ test "a notice and a commitment that came since an Undo was shown don't stop it,
     us.commit_anns(ids)
     status = status_seen(us.pat, ids.plan).value
     us.ann.send(Server.contracts.undo_mark(seen))
-    expect term_of(us.ann, ids.anns)
-      == Term { ends_on: date("2027-06-30"), extensions: [12, 6], notice_days: 365 }
+    expect term_of(us.ann, ids.anns) == ending("2027-06-30", [12, 6], notice_days: 365)
     expect status_seen(us.pat, ids.plan).value == status and status.committed == [ids.anns]
   })
 }

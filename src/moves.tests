@@ -9,7 +9,6 @@ import ./categories
 import ./commitments
 import ./contracts { Details }
 import ./main { play }
-import ./plans
 import ./screens { amount_tried, stats }
 import ./users { signed_in }
 
@@ -129,7 +128,7 @@ fn make_change(us: Agency, ids: PaperIds, change: Change) {
       edit_own("eve", was => Details { ..was, category_id })
     }
     :commit_elsewhere => {
-      other = us.pat.send(Server.plans.add("Second lot", us.paper, month("2029-01")))
+      other = us.add_plan("Second lot", "2029-01")
       _ = us.ann.post_call(Server.commitments.commit(offer_seen(us.ann, other, ids.anns)))
     }
     :rename => edit_own("eve", was => Details { ..was, title: "{was.title} II" })

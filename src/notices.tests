@@ -3,9 +3,10 @@ import calls { Edit }
 import tasks
 import test_tabs { css }
 import server/scenarios { wait }
-import ../share/calendar { date }
 import ../share/term { Term }
-import ./agency { handover_plan, notice_change, notice_plan, offer_seen, open_agency, terms_seen }
+import ./agency {
+  ending, handover_plan, notice_change, notice_plan, offer_seen, open_agency, terms_seen,
+}
 import ./commitments
 import ./contracts { Details }
 import ./main { play }
@@ -111,8 +112,7 @@ test "one buyer's notice and another's dates are both kept" {
     tab.click("Save")
     expect tab.address() == "/contracts/{ids.anns}/edit" and tab.count(css(".form-error")) == 1
     tab.click("Save")
-    expect terms_seen(us.ann, ids.anns).value.term
-      == Term { ends_on: date("2027-06-30"), extensions: [12, 9], notice_days: 60 }
+    expect terms_seen(us.ann, ids.anns).value.term == ending("2027-06-30", [12, 9], notice_days: 60)
   })
 }
 
@@ -123,8 +123,7 @@ test "an extension keeps the notice, which can be corrected even past 2099" {
     us.ann.send(Server.contracts.extend(terms_seen(us.ann, id)))
     expect terms_seen(us.ann, id).value.term.notice_days == 90
     _ = us.ann.send(Server.contracts.update(id, notice_change(us.ann, id, 30)))
-    expect terms_seen(us.ann, id).value.term
-      == Term { ends_on: date("2100-12-31"), extensions: [6], notice_days: 30 }
+    expect terms_seen(us.ann, id).value.term == ending("2100-12-31", [6], notice_days: 30)
   })
 }
 

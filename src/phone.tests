@@ -1,7 +1,7 @@
 // What the screens show when they're narrow.
 import test_tabs { css }
 import server/scenarios
-import ../share/calendar { month, month_of }
+import ../share/calendar { month_of }
 import ../share/term
 import ./agency { notice_plan, offer_seen, open_agency, paper_plan }
 import ./commitments
@@ -63,7 +63,7 @@ test "no deadline or button on Due is cut off, however long the names" {
   name = "W".repeat(each(1, 100))
   play(() => {
     us = open_agency()
-    _ = us.pat.send(Server.plans.add(name, us.paper, month("2037-07")))
+    _ = us.add_plan(name, "2037-07")
     _ = us.add_anns(us.paper_contract(name, 100_000_000_000, "2027-06-30", [120]))
     tab = us.ann.open_tab("/due")
     for width in [320, 390, 600, 800, 1280] {

@@ -6,7 +6,6 @@ import ./categories
 import ./commitments
 import ./contracts { Details }
 import ./main { play }
-import ./plans
 import ./screens { amount_tried, best_month, column, stats }
 
 with scenarios, test_tabs
@@ -38,7 +37,7 @@ test "trying months shows who could join and how, and changes nothing" {
 test "the figures leave out contracts that are ended, mid-month, taken or for something else" {
   play(() => {
     (us, ids) = paper_plan()
-    other_plan = us.pat.send(Server.plans.add("Second lot", us.paper, month("2029-01")))
+    other_plan = us.add_plan("Second lot", "2029-01")
     us.ann.send(Server.commitments.commit(offer_seen(us.ann, other_plan, ids.anns)))
     _ = us.add_bos(us.paper_contract("Pads", 3_000, "2027-02-28", [16]))
     _ = us.add_bos(us.paper_contract("Card", 2_000, "2028-06-14", [1]))

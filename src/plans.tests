@@ -28,8 +28,7 @@ test "a plan can start next month, but not this one" {
   play(() => {
     (us, ids) = paper_plan()
     refusal = "Choose a month that hasn't begun yet."
-    expect us.pat.send(Server.plans.add("Now", us.paper, month("2027-03"))) fails e
-      and e.message == refusal
+    expect us.add_plan("Now", "2027-03") fails e and e.message == refusal
     expect us.move(ids.plan, "2027-03") fails e and e.message == refusal
     us.move(ids.plan, "2027-04")
   })

@@ -1,10 +1,8 @@
 // What the tables' searches find.
 import test_tabs { BrowserTab, css, open_blank_tab }
 import server/scenarios { wait }
-import ../share/calendar { month }
 import ./agency { notice_plan }
 import ./main { play }
-import ./plans
 import ./screens { column }
 
 with scenarios, test_tabs
@@ -19,7 +17,7 @@ fn found(tab: BrowserTab, words: Str) -> List<Text> {
 test "Due finds a row by the name of any of its plans" {
   play(() => {
     (us, _) = notice_plan()
-    _ = us.pat.send(Server.plans.add("Second lot", us.paper, month("2029-01")))
+    _ = us.add_plan("Second lot", "2029-01")
     tab = us.pat.open_tab("/due")
     expect found(tab, "Joint paper") == ["Copier paper", "Court forms"]
     expect found(tab, "Second lot") == ["Copier paper"]
@@ -58,7 +56,7 @@ test "whatever a row shows, searching for it finds that row" {
     (us, ids) = notice_plan()
     us.commit_anns(ids)
     _ = us.add_bos(us.paper_contract("Old forms", 1_250_000_000, "2027-02-28", []))
-    _ = us.pat.send(Server.plans.add("Second lot", us.paper, month("2029-01")))
+    _ = us.add_plan("Second lot", "2029-01")
     open_blank_tab(browser: "abroad").set_language(language)
     tab = us.admin.open_tab("/", browser: "abroad")
     for address in ["/contracts", "/plans/{ids.plan}", "/due"] {

@@ -1,12 +1,11 @@
 // Which contracts count as spending, on a plan's card, under its name and in the Categories table.
 import test_tabs { css }
 import server/scenarios { TestClient }
-import ../share/calendar { date, month }
+import ../share/calendar { date }
 import ./agency { handover_plan, offer_seen, open_agency, terms_seen }
 import ./commitments
 import ./contracts
 import ./main { play }
-import ./plans
 
 with scenarios, test_tabs
 
@@ -34,7 +33,7 @@ test "a contract that has ended isn't spending, except for the plan that it hand
     old_paper = agency.paper_contract("Old paper", 350_000, "2026-12-31", [12])
     _ = agency.add_anns(old_paper)
     us = agency.on_day(day)
-    second = us.pat.send(Server.plans.add("Second lot", us.paper, month("2028-01")))
+    second = us.add_plan("Second lot", "2028-01")
     expect on_cards(us.pat) == ["$900,000", category_total]
     expect line_under(us.pat, ids.plan) == "Paper · 2 contracts worth $900,000 a year · 1 ended"
     expect line_under(us.pat, second) == second_line
@@ -71,8 +70,8 @@ test "every screen counts just the contracts that are running, or that handed ov
   set_time_limit(120s)
   play(() => {
     agency = open_agency()
-    this_plan = agency.pat.send(Server.plans.add("Joint paper", agency.paper, month("2027-05")))
-    other_plan = agency.pat.send(Server.plans.add("Second lot", agency.paper, month("2027-05")))
+    this_plan = agency.add_plan("Joint paper", "2027-05")
+    other_plan = agency.add_plan("Second lot", "2027-05")
     var running = 0, counted = List<Int>()
     for i, (last_day, promise) in drawn {
       value = [1, 20, 300][i]
