@@ -4,11 +4,10 @@ import server/scenarios { TestClient, anonymous }
 import server/two_worlds
 import ../share/calendar { month }
 import ./agency {
-  Agency, adding, ending, entry_seen, mark_seen, offer_seen, open_agency, paper_plan, status_seen,
-  terms_seen,
+  Agency, adding, committing, ending, marking, open_agency, paper_plan, removing, status_seen,
+  undoing, withdrawing,
 }
 import ./categories
-import ./commitments
 import ./contracts { Details }
 import ./departments
 import ./main { play }
@@ -67,7 +66,7 @@ test "nobody outside a department can tell what its note says" with scenarios {
     )
 
     // A planner's move then has to deal with the contract that has the note.
-    us.ann.send(Server.commitments.commit(offer_seen(us.ann, ids.plan, added.text_at(""))))
+    us.commit(ids.plan, added.text_at(""))
     try_planning(us, ids.plan, outsiders, guess: "Often late")
   })
 }
@@ -170,10 +169,10 @@ fn add_records(name: Str, department_id: Str, planner: TestClient, buyer: TestCl
   }
 
   ids = List.filled_by(4, _ => buyer.send(adding(department_id, details)))
-  buyer.send(Server.contracts.remove(entry_seen(buyer, ids[0])))
-  buyer.send(Server.commitments.withdraw(offer_seen(buyer, plan_id, ids[1])))
-  buyer.send(Server.commitments.commit(offer_seen(buyer, plan_id, ids[1])))
-  buyer.send(Server.contracts.extend(terms_seen(buyer, ids[3])))
-  buyer.send(Server.contracts.undo_mark(mark_seen(buyer, ids[3])))
-  buyer.send(Server.contracts.extend(terms_seen(buyer, ids[3])))
+  buyer.send(removing(buyer, ids[0]))
+  buyer.send(withdrawing(buyer, plan_id, ids[1]))
+  buyer.send(committing(buyer, plan_id, ids[1]))
+  buyer.send(marking(buyer, ids[3]))
+  buyer.send(undoing(buyer, ids[3]))
+  buyer.send(marking(buyer, ids[3]))
 }

@@ -1,4 +1,4 @@
-// The people, contracts and plan that most scenes need.
+// The people, contracts and plans that most scenes need, and the calls that they make.
 import calls { Edit, ExportCall, Seen }
 import time
 import server/scenarios { TestClient }
@@ -11,6 +11,8 @@ import ./contracts { Details, Entry, Marked, NewContract }
 import ./departments
 import ./plans { Status }
 import ./users { invited, signed_in }
+
+// ## The agency and its contracts
 
 // Pat is the planner. Ann buys for Health, and Bo for Justice.
 pub data Agency {
@@ -53,32 +55,7 @@ pub fn ending(last_day: Str, extensions: Extensions, notice_days: NoticeDays = 0
   Term { ends_on: date(last_day), extensions, notice_days }
 }
 
-pub fn terms_seen(person: TestClient, contract_id: Str) -> Seen<Terms> {
-  Seen.of(person.send(Server.contracts.one(contract_id)).terms)
-}
-
-pub fn entry_seen(person: TestClient, id: Str) -> Seen<Entry> {
-  Seen.of(Entry { id, details: person.send(Server.contracts.one(id)).details })
-}
-
-pub fn mark_seen(buyer: TestClient, id: Str) -> Seen<Marked> {
-  Seen.of(buyer.send(Server.contracts.one(id)).marked else panic("it has no mark"))
-}
-
-pub fn status_seen(person: TestClient, plan_id: Str) -> Seen<Status> {
-  Seen.of(person.send(Server.plans.one(plan_id)).status)
-}
-
-pub fn offer_seen(person: TestClient, plan_id: Str, contract_id: Str) -> Seen<Offer> {
-  plan = person.send(Server.plans.one(plan_id))
-  standing = plan.candidates.first_where(it => it.terms.id == contract_id)?.standing
-  Seen.of(Offer {
-    plan_id,
-    start: plan.status.start,
-    terms: terms_seen(person, contract_id).value,
-    committed_at: if standing is some(:committed(signature)) { signature.at } else { none },
-  })
-}
+// ## Plans to start from
 
 pub data PaperIds { plan: Text, anns: Text, bos: Text }
 
@@ -116,11 +93,6 @@ pub fn notice_plan(
   (us, ids)
 }
 
-pub fn notice_change(person: TestClient, id: Str, notice_days: NoticeDays) -> Edit<Details> {
-  was = person.send(Server.contracts.one(id)).details
-  Edit.of(was, Details { ..was, term: Term { ..was.term, notice_days } })
-}
-
 // The plan starts in April 2027, as Ann's contract ends.
 pub fn april_plan(bos_value: Int = 90_000, anns_extensions: Extensions = []) -> (Agency, PaperIds) {
   paper_plan(
@@ -135,7 +107,7 @@ pub fn april_plan(bos_value: Int = 90_000, anns_extensions: Extensions = []) -> 
 // would bring $100,000 more in January 2028.
 pub fn handover_plan() -> (Agency, PaperIds) {
   (us, ids) = april_plan(bos_value: 500_000, anns_extensions: [12])
-  us.ann.send(Server.commitments.commit(offer_seen(us.ann, ids.plan, ids.anns)))
+  us.commit_anns(ids)
   (us, ids)
 }
 
@@ -144,9 +116,11 @@ pub fn handover_plan() -> (Agency, PaperIds) {
 pub fn overdue_plan() -> (Agency, PaperIds) {
   (us, ids) = april_plan(bos_value: 500_000, anns_extensions: [1])
   us.move(ids.plan, "2027-05")
-  us.ann.send(Server.commitments.commit(offer_seen(us.ann, ids.plan, ids.anns)))
+  us.commit_anns(ids)
   (us.on_day("2027-05-01"), ids)
 }
+
+// ## Later days
 
 // Skips to a later day. Sessions don't last that long, so everyone signs in again.
 pub fn Agency.on_day(self, day: Str) -> Agency {
@@ -169,27 +143,71 @@ pub fn Agency.on_last_night(self, day: Str = "2027-03-31") -> Agency {
   us
 }
 
+// ## What someone's screen would show now
+
+pub fn terms_seen(person: TestClient, contract_id: Str) -> Seen<Terms> {
+  Seen.of(person.send(Server.contracts.one(contract_id)).terms)
+}
+
+pub fn entry_seen(person: TestClient, id: Str) -> Seen<Entry> {
+  Seen.of(Entry { id, details: person.send(Server.contracts.one(id)).details })
+}
+
+pub fn mark_seen(buyer: TestClient, id: Str) -> Seen<Marked> {
+  Seen.of(buyer.send(Server.contracts.one(id)).marked else panic("it has no mark"))
+}
+
+pub fn status_seen(person: TestClient, plan_id: Str) -> Seen<Status> {
+  Seen.of(person.send(Server.plans.one(plan_id)).status)
+}
+
+pub fn offer_seen(person: TestClient, plan_id: Str, contract_id: Str) -> Seen<Offer> {
+  plan = person.send(Server.plans.one(plan_id))
+  standing = plan.candidates.first_where(it => it.terms.id == contract_id)?.standing
+  Seen.of(Offer {
+    plan_id,
+    start: plan.status.start,
+    terms: terms_seen(person, contract_id).value,
+    committed_at: if standing is some(:committed(signature)) { signature.at } else { none },
+  })
+}
+
+pub fn Agency.committed_to(self, plan_id: Str) -> List<Text> {
+  status_seen(@pat, plan_id).value.committed
+}
+
+// ## The call that their screen would make now, which can be sent later or by someone else
+
 pub fn adding(department_id: Str, details: Details) -> ExportCall<Text> {
   Server.contracts.add(NewContract { department_id, details })
 }
 
-pub fn Agency.add_anns(self, details: Details) -> Text { @ann.send(adding(@health, details)) }
-
-pub fn Agency.add_bos(self, details: Details) -> Text { @bo.send(adding(@justice, details)) }
-
-pub fn Agency.commit_anns(self, ids: PaperIds) {
-  @ann.send(Server.commitments.commit(offer_seen(@ann, ids.plan, ids.anns)))
+pub fn notice_change(person: TestClient, id: Str, notice_days: NoticeDays) -> Edit<Details> {
+  was = person.send(Server.contracts.one(id)).details
+  Edit.of(was, Details { ..was, term: Term { ..was.term, notice_days } })
 }
 
-pub fn Agency.mark(self, contract_id: Str) {
-  @ann.send(Server.contracts.extend(terms_seen(@ann, contract_id)))
+pub fn removing(person: TestClient, contract_id: Str) -> ExportCall<()> {
+  Server.contracts.remove(entry_seen(person, contract_id))
 }
 
-pub fn Agency.add_plan(self, title: Str, start: Str) -> Text {
-  @pat.send(Server.plans.add(title, @paper, month(start)))
+pub fn marking(person: TestClient, contract_id: Str) -> ExportCall<()> {
+  Server.contracts.extend(terms_seen(person, contract_id))
 }
 
-// Returns the call that a planner's screen would make now.
+pub fn undoing(buyer: TestClient, contract_id: Str) -> ExportCall<()> {
+  Server.contracts.undo_mark(mark_seen(buyer, contract_id))
+}
+
+pub fn committing(person: TestClient, plan_id: Str, contract_id: Str) -> ExportCall<()> {
+  Server.commitments.commit(offer_seen(person, plan_id, contract_id))
+}
+
+pub fn withdrawing(person: TestClient, plan_id: Str, contract_id: Str) -> ExportCall<()> {
+  Server.commitments.withdraw(offer_seen(person, plan_id, contract_id))
+}
+
+// This picks the contracts by itself, so the move is refused if the server picks the wrong ones.
 pub fn Agency.moving(self, plan_id: Str, start: Month) -> ExportCall<()> {
   plan = @pat.send(Server.plans.one(plan_id))
   available = plan.candidates.filter(it => it.standing is not :elsewhere(_)).map(it => it.terms)
@@ -200,8 +218,35 @@ pub fn Agency.moving(self, plan_id: Str, start: Month) -> ExportCall<()> {
   )
 }
 
+// ## Making such a call at once
+// Ann acts for a contract, unless the name says Bo, and Pat for a plan. Each fails if it's refused.
+
+pub fn Agency.add_anns(self, details: Details) -> Text { @ann.send(adding(@health, details)) }
+
+pub fn Agency.add_bos(self, details: Details) -> Text { @bo.send(adding(@justice, details)) }
+
+pub fn Agency.mark(self, contract_id: Str) { @ann.send(marking(@ann, contract_id)) }
+
+pub fn Agency.undo(self, contract_id: Str) { @ann.send(undoing(@ann, contract_id)) }
+
+pub fn Agency.commit(self, plan_id: Str, contract_id: Str) {
+  @ann.send(committing(@ann, plan_id, contract_id))
+}
+
+pub fn Agency.commit_anns(self, ids: PaperIds) { @commit(ids.plan, ids.anns) }
+
+pub fn Agency.commit_bos(self, ids: PaperIds) { @bo.send(committing(@bo, ids.plan, ids.bos)) }
+
+pub fn Agency.withdraw_anns(self, ids: PaperIds) {
+  @ann.send(withdrawing(@ann, ids.plan, ids.anns))
+}
+
+pub fn Agency.add_plan(self, title: Str, start: Str) -> Text {
+  @pat.send(Server.plans.add(title, @paper, month(start)))
+}
+
 pub fn Agency.move(self, plan_id: Str, start: Str) { @pat.send(@moving(plan_id, month(start))) }
 
-pub fn Agency.committed_to(self, plan_id: Str) -> List<Text> {
-  status_seen(@pat, plan_id).value.committed
+pub fn Agency.delete_plan(self, plan_id: Str) {
+  @pat.send(Server.plans.remove(status_seen(@pat, plan_id)))
 }

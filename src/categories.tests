@@ -1,8 +1,7 @@
 import test_tabs { css }
 import server/scenarios
-import ./agency { open_agency, status_seen }
+import ./agency { open_agency }
 import ./main { play }
-import ./plans
 
 with scenarios
 
@@ -31,7 +30,7 @@ test "a category stays until its last plan is deleted" {
     removal = Server.categories.remove(Seen.of(Named { id: us.paper, name: "Paper" }))
     expect us.pat.send(removal) fails e and e.message == "That category still has a plan."
 
-    us.pat.send(Server.plans.remove(status_seen(us.pat, plan_id)))
+    us.delete_plan(plan_id)
     us.pat.send(removal)
     expect us.add_plan("Joint paper", "2028-07") fails e
       and e.message == "Choose a category from the list."

@@ -3,7 +3,7 @@ import tasks
 import server/scenarios { kill, start, wait }
 import ../share/calendar { date, month }
 import ../share/term { Term }
-import ./agency { entry_seen, offer_seen, paper_plan, status_seen, terms_seen }
+import ./agency { committing, paper_plan, removing, status_seen, withdrawing }
 import ./categories
 import ./contracts { Details }
 import ./main { play }
@@ -15,19 +15,19 @@ with scenarios
 test "only a department's own buyer commits its contract, or withdraws it" {
   play(() => {
     (us, ids) = paper_plan()
-    offer = offer_seen(us.ann, ids.plan, ids.anns)
+    commitment = committing(us.ann, ids.plan, ids.anns)
     for other in [us.bo, us.pat, us.admin] {
-      expect other.send(Server.commitments.commit(offer)) fails e and e.kind is :forbidden
+      expect other.send(commitment) fails e and e.kind is :forbidden
     }
 
-    us.ann.send(Server.commitments.commit(offer))
-    promise = offer_seen(us.ann, ids.plan, ids.anns)
+    us.ann.send(commitment)
+    withdrawal = withdrawing(us.ann, ids.plan, ids.anns)
     for other in [us.bo, us.pat, us.admin] {
-      expect other.send(Server.commitments.withdraw(promise)) fails e and e.kind is :forbidden
+      expect other.send(withdrawal) fails e and e.kind is :forbidden
     }
 
     expect us.committed_to(ids.plan) == [ids.anns]
-    us.ann.send(Server.commitments.withdraw(promise))
+    us.ann.send(withdrawal)
     expect us.committed_to(ids.plan).is_empty()
   })
 }
@@ -36,8 +36,8 @@ test "moving the start clears that plan's commitments for good, even those that 
   play(() => {
     (us, ids) = paper_plan()
     other_plan = us.add_plan("Second lot", "2028-07")
-    us.ann.send(Server.commitments.commit(offer_seen(us.ann, ids.plan, ids.anns)))
-    us.bo.send(Server.commitments.commit(offer_seen(us.bo, other_plan, ids.bos)))
+    us.commit_anns(ids)
+    us.bo.send(committing(us.bo, other_plan, ids.bos))
 
     us.move(ids.plan, "2028-07")
     expect us.committed_to(ids.plan) == [ids.anns]
@@ -56,13 +56,12 @@ test "a contract is refused if it doesn't fit, is for something else, or is in a
     fuel = us.pat.send(Server.categories.add("Fuel"))
     fuel_plan = us.pat.send(Server.plans.add("Joint fuel", fuel, month("2028-07")))
     early_plan = us.add_plan("Early paper", "2028-01")
-    expect us.ann.send(Server.commitments.commit(offer_seen(us.ann, early_plan, ids.anns))) fails e
+    expect us.commit(early_plan, ids.anns) fails e
       and e.message.contains("can't end on the day before")
-    expect us.ann.send(Server.commitments.commit(offer_seen(us.ann, fuel_plan, ids.anns))) fails e
-      and e.message.contains("different category")
+    expect us.commit(fuel_plan, ids.anns) fails e and e.message.contains("different category")
 
-    us.bo.send(Server.commitments.commit(offer_seen(us.bo, early_plan, ids.bos)))
-    expect us.bo.send(Server.commitments.commit(offer_seen(us.bo, ids.plan, ids.bos))) fails e
+    us.bo.send(committing(us.bo, early_plan, ids.bos))
+    expect us.commit_bos(ids) fails e
       and e.message == "That contract is already committed to “Early paper”."
   })
 }
@@ -70,10 +69,10 @@ test "a contract is refused if it doesn't fit, is for something else, or is in a
 test "when a buyer commits just as the planner moves the start, exactly one of them succeeds" {
   play(() => {
     (us, ids) = paper_plan()
-    committing = Server.commitments.commit(offer_seen(us.ann, ids.plan, ids.anns))
-    moving = us.moving(ids.plan, month("2029-01"))
+    anns_call = committing(us.ann, ids.plan, ids.anns)
+    pats_call = us.moving(ids.plan, month("2029-01"))
     replies = simulate(only: [], () => tasks.map_index(2, i => {
-      if i == 0 { us.ann.post_call(committing) } else { us.pat.post_call(moving) }
+      if i == 0 { us.ann.post_call(anns_call) } else { us.pat.post_call(pats_call) }
     }))
 
     status = status_seen(us.pat, ids.plan).value
@@ -87,7 +86,7 @@ test "when a contract is committed to two plans and edited, all at once, just on
   play(() => {
     (us, ids) = paper_plan()
     plan_ids = [ids.plan, us.add_plan("Second lot", "2029-01")]
-    offers = plan_ids.map(plan_id => offer_seen(us.ann, plan_id, ids.anns))
+    commits = plan_ids.map(plan_id => committing(us.ann, plan_id, ids.anns))
     details = us.ann.send(Server.contracts.one(ids.anns)).details
     cheaper = Edit.of(details, Details { ..details, yearly_value: 1 })
     replies = simulate(only: [], () => tasks.map_index(3, i => {
@@ -95,7 +94,7 @@ test "when a contract is committed to two plans and edited, all at once, just on
         return us.ann.post_call(Server.contracts.update(ids.anns, cheaper))
       }
 
-      us.ann.post_call(Server.commitments.commit(offers[i]))
+      us.ann.post_call(commits[i])
     }))
 
     saved = us.ann.send(Server.contracts.one(ids.anns))
@@ -109,7 +108,7 @@ test "when a contract is committed to two plans and edited, all at once, just on
 test "a committed contract can be renamed and extended as planned, and nothing else" {
   play(() => {
     (us, ids) = paper_plan()
-    us.ann.send(Server.commitments.commit(offer_seen(us.ann, ids.plan, ids.anns)))
+    us.commit_anns(ids)
     details = us.ann.send(Server.contracts.one(ids.anns)).details
 
     // Each of the new terms would still fit the plan's start.
@@ -125,14 +124,13 @@ test "a committed contract can be renamed and extended as planned, and nothing e
         and e.message.contains("is committed to “Joint paper”")
     }
 
-    expect us.ann.send(Server.contracts.remove(entry_seen(us.ann, ids.anns))) fails e
+    expect us.ann.send(removing(us.ann, ids.anns)) fails e
       and e.message.contains("is committed to “Joint paper”")
 
     renamed = Edit.of(details, Details { ..details, title: "A4" })
     _ = us.ann.send(Server.contracts.update(ids.anns, renamed))
-    us.ann.send(Server.contracts.extend(terms_seen(us.ann, ids.anns)))
-    expect us.ann.send(Server.contracts.extend(terms_seen(us.ann, ids.anns))) fails e
-      and e.message.contains("would overlap")
+    us.mark(ids.anns)
+    expect us.mark(ids.anns) fails e and e.message.contains("would overlap")
     expect us.committed_to(ids.plan) == [ids.anns]
   })
 }
@@ -141,16 +139,15 @@ test "nobody commits to a start that has passed, or commits a contract that has 
   play(() => {
     (us, ids) = paper_plan()
     ended = us.add_anns(us.paper_contract("Pads", 1, "2027-02-28", [16]))
-    expect us.ann.send(Server.commitments.commit(offer_seen(us.ann, ids.plan, ended))) fails e
-      and e.message.contains("has ended")
+    expect us.commit(ids.plan, ended) fails e and e.message.contains("has ended")
 
-    ending = us.add_anns(us.paper_contract("Card", 1, "2027-03-31", []))
+    card = us.add_anns(us.paper_contract("Card", 1, "2027-03-31", []))
     us.move(ids.plan, "2027-04")
-    offer = offer_seen(us.ann, ids.plan, ending)
+    commitment = committing(us.ann, ids.plan, card)
     kill()
     wait(24h * 31)
     start([])
-    expect signed_in("ann").send(Server.commitments.commit(offer)) fails e
+    expect signed_in("ann").send(commitment) fails e
       and e.message == "That plan's start has already passed."
   })
 }
@@ -161,8 +158,8 @@ test "the latest contract that can be entered can take every extension that it n
     longest = us.paper_contract("Pads", 1, "2099-12-31", List.filled(10, 120))
     id = us.add_anns(longest)
     us.move(ids.plan, "2200-01")
-    us.ann.send(Server.commitments.commit(offer_seen(us.ann, ids.plan, id)))
-    for _ in 0..10 { us.ann.send(Server.contracts.extend(terms_seen(us.ann, id))) }
+    us.commit(ids.plan, id)
+    for _ in 0..10 { us.mark(id) }
 
     extended = us.ann.send(Server.contracts.one(id)).details
     expect extended.term == Term { ends_on: date("2199-12-31") }

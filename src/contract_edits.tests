@@ -1,10 +1,10 @@
 // What the edit form saves, above all when two buyers change one contract at once.
-import calls { Edit, Seen }
+import calls { Edit }
 import test_tabs { BrowserTab, css }
 import server/scenarios { becomes_true, wait }
 import ../share/term { Term }
 import ./agency {
-  ending, handover_plan, mark_seen, notice_plan, offer_seen, paper_plan, terms_seen,
+  ending, handover_plan, marking, notice_plan, offer_seen, paper_plan, terms_seen, undoing,
 }
 import ./contracts { Details }
 import ./main { play }
@@ -18,7 +18,7 @@ test "an edit of the extensions doesn't bring back one that a colleague has just
     (us, ids) = paper_plan()
     tab = us.ann.open_tab("/contracts/{ids.anns}/edit")
     tab.type("Extension 2, in months", "9")
-    us.ann.send(Server.contracts.extend(terms_seen(us.ann, ids.anns)))
+    us.mark(ids.anns)
     wait(20s)
     tab.click("Save")
     expect tab.has_text(css("form"), "This changed while you were editing.")
@@ -38,9 +38,9 @@ test "dates that were typed before a colleague's mark and undo aren't dropped wi
     cy = invited("cy", department_id: us.health)
     tab = us.ann.open_tab("/contracts/{ids.anns}/edit")
     tab.type(field, typed)
-    cy.send(Server.contracts.extend(terms_seen(cy, ids.anns)))
+    cy.send(marking(cy, ids.anns))
     wait(20s)
-    cy.send(Server.contracts.undo_mark(mark_seen(cy, ids.anns)))
+    cy.send(undoing(cy, ids.anns))
     wait(20s)
 
     tab.click("Save")
@@ -134,10 +134,8 @@ fn expect_no_dates_are_dropped_unsaid(steps: [Step]) {
         theirs = Edit.of(was.details, Details { ..was.details, term: term_after(change) })
         _ = us.ann.send(Server.contracts.update(ids.anns, theirs))
       }
-      :mark => _ = us.ann.post_call(Server.contracts.extend(Seen.of(was.terms)))
-      :undo => if was.marked is some(marked) {
-        us.ann.send(Server.contracts.undo_mark(Seen.of(marked)))
-      }
+      :mark => _ = us.ann.post_call(marking(us.ann, ids.anns))
+      :undo => if was.marked is not none { us.undo(ids.anns) }
       :hear => {
         hear(tab)
         tab.set_network(:offline)
@@ -211,7 +209,7 @@ test "a mark and its undo don't stop a Save that leaves the dates alone" {
     tab.type(note_field, "Often late")
     us.mark(ids.anns)
     wait(20s)
-    us.ann.send(Server.contracts.undo_mark(mark_seen(us.ann, ids.anns)))
+    us.undo(ids.anns)
     wait(20s)
     tab.click("Save")
     expect tab.address() == "/contracts/{ids.anns}" and tab.is_visible("Often late")

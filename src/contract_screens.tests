@@ -2,9 +2,7 @@ import calls { Edit }
 import test_tabs { css }
 import server/scenarios
 import ../share/calendar { first_day, month }
-import ./agency { april_plan, entry_seen, offer_seen, open_agency, paper_plan, terms_seen }
-import ./commitments
-import ./contracts
+import ./agency { april_plan, committing, marking, open_agency, paper_plan, removing, withdrawing }
 import ./main { play }
 import ./plans
 import ./screens {
@@ -86,17 +84,13 @@ test "a buyer's table has their own contracts, until they ask for everyone's" {
 test "a committed contract names its plan and links to it, until it's withdrawn or the start moves" {
   play(() => {
     (us, ids) = paper_plan()
-    us.ann.send(Server.commitments.commit(offer_seen(us.ann, ids.plan, ids.anns)))
+    us.commit_anns(ids)
     tab = [us.ann, us.pat][each(0, 1)].open_tab("/contracts/{ids.anns}")
     expect tab.is_visible("Committed to Joint paper")
     tab.click("Joint paper")
     expect tab.address() == "/plans/{ids.plan}"
 
-    if each(true, false) {
-      us.ann.send(Server.commitments.withdraw(offer_seen(us.ann, ids.plan, ids.anns)))
-    } else {
-      us.move(ids.plan, "2029-01")
-    }
+    if each(true, false) { us.withdraw_anns(ids) } else { us.move(ids.plan, "2029-01") }
 
     tab.visit("/contracts/{ids.anns}")
     expect tab.texts(css("h1")) == ["Copier paper"]
@@ -107,7 +101,7 @@ test "a committed contract names its plan and links to it, until it's withdrawn 
 test "a contract that ended just before its plan's start isn't said to be left out" {
   play(() => {
     (us, ids) = april_plan(anns_extensions: [12])
-    us.ann.send(Server.commitments.commit(offer_seen(us.ann, ids.plan, ids.anns)))
+    us.commit_anns(ids)
     tab = us.on_day("2027-04-01").ann.open_tab("/contracts/{ids.anns}")
     expect tab.texts(css("h1")) == ["Copier paper"]
       and not tab.has_text(css("main"), "no plan counts it")
@@ -124,13 +118,12 @@ test "a contract's screen agrees with its plan's" (needs_extension: Bool, steps:
     (agency, ids) = april_plan(anns_extensions: [1, 1, 1])
     var us = agency, this_month = month("2027-03")
     if needs_extension { us.move(ids.plan, "2027-05") }
-    us.ann.send(Server.commitments.commit(offer_seen(us.ann, ids.plan, ids.anns)))
+    us.commit_anns(ids)
     for step in steps {
-      offer = offer_seen(us.ann, ids.plan, ids.anns)
       match step {
-        :commit => _ = us.ann.post_call(Server.commitments.commit(offer))
-        :withdraw => _ = us.ann.post_call(Server.commitments.withdraw(offer))
-        :extend => _ = us.ann.post_call(Server.contracts.extend(terms_seen(us.ann, ids.anns)))
+        :commit => _ = us.ann.post_call(committing(us.ann, ids.plan, ids.anns))
+        :withdraw => _ = us.ann.post_call(withdrawing(us.ann, ids.plan, ids.anns))
+        :extend => _ = us.ann.post_call(marking(us.ann, ids.anns))
         :move => _ = us.pat.post_call(us.moving(ids.plan, this_month + 1))
         :rename => {
           title = us.pat.send(Server.plans.one(ids.plan)).title
@@ -161,7 +154,7 @@ test "a contract's screen agrees with its plan's" (needs_extension: Bool, steps:
 test "a committed contract offers no Remove, nor an extension that would overlap its plan" {
   play(() => {
     (us, ids) = april_plan(anns_extensions: [12])
-    us.ann.send(Server.commitments.commit(offer_seen(us.ann, ids.plan, ids.anns)))
+    us.commit_anns(ids)
     tab = us.ann.open_tab("/contracts/{ids.anns}")
     expect tab.is_visible("Edit")
     expect not tab.is_visible("Remove")
@@ -179,9 +172,7 @@ test "a contract offers Remove or an extension exactly when the server would acc
   play(() => {
     (agency, ids) = april_plan(anns_extensions: [1, 1])
     agency.move(ids.plan, start)
-    if is_committed {
-      agency.ann.send(Server.commitments.commit(offer_seen(agency.ann, ids.plan, ids.anns)))
-    }
+    if is_committed { agency.commit_anns(ids) }
 
     us = if has_ended { agency.on_day("2027-07-01") } else { agency }
     for person in [us.bo, us.pat, us.ann] {
@@ -189,13 +180,11 @@ test "a contract offers Remove or an extension exactly when the server would acc
       for _ in 0..3 {
         tab.reload()
         may_extend = tab.is_visible(mark_button)
-        extending = Server.contracts.extend(terms_seen(person, ids.anns))
-        expect may_extend == (person.post_call(extending).status() == 200)
+        expect may_extend == (person.post_call(marking(person, ids.anns)).status() == 200)
       }
 
       may_remove = tab.is_visible("Remove")
-      removing = Server.contracts.remove(entry_seen(person, ids.anns))
-      expect may_remove == (person.post_call(removing).status() == 200)
+      expect may_remove == (person.post_call(removing(person, ids.anns)).status() == 200)
     }
   })
 }

@@ -1,5 +1,5 @@
 import server/scenarios { anonymous, kill, start }
-import ./agency { adding, ending, entry_seen, open_agency, terms_seen }
+import ./agency { adding, ending, entry_seen, marking, open_agency, terms_seen }
 import ./main { play }
 import ./naming { Named }
 import ./users { invited }
@@ -54,14 +54,13 @@ test "extensions are recorded in order, and a screen that's behind can't take a 
   play(() => {
     us = open_agency()
     id = us.add_anns(us.paper_contract("Copier paper", 1, "2027-06-30", [12, 6]))
-    seen = terms_seen(us.ann, id)
-    us.ann.send(Server.contracts.extend(seen))
-    expect us.ann.send(Server.contracts.extend(seen)) fails e and e.code == "changed_elsewhere"
+    first_mark = marking(us.ann, id)
+    us.ann.send(first_mark)
+    expect us.ann.send(first_mark) fails e and e.code == "changed_elsewhere"
     expect terms_seen(us.ann, id).value.term == ending("2028-06-30", [6])
 
-    us.ann.send(Server.contracts.extend(terms_seen(us.ann, id)))
-    expect us.ann.send(Server.contracts.extend(terms_seen(us.ann, id))) fails e
-      and e.message == "That contract has no extensions left."
+    us.mark(id)
+    expect us.mark(id) fails e and e.message == "That contract has no extensions left."
   })
 }
 

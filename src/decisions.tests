@@ -2,9 +2,8 @@
 import calls { Edit }
 import test_tabs { BrowserTab, css }
 import server/scenarios { wait }
-import ./agency { Agency, PaperIds, offer_seen, paper_plan }
+import ./agency { Agency, PaperIds, committing, paper_plan, withdrawing }
 import ./categories
-import ./commitments
 import ./contracts { Details }
 import ./main { play }
 import ./plans { Standing }
@@ -16,12 +15,12 @@ test "a withdrawal that arrives late doesn't undo a colleague's newer commitment
   play(() => {
     (us, ids) = paper_plan()
     cy = invited("cy", department_id: us.health)
-    us.ann.send(Server.commitments.commit(offer_seen(us.ann, ids.plan, ids.anns)))
+    us.commit_anns(ids)
     tab = us.ann.open_tab("/plans/{ids.plan}")
     tab.set_network(:late_request(5s))
     tab.click("Withdraw Copier paper")
-    cy.send(Server.commitments.withdraw(offer_seen(cy, ids.plan, ids.anns)))
-    cy.send(Server.commitments.commit(offer_seen(cy, ids.plan, ids.anns)))
+    cy.send(withdrawing(cy, ids.plan, ids.anns))
+    cy.send(committing(cy, ids.plan, ids.anns))
     wait(20s)
     expect us.committed_to(ids.plan) == [ids.anns]
     expect tab.has_text(css("body"), "has changed since you saw it")
@@ -53,11 +52,10 @@ type Change = rename | write_note | raise_value | refile | commit | withdraw
 // A change that's refused does nothing.
 fn make_change(us: Agency, ids: PaperIds, change: Change) {
   was = us.ann.send(Server.contracts.one(ids.anns)).details
-  offer = offer_seen(us.ann, ids.plan, ids.anns)
   var now = copy was
   match change {
-    :commit => _ = us.ann.post_call(Server.commitments.commit(offer))
-    :withdraw => us.ann.send(Server.commitments.withdraw(offer))
+    :commit => _ = us.ann.post_call(committing(us.ann, ids.plan, ids.anns))
+    :withdraw => us.withdraw_anns(ids)
     :rename => now.title = "{was.title} II"
     :write_note => now.note = "{was.note} Often late."
     :raise_value => now.yearly_value += 1

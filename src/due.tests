@@ -1,10 +1,8 @@
 // Which rows each person gets, and in what order.
 import server/scenarios { TestClient, anonymous }
 import ../share/calendar { month }
-import ./agency { notice_plan, offer_seen, open_agency, overdue_plan, status_seen, terms_seen }
+import ./agency { notice_plan, open_agency, overdue_plan }
 import ./categories
-import ./commitments
-import ./contracts
 import ./main { play }
 import ./plans
 import ./users { invited, signed_in }
@@ -42,10 +40,10 @@ test "a contract is listed once, with each plan that it can join, or just the on
     bos = "2027-04-01 Court forms: Joint paper"
     expect lines(us.pat) == ["2027-04-01 Copier paper: Joint paper, Second lot", bos]
 
-    us.ann.send(Server.commitments.commit(offer_seen(us.ann, second, ids.anns)))
+    us.commit(second, ids.anns)
     expect lines(us.pat) == ["2027-04-01 Copier paper: Second lot", bos]
 
-    us.pat.send(Server.plans.remove(status_seen(us.pat, second)))
+    us.delete_plan(second)
     us.move(ids.plan, "2027-07")
     expect lines(us.pat).is_empty()
   })
@@ -70,7 +68,7 @@ test "a commitment stays on the list after its contract has ended and its plan h
   play(() => {
     (us, ids) = overdue_plan()
     expect lines(us.ann) == ["2027-03-31 Copier paper: Joint paper"]
-    us.ann.send(Server.contracts.extend(terms_seen(us.ann, ids.anns)))
+    us.mark(ids.anns)
     expect lines(us.ann).is_empty()
   })
 }

@@ -2,11 +2,9 @@
 import test_tabs { BrowserTab, css }
 import server/scenarios { anonymous, wait }
 import ../share/calendar { date }
-import ./agency { notice_change, notice_plan, offer_seen, status_seen, terms_seen }
-import ./commitments
+import ./agency { committing, notice_change, notice_plan, terms_seen }
 import ./contracts
 import ./main { play }
-import ./plans
 import ./screens { copier_row, due_count, mark_button, press_mark, stats }
 import ./users { invited, signed_in }
 
@@ -72,9 +70,7 @@ test "an overdue contract that's withdrawn leaves the list, and has to be marked
     tab.click("Joint paper")
     tab.click("Withdraw Copier paper")
     expect due_count(tab).is_empty() and not tab.is_visible("Commit Copier paper")
-    expect us.ann.post_call(Server.commitments.commit(offer_seen(us.ann, ids.plan, ids.anns)))
-        .status()
-      == 400
+    expect us.ann.post_call(committing(us.ann, ids.plan, ids.anns)).status() == 400
     tab.click("Due")
     expect tab.is_visible("Nothing is due.")
 
@@ -132,7 +128,7 @@ test "an uncommitted contract links to each plan that it can join by extending" 
     tab.click("Second lot")
     expect tab.address() == "/plans/{second}"
 
-    us.pat.send(Server.plans.remove(status_seen(us.pat, second)))
+    us.delete_plan(second)
     us.move(ids.plan, "2027-07")
     tab.visit("/due")
     expect tab.is_visible("Nothing is due.")
@@ -158,9 +154,7 @@ test "a question marks its own contract, once, whatever a colleague does while i
     tab = us.ann.open_tab("/due")
     tab.click(mark_button)
     pads = us.add_anns(us.paper_contract("Pads", 1, "2027-03-31", [21]))
-    if has_colleague_marked {
-      us.ann.send(Server.contracts.extend(terms_seen(us.ann, ids.anns)))
-    }
+    if has_colleague_marked { us.mark(ids.anns) }
 
     wait(20s)
     tab.click("Yes, it's extended")

@@ -1,8 +1,7 @@
 // What the screens say and offer as a plan begins.
 import test_tabs { BrowserTab, css }
 import server/scenarios { wait }
-import ./agency { handover_plan, offer_seen, overdue_plan }
-import ./commitments
+import ./agency { committing, handover_plan, overdue_plan }
 import ./main { play }
 import ./screens { amount_tried, column, mark_button, own_badges, press_mark, stats }
 
@@ -168,7 +167,7 @@ test "the question counts each handover, and no contract that's overdue or wasn'
     _ = us.add_bos(us.paper_contract("Labels", 100, "2027-04-30", []))
     for (value, ends_on) in [(7_000, "2027-04-30"), (50_000, "2027-04-30"), (900, "2027-03-31")] {
       id = us.add_bos(us.paper_contract("Pads", value, ends_on, [1]))
-      us.bo.send(Server.commitments.commit(offer_seen(us.bo, ids.plan, id)))
+      us.bo.send(committing(us.bo, ids.plan, id))
     }
 
     expect press_delete(us.on_day("2027-05-01").pat.open_tab("/plans/{ids.plan}")) == [

@@ -4,9 +4,8 @@ import tasks
 import server/scenarios
 import ../share/calendar { month }
 import ./agency {
-  april_plan, entry_seen, handover_plan, offer_seen, overdue_plan, status_seen, terms_seen,
+  april_plan, handover_plan, marking, overdue_plan, removing, status_seen, withdrawing,
 }
-import ./commitments
 import ./contracts { Details }
 import ./main { play }
 import ./plans
@@ -20,12 +19,12 @@ test "a withdrawal and a move are refused with the reason, whether the screen is
   play(() => {
     (agency, ids) = handover_plan()
     eve = agency.on_day("2027-03-31")
-    (old_offer, old_status) =
-      (offer_seen(eve.ann, ids.plan, ids.anns), status_seen(eve.pat, ids.plan))
+    (old_withdrawal, old_status) =
+      (withdrawing(eve.ann, ids.plan, ids.anns), status_seen(eve.pat, ids.plan))
 
     us = eve.on_day("2027-04-01")
-    for offer in [old_offer, offer_seen(us.ann, ids.plan, ids.anns)] {
-      expect us.ann.send(Server.commitments.withdraw(offer)) fails e and e.message == no_withdrawal
+    for withdrawal in [old_withdrawal, withdrawing(us.ann, ids.plan, ids.anns)] {
+      expect us.ann.send(withdrawal) fails e and e.message == no_withdrawal
     }
 
     for status in [old_status, status_seen(us.pat, ids.plan)] {
@@ -40,9 +39,9 @@ test "a withdrawal and a move are refused with the reason, whether the screen is
 test "marking an overdue contract as extended hands it over, even for a screen that missed it" {
   play(() => {
     (us, ids) = overdue_plan()
-    (offer, status) = (offer_seen(us.ann, ids.plan, ids.anns), status_seen(us.pat, ids.plan))
-    us.ann.send(Server.contracts.extend(terms_seen(us.ann, ids.anns)))
-    expect us.ann.send(Server.commitments.withdraw(offer)) fails e and e.message == no_withdrawal
+    (withdrawal, status) = (withdrawing(us.ann, ids.plan, ids.anns), status_seen(us.pat, ids.plan))
+    us.mark(ids.anns)
+    expect us.ann.send(withdrawal) fails e and e.message == no_withdrawal
     expect us.pat.send(Server.plans.move_start(status, month("2028-01"), 0)) fails e
       and e.message == no_move
     expect us.pat.send(Server.plans.remove(status)) fails e and e.code == "changed_elsewhere"
@@ -58,10 +57,8 @@ test "no refusal advises withdrawing a contract that has handed over" {
     details = us.ann.send(Server.contracts.one(ids.anns)).details
     cheaper = Edit.of(details, Details { ..details, yearly_value: 1 })
     expect us.ann.send(Server.contracts.update(ids.anns, cheaper)) fails e and e.message == refusal
-    expect us.ann.send(Server.contracts.extend(terms_seen(us.ann, ids.anns))) fails e
-      and e.message == refusal
-    expect us.ann.send(Server.contracts.remove(entry_seen(us.ann, ids.anns))) fails e
-      and e.message == refusal
+    expect us.mark(ids.anns) fails e and e.message == refusal
+    expect us.ann.send(removing(us.ann, ids.anns)) fails e and e.message == refusal
   })
 }
 
@@ -70,22 +67,20 @@ test "a deletion is refused if a second contract has handed over since its scree
     (agency, ids) = april_plan(anns_extensions: [1])
     agency.move(ids.plan, "2027-05")
     pads = agency.add_anns(agency.paper_contract("Pads", 1, "2027-04-30", []))
-    for id in [ids.anns, pads] {
-      agency.ann.send(Server.commitments.commit(offer_seen(agency.ann, ids.plan, id)))
-    }
+    for id in [ids.anns, pads] { agency.commit(ids.plan, id) }
 
     us = agency.on_day("2027-05-01")
     status = status_seen(us.pat, ids.plan)
-    us.ann.send(Server.contracts.extend(terms_seen(us.ann, ids.anns)))
+    us.mark(ids.anns)
     expect us.pat.send(Server.plans.remove(status)) fails e and e.code == "changed_elsewhere"
-    us.pat.send(Server.plans.remove(status_seen(us.pat, ids.plan)))
+    us.delete_plan(ids.plan)
   })
 }
 
 test "a plan that has begun with no handover can be moved, even from a screen that's older" {
   play(() => {
     (agency, ids) = handover_plan()
-    agency.ann.send(Server.commitments.withdraw(offer_seen(agency.ann, ids.plan, ids.anns)))
+    agency.withdraw_anns(ids)
     status = status_seen(agency.pat, ids.plan)
     us = agency.on_day("2027-04-01")
     us.pat.send(Server.plans.move_start(status, month("2028-01"), 500_000))
@@ -96,13 +91,12 @@ test "a plan that has begun with no handover can be moved, even from a screen th
 test "when a late extension, a withdrawal and a move arrive together, a handover is never lost" {
   play(() => {
     (us, ids) = overdue_plan()
-    extending = Server.contracts.extend(terms_seen(us.ann, ids.anns))
-    withdrawing = Server.commitments.withdraw(offer_seen(us.ann, ids.plan, ids.anns))
-    moving = us.moving(ids.plan, month("2028-01"))
+    (mark, withdrawal) = (marking(us.ann, ids.anns), withdrawing(us.ann, ids.plan, ids.anns))
+    move = us.moving(ids.plan, month("2028-01"))
     replies = simulate(only: [], () => tasks.map_index(3, i => match i {
-      0 => us.ann.post_call(extending)
-      1 => us.ann.post_call(withdrawing)
-      else => us.pat.post_call(moving)
+      0 => us.ann.post_call(mark)
+      1 => us.ann.post_call(withdrawal)
+      else => us.pat.post_call(move)
     }))
 
     // Whichever comes first stops the other two, except that nothing stops the extension.

@@ -1,8 +1,7 @@
 import test_tabs { css }
 import server/scenarios { becomes_true }
-import ./agency { april_plan, offer_seen, open_agency, paper_plan }
+import ./agency { april_plan, open_agency, paper_plan }
 import ./categories
-import ./commitments
 import ./contracts { Details }
 import ./main { play }
 import ./plans
@@ -14,7 +13,7 @@ test "a plan's card has its totals, and says if another month is better" {
     (us, ids) = paper_plan()
     _ = us.add_anns(us.paper_contract("Pads", 10_000, "2027-12-31", []))
     us.move(ids.plan, "2028-01")
-    us.bo.send(Server.commitments.commit(offer_seen(us.bo, ids.plan, ids.bos)))
+    us.commit_bos(ids)
     tab = us.pat.open_tab("/")
     expect tab.texts(css(".plan-card dd")) == ["$90,000", "$100,000", "$500,000"]
     expect tab.attribute(css(".share-bar .committed"), "style")?.contains("width: 18%") == true
@@ -26,7 +25,7 @@ test "a plan's card has its totals, and says if another month is better" {
 test "a new plan is offered the best month for the contracts that are still free" {
   play(() => {
     (us, ids) = paper_plan()
-    us.ann.send(Server.commitments.commit(offer_seen(us.ann, ids.plan, ids.anns)))
+    us.commit_anns(ids)
     tab = us.pat.open_tab("/categories")
     expect tab.texts(css("tbody td"))[..5] == ["Paper", "2", "$490,000", "January 2028", "$90,000"]
     tab.click("Plan Paper")
@@ -87,7 +86,7 @@ test "a chosen month that the next category doesn't offer is asked for again" {
 test "a new plan isn't offered the month in which another plan has started" {
   play(() => {
     (us, ids) = april_plan()
-    us.ann.send(Server.commitments.commit(offer_seen(us.ann, ids.plan, ids.anns)))
+    us.commit_anns(ids)
     tab = us.on_day("2027-04-01").pat.open_tab("/plans/new?category={us.paper}")
     expect tab.is_visible("January 2028 brings together the most: $90,000 a year.")
   })

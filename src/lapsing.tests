@@ -2,7 +2,7 @@
 // paper, School paper and Court forms, in that order.
 import test_tabs { css }
 import server/scenarios { wait }
-import ./agency { notice_change, notice_plan, offer_seen, terms_seen }
+import ./agency { notice_change, notice_plan, offer_seen }
 import ./contracts
 import ./main { play }
 import ./screens { amount_tried, best_month, column, copier_row, own_badges, stats }
@@ -111,7 +111,7 @@ test "once it's marked, it counts again, and an extension that it doesn't need m
     (agency, ids) = notice_plan()
     agency.commit_anns(ids)
     us = agency.on_day("2027-04-02")
-    us.ann.send(Server.contracts.extend(terms_seen(us.ann, ids.anns)))
+    us.mark(ids.anns)
     tab = us.on_day(day).pat.open_tab("/plans/{ids.plan}")
     expect stats(tab)[2] == "$400,000" and copier_row(tab) == [status, "No extension needed"]
   })

@@ -4,9 +4,8 @@ import test_tabs { BrowserTab, css, open_blank_tab }
 import server/scenarios { TestClient, wait }
 import ../share/calendar { month_of }
 import ../share/term
-import ./agency { Agency, PaperIds, notice_plan, offer_seen, open_agency }
+import ./agency { Agency, PaperIds, committing, notice_plan, open_agency }
 import ./categories
-import ./commitments
 import ./contracts { Details }
 import ./departments
 import ./main { play }
@@ -35,7 +34,7 @@ fn large_plan(value: Int) -> (Agency, PaperIds, Text) {
   id = us.add_anns(
     us.paper_contract("Recycled copier paper, regional offices", value, "2028-06-30", [])
   )
-  us.ann.send(Server.commitments.commit(offer_seen(us.ann, ids.plan, id)))
+  us.commit(ids.plan, id)
   (us, ids, id)
 }
 
@@ -129,7 +128,7 @@ fn open_extremes(name: Str) -> Extremes {
 
   // Together these come to over a trillion.
   ids = List.filled_by(12, _ => us.add_anns(details))
-  buyer.send(Server.commitments.commit(offer_seen(buyer, plan, ids[0])))
+  buyer.send(committing(buyer, plan, ids[0]))
   us.mark(ids[1])
   Extremes { us, buyer, admin, plan, other_plan, committed: ids[0], free: ids[1] }
 }

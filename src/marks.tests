@@ -5,12 +5,11 @@ import server/scenarios { TestClient }
 import ../share/calendar { date }
 import ../share/term { Extensions, Term }
 import ./agency {
-  ending, entry_seen, mark_seen, notice_change, notice_plan, open_agency, overdue_plan, status_seen,
-  terms_seen,
+  ending, mark_seen, marking, notice_change, notice_plan, open_agency, overdue_plan, removing,
+  status_seen, terms_seen, undoing,
 }
 import ./contracts { Details, Marked }
 import ./main { play }
-import ./plans
 import ./users { invited, signed_in }
 
 with scenarios
@@ -33,7 +32,7 @@ test "a contract's latest mark outlasts a restart, and is sent only to its depar
       expect other.send(Server.contracts.list()).all(it => it.marked is none)
     }
 
-    us.ann.send(Server.contracts.remove(entry_seen(us.ann, ids.anns)))
+    us.ann.send(removing(us.ann, ids.anns))
   })
 }
 
@@ -43,12 +42,12 @@ test "editing the last day or the extensions ends a mark, even if they're edited
   play(() => {
     (us, ids) = notice_plan()
     us.mark(ids.anns)
-    undoing = Server.contracts.undo_mark(mark_seen(us.ann, ids.anns))
+    old_undo = undoing(us.ann, ids.anns)
     was = us.ann.send(Server.contracts.one(ids.anns)).details
     now = Details { ..was, term: edited }
     for change in [Edit.of(was, now), Edit.of(now, was)] {
       _ = us.ann.send(Server.contracts.update(ids.anns, change))
-      expect marked(us.ann, ids.anns) is none and us.ann.post_call(undoing).status() == 400
+      expect marked(us.ann, ids.anns) is none and us.ann.post_call(old_undo).status() == 400
     }
   })
 }
@@ -71,9 +70,9 @@ test "an undo gives back exactly the dates from before the latest mark, once" {
     us.mark(id)
     expect term_of(us.ann, id).ends_on == date(marked_end)
 
-    seen = mark_seen(us.ann, id)
-    us.ann.send(Server.contracts.undo_mark(seen))
-    expect us.ann.post_call(Server.contracts.undo_mark(seen)).status() == 400
+    undo = undoing(us.ann, id)
+    us.ann.send(undo)
+    expect us.ann.post_call(undo).status() == 400
     expect term_of(us.ann, id) == before and marked(us.ann, id) is none
   })
 }
@@ -99,11 +98,10 @@ test "an Undo for one mark is refused for a later one, even if that has the same
   play(() => {
     (us, ids) = notice_plan()
     us.mark(ids.anns)
-    seen = mark_seen(us.ann, ids.anns)
-    if was_undone { us.ann.send(Server.contracts.undo_mark(seen)) }
+    undo = undoing(us.ann, ids.anns)
+    if was_undone { us.ann.send(undo) }
     us.mark(ids.anns)
-    expect us.ann.send(Server.contracts.undo_mark(seen)) fails e
-      and e.message.contains("dates have changed")
+    expect us.ann.send(undo) fails e and e.message.contains("dates have changed")
     expect term_of(us.ann, ids.anns).ends_on
       == date(if was_undone { "2028-06-30" } else { "2028-12-31" })
   })
@@ -113,11 +111,11 @@ test "a notice and a commitment that came since an Undo was shown don't stop it,
   play(() => {
     (us, ids) = notice_plan()
     us.mark(ids.anns)
-    seen = mark_seen(us.ann, ids.anns)
+    undo = undoing(us.ann, ids.anns)
     _ = us.ann.send(Server.contracts.update(ids.anns, notice_change(us.ann, ids.anns, 365)))
     us.commit_anns(ids)
     status = status_seen(us.pat, ids.plan).value
-    us.ann.send(Server.contracts.undo_mark(seen))
+    us.ann.send(undo)
     expect term_of(us.ann, ids.anns) == ending("2027-06-30", [12, 6], notice_days: 365)
     expect status_seen(us.pat, ids.plan).value == status and status.committed == [ids.anns]
   })
@@ -127,13 +125,12 @@ test "a mark that hands a contract over isn't undone until its plan is deleted" 
   play(() => {
     (us, ids) = overdue_plan()
     us.mark(ids.anns)
-    seen = mark_seen(us.ann, ids.anns)
-    expect us.ann.send(Server.contracts.undo_mark(seen)) fails e
-      and e.message.contains("has handed over to “Joint paper”")
+    undo = undoing(us.ann, ids.anns)
+    expect us.ann.send(undo) fails e and e.message.contains("has handed over to “Joint paper”")
     expect status_seen(us.pat, ids.plan).value.handovers == 1
 
-    us.pat.send(Server.plans.remove(status_seen(us.pat, ids.plan)))
-    us.ann.send(Server.contracts.undo_mark(seen))
+    us.delete_plan(ids.plan)
+    us.ann.send(undo)
     expect term_of(us.ann, ids.anns).ends_on == date("2027-03-31")
   })
 }
@@ -143,11 +140,11 @@ test "of two undos and a second mark at once, just one is saved" {
     (us, ids) = notice_plan()
     cy = invited("cy", department_id: us.health)
     us.mark(ids.anns)
-    (mark, terms) = (mark_seen(us.ann, ids.anns), terms_seen(us.ann, ids.anns))
+    (undo, second_mark) = (undoing(us.ann, ids.anns), marking(us.ann, ids.anns))
     statuses = simulate(only: [], () => tasks.map_index(3, i => match i {
-      0 => us.ann.post_call(Server.contracts.extend(terms)).status()
-      1 => us.ann.post_call(Server.contracts.undo_mark(mark)).status()
-      else => cy.post_call(Server.contracts.undo_mark(mark)).status()
+      0 => us.ann.post_call(second_mark).status()
+      1 => us.ann.post_call(undo).status()
+      else => cy.post_call(undo).status()
     }))
 
     expect statuses.count(it => it == 200) == 1 and statuses.all(it => it < 500)

@@ -4,9 +4,8 @@ import test_tabs { BrowserTab, css }
 import server/scenarios { wait }
 import ../share/calendar { month }
 import ../share/term { Term }
-import ./agency { Agency, PaperIds, notice_plan, offer_seen, status_seen, terms_seen }
+import ./agency { Agency, PaperIds, committing, marking, notice_plan, status_seen }
 import ./categories
-import ./commitments
 import ./contracts { Details }
 import ./main { play }
 import ./screens { amount_tried, stats }
@@ -40,7 +39,7 @@ test "a move is refused if a mark has emptied its month, and goes through when i
 
 // Court forms is committed, and the planner has been asked whether to move to January 2029.
 fn ask_to_move(us: Agency, ids: PaperIds) -> BrowserTab {
-  us.bo.send(Server.commitments.commit(offer_seen(us.bo, ids.plan, ids.bos)))
+  us.commit_bos(ids)
   tab = us.pat.open_tab("/plans/{ids.plan}?month=2029-01")
   expect amount_tried(tab) == "$600,000 a year"
   tab.click("Move the start to January 2029")
@@ -113,7 +112,7 @@ type Change =
 // Each of these is Ann's or Eve's, and does nothing if it's refused.
 fn make_change(us: Agency, ids: PaperIds, change: Change) {
   match change {
-    :mark => _ = us.ann.post_call(Server.contracts.extend(terms_seen(us.ann, ids.anns)))
+    :mark => _ = us.ann.post_call(marking(us.ann, ids.anns))
     :add_contract(fits) => _ = us.add_anns(
       us.paper_contract("Pads", 50_000, if fits { "2028-12-31" } else { "2028-11-30" }, [])
     )
@@ -129,7 +128,7 @@ fn make_change(us: Agency, ids: PaperIds, change: Change) {
     }
     :commit_elsewhere => {
       other = us.add_plan("Second lot", "2029-01")
-      _ = us.ann.post_call(Server.commitments.commit(offer_seen(us.ann, other, ids.anns)))
+      _ = us.ann.post_call(committing(us.ann, other, ids.anns))
     }
     :rename => edit_own("eve", was => Details { ..was, title: "{was.title} II" })
     :hear => wait(20s)

@@ -5,9 +5,9 @@ import test_tabs { css }
 import server/scenarios { wait }
 import ../share/term { Term }
 import ./agency {
-  ending, handover_plan, notice_change, notice_plan, offer_seen, open_agency, terms_seen,
+  committing, ending, handover_plan, notice_change, notice_plan, offer_seen, open_agency,
+  terms_seen,
 }
-import ./commitments
 import ./contracts { Details }
 import ./main { play }
 import ./screens { enter_contract, notice_field, stats }
@@ -52,7 +52,7 @@ test "only its own buyers correct a committed contract's notice, and the commitm
   (typed, saved) = each(("121", 121), ("", 0))
   play(() => {
     (us, ids) = notice_plan()
-    us.ann.send(Server.commitments.commit(offer_seen(us.ann, ids.plan, ids.anns)))
+    us.commit_anns(ids)
     committed_at = offer_seen(us.ann, ids.plan, ids.anns).value.committed_at
     change = notice_change(us.ann, ids.anns, 30)
     for other in [us.bo, us.pat, us.admin] {
@@ -120,7 +120,7 @@ test "an extension keeps the notice, which can be corrected even past 2099" {
   play(() => {
     us = open_agency()
     id = us.add_anns(us.paper_contract("Pads", 1, "2099-12-31", [12, 6], notice_days: 90))
-    us.ann.send(Server.contracts.extend(terms_seen(us.ann, id)))
+    us.mark(id)
     expect terms_seen(us.ann, id).value.term.notice_days == 90
     _ = us.ann.send(Server.contracts.update(id, notice_change(us.ann, id, 30)))
     expect terms_seen(us.ann, id).value.term == ending("2100-12-31", [6], notice_days: 30)
@@ -130,10 +130,10 @@ test "an extension keeps the notice, which can be corrected even past 2099" {
 test "when a contract is committed just as its notice is lengthened, neither undoes the other" {
   play(() => {
     (us, ids) = notice_plan()
-    committing = Server.commitments.commit(offer_seen(us.ann, ids.plan, ids.anns))
+    commitment = committing(us.ann, ids.plan, ids.anns)
     lengthening = Server.contracts.update(ids.anns, notice_change(us.ann, ids.anns, 122))
     replies = simulate(only: [], () => tasks.map_index(2, i => {
-      if i == 0 { us.ann.post_call(committing) } else { us.ann.post_call(lengthening) }
+      if i == 0 { us.ann.post_call(commitment) } else { us.ann.post_call(lengthening) }
     }))
 
     expect replies[1].status() == 200 and replies[0].status() < 500

@@ -3,8 +3,7 @@ import test_tabs { css }
 import server/scenarios
 import ../share/calendar { month_of }
 import ../share/term
-import ./agency { notice_plan, offer_seen, open_agency, paper_plan }
-import ./commitments
+import ./agency { notice_plan, open_agency, paper_plan }
 import ./departments
 import ./main { play }
 import ./plans
@@ -40,7 +39,7 @@ test "no list or notice is cut off, however narrow the window and however long i
     other_plan = us.pat.send(Server.plans.add("Second lot", us.paper, start))
     committed = us.add_anns(details)
     _ = us.add_anns(details)
-    us.ann.send(Server.commitments.commit(offer_seen(us.ann, plan, committed)))
+    us.commit(plan, committed)
 
     tab = us.ann.open_tab("/")
     for address in [

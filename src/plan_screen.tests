@@ -1,9 +1,8 @@
 import test_tabs { css }
 import server/scenarios { becomes_true, wait }
 import ../share/calendar { first_day, month }
-import ./agency { april_plan, offer_seen, paper_plan, status_seen, terms_seen }
+import ./agency { april_plan, committing, paper_plan, status_seen }
 import ./categories
-import ./commitments
 import ./contracts { Details }
 import ./main { play }
 import ./screens { amount_tried, best_month, column, stats }
@@ -13,7 +12,7 @@ with scenarios, test_tabs
 test "trying months shows who could join and how, and changes nothing" {
   play(() => {
     (us, ids) = paper_plan()
-    us.ann.send(Server.commitments.commit(offer_seen(us.ann, ids.plan, ids.anns)))
+    us.commit_anns(ids)
     tab = us.pat.open_tab("/plans/{ids.plan}")
     expect stats(tab) == ["July 2028", "$490,000", "$400,000", "July 2028"]
     expect column(tab, "Status") == ["Committed", "Can join"]
@@ -38,7 +37,7 @@ test "the figures leave out contracts that are ended, mid-month, taken or for so
   play(() => {
     (us, ids) = paper_plan()
     other_plan = us.add_plan("Second lot", "2029-01")
-    us.ann.send(Server.commitments.commit(offer_seen(us.ann, other_plan, ids.anns)))
+    us.commit(other_plan, ids.anns)
     _ = us.add_bos(us.paper_contract("Pads", 3_000, "2027-02-28", [16]))
     _ = us.add_bos(us.paper_contract("Card", 2_000, "2028-06-14", [1]))
     category_id = us.pat.send(Server.categories.add("Fuel"))
@@ -55,7 +54,7 @@ test "the figures leave out contracts that are ended, mid-month, taken or for so
 test "the planned month is still the best once it has begun" {
   play(() => {
     (us, ids) = april_plan()
-    us.ann.send(Server.commitments.commit(offer_seen(us.ann, ids.plan, ids.anns)))
+    us.commit_anns(ids)
     tab = us.on_day(each("2027-03-31", "2027-04-01")).pat.open_tab("/plans/{ids.plan}")
     expect best_month(tab) == ["April 2027", "$400,000 a year"]
 
@@ -73,7 +72,7 @@ test "a planned month that has begun wins a tie, and loses to a month that bring
     each((400_000, "April 2027", "$400,000 a year"), (500_000, "January 2028", "$500,000 a year"))
   play(() => {
     (us, ids) = april_plan(bos_value: bos_value)
-    us.ann.send(Server.commitments.commit(offer_seen(us.ann, ids.plan, ids.anns)))
+    us.commit_anns(ids)
     expect best_month(us.on_day("2027-04-01").pat.open_tab("/plans/{ids.plan}")) == [start, total]
   })
 }
@@ -90,8 +89,8 @@ test "a planned month that has begun brings nothing that wasn't committed" {
 test "a committed contract that runs out unextended is overdue, and isn't counted until it's marked" {
   play(() => {
     (agency, ids) = paper_plan()
-    agency.ann.send(Server.commitments.commit(offer_seen(agency.ann, ids.plan, ids.anns)))
-    agency.bo.send(Server.commitments.commit(offer_seen(agency.bo, ids.plan, ids.bos)))
+    agency.commit_anns(ids)
+    agency.commit_bos(ids)
     on_last_day = agency.on_day("2027-06-30").pat.open_tab("/plans/{ids.plan}")
     expect stats(on_last_day)[1..3] == ["$490,000", "$490,000"]
     on_last_day.close()
@@ -102,7 +101,7 @@ test "a committed contract that runs out unextended is overdue, and isn't counte
     expect column(tab, "Status") == ["Extension overdue", "Committed"]
     expect column(tab, "Details") == ["Ran out on Jun 30, 2027", "Extend by 6 months"]
 
-    us.ann.send(Server.contracts.extend(terms_seen(us.ann, ids.anns)))
+    us.mark(ids.anns)
     tab.reload()
     expect stats(tab)[1..3] == ["$490,000", "$490,000"]
     expect column(tab, "Details") == ["No extension needed", "Extend by 6 months"]
@@ -112,7 +111,7 @@ test "a committed contract that runs out unextended is overdue, and isn't counte
 test "the planner is told what a move will clear, and a buyer isn't offered one" {
   play(() => {
     (us, ids) = paper_plan()
-    us.ann.send(Server.commitments.commit(offer_seen(us.ann, ids.plan, ids.anns)))
+    us.commit_anns(ids)
     expect not us.ann.open_tab("/plans/{ids.plan}?month=2028-01")
       .is_visible("Move the start to January 2028")
 
@@ -155,7 +154,7 @@ test "a commitment that arrives after a move is refused, though the contract fit
 test "an old link to a month that has begun says so, and offers no move" {
   play(() => {
     (us, ids) = paper_plan()
-    us.ann.send(Server.commitments.commit(offer_seen(us.ann, ids.plan, ids.anns)))
+    us.commit_anns(ids)
     tab = us.on_day("2027-04-01").pat.open_tab("/plans/{ids.plan}?month=2027-04")
     expect not tab.is_visible("Move the start to April 2027")
     expect tab.is_visible("April 2027 has begun, so the start can't be moved there.")
@@ -180,8 +179,7 @@ test "a move or a commitment is offered exactly when the server would accept it"
     (agency, ids) = paper_plan()
     us = agency.on_day("{if is_last_day { last_day } else { first_day(this_month) }}")
     may_commit = us.bo.open_tab("/plans/{ids.plan}").is_visible("Commit Court forms")
-    committing = Server.commitments.commit(offer_seen(us.bo, ids.plan, ids.bos))
-    expect may_commit == (us.bo.post_call(committing).status() == 200)
+    expect may_commit == (us.bo.post_call(committing(us.bo, ids.plan, ids.bos)).status() == 200)
 
     tab = us.pat.open_tab("/")
     for start in [this_month - 12, this_month - 1, this_month, this_month + 1, this_month + 12] {

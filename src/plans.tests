@@ -1,7 +1,6 @@
 import server/scenarios
 import ../share/calendar { month }
-import ./agency { offer_seen, paper_plan, status_seen }
-import ./commitments
+import ./agency { paper_plan, status_seen }
 import ./main { play }
 import ./users { invited }
 
@@ -38,9 +37,9 @@ test "deleting a plan frees its contracts, once the planner has seen what's comm
   play(() => {
     (us, ids) = paper_plan()
     behind = status_seen(us.pat, ids.plan)
-    us.ann.send(Server.commitments.commit(offer_seen(us.ann, ids.plan, ids.anns)))
+    us.commit_anns(ids)
     expect us.pat.send(Server.plans.remove(behind)) fails e and e.code == "changed_elsewhere"
-    us.pat.send(Server.plans.remove(status_seen(us.pat, ids.plan)))
+    us.delete_plan(ids.plan)
     expect us.ann.send(Server.contracts.one(ids.anns)).committed_to is none
   })
 }

@@ -1,11 +1,9 @@
 // Undoing a mark from a contract's screen. A plan's table has Copier paper first.
 import test_tabs { BrowserTab, css }
 import server/scenarios { wait }
-import ./agency { Agency, mark_seen, notice_plan, overdue_plan, status_seen }
+import ./agency { Agency, notice_plan, overdue_plan }
 import ./categories
-import ./contracts
 import ./main { play }
-import ./plans
 import ./screens {
   amount_tried, copier_row, due_count, last_day_field, note_field, notice_field, press_mark, stats,
   value_field,
@@ -133,7 +131,7 @@ test "an open question doesn't undo a mark that a colleague has undone and made 
     us.mark(ids.anns)
     tab = us.ann.open_tab("/contracts/{ids.anns}")
     tab.click("Undo")
-    us.ann.send(Server.contracts.undo_mark(mark_seen(us.ann, ids.anns)))
+    us.undo(ids.anns)
     wait(pause)
     us.mark(ids.anns)
     wait(20s)
@@ -199,7 +197,7 @@ test "after a handover the screen says why there's no Undo, until the plan is de
     press_mark(tab)
     line = "Marked as extended from Mar 31, 2027"
     expect offer(tab) == [line, "That can't be undone after a handover."]
-    us.pat.send(Server.plans.remove(status_seen(us.pat, ids.plan)))
+    us.delete_plan(ids.plan)
     tab.reload()
     expect offer(tab) == [line, "Undo"]
   })

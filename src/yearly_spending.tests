@@ -2,9 +2,7 @@
 import test_tabs { css }
 import server/scenarios { TestClient }
 import ../share/calendar { date }
-import ./agency { handover_plan, offer_seen, open_agency, terms_seen }
-import ./commitments
-import ./contracts
+import ./agency { handover_plan, open_agency }
 import ./main { play }
 
 with scenarios, test_tabs
@@ -47,7 +45,7 @@ test "a contract that has ended is spending again once it's marked as extended" 
     (agency, ids) = handover_plan()
     us = agency.on_day("2027-03-31")
     id = us.add_anns(us.paper_contract("Old paper", 350_000, "2026-12-31", [12]))
-    us.ann.send(Server.contracts.extend(terms_seen(us.ann, id)))
+    us.mark(id)
     expect on_cards(us.pat) == ["$1,250,000"] and in_table(us.pat) == ["3", "$1,250,000"]
     expect line_under(us.pat, ids.plan) == "Paper · 3 contracts worth $1,250,000 a year"
   })
@@ -78,7 +76,7 @@ test "every screen counts just the contracts that are running, or that handed ov
       id = agency.add_anns(agency.paper_contract("Pads", value, last_day.text, [1]))
       if promise is not :nothing and last_day is :march_31 | :april_30 {
         plan_id = if promise is :this_plan { this_plan } else { other_plan }
-        agency.ann.send(Server.commitments.commit(offer_seen(agency.ann, plan_id, id)))
+        agency.commit(plan_id, id)
       }
 
       is_running = date(last_day.text) >= date(today.text)
