@@ -4,8 +4,8 @@ import server/scenarios { TestClient, anonymous }
 import server/two_worlds
 import ../share/calendar { month }
 import ./agency {
-  Agency, adding, committing, ending, marking, open_agency, paper_plan, removing, status_seen,
-  undoing, withdrawing,
+  Agency, adding, committing, details_seen, ending, marking, open_agency, paper_plan, removing,
+  status_seen, undoing, withdrawing,
 }
 import ./categories
 import ./contracts { Details }
@@ -81,7 +81,7 @@ test "a note stays with its department when a buyer joins it or leaves it" with 
 
     id = us.add_anns(details)
     cy = invited("cy", department_id: us.health)
-    expect cy.send(Server.contracts.one(id)).details == details
+    expect details_seen(cy, id) == details
 
     elsewhere = each(
       Position { department_id: us.justice },
@@ -89,8 +89,8 @@ test "a note stays with its department when a buyer joins it or leaves it" with 
       Position { role: :admin, department_id: us.health },
     )
     reassign(us.admin, "cy", elsewhere)
-    expect cy.send(Server.contracts.one(id)).details == Details { ..details, note: "" }
-    expect us.ann.send(Server.contracts.one(id)).details == details
+    expect details_seen(cy, id) == Details { ..details, note: "" }
+    expect details_seen(us.ann, id) == details
   })
 }
 

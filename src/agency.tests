@@ -149,12 +149,20 @@ pub fn terms_seen(person: TestClient, contract_id: Str) -> Seen<Terms> {
   Seen.of(person.send(Server.contracts.one(contract_id)).terms)
 }
 
+pub fn details_seen(person: TestClient, id: Str) -> Details {
+  person.send(Server.contracts.one(id)).details
+}
+
 pub fn entry_seen(person: TestClient, id: Str) -> Seen<Entry> {
-  Seen.of(Entry { id, details: person.send(Server.contracts.one(id)).details })
+  Seen.of(Entry { id, details: details_seen(person, id) })
+}
+
+pub fn marked(person: TestClient, id: Str) -> Marked? {
+  person.send(Server.contracts.one(id)).marked
 }
 
 pub fn mark_seen(buyer: TestClient, id: Str) -> Seen<Marked> {
-  Seen.of(buyer.send(Server.contracts.one(id)).marked else panic("it has no mark"))
+  Seen.of(marked(buyer, id) else panic("it has no mark"))
 }
 
 pub fn status_seen(person: TestClient, plan_id: Str) -> Seen<Status> {
@@ -172,6 +180,8 @@ pub fn offer_seen(person: TestClient, plan_id: Str, contract_id: Str) -> Seen<Of
   })
 }
 
+pub fn Agency.term_of(self, contract_id: Str) -> Term { terms_seen(@ann, contract_id).value.term }
+
 pub fn Agency.committed_to(self, plan_id: Str) -> List<Text> {
   status_seen(@pat, plan_id).value.committed
 }
@@ -182,9 +192,11 @@ pub fn adding(department_id: Str, details: Details) -> ExportCall<Text> {
   Server.contracts.add(NewContract { department_id, details })
 }
 
-pub fn notice_change(person: TestClient, id: Str, notice_days: NoticeDays) -> Edit<Details> {
-  was = person.send(Server.contracts.one(id)).details
-  Edit.of(was, Details { ..was, term: Term { ..was.term, notice_days } })
+pub fn changing(buyer: TestClient, id: Str, change: fn(edit Details)) -> ExportCall<Details> {
+  was = details_seen(buyer, id)
+  var edited = copy was
+  change(edit edited)
+  Server.contracts.update(id, Edit.of(was, edited))
 }
 
 pub fn removing(person: TestClient, contract_id: Str) -> ExportCall<()> {
@@ -225,6 +237,14 @@ pub fn Agency.add_anns(self, details: Details) -> Text { @ann.send(adding(@healt
 
 pub fn Agency.add_bos(self, details: Details) -> Text { @bo.send(adding(@justice, details)) }
 
+pub fn Agency.change(self, contract_id: Str, change: fn(edit Details)) {
+  _ = @ann.send(changing(@ann, contract_id, change))
+}
+
+pub fn Agency.set_notice(self, contract_id: Str, days: NoticeDays) {
+  @change(contract_id, it => { it.term.notice_days = days })
+}
+
 pub fn Agency.mark(self, contract_id: Str) { @ann.send(marking(@ann, contract_id)) }
 
 pub fn Agency.undo(self, contract_id: Str) { @ann.send(undoing(@ann, contract_id)) }
@@ -249,4 +269,10 @@ pub fn Agency.move(self, plan_id: Str, start: Str) { @pat.send(@moving(plan_id, 
 
 pub fn Agency.delete_plan(self, plan_id: Str) {
   @pat.send(Server.plans.remove(status_seen(@pat, plan_id)))
+}
+
+// Edits the first contract of this buyer's department, and does nothing if that's refused.
+pub fn try_change(buyer: TestClient, change: fn(edit Details)) {
+  own = buyer.send(Server.contracts.list()).first_where(it => it.is_own) else panic("it has none")
+  _ = buyer.post_call(changing(buyer, own.terms.id, change))
 }

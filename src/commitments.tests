@@ -1,9 +1,10 @@
-import calls { Edit }
 import tasks
 import server/scenarios { kill, start, wait }
 import ../share/calendar { date, month }
 import ../share/term { Term }
-import ./agency { committing, paper_plan, removing, status_seen, withdrawing }
+import ./agency {
+  changing, committing, details_seen, ending, paper_plan, removing, status_seen, withdrawing,
+}
 import ./categories
 import ./contracts { Details }
 import ./main { play }
@@ -87,14 +88,9 @@ test "when a contract is committed to two plans and edited, all at once, just on
     (us, ids) = paper_plan()
     plan_ids = [ids.plan, us.add_plan("Second lot", "2029-01")]
     commits = plan_ids.map(plan_id => committing(us.ann, plan_id, ids.anns))
-    details = us.ann.send(Server.contracts.one(ids.anns)).details
-    cheaper = Edit.of(details, Details { ..details, yearly_value: 1 })
+    cheaper = changing(us.ann, ids.anns, it => { it.yearly_value = 1 })
     replies = simulate(only: [], () => tasks.map_index(3, i => {
-      if i == 2 {
-        return us.ann.post_call(Server.contracts.update(ids.anns, cheaper))
-      }
-
-      us.ann.post_call(commits[i])
+      if i == 2 { us.ann.post_call(cheaper) } else { us.ann.post_call(commits[i]) }
     }))
 
     saved = us.ann.send(Server.contracts.one(ids.anns))
@@ -109,7 +105,7 @@ test "a committed contract can be renamed and extended as planned, and nothing e
   play(() => {
     (us, ids) = paper_plan()
     us.commit_anns(ids)
-    details = us.ann.send(Server.contracts.one(ids.anns)).details
+    details = details_seen(us.ann, ids.anns)
 
     // Each of the new terms would still fit the plan's start.
     edits = [
@@ -120,15 +116,14 @@ test "a committed contract can be renamed and extended as planned, and nothing e
       Details { ..details, term: Term { ..details.term, extensions: [12] } },
     ]
     for edited in edits {
-      expect us.ann.send(Server.contracts.update(ids.anns, Edit.of(details, edited))) fails e
+      expect us.change(ids.anns, it => { it = edited }) fails e
         and e.message.contains("is committed to “Joint paper”")
     }
 
     expect us.ann.send(removing(us.ann, ids.anns)) fails e
       and e.message.contains("is committed to “Joint paper”")
 
-    renamed = Edit.of(details, Details { ..details, title: "A4" })
-    _ = us.ann.send(Server.contracts.update(ids.anns, renamed))
+    us.change(ids.anns, it => { it.title = "A4" })
     us.mark(ids.anns)
     expect us.mark(ids.anns) fails e and e.message.contains("would overlap")
     expect us.committed_to(ids.plan) == [ids.anns]
@@ -161,11 +156,7 @@ test "the latest contract that can be entered can take every extension that it n
     us.commit(ids.plan, id)
     for _ in 0..10 { us.mark(id) }
 
-    extended = us.ann.send(Server.contracts.one(id)).details
-    expect extended.term == Term { ends_on: date("2199-12-31") }
-    _ = us.ann.send(Server.contracts.update(id, Edit.of(extended, Details {
-      ..extended,
-      title: "A4",
-    })))
+    expect us.term_of(id) == ending("2199-12-31", [])
+    us.change(id, it => { it.title = "A4" })
   })
 }

@@ -1,10 +1,10 @@
 // What the edit form saves, above all when two buyers change one contract at once.
-import calls { Edit }
 import test_tabs { BrowserTab, css }
 import server/scenarios { becomes_true, wait }
 import ../share/term { Term }
 import ./agency {
-  ending, handover_plan, marking, notice_plan, offer_seen, paper_plan, terms_seen, undoing,
+  details_seen, ending, handover_plan, marked, marking, notice_plan, offer_seen, paper_plan,
+  undoing,
 }
 import ./contracts { Details }
 import ./main { play }
@@ -24,7 +24,7 @@ test "an edit of the extensions doesn't bring back one that a colleague has just
     expect tab.has_text(css("form"), "This changed while you were editing.")
     if tab.is_visible("Keep mine") { tab.click("Keep mine") }
     tab.click("Save")
-    expect terms_seen(us.ann, ids.anns).value.term == ending("2028-06-30", [6])
+    expect us.term_of(ids.anns) == ending("2028-06-30", [6])
   })
 }
 
@@ -48,7 +48,7 @@ test "dates that were typed before a colleague's mark and undo aren't dropped wi
     expect tab.has_text(css("form"), "The dates changed while you were editing")
     tab.type(field, typed)
     tab.click("Save")
-    expect terms_seen(us.ann, ids.anns).value.term == Term { ..wanted, notice_days: 90 }
+    expect us.term_of(ids.anns) == Term { ..wanted, notice_days: 90 }
     if field == last_day_field {
       tab.visit("/plans/{ids.plan}")
       expect column(tab, "Details")[0] == "11-month gap or 1-month overlap"
@@ -88,16 +88,16 @@ test "the dates that are saved are all one person's, and the rest of both edits 
     tab.type(note_field, "Often late")
     enter_dates(tab, term_after(mine))
 
-    was = us.ann.send(Server.contracts.one(ids.anns)).details
+    was = details_seen(us.ann, ids.anns)
     their_edit = Details { ..was, supplier: "Southmill", term: term_after(theirs) }
-    _ = us.ann.send(Server.contracts.update(ids.anns, Edit.of(was, their_edit)))
+    us.change(ids.anns, it => { it = their_edit })
     if has_page_heard { wait(20s) }
 
     tab.click("Save")
     expect tab.has_text(css("form"), "while you were editing.")
     while tab.is_visible("Keep mine") { tab.click("Keep mine") }
     tab.click("Save")
-    expect us.ann.send(Server.contracts.one(ids.anns)).details == Details {
+    expect details_seen(us.ann, ids.anns) == Details {
       ..their_edit,
       note: "Often late",
       term: term_after(if theirs is :nothing { mine } else { theirs }),
@@ -122,7 +122,6 @@ fn expect_no_dates_are_dropped_unsaid(steps: [Step]) {
   // The page hears only when a step says so, since `type` can't go on in a field that's replaced.
   tab.set_network(:offline)
   for step in steps {
-    was = us.ann.send(Server.contracts.one(ids.anns))
     match step {
       :type_dates(change) => {
         if typed is none { untouched = shown_dates(tab) }
@@ -130,12 +129,9 @@ fn expect_no_dates_are_dropped_unsaid(steps: [Step]) {
         tab.type(last_day_field, "{term_after(change).ends_on}")  // The cursor is left there.
         typed = if term_after(change) == untouched { none } else { term_after(change) }
       }
-      :save_theirs(change) => {
-        theirs = Edit.of(was.details, Details { ..was.details, term: term_after(change) })
-        _ = us.ann.send(Server.contracts.update(ids.anns, theirs))
-      }
+      :save_theirs(change) => us.change(ids.anns, it => { it.term = term_after(change) })
       :mark => _ = us.ann.post_call(marking(us.ann, ids.anns))
-      :undo => if was.marked is not none { us.undo(ids.anns) }
+      :undo => if marked(us.ann, ids.anns) is not none { us.undo(ids.anns) }
       :hear => {
         hear(tab)
         tab.set_network(:offline)
@@ -146,7 +142,7 @@ fn expect_no_dates_are_dropped_unsaid(steps: [Step]) {
   hear(tab)
   tab.press_in("Supplier", "enter")
   if tab.address() != address {
-    expect typed is none or typed == terms_seen(us.ann, ids.anns).value.term
+    expect typed is none or typed == us.term_of(ids.anns)
     return
   }
 
@@ -157,7 +153,7 @@ fn expect_no_dates_are_dropped_unsaid(steps: [Step]) {
   shown = shown_dates(tab)
   expect typed is none or typed == shown or tab.has_text(css("form"), "The dates changed")
   tab.click("Save")
-  expect tab.address() != address and terms_seen(us.ann, ids.anns).value.term == shown
+  expect tab.address() != address and us.term_of(ids.anns) == shown
 }
 
 test "whatever a colleague does, Save saves the dates that were typed, or stops once and says why" (
@@ -198,7 +194,7 @@ test "a buyer who types on as her dates are replaced is told, and her Save is st
     tab.press("4")
     tab.click("Save")
     expect tab.has_text(css("body"), "That wasn't saved")
-    expect shown_dates(tab) == terms_seen(us.ann, ids.anns).value.term
+    expect shown_dates(tab) == us.term_of(ids.anns)
   })
 }
 
@@ -229,11 +225,10 @@ test "saving only a note, or no change at all, leaves the commitment as it was" 
     tab.type(note_field, note)
     tab.click("Save")
     expect tab.address() == "/contracts/{ids.anns}"
-    details = us.ann.send(Server.contracts.one(ids.anns)).details
-    expect details.note == note
+    expect details_seen(us.ann, ids.anns).note == note
 
     // The page needn't send a form that hasn't changed, but a caller can.
-    _ = us.ann.send(Server.contracts.update(ids.anns, Edit.of(details, details)))
+    us.change(ids.anns, _ => {})
     tab.visit("/plans/{ids.plan}")
     expect tab.is_visible("$400,000 a year · No extension needed · Committed by ann")
     expect stats(tab)[2] == "$400,000" and offer_seen(us.ann, ids.plan, ids.anns).value == promise

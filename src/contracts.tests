@@ -1,5 +1,5 @@
 import server/scenarios { anonymous, kill, start }
-import ./agency { adding, ending, entry_seen, marking, open_agency, terms_seen }
+import ./agency { adding, changing, ending, marking, open_agency, removing }
 import ./main { play }
 import ./naming { Named }
 import ./users { invited }
@@ -24,18 +24,17 @@ test "only a department's own buyers change its contracts" {
     us = open_agency()
     details = us.paper_contract("Copier paper", 400_000, "2027-06-30", [12])
     id = us.add_anns(details)
-    (seen, change) =
-      (terms_seen(us.ann, id), Edit.of(details, Details { ..details, yearly_value: 1 }))
-    entry = entry_seen(us.ann, id)
+    change = changing(us.ann, id, it => { it.yearly_value = 1 })
+    (mark, removal) = (marking(us.ann, id), removing(us.ann, id))
     for other in [us.bo, us.pat, us.admin] {
       expect other.send(adding(us.health, details)) fails e and e.kind is :forbidden
-      expect other.send(Server.contracts.update(id, change)) fails e and e.kind is :forbidden
-      expect other.send(Server.contracts.extend(seen)) fails e and e.kind is :forbidden
-      expect other.send(Server.contracts.remove(entry)) fails e and e.kind is :forbidden
+      expect other.send(change) fails e and e.kind is :forbidden
+      expect other.send(mark) fails e and e.kind is :forbidden
+      expect other.send(removal) fails e and e.kind is :forbidden
     }
 
     colleague = invited("cy", department_id: us.health)
-    colleague.send(Server.contracts.remove(entry))
+    colleague.send(removal)
   })
 }
 
@@ -57,7 +56,7 @@ test "extensions are recorded in order, and a screen that's behind can't take a 
     first_mark = marking(us.ann, id)
     us.ann.send(first_mark)
     expect us.ann.send(first_mark) fails e and e.code == "changed_elsewhere"
-    expect terms_seen(us.ann, id).value.term == ending("2028-06-30", [6])
+    expect us.term_of(id) == ending("2028-06-30", [6])
 
     us.mark(id)
     expect us.mark(id) fails e and e.message == "That contract has no extensions left."

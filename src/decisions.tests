@@ -1,8 +1,7 @@
 // What happens to a press that arrives after someone else has changed what it was about.
-import calls { Edit }
 import test_tabs { BrowserTab, css }
 import server/scenarios { wait }
-import ./agency { Agency, PaperIds, committing, paper_plan, withdrawing }
+import ./agency { Agency, PaperIds, committing, paper_plan, try_change, withdrawing }
 import ./categories
 import ./contracts { Details }
 import ./main { play }
@@ -51,19 +50,16 @@ type Change = rename | write_note | raise_value | refile | commit | withdraw
 
 // A change that's refused does nothing.
 fn make_change(us: Agency, ids: PaperIds, change: Change) {
-  was = us.ann.send(Server.contracts.one(ids.anns)).details
-  var now = copy was
   match change {
     :commit => _ = us.ann.post_call(committing(us.ann, ids.plan, ids.anns))
     :withdraw => us.withdraw_anns(ids)
-    :rename => now.title = "{was.title} II"
-    :write_note => now.note = "{was.note} Often late."
-    :raise_value => now.yearly_value += 1
-    :refile => now.category_id = us.pat.send(Server.categories.add("Made at {Clock.now()}"))
-  }
-
-  if now != was {
-    _ = us.ann.post_call(Server.contracts.update(ids.anns, Edit.of(was, now)))
+    :rename => try_change(us.ann, it => { it.title = "{it.title} II" })
+    :write_note => try_change(us.ann, it => { it.note = "{it.note} Often late." })
+    :raise_value => try_change(us.ann, it => { it.yearly_value += 1 })
+    :refile => {
+      category_id = us.pat.send(Server.categories.add("Made at {Clock.now()}"))
+      try_change(us.ann, it => { it.category_id = category_id })
+    }
   }
 }
 

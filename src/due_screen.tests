@@ -2,8 +2,7 @@
 import test_tabs { BrowserTab, css }
 import server/scenarios { anonymous, wait }
 import ../share/calendar { date }
-import ./agency { committing, notice_change, notice_plan, terms_seen }
-import ./contracts
+import ./agency { committing, notice_plan }
 import ./main { play }
 import ./screens { copier_row, due_count, mark_button, press_mark, stats }
 import ./users { invited, signed_in }
@@ -112,7 +111,7 @@ test "a row follows a corrected notice" {
   play(() => {
     (us, ids) = notice_plan()
     us.commit_anns(ids)
-    _ = us.ann.send(Server.contracts.update(ids.anns, notice_change(us.ann, ids.anns, notice_days)))
+    us.set_notice(ids.anns, notice_days)
     expect shown(us.ann.open_tab("/due"))
       == "{copier} | {deadline} | 12 months | Joint paper | Committed"
   })
@@ -158,7 +157,7 @@ test "a question marks its own contract, once, whatever a colleague does while i
 
     wait(20s)
     tab.click("Yes, it's extended")
-    expect [ids.anns, pads].map(id => terms_seen(us.ann, id).value.term.ends_on)
+    expect [ids.anns, pads].map(id => us.term_of(id).ends_on)
       == [date("2028-06-30"), date("2027-03-31")]
   })
 }

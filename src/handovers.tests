@@ -1,12 +1,10 @@
 // What the server accepts once a plan has begun.
-import calls { Edit }
 import tasks
 import server/scenarios
 import ../share/calendar { month }
 import ./agency {
   april_plan, handover_plan, marking, overdue_plan, removing, status_seen, withdrawing,
 }
-import ./contracts { Details }
 import ./main { play }
 import ./plans
 
@@ -54,9 +52,7 @@ test "no refusal advises withdrawing a contract that has handed over" {
     (agency, ids) = handover_plan()
     us = agency.on_day("2027-04-01")
     refusal = "This contract has handed over to “Joint paper”, so it can't be removed, extended or given other terms."
-    details = us.ann.send(Server.contracts.one(ids.anns)).details
-    cheaper = Edit.of(details, Details { ..details, yearly_value: 1 })
-    expect us.ann.send(Server.contracts.update(ids.anns, cheaper)) fails e and e.message == refusal
+    expect us.change(ids.anns, it => { it.yearly_value = 1 }) fails e and e.message == refusal
     expect us.mark(ids.anns) fails e and e.message == refusal
     expect us.ann.send(removing(us.ann, ids.anns)) fails e and e.message == refusal
   })

@@ -2,8 +2,7 @@
 // paper, School paper and Court forms, in that order.
 import test_tabs { css }
 import server/scenarios { wait }
-import ./agency { notice_change, notice_plan, offer_seen }
-import ./contracts
+import ./agency { notice_plan, offer_seen }
 import ./main { play }
 import ./screens { amount_tried, best_month, column, copier_row, own_badges, stats }
 
@@ -128,9 +127,7 @@ test "a corrected notice decides whether a commitment is overdue" {
       (122, "Extension overdue", "Notice was due Feb 28, 2027", "$0"),
       (0, "Committed", "Extend by 12 months", "$400,000"),
     ] {
-      _ = us.ann.send(
-        Server.contracts.update(ids.anns, notice_change(us.ann, ids.anns, notice_days))
-      )
+      us.set_notice(ids.anns, notice_days)
       tab.reload()
       expect copier_row(tab) == [status, reason] and stats(tab)[2] == total
       expect offer_seen(us.ann, ids.plan, ids.anns).value.committed_at == committed_at

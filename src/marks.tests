@@ -1,20 +1,18 @@
 // What the server keeps of a "Mark as extended", and when it undoes one.
-import calls { Edit, Seen }
+import calls { Seen }
 import tasks
-import server/scenarios { TestClient }
+import server/scenarios
 import ../share/calendar { date }
-import ../share/term { Extensions, Term }
+import ../share/term { Extensions }
 import ./agency {
-  ending, mark_seen, marking, notice_change, notice_plan, open_agency, overdue_plan, removing,
-  status_seen, terms_seen, undoing,
+  ending, mark_seen, marked, marking, notice_plan, open_agency, overdue_plan, removing, status_seen,
+  undoing,
 }
-import ./contracts { Details, Marked }
+import ./contracts { Marked }
 import ./main { play }
 import ./users { invited, signed_in }
 
 with scenarios
-
-fn marked(person: TestClient, id: Str) -> Marked? { person.send(Server.contracts.one(id)).marked }
 
 test "a contract's latest mark outlasts a restart, and is sent only to its department's buyers" {
   play(() => {
@@ -43,16 +41,12 @@ test "editing the last day or the extensions ends a mark, even if they're edited
     (us, ids) = notice_plan()
     us.mark(ids.anns)
     old_undo = undoing(us.ann, ids.anns)
-    was = us.ann.send(Server.contracts.one(ids.anns)).details
-    now = Details { ..was, term: edited }
-    for change in [Edit.of(was, now), Edit.of(now, was)] {
-      _ = us.ann.send(Server.contracts.update(ids.anns, change))
+    for dates in [edited, us.term_of(ids.anns)] {
+      us.change(ids.anns, it => { it.term = dates })
       expect marked(us.ann, ids.anns) is none and us.ann.post_call(old_undo).status() == 400
     }
   })
 }
-
-fn term_of(person: TestClient, id: Str) -> Term { terms_seen(person, id).value.term }
 
 // A short month moves the day, and two marks can take a contract past the years that can be typed.
 test "an undo gives back exactly the dates from before the latest mark, once" {
@@ -66,14 +60,14 @@ test "an undo gives back exactly the dates from before the latest mark, once" {
     us = open_agency()
     id = us.add_anns(us.paper_contract("Pads", 1, ends_on, extensions))
     for _ in 1..marks { us.mark(id) }
-    before = term_of(us.ann, id)
+    before = us.term_of(id)
     us.mark(id)
-    expect term_of(us.ann, id).ends_on == date(marked_end)
+    expect us.term_of(id).ends_on == date(marked_end)
 
     undo = undoing(us.ann, id)
     us.ann.send(undo)
     expect us.ann.post_call(undo).status() == 400
-    expect term_of(us.ann, id) == before and marked(us.ann, id) is none
+    expect us.term_of(id) == before and marked(us.ann, id) is none
   })
 }
 
@@ -88,7 +82,7 @@ test "nobody else undoes a mark, and a contract that has none can't be given one
 
     borrowed = Seen.of(Marked { ..seen.value, contract_id: ids.bos })
     expect us.bo.post_call(Server.contracts.undo_mark(borrowed)).status() == 400
-    expect [ids.anns, ids.bos].map(id => term_of(us.pat, id).ends_on)
+    expect [ids.anns, ids.bos].map(id => us.term_of(id).ends_on)
       == [date("2028-06-30"), date("2027-12-31")]
   })
 }
@@ -102,7 +96,7 @@ test "an Undo for one mark is refused for a later one, even if that has the same
     if was_undone { us.ann.send(undo) }
     us.mark(ids.anns)
     expect us.ann.send(undo) fails e and e.message.contains("dates have changed")
-    expect term_of(us.ann, ids.anns).ends_on
+    expect us.term_of(ids.anns).ends_on
       == date(if was_undone { "2028-06-30" } else { "2028-12-31" })
   })
 }
@@ -112,11 +106,11 @@ test "a notice and a commitment that came since an Undo was shown don't stop it,
     (us, ids) = notice_plan()
     us.mark(ids.anns)
     undo = undoing(us.ann, ids.anns)
-    _ = us.ann.send(Server.contracts.update(ids.anns, notice_change(us.ann, ids.anns, 365)))
+    us.set_notice(ids.anns, 365)
     us.commit_anns(ids)
     status = status_seen(us.pat, ids.plan).value
     us.ann.send(undo)
-    expect term_of(us.ann, ids.anns) == ending("2027-06-30", [12, 6], notice_days: 365)
+    expect us.term_of(ids.anns) == ending("2027-06-30", [12, 6], notice_days: 365)
     expect status_seen(us.pat, ids.plan).value == status and status.committed == [ids.anns]
   })
 }
@@ -131,7 +125,7 @@ test "a mark that hands a contract over isn't undone until its plan is deleted" 
 
     us.delete_plan(ids.plan)
     us.ann.send(undo)
-    expect term_of(us.ann, ids.anns).ends_on == date("2027-03-31")
+    expect us.term_of(ids.anns).ends_on == date("2027-03-31")
   })
 }
 
@@ -148,7 +142,7 @@ test "of two undos and a second mark at once, just one is saved" {
     }))
 
     expect statuses.count(it => it == 200) == 1 and statuses.all(it => it < 500)
-    expect term_of(us.ann, ids.anns).ends_on
+    expect us.term_of(ids.anns).ends_on
       == date(if statuses[0] == 200 { "2028-12-31" } else { "2027-06-30" })
   })
 }

@@ -1,12 +1,12 @@
 // Compares the server with a plain model of NOTES.md. The store's rules would all hold if every
 // call were refused, so this also says which calls have to be accepted, and what each then saves.
 // The model counts months by itself.
-import calls { Edit, Seen }
+import calls { Seen }
 import server/scenarios { TestClient }
 import ../share/calendar { first_day, month }
-import ../share/term { Term }
 import ./agency {
-  Agency, entry_seen, notice_change, offer_seen, open_agency, status_seen, terms_seen,
+  Agency, changing, details_seen, entry_seen, marked, offer_seen, open_agency, status_seen,
+  terms_seen,
 }
 import ./commitments
 import ./contracts { Details, Marked }
@@ -162,7 +162,7 @@ fn World.undo(edit self, buyer: Buyer) {
   }
 
   made_up = Marked { contract_id: contract.id, mark_id: "", ended_on: first_day(@this_month) }
-  seen = Seen.of(@client(buyer).send(Server.contracts.one(contract.id)).marked else made_up)
+  seen = Seen.of(marked(@client(buyer), contract.id) else made_up)
   @as_buyer(buyer, restored is not none, it => it.post_call(Server.contracts.undo_mark(seen)))
   if restored is some(handovers) {
     @contracts[Int(buyer)] = ModelContract { ..contract, handovers, before_mark: none }
@@ -173,10 +173,11 @@ fn World.undo(edit self, buyer: Buyer) {
 fn World.drop_extension(edit self, buyer: Buyer) {
   ModelContract { id, handovers, lot, .. } = @contracts[Int(buyer)]
   if handovers.size == 1 { return }
-  was = @client(buyer).send(Server.contracts.one(id)).details
-  shorter = Term { ..was.term, extensions: was.term.extensions[..handovers.size - 2] }
-  change = Edit.of(was, Details { ..was, term: shorter })
-  @as_buyer(buyer, lot is none, it => it.post_call(Server.contracts.update(id, change)))
+  change = changing(@client(buyer), id, it => {
+    it.term.extensions = it.term.extensions[..handovers.size - 2]
+  })
+
+  @as_buyer(buyer, lot is none, it => it.post_call(change))
   if lot is none {
     _ = @contracts[Int(buyer)].handovers.pop()
     @contracts[Int(buyer)].before_mark = none
@@ -185,33 +186,33 @@ fn World.drop_extension(edit self, buyer: Buyer) {
 
 fn World.raise_value(edit self, buyer: Buyer) {
   ModelContract { id, value, lot, .. } = @contracts[Int(buyer)]
-  details = @client(buyer).send(Server.contracts.one(id)).details
-  change = Edit.of(details, Details { ..details, yearly_value: value + 1 })
-  @as_buyer(buyer, lot is none, it => it.post_call(Server.contracts.update(id, change)))
+  change = changing(@client(buyer), id, it => { it.yearly_value = value + 1 })
+  @as_buyer(buyer, lot is none, it => it.post_call(change))
   if lot is none { @contracts[Int(buyer)].value += 1 }
 }
 
 fn World.set_notice(edit self, buyer: Buyer, days: Int) {
   contract = @contracts[Int(buyer)]
   is_allowed = days == contract.notice or not Lot.all.any(lot => @has_handed_over(contract, lot))
-  change = notice_change(@client(buyer), contract.id, days)
-  @as_buyer(buyer, is_allowed, it => it.post_call(Server.contracts.update(contract.id, change)))
+  change = changing(@client(buyer), contract.id, it => { it.term.notice_days = days })
+  @as_buyer(buyer, is_allowed, it => it.post_call(change))
   if is_allowed { @contracts[Int(buyer)].notice = days }
 }
 
 // This is always allowed, and changes nothing that the model keeps.
 fn World.reword(self, buyer: Buyer, wording: Wording) {
   id = @contracts[Int(buyer)].id
-  was = @client(buyer).send(Server.contracts.one(id)).details
-  now = match wording {
+  was = details_seen(@client(buyer), id)
+  reworded = match wording {
     :nothing => copy was
     :note => Details { ..was, note: "{was.note}!" }
     :title => Details { ..was, title: "{was.title}!" }
     :supplier => Details { ..was, supplier: "{was.supplier}!" }
   }
 
-  @as_buyer(buyer, true, it => it.post_call(Server.contracts.update(id, Edit.of(was, now))))
-  expect @client(buyer).send(Server.contracts.one(id)).details == now
+  change = changing(@client(buyer), id, it => { it = reworded })
+  @as_buyer(buyer, true, it => it.post_call(change))
+  expect details_seen(@client(buyer), id) == reworded
 }
 
 fn World.replace_contract(edit self, buyer: Buyer) {
@@ -265,8 +266,8 @@ fn World.expect_agreement(self) {
 
   for buyer in Buyer.all {
     contract = @contracts[Int(buyer)]
-    marked = @client(buyer).send(Server.contracts.one(contract.id)).marked
-    expect marked?.ended_on.plus_days(1) == contract.before_mark.map(it => first_day(it[0]))
+    mark = marked(@client(buyer), contract.id)
+    expect mark?.ended_on.plus_days(1) == contract.before_mark.map(it => first_day(it[0]))
   }
 
   shown = @us.ann.send(Server.plans.list())

@@ -1,12 +1,9 @@
 // What happens to a move when its month's amount changes while the question is open.
-import calls { Edit }
 import test_tabs { BrowserTab, css }
 import server/scenarios { wait }
 import ../share/calendar { month }
-import ../share/term { Term }
-import ./agency { Agency, PaperIds, committing, marking, notice_plan, status_seen }
+import ./agency { Agency, PaperIds, committing, marking, notice_plan, status_seen, try_change }
 import ./categories
-import ./contracts { Details }
 import ./main { play }
 import ./screens { amount_tried, stats }
 import ./users { signed_in }
@@ -53,21 +50,12 @@ fn expect_answer(us: Agency, ids: PaperIds, tab: BrowserTab, is_accepted: Bool) 
   expect status.committed.is_empty() == is_accepted and was_told(tab) != is_accepted
 }
 
-// Has someone edit the contract that their department's list begins with. It may be refused.
-fn edit_own(name: Str, change: fn(Details) -> Details) {
-  buyer = signed_in(name)
-  own = buyer.send(Server.contracts.list()).first_where(it => it.is_own) else return
-  _ = buyer.post_call(
-    Server.contracts.update(own.terms.id, Edit.of(own.details, change(own.details)))
-  )
-}
-
 test "a move is refused whether its month now brings less or more" {
   yearly_value = each(150_000, 250_000)
   play(() => {
     (us, ids) = notice_plan()
     tab = ask_to_move(us, ids)
-    edit_own("eve", was => Details { ..was, yearly_value })
+    try_change(signed_in("eve"), it => { it.yearly_value = yearly_value })
     expect_answer(us, ids, tab, false)
   })
 }
@@ -90,8 +78,8 @@ test "a mark or a rewording that leaves the amount alone doesn't stop a move" {
     tab = ask_to_move(us, ids)
     match change {
       "mark" => us.mark(ids.anns)
-      "name" => edit_own("bo", was => Details { ..was, title: "Forms" })
-      else => edit_own("bo", was => Details { ..was, note: "Often late" })
+      "name" => try_change(us.bo, it => { it.title = "Forms" })
+      else => try_change(us.bo, it => { it.note = "Often late" })
     }
 
     if has_page_heard { wait(20s) }
@@ -116,21 +104,19 @@ fn make_change(us: Agency, ids: PaperIds, change: Change) {
     :add_contract(fits) => _ = us.add_anns(
       us.paper_contract("Pads", 50_000, if fits { "2028-12-31" } else { "2028-11-30" }, [])
     )
-    :revalue(is_raised) => edit_own("eve", was => Details {
-      ..was,
-      yearly_value: if is_raised { 250_000 } else { 150_000 },
+    :revalue(is_raised) => try_change(signed_in("eve"), it => {
+      it.yearly_value = if is_raised { 250_000 } else { 150_000 }
     })
-    :miss_notice =>
-      edit_own("ann", was => Details { ..was, term: Term { ..was.term, notice_days: 365 } })
+    :miss_notice => try_change(us.ann, it => { it.term.notice_days = 365 })
     :refile => {
       category_id = us.pat.send(Server.categories.add("Made at {Clock.now()}"))
-      edit_own("eve", was => Details { ..was, category_id })
+      try_change(signed_in("eve"), it => { it.category_id = category_id })
     }
     :commit_elsewhere => {
       other = us.add_plan("Second lot", "2029-01")
       _ = us.ann.post_call(committing(us.ann, other, ids.anns))
     }
-    :rename => edit_own("eve", was => Details { ..was, title: "{was.title} II" })
+    :rename => try_change(signed_in("eve"), it => { it.title = "{it.title} II" })
     :hear => wait(20s)
   }
 }

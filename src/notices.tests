@@ -1,14 +1,10 @@
 // Entering a contract's notice, and correcting it.
-import calls { Edit }
 import tasks
 import test_tabs { css }
 import server/scenarios { wait }
-import ../share/term { Term }
 import ./agency {
-  committing, ending, handover_plan, notice_change, notice_plan, offer_seen, open_agency,
-  terms_seen,
+  changing, committing, ending, handover_plan, notice_plan, offer_seen, open_agency,
 }
-import ./contracts { Details }
 import ./main { play }
 import ./screens { enter_contract, notice_field, stats }
 
@@ -34,7 +30,7 @@ test "a notice that isn't 0 to 365 whole days is refused at its field" {
     tab.type(notice_field, each("-1", "366", "1.5", "soon"))
     tab.click("Save")
     expect tab.attribute(notice_field, "aria-invalid") == "true"
-    expect terms_seen(us.ann, ids.anns).value.term.notice_days == 90
+    expect us.term_of(ids.anns).notice_days == 90
   })
 }
 
@@ -54,9 +50,9 @@ test "only its own buyers correct a committed contract's notice, and the commitm
     (us, ids) = notice_plan()
     us.commit_anns(ids)
     committed_at = offer_seen(us.ann, ids.plan, ids.anns).value.committed_at
-    change = notice_change(us.ann, ids.anns, 30)
+    change = changing(us.ann, ids.anns, it => { it.term.notice_days = 30 })
     for other in [us.bo, us.pat, us.admin] {
-      expect other.send(Server.contracts.update(ids.anns, change)) fails e and e.kind is :forbidden
+      expect other.send(change) fails e and e.kind is :forbidden
     }
 
     tab = us.ann.open_tab("/contracts/{ids.anns}/edit")
@@ -71,11 +67,10 @@ test "a notice can be corrected up to a handover, and not after" {
   play(() => {
     (agency, ids) = handover_plan()
     eve = agency.on_day("2027-03-31")
-    _ = eve.ann.send(Server.contracts.update(ids.anns, notice_change(eve.ann, ids.anns, 30)))
+    eve.set_notice(ids.anns, 30)
     us = eve.on_day("2027-04-01")
-    expect us.ann.send(
-      Server.contracts.update(ids.anns, notice_change(us.ann, ids.anns, 0))
-    ) fails e and e.message.contains("has handed over to “Joint paper”")
+    expect us.set_notice(ids.anns, 0) fails e
+      and e.message.contains("has handed over to “Joint paper”")
   })
 }
 
@@ -85,7 +80,7 @@ test "a Commit is refused if a colleague has changed the notice since its screen
     tab = us.ann.open_tab("/plans/{ids.plan}")
     tab.set_network(:late_request(5s))
     tab.click("Commit Copier paper")
-    _ = us.ann.send(Server.contracts.update(ids.anns, notice_change(us.ann, ids.anns, 60)))
+    us.set_notice(ids.anns, 60)
     wait(20s)
     expect tab.has_text(css("body"), "has changed since you saw it")
     expect us.committed_to(ids.plan).is_empty()
@@ -100,19 +95,17 @@ test "one buyer's notice and another's dates are both kept" {
     tab = us.ann.open_tab("/contracts/{ids.anns}/edit")
     if is_notice_mine {
       tab.type(notice_field, "60")
-      was = us.ann.send(Server.contracts.one(ids.anns)).details
-      longer = Details { ..was, term: Term { ..was.term, extensions: [12, 9] } }
-      _ = us.ann.send(Server.contracts.update(ids.anns, Edit.of(was, longer)))
+      us.change(ids.anns, it => { it.term.extensions = [12, 9] })
     } else {
       tab.type("Extension 2, in months", "9")
-      _ = us.ann.send(Server.contracts.update(ids.anns, notice_change(us.ann, ids.anns, 60)))
+      us.set_notice(ids.anns, 60)
     }
 
     if has_page_heard { wait(20s) }
     tab.click("Save")
     expect tab.address() == "/contracts/{ids.anns}/edit" and tab.count(css(".form-error")) == 1
     tab.click("Save")
-    expect terms_seen(us.ann, ids.anns).value.term == ending("2027-06-30", [12, 9], notice_days: 60)
+    expect us.term_of(ids.anns) == ending("2027-06-30", [12, 9], notice_days: 60)
   })
 }
 
@@ -121,9 +114,9 @@ test "an extension keeps the notice, which can be corrected even past 2099" {
     us = open_agency()
     id = us.add_anns(us.paper_contract("Pads", 1, "2099-12-31", [12, 6], notice_days: 90))
     us.mark(id)
-    expect terms_seen(us.ann, id).value.term.notice_days == 90
-    _ = us.ann.send(Server.contracts.update(id, notice_change(us.ann, id, 30)))
-    expect terms_seen(us.ann, id).value.term == ending("2100-12-31", [6], notice_days: 30)
+    expect us.term_of(id).notice_days == 90
+    us.set_notice(id, 30)
+    expect us.term_of(id) == ending("2100-12-31", [6], notice_days: 30)
   })
 }
 
@@ -131,13 +124,13 @@ test "when a contract is committed just as its notice is lengthened, neither und
   play(() => {
     (us, ids) = notice_plan()
     commitment = committing(us.ann, ids.plan, ids.anns)
-    lengthening = Server.contracts.update(ids.anns, notice_change(us.ann, ids.anns, 122))
+    lengthening = changing(us.ann, ids.anns, it => { it.term.notice_days = 122 })
     replies = simulate(only: [], () => tasks.map_index(2, i => {
       if i == 0 { us.ann.post_call(commitment) } else { us.ann.post_call(lengthening) }
     }))
 
     expect replies[1].status() == 200 and replies[0].status() < 500
-    expect terms_seen(us.ann, ids.anns).value.term.notice_days == 122
+    expect us.term_of(ids.anns).notice_days == 122
     expect us.committed_to(ids.plan).size == if replies[0].status() == 200 { 1 } else { 0 }
   })
 }
