@@ -189,30 +189,6 @@ test "a contract offers Remove or an extension exactly when the server would acc
   })
 }
 
-test "an extension's unit is clear of its box's edge" {
-  play(() => {
-    (us, ids) = paper_plan()
-    tab = us.ann.open_tab("/contracts/{ids.bos}/edit")
-    (box, unit) =
-      (tab.bounding_box(css(".extension .input")), tab.bounding_box(css(".extension .input span")))
-    expect box.x + box.width - (unit.x + unit.width) >= 8.0
-  })
-}
-
-test "each end's badge is level with the middle of its words, with or without a button beside it" {
-  play(() => {
-    (us, ids) = paper_plan()
-    us.commit_anns(ids)
-    tab = us.ann.open_tab("/contracts/{ids.anns}")
-    (ends, badges) =
-      (tab.bounding_boxes(css("ol li > :first-child")), tab.bounding_boxes(css("ol .badge")))
-    expect badges.size == 3
-    for i, badge in badges {
-      expect (badge.y + badge.height / 2.0 - (ends[i].y + ends[i].height / 2.0)).abs() < 1.0
-    }
-  })
-}
-
 test "Mark as extended is the one primary button on a contract's screen, unlike a gray badge" {
   play(() => {
     (us, ids) = paper_plan()

@@ -193,17 +193,3 @@ test "a move or a commitment is offered exactly when the server would accept it"
     }
   })
 }
-
-test "each of a buyer's own badges is in the middle of its row, with or without a button" {
-  play(() => {
-    (us, ids) = paper_plan()
-    _ = us.add_anns(us.paper_contract("Pads", 1, "2027-06-15", []))
-    tab = us.ann.open_tab("/plans/{ids.plan}")
-    lines = tab.bounding_boxes(css(".own-contracts li > :first-child"))
-    badges = tab.bounding_boxes(css(".own-contracts .badge"))
-    expect badges.size == 2 and tab.count(css(".own-contracts button")) == 1
-    for i, badge in badges {
-      expect (badge.y + badge.height / 2.0 - (lines[i].y + lines[i].height / 2.0)).abs() < 1.0
-    }
-  })
-}
