@@ -3,7 +3,8 @@ import server/scenarios { kill, start, wait }
 import ../share/calendar { date, month }
 import ../share/term { Term }
 import ./agency {
-  changing, committing, details_seen, ending, paper_plan, removing, status_seen, withdrawing,
+  changing, committing, details_seen, ending, notice_plan, paper_plan, removing, status_seen,
+  withdrawing,
 }
 import ./categories
 import ./contracts { Details }
@@ -158,5 +159,20 @@ test "the latest contract that can be entered can take every extension that it n
 
     expect us.term_of(id) == ending("2199-12-31", [])
     us.change(id, it => { it.title = "A4" })
+  })
+}
+
+test "when a contract is committed just as its notice is lengthened, neither undoes the other" {
+  play(() => {
+    (us, ids) = notice_plan()
+    commitment = committing(us.ann, ids.plan, ids.anns)
+    lengthening = changing(us.ann, ids.anns, it => { it.term.notice_days = 122 })
+    replies = simulate(only: [], () => tasks.map_index(2, i => {
+      if i == 0 { us.ann.post_call(commitment) } else { us.ann.post_call(lengthening) }
+    }))
+
+    expect replies[1].status() == 200 and replies[0].status() < 500
+    expect us.term_of(ids.anns).notice_days == 122
+    expect us.committed_to(ids.plan).size == if replies[0].status() == 200 { 1 } else { 0 }
   })
 }

@@ -74,3 +74,24 @@ test "a contract needs a category, which then can't be removed" {
     expect us.pat.send(removal) fails e and e.message.contains("still has contracts")
   })
 }
+
+test "the server refuses a notice that isn't 0 to 365 whole days" {
+  (notice, status) = each(("-1", 400), ("366", 400), ("1.5", 400), ("365", 200))
+  play(() => {
+    us = open_agency()
+    template = `{"entered":{"department_id":"OWNER","details":{"title":"Pads","supplier":"Northmill","category_id":"ID","yearly_value":1,"term":{"ends_on":"2027-06-30","notice_days":DAYS}}}}`
+    body = template.replace("OWNER", us.health).replace("ID", us.paper).replace("DAYS", notice)
+    expect us.ann.post("/_calls/contracts/add", body).status() == status
+  })
+}
+
+test "an extension keeps the notice, which can be corrected even past 2099" {
+  play(() => {
+    us = open_agency()
+    id = us.add_anns(us.paper_contract("Pads", 1, "2099-12-31", [12, 6], notice_days: 90))
+    us.mark(id)
+    expect us.term_of(id).notice_days == 90
+    us.set_notice(id, 30)
+    expect us.term_of(id) == ending("2100-12-31", [6], notice_days: 30)
+  })
+}

@@ -106,3 +106,14 @@ test "when a late extension, a withdrawal and a move arrive together, a handover
     expect status.committed.size == status.handovers
   })
 }
+
+test "a notice can be corrected up to a handover, and not after" {
+  play(() => {
+    (agency, ids) = handover_plan()
+    eve = agency.on_day("2027-03-31")
+    eve.set_notice(ids.anns, 30)
+    us = eve.on_day("2027-04-01")
+    expect us.set_notice(ids.anns, 0) fails e
+      and e.message.contains("has handed over to “Joint paper”")
+  })
+}

@@ -1,12 +1,11 @@
-import calls { Seen }
 import test_tabs { css }
 import server/scenarios { anonymous, checkpoint }
 import ./agency { open_agency }
-import ./departments { Named }
+import ./departments
 import ./main { play }
 import ./people
 import ./reset
-import ./users { invited, mailed_code, person_named, reassign, signed_in }
+import ./users { invited, mailed_code, person_named, signed_in }
 
 test "an admin invites another, demotes them, and disables them" with scenarios, test_tabs {
   play(() => {
@@ -81,29 +80,5 @@ test "nobody is made a buyer for a department that has been removed" with scenar
     expect us.admin.send(
       Server.people.set_position(person_named(us.admin, "ann").id, transfer)
     ) fails e and e.message == refusal
-  })
-}
-
-test "a department that has contracts stays, even with no buyer" with scenarios {
-  play(() => {
-    us = open_agency()
-    _ = us.add_anns(us.paper_contract("Copier paper", 1, "2027-06-30", []))
-    reassign(us.admin, "ann", Position { department_id: us.justice })
-    removal = Server.departments.remove(Seen.of(Named { id: us.health, name: "Health" }))
-    expect us.admin.send(removal) fails e and e.message == "That department still has contracts."
-  })
-}
-
-test "a department stays until its last buyer has left it" with scenarios {
-  play(() => {
-    us = open_agency()
-    removal = Server.departments.remove(Seen.of(Named { id: us.health, name: "Health" }))
-    expect us.admin.send(removal) fails e and e.message.contains("still has buyers")
-
-    as_buyer = Position { department_id: us.health }
-    promotion = Edit.of(as_buyer, Position { ..as_buyer, role: :planner })
-    saved = us.admin.send(Server.people.set_position(person_named(us.admin, "ann").id, promotion))
-    expect saved == Position { role: :planner }
-    us.admin.send(removal)
   })
 }

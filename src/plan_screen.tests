@@ -1,7 +1,8 @@
-import test_tabs { css }
+// A plan's screen: its figures, the months that can be tried, and which buttons it offers.
+import test_tabs { BrowserTab, css }
 import server/scenarios { becomes_true, wait }
 import ../share/calendar { first_day, month }
-import ./agency { april_plan, committing, paper_plan, status_seen }
+import ./agency { april_plan, committing, notice_plan, paper_plan, status_seen }
 import ./categories
 import ./contracts { Details }
 import ./main { play }
@@ -139,18 +140,6 @@ test "a buyer commits once, whatever the network does, and the planner's screen 
   })
 }
 
-test "a commitment that arrives after a move is refused, though the contract fits both months" {
-  play(() => {
-    (us, ids) = paper_plan()
-    tab = us.ann.open_tab("/plans/{ids.plan}")
-    tab.set_network(:late_request(2s))
-    tab.click("Commit Copier paper")
-    us.move(ids.plan, "2029-01")
-    expect becomes_true(15s, () => tab.has_text(css("body"), "has changed since you saw it"))
-    expect us.committed_to(ids.plan).is_empty()
-  })
-}
-
 test "an old link to a month that has begun says so, and offers no move" {
   play(() => {
     (us, ids) = paper_plan()
@@ -191,5 +180,51 @@ test "a move or a commitment is offered exactly when the server would accept it"
       expect may_move == (is_accepted and start != seen.value.start)
       expect says_begun != is_accepted
     }
+  })
+}
+
+fn first_deadline(tab: BrowserTab) -> List<Text> { tab.texts(css(".first-deadline")) }
+
+// A plan's table has Copier paper, School paper and Court forms, in that order.
+test "a month gives the deadline of each contract that it needs extended, and the first of those" {
+  play(() => {
+    (us, ids) = notice_plan()
+    tab = us.on_day(each("2027-03-01", "2027-04-01")).ann.open_tab("/plans/{ids.plan}")
+    expect column(tab, "Deadline") == ["Apr 1, 2027", "", "Dec 31, 2027"]
+    expect first_deadline(tab) == ["First deadline: Apr 1, 2027, for $400,000 a year."]
+
+    tab.type("Month to try", "January 2029")
+    expect column(tab, "Deadline") == ["Apr 1, 2027", "", ""]
+    expect first_deadline(tab) == ["First deadline: Apr 1, 2027, for $400,000 a year."]
+
+    tab.type("Month to try", "July 2027")
+    expect amount_tried(tab) == "$400,000 a year"
+    expect column(tab, "Deadline") == ["", "", ""] and first_deadline(tab).is_empty()
+
+    // A buyer's own list goes by the planned start.
+    expect tab.texts(css(".own-contracts .deadline")) == ["Deadline: Apr 1, 2027"]
+  })
+}
+
+test "a contract that has stopped counting gives no deadline, whether or not it's committed" {
+  play(() => {
+    (us, ids) = notice_plan()
+    if each(true, false) { us.commit_anns(ids) }
+    tab = us.on_day("2027-04-02").ann.open_tab("/plans/{ids.plan}")
+    expect column(tab, "Deadline") == ["", "", "Dec 31, 2027"] and tab.count(css(".deadline")) == 0
+    expect first_deadline(tab) == ["First deadline: Dec 31, 2027, for $90,000 a year."]
+  })
+}
+
+test "the first deadline has the value of just the contracts that share it" {
+  (bos_notice, line) = each(
+    (273, "First deadline: Apr 1, 2027, for $400,000 a year."),
+    (274, "First deadline: Apr 1, 2027, for $490,000 a year."),
+    (275, "First deadline: Mar 31, 2027, for $90,000 a year."),
+  )
+  play(() => {
+    (us, ids) = notice_plan(bos_notice: bos_notice)
+    us.commit_anns(ids)
+    expect first_deadline(us.pat.open_tab("/plans/{ids.plan}")) == [line]
   })
 }

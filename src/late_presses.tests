@@ -1,7 +1,7 @@
 // What happens to a press that arrives after someone else has changed what it was about.
 import test_tabs { BrowserTab, css }
-import server/scenarios { wait }
-import ./agency { Agency, PaperIds, committing, paper_plan, try_change, withdrawing }
+import server/scenarios { becomes_true, wait }
+import ./agency { Agency, PaperIds, committing, notice_plan, paper_plan, try_change, withdrawing }
 import ./categories
 import ./contracts { Details }
 import ./main { play }
@@ -103,4 +103,29 @@ test "a late press spares a commitment that was made again, or a contract that w
       [:withdraw, :write_note, :commit],
     )
   )
+}
+
+test "a Commit is refused if a colleague has changed the notice since its screen was drawn" {
+  play(() => {
+    (us, ids) = notice_plan()
+    tab = us.ann.open_tab("/plans/{ids.plan}")
+    tab.set_network(:late_request(5s))
+    tab.click("Commit Copier paper")
+    us.set_notice(ids.anns, 60)
+    wait(20s)
+    expect tab.has_text(css("body"), "has changed since you saw it")
+    expect us.committed_to(ids.plan).is_empty()
+  })
+}
+
+test "a commitment that arrives after a move is refused, though the contract fits both months" {
+  play(() => {
+    (us, ids) = paper_plan()
+    tab = us.ann.open_tab("/plans/{ids.plan}")
+    tab.set_network(:late_request(2s))
+    tab.click("Commit Copier paper")
+    us.move(ids.plan, "2029-01")
+    expect becomes_true(15s, () => tab.has_text(css("body"), "has changed since you saw it"))
+    expect us.committed_to(ids.plan).is_empty()
+  })
 }

@@ -1,4 +1,4 @@
-// Whose a new contract is, when something changes while its form is being filled in.
+// “Add a contract”, and whose the contract is if something changes while it's being filled in.
 import calls { Edit }
 import test_tabs { BrowserTab, TabStorageArea, css }
 import server/scenarios { wait }
@@ -7,7 +7,7 @@ import ./contracts
 import ./departments
 import ./main { play }
 import ./people { Position }
-import ./screens { enter_contract, note_field }
+import ./screens { enter_contract, note_field, notice_field, stats, value_field }
 import ./users { reassign }
 
 with scenarios, test_tabs
@@ -185,5 +185,41 @@ test "a note that was never saved doesn't stay on the device after a sign-out" {
     tab.click("Your account")
     tab.click("Sign out")
     expect not is_stored(tab, note)
+  })
+}
+
+test "a buyer enters a contract, and is told of each mistake" {
+  play(() => {
+    tab = open_agency().ann.open_tab("/contracts/new")
+    enter_contract(tab, yearly_value: "0")
+    for _ in 0..3 { tab.click("Add an extension") }
+    tab.click("Remove the last")
+    tab.type("Extension 2, in months", "0")
+    tab.type(note_field, "Often late")
+    tab.click("Add contract")
+    expect tab.is_visible("Enter a whole amount from 1 to 100 billion.")
+    expect tab.is_visible("An extension is 1 to 120 whole months.")
+
+    tab.type(value_field, "400000")
+    tab.type("Extension 2, in months", "6")
+    expect tab.texts(css("output")) == ["to Jun 30, 2028", "to Dec 31, 2028"]
+    tab.click("Add contract")
+    expect tab.texts(css(".stats dd")) == ["$400,000", "Jun 30, 2027", "Dec 31, 2028", "0 days"]
+    expect tab.texts(css("li .badge"))
+      == ["Fits a start in July 2027", "Fits a start in July 2028", "Fits a start in January 2029"]
+    expect tab.is_visible("Often late")
+  })
+}
+
+test "a new contract has the notice that was typed, and blank means 0" {
+  (typed, shown) = each(("", "0 days"), ("1", "1 day"), ("365", "365 days"))
+  play(() => {
+    tab = open_agency().ann.open_tab("/contracts/new")
+    enter_contract(tab)
+    tab.type(notice_field, typed)
+    tab.click("Add an extension")
+    expect tab.texts(css("output")) == ["to Jun 30, 2028"]
+    tab.click("Add contract")
+    expect stats(tab)[3] == shown
   })
 }

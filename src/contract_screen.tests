@@ -1,53 +1,16 @@
+// A contract's screen: what it says, and which buttons it offers.
 import calls { Edit }
-import test_tabs { css }
+import test_tabs { BrowserTab, css }
 import server/scenarios
 import ../share/calendar { first_day, month }
-import ./agency { april_plan, committing, marking, open_agency, paper_plan, removing, withdrawing }
+import ./agency {
+  april_plan, committing, marking, notice_plan, open_agency, paper_plan, removing, withdrawing,
+}
 import ./main { play }
 import ./plans
-import ./screens {
-  enter_contract, last_day_field, mark_button, note_field, press_mark, value_field,
-}
+import ./screens { mark_button, press_mark, value_field }
 
 with scenarios, test_tabs
-
-test "a buyer enters a contract, and is told of each mistake" {
-  play(() => {
-    tab = open_agency().ann.open_tab("/contracts/new")
-    enter_contract(tab, yearly_value: "0")
-    for _ in 0..3 { tab.click("Add an extension") }
-    tab.click("Remove the last")
-    tab.type("Extension 2, in months", "0")
-    tab.type(note_field, "Often late")
-    tab.click("Add contract")
-    expect tab.is_visible("Enter a whole amount from 1 to 100 billion.")
-    expect tab.is_visible("An extension is 1 to 120 whole months.")
-
-    tab.type(value_field, "400000")
-    tab.type("Extension 2, in months", "6")
-    expect tab.texts(css("output")) == ["to Jun 30, 2028", "to Dec 31, 2028"]
-    tab.click("Add contract")
-    expect tab.texts(css(".stats dd")) == ["$400,000", "Jun 30, 2027", "Dec 31, 2028", "0 days"]
-    expect tab.texts(css("li .badge"))
-      == ["Fits a start in July 2027", "Fits a start in July 2028", "Fits a start in January 2029"]
-    expect tab.is_visible("Often late")
-  })
-}
-
-test "a last day after 2099 is refused at its field, in a new contract or an edit" {
-  play(() => {
-    (us, ids) = paper_plan()
-    too_late = us.paper_contract("Pads", 1, "2100-01-01", [])
-    refusal = "Choose a date from 2000 to 2099."
-    expect us.add_anns(too_late) fails e and e.message == refusal
-
-    tab = us.ann.open_tab("/contracts/{ids.anns}/edit")
-    tab.type(last_day_field, each("2100-01-01", "2200-01-01"))
-    tab.click("Save")
-    expect tab.is_visible(refusal)
-    expect tab.attribute(last_day_field, "aria-invalid") == "true"
-  })
-}
 
 test "a buyer extends, edits and removes a contract, which others can only read" {
   play(() => {
@@ -64,20 +27,6 @@ test "a buyer extends, edits and removes a contract, which others can only read"
     tab.click("Remove")
     tab.click("Remove it")
     expect tab.is_visible("No contracts have been entered yet.")
-  })
-}
-
-test "a buyer's table has their own contracts, until they ask for everyone's" {
-  play(() => {
-    us = open_agency()
-    _ = us.add_anns(us.paper_contract("Copier paper", 400_000, "2027-06-30", [12, 6]))
-    _ = us.add_bos(us.paper_contract("Court forms", 90_000, "2027-02-28", []))
-    tab = us.ann.open_tab("/contracts")
-    expect tab.texts(css("tbody td"))[1..]
-      == ["Health", "Paper", "$400,000", "Jun 30, 2027", "12 + 6 months", "Dec 31, 2028"]
-    tab.click("All departments")
-    expect tab.texts(css("tbody a")) == ["Court forms", "Copier paper"]
-    expect tab.is_visible("Ended Feb 28, 2027")
   })
 }
 
@@ -199,5 +148,66 @@ test "Mark as extended is the one primary button on a contract's screen, unlike 
     tab.visit("/due")
     expect tab.is_visible(mark_button)
     expect tab.count(css("main button.primary")) == 0
+  })
+}
+
+// Returns the ends that are listed on a contract's screen, and have this in their row.
+fn ends_with(tab: BrowserTab, mark: Str) -> List<Text> {
+  tab.texts(css("ol li:has({mark}) strong"))
+}
+
+test "a contract's screen gives each extension's deadline, and says when they've all lapsed" {
+  (day, lapsed): (Str, List<Text>) =
+    each(("2027-04-01", []), ("2027-04-02", ["Jun 30, 2028", "Dec 31, 2028"]))
+  play(() => {
+    (us, ids) = notice_plan()
+    tab = us.on_day(day).bo.open_tab("/contracts/{ids.anns}")
+    expect tab.texts(css("li small")) == [
+      "With no extension",
+      "Extended by 12 months · Deadline: Apr 1, 2027",
+      "Extended by 12 + 6 months · Deadline: Apr 1, 2028",
+    ]
+    expect ends_with(tab, ".warning") == lapsed
+      and tab.count(css("li .badge", text: "Lapsed")) == lapsed.size
+    expect tab.has_text(css("main"), "Notice was due Apr 1, 2027") == (lapsed.size > 0)
+  })
+}
+
+test "a deadline can be a leap day" {
+  play(() => {
+    us = open_agency()
+    id = us.add_anns(us.paper_contract("Pads", 1, "2028-03-31", [1], notice_days: 31))
+    expect us.ann.open_tab("/contracts/{id}")
+      .is_visible("Extended by 1 month · Deadline: Feb 29, 2028")
+  })
+}
+
+test "a committed contract's screen marks the end that its plan needs" {
+  (start, end) =
+    each(("2027-07", "Jun 30, 2027"), ("2028-07", "Jun 30, 2028"), ("2029-01", "Dec 31, 2028"))
+  play(() => {
+    (us, ids) = notice_plan()
+    us.move(ids.plan, start)
+    us.commit_anns(ids)
+    tab = us.pat.open_tab("/contracts/{ids.anns}")
+    expect ends_with(tab, ".needed") == [end] and tab.is_visible("Joint paper needs this end")
+  })
+}
+
+test "a lapsed extension is marked after a question that says so, and the next deadline applies" {
+  (day, detail) = each(
+    ("2027-04-01", "Mark this once it's agreed with the supplier."),
+    ("2027-04-02", "Notice was due Apr 1, 2027. Mark this only if the supplier has agreed to it."),
+  )
+  play(() => {
+    (us, ids) = notice_plan()
+    us.commit_anns(ids)
+    tab = us.on_day(day).ann.open_tab("/contracts/{ids.anns}")
+    tab.click(mark_button)
+    expect tab.texts(css("dialog[open] p")) == [detail]
+    tab.click("Yes, it's extended")
+    expect tab.is_visible("Extended by 6 months · Deadline: Apr 1, 2028")
+      and not tab.is_visible("Lapsed")
+    expect ends_with(tab, ".needed") == ["Jun 30, 2028"]
   })
 }

@@ -3,12 +3,14 @@ import test_tabs { BrowserTab, css }
 import server/scenarios { becomes_true, wait }
 import ../share/term { Term }
 import ./agency {
-  details_seen, ending, handover_plan, marked, marking, notice_plan, offer_seen, paper_plan,
-  undoing,
+  changing, details_seen, ending, handover_plan, marked, marking, notice_plan, offer_seen,
+  paper_plan, undoing,
 }
 import ./contracts { Details }
 import ./main { play }
-import ./screens { column, enter_dates, last_day_field, note_field, shown_dates, stats }
+import ./screens {
+  column, enter_dates, last_day_field, note_field, notice_field, shown_dates, stats,
+}
 import ./users { invited, signed_in }
 
 with scenarios, test_tabs
@@ -232,5 +234,72 @@ test "saving only a note, or no change at all, leaves the commitment as it was" 
     tab.visit("/plans/{ids.plan}")
     expect tab.is_visible("$400,000 a year · No extension needed · Committed by ann")
     expect stats(tab)[2] == "$400,000" and offer_seen(us.ann, ids.plan, ids.anns).value == promise
+  })
+}
+
+test "a last day after 2099 is refused at its field, in a new contract or an edit" {
+  play(() => {
+    (us, ids) = paper_plan()
+    too_late = us.paper_contract("Pads", 1, "2100-01-01", [])
+    refusal = "Choose a date from 2000 to 2099."
+    expect us.add_anns(too_late) fails e and e.message == refusal
+
+    tab = us.ann.open_tab("/contracts/{ids.anns}/edit")
+    tab.type(last_day_field, each("2100-01-01", "2200-01-01"))
+    tab.click("Save")
+    expect tab.is_visible(refusal)
+    expect tab.attribute(last_day_field, "aria-invalid") == "true"
+  })
+}
+
+test "a notice that isn't 0 to 365 whole days is refused at its field" {
+  play(() => {
+    (us, ids) = notice_plan()
+    tab = us.ann.open_tab("/contracts/{ids.anns}/edit")
+    tab.type(notice_field, each("-1", "366", "1.5", "soon"))
+    tab.click("Save")
+    expect tab.attribute(notice_field, "aria-invalid") == "true"
+    expect us.term_of(ids.anns).notice_days == 90
+  })
+}
+
+test "only its own buyers correct a committed contract's notice, and the commitment stays" {
+  (typed, saved) = each(("121", 121), ("", 0))
+  play(() => {
+    (us, ids) = notice_plan()
+    us.commit_anns(ids)
+    committed_at = offer_seen(us.ann, ids.plan, ids.anns).value.committed_at
+    change = changing(us.ann, ids.anns, it => { it.term.notice_days = 30 })
+    for other in [us.bo, us.pat, us.admin] {
+      expect other.send(change) fails e and e.kind is :forbidden
+    }
+
+    tab = us.ann.open_tab("/contracts/{ids.anns}/edit")
+    tab.type(notice_field, typed)
+    tab.click("Save")
+    offer = offer_seen(us.ann, ids.plan, ids.anns).value
+    expect offer.terms.term.notice_days == saved and offer.committed_at == committed_at
+  })
+}
+
+test "one buyer's notice and another's dates are both kept" {
+  is_notice_mine = each(true, false)
+  has_page_heard = each(true, false)
+  play(() => {
+    (us, ids) = notice_plan()
+    tab = us.ann.open_tab("/contracts/{ids.anns}/edit")
+    if is_notice_mine {
+      tab.type(notice_field, "60")
+      us.change(ids.anns, it => { it.term.extensions = [12, 9] })
+    } else {
+      tab.type("Extension 2, in months", "9")
+      us.set_notice(ids.anns, 60)
+    }
+
+    if has_page_heard { wait(20s) }
+    tab.click("Save")
+    expect tab.address() == "/contracts/{ids.anns}/edit" and tab.count(css(".form-error")) == 1
+    tab.click("Save")
+    expect us.term_of(ids.anns) == ending("2027-06-30", [12, 9], notice_days: 60)
   })
 }
