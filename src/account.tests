@@ -1,4 +1,4 @@
-import test_tabs { open_tab }
+import test_tabs { css, open_tab }
 import server/scenarios { anonymous }
 import ./main { play }
 import ./users { invited, sign_in_by_form }
@@ -27,5 +27,12 @@ test "nobody joins uninvited, with or without a code" with scenarios {
     }
 
     expect anonymous().send(Server.account.sign_in("bo@example.com", "a-password")) fails _
+  })
+}
+
+test "a visitor can sign in or ask for a new password, and can't create an account"
+    with scenarios, test_tabs {
+  play(() => {
+    expect open_tab("/").texts(css("a, button")) == ["Coterm", "Sign in", "Forgot your password?"]
   })
 }

@@ -4,11 +4,14 @@ import test_tabs { BrowserTab, css }
 import server/scenarios
 import ../share/calendar { first_day, month }
 import ./agency {
-  april_plan, committing, marking, notice_plan, open_agency, paper_plan, removing, withdrawing,
+  april_plan, committing, ending, marking, notice_plan, open_agency, paper_plan, removing,
+  withdrawing,
 }
 import ./main { play }
 import ./plans
-import ./screens { mark_button, press_mark, value_field }
+import ./screens {
+  column, enter_contract, enter_dates, mark_button, press_mark, stats, value_field,
+}
 
 with scenarios, test_tabs
 
@@ -209,5 +212,40 @@ test "a lapsed extension is marked after a question that says so, and the next d
     expect tab.is_visible("Extended by 6 months · Deadline: Apr 1, 2028")
       and not tab.is_visible("Lapsed")
     expect ends_with(tab, ".needed") == ["Jun 30, 2028"]
+  })
+}
+
+test "a contract that ends mid-month fits once an extension takes it to a short month's end" {
+  play(() => {
+    (us, ids) = notice_plan()
+    tab = us.ann.open_tab("/contracts/new")
+    enter_contract(tab, name: "Labels", yearly_value: "12000")
+    enter_dates(tab, ending("2028-01-30", [1, 4]))
+    tab.click("Add contract")
+    expect tab.texts(css("ol li :is(strong, .badge)")) == [
+      "Jan 30, 2028",
+      "Mid-month, so it fits no start",
+      "Feb 29, 2028",
+      "Fits a start in March 2028",
+      "Jun 30, 2028",
+      "Fits a start in July 2028",
+    ]
+
+    tab.visit("/plans/{ids.plan}")
+    expect stats(tab)[1] == "$502,000" and column(tab, "Contract")[3] == "Labels"
+    expect column(tab, "Details")[3] == "Extend by 1 + 4 months"
+    tab.type("Month to try", "February 2028")
+    expect column(tab, "Details")[3] == "1-day gap or 1-month overlap"
+  })
+}
+
+test "an old link to a contract that has been removed says so, and leads back to the plans" {
+  play(() => {
+    (us, ids) = notice_plan()
+    us.ann.send(removing(us.ann, ids.anns))
+    tab = us.bo.open_tab("/contracts/{ids.anns}")
+    expect tab.texts(css("h1")) == ["That contract has been removed."]
+    tab.click("Go to the plans")
+    expect tab.texts(css(".plan-card h2")) == ["Joint paper"]
   })
 }

@@ -49,14 +49,25 @@ test "the menu counts a row that's late, or has at most 30 days left" {
   })
 }
 
-test "in a tab that was open overnight, the count catches up with the next screen" {
+test "in a tab that was open overnight, the count catches up by itself, and agrees with Due" {
   play(() => {
     (us, _) = notice_plan()
     tab = us.on_last_night("2027-03-01").ann.open_tab("/")
     expect due_count(tab).is_empty()
     wait(2m)
+    expect due_count(tab) == ["1"]
     tab.click(css("nav a[href='/due']"))
     expect tab.is_visible("30 days left") and due_count(tab) == ["1"]
+  })
+}
+
+test "a row whose deadline passes while Due is open goes by itself, and so does the count" {
+  play(() => {
+    (us, _) = notice_plan()
+    tab = us.on_last_night("2027-04-01").ann.open_tab("/due")
+    expect shown(tab).starts_with("{copier} | Apr 1, 2027 | Due today") and due_count(tab) == ["1"]
+    wait(2m)
+    expect tab.is_visible("Nothing is due.") and due_count(tab).is_empty()
   })
 }
 

@@ -303,3 +303,23 @@ test "one buyer's notice and another's dates are both kept" {
     expect us.term_of(ids.anns) == ending("2027-06-30", [12, 9], notice_days: 60)
   })
 }
+
+test "a contract can have 10 extensions, a name of 100 characters and a note of 2,000, and no more" {
+  play(() => {
+    (us, ids) = notice_plan()
+    tab = us.ann.open_tab("/contracts/{ids.anns}/edit")
+    for _ in 0..8 { tab.click("Add an extension") }
+    expect tab.is_disabled("Add an extension")
+    tab.type("Name", "n".repeat(101))
+    tab.type(note_field, "n".repeat(2_001))
+    tab.click("Save")
+    expect tab.texts(css(".field-error"))
+      == ["Enter a name of up to 100 characters.", "Keep the note to 2,000 characters."]
+
+    tab.type("Name", "n".repeat(100))
+    tab.type(note_field, "n".repeat(2_000))
+    tab.click("Save")
+    expect tab.texts(css("h1, .note")) == ["n".repeat(100), "n".repeat(2_000)]
+    expect stats(tab)[2] == "Dec 31, 2036"
+  })
+}

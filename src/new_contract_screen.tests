@@ -1,6 +1,6 @@
 // “Add a contract”, and whose the contract is if something changes while it's being filled in.
 import calls { Edit }
-import test_tabs { BrowserTab, TabStorageArea, css }
+import test_tabs { BrowserTab, TabStorageArea, css, open_tab }
 import server/scenarios { wait }
 import ./agency { Agency, notice_plan, open_agency }
 import ./contracts
@@ -8,7 +8,7 @@ import ./departments
 import ./main { play }
 import ./people { Position }
 import ./screens { enter_contract, note_field, notice_field, stats, value_field }
-import ./users { reassign }
+import ./users { reassign, sign_in_by_form }
 
 with scenarios, test_tabs
 
@@ -221,5 +221,58 @@ test "a new contract has the notice that was typed, and blank means 0" {
     expect tab.texts(css("output")) == ["to Jun 30, 2028"]
     tab.click("Add contract")
     expect stats(tab)[3] == shown
+  })
+}
+
+fn type_name_and_note(tab: BrowserTab) {
+  tab.type("Name", "Toner")
+  tab.type(note_field, note)
+}
+
+fn name_and_note(tab: BrowserTab) -> List<Text> { [tab.value("Name"), tab.value(note_field)] }
+
+test "typing comes back after a reload, until it's discarded" {
+  play(() => {
+    tab = notice_plan().0.ann.open_tab("/contracts/new")
+    type_name_and_note(tab)
+    tab.reload()
+    expect name_and_note(tab) == ["Toner", note]
+    tab.click("Discard")
+    expect name_and_note(tab) == ["", ""]
+    tab.reload()
+    expect name_and_note(tab) == ["", ""]
+  })
+}
+
+test "discarding what was begun for Health leaves a form for the buyer's new department" {
+  play(() => {
+    us = open_agency()
+    tab = us.ann.open_tab("/contracts/new")
+    type_name_and_note(tab)
+    reassign(us.admin, "ann", Position { department_id: us.justice })
+    tab.reload()
+    expect tab.texts(css("form hgroup p")) == ["For Health"]
+    tab.click("Discard")
+    enter_toner(tab, "")
+    tab.click("Add contract")
+    expect tab.is_visible("Justice · Paper · Northmill")
+  })
+}
+
+test "the next buyer on a browser gets a blank form for their own department" {
+  play(() => {
+    (us, _) = notice_plan()
+    anns_tab = open_tab("/contracts/new", browser: "shared")
+    sign_in_by_form(anns_tab, "ann")
+    type_name_and_note(anns_tab)
+    wait(5s)
+    expect is_stored(anns_tab, note)
+    anns_tab.close()
+
+    _ = us.on_day("2027-04-15")
+    tab = open_tab("/contracts/new", browser: "shared")
+    sign_in_by_form(tab, "bo")
+    expect name_and_note(tab) == ["", ""] and not tab.screen().contains(note)
+    expect tab.texts(css("form hgroup p")) == ["For Justice"]
   })
 }

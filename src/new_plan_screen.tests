@@ -1,10 +1,10 @@
 // The form for a new plan, and the month that it suggests.
 import test_tabs { css }
 import server/scenarios { becomes_true }
-import ./agency { april_plan, open_agency, paper_plan }
-import ./main { play }
+import ./agency { april_plan, notice_plan, open_agency, paper_plan }
 import ./categories
 import ./contracts { Details }
+import ./main { play }
 import ./plans
 
 with scenarios, test_tabs
@@ -96,5 +96,23 @@ test "a planner makes, renames and deletes a plan that has no contracts" {
     tab.click("Delete")
     tab.click("Delete it")
     expect tab.is_visible("There are no plans yet")
+  })
+}
+
+test "a category that has no contracts is offered a start in a year, and has no best month" {
+  play(() => {
+    (us, _) = notice_plan()
+    tab = us.pat.open_tab("/categories")
+    tab.type("New category", "Fuel")
+    tab.click("Add category")
+    tab.visit("/plans/new")
+    tab.type("Category", "Fuel")
+    expect tab.is_visible("No contract could join yet. You can move the start later.")
+    tab.click("Create plan")
+    expect tab.texts(css("h1")) == ["Fuel joint contract"]
+    expect tab.texts(css(".stats dd"))[..2] == ["March 2028", "in 12 months"]
+    expect tab.texts(css(".stats dt")) == ["Planned start", "Could join", "Committed"]
+    expect us.ann.open_tab(tab.address()).texts(css(".own-contracts p"))
+      == ["Your department has no contract for Fuel. Add one"]
   })
 }

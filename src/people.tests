@@ -1,11 +1,12 @@
-import test_tabs { css }
+import test_tabs { BrowserTab, css, open_tab }
 import server/scenarios { anonymous, checkpoint }
-import ./agency { open_agency }
+import ./agency { notice_plan, open_agency }
 import ./departments
 import ./main { play }
 import ./people
 import ./reset
-import ./users { invited, mailed_code, person_named, signed_in }
+import ./screens { column, stats }
+import ./users { invited, mailed_code, person_named, sign_in_by_form, signed_in }
 
 test "an admin invites another, demotes them, and disables them" with scenarios, test_tabs {
   play(() => {
@@ -80,5 +81,52 @@ test "nobody is made a buyer for a department that has been removed" with scenar
     expect us.admin.send(
       Server.people.set_position(person_named(us.admin, "ann").id, transfer)
     ) fails e and e.message == refusal
+  })
+}
+
+// Returns the code in the link that's mailed to Cy.
+fn invite_cy(office: BrowserTab, department: Str) -> Text {
+  since = checkpoint()
+  office.click("Invite someone")
+  office.type("Their name", "cy")
+  office.type("Their email", "cy@example.com")
+  office.type("Their department", department)
+  office.click("Invite")
+  mailed_code("cy", since)
+}
+
+test "a withdrawn invitation's link is refused, and a new one gives its own department"
+    with scenarios, test_tabs {
+  play(() => {
+    office = notice_plan().0.admin.open_tab("/people")
+    withdrawn = invite_cy(office, "Health")
+    expect column(office, "Name").has("cy")
+    office.click("Manage cy@example.com")
+    office.click("Withdraw invitation")
+    expect column(office, "Name") == ["Admin", "ann", "bo", "eve", "pat"]
+    expect anonymous().post_call(Server.reset.set_password(withdrawn, "a-password")).status() == 400
+
+    anonymous().send(Server.reset.set_password(invite_cy(office, "Justice"), "a-password"))
+    expect signed_in("cy").open_tab("/").is_visible("Buyer for Justice")
+  })
+}
+
+test "a buyer who's disabled can't sign in until she's enabled, and her commitment stays"
+    with scenarios, test_tabs {
+  play(() => {
+    (us, ids) = notice_plan()
+    us.commit_anns(ids)
+    office = us.admin.open_tab("/people")
+    office.click("Manage ann@example.com")
+    office.click("Disable")
+    tab = open_tab("/plans/{ids.plan}", browser: "anns")
+    sign_in_by_form(tab, "ann")
+    expect tab.texts(css(".form-error")) == ["That account has been disabled."]
+    expect stats(us.pat.open_tab("/plans/{ids.plan}"))[2] == "$400,000"
+
+    office.click("Manage ann@example.com")
+    office.click("Enable")
+    sign_in_by_form(tab, "ann")
+    expect tab.is_visible("$400,000 a year · Extend by 12 months · Committed by ann")
   })
 }

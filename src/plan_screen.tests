@@ -25,12 +25,52 @@ test "trying months shows who could join and how, and changes nothing" {
     tab.type("Month to try", "January 2029")
     expect column(tab, "Status") == ["Can join", "Doesn't fit"]
     expect column(tab, "Details") == ["Extend by 12 + 6 months", "6-month gap"]
-    expect tab.texts(css(".outcome")) == [
+    expect outcome(tab) == [
       "A start in January 2029 brings together $400,000 a year from 1 of 2 contracts. That's $90,000 less than planned.",
     ]
 
     tab.click("Try the best month")
     expect column(tab, "Status") == ["Committed", "Can join"]
+  })
+}
+
+fn outcome(tab: BrowserTab) -> List<Text> { tab.texts(css(".outcome")) }
+
+const as_planned = "A start in July 2028 brings together $490,000 a year from 2 of 3 contracts."
+
+test "the buttons try the next month, the best and the planned one, and a reload keeps the month" {
+  play(() => {
+    (us, ids) = notice_plan()
+    tab = us.pat.open_tab("/plans/{ids.plan}")
+    tab.click("Later month")
+    expect outcome(tab) == [
+      "A start in August 2028 brings together $0 a year from 0 of 3 contracts. That's $490,000 less than planned.",
+    ]
+
+    tab.click("Try the best month")
+    for _ in 0..2 {
+      expect outcome(tab) == [
+        "A start in January 2029 brings together $600,000 a year from 2 of 3 contracts. That's $110,000 more than planned.",
+      ]
+      tab.reload()
+    }
+
+    tab.click("Back to the planned start")
+    expect outcome(tab) == [as_planned]
+  })
+}
+
+test "a link tries any month up to January 2200, and otherwise shows the planned one" {
+  play(() => {
+    (us, ids) = notice_plan()
+    tab = us.pat.open_tab("/plans/{ids.plan}?month=2200-01")
+    expect outcome(tab) == [
+      "A start in January 2200 brings together $0 a year from 0 of 3 contracts. That's $490,000 less than planned.",
+    ]
+    for asked in ["1999-12", "2200-02", "soon"] {
+      tab.visit("/plans/{ids.plan}?month={asked}")
+      expect outcome(tab) == [as_planned]
+    }
   })
 }
 
@@ -63,7 +103,7 @@ test "the planned month is still the best once it has begun" {
     expect amount_tried(tab) == "$90,000 a year"
     tab.click("Try the best month")
     expect tab.value("Month to try") == "{month("2027-04")}"
-    expect tab.texts(css(".outcome"))
+    expect outcome(tab)
       == ["A start in April 2027 brings together $400,000 a year from 1 of 2 contracts."]
   })
 }
@@ -226,5 +266,26 @@ test "the first deadline has the value of just the contracts that share it" {
     (us, ids) = notice_plan(bos_notice: bos_notice)
     us.commit_anns(ids)
     expect first_deadline(us.pat.open_tab("/plans/{ids.plan}")) == [line]
+  })
+}
+
+test "a plan's screen that's left open past a deadline catches up by itself" {
+  play(() => {
+    (us, ids) = notice_plan()
+    tab = us.on_last_night("2027-04-01").ann.open_tab("/plans/{ids.plan}")
+    expect stats(tab) == ["July 2028", "$490,000", "$0", "January 2029"]
+    wait(2m)
+    expect stats(tab) == ["July 2028", "$90,000", "$0", "July 2027"]
+  })
+}
+
+test "an old link to a plan that has been deleted says so, and leads back to the plans" {
+  play(() => {
+    (us, ids) = notice_plan()
+    us.delete_plan(ids.plan)
+    tab = us.bo.open_tab("/plans/{ids.plan}")
+    expect tab.texts(css("h1")) == ["That plan has been deleted."]
+    tab.click("Go to the plans")
+    expect tab.is_visible("There are no plans yet")
   })
 }
