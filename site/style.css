@@ -54,6 +54,7 @@ td.wrap { min-width: 6rem }
 .two-lines { display: grid; line-height: 1.3 }
 .two-lines small { color: var(--muted-foreground); font-weight: 400 }
 .note { white-space: pre-wrap }
+.contract-form { width: 100%; max-width: 42rem; margin-inline: auto }
 .short-form { width: 100%; max-width: 30rem; margin-inline: auto }
 
 .doorway { max-width: 28rem; padding-top: 10vh }

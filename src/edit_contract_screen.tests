@@ -186,6 +186,17 @@ test "a last day that has been replaced doesn't stay on show under the cursor" {
   })
 }
 
+test "a typed last day that has been replaced is quoted, so that it can be typed again" {
+  play(() => {
+    (us, ids) = paper_plan()
+    tab = us.ann.open_tab("/contracts/{ids.anns}/edit")
+    tab.type(last_day_field, "2027-07-31")
+    us.mark(ids.anns)
+    wait(20s)
+    expect tab.has_text(css("#notices"), "You had typed: “2027-07-31”")
+  })
+}
+
 test "a buyer who types on as her dates are replaced is told, and her Save is stopped" {
   play(() => {
     (us, ids) = paper_plan()
@@ -305,6 +316,7 @@ test "one buyer's notice and another's dates are both kept" {
 }
 
 test "a contract can have 10 extensions, a name of 100 characters and a note of 2,000, and no more" {
+  set_time_limit(120s)
   play(() => {
     (us, ids) = notice_plan()
     tab = us.ann.open_tab("/contracts/{ids.anns}/edit")

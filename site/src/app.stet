@@ -3,13 +3,14 @@ import calls { CallError }
 import site
 import ./account_screen
 import ./categories_screen
-import ./contract_forms
 import ./contract_screen
 import ./contracts_screen
 import ./departments_screen
 import ./due_screen
+import ./edit_contract_screen
 import ./home_screen
 import ./layout { Doorway, Layout }
+import ./new_contract_screen
 import ./new_plan_screen
 import ./people_screen
 import ./plan_screen

@@ -11,6 +11,7 @@ pub view InviteDialog(choices: List<Named>, on.close) {
   var draft = Draft<Invitation>.blank()
 
   <dialog.Dialog aria-label="Invite someone" on.close={on.close()}>
+    // The key is a constant because this form is never for a saved record.
     <form
       edits={edit @draft}
       key={1}

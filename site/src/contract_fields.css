@@ -1,3 +1,2 @@
-.contract-form { width: 100%; max-width: 42rem; margin-inline: auto }
 .field-pairs { display: grid; grid-template-columns: repeat(auto-fit, minmax(14rem, 1fr)); gap: 1rem }
 .extension .input { flex: none; width: 9rem }
