@@ -5,7 +5,6 @@
 
 :root {
   --radius: 8px;
-  --best: light-dark(#d99413, #f0b545);
   --best-text: light-dark(#8a5a00, #f0b545);
 }
 
@@ -66,4 +65,3 @@ td.wrap { min-width: 6rem }
 .sign-in-again[open] { display: grid; gap: 1rem }
 .sign-in-again > .row { order: -1 }
 .sign-in-again::backdrop { background: var(--background) }
-fieldset[name=code] { display: contents }

@@ -1,9 +1,7 @@
-// Joining, signing in, and a user's own account.
+// Signing in, and a user's own account.
 import calls
 import time
 import server/backend { Now, Password, Session, User }
-import ../share/joining { anyone_may_join }
-import ./account_mail
 import ./naming { Named }
 import ./roles { Role }
 import ./state { database, State }
@@ -40,12 +38,9 @@ fn own_department(db: State, user: User) -> Named? {
   Named { id, name: try db.departments.get(id) }
 }
 
-// The page calls this twice: the first call mails a code, and the second brings it. Without that, a
-// stranger could take someone's address, and be given their records by staff who go by it. The
-// function that's passed last runs in the transaction that adds the user. It can refuse them or
-// save rows.
+// People join only by invitation, which is in people.stet. This tells a caller so.
 export mutation join(
-  edit session: Session,
+  edit _session: Session,
   name: Name,
   email: Text,
   password: Password,
@@ -53,11 +48,8 @@ export mutation join(
 ) by anyone {
   safe to repeat
 
-  if not anyone_may_join { fail calls.forbidden("You need an invitation to join.") }
-  account_mail.check_can_send()
-  backend.sign_up_with_code(edit session, email, password, code, database, (draft, user) => {
-    draft.state.names.insert(user.id, name)
-  })
+  _ = (name, email, password, code)  // These stay, since their names are part of the call.
+  fail calls.forbidden("You need an invitation to join.")
 }
 
 export mutation sign_in(edit session: Session, email: Text, password: Password) by anyone {
