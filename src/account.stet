@@ -4,9 +4,7 @@ import time
 import server/backend { Now, Password, Session, User }
 import ./naming { Named }
 import ./roles { Role }
-import ./state { database, State }
-
-pub type Name = state.Name
+import ./state { database, Name, State }
 
 pub fn name_of(db: State, user_id: Str) -> Text { db.names.get(user_id) else "" }
 

@@ -2,10 +2,8 @@
 import calls { Edit, Seen }
 import server/backend { Staff, Tx, User }
 import ./access
-import ./naming
+import ./naming { Named }
 import ./state { Name, State }
-
-pub type Named = naming.Named
 
 export query list(user: User, db: State) -> List<Named> {
   naming.in_order(access.departments(db, access.viewer_for(db, user)))

@@ -2,8 +2,8 @@ import test_tabs { css }
 import server/scenarios
 import ./agency { open_agency }
 import ./main { play }
-import ./users { invited, person_named, reassign, signed_in }
 import ./people { Position }
+import ./users { invited, person_named, reassign, signed_in }
 
 with scenarios
 

@@ -9,6 +9,7 @@ import ./agency {
   Agency, ending, mark_seen, marked, marking, notice_plan, open_agency, overdue_plan, removing,
   status_seen, undoing,
 }
+import ./categories
 import ./contracts { Marked }
 import ./main { play }
 import ./screens {
@@ -16,7 +17,6 @@ import ./screens {
   value_field,
 }
 import ./users { invited, signed_in }
-import ./categories
 
 with scenarios
 

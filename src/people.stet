@@ -8,10 +8,10 @@ import fields
 import server/backend { After, Staff, Tx }
 import server/members
 import server/password_reset
-import ./account { Name }
+import ./account
 import ./account_mail
 import ./roles { Role }
-import ./state { database, State }
+import ./state { database, Name, State }
 
 // If the role went to whoever joined first, a stranger could take over a new server. If no admin
 // can sign in, a new ADMIN_EMAIL adds another, who can then disable the old ones.

@@ -7,7 +7,7 @@ import ../../share/spending
 import ../../src/account
 import ../../src/categories
 import ../../src/contracts { Listed }
-import ../../src/departments { Named }
+import ../../src/naming { Named }
 import ./figures
 import ./layout { Shell }
 import ./name_controls { NameButtons, NewNameForm }

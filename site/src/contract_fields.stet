@@ -5,7 +5,7 @@ import locale
 import time { Date }
 import ../../share/term { Term }
 import ../../src/contracts { Details }
-import ../../src/departments { Named }
+import ../../src/naming { Named }
 import ./layout { Field }
 
 // `choices` is none if the categories can't be had. Each form draws the dates itself, with

@@ -3,8 +3,8 @@ import calls { Edit, Seen }
 import editing { Draft }
 import icons { Icon }
 import widgets/dialog
-import ../../src/account { Name }
-import ../../src/departments { Named }
+import ../../src/naming { Named }
+import ../../src/state { Name }
 import ./layout { Field, FormButtons }
 
 pub view NewNameForm(noun: Str, example: Str, on.add: Name) {

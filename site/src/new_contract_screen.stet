@@ -8,7 +8,8 @@ import router
 import ../../src/account
 import ../../src/categories
 import ../../src/contracts { NewContract }
-import ../../src/departments { Named }
+import ../../src/departments
+import ../../src/naming { Named }
 import ./contract_fields { ContractFields, ExtensionFields, LastDayField }
 import ./layout { Shell }
 

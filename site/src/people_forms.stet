@@ -2,7 +2,7 @@
 import editing { Draft }
 import widgets/dialog
 import widgets/toasts
-import ../../src/departments { Named }
+import ../../src/naming { Named }
 import ../../src/people { Invitation, Person, Position }
 import ../../src/roles { Role }
 import ./layout { Field, FormButtons }

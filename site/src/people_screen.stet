@@ -3,7 +3,8 @@ import fields
 import icons { Icon }
 import extra/data_table { DataTable }
 import widgets/menus
-import ../../src/departments { Named }
+import ../../src/departments
+import ../../src/naming { Named }
 import ../../src/people { Person }
 import ./layout { Shell }
 import ./people_forms { InviteDialog, PositionDialog }

@@ -5,7 +5,7 @@ import router
 import widgets/dialog
 import widgets/menus
 import ../../share/calendar
-import ../../src/departments { Named }
+import ../../src/naming { Named }
 import ../../src/plans { Plan }
 import ./figures
 import ./name_controls { RenameDialog }
