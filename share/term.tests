@@ -66,15 +66,15 @@ test "an extension can run to the end of 2199, and no further" {
 }
 
 test "fits agree with stepping through the calendar" (months_on: u8, extensions: Extensions) {
-  var handover = date("2027-01-01").plus_months(months_on) else panic("that's in range")
-  term = Term { ends_on: handover.plus_days(-1) else panic("that's in range"), extensions }
-  var handovers: List<Date> = [handover]
+  var day_after = date("2027-01-01").plus_months(months_on) else panic("that's in range")
+  term = Term { ends_on: day_after.plus_days(-1) else panic("that's in range"), extensions }
+  var first_days: List<Date> = [day_after]
   for months in extensions {
-    handover = handover.plus_months(months) else panic("that's in range")
-    handovers.push(handover)
+    day_after = day_after.plus_months(months) else panic("that's in range")
+    first_days.push(day_after)
   }
 
-  for start in month("2026-12")..=month_of(handover) + 1 {
-    expect term.extensions_needed(start) == handovers.find(calendar.first_day(start))
+  for start in month("2026-12")..=month_of(day_after) + 1 {
+    expect term.extensions_needed(start) == first_days.find(calendar.first_day(start))
   }
 }

@@ -151,8 +151,8 @@ export mutation update(
 export mutation extend(edit db: State, edit tx: Tx, seen: Seen<Terms>) {
   claim if succeeds {
     db.marks.row(seen.value.id) is some(mark)
-      and db.contracts.row(seen.value.id) is some(now)
-      and mark.undone(now) == (old db.contracts).row(seen.value.id)
+      and db.contracts.row(seen.value.id) is some(extended)
+      and mark.undone(extended) == (old db.contracts).row(seen.value.id)
   }
 
   id = seen.value.id

@@ -44,12 +44,12 @@ type Step =
   | replace_plan(Lot)
   | next_month
 
-// `handovers` has the month that follows each end that the contract could still have, and
+// `starts` has the month that follows each end that the contract could still have, and
 // `before_mark` has what those were before the mark that can be undone.
 data ModelContract {
   id: Text,
   value: Int,
-  handovers: List<Int>,
+  starts: List<Int>,
   before_mark: List<Int>? = none,
   notice: Int = 0,
   lot: Lot? = none,
@@ -71,13 +71,13 @@ fn World.client(self, buyer: Buyer) -> TestClient {
 
 // Ann's contract ends this month, and Bo's next.
 fn World.new_contract(self, buyer: Buyer) -> ModelContract {
-  handover = @this_month + if buyer is :ann { 1 } else { 2 }
-  last_day = first_day(handover).plus_days(-1) else panic("that's in range")
+  start = @this_month + if buyer is :ann { 1 } else { 2 }
+  last_day = first_day(start).plus_days(-1) else panic("that's in range")
   details = @us.paper_contract(buyer.name, 100, "{last_day}", [1, 2])
   ModelContract {
     id: if buyer is :ann { @us.add_anns(details) } else { @us.add_bos(details) },
     value: 100,
-    handovers: [handover, handover + 1, handover + 3],
+    starts: [start, start + 1, start + 3],
   }
 }
 
@@ -89,20 +89,20 @@ fn World.new_plan(self, lot: Lot) -> ModelPlan {
 
 fn World.has_handed_over(self, contract: ModelContract, lot: Lot) -> Bool {
   start = @plans[Int(lot)].start
-  contract.lot == lot and start <= @this_month and contract.handovers[0] == start
+  contract.lot == lot and start <= @this_month and contract.starts[0] == start
 }
 
 // Returns the days from today to the next extension's deadline, which are negative if it's late.
 fn World.days_left(self, contract: ModelContract) -> Int {
-  first_day(contract.handovers[0]).day_number()
+  first_day(contract.starts[0]).day_number()
     - 1
     - contract.notice
     - first_day(@this_month).day_number()
 }
 
 fn World.can_join(self, contract: ModelContract, start: Int) -> Bool {
-  if contract.handovers[0] == start { return start > @this_month }
-  contract.handovers.has(start) and @days_left(contract) >= 0
+  if contract.starts[0] == start { return start > @this_month }
+  contract.starts.has(start) and @days_left(contract) >= 0
 }
 
 // Everyone who may not make the call tries it first. A refusal has to be explained, so a 500 from
@@ -143,13 +143,13 @@ fn World.withdraw(edit self, buyer: Buyer, lot: Lot) {
 
 fn World.extend(edit self, buyer: Buyer) {
   contract = @contracts[Int(buyer)]
-  would_overlap = contract.lot is some(lot) and contract.handovers[0] == @plans[Int(lot)].start
-  is_allowed = contract.handovers.size > 1 and not would_overlap
+  would_overlap = contract.lot is some(lot) and contract.starts[0] == @plans[Int(lot)].start
+  is_allowed = contract.starts.size > 1 and not would_overlap
   seen = terms_seen(@us.pat, contract.id)
   @as_buyer(buyer, is_allowed, it => it.post_call(Server.contracts.extend(seen)))
   if is_allowed {
-    @contracts[Int(buyer)].before_mark = contract.handovers
-    _ = @contracts[Int(buyer)].handovers.remove(0)
+    @contracts[Int(buyer)].before_mark = contract.starts
+    _ = @contracts[Int(buyer)].starts.remove(0)
   }
 }
 
@@ -164,22 +164,22 @@ fn World.undo(edit self, buyer: Buyer) {
   made_up = Marked { contract_id: contract.id, mark_id: "", ended_on: first_day(@this_month) }
   seen = Seen.of(marked(@client(buyer), contract.id) else made_up)
   @as_buyer(buyer, restored is not none, it => it.post_call(Server.contracts.undo_mark(seen)))
-  if restored is some(handovers) {
-    @contracts[Int(buyer)] = ModelContract { ..contract, handovers, before_mark: none }
+  if restored is some(starts) {
+    @contracts[Int(buyer)] = ModelContract { ..contract, starts, before_mark: none }
   }
 }
 
 // Edits away the last extension, if there's one left.
 fn World.drop_extension(edit self, buyer: Buyer) {
-  ModelContract { id, handovers, lot, .. } = @contracts[Int(buyer)]
-  if handovers.size == 1 { return }
+  ModelContract { id, starts, lot, .. } = @contracts[Int(buyer)]
+  if starts.size == 1 { return }
   change = changing(@client(buyer), id, it => {
-    it.term.extensions = it.term.extensions[..handovers.size - 2]
+    it.term.extensions = it.term.extensions[..starts.size - 2]
   })
 
   @as_buyer(buyer, lot is none, it => it.post_call(change))
   if lot is none {
-    _ = @contracts[Int(buyer)].handovers.pop()
+    _ = @contracts[Int(buyer)].starts.pop()
     @contracts[Int(buyer)].before_mark = none
   }
 }
@@ -259,7 +259,7 @@ fn World.expect_agreement(self) {
   for contract in @contracts {
     saved = listed.first_where(it => it.terms.id == contract.id) else panic("a contract is missing")
     expect saved.terms.yearly_value == contract.value
-    expect saved.terms.term.starts() == contract.handovers
+    expect saved.terms.term.starts() == contract.starts
     expect saved.terms.term.notice_days == contract.notice
     expect saved.committed_to?.id == contract.lot.map(lot => @plans[Int(lot)].id)
   }
@@ -289,7 +289,7 @@ fn World.expect_agreement(self) {
 fn World.waiting_for(self, contract: ModelContract) -> List<Text> {
   lots = Lot.all.filter(lot => {
     start = @plans[Int(lot)].start
-    start != contract.handovers[0]
+    start != contract.starts[0]
       and (contract.lot == lot or (contract.lot is none and @can_join(contract, start)))
   })
 

@@ -10,7 +10,7 @@ import ./categories
 import ./contracts
 import ./naming { Named }
 import ./roles { Role }
-import ./state { Contract, Name, State }
+import ./state { Contract, Name, Plan, State }
 
 // What a planner's decision rests on, so that nobody clears a commitment or undoes a handover which
 // they haven't seen.
@@ -28,8 +28,8 @@ pub data Signature { buyer: Text, at: Moment }
 // A contract in a plan's category.
 pub data Candidate { terms: Terms, title: Text, department: Text, is_own: Bool, standing: Standing }
 
-// This has all that the page needs to try any month by itself.
-pub data Plan {
+// A plan as it's sent to the page, with all that the page needs to try any month by itself.
+pub data ShownPlan {
   status: Status,
   title: Name,
   category: Text,
@@ -37,13 +37,13 @@ pub data Plan {
   today: time.Date,
 }
 
-export query list(user: User, now: Now, db: State) -> List<Plan> {
+export query list(user: User, now: Now, db: State) -> List<ShownPlan> {
   viewer = access.viewer_for(db, user)
   all = access.plans(db, viewer).map(((id, saved)) => shown(db, viewer, now, id, saved))
   all.sorted_by(plan => plan.status.start)
 }
 
-export query one(user: User, now: Now, db: State, id: Text) -> Plan {
+export query one(user: User, now: Now, db: State, id: Text) -> ShownPlan {
   viewer = access.viewer_for(db, user)
   shown(db, viewer, now, id, access.plan(db, viewer, id))
 }
@@ -59,7 +59,7 @@ export mutation add(
   categories.check_exists(db, category_id)
   check_is_ahead(start, tx.now)
   id = tx.new_id()
-  db.plans.insert(id, state.Plan { title, category_id, start })
+  db.plans.insert(id, Plan { title, category_id, start })
   id
 }
 
@@ -105,7 +105,7 @@ export mutation move_start(
   check_is_ahead(start, tx.now)
   check_brings(one(user, tx.now, db, id), start, amount)
   db.clear_commitments(id)
-  db.plans.put(id, state.Plan { ..plan, start })
+  db.plans.put(id, Plan { ..plan, start })
 }
 
 export mutation remove(edit db: State, edit tx: Tx, seen: Seen<Status>) {
@@ -119,14 +119,14 @@ export mutation remove(edit db: State, edit tx: Tx, seen: Seen<Status>) {
 }
 
 // What a plan's screen shows for any month but the planned one, as figures.joiners proves.
-spec fn brings(plan: Plan, start: Month) -> Int {
+spec fn brings(plan: ShownPlan, start: Month) -> Int {
   plan.candidates.sum(it => {
     counts = it.standing is not :elsewhere(_) and it.terms.can_join(start, plan.today)
     if counts { Int(it.terms.yearly_value) } else { 0 }
   })
 }
 
-fn check_brings(plan: Plan, start: Month, amount: Int) {
+fn check_brings(plan: ShownPlan, start: Month, amount: Int) {
   // So a change that leaves the amount alone doesn't stop a move.
   claim succeeds == (amount == brings(plan, start))
 
@@ -144,7 +144,7 @@ fn check_is_ahead(start: Month, now: Moment) {
   }
 }
 
-fn status_of(db: State, id: Str, plan: state.Plan, today: time.Date) -> Status {
+fn status_of(db: State, id: Str, plan: Plan, today: time.Date) -> Status {
   claim every contract_id: Text {
     result.committed.has(contract_id) == (db.commitments.row((id, contract_id)) is not none)
   }
@@ -158,7 +158,7 @@ fn status_of(db: State, id: Str, plan: state.Plan, today: time.Date) -> Status {
   Status { id, start: plan.start, committed, handovers, last_committed_at }
 }
 
-fn shown(db: State, viewer: Viewer, now: Moment, id: Str, plan: state.Plan) -> Plan {
+fn shown(db: State, viewer: Viewer, now: Moment, id: Str, plan: Plan) -> ShownPlan {
   // The page's figures are proved for whatever it's sent, so these say that it's sent what's saved.
   claim result.status.start == plan.start and result.today == time.date(now)
   claim every found in result.candidates { is_as_saved(db, id, plan, found) }
@@ -175,7 +175,7 @@ fn shown(db: State, viewer: Viewer, now: Moment, id: Str, plan: state.Plan) -> P
   in_category = access.contracts_in(db, viewer, plan.category_id)
   candidates =
     in_category.map(((contract_id, contract)) => candidate(db, viewer, id, contract_id, contract))
-  Plan {
+  ShownPlan {
     status: status_of(db, id, plan, time.date(now)),
     title: plan.title,
     category: db.categories.get(plan.category_id) else "",
@@ -184,7 +184,7 @@ fn shown(db: State, viewer: Viewer, now: Moment, id: Str, plan: state.Plan) -> P
   }
 }
 
-spec fn is_as_saved(db: State, plan_id: Str, plan: state.Plan, found: Candidate) -> Bool {
+spec fn is_as_saved(db: State, plan_id: Str, plan: Plan, found: Candidate) -> Bool {
   id = found.terms.id
   db.contracts.row(id) is some(saved)
     and saved.category_id == plan.category_id

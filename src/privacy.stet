@@ -10,7 +10,7 @@ import ./contracts { Listed }
 import ./departments
 import ./due { Due }
 import ./naming { Named }
-import ./plans { Plan }
+import ./plans { ShownPlan }
 import ./roles { Role }
 import ./state { Mark, Note, State }
 
@@ -30,8 +30,8 @@ type Reply =
   | names(List<Named>)
   | contracts(List<Listed>)
   | contract(Listed)
-  | plans(List<Plan>)
-  | plan(Plan)
+  | plans(List<ShownPlan>)
+  | plan(ShownPlan)
   | due(Due)
   | count(Int)
   | refused(CallError)

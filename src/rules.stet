@@ -74,9 +74,9 @@ pub State is saved_state.Stored {
     // ## How a contract may change
 
     end_in_range = contracts.all_changes(before.contracts, (id, old_contract, new_contract) => {
-      now = new_contract else return true
-      now.term.ends_on.year <= term.last_year_entered
-        or (old_contract is some(was) and before.may_follow(id, was, now))
+      edited = new_contract else return true
+      edited.term.ends_on.year <= term.last_year_entered
+        or (old_contract is some(was) and before.may_follow(id, was, edited))
     })
 
     kept_in_range = tx.keeps_rule("only an extension takes a contract past 2099", end_in_range)
@@ -87,8 +87,8 @@ pub State is saved_state.Stored {
     terms_stand = contracts.all_changes(before.contracts, (id, old_contract, new_contract) => {
       plan_id = before.plan_id_of(id) else return true
       if after.plan_id_of(id) != plan_id { return false }
-      (some(was), some(now)) = (old_contract, new_contract) else return true
-      before.keeps_terms(id, was, now)
+      (some(was), some(edited)) = (old_contract, new_contract) else return true
+      before.keeps_terms(id, was, edited)
     })
 
     tx.guard_rule("a committed contract's terms aren't edited", terms_stand)
@@ -274,16 +274,16 @@ fn State.is_buyers(self, contract_id: Str, tx: saved_state.Tx) -> Bool {
 }
 
 // Its title, supplier and notice may change, and it may take its next extension or undo its mark.
-fn State.keeps_terms(self, id: Str, was: Contract, now: Contract) -> Bool {
-  now.category_id == was.category_id
-    and now.yearly_value == was.yearly_value
-    and @may_follow(id, was, now)
+fn State.keeps_terms(self, id: Str, was: Contract, edited: Contract) -> Bool {
+  edited.category_id == was.category_id
+    and edited.yearly_value == was.yearly_value
+    and @may_follow(id, was, edited)
 }
 
-fn State.may_follow(self, id: Str, was: Contract, now: Contract) -> Bool {
-  now.term.has_dates_of(was.term)
-    or now.term == was.term.extended()
-    or (@marks.get(id) is some(mark) and now == mark.undone(was))
+fn State.may_follow(self, id: Str, was: Contract, edited: Contract) -> Bool {
+  edited.term.has_dates_of(was.term)
+    or edited.term == was.term.extended()
+    or (@marks.get(id) is some(mark) and edited == mark.undone(was))
 }
 
 fn State.fits(self, plan_id: Str, contract_id: Str) -> Bool {

@@ -6,9 +6,9 @@ import router
 import time { Date }
 import widgets/dialog
 import ../../share/calendar
-import ../../share/spending { Terms }
 import ../../src/account
 import ../../src/contracts { Entry, Listed, Marked }
+import ./extend_button { ExtendButton }
 import ./layout { Shell }
 import ./words
 
@@ -132,32 +132,6 @@ view PossibleEnds(contract: Listed, today: Date, may_extend: Bool) {
       </li>
     }
   </ol>
-}
-
-pub view ExtendButton(terms: Terms, title: Text, today: Date, is_primary: Bool = false) {
-  live decision = calls.deciding_on(terms)
-
-  fn extend() {
-    question = "Has {title} been extended to {locale.date(terms.term.end_after(1))}?"
-    detail: Text = if terms.term.has_lapsed(today) {
-      "{words.notice_was_due(terms.term.deadline(0))}. Mark this only if the supplier has agreed to it."
-    } else {
-      "Mark this once it's agreed with the supplier."
-    }
-
-    if await dialog.confirm(question, detail: detail, accept: "Yes, it's extended") {
-      await Server.contracts.extend(@decision.seen)
-    }
-  }
-
-  <button
-    class="small"
-    class.primary={is_primary}
-    aria-label="Mark as extended: {title}"
-    on.click={await extend()}
-  >
-    "Mark as extended"
-  </button>
 }
 
 view UndoButton(marked: Marked, title: Text) {

@@ -5,7 +5,7 @@ import time { Date }
 import extra/data_table { DataTable }
 import ../../src/account
 import ../../src/due { Due, Row }
-import ./contract_screen { ExtendButton }
+import ./extend_button { ExtendButton }
 import ./layout { Shell }
 import ./words
 

@@ -5,7 +5,7 @@ import ../../share/calendar { Month }
 import ../../share/spending { Best, Terms }
 import ../../share/term { Miss }
 import ../../src/contracts { Listed }
-import ../../src/plans { Candidate, Plan }
+import ../../src/plans { Candidate, ShownPlan }
 
 pub type Verdict =
   | committed(extensions: Size)
@@ -17,7 +17,7 @@ pub type Verdict =
   | elsewhere(plan_title: Text)
   | ended
 
-pub fn verdict(plan: Plan, candidate: Candidate, start: Month) -> Verdict {
+pub fn verdict(plan: ShownPlan, candidate: Candidate, start: Month) -> Verdict {
   // A contract that has ended counts only toward the start that it was committed to and ran up to.
   spec runs_up_to_start = is_committed_to(plan, candidate, start)
     and calendar.is_eve_of(candidate.terms.term.ends_on, start)
@@ -77,17 +77,17 @@ pub fn verdict(plan: Plan, candidate: Candidate, start: Month) -> Verdict {
   if needed is some(count) { :can_join(count) } else { :misses(candidate.terms.term.miss(start)) }
 }
 
-fn has_handed_over(plan: Plan, candidate: Candidate) -> Bool {
+fn has_handed_over(plan: ShownPlan, candidate: Candidate) -> Bool {
   candidate.standing is :committed(_)
     and candidate.terms.term.has_handed_over(plan.status.start, plan.today)
 }
 
-spec fn is_committed_to(plan: Plan, candidate: Candidate, start: Month) -> Bool {
+spec fn is_committed_to(plan: ShownPlan, candidate: Candidate, start: Month) -> Bool {
   candidate.standing is :committed(_) and start == plan.status.start
 }
 
 // It's committed to this start, and has run up to it or still can.
-spec fn is_promised(plan: Plan, candidate: Candidate, start: Month) -> Bool {
+spec fn is_promised(plan: ShownPlan, candidate: Candidate, start: Month) -> Bool {
   is_committed_to(plan, candidate, start)
     and (candidate.terms.can_join(start, plan.today)
       or calendar.is_eve_of(candidate.terms.term.ends_on, start))
@@ -111,7 +111,7 @@ pub fn Verdict.extensions(self) -> Size? {
 }
 
 // The contracts that no other plan has.
-pub fn available(plan: Plan) -> List<Terms> {
+pub fn available(plan: ShownPlan) -> List<Terms> {
   plan.candidates.filter(it => it.standing is not :elsewhere(_)).map(it => it.terms)
 }
 
@@ -122,13 +122,13 @@ pub fn free_in(listed: [Listed], category_id: Str) -> List<Terms> {
 }
 
 // The amount that the screen shows for a month.
-spec fn shown_total(plan: Plan, start: Month) -> Int {
+spec fn shown_total(plan: ShownPlan, start: Month) -> Int {
   counted = plan.candidates.filter(it => verdict(plan, it, start).extensions() is not none)
   counted.sum(it => Int(it.terms.yearly_value))
 }
 
 // The search only finds months that are still ahead, so the planned month competes separately.
-pub fn best(plan: Plan) -> Best? {
+pub fn best(plan: ShownPlan) -> Best? {
   claim every start: Month { shown_total(plan, start) <= (result?.total else 0) }
   claim if result is some(found) {
     found.total == shown_total(plan, found.start) and found.total > 0
@@ -152,13 +152,13 @@ pub fn best(plan: Plan) -> Best? {
 }
 
 // The screen shows what the search counts, and for the planned start perhaps more.
-spec fn agrees_with_search(plan: Plan, start: Month) -> Bool {
+spec fn agrees_with_search(plan: ShownPlan, start: Month) -> Bool {
   shown = shown_total(plan, start)
   searched = spending.joinable(available(plan), start, plan.today)
   shown >= searched and (shown == searched or start == plan.status.start)
 }
 
-pub fn joiners(plan: Plan, start: Month) -> List<Candidate> {
+pub fn joiners(plan: ShownPlan, start: Month) -> List<Candidate> {
   claim result.sum(it => Int(it.terms.yearly_value)) == shown_total(plan, start)
 
   // The server checks a move against this sum.
@@ -172,7 +172,7 @@ pub fn joiners(plan: Plan, start: Month) -> List<Candidate> {
   plan.candidates.filter(it => verdict(plan, it, start).extensions() is not none)
 }
 
-pub fn committed(plan: Plan) -> List<Candidate> {
+pub fn committed(plan: ShownPlan) -> List<Candidate> {
   claim result == plan.candidates.filter(it => is_promised(plan, it, plan.status.start))
 
   // The Committed total is never more than the total that could join.
@@ -182,7 +182,7 @@ pub fn committed(plan: Plan) -> List<Candidate> {
 }
 
 // Returns the contract's next deadline, if it counts toward `start` but still needs extending.
-pub fn deadline(plan: Plan, candidate: Candidate, start: Month) -> Date? {
+pub fn deadline(plan: ShownPlan, candidate: Candidate, start: Month) -> Date? {
   spec current = candidate.terms.term
   claim (result is not none)
     == (verdict(plan, candidate, start).extensions() is not none and current.needs_extending(start))
@@ -197,7 +197,7 @@ pub fn deadline(plan: Plan, candidate: Candidate, start: Month) -> Date? {
 // `total` is the yearly value of the contracts whose deadline is `day`.
 pub data FirstDeadline { day: Date, total: Int }
 
-pub fn first_deadline(plan: Plan, start: Month) -> FirstDeadline? {
+pub fn first_deadline(plan: ShownPlan, start: Month) -> FirstDeadline? {
   claim every candidate in plan.candidates {
     if deadline(plan, candidate, start) is some(day) { result is some(first) and first.day <= day }
   }
@@ -215,23 +215,23 @@ pub fn first_deadline(plan: Plan, start: Month) -> FirstDeadline? {
 }
 
 // Left alone, a month that hasn't begun loses no spending until its first deadline has passed.
-pub proof fn nothing_is_lost_early(plan: Plan, start: Month, later: Date) {
+pub proof fn nothing_is_lost_early(plan: ShownPlan, start: Month, later: Date) {
   require plan.today <= later < calendar.first_day(start)
   require if first_deadline(plan, start) is some(first) { later <= first.day }
-  claim shown_total(Plan { ..plan, today: later }, start) == shown_total(plan, start)
+  claim shown_total(ShownPlan { ..plan, today: later }, start) == shown_total(plan, start)
 
-  spec then = Plan { ..plan, today: later }
+  spec then = ShownPlan { ..plan, today: later }
   prove every candidate in plan.candidates {
     verdict(then, candidate, start).extensions() == verdict(plan, candidate, start).extensions()
   }
 }
 
-pub fn handed_over(plan: Plan) -> List<Candidate> {
+pub fn handed_over(plan: ShownPlan) -> List<Candidate> {
   plan.candidates.filter(it => has_handed_over(plan, it))
 }
 
 // The contracts that make up a plan's "Spent a year".
-pub fn spent_on(plan: Plan) -> List<Candidate> {
+pub fn spent_on(plan: ShownPlan) -> List<Candidate> {
   // Each one that's still running counts. One that has ended counts only if it ran up to this plan.
   claim result == plan.candidates.filter(
     it => plan.today <= it.terms.term.ends_on

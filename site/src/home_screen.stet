@@ -1,7 +1,7 @@
 // The first screen has every plan, in the order of their starts.
 import icons { Icon }
 import ../../src/account
-import ../../src/plans { Plan }
+import ../../src/plans { ShownPlan }
 import ./figures
 import ./layout { Shell }
 import ./words
@@ -40,7 +40,7 @@ view FirstSteps() {
   </section>
 }
 
-view PlanCard(plan: Plan) {
+view PlanCard(plan: ShownPlan) {
   live start = plan.status.start
   live whole = figures.total(figures.spent_on(plan))
   live joinable = figures.total(figures.joiners(plan, @start))

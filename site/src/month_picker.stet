@@ -3,11 +3,11 @@ import calls
 import icons { Icon }
 import widgets/dialog
 import ../../share/calendar { Month }
-import ../../src/plans { Plan, Status }
+import ../../src/plans { ShownPlan, Status }
 import ./figures
 import ./words
 
-pub view MonthPicker(plan: Plan, tried: Month, may_move: Bool, on.pick: Month) {
+pub view MonthPicker(plan: ShownPlan, tried: Month, may_move: Bool, on.pick: Month) {
   live choices = figures.start_choices(figures.available(plan), plan.today, tried)
   live earlier = @choices.last_where(month => month < tried)
   live later = @choices.first_where(month => month > tried)

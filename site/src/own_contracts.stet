@@ -3,12 +3,12 @@
 import calls
 import icons { Icon }
 import ../../src/commitments { Offer }
-import ../../src/plans { Candidate, Plan }
+import ../../src/plans { Candidate, ShownPlan }
 import ./figures
 import ./verdicts { VerdictBadge }
 import ./words
 
-pub view OwnContracts(plan: Plan) {
+pub view OwnContracts(plan: ShownPlan) {
   live own = plan.candidates.filter(it => it.is_own)
 
   <section class="card stack own-contracts">
@@ -28,7 +28,7 @@ pub view OwnContracts(plan: Plan) {
   </section>
 }
 
-view OwnContract(plan: Plan, candidate: Candidate) {
+view OwnContract(plan: ShownPlan, candidate: Candidate) {
   live start = plan.status.start
   live verdict = figures.verdict(plan, candidate, @start)
   live committed_at: Moment? = if candidate.standing is :committed(signature) {

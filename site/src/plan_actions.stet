@@ -6,12 +6,12 @@ import widgets/dialog
 import widgets/menus
 import ../../share/calendar
 import ../../src/naming { Named }
-import ../../src/plans { Plan }
+import ../../src/plans { ShownPlan }
 import ./figures
 import ./name_controls { RenameDialog }
 import ./words
 
-pub view PlanActions(plan: Plan) {
+pub view PlanActions(plan: ShownPlan) {
   live id = plan.status.id
   live decision = calls.deciding_on(plan.status)
   var is_renaming = false
@@ -44,7 +44,7 @@ pub view PlanActions(plan: Plan) {
   }
 }
 
-fn deletion_warning(plan: Plan) -> Text {
+fn deletion_warning(plan: ShownPlan) -> Text {
   commitments = plan.status.committed.size.with_noun("commitment", "commitments")
   usual = "It has {commitments}. The departments' contracts stay as they are."
   if not calendar.has_begun(plan.status.start, plan.today) { return usual }

@@ -3,7 +3,7 @@ import locale
 import time { YearMonth }
 import ../../share/calendar { Month, StartMonth }
 import ../../src/account
-import ../../src/plans { Plan }
+import ../../src/plans { ShownPlan }
 import ./figures
 import ./layout { Shell }
 import ./month_picker { MonthPicker }
@@ -53,7 +53,7 @@ fn as_start(month: YearMonth?) -> StartMonth? {
   StartMonth.of(calendar.month_of((try month).first_day()))
 }
 
-view PlanStats(plan: Plan) {
+view PlanStats(plan: ShownPlan) {
   live start = plan.status.start
   live joiners = figures.joiners(plan, @start)
   live committed = figures.committed(plan)
@@ -84,7 +84,7 @@ view PlanStats(plan: Plan) {
   </dl>
 }
 
-view Outcome(plan: Plan, tried: Month) {
+view Outcome(plan: ShownPlan, tried: Month) {
   live joiners = figures.joiners(plan, tried)
   live gain = figures.total(@joiners) - figures.total(figures.joiners(plan, plan.status.start))
 

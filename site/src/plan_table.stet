@@ -4,7 +4,7 @@ import locale
 import time { Date }
 import extra/data_table { DataTable }
 import ../../share/calendar { Month }
-import ../../src/plans { Candidate, Plan }
+import ../../src/plans { Candidate, ShownPlan }
 import ./figures
 import ./verdicts
 import ./words
@@ -23,7 +23,7 @@ data FitRow {
 
 FitRow is fields.Fields
 
-fn row_for(plan: Plan, candidate: Candidate, start: Month) -> FitRow {
+fn row_for(plan: ShownPlan, candidate: Candidate, start: Month) -> FitRow {
   verdict = figures.verdict(plan, candidate, start)
   FitRow {
     id: candidate.terms.id,
@@ -38,7 +38,7 @@ fn row_for(plan: Plan, candidate: Candidate, start: Month) -> FitRow {
   }
 }
 
-pub view PlanTable(plan: Plan, start: Month) {
+pub view PlanTable(plan: ShownPlan, start: Month) {
   live columns = [
     data_table.column("department", "Department", filter: true, cell_class: "wrap"),
     data_table.column("title", "Contract", cell_class: "wrap"),
