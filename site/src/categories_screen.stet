@@ -8,7 +8,7 @@ import ../../src/account
 import ../../src/categories
 import ../../src/contracts { Listed }
 import ../../src/naming { Named }
-import ./figures
+import ./category_figures
 import ./layout { Shell }
 import ./name_controls { NameButtons, NewNameForm }
 import ./words
@@ -18,11 +18,11 @@ data CategoryRow { category: Named, count: Int, spent: Int, best_start: Month?, 
 CategoryRow is fields.Fields
 
 fn row_for(category: Named, listed: [Listed], today: Date) -> CategoryRow {
-  best = spending.best(figures.free_in(listed, category.id), today)
+  best = spending.best(category_figures.free_in(listed, category.id), today)
   CategoryRow {
     category,
     count: listed.count(it => it.details.category_id == category.id),
-    spent: figures.spent_in(listed, category.id, today),
+    spent: category_figures.spent_in(listed, category.id, today),
     best_start: best?.start,
     best_total: best?.total else 0,
   }

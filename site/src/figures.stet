@@ -3,122 +3,12 @@
 import time { Date }
 import ../../share/calendar { Month }
 import ../../share/spending { Best, Terms }
-import ../../share/term { Miss }
-import ../../src/contracts { Listed }
 import ../../src/plans { Candidate, ShownPlan }
-
-pub type Verdict =
-  | committed(extensions: Size)
-  | handed_over
-  | can_join(extensions: Size)
-  | overdue        // It's committed, but an extension that it needs has lapsed.
-  | notice_missed  // It would fit, but by an extension that has lapsed.
-  | misses(Miss)
-  | elsewhere(plan_title: Text)
-  | ended
-
-pub fn verdict(plan: ShownPlan, candidate: Candidate, start: Month) -> Verdict {
-  // A contract that has ended counts only toward the start that it was committed to and ran up to.
-  spec runs_up_to_start = is_committed_to(plan, candidate, start)
-    and calendar.is_eve_of(candidate.terms.term.ends_on, start)
-  claim (result.extensions() is not none)
-    == (candidate.standing is not :elsewhere(_)
-      and (candidate.terms.can_join(start, plan.today) or runs_up_to_start))
-
-  // The extensions that are shown end it just before the start, and no other number of them does.
-  spec current = candidate.terms.term
-  claim if result.extensions() is some(count) {
-    count <= current.extensions.size and every taken in 0..=current.extensions.size {
-      calendar.is_eve_of(current.end_after(taken), start) == (taken == count)
-    }
-  }
-
-  // Only a commitment to this start is called committed or handed over, and each one that counts
-  // is.
-  claim (result is :committed(_) | :handed_over) == is_promised(plan, candidate, start)
-  claim (result is :handed_over) == (runs_up_to_start and calendar.first_day(start) <= plan.today)
-  claim (result is :overdue)
-    == (is_committed_to(plan, candidate, start)
-      and current.fits(start)
-      and not is_promised(plan, candidate, start))
-
-  // Nobody is told to take an extension of a contract that has already run out, or to give less
-  // notice than the supplier needs.
-  claim if result.extensions() is some(count) { count == 0 or plan.today <= current.ends_on }
-  claim if result.extensions() is some(count) {
-    count == 0 or time.days_between(plan.today, current.ends_on) >= current.notice_days
-  }
-
-  // The reason that's given for leaving a contract out is true.
-  claim match result {
-    :elsewhere(title) => candidate.standing is :elsewhere(other) and other.name == title
-    :ended => current.ends_on < plan.today
-    :overdue => current.needs_lapsed_extension(start, plan.today)
-    :notice_missed =>
-      current.needs_lapsed_extension(start, plan.today) and plan.today <= current.ends_on
-    :misses(miss) => not current.fits(start) and miss == current.miss(start)
-    :committed(_) | :handed_over | :can_join(_) => true
-  }
-
-  if candidate.standing is :elsewhere(other) { return :elsewhere(other.name) }
-
-  needed = candidate.terms.term.extensions_needed(start)
-  has_ended = candidate.terms.term.ends_on < plan.today
-  needs_lapsed = candidate.terms.term.needs_lapsed_extension(start, plan.today)
-
-  // A commitment is to the plan's own start, and says nothing about another month.
-  if candidate.standing is :committed(_) and start == plan.status.start and needed is some(count) {
-    if has_handed_over(plan, candidate) { return :handed_over }
-    return if needs_lapsed { :overdue } else { :committed(count) }
-  }
-
-  if has_ended { return :ended }
-  if needs_lapsed { return :notice_missed }
-  if needed is some(count) { :can_join(count) } else { :misses(candidate.terms.term.miss(start)) }
-}
-
-fn has_handed_over(plan: ShownPlan, candidate: Candidate) -> Bool {
-  candidate.standing is :committed(_)
-    and candidate.terms.term.has_handed_over(plan.status.start, plan.today)
-}
-
-spec fn is_committed_to(plan: ShownPlan, candidate: Candidate, start: Month) -> Bool {
-  candidate.standing is :committed(_) and start == plan.status.start
-}
-
-// It's committed to this start, and has run up to it or still can.
-spec fn is_promised(plan: ShownPlan, candidate: Candidate, start: Month) -> Bool {
-  is_committed_to(plan, candidate, start)
-    and (candidate.terms.can_join(start, plan.today)
-      or calendar.is_eve_of(candidate.terms.term.ends_on, start))
-}
-
-// Returns how many extensions the contract would take, or none if it can't join.
-pub fn Verdict.extensions(self) -> Size? {
-  // The verdict's claims call this, and the screen reads the cases themselves.
-  claim every count: Size {
-    (result == count)
-      == (self == :committed(count)
-        or self == :can_join(count)
-        or (self is :handed_over and count == 0))
-  }
-
-  match self {
-    :committed(count) | :can_join(count) => count
-    :handed_over => 0
-    else => none
-  }
-}
+import ./verdicts { has_handed_over, is_promised, verdict }
 
 // The contracts that no other plan has.
 pub fn available(plan: ShownPlan) -> List<Terms> {
   plan.candidates.filter(it => it.standing is not :elsewhere(_)).map(it => it.terms)
-}
-
-// The contracts that a new plan in this category could have.
-pub fn free_in(listed: [Listed], category_id: Str) -> List<Terms> {
-  free = listed.filter(it => it.details.category_id == category_id and it.committed_to is none)
-  free.map(it => it.terms)
 }
 
 // The amount that the screen shows for a month.
@@ -247,31 +137,4 @@ pub fn spent_on(plan: ShownPlan) -> List<Candidate> {
   plan.candidates.filter(it => plan.today <= it.terms.term.ends_on or has_handed_over(plan, it))
 }
 
-// A category's "Spent a year".
-pub fn spent_in(listed: [Listed], category_id: Str, today: Date) -> Int {
-  claim result == listed.sum(it => {
-    is_spending = it.details.category_id == category_id and today <= it.terms.term.ends_on
-    if is_spending { Int(it.terms.yearly_value) } else { 0 }
-  })
-
-  filed = listed.filter(it => it.details.category_id == category_id)
-  filed.filter(it => today <= it.terms.term.ends_on).sum(it => Int(it.terms.yearly_value))
-}
-
 pub fn total(candidates: [Candidate]) -> Int { candidates.sum(it => Int(it.terms.yearly_value)) }
-
-// The months to offer as a start: the next five years, any later one that a contract fits, and
-// `chosen`.
-pub fn start_choices(contracts: [Terms], today: Date, chosen: Month) -> List<Month> {
-  next = calendar.month_of(today) + 1
-  var months = Set<Month>()
-  for month in next..next + 60 { months.add(month) }
-  for contract in contracts {
-    for month in contract.term.starts() {
-      if month >= next { months.add(month) }
-    }
-  }
-
-  months.add(chosen)
-  months.into_list().sorted()
-}

@@ -5,10 +5,11 @@ import widgets/dialog
 import ../../share/calendar { Month }
 import ../../src/plans { ShownPlan, Status }
 import ./figures
+import ./start_choices { start_choices }
 import ./words
 
 pub view MonthPicker(plan: ShownPlan, tried: Month, may_move: Bool, on.pick: Month) {
-  live choices = figures.start_choices(figures.available(plan), plan.today, tried)
+  live choices = start_choices(figures.available(plan), plan.today, tried)
   live earlier = @choices.last_where(month => month < tried)
   live later = @choices.first_where(month => month > tried)
   live best = figures.best(plan)

@@ -7,8 +7,9 @@ import ../../src/account
 import ../../src/categories
 import ../../src/contracts
 import ../../src/plans
-import ./figures
+import ./category_figures
 import ./layout { Field, FormButtons, Shell }
+import ./start_choices { start_choices }
 import ./words
 
 view NewPlanScreen(edit category: Text = "") at "/plans/new" in Shell {
@@ -40,7 +41,7 @@ view NewPlanScreen(edit category: Text = "") at "/plans/new" in Shell {
     </label>
     if @chosen is some(chosen) {
       <Field label="Name" name="title" value="{chosen.name} joint contract" required/>
-      <StartField free={figures.free_in(@listed, chosen.id)} today={@me.today}/>
+      <StartField free={category_figures.free_in(@listed, chosen.id)} today={@me.today}/>
     }
     <FormButtons accept="Create plan" on.cancel={router.push("/")}/>
   </form>
@@ -53,7 +54,7 @@ view StartField(free: List<Terms>, today: Date) {
   <label>
     "Starting month"
     <select name="start" value="{@suggested}">
-      for month in figures.start_choices(free, today, @suggested) {
+      for month in start_choices(free, today, @suggested) {
         <option value={month}>{words.month(month)}</option>
       }
     </select>

@@ -30,7 +30,7 @@ pub view OwnContracts(plan: ShownPlan) {
 
 view OwnContract(plan: ShownPlan, candidate: Candidate) {
   live start = plan.status.start
-  live verdict = figures.verdict(plan, candidate, @start)
+  live verdict = verdicts.verdict(plan, candidate, @start)
   live committed_at: Moment? = if candidate.standing is :committed(signature) {
     signature.at
   } else {

@@ -24,7 +24,7 @@ data FitRow {
 FitRow is fields.Fields
 
 fn row_for(plan: ShownPlan, candidate: Candidate, start: Month) -> FitRow {
-  verdict = figures.verdict(plan, candidate, start)
+  verdict = verdicts.verdict(plan, candidate, start)
   FitRow {
     id: candidate.terms.id,
     department: candidate.department,
