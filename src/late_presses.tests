@@ -1,12 +1,13 @@
 // What happens to a press that arrives after someone else has changed what it was about.
 import test_tabs { BrowserTab, css }
 import server/scenarios { becomes_true, wait }
+import ../share/candidates { Standing }
 import ./agency { Agency, PaperIds, committing, notice_plan, paper_plan, try_change, withdrawing }
 import ./categories
 import ./contracts { Details }
 import ./main { play }
-import ./plans { Standing }
 import ./users { invited }
+import ./plans
 
 with scenarios, test_tabs
 

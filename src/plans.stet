@@ -3,12 +3,12 @@ import calls { Edit, Seen }
 import time
 import server/backend { Now, Tx, User }
 import ../share/calendar { Month, StartMonth }
-import ../share/spending { Terms }
+import ../share/candidates { Candidate, OtherPlan, Signature, Standing, available }
+import ../share/spending
 import ./access { Viewer }
 import ./account
 import ./categories
 import ./contracts
-import ./naming { Named }
 import ./roles { Role }
 import ./state { Contract, Name, Plan, State }
 
@@ -21,12 +21,6 @@ pub data Status {
   handovers: Int,              // how many of those have handed over
   last_committed_at: Moment?,  // This changes if a contract is committed afresh.
 }
-
-pub type Standing = free | committed(Signature) | elsewhere(plan: Named)
-pub data Signature { buyer: Text, at: Moment }
-
-// A contract in a plan's category.
-pub data Candidate { terms: Terms, title: Text, department: Text, is_own: Bool, standing: Standing }
 
 // A plan as it's sent to the page, with all that the page needs to try any month by itself.
 pub data ShownPlan {
@@ -118,7 +112,9 @@ export mutation remove(edit db: State, edit tx: Tx, seen: Seen<Status>) {
   db.plans.remove(id)
 }
 
-// What a plan's screen shows for any month but the planned one, as figures.joiners proves.
+// What a plan's screen shows for any month but the planned one, as figures.joiners proves. It
+// picks the contracts by itself, or a slip in `available` would change the rule along with the
+// code.
 spec fn brings(plan: ShownPlan, start: Month) -> Int {
   plan.candidates.sum(it => {
     counts = it.standing is not :elsewhere(_) and it.terms.can_join(start, plan.today)
@@ -130,8 +126,7 @@ fn check_brings(plan: ShownPlan, start: Month, amount: Int) {
   // So a change that leaves the amount alone doesn't stop a move.
   claim succeeds == (amount == brings(plan, start))
 
-  available = plan.candidates.filter(it => it.standing is not :elsewhere(_)).map(it => it.terms)
-  if amount != spending.joined_at(available, start, plan.today) {
+  if amount != spending.joined_at(available(plan.candidates), start, plan.today) {
     fail calls.invalid(
       "That month no longer brings the amount that you saw, so the start wasn't moved. Take another look."
     )
@@ -173,13 +168,13 @@ fn shown(db: State, viewer: Viewer, now: Moment, id: Str, plan: Plan) -> ShownPl
   claim result.candidates.size == db.contracts.rows_with(it => it.category, plan.category_id).size()
 
   in_category = access.contracts_in(db, viewer, plan.category_id)
-  candidates =
+  unsorted =
     in_category.map(((contract_id, contract)) => candidate(db, viewer, id, contract_id, contract))
   ShownPlan {
     status: status_of(db, id, plan, time.date(now)),
     title: plan.title,
     category: db.categories.get(plan.category_id) else "",
-    candidates: candidates.sorted_by(it => -it.terms.yearly_value),
+    candidates: unsorted.sorted_by(it => -it.terms.yearly_value),
     today: time.date(now),
   }
 }
@@ -217,5 +212,6 @@ fn standing(db: State, plan_id: Str, contract_id: Str) -> Standing {
     })
   }
 
-  if contracts.committed_to(db, contract_id) is some(other) { :elsewhere(other) } else { :free }
+  other = contracts.committed_to(db, contract_id) else return :free
+  :elsewhere(OtherPlan { id: other.id, name: other.name })
 }

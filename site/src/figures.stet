@@ -2,14 +2,10 @@
 // trying a month is instant and changes nothing.
 import time { Date }
 import ../../share/calendar { Month }
-import ../../share/spending { Best, Terms }
-import ../../src/plans { Candidate, ShownPlan }
+import ../../share/candidates { Candidate, available }
+import ../../share/spending { Best }
+import ../../src/plans { ShownPlan }
 import ./verdicts { has_handed_over, is_promised, verdict }
-
-// The contracts that no other plan has.
-pub fn available(plan: ShownPlan) -> List<Terms> {
-  plan.candidates.filter(it => it.standing is not :elsewhere(_)).map(it => it.terms)
-}
 
 // The amount that the screen shows for a month.
 spec fn shown_total(plan: ShownPlan, start: Month) -> Int {
@@ -36,7 +32,7 @@ pub fn best(plan: ShownPlan) -> Best? {
   }
 
   prove every start: Month { agrees_with_search(plan, start) }
-  ahead = spending.best(available(plan), plan.today)
+  ahead = spending.best(available(plan.candidates), plan.today)
   planned = Best { start: plan.status.start, total: total(joiners(plan, plan.status.start)) }
   if planned.beats(ahead) { planned } else { ahead }
 }
@@ -44,7 +40,7 @@ pub fn best(plan: ShownPlan) -> Best? {
 // The screen shows what the search counts, and for the planned start perhaps more.
 spec fn agrees_with_search(plan: ShownPlan, start: Month) -> Bool {
   shown = shown_total(plan, start)
-  searched = spending.joinable(available(plan), start, plan.today)
+  searched = spending.joinable(available(plan.candidates), start, plan.today)
   shown >= searched and (shown == searched or start == plan.status.start)
 }
 

@@ -3,13 +3,14 @@ import calls
 import icons { Icon }
 import widgets/dialog
 import ../../share/calendar { Month }
+import ../../share/candidates
 import ../../src/plans { ShownPlan, Status }
 import ./figures
 import ./start_choices { start_choices }
 import ./words
 
 pub view MonthPicker(plan: ShownPlan, tried: Month, may_move: Bool, on.pick: Month) {
-  live choices = start_choices(figures.available(plan), plan.today, tried)
+  live choices = start_choices(candidates.available(plan.candidates), plan.today, tried)
   live earlier = @choices.last_where(month => month < tried)
   live later = @choices.first_where(month => month > tried)
   live best = figures.best(plan)

@@ -2,8 +2,9 @@
 // is being tried below them.
 import calls
 import icons { Icon }
+import ../../share/candidates { Candidate }
 import ../../src/commitments { Offer }
-import ../../src/plans { Candidate, ShownPlan }
+import ../../src/plans { ShownPlan }
 import ./figures
 import ./verdicts { VerdictBadge }
 import ./words

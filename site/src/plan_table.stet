@@ -4,7 +4,8 @@ import locale
 import time { Date }
 import extra/data_table { DataTable }
 import ../../share/calendar { Month }
-import ../../src/plans { Candidate, ShownPlan }
+import ../../share/candidates { Candidate }
+import ../../src/plans { ShownPlan }
 import ./figures
 import ./verdicts
 import ./words

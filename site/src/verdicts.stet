@@ -2,8 +2,9 @@
 import locale
 import time { Date }
 import ../../share/calendar { Month }
+import ../../share/candidates { Candidate }
 import ../../share/term { Miss, Term }
-import ../../src/plans { Candidate, ShownPlan }
+import ../../src/plans { ShownPlan }
 import ./words
 
 pub type Verdict =
