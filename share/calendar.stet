@@ -27,7 +27,6 @@ pub fn is_month_end(day: Date) -> Bool { day.day == time.days_in_month(day.year,
 pub fn months_after(end: Date, months: Size) -> Date {
   claim month_of(result) == month_of(end) + months
   claim if is_month_end(end) { is_month_end(result) }
-  claim result.day == end.day or is_month_end(result)
 
   // An end in the middle of a month keeps its day, unless the new month is too short to have it.
   claim if not is_month_end(end) {

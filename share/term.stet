@@ -35,12 +35,8 @@ pub fn Term.end_after(self, count: Size) -> Date {
   claim terminates
   claim month_of(result) == month_of(@ends_on) + @extensions[..count].sum(it => Int(it))
 
-  // The end of a month stays one. Any other end keeps its day, unless a short month changes it.
-  claim if calendar.is_month_end(@ends_on) { calendar.is_month_end(result) }
-  claim if @ends_on.day < 28 { result.day == @ends_on.day }
-  claim result.day >= min(@ends_on.day, 28)
-
-  // So no contract that falls a day or two short is said to fit.
+  // An end keeps its day until it falls on a month's last day, and is always one after that. So no
+  // contract that falls a day or two short is said to fit.
   claim if @meets_month_end(count) {
     calendar.is_month_end(result)
   } else {

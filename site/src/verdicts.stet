@@ -42,9 +42,8 @@ pub fn verdict(plan: ShownPlan, candidate: Candidate, start: Month) -> Verdict {
       and current.fits(start)
       and not is_promised(plan, candidate, start))
 
-  // Nobody is told to take an extension of a contract that has already run out, or to give less
-  // notice than the supplier needs.
-  claim if result.extensions() is some(count) { count == 0 or plan.today <= current.ends_on }
+  // Nobody is told to give less notice than the supplier needs, and so nor to extend a contract
+  // that has already run out.
   claim if result.extensions() is some(count) {
     count == 0 or time.days_between(plan.today, current.ends_on) >= current.notice_days
   }
