@@ -53,7 +53,7 @@ Commitments:
 - Before a plan that has begun is deleted, the question says that it has begun, how many contracts have handed over and their yearly value, and that this can't be undone.
 
 Plans and lists:
-- An uncommitted contract that needs a lapsed extension is “Notice missed”, unless it has ended.
+- For a month that needs a lapsed extension, a contract is “Notice missed”, unless it's committed to that start, is in another plan or has ended.
 - A plan's screen gives the next deadline of each contract that counts but still needs extending.
 - The line under a plan's name gives its “Spent a year”, and how many other contracts have ended. Lists, and the Categories table's number of contracts, include those that have ended.
 - If a link tries a month that has begun, other than the planned one, the screen says that it has, and offers no move. A link to a month before 2000 or after January 2200, or to no month at all, shows the planned one.

@@ -1,11 +1,11 @@
-import test_tabs { BrowserTab, css, open_tab }
+import test_tabs { css, open_tab }
 import server/scenarios { anonymous, checkpoint }
 import ./agency { notice_plan, open_agency }
 import ./departments
 import ./main { play }
 import ./people
 import ./reset
-import ./screens { column, stats }
+import ./screens { column, invite_by_form, stats }
 import ./users { invited, mailed_code, person_named, sign_in_by_form, signed_in }
 
 test "an admin invites another, demotes them, and disables them" with scenarios, test_tabs {
@@ -84,29 +84,19 @@ test "nobody is made a buyer for a department that has been removed" with scenar
   })
 }
 
-// Returns the code in the link that's mailed to Cy.
-fn invite_cy(office: BrowserTab, department: Str) -> Text {
-  since = checkpoint()
-  office.click("Invite someone")
-  office.type("Their name", "cy")
-  office.type("Their email", "cy@example.com")
-  office.type("Their department", department)
-  office.click("Invite")
-  mailed_code("cy", since)
-}
-
 test "a withdrawn invitation's link is refused, and a new one gives its own department"
     with scenarios, test_tabs {
   play(() => {
     office = notice_plan().0.admin.open_tab("/people")
-    withdrawn = invite_cy(office, "Health")
+    withdrawn = invite_by_form(office, "cy", "Health")
     expect column(office, "Name").has("cy")
     office.click("Manage cy@example.com")
     office.click("Withdraw invitation")
     expect column(office, "Name") == ["Admin", "ann", "bo", "eve", "pat"]
     expect anonymous().post_call(Server.reset.set_password(withdrawn, "a-password")).status() == 400
 
-    anonymous().send(Server.reset.set_password(invite_cy(office, "Justice"), "a-password"))
+    anonymous()
+      .send(Server.reset.set_password(invite_by_form(office, "cy", "Justice"), "a-password"))
     expect signed_in("cy").open_tab("/").is_visible("Buyer for Justice")
   })
 }

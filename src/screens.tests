@@ -1,7 +1,9 @@
 // What scenes read from the screens, and the steps that they often take on them.
 import test_tabs { BrowserTab, css }
+import server/scenarios { checkpoint }
 import ../share/calendar { date }
 import ../share/term { Term }
+import ./users { mailed_code }
 
 // ## Reading
 
@@ -31,6 +33,19 @@ pub fn copier_row(tab: BrowserTab) -> List<Text> {
 
 // Returns the number beside Due in the menu, or nothing if that's hidden.
 pub fn due_count(tab: BrowserTab) -> List<Text> { tab.texts(css("nav .badge")) }
+
+// ## Inviting
+
+// Invites a buyer from People, and returns the code in the link that's mailed to them.
+pub fn invite_by_form(tab: BrowserTab, name: Str, department: Str) -> Text {
+  since = checkpoint()
+  tab.click("Invite someone")
+  tab.type("Their name", name)
+  tab.type("Their email", "{name.lower_ascii()}@example.com")
+  tab.type("Their department", department)
+  tab.click("Invite")
+  mailed_code(name, since)
+}
 
 // ## Marking
 
