@@ -6,8 +6,8 @@ import ./agency { Agency, PaperIds, committing, notice_plan, paper_plan, try_cha
 import ./categories
 import ./contracts { Details }
 import ./main { play }
-import ./users { invited }
 import ./plans
+import ./users { invited }
 
 with scenarios, test_tabs
 
